@@ -7,6 +7,13 @@ pub data Point { x: Int, y: Amount }
 pub data Curve { points: List<Point> }
   where every i in 1..points.size { points[i - 1].x < points[i].x }
 
+pub proof fn keeps_order(curve: Curve, earlier: Int, later: Int) {
+  require 0 <= earlier <= later < curve.points.size
+  claim curve.points[earlier].x <= curve.points[later].x
+
+  if earlier < later { keeps_order(curve, earlier, later - 1) }
+}
+
 pub fn interpolate(low: Point, high: Point, x: Int) -> Amount {
   require low.x < x < high.x
   claim min(low.y, high.y) <= result <= max(low.y, high.y)

@@ -1,0 +1,84 @@
+// An instrument's readings over time, and its outages.
+import ./curve { Curve, Point, keeps_order }
+import ./units { Amount, Seconds }
+
+pub data Period { start: Seconds, end: Seconds }
+
+// Wherever two readings are more than `max_gap` apart, the instrument was out between them.
+pub data Series { readings: Curve, max_gap: Seconds }
+
+// The usual time between readings, or 0 if there are fewer than two. Of two middle values it takes
+// the shorter, so that an outage can't pass for the usual wait.
+pub fn usual_interval(readings: Curve) -> Seconds {
+  points = readings.points
+  if points.size < 2 { return 0 }
+  intervals = List.filled_by(points.size - 1, i => points[i + 1].x - points[i].x).sorted()
+  intervals[(intervals.size - 1) / 2]
+}
+
+// With no `max_gap`, a single missed reading is an outage.
+pub fn Series.new(take readings: Curve, max_gap: Seconds? = none) -> Series {
+  gap = max_gap else (usual_interval(readings) * 3 / 2)
+  Series { readings, max_gap: gap }
+}
+
+// Whether the record reaches both ends of the period, with no outage anywhere in it.
+pub spec fn Series.was_working(self, start: Int, end: Int) -> Bool {
+  points = @readings.points
+  points.size > 0
+    and points[0].x <= start
+    and end <= points[points.size - 1].x
+    and every i in 1..points.size {
+      if points[i - 1].x < end and points[i].x > start { points[i].x - points[i - 1].x <= @max_gap }
+    }
+}
+
+pub fn Series.covers(self, period: Period) -> Bool {
+  require period.start <= period.end
+  claim result == @was_working(period.start, period.end)
+
+  points = @readings.points
+  first = points.partition_point(point => point.x <= period.start) - 1
+  last = points.partition_point(point => point.x < period.end)
+  if first < 0 or last == points.size { return false }
+  prove every i in first + 1..=last {
+    points[i - 1].x < period.end and points[i].x > period.start
+  } by {
+    keeps_order(@readings, i - 1, last - 1)
+    keeps_order(@readings, first + 1, i)
+  }
+
+  every i in first + 1..=last { points[i].x - points[i - 1].x <= @max_gap }
+}
+
+pub fn Series.at(self, time: Seconds) -> Amount? {
+  claim (result is not none) == @was_working(time, time)
+
+  if @covers(Period { start: time, end: time }) { @readings.at(time) } else { none }
+}
+
+// The unbroken runs of readings, in order. None is empty.
+pub fn Series.stretches(self) -> List<[Point]> {
+  points = @readings.points[..]
+  var stretches = List<[Point]>(), start = 0
+  for end in 1..=points.size {
+    if end == points.size or points[end].x - points[end - 1].x > @max_gap {
+      stretches.push(points[start..end])
+      start = end
+    }
+  }
+
+  stretches
+}
+
+// Each outage runs from the last reading before it to the first one after it.
+pub fn Series.outages(self) -> List<Period> {
+  points = @readings.points
+  var outages = List<Period>()
+  for i in 1..points.size {
+    between = Period { start: points[i - 1].x, end: points[i].x }
+    if between.end - between.start > @max_gap { outages.push(between) }
+  }
+
+  outages
+}
