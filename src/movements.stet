@@ -1,0 +1,62 @@
+// Works out what each entry in the log should have done to the river.
+import ./inputs { Entry }
+import ./rating { Rating }
+import ./series { Series }
+import ./units { Amount }
+
+pub data Dam { ratings: Map<Text, Rating>, levels: Series }
+
+pub table Unknown | reason: Str {
+  first_entry     | "the gate's earlier opening isn't logged"
+  no_table        | "there is no table for the gate"
+  no_level        | "the reservoir level isn't known"
+  beyond_table    | "the opening or the level is beyond the gate's table"
+}
+
+pub type Expected = change(Int) | unknown(Unknown)
+
+pub data Movement { entry: Entry, previous: Amount?, expected: Expected }
+
+// A repeat only restates a gate's opening, as on a daily round, so it isn't a movement.
+pub data Logbook { movements: List<Movement>, repeats: List<Entry> }
+
+// Whether the gate's table reaches both of the movement's openings, at the level of the time.
+pub spec fn Dam.rates(self, movement: Movement) -> Bool {
+  @ratings.get(movement.entry.gate) is some(rating)
+    and @levels.at(movement.entry.time) is some(level)
+    and movement.previous is some(previous)
+    and rating.surrounds(previous, level)
+    and rating.surrounds(movement.entry.opening, level)
+}
+
+fn Dam.expected(self, entry: Entry, previous: Amount?) -> Expected {
+  rating = @ratings.get(entry.gate) else return :unknown(:no_table)
+  opening = previous else return :unknown(:first_entry)
+  level = @levels.at(entry.time) else return :unknown(:no_level)
+  before = rating.flow(opening, level) else return :unknown(:beyond_table)
+  after = rating.flow(entry.opening, level) else return :unknown(:beyond_table)
+  :change(after - before)
+}
+
+fn Dam.movement(self, entry: Entry, previous: Amount?) -> Movement {
+  claim result.entry == entry and result.previous == previous
+  claim if result.expected is :change(_) { @rates(result) }
+
+  Movement { entry, previous, expected: @expected(entry, previous) }
+}
+
+// Follows each gate through the entries, in the order that they're given.
+pub fn Dam.follow(self, entries: [Entry]) -> Logbook {
+  var openings = Map<Text, Amount>(), movements = List<Movement>(), repeats = List<Entry>()
+  for entry in entries {
+    previous = openings.get(entry.gate)
+    if previous == entry.opening {
+      repeats.push(entry)
+    } else {
+      movements.push(@movement(entry, previous))
+      openings[entry.gate] = entry.opening
+    }
+  }
+
+  Logbook { movements, repeats }
+}

@@ -1,0 +1,37 @@
+import ./curve { Curve, Point }
+import ./inputs { read_tables }
+import ./units { unit }
+
+// The reservoir rises from 100 to 120 in 200 seconds, and so passes the top of the table halfway.
+fn follow(rows: [(Int, Str, Int)]) -> Logbook {
+  ratings = read_tables("gate,opening,level,flow\nA,0,100,0\nA,0,110,0\nA,2,100,40\nA,2,110,60\n")
+  levels = Curve { points: [Point { x: 0, y: 100 * unit }, Point { x: 200, y: 120 * unit }] }
+  entries =
+    rows.map(((time, gate, opening)) => Entry { line: 0, time, gate, opening: opening * unit })
+  Dam { ratings, levels: Series(levels) }.follow(entries)
+}
+
+fn changes(rows: [(Int, Str, Int)]) -> List<Expected> {
+  follow(rows).movements.map(movement => movement.expected)
+}
+
+test "a change is rated at the reservoir level of its time" {
+  expect changes([(0, "A", 0), (0, "A", 2), (50, "A", 1)])
+    == [:unknown(:first_entry), :change(40 * unit), :change(-25 * unit)]
+}
+
+test "a movement to or from beyond the table has no estimate" {
+  expect changes([(0, "A", 0), (1, "A", 3), (2, "A", 1), (101, "A", 2)])[1..]
+    .all(expected => expected == :unknown(:beyond_table))
+}
+
+test "nor has one with no table or no level" {
+  expect changes([(0, "B", 0), (1, "B", 1)])[1] == :unknown(:no_table)
+  expect changes([(0, "A", 0), (201, "A", 1)])[1] == :unknown(:no_level)
+}
+
+test "only an entry with its own gate's latest opening is a repeat" {
+  logbook = follow([(0, "A", 1), (1, "B", 1), (2, "A", 1), (3, "A", 2), (4, "A", 1)])
+  expect logbook.repeats.map(entry => entry.time) == [2]
+  expect logbook.movements.map(movement => movement.entry.time) == [0, 1, 3, 4]
+}
