@@ -10,3 +10,42 @@ pub fn median(values: [Int]) -> Int? {
 expect median([5, 1, 90]) == 5
 expect median([4, 1, 90, 8]) == 6
 expect median([]) is none
+
+pub fn lower_quartile(values: [Int]) -> Int? { values.sorted().get(values.size / 4) }
+
+// Replaces each value with the median of those within `reach` places of it. Unlike a mean, this
+// removes a spike and leaves a step as sharp as it was. Near an end, the window narrows on both
+// sides, so that it stays centered.
+pub fn running_median(values: [Int], reach: Int) -> List<Int> {
+  require reach >= 0
+
+  // The window holds values[start..end], sorted.
+  var medians = List<Int>(), window = List<Int>(), start = 0, end = 0
+  for center in 0..values.size {
+    half = min(reach, min(center, values.size - 1 - center))
+    while end <= center + half {
+      window.insert(window.partition_point(held => held < values[end]), values[end])
+      end += 1
+    }
+
+    while start < center - half {
+      _ = window.remove(window.partition_point(held => held < values[start]))
+      start += 1
+    }
+
+    medians.push(window[half])
+  }
+
+  medians
+}
+
+expect running_median([1, 1, 50, 1, 1, 7, 7, 7], 1) == [1, 1, 1, 1, 1, 7, 7, 7]
+
+test "a running median matches sorting each window" (readings: List<i8>, reach: u8) {
+  values = readings.map(reading => Int(reading))
+  for center, smoothed in running_median(values, reach) {
+    var half = Int(reach)
+    while center - half < 0 or center + half >= values.size { half -= 1 }
+    expect median(values[center - half..center + half + 1]) == smoothed
+  }
+}

@@ -1,0 +1,115 @@
+// The part of the gauge's flow that came from the dam, and how small a change can be seen in it.
+import ./curve { Curve, Point }
+import ./series { Period, Series, usual_interval }
+import ./statistics { lower_quartile, running_median }
+import ./units { Seconds, minute }
+
+// `travel` is how long the side stream's water takes from its own gauge to the river's.
+pub data SideStream { flow: Series, travel: Seconds = 0 }
+
+pub data Sensitivity { window: Seconds = 30 * minute, min_step: Int? = none }
+
+pub type River {
+  pub readonly flow: Series,  // The side stream is taken out, and the rest is smoothed.
+  pub readonly interval: Seconds,
+  pub readonly reach: Int,  // How many readings on each side went into the smoothing.
+  thresholds: List<Int>,    // At each reading, the largest change that could be just noise.
+}
+
+// A reading is dropped if the side stream's flow isn't known, so its outages are the river's too.
+fn net_flow(gauge: Series, side: SideStream?) -> Series {
+  stream = side else return gauge
+  points = gauge.readings.points.filter_map(point => {
+    some(Point { x: point.x, y: point.y - (try stream.flow.at(point.x - stream.travel)) })
+  })
+
+  Series { readings: Curve { points }, max_gap: gauge.max_gap }
+}
+
+fn smoothed(series: Series, reach: Int) -> Series {
+  var points = List<Point>()
+  for stretch in series.stretches() {
+    for i, y in running_median(stretch.map(point => Int(point.y)), reach) {
+      points.push(Point { x: stretch[i].x, y })
+    }
+  }
+
+  Series { readings: Curve { points }, max_gap: series.max_gap }
+}
+
+// How much the flow changed within a window, when the gauge's whole flow was `flow`.
+data Wobble { flow: Int, size: Int }
+
+// The lower quartile stays true even if gates were moving for much of the time.
+fn typical(by_flow: [Wobble]) -> Wobble {
+  size = lower_quartile(by_flow.map(wobble => wobble.size)) else return Wobble { flow: 0, size: 0 }
+  Wobble { flow: by_flow[by_flow.size / 2].flow, size }
+}
+
+// Gauges are often noisier in high water, so noise is measured both overall and at the top flows.
+data Noise { usual: Wobble, high: Wobble }
+
+const high_water_readings = 200
+
+// Eleven lower quartiles are about five standard deviations of a reading, if the noise is normal.
+const wobbles_in_threshold = 11
+
+// However quiet a gauge is, a change of this share of its flow could be rounding or drift.
+const least_percent_of_flow = 2
+
+fn measure_noise(net: [Point], totals: [Int], reach: Int) -> Noise {
+  var wobbles = List<Wobble>()
+  for i in reach..net.size {
+    wobbles.push(Wobble { flow: totals[i], size: (net[i].y - net[i - reach].y).abs() })
+  }
+
+  wobbles.sort_by_int(wobble => wobble.flow)
+  highest = wobbles.last_items(min(high_water_readings, wobbles.size / 2))
+  Noise { usual: typical(wobbles), high: typical(highest) }
+}
+
+fn Noise.threshold(self, flow: Int) -> Int {
+  var wobble = @usual.size
+  if flow > @usual.flow and @high.flow > @usual.flow and @high.size > @usual.size {
+    // Noise grows no faster than in proportion to the flow, and never by more than the flow does.
+    growth = F64(@high.size - @usual.size) / F64(@high.flow - @usual.flow)
+    limit = min(F64(@high.size) / F64(@high.flow), 1.0)
+    wobble += (min(growth, limit) * F64(flow - @usual.flow)).to_int() else panic("a flow fits")
+  }
+
+  max(wobbles_in_threshold * wobble, flow * least_percent_of_flow / 100)
+}
+
+pub fn River.new(gauge: Series, side: SideStream?, sensitivity: Sensitivity) -> River {
+  interval = usual_interval(gauge.readings)
+  reach = if 0 < interval < sensitivity.window { sensitivity.window / interval } else { 1 }
+  net = net_flow(gauge, side)
+  points = net.readings.points[..]
+  thresholds = if sensitivity.min_step is some(given) {
+    List.filled(points.size, given)
+  } else {
+    whole = smoothed(gauge, reach).readings
+    totals = points.map(point => Int(whole.at(point.x) else panic("the gauge was read then")))
+    noise = measure_noise(points, totals, reach)
+    totals.map(total => noise.threshold(total))
+  }
+
+  River { flow: smoothed(net, reach), interval, reach, thresholds }
+}
+
+// How far the smoothing looks on each side of a reading.
+pub fn River.window(self) -> Seconds { @reach * @interval }
+
+// The largest change that could be just noise, going by the readings in and beside the period.
+pub fn River.threshold(self, period: Period) -> Int {
+  points = @flow.readings.points
+  first = max(points.partition_point(point => point.x <= period.start) - 1, 0)
+  end = min(points.partition_point(point => point.x < period.end) + 1, points.size)
+  @thresholds[first..end].max() else 0
+}
+
+// Returns none if the period touches an outage.
+pub fn River.change(self, period: Period) -> Int? {
+  if not @flow.covers(period) { return none }
+  (try @flow.at(period.end)) - (try @flow.at(period.start))
+}

@@ -1,0 +1,43 @@
+import random
+import ./samples { quarter_hourly, river_of }
+import ./units { hour, unit }
+
+fn River.flows(self) -> List<Int> { @flow.readings.points.map(point => point.y / unit) }
+
+fn River.threshold_at(self, time: Seconds) -> Int { @threshold(Period { start: time, end: time }) }
+
+test "the side stream is subtracted as it was when its water set out" {
+  side = SideStream { flow: quarter_hourly([1, 1, 9, 9, 9, 9]), travel: 15 * minute }
+  river = River(quarter_hourly([21, 21, 21, 29, 29, 29]), side, Sensitivity {})
+  expect river.flows() == [20, 20, 20, 20, 20]
+}
+
+test "an outage of the side stream's gauge is an outage" {
+  side = SideStream { flow: quarter_hourly([1, 1, -1, 1, 1]) }
+  river = River(quarter_hourly([9, 9, 9, 9, 9]), side, Sensitivity {})
+  expect river.flow.outages() == [Period { start: 15 * minute, end: 45 * minute }]
+  expect river.change(Period { start: 0, end: hour }) is none
+}
+
+test "a spike is smoothed away, but not by readings from across an outage" {
+  expect river_of([(5, 3), (90, 1), (5, 3)]).flows() == [5, 5, 5, 5, 5, 5, 5]
+  expect river_of([(5, 3), (-1, 1), (90, 1), (-1, 1), (5, 3)]).flows() == [5, 5, 5, 90, 5, 5, 5]
+}
+
+test "a quiet gauge's threshold is a share of its flow, unless one is given" {
+  expect river_of([(100, 9)]).threshold_at(hour) == 2 * unit
+  expect River(quarter_hourly([100, 100]), none, Sensitivity { min_step: 7 }).threshold_at(0) == 7
+}
+
+test "the threshold follows the noise, which may grow with the flow" {
+  high_noise = each(40, 200)
+  var rng = random.new(1), flows = List<Int>()
+  for i in 0..2000 {
+    (flow, noise) = if i < 1600 { (1000, 40) } else { (5000, high_noise) }
+    flows.push(flow + ((F64(noise) * rng.normal()).to_int() else panic("it's small")))
+  }
+
+  river = River(quarter_hourly(flows), none, Sensitivity {})
+  expect 4 * 40 <= river.threshold_at(10 * hour) / unit <= 7 * 40
+  expect 4 * high_noise <= river.threshold_at(450 * hour) / unit <= 7 * high_noise
+}
