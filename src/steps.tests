@@ -1,0 +1,46 @@
+import random
+import ./river { Sensitivity }
+import ./samples { quarter_hourly, river_of }
+import ./units { minute, unit }
+
+// Each step's time and rise in minutes, with its size between them.
+fn steps_of(spells: [(Int, Int)]) -> List<(Int, Int, Int)> {
+  find_steps(river_of(spells))
+    .map(step => (step.time / minute, step.size / unit, step.rise / minute))
+}
+
+test "a sharp step is placed between its two readings" {
+  expect steps_of([(10, 8), (30, 8), (25, 8)]) == [(112, 20, 15), (232, -5, 15)]
+}
+
+test "a change that arrives slowly is one step" {
+  expect steps_of([(10, 8), (15, 1), (20, 1), (25, 1), (30, 8)]) == [(135, 20, 60)]
+}
+
+test "two changes merge if they're close, and not if they're an hour apart" {
+  expect steps_of([(10, 8), (20, 2), (40, 8)]).map(step => step.1) == [30]
+  expect steps_of([(10, 8), (20, 4), (40, 8)]).map(step => step.1) == [10, 20]
+}
+
+test "a spike, a tiny change and a change during an outage aren't steps" {
+  expect steps_of([(10, 8), (90, 2), (10, 8)]).is_empty()
+  expect steps_of([(100, 8), (101, 8)]).is_empty()
+  expect steps_of([(10, 8), (-1, 1), (90, 8)]).is_empty()
+}
+
+test "a year of noise has no steps" {
+  var rng = random.new(7), flows = List<Int>()
+  for _ in 0..365 * 96 {
+    flows.push(1000 + ((30.0 * rng.normal()).to_int() else panic("small")))
+  }
+
+  expect find_steps(River(quarter_hourly(flows), none, Sensitivity {})).is_empty()
+}
+
+test "steps never overlap, or reach across an outage" (spells: List<(i8, u8)>) {
+  river = river_of(spells.map(((flow, readings)) => (Int(flow), Int(readings) % 8)))
+  steps = find_steps(river)
+  expect steps.all(step => river.flow.covers(step.extent))
+  expect steps.all(step => step.extent.start <= step.time <= step.extent.end)
+  for i in 1..steps.size { expect steps[i - 1].extent.end <= steps[i].extent.start }
+}
