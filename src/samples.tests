@@ -1,5 +1,8 @@
 // Small inputs for the tests of several modules.
 import ./curve { Curve, Point }
+import ./groups { Group }
+import ./inputs { Entry }
+import ./movements { Movement }
 import ./river { River, Sensitivity }
 import ./series { Series }
 import ./units { minute, unit }
@@ -14,4 +17,14 @@ pub fn quarter_hourly(flows: [Int]) -> Series {
 pub fn river_of(spells: [(Int, Int)]) -> River {
   flows = spells.flat_map(((flow, readings)) => List.filled(readings, flow))
   River(quarter_hourly(flows), none, Sensitivity {})
+}
+
+pub fn movement(minutes: Int, change: Int, gate: Str = "A") -> Movement {
+  entry = Entry { line: 2, time: minutes * minute, gate, opening: unit }
+  Movement { entry, previous: 0, expected: :change(change * unit) }
+}
+
+// Each movement is given as its minute and its expected change.
+pub fn group_of(moves: [(Int, Int)]) -> Group {
+  Group { movements: moves.map(((minutes, change)) => movement(minutes, change)) }
 }

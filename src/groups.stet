@@ -1,0 +1,78 @@
+// Gathers the movements that the river would show as one change.
+import ./movements { Movement, Unknown }
+import ./series { Period }
+import ./units { Seconds }
+
+// One movement or more, in order of time.
+pub data Group { movements: List<Movement> } where movements.size > 0
+
+pub fn Group.start(self) -> Seconds { @movements[0].entry.time }
+pub fn Group.end(self) -> Seconds { @movements[@movements.size - 1].entry.time }
+
+// When the movements would reach the gauge, if they took this long.
+pub fn Group.delayed(self, delay: Seconds) -> Period {
+  Period { start: @start() + delay, end: @end() + delay }
+}
+
+// Whether the groups are cut exactly where the log has a pause of `spacing` or more.
+pub spec fn are_cut_at_pauses(groups: [Group], spacing: Int) -> Bool {
+  (every i in 1..groups.size { groups[i].start() - groups[i - 1].end() >= spacing })
+    and every group in groups { group.has_no_pause(spacing) }
+}
+
+pub spec fn Group.has_no_pause(self, spacing: Int) -> Bool {
+  every i in 1..@movements.size {
+    @movements[i].entry.time - @movements[i - 1].entry.time < spacing
+  }
+}
+
+// The movements have to be in order of time.
+pub fn group_movements(movements: [Movement], spacing: Seconds) -> List<Group> {
+  claim result.flat_map(group => group.movements) == movements
+  claim are_cut_at_pauses(result, spacing)
+
+  var groups = List<Group>(), start = 0
+  while start < movements.size {
+    var end = start + 1
+    while end < movements.size
+        and movements[end].entry.time - movements[end - 1].entry.time < spacing {
+      end += 1
+    }
+
+    groups.push(Group { movements: movements[start..end] })
+    start = end
+  }
+
+  groups
+}
+
+// What the tables say of a whole group.
+pub data Forecast {
+  change: Int,
+  largest: Int,   // The size of the whole change or of the biggest movement, whichever is more.
+  time: Seconds,  // The movements' mean time, weighted by their sizes.
+}
+
+// Why the group has no forecast, if it has none.
+pub fn Group.unknown(self) -> Unknown? {
+  for movement in @movements {
+    if movement.expected is :unknown(why) { return why }
+  }
+
+  none
+}
+
+pub fn Group.forecast(self) -> Forecast? {
+  var change = 0, largest = 0, weight = 0.0, weighted_delay = 0.0
+  for movement in @movements {
+    :change(size) = movement.expected else return none
+    change += size
+    largest = max(largest, size.abs())
+    weight += F64(size.abs())
+    weighted_delay += F64(size.abs()) * F64(movement.entry.time - @start())
+  }
+
+  delay = if weight > 0.0 { weighted_delay / weight } else { 0.0 }
+  time = @start() + (delay.to_int() else panic("a mean of times is a time"))
+  Forecast { change, largest: max(largest, change.abs()), time }
+}

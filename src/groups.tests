@@ -1,0 +1,21 @@
+import ./samples { group_of, movement }
+import ./units { hour, minute, unit }
+
+test "a group goes on until the log pauses for long enough" {
+  log = [0, 0, 59, 118, 178, 300].map(minutes => movement(minutes, 5))
+  expect group_movements(log, hour).map(group => group.movements.size) == [4, 1, 1]
+  expect group_movements([], hour).is_empty()
+}
+
+test "a group's forecast adds up its movements" {
+  expect group_of([(0, 30), (40, -10)]).forecast()
+    == Forecast { change: 20 * unit, largest: 30 * unit, time: 10 * minute }
+  expect group_of([(5, 0)]).forecast() == Forecast { change: 0, largest: 0, time: 5 * minute }
+}
+
+test "one movement with no estimate leaves its whole group with none" {
+  beyond = Movement { ..movement(5, 0), expected: :unknown(:beyond_table) }
+  group = Group { movements: [movement(0, 30), beyond] }
+  expect group.forecast() is none
+  expect group.unknown() == :beyond_table
+}
