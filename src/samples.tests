@@ -4,7 +4,8 @@ import ./groups { Group }
 import ./inputs { Entry }
 import ./movements { Movement }
 import ./river { River, Sensitivity }
-import ./series { Series }
+import ./series { Period, Series }
+import ./steps { Step }
 import ./units { minute, unit }
 
 // A reading every quarter of an hour from time 0, where -1 is a missed one.
@@ -27,4 +28,10 @@ pub fn movement(minutes: Int, change: Int, gate: Str = "A") -> Movement {
 // Each movement is given as its minute and its expected change.
 pub fn group_of(moves: [(Int, Int)]) -> Group {
   Group { movements: moves.map(((minutes, change)) => movement(minutes, change)) }
+}
+
+pub fn sharp_step(minutes: Int, size: Int) -> Step {
+  time = minutes * minute
+  extent = Period { start: time - 20 * minute, end: time + 20 * minute }
+  Step { time, size: size * unit, rise: 15 * minute, extent }
 }

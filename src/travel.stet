@@ -1,0 +1,117 @@
+// Estimates how long a change takes to reach the gauge. Each logged change votes for its delay to
+// every step of a like size, and the true delay is the one that they share.
+import ./groups { Forecast }
+import ./river { River }
+import ./series { Period }
+import ./statistics { median }
+import ./steps { Step }
+import ./units { Seconds, hour, minute }
+
+// What the user knows or allows. Whatever is none is estimated.
+pub data Hints {
+  travel: Seconds? = none,
+  max_travel: Seconds = 12 * hour,
+  tolerance: Seconds? = none,
+}
+
+pub type Source = given | estimated(agreeing: Int, watched: Int)
+
+pub data Timing {
+  travel: Seconds,
+  tolerance: Seconds,  // How early or late a change may arrive and still be on time.
+  rise: Seconds,       // How long one change usually takes to pass the gauge.
+  source: Source = :given,
+} where travel >= 0, tolerance >= 0, rise >= 0
+
+pub table NoEstimate | reason: Str {
+  too_few            | "too few movements match steps in the river at any one delay"
+  ambiguous          | "more than one delay fits the log about as well"
+}
+
+const search_stride = 5 * minute
+const full_vote = 100
+
+// A step gets a full vote if it's exactly the expected size.
+data Vote { delay: Seconds, weight: Int, rise: Seconds }
+data Ballot { time: Seconds, votes: List<Vote> }
+
+// Entries are rounded by hand, readings are some way apart, and high water travels faster than low.
+fn least_tolerance(river: River) -> Seconds { max(20 * minute, river.interval * 3 / 4) }
+fn slack(river: River, delay: Seconds) -> Seconds { max(least_tolerance(river), delay / 6) }
+
+fn cast_ballot(forecast: Forecast, steps: [Step], river: River, longest: Seconds) -> Ballot? {
+  search = Period {
+    start: forecast.time - slack(river, 0),
+    end: forecast.time + longest + slack(river, longest),
+  }
+
+  expected = forecast.change.abs()
+  if expected <= river.threshold(search) { return none }
+  var votes = List<Vote>()
+  for step in steps[steps.partition_point(each_step => each_step.time < search.start)..] {
+    if step.time > search.end { break }
+    measured = step.size * forecast.change.sign()
+    weight = full_vote * min(measured, expected) / max(measured, expected)
+    if 4 * weight >= full_vote {
+      votes.push(Vote { delay: step.time - forecast.time, weight, rise: step.rise })
+    }
+  }
+
+  Ballot { time: forecast.time, votes }
+}
+
+// Each ballot's best vote for a delay within `margin` of this one.
+fn votes_near(ballots: [Ballot], delay: Seconds, margin: Seconds) -> List<Vote> {
+  ballots.filter_map(ballot => {
+    near = ballot.votes.filter(vote => (vote.delay - delay).abs() <= margin)
+    some(near[try near.find_max_by(vote => vote.weight)])
+  })
+}
+
+fn elect(ballots: [Ballot], river: River, longest: Seconds) -> (Seconds, Source) {
+  latest = ballots.flat_map(ballot => ballot.votes.map(vote => vote.delay)).max()
+    else fail NoEstimate.too_few
+  var scores = List<(Seconds, Int)>()
+  for delay in 0..=min(longest, max(latest, 0)) by search_stride {
+    scores.push((delay, votes_near(ballots, delay, slack(river, delay)).sum(vote => vote.weight)))
+  }
+
+  (peak, best) = scores.max_by(score => score.1) else panic("a delay of 0 is always tried")
+  agreeing = votes_near(ballots, peak, slack(river, peak))
+  middle = median(agreeing.map(vote => vote.delay)) else fail NoEstimate.too_few
+
+  // Just below a dam, a step that's placed between two readings can seem to come first.
+  travel = max(middle, 0)
+  watched = ballots.count(
+    ballot => river.flow.at(ballot.time + travel) is not none
+      or ballot.votes.any(vote => (vote.delay - peak).abs() <= slack(river, peak))
+  )
+  if agreeing.size < 2 or 3 * agreeing.size < watched { fail NoEstimate.too_few }
+
+  // The more of the log that the winner leaves unexplained, the more clearly it has to win.
+  lead = full_vote / 2 + (watched - agreeing.size) * full_vote / 4
+  for (delay, score) in scores {
+    is_rival = (delay - travel).abs() > slack(river, delay) + slack(river, travel)
+    if is_rival and score > 0 and score + lead > best { fail NoEstimate.ambiguous }
+  }
+
+  (travel, :estimated(agreeing.size, watched))
+}
+
+pub fn estimate_timing(forecasts: [Forecast], steps: [Step], river: River, hints: Hints) -> Timing {
+  longest = if hints.travel is some(given) { 2 * given } else { hints.max_travel }
+  ballots = forecasts.filter_map(forecast => cast_ballot(forecast, steps, river, longest))
+  (travel, source) = if hints.travel is some(given) {
+    (given, Source.given)
+  } else {
+    elect(ballots, river, longest)
+  }
+
+  // Scatter beyond a third of the travel time is put down to the log, and not to the river.
+  widest = max(least_tolerance(river), travel / 3)
+  arrivals = votes_near(ballots, travel, widest)
+  rise = median(arrivals.map(vote => vote.rise)) else river.window()
+  scatter = median(arrivals.map(vote => (vote.delay - travel).abs())) else 0
+  tolerance = max(max(least_tolerance(river), rise / 3), min(5 * scatter, widest))
+  Timing { travel, tolerance: hints.tolerance else tolerance, rise, source }
+}
