@@ -1,0 +1,52 @@
+// The rule that classes a group of movements, once the river has been measured.
+import ./groups { Forecast }
+import ./movements { Unknown }
+
+pub type Verdict = confirmed | contradicted(Conflict) | uncheckable(Obstacle)
+pub type Conflict = no_change | wrong_way | too_little | too_much
+pub type Obstacle = no_forecast(Unknown) | no_travel_time | outage | too_small | unsteady
+
+pub type Percent = Int where 0 <= it < 100
+
+// What the river did while a group was due at the gauge.
+pub data Sighting {
+  change: Int,
+  threshold: Int,              // The largest change that could be just noise.
+  drift: Int = 0,              // How far the river was likely to move by itself.
+  is_disturbed: Bool = false,  // Whether something else was passing the gauge too.
+} where threshold >= 0
+
+// How far a measured change may be from the forecast and still agree with it.
+pub fn allowance(forecast: Forecast, threshold: Int, tolerance: Percent) -> Int {
+  max(threshold, forecast.largest * tolerance / 100)
+}
+
+pub fn judge(forecast: Forecast, seen: Sighting, tolerance: Percent) -> Verdict {
+  spec error = (seen.change - forecast.change).abs()
+  spec is_close = error <= seen.threshold or 100 * error <= tolerance * forecast.largest
+  claim if result is :confirmed { is_close }
+  claim if result is :contradicted(_) { not is_close }
+
+  // A river that stood still, or went the other way, never confirms anything.
+  claim if result is :confirmed {
+    seen.change.abs() > seen.threshold and seen.change.sign() == forecast.change.sign()
+  }
+
+  allowed = allowance(forecast, seen.threshold, tolerance)
+  excess = seen.change - forecast.change
+  if excess.abs() <= allowed {
+    // Agreement means nothing if no movement at all would have agreed as well.
+    is_visible = forecast.change.abs() > allowed and seen.change.abs() > seen.threshold
+    return if is_visible { :confirmed } else { :uncheckable(:too_small) }
+  }
+
+  could_be_drift = min(seen.drift, 0) - allowed <= excess <= max(seen.drift, 0) + allowed
+  if seen.is_disturbed or could_be_drift { return :uncheckable(:unsteady) }
+  :contradicted(conflict(forecast.change, seen))
+}
+
+fn conflict(expected: Int, seen: Sighting) -> Conflict {
+  if seen.change.abs() <= seen.threshold + seen.drift.abs() { return :no_change }
+  if seen.change.sign() == -expected.sign() { return :wrong_way }
+  if seen.change.abs() < expected.abs() { :too_little } else { :too_much }
+}
