@@ -1,0 +1,137 @@
+// Pairs each group with the steps that arrived when it was due, and has it judged.
+import ./groups { Group }
+import ./river { River }
+import ./series { Period }
+import ./steps { Step }
+import ./travel { Timing }
+import ./units { Seconds }
+import ./verdict { Obstacle, Percent, Sighting, Verdict, judge }
+
+pub data Finding { group: Group, verdict: Verdict, measured: Int? = none, steps: List<Step> = [] }
+
+// How far apart two changes have to be to show as two steps, if each takes `rise` to pass.
+pub fn resolution(river: River, rise: Seconds) -> Seconds {
+  2 * river.window() + rise - river.interval
+}
+
+// Movements closer than this could merge in the river, or both be on time for the same step.
+pub fn spacing(river: River, timing: Timing) -> Seconds {
+  max(resolution(river, timing.rise), 2 * timing.tolerance + 1)
+}
+
+// The positions of a run of steps.
+data Span { first: Int, end: Int }
+
+fn arrived_within(steps: [Step], due: Period, margin: Seconds) -> Span {
+  Span {
+    first: steps.partition_point(step => step.time < due.start - margin),
+    end: steps.partition_point(step => step.time <= due.end + margin),
+  }
+}
+
+// Noise can break a slow change into pieces, so a step that's on time brings its close neighbors.
+// That reaches less than halfway to the next group, so no step is paired twice.
+fn own_steps(steps: [Step], due: Period, river: River, timing: Timing) -> Span {
+  on_time = arrived_within(steps, due, timing.tolerance)
+  if on_time.first == on_time.end { return on_time }
+  arrived_within(steps, due, (spacing(river, timing) - 1) / 2)
+}
+
+// How far the river would have moved over the period, if it was going one way on both sides of it.
+// Returns none if there's an outage in the period or on either side.
+fn drift_over(river: River, period: Period) -> Int? {
+  if not river.flow.covers(period) { return none }
+  before = try river.change(Period { start: period.start - river.window(), end: period.start })
+  after = try river.change(Period { start: period.end, end: period.end + river.window() })
+  if before.sign() * after.sign() <= 0 { return 0 }
+
+  // Anything faster than half the threshold is a step, and not a drift.
+  rate = min(min(before.abs(), after.abs()), river.threshold(period) / 2) * before.sign()
+  some(rate.mul_div(period.end - period.start, river.window(), :down) else panic("a drift fits"))
+}
+
+fn observe(
+  river: River,
+  steps: [Step],
+  own: Span,
+  due: Period,
+  timing: Timing,
+  expected: Int,
+) -> Sighting? {
+  claim if result is not none { watched(river, due, timing) }
+
+  margin = timing.tolerance + timing.rise / 2
+  var start = due.start - margin, end = due.end + margin
+  if own.first < own.end {
+    start = min(start, steps[own.first].extent.start)
+    end = max(end, steps[own.end - 1].extent.end)
+  }
+
+  whole = Period { start, end }
+  drift = try drift_over(river, whole)
+
+  // The flow is compared across the whole time, and not just across the steps, so that changes too
+  // small to be steps still add up. Steps that aren't this group's are left out.
+  if steps.get(own.first - 1) is some(earlier) { start = max(start, earlier.extent.end) }
+  if steps.get(own.end) is some(later) { end = min(end, later.extent.start) }
+  Sighting {
+    change: if start < end { try river.change(Period { start, end }) } else { 0 },
+    threshold: river.threshold(whole),
+    drift,
+    is_disturbed: is_disturbed(river, steps, own, due, timing, expected),
+  }
+}
+
+// Whether the group's change could be hidden in some other one, such as a flood.
+fn is_disturbed(
+  river: River,
+  steps: [Step],
+  own: Span,
+  due: Period,
+  timing: Timing,
+  expected: Int,
+) -> Bool {
+  longest = due.end - due.start + timing.rise + spacing(river, timing) / 2
+  if steps[own.first..own.end].any(step => step.rise > longest) { return true }
+
+  // A neighbor that looks like this group's change is more likely that change, wrongly timed.
+  [own.first - 1, own.end].any(position => {
+    step = steps.get(position) else return false
+    was_passing = step.extent.start < due.end + timing.tolerance
+      and step.extent.end > due.start - timing.tolerance
+    was_passing and (step.rise > longest or 2 * (step.size - expected).abs() > expected.abs())
+  })
+}
+
+// Whether the river was being measured for all the time that a change could have been on time.
+pub spec fn watched(river: River, due: Period, timing: Timing) -> Bool {
+  river.flow.was_working(due.start - timing.tolerance, due.end + timing.tolerance)
+}
+
+pub fn check_group(
+  group: Group,
+  river: River,
+  steps: [Step],
+  timing: Timing,
+  tolerance: Percent,
+) -> Finding {
+  claim result.group == group
+  claim result.verdict is :uncheckable(_) or watched(river, group.delayed(timing.travel), timing)
+
+  due = group.delayed(timing.travel)
+  own = own_steps(steps, due, river, timing)
+  forecast = group.forecast()
+  sighting = observe(river, steps, own, due, timing, forecast?.change else 0)
+  verdict = if forecast is some(expected) and sighting is some(seen) {
+    judge(expected, seen, tolerance)
+  } else {
+    unchecked(group, :outage)
+  }
+
+  Finding { group, verdict, measured: sighting?.change, steps: steps[own.first..own.end] }
+}
+
+// A gap in the dam's own records is named ahead of any other obstacle.
+pub fn unchecked(group: Group, obstacle: Obstacle) -> Verdict {
+  :uncheckable(if group.unknown() is some(why) { :no_forecast(why) } else { obstacle })
+}
