@@ -11,7 +11,9 @@ pub data Finding { group: Group, verdict: Verdict, measured: Int? = none, steps:
 
 // How far apart two changes have to be to show as two steps, if each takes `rise` to pass.
 pub fn resolution(river: River, rise: Seconds) -> Seconds {
-  2 * river.window() + rise - river.interval
+  // Changes in one direction merge if their windows overlap, and opposite ones are smoothed away
+  // unless the flow between them lasts longer than a window.
+  rise + max(2 * river.window() - river.interval, river.window() + river.interval)
 }
 
 // Movements closer than this could merge in the river, or both be on time for the same step.
@@ -30,10 +32,11 @@ fn arrived_within(steps: [Step], due: Period, margin: Seconds) -> Span {
 }
 
 // Noise can break a slow change into pieces, so a step that's on time brings its close neighbors.
+// So does a group that's spread over time, whose movements may cancel except at its two edges.
 // That reaches less than halfway to the next group, so no step is paired twice.
 fn own_steps(steps: [Step], due: Period, river: River, timing: Timing) -> Span {
   on_time = arrived_within(steps, due, timing.tolerance)
-  if on_time.first == on_time.end { return on_time }
+  if on_time.first == on_time.end and due.start == due.end { return on_time }
   arrived_within(steps, due, (spacing(river, timing) - 1) / 2)
 }
 

@@ -27,7 +27,8 @@ fn moving_runs(river: River, points: [Point]) -> List<Run> {
 
     is_rising = change > 0
     taken = runs.last()?.last else 0
-    if first < taken and runs[runs.size - 1].is_rising == is_rising {
+    follows_on = runs.size > 0 and (first < taken or last == taken + 1)
+    if follows_on and runs[runs.size - 1].is_rising == is_rising {
       runs[runs.size - 1].last = last
     } else {
       runs.push(Run { first: max(first, taken), last, is_rising })

@@ -17,6 +17,12 @@ test "a change that arrives slowly is one step" {
   expect steps_of([(10, 8), (15, 1), (20, 1), (25, 1), (30, 8)]) == [(135, 20, 60)]
 }
 
+test "so is one that's compared from each reading to the next" {
+  gauge = quarter_hourly([10, 10, 10, 10, 15, 20, 25, 25, 25, 25])
+  river = River(gauge, none, Sensitivity { window: 15 * minute })
+  expect find_steps(river).map(step => step.size) == [15 * unit]
+}
+
 test "two changes merge if they're close, and not if they're an hour apart" {
   expect steps_of([(10, 8), (20, 2), (40, 8)]).map(step => step.1) == [30]
   expect steps_of([(10, 8), (20, 4), (40, 8)]).map(step => step.1) == [10, 20]

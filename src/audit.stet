@@ -1,0 +1,51 @@
+// The whole comparison of a log with the river.
+import ./groups { Group, group_movements }
+import ./inputs { Entry }
+import ./movements { Dam }
+import ./pairing { Finding, check_group, resolution, spacing, unchecked }
+import ./river { River }
+import ./steps { Step, find_steps }
+import ./travel { Hints, NoEstimate, Timing, estimate_timing }
+import ./units { Seconds }
+import ./verdict { Percent }
+
+pub data Criteria { hints: Hints = Hints {}, flow_tolerance: Percent = 20 }
+
+pub type Travel = known(Timing) | unknown(NoEstimate)
+
+pub data Audit {
+  travel: Travel,
+  spacing: Seconds,  // Movements closer together than this were grouped.
+  findings: List<Finding>,
+  repeats: List<Entry>,
+  unmatched: List<Step>,
+}
+
+fn find_travel(groups: [Group], steps: [Step], river: River, hints: Hints) -> Travel {
+  forecasts = groups.filter_map(group => group.forecast())
+  timing = estimate_timing(forecasts, steps, river, hints) catch why { return :unknown(why) }
+  :known(timing)
+}
+
+fn without(steps: [Step], used: [Step]) -> List<Step> {
+  extents = Set.of(used.map(step => step.extent))
+  steps.filter(step => not extents.has(step.extent))
+}
+
+pub fn audit(entries: [Entry], dam: Dam, river: River, criteria: Criteria) -> Audit {
+  logbook = dam.follow(entries.sorted_by(entry => entry.time))
+  steps = find_steps(river)
+
+  // How much the river blurs a change isn't known until the timing is, so a rough grouping is
+  // used to find that.
+  rough = max(resolution(river, river.window()), 1)
+  travel = find_travel(group_movements(logbook.movements, rough), steps, river, criteria.hints)
+  apart = if travel is :known(timing) { spacing(river, timing) } else { rough }
+  findings = group_movements(logbook.movements, apart).map(group => match travel {
+    :known(timing) => check_group(group, river, steps, timing, criteria.flow_tolerance)
+    :unknown(_) => Finding { group, verdict: unchecked(group, :no_travel_time) }
+  })
+
+  unmatched = without(steps, findings.flat_map(finding => finding.steps))
+  Audit { travel, spacing: apart, findings, repeats: logbook.repeats, unmatched }
+}

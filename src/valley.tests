@@ -1,0 +1,87 @@
+// A simulated dam and river, where the truth is known. Its water is worked out in floats, by a
+// formula of its own, and not by the program's code.
+import random
+import ./audit { Audit, Criteria, audit }
+import ./curve { Curve, Point }
+import ./inputs { Entry, read_tables }
+import ./movements { Dam }
+import ./river { River, Sensitivity, SideStream }
+import ./series { Period, Series }
+import ./units { Seconds, hour, minute, unit }
+
+// What really happened. A gate passes 20 for each unit of opening, and starts at an opening of 2.
+pub data Move { time: Seconds, gate: Text, from: Int, to: Int }
+
+pub data Valley {
+  moves: List<Move>,
+  travel: Seconds = 100 * minute,
+  ramp: Seconds = 30 * minute,
+  interval: Seconds = 15 * minute,
+  noise: F64 = 0.005,     // As a share of the flow.
+  share_of_b: F64 = 1.0,  // How much of its rated flow gate B really passes.
+  outages: List<Period> = [],
+  seed: u64 = 1,
+}
+
+// Moves of gates A and B, each from `least_pause` to twelve hours more than that after the last.
+pub fn random_moves(seed: u64, count: Int, least_pause: Seconds) -> List<Move> {
+  var rng = random.new(seed), moves = List<Move>(), openings = [2, 2], time = 24 * hour
+  for _ in 0..count {
+    time += least_pause + rng.below(720) * minute
+    gate = rng.below(2)
+    to = (openings[gate] + 1 + rng.below(4)) % 5
+    moves.push(Move { time, gate: ["A", "B"][gate], from: openings[gate], to })
+    openings[gate] = to
+  }
+
+  moves
+}
+
+// The first two entries give the starting openings, and each line's number is its position.
+pub fn Valley.true_log(self) -> List<Entry> {
+  var log = List<Entry>()
+  for gate in ["A", "B"] {
+    log.push(Entry { line: log.size, time: 0, gate, opening: 2 * unit })
+  }
+
+  for move in @moves {
+    log.push(Entry { line: log.size, time: move.time, gate: move.gate, opening: move.to * unit })
+  }
+
+  log
+}
+
+fn reading(time: Seconds, flow: F64) -> Point {
+  Point { x: time, y: (flow * F64(unit)).to_int() else panic("it's a small river") }
+}
+
+fn Valley.from_dam(self, time: Seconds) -> F64 {
+  var flow = 40.0 + 40.0 * @share_of_b
+  for move in @moves {
+    arrived = (F64(time - move.time - @travel) / F64(@ramp) + 0.5).clamp(0.0, 1.0)
+    share = if move.gate == "B" { @share_of_b } else { 1.0 }
+    flow += 20.0 * F64(move.to - move.from) * share * arrived
+  }
+
+  flow
+}
+
+pub fn Valley.river(self) -> River {
+  var rng = random.new(@seed), gauge = List<Point>(), side = List<Point>()
+  for time in 0..(@moves.last()?.time else 0) + 48 * hour by @interval {
+    // The side stream has a sudden spate every 31 hours, as large as a gate movement.
+    stream = if time % (31 * hour) < 7 * hour { 40.0 } else { 10.0 }
+    side.push(reading(time, stream))
+    flow = (@from_dam(time) + stream) * (1.0 + @noise * rng.normal())
+    if not @outages.any(out => out.start <= time <= out.end) { gauge.push(reading(time, flow)) }
+  }
+
+  stream = SideStream { flow: Series(Curve { points: side }) }
+  River(Series(Curve { points: gauge }), stream, Sensitivity {})
+}
+
+pub fn Valley.audit_log(self, log: [Entry], criteria: Criteria = Criteria {}) -> Audit {
+  ratings = read_tables("gate,opening,level,flow\nA,0,9,0\nA,4,9,80\nB,0,9,0\nB,4,9,80\n")
+  levels = Curve { points: [reading(0, 9.0), reading(10_000 * hour, 9.0)] }
+  audit(log, Dam { ratings, levels: Series(levels) }, @river(), criteria)
+}
