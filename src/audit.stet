@@ -49,3 +49,9 @@ pub fn audit(entries: [Entry], dam: Dam, river: River, criteria: Criteria) -> Au
   unmatched = without(steps, findings.flat_map(finding => finding.steps))
   Audit { travel, spacing: apart, findings, repeats: logbook.repeats, unmatched }
 }
+
+// Whether the river disagrees with the log anywhere. What can't be checked doesn't count.
+pub fn Audit.has_discrepancies(self) -> Bool {
+  @findings.any(finding => finding.verdict is :contradicted(_))
+    or (@travel is :known(_) and not @unmatched.is_empty())
+}

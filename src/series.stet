@@ -16,10 +16,10 @@ pub fn usual_interval(readings: Curve) -> Seconds {
   intervals[(intervals.size - 1) / 2]
 }
 
-// With no `max_gap`, a single missed reading is an outage.
-pub fn Series.new(take readings: Curve, max_gap: Seconds? = none) -> Series {
-  gap = max_gap else (usual_interval(readings) * 3 / 2)
-  Series { readings, max_gap: gap }
+// A single missed reading is an outage, unless the gap that it leaves is within `allowed_gap`.
+pub fn Series.new(take readings: Curve, allowed_gap: Seconds = 0) -> Series {
+  max_gap = max(allowed_gap, usual_interval(readings) * 3 / 2)
+  Series { readings, max_gap }
 }
 
 // Whether the record reaches both ends of the period, with no outage anywhere in it.

@@ -1,0 +1,180 @@
+// Puts an audit into words.
+import unicode { Align }
+import zone { Zone }
+import ./audit { Audit }
+import ./movements { Movement }
+import ./pairing { Finding }
+import ./river { River }
+import ./series { Period }
+import ./steps { Step }
+import ./units { Seconds, show_change, show_duration, show_exact }
+import ./verdict { Verdict }
+
+pub fn report(audit: Audit, river: River, local: Zone) -> Text {
+  parts: List<Text> = [
+    summary(audit, river, local),
+    section("Steps in the river that match nothing in the log", unmatched(audit, river, local)),
+    section("Outages of the gauge or the side stream's gauge", outages(river, local)),
+    section("Movements", movements(audit.findings, local)),
+  ]
+
+  parts.join("\n")
+}
+
+fn section(title: Str, body: Str) -> Text {
+  if body.is_empty() { return "{title}: none\n" }
+  var text = "{title}:\n"
+  for line in body.lines() { text.add("  {line.trim_end()}\n") }
+  text
+}
+
+// A table with no rows is left out, headings and all.
+fn table_of(headings: List<Text>, rows: List<List<Text>>, alignments: [Align] = []) -> Text {
+  if rows.is_empty() { "" } else { unicode.format_table([headings] + rows, alignments) }
+}
+
+fn show_time(time: Seconds, local: Zone) -> Text {
+  moment = Moment.checked_from_seconds(time) else return "(beyond the calendar)"
+  local.format("%F %H:%M", moment)
+}
+
+fn summary(audit: Audit, river: River, local: Zone) -> Text {
+  verdicts = audit.findings.flat_map(finding => finding.group.movements.map(_ => finding.verdict))
+  confirmed = verdicts.count(verdict => verdict is :confirmed)
+  contradicted = verdicts.count(verdict => verdict is :contradicted(_))
+  uncheckable = verdicts.count(verdict => verdict is :uncheckable(_))
+  var text = "{verdicts.size.with_noun("movement", "movements")}: {confirmed} confirmed, "
+  text.add("{contradicted} contradicted, {uncheckable} impossible to check.\n")
+  if not audit.repeats.is_empty() {
+    others = audit.repeats.size.with_noun("other entry only repeats", "other entries only repeat")
+    text.add("{others} a gate's opening.\n")
+  }
+
+  points = river.flow.readings.points[..]
+  if points.first() is some(first) and points.last() is some(last) {
+    text.add("The river is known from {show_time(first.x, local)} to {show_time(last.x, local)}")
+    text.add(" ({local.name() else "UTC"}).\n")
+  } else {
+    text.add("The river has no readings that can be used.\n")
+  }
+
+  text + travel(audit)
+}
+
+fn travel(audit: Audit) -> Text {
+  match audit.travel {
+    :unknown(why) =>
+      "Travel time: unknown, as {why.reason}.\nNothing can be paired without it. Give --travel.\n"
+    :known(timing) => {
+      source = match timing.source {
+        :given => "as given"
+        :estimated(agreeing, watched) => "estimated from {agreeing} of {watched} logged changes"
+      }
+
+      "Travel time: {show_duration(timing.travel)}, {source}, give or take "
+        + "{show_duration(timing.tolerance)}.\n"
+        + "Movements less than {show_duration(audit.spacing)} apart are judged as a group.\n"
+    }
+  }
+}
+
+fn unmatched(audit: Audit, river: River, local: Zone) -> Text {
+  var rows = List<List<Text>>()
+  for step in audit.unmatched {
+    at_dam: Text = if audit.travel is :known(timing) {
+      show_time(step.time - timing.travel, local)
+    } else {
+      "?"
+    }
+
+    rows.push([
+      show_time(step.time, local),
+      at_dam,
+      show_change(step.size),
+      likely_cause(step, audit, river),
+    ])
+  }
+
+  table_of(["At the gauge", "At the dam", "Change", "What it may be"], rows, [:left, :left, :right])
+}
+
+fn likely_cause(step: Step, audit: Audit, river: River) -> Text {
+  :known(timing) = audit.travel else return "unknown without a travel time"
+  around = Period {
+    start: step.extent.start - river.window(),
+    end: step.extent.end + river.window(),
+  }
+
+  if not river.flow.covers(around) { return "uncertain, as readings are missing beside it" }
+  if step.rise > timing.rise + 2 * audit.spacing {
+    return "natural, as it took {show_duration(step.rise)}"
+  }
+
+  if audit.findings.first() is some(first) and step.time - timing.travel < first.group.start() {
+    return "a movement from before the log begins"
+  }
+
+  "an unlogged movement"
+}
+
+fn outages(river: River, local: Zone) -> Text {
+  var rows = List<List<Text>>()
+  for outage in river.flow.outages() {
+    length = show_duration(outage.end - outage.start)
+    rows.push([show_time(outage.start, local), show_time(outage.end, local), length])
+  }
+
+  table_of(["From", "To", "Length"], rows)
+}
+
+fn show_verdict(verdict: Verdict) -> Text {
+  match verdict {
+    :confirmed => "confirmed"
+    :contradicted(:no_change) => "contradicted: the river didn't change then"
+    :contradicted(:wrong_way) => "contradicted: the river went the other way"
+    :contradicted(:too_little) => "contradicted: the river changed by less"
+    :contradicted(:too_much) => "contradicted: the river changed by more"
+    :uncheckable(:no_forecast(why)) => "impossible to check: {why.reason}"
+    :uncheckable(:no_travel_time) => "impossible to check: the travel time is unknown"
+    :uncheckable(:outage) => "impossible to check: gauge readings are missing"
+    :uncheckable(:too_small) => "impossible to check: the net change is too small to see"
+    :uncheckable(:unsteady) => "impossible to check: the river was changing anyway"
+  }
+}
+
+fn movement_cells(movement: Movement, local: Zone) -> List<Text> {
+  entry = movement.entry
+  previous: Text = if movement.previous is some(opening) { show_exact(opening) } else { "?" }
+  expected: Text = if movement.expected is :change(size) { show_change(size) } else { "?" }
+  opening = "{previous} -> {show_exact(entry.opening)}"
+  ["{entry.line}", show_time(entry.time, local), entry.gate, opening, expected]
+}
+
+fn movements(findings: [Finding], local: Zone) -> Text {
+  var rows = List<List<Text>>(), groups = 0
+  for finding in findings {
+    measured: Text = if finding.measured is some(change) { show_change(change) } else { "?" }
+    verdict = show_verdict(finding.verdict)
+    if finding.group.movements is [only] {
+      rows.push(movement_cells(only, local) + [measured, verdict])
+      continue
+    }
+
+    groups += 1
+    for movement in finding.group.movements {
+      rows.push(movement_cells(movement, local) + ["group {groups}", verdict])
+    }
+
+    total: Text = if finding.group.forecast() is some(sum) { show_change(sum.change) } else { "?" }
+    rows.push(["", "group {groups} in all", "", "", total, measured])
+  }
+
+  table_of(["Line", "Time", "Gate", "Opening", "Expected", "Measured", "Verdict"], rows, [
+    :right,
+    :left,
+    :left,
+    :left,
+    :right,
+    :right,
+  ])
+}
