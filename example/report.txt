@@ -5,9 +5,12 @@ Movements less than 1h30m apart are judged as a group.
 
 Steps in the river that match nothing in the log:
   At the gauge      At the dam        Change  What it may be
-  2026-05-05 01:30  2026-05-05 00:01   -16.9  an unlogged movement
   2026-05-06 00:29  2026-05-05 23:00   +13.5  an unlogged movement
   2026-05-06 04:30  2026-05-06 03:01   -13.6  an unlogged movement
+
+Likely clock mistakes:
+  Line  Logged at         River says        Entry is  What it may be
+     9  2026-05-05 01:00  2026-05-05 00:01  59m late  daylight saving, or a misread hour
 
 Outages of the gauge or the side stream's gauge:
   From              To                Length

@@ -1,4 +1,5 @@
 // The whole comparison of a log with the river.
+import ./clocks { Mistake, Search }
 import ./groups { Group, group_movements }
 import ./inputs { Entry }
 import ./movements { Dam }
@@ -6,10 +7,14 @@ import ./pairing { Finding, check_group, resolution, spacing, unchecked }
 import ./river { River }
 import ./steps { Step, find_steps }
 import ./travel { Hints, NoEstimate, Timing, estimate_timing }
-import ./units { Seconds }
+import ./units { Seconds, hour }
 import ./verdict { Percent }
 
-pub data Criteria { hints: Hints = Hints {}, flow_tolerance: Percent = 20 }
+pub data Criteria {
+  hints: Hints = Hints {},
+  flow_tolerance: Percent = 20,
+  max_shift: Seconds = 3 * hour,
+}
 
 pub type Travel = known(Timing) | unknown(NoEstimate)
 
@@ -18,6 +23,7 @@ pub data Audit {
   spacing: Seconds,  // Movements closer together than this were grouped.
   findings: List<Finding>,
   repeats: List<Entry>,
+  mistakes: List<Mistake>,
   unmatched: List<Step>,
 }
 
@@ -46,8 +52,21 @@ pub fn audit(entries: [Entry], dam: Dam, river: River, criteria: Criteria) -> Au
     :unknown(_) => Finding { group, verdict: unchecked(group, :no_travel_time) }
   })
 
-  unmatched = without(steps, findings.flat_map(finding => finding.steps))
-  Audit { travel, spacing: apart, findings, repeats: logbook.repeats, unmatched }
+  free = without(steps, findings.flat_map(finding => finding.steps))
+  var mistakes = List<Mistake>()
+  if travel is :known(timing) {
+    search = Search {
+      river,
+      timing,
+      tolerance: criteria.flow_tolerance,
+      max_shift: criteria.max_shift,
+    }
+
+    mistakes = search.find_mistakes(findings, free)
+  }
+
+  unmatched = without(free, mistakes.flat_map(mistake => mistake.steps))
+  Audit { travel, spacing: apart, findings, repeats: logbook.repeats, mistakes, unmatched }
 }
 
 // Whether the river disagrees with the log anywhere. What can't be checked doesn't count.

@@ -65,3 +65,29 @@ test "with no travel time, nothing can be checked until one is given" {
   criteria = Criteria { hints: Hints { travel: valley.travel } }
   expect valley.audit_log(valley.true_log(), criteria).verdict_on(2) == :confirmed
 }
+
+test "entries made by a clock that was an hour fast are found, and don't skew the travel time" {
+  valley = Valley { moves: random_moves(2, 12, 4 * hour) }
+  log = valley.true_log().map(entry => {
+    Entry { ..entry, time: if entry.line >= 10 { entry.time + hour } else { entry.time } }
+  })
+
+  result = valley.audit_log(log)
+  expect result.mistakes.map(mistake => mistake.group.movements[0].entry.line) == [10, 11, 12, 13]
+  expect result.mistakes.all(it => it.slip == :one_hour and (it.shift - hour).abs() < 5 * minute)
+  expect result.contradicted().size == 4 and result.unmatched == []
+}
+
+test "however wrong the log is, each entry and each step is accounted for once" (
+  seed: u64,
+  shifts: [i8; 6],
+) {
+  valley = Valley { moves: random_moves(seed, 12, 0), seed }
+  var log = valley.true_log()
+  for i, shift in shifts { log[2 + 2 * i].time += Int(shift) * 6 * minute }
+  result = valley.audit_log(log, Criteria { hints: Hints { travel: valley.travel } })
+  classed = result.findings.flat_map(finding => finding.group.movements.map(it => it.entry))
+  expect (classed + result.repeats).sorted_by(entry => entry.line) == log
+  paired = result.findings.flat_map(it => it.steps) + result.mistakes.flat_map(it => it.steps)
+  expect (paired + result.unmatched).sorted_by(step => step.time) == find_steps(valley.river())
+}

@@ -32,6 +32,7 @@ data Options {
   travel: Length?,  // how long a change takes to reach the gauge, in place of the estimate
   max_travel: Length = 12h,  // the longest travel time to try
   time_tolerance: Length?,  // how early or late a change may arrive, in place of the estimate
+  max_shift: Length = 3h,  // the largest clock mistake to look for, besides 12h and 24h
   flow_tolerance: Percent = 20,  // how far a change may be from the expected size
   min_step: Flow?,  // take changes up to this size for noise, in place of the estimate
   window: Length = 30m,  // how far to smooth on each side of a reading
@@ -83,7 +84,7 @@ fn Options.criteria(self) -> Criteria {
     tolerance: @time_tolerance?.seconds(),
   }
 
-  Criteria { hints, flow_tolerance: @flow_tolerance }
+  Criteria { hints, flow_tolerance: @flow_tolerance, max_shift: @max_shift.seconds() }
 }
 
 fn run(options: Options) -> u8 {

@@ -44,6 +44,8 @@ test "a true log is reported in full, with exit code 0" with scenarios {
 
     Steps in the river that match nothing in the log: none
 
+    Likely clock mistakes: none
+
     Outages of the gauge or the side stream's gauge: none
 
     Movements:

@@ -2,6 +2,7 @@
 import unicode { Align }
 import zone { Zone }
 import ./audit { Audit }
+import ./clocks { Mistake }
 import ./movements { Movement }
 import ./pairing { Finding }
 import ./river { River }
@@ -14,6 +15,7 @@ pub fn report(audit: Audit, river: River, local: Zone) -> Text {
   parts: List<Text> = [
     summary(audit, river, local),
     section("Steps in the river that match nothing in the log", unmatched(audit, river, local)),
+    section("Likely clock mistakes", clock_mistakes(audit.mistakes, local)),
     section("Outages of the gauge or the side stream's gauge", outages(river, local)),
     section("Movements", movements(audit.findings, local)),
   ]
@@ -115,6 +117,22 @@ fn likely_cause(step: Step, audit: Audit, river: River) -> Text {
   }
 
   "an unlogged movement"
+}
+
+fn clock_mistakes(mistakes: [Mistake], local: Zone) -> Text {
+  var rows = List<List<Text>>()
+  for mistake in mistakes {
+    logged = mistake.group.start()
+    rows.push([
+      mistake.group.movements.map(movement => "{movement.entry.line}").join(","),
+      show_time(logged, local),
+      show_time(logged - mistake.shift, local),
+      "{show_duration(mistake.shift.abs())} {if mistake.shift > 0 { "late" } else { "early" }}",
+      mistake.slip?.hint else "a miswritten time",
+    ])
+  }
+
+  table_of(["Line", "Logged at", "River says", "Entry is", "What it may be"], rows, [:right])
 }
 
 fn outages(river: River, local: Zone) -> Text {

@@ -1,0 +1,95 @@
+// Looks for the contradicted movements among the steps that nothing was paired with.
+import ./groups { Group }
+import ./pairing { Finding, spacing }
+import ./river { River }
+import ./steps { Step }
+import ./travel { Timing }
+import ./units { Seconds }
+import ./verdict { Percent, Sighting, allowance, judge }
+
+// The usual ways to write down a wrong time.
+pub table Slip | size: Seconds | hint: Str {
+  one_hour     | 3600          | "daylight saving, or a misread hour"
+  half_day     | 43_200        | "a.m. and p.m. mixed up"
+  one_day      | 86_400        | "the wrong date"
+}
+
+pub data Mistake {
+  group: Group,
+  shift: Seconds,  // How much later the log says it was than the river does.
+  slip: Slip?,
+  steps: List<Step>,
+}
+
+// Beyond `max_shift`, only a usual slip is believed, or any like step that day would do.
+pub data Search { river: read River, timing: Timing, tolerance: Percent, max_shift: Seconds }
+
+// The parts of a contradicted group that would explain it, if they had happened at another time.
+fn Search.suspects(self, finding: Finding) -> List<Group> {
+  :contradicted(conflict) = finding.verdict else return []
+  forecast = finding.group.forecast() else panic("what's contradicted has a forecast")
+  measured = finding.measured else panic("what's contradicted was measured")
+  var suspects = List<Group>()
+  if conflict is :no_change { suspects.push(finding.group) }
+  if finding.group.movements.size == 1 { return suspects }
+
+  threshold = @river.threshold(finding.group.delayed(@timing.travel))
+  allowed = allowance(forecast, threshold, @tolerance)
+  for movement in finding.group.movements {
+    if movement.expected is :change(size) and (forecast.change - size - measured).abs() <= allowed {
+      suspects.push(Group { movements: [movement] })
+    }
+  }
+
+  suspects
+}
+
+// Every run of free steps that would have confirmed the group, if it had been on time.
+fn Search.matches(self, group: Group, free: [Step]) -> List<Mistake> {
+  forecast = group.forecast() else panic("a suspect has a forecast")
+  due = forecast.time + @timing.travel
+  length = group.end() - group.start() + spacing(@river, @timing) / 2
+  reach = max(@max_shift, Slip.one_day.size + @timing.tolerance) + length
+  var matches = List<Mistake>()
+  for first in arrived_before(free, due - reach)..arrived_before(free, due + reach) {
+    steps = free[first..arrived_before(free, free[first].time + length + 1)]
+    shift = due - (steps[0].time + steps[steps.size - 1].time) / 2
+    slip = Slip.all.first_where(usual => (shift.abs() - usual.size).abs() <= @timing.tolerance)
+    if slip is none and shift.abs() > @max_shift { continue }
+    seen = Sighting {
+      change: steps.sum(step => step.size),
+      threshold: @river.threshold(steps[0].extent),
+    }
+
+    if judge(forecast, seen, @tolerance) is :confirmed {
+      matches.push(Mistake { group, shift, slip, steps })
+    }
+  }
+
+  matches
+}
+
+fn arrived_before(steps: [Step], time: Seconds) -> Int {
+  steps.partition_point(step => step.time < time)
+}
+
+// The smallest shifts are settled first, and each finding and each step is used at most once.
+pub fn Search.find_mistakes(self, findings: [Finding], free: [Step]) -> List<Mistake> {
+  var candidates = List<(Int, Mistake)>()
+  for position, finding in findings {
+    for suspect in @suspects(finding) {
+      for mistake in @matches(suspect, free) { candidates.push((position, mistake)) }
+    }
+  }
+
+  candidates.sort_by_int(candidate => candidate.1.shift.abs())
+  var mistakes = List<Mistake>(), explained = Set<Int>(), used = Set<Step>()
+  for (position, mistake) in candidates {
+    if explained.has(position) or mistake.steps.any(step => used.has(step)) { continue }
+    explained.add(position)
+    used.extend(mistake.steps)
+    mistakes.push(mistake)
+  }
+
+  mistakes.sorted_by(mistake => mistake.group.start())
+}

@@ -1,0 +1,46 @@
+import ./samples { group_of, river_of, sharp_step }
+import ./units { minute, unit }
+
+fn unseen(moves: [(Int, Int)]) -> Finding {
+  Finding { group: group_of(moves), verdict: :contradicted(:no_change), measured: 0 }
+}
+
+// Each mistake's logged minute and its shift in minutes, on a river with no travel time.
+fn shifts(findings: [Finding], steps: [(Int, Int)]) -> List<(Int, Int)> {
+  river = river_of([(10, 300)])
+  timing = Timing { travel: 0, tolerance: 20 * minute, rise: 15 * minute }
+  Search { river, timing, tolerance: 20, max_shift: 180 * minute }.find_mistakes(
+    findings,
+    steps.map(((minutes, size)) => sharp_step(minutes, size)),
+  ).map(mistake => (mistake.group.start() / minute, mistake.shift / minute))
+}
+
+test "a near shift or a usual slip is believed, and no other" {
+  way = each(1, -1)
+  for shift in [45, 180, 715, 1450] {
+    expect shifts([unseen([(2000, 20)])], [(2000 - shift * way, 20)]) == [(2000, shift * way)]
+  }
+
+  expect shifts([unseen([(2000, 20)])], [(2000 - each(181, 600, 1500) * way, 20)]) == []
+}
+
+test "a step of another size or direction isn't the missing movement" {
+  expect shifts([unseen([(100, 20)])], [(160, each(-20, 15, 25))]) == []
+}
+
+test "a step goes to the nearer of two entries, and an entry to the nearer of two steps" {
+  expect shifts([unseen([(100, 20)]), unseen([(300, 20)])], [(240, 20)]) == [(300, 60)]
+  expect shifts([unseen([(300, 20)])], [(180, 20), (360, 20)]) == [(300, -60)]
+}
+
+test "a whole group may be mistimed, or just one of its entries" {
+  expect shifts([unseen([(200, 20), (240, 20)])], [(80, 20), (120, 20)]) == [(200, 120)]
+  group = group_of([(200, 30), (210, 20)])
+  partly = Finding { group, verdict: :contradicted(:too_little), measured: 30 * unit }
+  expect shifts([partly], [(930, 20)]) == [(210, -720)]
+}
+
+test "an entry in an outage isn't called mistimed" {
+  finding = Finding { group: group_of([(100, 20)]), verdict: :uncheckable(:outage) }
+  expect shifts([finding], [(220, 20)]) == []
+}
