@@ -12,6 +12,11 @@ Likely clock mistakes:
   Line  Logged at         River says        Entry is  What it may be
      9  2026-05-05 01:00  2026-05-05 00:01  59m late  daylight saving, or a misread hour
 
+Gates against their tables:
+  Gate   Changes  Of expected  Finding
+  North        5         101%  no persistent discrepancy
+  South        3          83%  persistently passes less than expected
+
 Outages of the gauge or the side stream's gauge:
   From              To                Length
   2026-05-05 17:00  2026-05-05 20:00  3h

@@ -1,5 +1,6 @@
 // The whole comparison of a log with the river.
 import ./clocks { Mistake, Search }
+import ./gates { GateRecord, assess_gates }
 import ./groups { Group, group_movements }
 import ./inputs { Entry }
 import ./movements { Dam }
@@ -13,6 +14,7 @@ import ./verdict { Percent }
 pub data Criteria {
   hints: Hints = Hints {},
   flow_tolerance: Percent = 20,
+  gate_tolerance: Percent = 10,
   max_shift: Seconds = 3 * hour,
 }
 
@@ -25,6 +27,7 @@ pub data Audit {
   repeats: List<Entry>,
   mistakes: List<Mistake>,
   unmatched: List<Step>,
+  gates: List<GateRecord>,
 }
 
 fn find_travel(groups: [Group], steps: [Step], river: River, hints: Hints) -> Travel {
@@ -53,7 +56,7 @@ pub fn audit(entries: [Entry], dam: Dam, river: River, criteria: Criteria) -> Au
   })
 
   free = without(steps, findings.flat_map(finding => finding.steps))
-  var mistakes = List<Mistake>()
+  var mistakes = List<Mistake>(), gates = List<GateRecord>()
   if travel is :known(timing) {
     search = Search {
       river,
@@ -63,14 +66,16 @@ pub fn audit(entries: [Entry], dam: Dam, river: River, criteria: Criteria) -> Au
     }
 
     mistakes = search.find_mistakes(findings, free)
+    gates = assess_gates(findings, mistakes, river, timing.travel, criteria.gate_tolerance)
   }
 
   unmatched = without(free, mistakes.flat_map(mistake => mistake.steps))
-  Audit { travel, spacing: apart, findings, repeats: logbook.repeats, mistakes, unmatched }
+  Audit { travel, spacing: apart, findings, repeats: logbook.repeats, mistakes, unmatched, gates }
 }
 
 // Whether the river disagrees with the log anywhere. What can't be checked doesn't count.
 pub fn Audit.has_discrepancies(self) -> Bool {
   @findings.any(finding => finding.verdict is :contradicted(_))
+    or @gates.any(record => record.discrepancy is not none)
     or (@travel is :known(_) and not @unmatched.is_empty())
 }

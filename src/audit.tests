@@ -91,3 +91,12 @@ test "however wrong the log is, each entry and each step is accounted for once" 
   paired = result.findings.flat_map(it => it.steps) + result.mistakes.flat_map(it => it.steps)
   expect (paired + result.unmatched).sorted_by(step => step.time) == find_steps(valley.river())
 }
+
+test "a gate that passes less than its table says is named, and a sound one isn't" {
+  valley = Valley { moves: random_moves(3, 20, 3 * hour), share_of_b: each(0.0, 0.6, 0.85, 1.0) }
+  result = valley.audit_log(valley.true_log())
+  [a, b] = result.gates else panic("there are two gates")
+  expect a.discrepancy is none
+  expect b.discrepancy?.way == if valley.share_of_b < 1.0 { :less } else { none }
+  expect result.has_discrepancies() == (valley.share_of_b < 1.0)
+}

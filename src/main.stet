@@ -34,6 +34,7 @@ data Options {
   time_tolerance: Length?,  // how early or late a change may arrive, in place of the estimate
   max_shift: Length = 3h,  // the largest clock mistake to look for, besides 12h and 24h
   flow_tolerance: Percent = 20,  // how far a change may be from the expected size
+  gate_tolerance: Percent = 10,  // how far a gate may keep differing from its table
   min_step: Flow?,  // take changes up to this size for noise, in place of the estimate
   window: Length = 30m,  // how far to smooth on each side of a reading
   allow_gap: Length = 0s,  // don't take a gap this long between flow readings for an outage
@@ -84,7 +85,12 @@ fn Options.criteria(self) -> Criteria {
     tolerance: @time_tolerance?.seconds(),
   }
 
-  Criteria { hints, flow_tolerance: @flow_tolerance, max_shift: @max_shift.seconds() }
+  Criteria {
+    hints,
+    flow_tolerance: @flow_tolerance,
+    gate_tolerance: @gate_tolerance,
+    max_shift: @max_shift.seconds(),
+  }
 }
 
 fn run(options: Options) -> u8 {

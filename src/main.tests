@@ -46,6 +46,10 @@ test "a true log is reported in full, with exit code 0" with scenarios {
 
     Likely clock mistakes: none
 
+    Gates against their tables:
+      Gate  Changes  Of expected  Finding
+      A           2         100%  too few changes were measured to say
+
     Outages of the gauge or the side stream's gauge: none
 
     Movements:

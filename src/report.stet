@@ -3,6 +3,7 @@ import unicode { Align }
 import zone { Zone }
 import ./audit { Audit }
 import ./clocks { Mistake }
+import ./gates { Comparison, GateRecord, least_comparisons, usual_percent }
 import ./movements { Movement }
 import ./pairing { Finding }
 import ./river { River }
@@ -12,14 +13,18 @@ import ./units { Seconds, show_change, show_duration, show_exact }
 import ./verdict { Verdict }
 
 pub fn report(audit: Audit, river: River, local: Zone) -> Text {
-  parts: List<Text> = [
-    summary(audit, river, local),
-    section("Steps in the river that match nothing in the log", unmatched(audit, river, local)),
-    section("Likely clock mistakes", clock_mistakes(audit.mistakes, local)),
-    section("Outages of the gauge or the side stream's gauge", outages(river, local)),
-    section("Movements", movements(audit.findings, local)),
-  ]
+  var parts: List<Text> = [summary(audit, river, local)]
+  steps = unmatched(audit, river, local)
+  parts.push(section("Steps in the river that match nothing in the log", steps))
 
+  // With no travel time nobody looked for these, so it would be wrong to say that there are none.
+  if audit.travel is :known(_) {
+    parts.push(section("Likely clock mistakes", clock_mistakes(audit.mistakes, local)))
+    parts.push(section("Gates against their tables", gates(audit.gates, local)))
+  }
+
+  parts.push(section("Outages of the gauge or the side stream's gauge", outages(river, local)))
+  parts.push(section("Movements", movements(audit.findings, local)))
   parts.join("\n")
 }
 
@@ -133,6 +138,34 @@ fn clock_mistakes(mistakes: [Mistake], local: Zone) -> Text {
   }
 
   table_of(["Line", "Logged at", "River says", "Entry is", "What it may be"], rows, [:right])
+}
+
+fn gates(records: [GateRecord], local: Zone) -> Text {
+  var rows = List<List<Text>>()
+  for record in records {
+    if record.gates.size > 1 and record.discrepancy is none { continue }
+    rows.push([
+      record.gates.join(" + "),
+      "{record.comparisons.size}",
+      show_share(record.comparisons),
+      standing(record, local),
+    ])
+  }
+
+  table_of(["Gate", "Changes", "Of expected", "Finding"], rows, [:left, :right, :right])
+}
+
+fn show_share(comparisons: [Comparison]) -> Text {
+  if usual_percent(comparisons) is some(percent) { "{percent}%" } else { "?" }
+}
+
+fn standing(record: GateRecord, local: Zone) -> Text {
+  if record.comparisons.size < least_comparisons { return "too few changes were measured to say" }
+  found = record.discrepancy else return "no persistent discrepancy"
+  text = "persistently passes {found.way.name} than expected"
+  if found.evidence.size == record.comparisons.size { return text }
+  (first, last) = (found.evidence[0], found.evidence[found.evidence.size - 1])
+  "{text}: {show_share(found.evidence)} from {show_time(first.time, local)} to {show_time(last.time, local)}"
 }
 
 fn outages(river: River, local: Zone) -> Text {

@@ -82,20 +82,25 @@ fn elect(ballots: [Ballot], river: River, longest: Seconds) -> (Seconds, Source)
 
   // Just below a dam, a step that's placed between two readings can seem to come first.
   travel = max(middle, 0)
-  watched = ballots.count(
+  watched = ballots.filter(
     ballot => river.flow.at(ballot.time + travel) is not none
       or ballot.votes.any(vote => (vote.delay - peak).abs() <= slack(river, peak))
   )
-  if agreeing.size < 2 or 3 * agreeing.size < watched { fail NoEstimate.too_few }
+
+  // A change with no like step at any delay, as from a jammed gate, favors no delay over another.
+  // But the more of those there are, the likelier it is that a few others agree by luck.
+  voters = watched.count(ballot => not ballot.votes.is_empty())
+  quorum = if 3 * agreeing.size < watched.size { 4 } else { 2 }
+  if agreeing.size < quorum or 3 * agreeing.size < voters { fail NoEstimate.too_few }
 
   // The more of the log that the winner leaves unexplained, the more clearly it has to win.
-  lead = full_vote / 2 + (watched - agreeing.size) * full_vote / 4
+  lead = full_vote / 2 + (voters - agreeing.size) * full_vote / 4
   for (delay, score) in scores {
     is_rival = (delay - travel).abs() > slack(river, delay) + slack(river, travel)
     if is_rival and score > 0 and score + lead > best { fail NoEstimate.ambiguous }
   }
 
-  (travel, :estimated(agreeing.size, watched))
+  (travel, :estimated(agreeing.size, watched.size))
 }
 
 pub fn estimate_timing(forecasts: [Forecast], steps: [Step], river: River, hints: Hints) -> Timing {

@@ -1,0 +1,37 @@
+import ./samples { movement, river_of }
+import ./units { unit }
+
+// The way and the length of the discrepancy, if changes of 100 were measured like this.
+fn discrepancy(measurements: [Int], threshold: Int = 5) -> (Way, Int)? {
+  comparisons =
+    measurements.map(measured => Comparison { time: 0, expected: 100, measured, threshold })
+  found = try find_discrepancy(comparisons, 10)
+  (found.way, found.evidence.size)
+}
+
+test "a discrepancy needs three movements, and three in every four" {
+  expect discrepancy([80, 89, 70]) == (:less, 3)
+  expect discrepancy([120, 100, 111, 130]) == (:more, 4)
+  expect discrepancy([0, 0]) is none
+  expect discrepancy([90, 90, 90]) is none
+  expect discrepancy([50, 100, 50, 100, 50]) is none
+  expect discrepancy([50, 150, 50, 150, 50, 150]) is none
+}
+
+test "a gate that was blocked for a while is found" {
+  expect discrepancy([100, 100, 100, 60, 60, 60, 60, 100]) == (:less, 4)
+  expect discrepancy([100, 100, 100, 60, 60, 60, 100, 100]) is none
+}
+
+test "noise isn't a discrepancy" { expect discrepancy([85, 85, 85], threshold: 40) is none }
+
+test "of two gates that always move together, neither is blamed alone" {
+  findings = [0, 300, 600].map(minutes => {
+    group = Group { movements: [movement(minutes, 10, "B"), movement(minutes, 10, "A")] }
+    Finding { group, verdict: :contradicted(:too_little), measured: 12 * unit }
+  })
+
+  records = assess_gates(findings, [], river_of([(10, 50)]), 0, 10)
+  expect records.map(it => (it.gates.join("+"), it.discrepancy is not none))
+    == [("B", false), ("A", false), ("A+B", true)]
+}
