@@ -94,6 +94,20 @@ test "a false entry is contradicted, but not in an outage or beyond the tables" 
   })
 }
 
+test "a gauge that froze doesn't contradict the movements that it missed" with scenarios {
+  var gauge = "time,flow\n"
+  for quarter in 0..96 {
+    flow: Text = if quarter < 30 { "30.0{quarter * 3 % 7}" } else { "30.03" }
+    gauge.add("2026-05-04 {(quarter / 4).zero_pad(2)}:{(quarter % 4 * 15).zero_pad(2)},{flow}\n")
+  }
+
+  with_tool(() => {
+    write_file("gauge", gauge)
+    write_file("log", "time,gate,opening\n2026-05-04 00:00,A,3\n2026-05-04 12:00,A,1\n")
+    expect run_command("{files} --travel 1h").stdout.contains("gauge readings are missing")
+  })
+}
+
 test "a file with no rows contradicts nothing" with scenarios {
   name = each("log", "tables", "levels", "gauge")
   travel = each("", " --travel 1h")

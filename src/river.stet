@@ -20,7 +20,11 @@ pub type River {
 fn net_flow(gauge: Series, side: SideStream?) -> Series {
   stream = side else return gauge
   points = gauge.readings.points.filter_map(point => {
-    some(Point { x: point.x, y: point.y - (try stream.flow.at(point.x - stream.travel)) })
+    inflow = try stream.flow.at(point.x - stream.travel)
+
+    // A gauge that reads nothing while the side stream runs into it has failed.
+    if point.y == 0 and inflow > 0 { return none }
+    some(Point { x: point.x, y: point.y - inflow })
   })
 
   Series { readings: Curve { points }, max_gap: gauge.max_gap }

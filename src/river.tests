@@ -19,6 +19,12 @@ test "an outage of the side stream's gauge is an outage" {
   expect river.change(Period { start: 0, end: hour }) is none
 }
 
+test "a reading of nothing is believed only if the side stream is dry too" {
+  side = SideStream { flow: quarter_hourly([1, 1, 1, 0, 0]) }
+  river = River(quarter_hourly([9, 0, 9, 0, 0]), side, Sensitivity {})
+  expect river.flow.outages() == [Period { start: 0, end: 30 * minute }]
+}
+
 test "a spike is smoothed away, but not by readings from across an outage" {
   expect river_of([(5, 3), (90, 1), (5, 3)]).flows() == [5, 5, 5, 5, 5, 5, 5]
   expect river_of([(5, 3), (-1, 1), (90, 1), (-1, 1), (5, 3)]).flows() == [5, 5, 5, 90, 5, 5, 5]
