@@ -3,7 +3,7 @@ import ./clocks { Mistake, Search }
 import ./gates { GateRecord, assess_gates }
 import ./groups { Group, group_movements }
 import ./inputs { Entry }
-import ./movements { Dam }
+import ./movements { Dam, Logbook }
 import ./pairing { Finding, check_group, resolution, spacing, unchecked }
 import ./river { River }
 import ./steps { Step, find_steps }
@@ -28,6 +28,7 @@ pub data Audit {
   mistakes: List<Mistake>,
   unmatched: List<Step>,
   gates: List<GateRecord>,
+  follows_rows: Bool = false,  // Whether the order of the rows was believed over their times.
 }
 
 fn find_travel(groups: [Group], steps: [Step], river: River, hints: Hints) -> Travel {
@@ -41,16 +42,15 @@ fn without(steps: [Step], used: [Step]) -> List<Step> {
   steps.filter(step => not extents.has(step.extent))
 }
 
-pub fn audit(entries: [Entry], dam: Dam, river: River, criteria: Criteria) -> Audit {
-  logbook = dam.follow(entries.sorted_by(entry => entry.time))
-  steps = find_steps(river)
+fn audit_logbook(logbook: Logbook, river: River, steps: [Step], criteria: Criteria) -> Audit {
+  movements = logbook.movements.sorted_by(movement => movement.entry.time)
 
   // How much the river blurs a change isn't known until the timing is, so a rough grouping is
   // used to find that.
   rough = max(resolution(river, river.window()), 1)
-  travel = find_travel(group_movements(logbook.movements, rough), steps, river, criteria.hints)
+  travel = find_travel(group_movements(movements, rough), steps, river, criteria.hints)
   apart = if travel is :known(timing) { spacing(river, timing) } else { rough }
-  findings = group_movements(logbook.movements, apart).map(group => match travel {
+  findings = group_movements(movements, apart).map(group => match travel {
     :known(timing) => check_group(group, river, steps, timing, criteria.flow_tolerance)
     :unknown(_) => Finding { group, verdict: unchecked(group, :no_travel_time) }
   })
@@ -71,6 +71,27 @@ pub fn audit(entries: [Entry], dam: Dam, river: River, criteria: Criteria) -> Au
 
   unmatched = without(free, mistakes.flat_map(mistake => mistake.steps))
   Audit { travel, spacing: apart, findings, repeats: logbook.repeats, mistakes, unmatched, gates }
+}
+
+fn Audit.unexplained(self) -> Int {
+  @findings.count(finding => finding.verdict is :contradicted(_)) - @mistakes.size + @unmatched.size
+}
+
+// A wrong time can put an entry ahead of the one that it followed, which changes the opening that
+// each starts from. But a row may also just have been written up late. So if the rows and the
+// times disagree, both orders are tried, and the river decides.
+pub fn audit(entries: [Entry], dam: Dam, river: River, criteria: Criteria) -> Audit {
+  steps = find_steps(river)
+  in_order = entries.sorted_by(entry => entry.time)
+  by_time = audit_logbook(dam.follow(in_order), river, steps, criteria)
+  if in_order == entries { return by_time }
+
+  by_row = audit_logbook(dam.follow(entries), river, steps, criteria)
+  if by_row.travel is :known(_) and by_row.unexplained() < by_time.unexplained() {
+    return Audit { ..by_row, follows_rows: true }
+  }
+
+  by_time
 }
 
 // Whether the river disagrees with the log anywhere. What can't be checked doesn't count.

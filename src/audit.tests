@@ -1,3 +1,4 @@
+import random
 import ./series { Period }
 import ./units { hour, minute, unit }
 import ./valley { Move, Valley, random_moves }
@@ -99,4 +100,23 @@ test "a gate that passes less than its table says is named, and a sound one isn'
   expect a.discrepancy is none
   expect b.discrepancy?.way == if valley.share_of_b < 1.0 { :less } else { none }
   expect result.has_discrepancies() == (valley.share_of_b < 1.0)
+}
+
+test "an entry whose wrong time puts it ahead of the one before is still found" {
+  var moves = random_moves(4, 8, 3 * hour)
+  last = copy moves[7]
+  moves.push(Move { time: last.time + 7 * hour, gate: last.gate, from: last.to, to: last.from })
+  valley = Valley { moves }
+  var log = valley.true_log()
+  log[10].time -= 12 * hour
+  result = valley.audit_log(log)
+  expect result.follows_rows and result.unmatched == [] and result.verdict_on(9) == :confirmed
+  expect result.mistakes.map(mistake => mistake.slip) == [some(:half_day)]
+}
+
+test "a log whose rows are just shuffled is read by its times" (seed: u64) {
+  valley = Valley { moves: random_moves(5, 12, 3 * hour) }
+  var rows = copy valley.true_log()[2..], rng = random.new(seed)
+  rng.shuffle(edit rows)
+  expect valley.audit_log(valley.true_log()[..2] + rows) == valley.audit_log(valley.true_log())
 }

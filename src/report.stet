@@ -57,6 +57,12 @@ fn summary(audit: Audit, river: River, local: Zone) -> Text {
     text.add("{others} a gate's opening.\n")
   }
 
+  if audit.follows_rows {
+    text.add(
+      "Some logged times are out of order, and the order of the rows fits the river better.\n"
+    )
+  }
+
   points = river.flow.readings.points[..]
   if points.first() is some(first) and points.last() is some(last) {
     text.add("The river is known from {show_time(first.x, local)} to {show_time(last.x, local)}")
