@@ -73,6 +73,10 @@ fn audit_logbook(logbook: Logbook, river: River, steps: [Step], criteria: Criter
   Audit { travel, spacing: apart, findings, repeats: logbook.repeats, mistakes, unmatched, gates }
 }
 
+fn Audit.explained(self) -> Int {
+  @findings.count(finding => finding.verdict is :confirmed) + @mistakes.size
+}
+
 fn Audit.unexplained(self) -> Int {
   @findings.count(finding => finding.verdict is :contradicted(_)) - @mistakes.size + @unmatched.size
 }
@@ -87,7 +91,9 @@ pub fn audit(entries: [Entry], dam: Dam, river: River, criteria: Criteria) -> Au
   if in_order == entries { return by_time }
 
   by_row = audit_logbook(dam.follow(entries), river, steps, criteria)
-  if by_row.travel is :known(_) and by_row.unexplained() < by_time.unexplained() {
+
+  // It isn't enough to have fewer faults, which an order can do by making entries uncheckable.
+  if by_row.explained() > by_time.explained() and by_row.unexplained() < by_time.unexplained() {
     return Audit { ..by_row, follows_rows: true }
   }
 

@@ -120,3 +120,10 @@ test "a log whose rows are just shuffled is read by its times" (seed: u64) {
   rng.shuffle(edit rows)
   expect valley.audit_log(valley.true_log()[..2] + rows) == valley.audit_log(valley.true_log())
 }
+
+test "writing the newest row first doesn't hide a false entry" {
+  log = Valley { moves: [Move { time: 9 * hour, gate: "A", from: 2, to: 4 }] }.true_log()
+  criteria = Criteria { hints: Hints { travel: 0 } }
+  result = Valley { moves: [] }.audit_log(log.reversed(), criteria)
+  expect result.verdict_on(2) == :contradicted(:no_change)
+}
