@@ -47,9 +47,9 @@ fn show_time(time: Seconds, local: Zone) -> Text {
 
 fn summary(audit: Audit, river: River, local: Zone) -> Text {
   verdicts = audit.findings.flat_map(finding => finding.group.movements.map(_ => finding.verdict))
-  confirmed = verdicts.count(verdict => verdict is :confirmed)
-  contradicted = verdicts.count(verdict => verdict is :contradicted(_))
-  uncheckable = verdicts.count(verdict => verdict is :uncheckable(_))
+  confirmed = verdicts.count(verdict => verdict is :confirmed).with_commas()
+  contradicted = verdicts.count(verdict => verdict is :contradicted(_)).with_commas()
+  uncheckable = verdicts.count(verdict => verdict is :uncheckable(_)).with_commas()
   var text = "{verdicts.size.with_noun("movement", "movements")}: {confirmed} confirmed, "
   text.add("{contradicted} contradicted, {uncheckable} impossible to check.\n")
   if not audit.repeats.is_empty() {
