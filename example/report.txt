@@ -14,8 +14,8 @@ Likely clock mistakes:
 
 Gates against their tables:
   Gate   Changes  Of expected  Finding
-  North        5         101%  no persistent discrepancy
-  South        3          83%  persistently passes less than expected
+  North        5         102%  no persistent discrepancy
+  South        3          84%  persistently passes less than expected
 
 Outages of the gauge or the side stream's gauge:
   From              To                Length
@@ -26,16 +26,16 @@ Movements:
      2  2026-05-04 00:00  North  ? -> 0.5             ?   group 1  impossible to check: the gate's earlier opening isn't logged
      3  2026-05-04 00:00  South  ? -> 0.5             ?   group 1  impossible to check: the gate's earlier opening isn't logged
         group 1 in all                                ?    -0.020
-     4  2026-05-04 03:00  North  0.5 -> 1         +17.7     +17.6  confirmed
-     5  2026-05-04 08:00  South  0.5 -> 1         +17.7     +14.5  confirmed
+     4  2026-05-04 03:00  North  0.5 -> 1         +17.7     +17.8  confirmed
+     5  2026-05-04 08:00  South  0.5 -> 1         +17.7     +14.6  confirmed
      6  2026-05-04 13:00  North  1 -> 1.25        +8.32   group 2  confirmed
      7  2026-05-04 13:20  North  1.25 -> 1.5      +8.32   group 2  confirmed
         group 2 in all                            +16.6     +16.9
      8  2026-05-04 18:00  South  1 -> 0.25        -26.7     -22.4  confirmed
      9  2026-05-05 01:00  North  1.5 -> 1         -16.5    +0.010  contradicted: the river didn't change then
-    10  2026-05-05 06:00  South  0.25 -> 0.75     +17.8     +14.8  confirmed
-    11  2026-05-05 11:00  North  1 -> 0.5         -17.4     -17.5  confirmed
+    10  2026-05-05 06:00  South  0.25 -> 0.75     +17.8     +14.9  confirmed
+    11  2026-05-05 11:00  North  1 -> 0.5         -17.4     -17.8  confirmed
     12  2026-05-05 17:00  North  0.5 -> 1         +17.3         ?  impossible to check: gauge readings are missing
-    13  2026-05-06 07:00  South  0.75 -> 2.25         ?     +40.4  impossible to check: the opening or the level is beyond the gate's table
+    13  2026-05-06 07:00  South  0.75 -> 2.25         ?     +40.6  impossible to check: the opening or the level is beyond the gate's table
     14  2026-05-06 12:00  North  1 -> 1.02       +0.645    +0.973  impossible to check: the net change is too small to see
     15  2026-05-06 17:00  North  1.02 -> 0.5      -17.7    -0.355  contradicted: the river didn't change then

@@ -40,6 +40,9 @@ fn own_steps(steps: [Step], due: Period, river: River, timing: Timing) -> Span {
   arrived_within(steps, due, (spacing(river, timing) - 1) / 2)
 }
 
+// No trend lasts for ever, and a busy log can make a group that goes on for months.
+const max_drift_windows = 48
+
 // How far the river would have moved over the period, if it was going one way on both sides of it.
 // Returns none if there's an outage in the period or on either side.
 fn drift_over(river: River, period: Period) -> Int? {
@@ -50,7 +53,22 @@ fn drift_over(river: River, period: Period) -> Int? {
 
   // Anything faster than half the threshold is a step, and not a drift.
   rate = min(min(before.abs(), after.abs()), river.threshold(period) / 2) * before.sign()
-  some(rate.mul_div(period.end - period.start, river.window(), :down) else panic("a drift fits"))
+  length = min(period.end - period.start, max_drift_windows * river.window())
+  some(rate.mul_div(length, river.window(), :down) else panic("a drift fits"))
+}
+
+// A river that stores water gives up the last of a change too slowly for that to be part of the
+// step. Leaving it out would make every gate seem weak.
+fn end_of_tail(river: River, step: Step, timing: Timing) -> Seconds {
+  faint = river.threshold(step.extent) / 16
+  var end = step.extent.end
+  while end + river.window() <= step.extent.end + timing.rise {
+    change = river.change(Period { start: end, end: end + river.window() }) else break
+    if change * step.size.sign() <= faint { break }
+    end += river.window()
+  }
+
+  end
 }
 
 fn observe(
@@ -67,7 +85,7 @@ fn observe(
   var start = due.start - margin, end = due.end + margin
   if own.first < own.end {
     start = min(start, steps[own.first].extent.start)
-    end = max(end, steps[own.end - 1].extent.end)
+    end = max(end, end_of_tail(river, steps[own.end - 1], timing))
   }
 
   whole = Period { start, end }

@@ -38,6 +38,25 @@ test "an outage at another time doesn't matter" {
   expect check([(120, 20)], [(10, 3), (-1, 2), (10, 20)]).verdict == :contradicted(:no_change)
 }
 
+test "a change's slow tail is measured too, for up to one rise after its step" {
+  spells: List<(Int, Int)> = [
+    (1000, 12),
+    (1040, 1),
+    (1060, 1),
+    (1072, 1),
+    (1080, 2),
+    (1086, 2),
+    (1091, 2),
+    (1095, 2),
+    (1098, 2),
+    (1100, 40),
+  ]
+  river = river_of(spells)
+  timing = Timing { travel: hour, tolerance: 20 * minute, rise: 2 * hour }
+  finding = check_group(group_of([(120, 100)]), river, find_steps(river), timing, 20)
+  expect finding.measured == 98 * unit
+}
+
 test "a movement in a flood can't be checked" {
   var spells: List<(Int, Int)> = [(10, each(2, 4, 8))]
   for i in 1..=16 { spells.push((10 + 10 * i, 1)) }

@@ -119,12 +119,16 @@ fn likely_cause(step: Step, audit: Audit, river: River) -> Text {
   }
 
   if not river.flow.covers(around) { return "uncertain, as readings are missing beside it" }
-  if step.rise > timing.rise + 2 * audit.spacing {
-    return "natural, as it took {show_duration(step.rise)}"
+  if step.rise > timing.rise + audit.spacing {
+    return "natural, or several movements, as it took {show_duration(step.rise)}"
   }
 
   if audit.findings.first() is some(first) and step.time - timing.travel < first.group.start() {
     return "a movement from before the log begins"
+  }
+
+  if step.size.abs() <= 2 * river.threshold(step.extent) {
+    return "noise, or a small unlogged movement"
   }
 
   "an unlogged movement"
