@@ -1,10 +1,10 @@
 // The whole comparison of a log with the river.
 import ./clocks { Mistake, Search }
 import ./gates { GateRecord, assess_gates }
-import ./groups { Group, group_movements }
+import ./groups { Group, are_cut_at_pauses, group_movements }
 import ./inputs { Entry }
-import ./movements { Dam, Logbook }
-import ./pairing { Finding, check_group, resolution, spacing, unchecked }
+import ./movements { Dam, Logbook, Movement }
+import ./pairing { Finding, check_group, resolution, spacing, unchecked, watched }
 import ./river { River }
 import ./steps { Step, find_steps }
 import ./travel { Hints, NoEstimate, Timing, estimate_timing }
@@ -42,7 +42,28 @@ fn without(steps: [Step], used: [Step]) -> List<Step> {
   steps.filter(step => not extents.has(step.extent))
 }
 
+// Every movement that has a verdict, as many times as it has one.
+spec fn Audit.classed(self) -> [Movement] { @findings.flat_map(finding => finding.group.movements) }
+
+spec fn Audit.is_grouped(self) -> Bool {
+  are_cut_at_pauses(@findings.map(finding => finding.group), @spacing)
+    and every i in 1..@classed().size { @classed()[i - 1].entry.time <= @classed()[i].entry.time }
+}
+
+// Whether the river was being measured whenever a confirmed or a contradicted group was due.
+spec fn Audit.respects_outages(self, river: River) -> Bool {
+  every finding in @findings {
+    finding.verdict is :uncheckable(_)
+      or (@travel is :known(timing)
+        and watched(river, finding.group.delayed(timing.travel), timing))
+  }
+}
+
 fn audit_logbook(logbook: Logbook, river: River, steps: [Step], criteria: Criteria) -> Audit {
+  claim is_permutation(result.classed(), logbook.movements) and result.repeats == logbook.repeats
+  claim result.is_grouped()
+  claim result.respects_outages(river)
+
   movements = logbook.movements.sorted_by(movement => movement.entry.time)
 
   // How much the river blurs a change isn't known until the timing is, so a rough grouping is
@@ -50,10 +71,18 @@ fn audit_logbook(logbook: Logbook, river: River, steps: [Step], criteria: Criter
   rough = max(resolution(river, river.window()), 1)
   travel = find_travel(group_movements(movements, rough), steps, river, criteria.hints)
   apart = if travel is :known(timing) { spacing(river, timing) } else { rough }
-  findings = group_movements(movements, apart).map(group => match travel {
+  groups = group_movements(movements, apart)
+  findings = groups.map(group => match travel {
     :known(timing) => check_group(group, river, steps, timing, criteria.flow_tolerance)
     :unknown(_) => Finding { group, verdict: unchecked(group, :no_travel_time) }
   })
+
+  proof flat_map_same(
+    findings,
+    finding => finding.group.movements,
+    groups,
+    group => group.movements,
+  )
 
   free = without(steps, findings.flat_map(finding => finding.steps))
   var mistakes = List<Mistake>(), gates = List<GateRecord>()
@@ -85,6 +114,15 @@ fn Audit.unexplained(self) -> Int {
 // each starts from. But a row may also just have been written up late. So if the rows and the
 // times disagree, both orders are tried, and the river decides.
 pub fn audit(entries: [Entry], dam: Dam, river: River, criteria: Criteria) -> Audit {
+  // No entry is lost, and none is classed twice.
+  claim is_permutation(result.classed().map(movement => movement.entry) + result.repeats, entries)
+  claim every movement in result.classed() {
+    if movement.expected is :change(_) { dam.rates(movement) }
+  }
+
+  claim result.is_grouped()
+  claim result.respects_outages(river)
+
   steps = find_steps(river)
   in_order = entries.sorted_by(entry => entry.time)
   by_time = audit_logbook(dam.follow(in_order), river, steps, criteria)

@@ -47,6 +47,11 @@ fn Dam.movement(self, entry: Entry, previous: Amount?) -> Movement {
 
 // Follows each gate through the entries, in the order that they're given.
 pub fn Dam.follow(self, entries: [Entry]) -> Logbook {
+  claim is_permutation(result.movements.map(movement => movement.entry) + result.repeats, entries)
+  claim every movement in result.movements {
+    if movement.expected is :change(_) { @rates(movement) }
+  }
+
   var openings = Map<Text, Amount>(), movements = List<Movement>(), repeats = List<Entry>()
   for entry in entries {
     previous = openings.get(entry.gate)
