@@ -1,6 +1,6 @@
 // The part of the gauge's flow that came from the dam, and how small a change can be seen in it.
 import ./curve { Curve, Point }
-import ./series { Period, Series, usual_interval }
+import ./series { Period, Series, keeps_outages, usual_interval }
 import ./statistics { lower_quartile, running_median }
 import ./units { Seconds, minute }
 
@@ -18,6 +18,8 @@ pub type River {
 
 // A reading is dropped if the side stream's flow isn't known, so its outages are the river's too.
 fn net_flow(gauge: Series, side: SideStream?) -> Series {
+  claim result.is_drawn_from(gauge)
+
   stream = side else return gauge
   points = gauge.readings.points.filter_map(point => {
     inflow = try stream.flow.at(point.x - stream.travel)
@@ -31,13 +33,11 @@ fn net_flow(gauge: Series, side: SideStream?) -> Series {
 }
 
 fn smoothed(series: Series, reach: Int) -> Series {
-  var points = List<Point>()
-  for stretch in series.stretches() {
-    for i, y in running_median(stretch.map(point => Int(point.y)), reach) {
-      points.push(Point { x: stretch[i].x, y })
-    }
-  }
+  claim result.is_drawn_from(series)
 
+  flows =
+    series.stretches().flat_map(stretch => running_median(stretch.map(it => Int(it.y)), reach))
+  points = List.filled_by(flows.size, i => Point { x: series.readings.points[i].x, y: flows[i] })
   Series { readings: Curve { points }, max_gap: series.max_gap }
 }
 
@@ -85,6 +85,13 @@ fn Noise.threshold(self, flow: Int) -> Int {
 }
 
 pub fn River.new(gauge: Series, side: SideStream?, sensitivity: Sensitivity) -> River {
+  // Every outage of the gauge is an outage of the river.
+  claim every start: Int {
+    every end: Int {
+      if result.flow.was_working(start, end) { gauge.was_working(start, end) }
+    }
+  }
+
   interval = usual_interval(gauge.readings)
   reach = if 0 < interval < sensitivity.window { sensitivity.window / interval } else { 1 }
   net = net_flow(gauge, side)
@@ -98,7 +105,17 @@ pub fn River.new(gauge: Series, side: SideStream?, sensitivity: Sensitivity) -> 
     totals.map(total => noise.threshold(total))
   }
 
-  River { flow: smoothed(net, reach), interval, reach, thresholds }
+  flow = smoothed(net, reach)
+  prove flow.is_drawn_from(gauge)
+  prove every start: Int {
+    every end: Int {
+      if flow.was_working(start, end) { gauge.was_working(start, end) }
+    }
+  } by {
+    if flow.was_working(start, end) { keeps_outages(flow, gauge, start, end) }
+  }
+
+  River { flow, interval, reach, thresholds }
 }
 
 // How far the smoothing looks on each side of a reading.

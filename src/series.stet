@@ -33,6 +33,61 @@ pub spec fn Series.was_working(self, start: Int, end: Int) -> Bool {
     }
 }
 
+pub spec fn Series.is_drawn_from(self, source: Series) -> Bool {
+  @max_gap == source.max_gap
+    and every point in @readings.points { source.readings.points.any(other => other.x == point.x) }
+}
+
+// Dropping readings, or changing their values, never hides an outage.
+pub proof fn keeps_outages(part: Series, source: Series, start: Int, end: Int) {
+  require part.is_drawn_from(source), part.was_working(start, end)
+  claim source.was_working(start, end)
+
+  points = source.readings.points
+  kept = part.readings.points
+  prove every j in 0..points.size { points[0].x <= points[j].x <= points[points.size - 1].x } by {
+    keeps_order(source.readings, 0, j)
+    keeps_order(source.readings, j, points.size - 1)
+  }
+
+  prove points[0].x <= kept[0].x and kept[kept.size - 1].x <= points[points.size - 1].x
+  prove every i in 1..points.size {
+    if points[i - 1].x < end and points[i].x > start {
+      points[i].x - points[i - 1].x <= source.max_gap
+    }
+  } by {
+    if points[i - 1].x < end
+        and points[i].x > start
+        and points[i].x - points[i - 1].x > source.max_gap {
+      never_crosses(part, source, start, end, i, kept.size - 1)
+    }
+  }
+}
+
+// Readings that have no gap in the period can't get past the source's outage that ends at `gap`.
+proof fn never_crosses(part: Series, source: Series, start: Int, end: Int, gap: Int, reading: Int) {
+  spec points = source.readings.points
+
+  require part.is_drawn_from(source), part.was_working(start, end)
+  require 1 <= gap < points.size, 0 <= reading < part.readings.points.size
+  require points[gap - 1].x < end, points[gap].x > start
+  require points[gap].x - points[gap - 1].x > source.max_gap
+
+  claim part.readings.points[reading].x <= points[gap - 1].x
+
+  prove every j in 0..points.size {
+    points[j].x <= points[gap - 1].x or points[j].x >= points[gap].x
+  } by {
+    if j < gap {
+      keeps_order(source.readings, j, gap - 1)
+    } else {
+      keeps_order(source.readings, gap, j)
+    }
+  }
+
+  if reading > 0 { never_crosses(part, source, start, end, gap, reading - 1) }
+}
+
 pub fn Series.covers(self, period: Period) -> Bool {
   require period.start <= period.end
   claim result == @was_working(period.start, period.end)
