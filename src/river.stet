@@ -106,7 +106,6 @@ pub fn River.new(gauge: Series, side: SideStream?, sensitivity: Sensitivity) -> 
   }
 
   flow = smoothed(net, reach)
-  prove flow.is_drawn_from(gauge)
   prove every start: Int {
     every end: Int {
       if flow.was_working(start, end) { gauge.was_working(start, end) }

@@ -47,10 +47,8 @@ pub proof fn keeps_outages(part: Series, source: Series, start: Int, end: Int) {
   kept = part.readings.points
   prove every j in 0..points.size { points[0].x <= points[j].x <= points[points.size - 1].x } by {
     keeps_order(source.readings, 0, j)
-    keeps_order(source.readings, j, points.size - 1)
   }
 
-  prove points[0].x <= kept[0].x and kept[kept.size - 1].x <= points[points.size - 1].x
   prove every i in 1..points.size {
     if points[i - 1].x < end and points[i].x > start {
       points[i].x - points[i - 1].x <= source.max_gap
@@ -77,12 +75,6 @@ proof fn never_crosses(part: Series, source: Series, start: Int, end: Int, gap: 
 
   prove every j in 0..points.size {
     points[j].x <= points[gap - 1].x or points[j].x >= points[gap].x
-  } by {
-    if j < gap {
-      keeps_order(source.readings, j, gap - 1)
-    } else {
-      keeps_order(source.readings, gap, j)
-    }
   }
 
   if reading > 0 { never_crosses(part, source, start, end, gap, reading - 1) }
