@@ -42,7 +42,10 @@ data Options {
 }
 
 Options is cli.Cli {
-  zone as "--zone NAME", flow_tolerance as "--flow-tolerance PERCENT", min_step as "--min-step FLOW"
+  zone as "--zone NAME",
+  flow_tolerance as "--flow-tolerance PERCENT",
+  gate_tolerance as "--gate-tolerance PERCENT",
+  min_step as "--min-step FLOW"
 }
 
 type BadInput { message: Text }

@@ -141,3 +141,21 @@ test "bad input is refused with its place, and exit code 2" with scenarios {
       == refusal(`log: line 7: "noon" isn't a time such as 2026-05-04 13:30`)
   })
 }
+
+test "the zone, the gap and the tolerances can be chosen" with scenarios {
+  with_tool(() => {
+    write_file("log", log.replace("03:00", "01:00Z"))
+    expect run_command("{files} --zone Europe/Oslo").stdout.contains("3  2026-05-04 03:00")
+    given = "{files} --travel 1h"
+    expect run_command(given).stdout.contains("1h53m early  a miswritten time")
+    expect run_command("{given} --max-shift 1h").stdout.contains("clock mistakes: none")
+    expect run_command("{given} --time-tolerance 2h").exit_code == 0
+
+    write_file("log", "{log}2026-05-04 15:00,A,4\n")
+    write_file("gauge", flows([(0, 7), (4, 21), (10, 14), (16, 28), (20, -1), (21, 28)]))
+    expect run_command(files).stdout.contains("70%  persistently passes less than expected")
+    expect run_command("{files} --flow-tolerance 30").exit_code == 1
+    expect run_command("{files} --flow-tolerance 30 --gate-tolerance 30").exit_code == 0
+    expect run_command("{files} --allow-gap 75m").stdout.contains("stream's gauge: none")
+  })
+}
