@@ -6,7 +6,7 @@ Compares a dam's gate log with a flow gauge downstream. It classes each logged m
     tmp/main --log example/log.csv --tables example/tables.csv --levels example/levels.csv \
       --gauge example/gauge.csv --side example/side.csv
 
-That prints [example/report.txt](example/report.txt). The exit code is 1 if there's a contradiction, an unmatched step or a suspect gate, and otherwise 0, even if nothing could be checked. It's 2 for bad input, and 3 if the report couldn't be written. `--help` lists the options.
+That prints [example/report.txt](example/report.txt). The exit code is 1 if there's a contradiction, an unmatched step or a suspect gate, and otherwise 0. It's also 0 if no travel time was found, since nothing is checked then. It's 2 for bad input, and 3 if the report couldn't be written. `--help` lists the options.
 
 ## The files
 Each is CSV with a header. Other columns are ignored, and any units will do if the files agree.
@@ -39,7 +39,7 @@ These hold whenever the comparison finishes:
 - A movement has an expected change only if its gate's table has rows on every side of both openings at that level. No estimated flow is outside the range of the table's flows. The values in between are only tested.
 - Nothing is contradicted, or confirmed, if the gauge's readings have an outage when it was due, or don't reach that time. Deciding how long a gap makes an outage, and spotting a frozen gauge, are only tested.
 - The rule that gives verdicts confirms only a measured change that beats the noise, goes the expected way and is within tolerance. It contradicts only one that's out of tolerance.
-- A gate is blamed only on three or more changes that were out the same way.
+- The rule that blames a gate needs three or more changes that were out the same way. Gathering a gate's changes, and telling which are out, are only tested.
 
 ## What's only tested
 Reading the files, measuring the river, the travel time, clock mistakes, that a step is never used twice, and the report's text. The tests use a simulated valley where the truth is known, and ten years of five-minute readings, which take about a second. No real dam's records have been tried.
