@@ -159,3 +159,99 @@ test "the zone, the gap and the tolerances can be chosen" with scenarios {
     expect run_command("{files} --allow-gap 75m").stdout.contains("stream's gauge: none")
   })
 }
+
+// The tests of stuck gauges give flows in hundredths, one for each quarter of an hour. A flow of -1
+// is left blank.
+fn time_of(quarter: Int) -> Text {
+  day = (1 + quarter / 96).zero_pad(2)
+  "2026-03-{day} {(quarter % 96 / 4).zero_pad(2)}:{(quarter % 4 * 15).zero_pad(2)}"
+}
+
+fn write_flows(name: Str, hundredths: [Int]) {
+  var text = "time,flow\n"
+  for quarter, flow in hundredths {
+    cell: Text = if flow < 0 { "" } else { "{flow / 100}.{(flow % 100).zero_pad(2)}" }
+    text.add("{time_of(quarter)},{cell}\n")
+  }
+
+  write_file(name, text)
+}
+
+// The gate starts at 1, and passes 20 for each unit of opening. A move is an hour and an opening.
+fn write_dam(moves: [(Int, Int)]) {
+  write_file("tables", "gate,opening,level,flow\nA,0,100,0\nA,0,110,0\nA,3,100,60\nA,3,110,60\n")
+  write_file("levels", "time,level\n2026-03-01 00:00,105\n2026-03-31 00:00,105\n")
+  rows = moves.map(((hours, opening)) => "{time_of(4 * hours)},A,{opening}\n")
+  write_file("log", "time,gate,opening\n{time_of(0)},A,1\n{rows.join("")}")
+}
+
+// What a working gauge reads for 42 hours, if the moves take an hour to reach it.
+fn flickering(moves: [(Int, Int)], inflow: Int = 500) -> List<Int> {
+  List.filled_by(169, quarter => {
+    opening = moves.last_where(move => move.0 < quarter / 4)?.1 else 1
+    inflow + 2000 * opening + [0, 20, -10, 10, -20][quarter % 5]
+  })
+}
+
+fn held(readings: [Int], first: Int, length: Int, value: Int) -> List<Int> {
+  List.filled_by(readings.size, i => if first <= i < first + length { value } else { readings[i] })
+}
+
+const reports = embed "reports/"
+
+fn expect_report(name: Str, moves: [(Int, Int)], gauge: [Int], side: [Int] = [], code: u8 = 0) {
+  saved = reports.first_where(it => it.0 == "{name}.txt") else panic("there's no such report")
+  with_tool(() => {
+    write_dam(moves)
+    write_flows("gauge", gauge)
+    write_flows("side", side)
+    expect run_command("{files} --travel 1h{if side.is_empty() { "" } else { " --side side" }}")
+      == CommandResult { exit_code: code, stdout: saved.1.utf8_lossy() }
+  })
+}
+
+test "a gauge that sticks as a release arrives is out" with scenarios {
+  moves = [(14, 2), (20, 3), (26, 2), (36, 1)]
+  expect_report("stuck_on_release", moves, held(flickering(moves), 60, 60, 3850))
+}
+
+test "a gauge that sticks on a steady river is out, though it had just drifted" with scenarios {
+  moves = [(20, 2), (26, 1), (36, 2)]
+  drift = [2530, 2520, 2510, 2500, 2490, 2480, 2470, 2480, 2490, 2500, 2510, 2520]
+  stuck = held(flickering(moves), 60, 60, 2510)
+  expect_report("stuck_when_steady", moves, stuck[..48] + drift + stuck[60..])
+}
+
+test "twelve equal readings are stuck, and eleven aren't" with scenarios {
+  (name, length) = each(("twelve_equal", 12), ("eleven_equal", 11))
+  moves = [(14, 2), (30, 1)]
+  expect_report(name, moves, held(flickering(moves), 60, length, 4530))
+}
+
+test "twelve changes of direction are a flicker, and eleven aren't" with scenarios {
+  moves = [(14, 2), (24, 3)]
+  gauge = held(
+    List.filled_by(169, i => if 30 <= i <= 40 and i % 2 == 0 { 2510 } else { 2500 }),
+    60,
+    109,
+    4500,
+  )
+  if each(true, false) {
+    expect_report("twelve_turns", moves, held(gauge, 50, 10, 2510))
+  } else {
+    expect_report("eleven_turns", moves, gauge, code: 1)
+  }
+}
+
+test "a river that runs dry is believed" with scenarios {
+  moves = [(14, 0), (26, 1)]
+  expect_report("dry_river", moves, held(flickering(moves, 0), 60, 48, 0))
+}
+
+test "a side stream's gauge that sticks is out" with scenarios {
+  moves = [(20, 2), (36, 1)]
+  side = List.filled_by(169, i => [995, 1005, 990, 1000, 1010][i % 5])
+  river = flickering(moves)
+  gauge = List.filled_by(169, i => river[i] + side[i])
+  expect_report("stuck_side", moves, gauge, held(side, 60, 60, 2250))
+}
