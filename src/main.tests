@@ -1,4 +1,5 @@
 // These tests run the real main on a simulated machine.
+import random
 import server/scenarios { CommandResult, run_command, write_file }
 
 const files = "--log log --tables tables --levels levels --gauge gauge"
@@ -185,12 +186,17 @@ fn write_dam(moves: [(Int, Int)]) {
   write_file("log", "time,gate,opening\n{time_of(0)},A,1\n{rows.join("")}")
 }
 
-// What a working gauge reads for 42 hours, if the moves take an hour to reach it.
+// A move takes an hour to reach the gauge.
+fn opening_at_gauge(moves: [(Int, Int)], quarter: Int) -> Int {
+  moves.last_where(move => move.0 < quarter / 4)?.1 else 1
+}
+
+// What a working gauge reads for 42 hours.
 fn flickering(moves: [(Int, Int)], inflow: Int = 500) -> List<Int> {
-  List.filled_by(169, quarter => {
-    opening = moves.last_where(move => move.0 < quarter / 4)?.1 else 1
-    inflow + 2000 * opening + [0, 20, -10, 10, -20][quarter % 5]
-  })
+  List.filled_by(
+    169,
+    i => inflow + 2000 * opening_at_gauge(moves, i) + [0, 20, -10, 10, -20][i % 5],
+  )
 }
 
 fn held(readings: [Int], first: Int, length: Int, value: Int) -> List<Int> {
@@ -254,4 +260,55 @@ test "a side stream's gauge that sticks is out" with scenarios {
   river = flickering(moves)
   gauge = List.filled_by(169, i => river[i] + side[i])
   expect_report("stuck_side", moves, gauge, held(side, 60, 60, 2250))
+}
+
+type Instrument = gauge | side
+
+// A gauge reads unevenly high and low by turns, sticks for `length` readings, and may recover.
+data Sticking {
+  instrument: Instrument,
+  after: Int where 14 <= it <= 60,
+  length: Int where 12 <= it <= 200,
+  value: Int where 0 <= it <= 5000,
+  flicker: Int where 1 <= it <= 10,
+  pace: Int where 1 <= it <= 3,  // While it works, it's read at every so many quarters of an hour.
+}
+
+// What the instrument records of the true flows, and the same with the stuck readings blank.
+fn Sticking.record(self, flows: [Int], edit rng: random.Rng) -> (List<Int>, List<Int>) {
+  working = List.filled_by(flows.size, i => {
+    if i % @pace != 0 { return -1 }
+    flows[i] + 2 * (1 + rng.below(@flicker)) * [1, -1][i / @pace % 2]
+  })
+
+  // Only the stuck value is odd, so no working reading is part of its run.
+  first = @after * @pace
+  (held(working, first, @length, 2 * @value + 1), held(working, first, @length, -1))
+}
+
+test "however a gauge sticks, it's as if blank, and never contradicts a true log" (
+  sticking: Sticking,
+  seed: u64,
+) with scenarios {
+  var rng = random.new(seed), moves = List<(Int, Int)>(), opening = 1
+  for hours in 6..72 by 8 {
+    opening = (opening + 1 + rng.below(3)) % 4
+    moves.push((hours + rng.below(3), opening))
+  }
+
+  side = List.filled(320, 1000)
+  gauge = List.filled_by(320, i => side[i] + 2000 * opening_at_gauge(moves, i))
+  (stuck, blank) =
+    sticking.record(if sticking.instrument is :side { side } else { gauge }, edit rng)
+  with_tool(() => {
+    write_dam(moves)
+    write_flows("gauge", gauge)
+    write_flows("side", side)
+    command = "{files} --side side --travel 1h"
+    write_flows(sticking.instrument.name, stuck)
+    result = run_command(command)
+    expect result.stdout.contains(" 0 contradicted") and result.exit_code == 0
+    write_flows(sticking.instrument.name, blank)
+    expect result == run_command(command)
+  })
 }
