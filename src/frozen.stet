@@ -1,18 +1,45 @@
-// A gauge can fail and go on reporting its last value. That's an outage too, though no row is
-// missing, and it would contradict every movement made while it lasted.
+// A gauge can fail and go on reporting one value. That's an outage too, though no row is missing,
+// and it would contradict every movement made while it lasted. A run of equal readings is taken for
+// such a fault if it's stuck or frozen. README.md gives both rules.
 import ./curve { Curve, Point }
 import ./series { Series }
 import ./statistics { median }
+import ./units { Seconds }
 
-// How many readings before a run of equal ones are used to tell how the gauge was behaving.
-const history = 12
+const least_stuck_readings = 12
+const stuck_history = 48
+const least_turns = 12
 
-// A run is taken for a fault if a working gauge would give it less often than this.
+// How often a rise follows a fall, or a fall a rise, passing over equal neighbors.
+fn count_turns(points: [Point]) -> Int {
+  var turns = 0, direction = 0
+  for i in 1..points.size {
+    next = (points[i].y - points[i - 1].y).sign()
+    if next * direction < 0 { turns += 1 }
+    if next != 0 { direction = next }
+  }
+
+  turns
+}
+
+// A gauge that was flickering can stick at any value. But at 0 the river may be dry.
+fn is_stuck(earlier: [Point], run: [Point]) -> Bool {
+  run.size >= least_stuck_readings
+    and run[0].y != 0
+    and count_turns(earlier.last_items(stuck_history)) >= least_turns
+}
+
+const frozen_history = 12
+
+// A run is frozen if a working gauge would give it less often than this.
 const least_chance = 0.00001
 
-// A still river also gives equal readings. So the gauge has to have been flickering about this
+// This can tell from fewer readings, and at 0. So the gauge has to have been flickering about this
 // same flow just before, and by more than its last digit.
-fn is_frozen(before: [Int], value: Int, length: Int) -> Bool {
+fn is_frozen(earlier: [Point], run: [Point]) -> Bool {
+  if run.size == 1 or earlier.size < frozen_history { return false }
+
+  before = earlier.last_items(frozen_history).map(point => Int(point.y))
   changes = List.filled_by(before.size - 1, i => before[i + 1] - before[i])
   turns = List.filled_by(changes.size - 1, i => changes[i].sign() * changes[i + 1].sign())
   if turns.count(turn => turn < 0) < 3 or Set.of(before).size < 4 { return false }
@@ -21,20 +48,32 @@ fn is_frozen(before: [Int], value: Int, length: Int) -> Bool {
   latest = median(before.last_items(5)) else panic("there's a history")
   chance_of_repeat = F64(changes.count(change => change == 0) + 1) / F64(before.size)
   flicker > 0
-    and (value - latest).abs() <= 6 * flicker
-    and chance_of_repeat.pow(F64(length - 1)) < least_chance
+    and (run[0].y - latest).abs() <= 6 * flicker
+    and chance_of_repeat.pow(F64(run.size - 1)) < least_chance
 }
 
-pub fn without_frozen_runs(series: Series) -> Series {
-  points = series.readings.points[..]
-  var kept = List<Point>(), start = 0
+// `is_fault` is given the readings before each run of equal ones, and then the run.
+fn faulty_times(readings: Curve, is_fault: fn([Point], [Point]) -> Bool) -> Set<Seconds> {
+  points = readings.points[..]
+  var times = Set<Seconds>(), start = 0
   for run in points.chunks_by(point => point.y) {
-    is_fault = run.size > 1
-      and start >= history
-      and is_frozen(points[start - history..start].map(point => Int(point.y)), run[0].y, run.size)
-    if not is_fault { kept.extend(run) }
+    if is_fault(points[..start], run) { times.extend(run.map(point => point.x)) }
     start += run.size
   }
 
-  Series { readings: Curve { points: kept }, max_gap: series.max_gap }
+  times
+}
+
+fn without(readings: Curve, times: Set<Seconds>) -> Curve {
+  Curve { points: readings.points.filter(point => not times.has(point.x)) }
+}
+
+// The readings that can be believed, with an outage in place of the rest.
+pub fn believed(readings: Curve, allowed_gap: Seconds) -> Series {
+  // Stuck readings are blank, so they have no say in the usual interval either.
+  unstuck = Series(without(readings, faulty_times(readings, is_stuck)), allowed_gap)
+
+  // Stuck readings just before a run can either hide that it's frozen, or show it.
+  frozen = faulty_times(unstuck.readings, is_frozen).union(faulty_times(readings, is_frozen))
+  Series { readings: without(unstuck.readings, frozen), max_gap: unstuck.max_gap }
 }

@@ -5,7 +5,7 @@ import system
 import tzdata
 import zone { Zone }
 import ./audit { Criteria, audit }
-import ./frozen { without_frozen_runs }
+import ./frozen { believed }
 import ./inputs { read_log, read_readings, read_tables }
 import ./movements { Dam }
 import ./report { report }
@@ -68,7 +68,7 @@ fn load_dam(options: Options, local: Zone) -> Dam {
 
 fn load_flow(file: cli.File, options: Options, local: Zone) -> Series {
   readings = load(file, text => read_readings(text, :flow, local))
-  without_frozen_runs(Series(readings, options.allow_gap.seconds()))
+  believed(readings, options.allow_gap.seconds())
 }
 
 fn load_river(options: Options, local: Zone) -> River {
