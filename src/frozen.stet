@@ -52,13 +52,51 @@ fn is_frozen(earlier: [Point], run: [Point]) -> Bool {
     and chance_of_repeat.pow(F64(run.size - 1)) < least_chance
 }
 
+// Whether the readings from `start` up to `end` are equal, and those on either side differ.
+spec fn is_run(points: [Point], start: Int, end: Int) -> Bool {
+  0 <= start < end <= points.size
+    and (every i in start..end { points[i].y == points[start].y })
+    and (start == 0 or points[start - 1].y != points[start].y)
+    and (end == points.size or points[end].y != points[start].y)
+}
+
 // `is_fault` is given the readings before each run of equal ones, and then the run.
-fn faulty_times(readings: Curve, is_fault: fn([Point], [Point]) -> Bool) -> Set<Seconds> {
-  points = readings.points[..]
+fn faulty_times(points: [Point], is_fault: fn([Point], [Point]) -> Bool) -> Set<Seconds> {
+  claim every first in 0..points.size {
+    every last in 0..=points.size {
+      if is_run(points, first, last) and is_fault(points[..first], points[first..last]) {
+        every i in first..last { result.has(points[i].x) }
+      }
+    }
+  }
+
   var times = Set<Seconds>(), start = 0
-  for run in points.chunks_by(point => point.y) {
-    if is_fault(points[..start], run) { times.extend(run.map(point => point.x)) }
-    start += run.size
+  while start < points.size {
+    invariant 0 <= start <= points.size
+    invariant start == 0 or start == points.size or points[start - 1].y != points[start].y
+    invariant every first in 0..start {
+      every last in 0..=points.size {
+        if is_run(points, first, last) and is_fault(points[..first], points[first..last]) {
+          every i in first..last { times.has(points[i].x) }
+        }
+      }
+    }
+
+    var end = start + 1
+    while end < points.size and points[end].y == points[start].y { end += 1 }
+    prove is_run(points, start, end)
+    prove every first in start..end {
+      every last in 0..=points.size {
+        if is_run(points, first, last) { first == start and last == end }
+      }
+    }
+
+    if is_fault(points[..start], points[start..end]) {
+      times.extend(points[start..end].map(point => point.x))
+      prove every i in start..end { times.has(points[i].x) }
+    }
+
+    start = end
   }
 
   times
@@ -70,10 +108,25 @@ fn without(readings: Curve, times: Set<Seconds>) -> Curve {
 
 // The readings that can be believed, with an outage in place of the rest.
 pub fn believed(readings: Curve, allowed_gap: Seconds) -> Series {
+  spec points = readings.points
+
+  // No reading of a stuck run is believed. The numbers are the owner's, and not the code's.
+  claim every start in 0..points.size {
+    every end in 0..=points.size {
+      if is_run(points, start, end)
+          and end - start >= 12
+          and points[start].y != 0
+          and count_turns(points[..start].last_items(48)) >= 12 {
+        every i in start..end { not result.readings.points.has(points[i]) }
+      }
+    }
+  }
+
   // Stuck readings are blank, so they have no say in the usual interval either.
-  unstuck = Series(without(readings, faulty_times(readings, is_stuck)), allowed_gap)
+  unstuck = Series(without(readings, faulty_times(readings.points, is_stuck)), allowed_gap)
 
   // Stuck readings just before a run can either hide that it's frozen, or show it.
-  frozen = faulty_times(unstuck.readings, is_frozen).union(faulty_times(readings, is_frozen))
+  frozen =
+    faulty_times(unstuck.readings.points, is_frozen).union(faulty_times(readings.points, is_frozen))
   Series { readings: without(unstuck.readings, frozen), max_gap: unstuck.max_gap }
 }
