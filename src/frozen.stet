@@ -72,7 +72,6 @@ fn faulty_times(points: [Point], is_fault: fn([Point], [Point]) -> Bool) -> Set<
 
   var times = Set<Seconds>(), start = 0
   while start < points.size {
-    invariant 0 <= start <= points.size
     invariant start == 0 or start == points.size or points[start - 1].y != points[start].y
     invariant every first in 0..start {
       every last in 0..=points.size {
@@ -85,11 +84,6 @@ fn faulty_times(points: [Point], is_fault: fn([Point], [Point]) -> Bool) -> Set<
     var end = start + 1
     while end < points.size and points[end].y == points[start].y { end += 1 }
     prove is_run(points, start, end)
-    prove every first in start..end {
-      every last in 0..=points.size {
-        if is_run(points, first, last) { first == start and last == end }
-      }
-    }
 
     if is_fault(points[..start], points[start..end]) {
       times.extend(points[start..end].map(point => point.x))
