@@ -1,23 +1,24 @@
 # Notes
 
 ## Open questions
-- The spec gives no file formats, units or tolerances. README.md has the ones that were chosen.
-- Does a shut gate need rows in the tables? Here it does, since assuming that it passes nothing would be an estimate beyond them.
-- Is a movement confirmed if the river shows it at the wrong time, or at the wrong size? Here it's contradicted, and the report gives the likely clock mistake or the weak gate beside that.
-- Is a row that repeats a gate's opening a movement? Here it's counted but not classed, so that routine rounds don't chain real movements into one group. A gate's first row is classed, as impossible to check.
-- Does a gauge that reports false values count as out? Here it does if it stops dead after flickering, or reads 0 while the side stream flows. Other steady readings look just like a still river, and are believed, so blank any that are known to be bad.
+- Should a gauge that sticks, and then sticks again at another value, be out both times? Stuck readings count among the 48 before a later run, so after a long stuck run the next one isn't stuck, and may contradict the log. Yet it would be stuck if the first were left blank, so rule 8 can't hold too. Here the rule for counting is followed as written. Passing over stuck readings would catch the second run, but would also take every later still spell for an outage, until the gauge moved again for long enough.
+- Is a run out if it looks frozen only when the stuck readings just before it are counted? Here it is, since it's an outage by the rule for frozen runs, though it would be believed if those readings were blank.
 
 ## Rules that must always hold
 1. Every movement that I logged is classed exactly once: confirmed, contradicted or impossible to check.
 2. Movements too close together to tell apart get one verdict, as a group.
 3. No flow is estimated for an opening or a level beyond my tables.
-4. A gauge outage never contradicts my log.
+4. A gauge outage never contradicts my log, and a gauge that's stuck by the rule in README.md is out.
 5. A movement is confirmed only if the river really moved that way, by about that much.
 6. One step in the river never accounts for two different things.
 7. A gate isn't blamed for one or two odd movements.
+8. A stuck run gives the same report as those readings left blank. The open questions have the two exceptions, both about a later run.
 
 ## Other rules
-- A gap of more than one and a half times a file's usual interval is an outage, unless `--allow-gap` covers it. Levels may always be 48 hours apart. An outage of the side stream's gauge counts as the river's.
+- A shut gate needs rows in the tables, since assuming that it passes nothing would be an estimate beyond them.
+- A movement that the river shows at the wrong time, or at the wrong size, is contradicted. The report gives the likely clock mistake or the weak gate beside that.
+- A row that repeats a gate's opening is counted but not classed, so that routine rounds don't chain real movements into one group. A gate's first row is classed, as impossible to check.
+- A gap of more than one and a half times a file's usual interval is an outage, unless `--allow-gap` covers it. Stuck readings, like blank ones, have no say in that interval. Levels may always be 48 hours apart. An outage of the side stream's gauge counts as the river's.
 - Rows may be in any order. If the log's rows and times disagree, the times are followed, unless the rows' order explains more of the river with fewer faults. The report then says so.
 - Two different values for one reading, or for one cell of a table, are refused. So is a time with no offset that a clock change skipped or repeated.
 - Numbers are kept to six places, and must be within a billion of 0. A level of -999 or less means no reading.

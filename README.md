@@ -21,6 +21,16 @@ Each is CSV with a header. Other columns are ignored, and any units will do if t
 
 A time looks like `2026-05-04 13:30`. It's in `--zone`, or UTC by default, unless it has an offset such as `+02:00`. A flow that's absent, blank, negative or a word such as `Ice` is an outage.
 
+## A stuck gauge
+One rule serves the river's gauge and the side stream's. Take a file's readings in time order, leaving out missing ones.
+- A run of 12 or more equal readings is stuck if the 48 readings just before it, or as many as there are, change direction at least 12 times. It can stick at any value but 0, since a river can be dry.
+- A change of direction is a rise after a fall, or a fall after a rise, passing over equal neighbors. Only those 48 readings count, including any that are themselves stuck.
+- A stuck run, its first reading included, is treated as blank. So `--allow-gap` can bridge it, and one at the end of a file just ends the record early.
+
+A gauge is also out if it's frozen: it flickered by more than its last digit for 12 readings, and then held about that same flow for longer than chance explains. That can take as few as six readings, and can be at 0. The river's gauge is out, too, if it reads 0 while the side stream flows.
+
+Readings can't always tell a stuck gauge from a still river. A gauge that never flickered, or that drops to 0, may be believed, and so may one that sticks again soon after a long stuck run. Blank any readings that you know are bad. And a still river may be taken for an outage.
+
 ## How it judges
 1. The tables give each movement's expected change, by straight lines between their rows.
 2. The side stream is subtracted, and steps are found in what's left. A step has to beat both the gauge's noise and 2% of its flow (`--min-step`).
@@ -37,7 +47,8 @@ These hold whenever the comparison finishes:
 - Each entry that was read from the log gets exactly one verdict, or is set aside once as only repeating an opening. Telling which are repeats is only tested.
 - Movements are grouped exactly when each follows the last by less than the spacing in the report, and a group has one verdict. Choosing that spacing is only tested.
 - A movement has an expected change only if its gate's table has rows on every side of both openings at that level. No estimated flow is outside the range of the table's flows. The values in between are only tested.
-- Nothing is contradicted, or confirmed, if the gauge's readings have an outage when it was due, or don't reach that time. Deciding how long a gap makes an outage, and spotting a frozen gauge, are only tested.
+- Nothing is contradicted, or confirmed, if the gauge's readings have an outage when it was due, or don't reach that time. Deciding how long a gap makes an outage is only tested.
+- No reading of a stuck run is among those kept from a gauge's file. Counting the changes of direction, keeping the good readings, spotting a frozen gauge, and that the report is the same as for blanks, are only tested.
 - The rule that gives verdicts confirms only a measured change that beats the noise, goes the expected way and is within tolerance. It contradicts only one that's out of tolerance.
 - The rule that blames a gate needs three or more changes that were out the same way. Gathering a gate's changes, and telling which are out, are only tested.
 
