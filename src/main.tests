@@ -286,12 +286,12 @@ fn Sticking.record(self, flows: [Int], edit rng: random.Rng) -> (List<Int>, List
   (held(working, first, @length, 2 * @value + 1), held(working, first, @length, -1))
 }
 
-test "however a gauge sticks, it's as if blank, and never contradicts a true log" (
-  sticking: Sticking,
-  seed: u64,
-) with scenarios {
+// Runs a true log past the gauge that stuck, and past the same readings left blank.
+fn check_true_log(sticking: Sticking, seed: u64) {
   var rng = random.new(seed), moves = List<(Int, Int)>(), opening = 1
-  for hours in 6..72 by 8 {
+
+  // A move can hide two changes of direction, so none arrives until there are two to spare.
+  for hours in 11..77 by 8 {
     opening = (opening + 1 + rng.below(3)) % 4
     moves.push((hours + rng.below(3), opening))
   }
@@ -307,8 +307,30 @@ test "however a gauge sticks, it's as if blank, and never contradicts a true log
     command = "{files} --side side --travel 1h"
     write_flows(sticking.instrument.name, stuck)
     result = run_command(command)
-    expect result.stdout.contains(" 0 contradicted") and result.exit_code == 0
+    expect result.stdout.contains(" 0 contradicted") and not result.stdout.contains("persistently")
+
+    // Noise can pass for a step, as it can beside any gap, but it's no larger than the flicker.
+    steps = result.stdout.split_text("\n\n").get(1) else panic("the steps follow the summary")
+    rows = steps.lines()
+    for row in rows.last_items(max(rows.size - 2, 0)) {
+      size = row.words().get(4)?.to_float() else panic("a step's size follows its two times")
+      expect size.abs() <= F64(4 * sticking.flicker) / 100.0
+    }
+
+    expect result.exit_code == if steps.ends_with(": none") { 0 } else { 1 }
     write_flows(sticking.instrument.name, blank)
     expect result == run_command(command)
   })
+}
+
+test "however a gauge sticks, it's as if blank, and never contradicts a true log" (
+  sticking: Sticking,
+  seed: u64,
+) with scenarios {
+  check_true_log(sticking, seed)
+}
+
+test "noise just after a stuck run is reported as it is after blanks" with scenarios {
+  sticking = Sticking { instrument: :side, after: 16, length: 77, value: 0, flicker: 9, pace: 1 }
+  check_true_log(sticking, 0)
 }
