@@ -1,6 +1,7 @@
 // These tests run the real main on a simulated machine.
 import random
 import server/scenarios { CommandResult, run_command, write_file }
+import ./units { parse_amount, unit }
 
 const files = "--log log --tables tables --levels levels --gauge gauge"
 
@@ -161,8 +162,8 @@ test "the zone, the gap and the tolerances can be chosen" with scenarios {
   })
 }
 
-// The tests of stuck gauges give flows in hundredths, one for each quarter of an hour. A flow of -1
-// is left blank.
+// The tests of stuck and coarse gauges give flows in hundredths, one for each quarter of an hour. A
+// flow of -1 is left blank.
 fn time_of(quarter: Int) -> Text {
   day = (1 + quarter / 96).zero_pad(2)
   "2026-03-{day} {(quarter % 96 / 4).zero_pad(2)}:{(quarter % 4 * 15).zero_pad(2)}"
@@ -205,14 +206,18 @@ fn held(readings: [Int], first: Int, length: Int, value: Int) -> List<Int> {
 
 const reports = embed "reports/"
 
-fn expect_report(name: Str, moves: [(Int, Int)], gauge: [Int], side: [Int] = [], code: u8 = 0) {
+fn saved_report(name: Str, code: u8 = 0) -> CommandResult {
   saved = reports.first_where(it => it.0 == "{name}.txt") else panic("there's no such report")
+  CommandResult { exit_code: code, stdout: saved.1.utf8_lossy() }
+}
+
+fn expect_report(name: Str, moves: [(Int, Int)], gauge: [Int], side: [Int] = [], code: u8 = 0) {
   with_tool(() => {
     write_dam(moves)
     write_flows("gauge", gauge)
     write_flows("side", side)
     expect run_command("{files} --travel 1h{if side.is_empty() { "" } else { " --side side" }}")
-      == CommandResult { exit_code: code, stdout: saved.1.utf8_lossy() }
+      == saved_report(name, code)
   })
 }
 
@@ -333,4 +338,85 @@ test "however a gauge sticks, it's as if blank, and never contradicts a true log
 test "noise just after a stuck run is reported as it is after blanks" with scenarios {
   sticking = Sticking { instrument: :side, after: 16, length: 77, value: 0, flicker: 9, pace: 1 }
   check_true_log(sticking, 0)
+}
+
+// "25.4x3" is three readings of 25.4.
+fn spelled(spells: Str) -> List<Int> {
+  spells.words().list().flat_map(spell => {
+    (flow, some(count)) = spell.cut('x') else panic("a spell has an x")
+    hundredths = (parse_amount(flow) else panic("it's a flow")) * 100 / unit
+    List.filled(count.to_int() else panic("it's a count"), hundredths)
+  })
+}
+
+test "a gauge that wavers by a whole unit has no steps, unless --min-step is less" with scenarios {
+  moves = [(14, 2), (30, 1)]
+  gauge = spelled("""
+    25x8 26x1 25x7 26x6 25x5 26x1 25x6 26x7 25x19 45x20 46x1 45x7 46x7 45x7 46x1 45x21 25x18
+    26x6 25x7 26x1 25x13
+    """)
+  if each(true, false) { return expect_report("whole_units", moves, gauge) }
+  with_tool(() => {
+    write_dam(moves)
+    write_flows("gauge", gauge)
+    expect run_command("{files} --travel 1h --min-step 0.5") == saved_report("given_step", 1)
+  })
+}
+
+test "nor has a river that falls a unit at a time" with scenarios {
+  gauge = spelled("33x12 32x16 31x16 30x16 29x24 49x24 48x16 47x16 46x16 45x13")
+  expect_report("falling_river", [(20, 2)], gauge)
+}
+
+test "nor has a stage gauge, whose notch grows with the flow" with scenarios {
+  gauge = spelled("""
+    25x6 25.4x1 25x5 24.6x1 25x5 25.9x7 25x6 25.4x1 25x6 24.6x1 25x21 5.04x18 5.27x1 5.04x5
+    5.27x7 5.04x5 4.83x1 5.04x4 4.83x6 5.04x17 25x16 25.4x1 25x5 24.2x7 25x7 24.6x1 25x8
+    """)
+  expect_report("stage_gauge", [(14, 0), (30, 1)], gauge)
+}
+
+test "a coarse gauge still shows an unlogged movement and a false entry" with scenarios {
+  gauge = spelled("""
+    25x8 26x1 25x7 26x6 25x14 45x14 46x1 45x17 33x16 34x1 33x7 34x7 33x7 34x1 33x48 34x1
+    33x13
+    """)
+  expect_report("coarse_faults", [(8, 2), (30, 3)], gauge, code: 1)
+}
+
+test "a movement of a notch or less is too small to see" with scenarios {
+  gauge =
+    spelled("25x8 26x1 25x7 26x1 25x10 26x1 25x44 26x1 25x19 26x18 27x1 26x21 46x23 47x1 46x13")
+  rows = [(0, "1"), (12, "1.03"), (22, "1.08"), (32, "2.08")].map(
+    ((hours, opening)) => "{time_of(4 * hours)},A,{opening}\n"
+  )
+  with_tool(() => {
+    write_dam([])
+    write_file("log", "time,gate,opening\n{rows.join("")}")
+    write_flows("gauge", gauge)
+    expect run_command("{files} --travel 1h") == saved_report("within_notch")
+  })
+}
+
+fn finely_read(moves: [(Int, Int)], inflow: fn(Int) -> Int) -> List<Int> {
+  List.filled_by(169, i => inflow(i) + 2000 * opening_at_gauge(moves, i) + [0, 2, -1, 1, -2][i % 5])
+}
+
+test "the side stream's notches are noise too" with scenarios {
+  moves = [(14, 2), (30, 1)]
+  side = spelled("""
+    10x8 11x1 10x7 11x6 10x5 11x1 10x6 11x7 10x39 11x1 10x7 11x7 10x7 11x1 10x39 11x6 10x7
+    11x1 10x13
+    """)
+  expect_report("coarse_side", moves, finely_read(moves, _ => 1545), side)
+}
+
+test "a fine gauge still shows a small step" with scenarios {
+  moves = [(30, 2)]
+  expect_report(
+    "fine_gauge",
+    moves,
+    finely_read(moves, i => if i < 56 { 500 } else { 650 }),
+    code: 1,
+  )
 }
