@@ -1,4 +1,5 @@
 import random
+import ./coarse { Coarse, episode }
 import ./series { Period }
 import ./units { hour, minute, unit }
 import ./valley { Move, Valley, random_moves }
@@ -126,4 +127,24 @@ test "writing the newest row first doesn't hide a false entry" {
   criteria = Criteria { hints: Hints { travel: 0 } }
   result = Valley { moves: [] }.audit_log(log.reversed(), criteria)
   expect result.verdict_on(2) == :contradicted(:no_change)
+}
+
+fn check_coarse(coarse: Coarse) {
+  result = coarse.audit_log()
+  for i, event in coarse.events {
+    verdict = result.verdict_on(i + 1)
+    steps = result.unmatched.count(step => step.time / episode == i)
+    expect steps == if event is :unlogged(_) { 1 } else { 0 }
+    match event {
+      :waver(_, _, _, 0) | :unlogged(_) => expect verdict is none
+      :waver(_, _, _, _) => expect verdict == :uncheckable(:too_small)
+      :true_entry(_, 0) => expect verdict == :confirmed
+      :true_entry(_, _) => expect verdict == :confirmed or verdict == :uncheckable(:too_small)
+      :false_entry(_) => expect verdict == :contradicted(:no_change)
+    }
+  }
+}
+
+test "on any coarse gauge, two notches are noise and five are seen" (coarse: Coarse) {
+  check_coarse(coarse)
 }
