@@ -1,5 +1,5 @@
 import random
-import ./coarse { Coarse, episode }
+import ./coarse { Coarse, Event, episode }
 import ./series { Period }
 import ./units { hour, minute, unit }
 import ./valley { Move, Valley, random_moves }
@@ -147,4 +147,15 @@ fn check_coarse(coarse: Coarse) {
 
 test "on any coarse gauge, two notches are noise and five are seen" (coarse: Coarse) {
   check_coarse(coarse)
+}
+
+test "with two gauges in whole units, both may waver by two the opposite way" {
+  events = [
+    Event.waver(2, -2, 8, -2),
+    :waver(-2, 2, 20, 2),
+    :waver(2, -2, 20, 0),
+    :unlogged(5),
+    :false_entry(5),
+  ]
+  check_coarse(Coarse { scale: :whole_units, start: 30, has_side: true, events })
 }

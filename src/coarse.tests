@@ -85,6 +85,9 @@ pub fn Coarse.audit_log(self) -> Audit {
     log.push(Entry { line: i + 1, time: i * episode + 4 * hour, gate: "A", opening })
   }
 
+  // The notch has to show at the last flow too.
+  gauge.extend(episode_of(gauge[gauge.size - 1], 0))
+  side.extend(episode_of(side[side.size - 1], 0))
   stream = if @has_side { some(SideStream { flow: @scale.record(side) }) } else { none }
   ratings = read_tables("gate,opening,level,flow\nA,0,9,0\nA,1000,9,1000\n")
   levels = Curve { points: [Point { x: 0, y: 9 * unit }, Point { x: 99 * hour, y: 9 * unit }] }

@@ -10,7 +10,8 @@ fn notch(flows: [Int], at: Int, readings: Int = 4) -> Int {
 
 test "three wavers or three stairs show the notch, and it holds at other flows" {
   at = each(0, 2500, 90_000)
-  expect notch([2500, 2600, 2500, 2600], at, readings: each(1, 4)) == 100
+  expect notch([2500, 2600, 2500, 2600], at) == 100
+  expect notch([2500, 2600, 2500, 2600, 2500, 2600], at, readings: 1) == 100
   expect notch([3300, 3200, 3100, 3000], at) == 100
   expect notch([2500, 2700, 2500, 2700, 2600, 2500, 2600], at) == 100
 }
@@ -45,6 +46,12 @@ test "near a dry bed it's found if a higher flow shows one" {
   expect notch(trickle + [2500, 2540, 2500, 2540], 37) == 8
 }
 
+test "a gauge that's fine at low flows doesn't get the notch of high ones there" {
+  fine: List<Int> = [500, 502, 499, 501, 498, 500]
+  flows = fine + [2500, 2600, 2500, 2600, 2500, 2600]
+  expect notch(flows, 500, readings: 1) == 3 and notch(flows, 2500, readings: 1) == 100
+}
+
 test "of notches that rounding made uneven, the larger is taken" {
   expect notch([1000, 1020, 1000, 1020, 1050], 1000) == 30
 }
@@ -53,6 +60,11 @@ test "one odd reading doesn't shrink it, and small movements don't enlarge it" {
   wavers: List<Int> = [6500, 6600, 6500, 6600, 6500]
   expect notch(wavers + [6513, 6500], 6500) == 100
   expect notch([2000, 2200, 2000, 2200] + wavers + [7000, 6500, 7000], each(2000, 7000)) == 100
+}
+
+test "movements on a steady river aren't notches if a lower flow shows much finer ones" {
+  moves: List<Int> = [20_000, 22_000, 20_000, 22_000]
+  expect notch([15_000, 15_100, 15_000, 15_100] + moves, 21_000) == 100
 }
 
 test "any readings give a notch that's no larger than one of their changes" (flows: List<u16>) {

@@ -51,8 +51,8 @@ fn drift_over(river: River, period: Period) -> Int? {
   after = try river.change(Period { start: period.end, end: period.end + river.window() })
   if before.sign() * after.sign() <= 0 { return 0 }
 
-  // Anything faster than half the threshold is a step, and not a drift.
-  rate = min(min(before.abs(), after.abs()), river.threshold(period) / 2) * before.sign()
+  // Anything faster than half the noise is a step, and not a drift.
+  rate = min(min(before.abs(), after.abs()), river.noise(period) / 2) * before.sign()
   length = min(period.end - period.start, max_drift_windows * river.window())
   some(rate.mul_div(length, river.window(), :down) else panic("a drift fits"))
 }
@@ -60,7 +60,7 @@ fn drift_over(river: River, period: Period) -> Int? {
 // A river that stores water gives up the last of a change too slowly for that to be part of the
 // step. Leaving it out would make every gate seem weak.
 fn end_of_tail(river: River, step: Step, timing: Timing) -> Seconds {
-  faint = river.threshold(step.extent) / 16
+  faint = river.noise(step.extent) / 16
   var end = step.extent.end
   while end + river.window() <= step.extent.end + timing.rise {
     change = river.change(Period { start: end, end: end + river.window() }) else break
@@ -98,6 +98,7 @@ fn observe(
   Sighting {
     change: if start < end { try river.change(Period { start, end }) } else { 0 },
     threshold: river.threshold(whole),
+    notch: river.notch(whole),
     drift,
     is_disturbed: is_disturbed(river, steps, own, due, timing, expected),
   }

@@ -1,5 +1,6 @@
 // The part of the gauge's flow that came from the dam, and how small a change can be seen in it.
 import ./curve { Curve, Point }
+import ./notches { Notches, two_notches }
 import ./series { Period, Series, keeps_outages, usual_interval }
 import ./statistics { lower_quartile, running_median }
 import ./units { Seconds, minute }
@@ -13,7 +14,9 @@ pub type River {
   pub readonly flow: Series,  // The side stream is taken out, and the rest is smoothed.
   pub readonly interval: Seconds,
   pub readonly reach: Int,  // How many readings on each side went into the smoothing.
-  thresholds: List<Int>,    // At each reading, the largest change that could be just noise.
+  noises: List<Int>,  // At each reading, the largest change that could be noise, notches aside.
+  notches: List<Int>,  // At each reading, the gauge's notch and the side stream's together.
+  wobble: Int,  // How much the flow usually changes within a window.
 }
 
 // A reading is dropped if the side stream's flow isn't known, so its outages are the river's too.
@@ -58,6 +61,9 @@ const high_water_readings = 200
 // Eleven lower quartiles are about five standard deviations of a reading, if the noise is normal.
 const wobbles_in_threshold = 11
 
+// Five are about three standard deviations of a change in the smoothed flow.
+const wobbles_on_notches = 5
+
 // However quiet a gauge is, a change of this share of its flow could be rounding or drift.
 const least_percent_of_flow = 2
 
@@ -84,6 +90,21 @@ fn Noise.threshold(self, flow: Int) -> Int {
   max(wobbles_in_threshold * wobble, flow * least_percent_of_flow / 100)
 }
 
+// `totals` has the gauge's whole flow at each of the net readings.
+fn measure_notches(gauge: Series, side: SideStream?, net: [Point], totals: [Int]) -> List<Int> {
+  of_gauge = Notches(gauge.readings)
+  var notches = totals.map(total => of_gauge.at(total))
+  if side is some(stream) {
+    of_side = Notches(stream.flow.readings)
+    for i, point in net {
+      inflow = stream.flow.readings.at(point.x - stream.travel) else panic("it was subtracted")
+      notches[i] += of_side.at(inflow)
+    }
+  }
+
+  notches
+}
+
 pub fn River.new(gauge: Series, side: SideStream?, sensitivity: Sensitivity) -> River {
   // Every outage of the gauge is an outage of the river.
   claim every start: Int {
@@ -96,13 +117,17 @@ pub fn River.new(gauge: Series, side: SideStream?, sensitivity: Sensitivity) -> 
   reach = if 0 < interval < sensitivity.window { sensitivity.window / interval } else { 1 }
   net = net_flow(gauge, side)
   points = net.readings.points[..]
-  thresholds = if sensitivity.min_step is some(given) {
-    List.filled(points.size, given)
+  (noises, notches, wobble) = if sensitivity.min_step is some(given) {
+    (List.filled(points.size, given), List.filled(points.size, 0), 0)
   } else {
     whole = smoothed(gauge, reach).readings
     totals = points.map(point => Int(whole.at(point.x) else panic("the gauge was read then")))
     noise = measure_noise(points, totals, reach)
-    totals.map(total => noise.threshold(total))
+    (
+      totals.map(total => noise.threshold(total)),
+      measure_notches(gauge, side, points, totals),
+      noise.usual.size,
+    )
   }
 
   flow = smoothed(net, reach)
@@ -114,18 +139,31 @@ pub fn River.new(gauge: Series, side: SideStream?, sensitivity: Sensitivity) -> 
     if flow.was_working(start, end) { keeps_outages(flow, gauge, start, end) }
   }
 
-  River { flow, interval, reach, thresholds }
+  River { flow, interval, reach, noises, notches, wobble }
 }
 
 // How far the smoothing looks on each side of a reading.
 pub fn River.window(self) -> Seconds { @reach * @interval }
 
-// The largest change that could be just noise, going by the readings in and beside the period.
-pub fn River.threshold(self, period: Period) -> Int {
+// The largest of the values that belong to the readings in and beside the period.
+fn River.largest(self, values: [Int], period: Period) -> Int {
   points = @flow.readings.points
   first = max(points.partition_point(point => point.x <= period.start) - 1, 0)
   end = min(points.partition_point(point => point.x < period.end) + 1, points.size)
-  @thresholds[first..end].max() else 0
+  values[first..end].max() else 0
+}
+
+// The largest change that could be just noise, if the gauges had no notches.
+pub fn River.noise(self, period: Period) -> Int { @largest(@noises, period) }
+
+pub fn River.notch(self, period: Period) -> Int { @largest(@notches, period) }
+
+// The largest change that could be just noise, or a notch or two.
+pub fn River.threshold(self, period: Period) -> Int {
+  notch = @notch(period)
+
+  // If just one of two gauges is coarse, the other's noise comes on top of its notches.
+  max(@noise(period), max(two_notches(notch), 2 * notch + wobbles_on_notches * @wobble))
 }
 
 // Returns none if the period touches an outage.

@@ -47,3 +47,30 @@ test "the threshold follows the noise, which may grow with the flow" {
   expect 4 * 40 <= river.threshold_at(10 * hour) / unit <= 7 * 40
   expect 4 * high_noise <= river.threshold_at(450 * hour) / unit <= 7 * high_noise
 }
+
+// The gauge reads to hundredths, and its noise is so many of them.
+fn check_fine_gauge(seed: u64, noise: u8, length: u8) {
+  var rng = random.new(seed), points = List<Point>()
+  for i in 0..50 + Int(length) {
+    flow = [2500.0, 4500.0, 6500.0][i / 40 % 3] + F64(noise) * rng.normal()
+    points.push(Point {
+      x: i * 15 * minute,
+      y: (flow.to_int() else panic("it's small")) * unit / 100,
+    })
+  }
+
+  river = River(Series(Curve { points }), none, Sensitivity {})
+  for point in points {
+    moment = Period { start: point.x, end: point.x }
+    expect river.threshold(moment) == river.noise(moment)
+  }
+}
+
+test "a fine gauge's notches leave its threshold as it was" (seed: u64, noise: u8, length: u8) {
+  check_fine_gauge(seed, noise, length)
+}
+
+test "a fine gauge that comes back to a reading by chance has no large notch" {
+  (seed, noise, length) = each((22, 20, 18), (5098, 23, 9), (71_168, 8, 3), (1_439_402, 7, 40))
+  check_fine_gauge(u64(seed), u8(noise), u8(length))
+}

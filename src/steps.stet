@@ -20,8 +20,9 @@ fn moving_runs(river: River, points: [Point]) -> List<Run> {
     first = last - river.reach
     change = points[last].y - points[first].y
 
-    // Half the threshold is enough here, so that a step keeps its slow start and its tail.
-    if 2 * change.abs() <= river.threshold(Period { start: points[first].x, end: points[last].x }) {
+    // Half the noise is enough here, so that a step keeps its slow start and its tail. And a large
+    // step may come a notch at a time.
+    if 2 * change.abs() <= river.noise(Period { start: points[first].x, end: points[last].x }) {
       continue
     }
 

@@ -1,6 +1,8 @@
 import random
-import ./river { Sensitivity }
+import ./curve { Curve }
+import ./river { Sensitivity, SideStream }
 import ./samples { quarter_hourly, river_of }
+import ./series { Series }
 import ./units { minute, unit }
 
 // Each step's time and rise in minutes, with its size between them.
@@ -49,4 +51,34 @@ test "steps never overlap, or reach across an outage" (spells: List<(i8, u8)>) {
   expect steps.all(step => river.flow.covers(step.extent))
   expect steps.all(step => step.extent.start <= step.time <= step.extent.end)
   for i in 1..steps.size { expect steps[i - 1].extent.end <= steps[i].extent.start }
+}
+
+// The sizes of the steps in a whole-unit river, after it has wavered by so much.
+fn after_wavers(flow: Int, by: Int, spells: [(Int, Int)]) -> List<Int> {
+  steps_of([(flow, 8), (flow + by, 8), (flow, 8), (flow + by, 8), (flow, 8)] + spells)
+    .map(step => step.1)
+}
+
+test "five notches are a step, even at a low flow or if the gauge only wavers by two" {
+  flow = each(0, 5, 25, 200)
+  expect after_wavers(flow, each(1, 2), [(flow + 5, 8), (flow, 8)]) == [5, -5]
+}
+
+test "so are five notches that come one at a time" {
+  pace = each(1, 2)
+  expect after_wavers(25, 1, [(26, pace), (27, pace), (28, pace), (29, pace), (30, 8)]) == [5]
+}
+
+test "a coarse side stream's notches don't add up to a step with the gauge's own noise" {
+  var rng = random.new(3)
+  side = quarter_hourly(List.filled_by(30 * 96, i => [10, 11, 10, 12][i / 8 % 4]))
+  points = side.readings.points.map(point => {
+    Point {
+      ..point,
+      y: 35 * unit + ((0.4 * F64(unit) * rng.normal()).to_int() else panic("small")),
+    }
+  })
+
+  river = River(Series(Curve { points }), SideStream { flow: side }, Sensitivity {})
+  expect find_steps(river).is_empty()
 }

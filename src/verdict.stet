@@ -1,6 +1,7 @@
 // The rule that classes a group of movements, once the river has been measured.
 import ./groups { Forecast }
 import ./movements { Unknown }
+import ./notches { two_notches }
 
 pub type Verdict = confirmed | contradicted(Conflict) | uncheckable(Obstacle)
 pub type Conflict = no_change | wrong_way | too_little | too_much
@@ -11,7 +12,8 @@ pub type Percent = Int where 0 <= it < 100
 // What the river did while a group was due at the gauge.
 pub data Sighting {
   change: Int,
-  threshold: Int,              // The largest change that could be just noise.
+  threshold: Int,  // The largest change that could be just noise, or a notch or two.
+  notch: Int = 0,
   drift: Int = 0,              // How far the river was likely to move by itself.
   is_disturbed: Bool = false,  // Whether something else was passing the gauge too.
 } where threshold >= 0
@@ -30,6 +32,11 @@ pub fn judge(forecast: Forecast, seen: Sighting, tolerance: Percent) -> Verdict 
   // A river that stood still, or went the other way, never confirms anything.
   claim if result is :confirmed {
     seen.change.abs() > seen.threshold and seen.change.sign() == forecast.change.sign()
+  }
+
+  // The gauge may waver one way while a small movement goes the other.
+  if forecast.change.abs() <= two_notches(seen.notch) and seen.change.abs() <= seen.threshold {
+    return :uncheckable(:too_small)
   }
 
   allowed = allowance(forecast, seen.threshold, tolerance)
