@@ -1,3 +1,4 @@
+import ./movements { Movement }
 import ./samples { movement, river_of }
 import ./units { unit }
 
@@ -34,4 +35,17 @@ test "of two gates that always move together, neither is blamed alone" {
   records = assess_gates(findings, [], river_of([(10, 50)]), 0, 10)
   expect records.map(it => (it.gates.join("+"), it.discrepancy is not none))
     == [("B", false), ("A", false), ("A+B", true)]
+}
+
+// Rounding errs the same way each time: between 25.45 and 30.55, whole units always differ by 6.
+test "two notches never get a gate blamed, however often they're repeated, but three do" {
+  (expected, way) = each((5_100_000, none), (8 * unit, none), (9 * unit, some(Way.less)))
+  findings = List.filled_by(40, i => {
+    sign = [1, -1][i % 2]
+    moved = Movement { ..movement(300 * i, 0), expected: :change(sign * expected) }
+    Finding { group: Group { movements: [moved] }, verdict: :confirmed, measured: sign * 6 * unit }
+  })
+
+  river = river_of([(25, 8), (26, 8), (25, 8), (26, 8), (25, 8)])
+  expect assess_gates(findings, [], river, 0, 10).map(it => it.discrepancy?.way) == [way]
 }
