@@ -1,6 +1,7 @@
 // Finds the gates whose movements keep changing the river by less, or more, than their tables say.
 import ./clocks { Mistake }
 import ./groups { Group }
+import ./notches { two_notches }
 import ./pairing { Finding }
 import ./river { River }
 import ./statistics { median }
@@ -8,7 +9,7 @@ import ./units { Seconds }
 import ./verdict { Percent }
 
 // Both sizes are counted in the direction of the movement, so a closing is like an opening.
-pub data Comparison { time: Seconds, expected: Int, measured: Int, threshold: Int }
+pub data Comparison { time: Seconds, expected: Int, measured: Int, threshold: Int, notch: Int = 0 }
   where expected > 0
 
 pub type Way = less | more
@@ -20,7 +21,9 @@ const least_run = 4
 
 fn Comparison.is_off(self, way: Way, tolerance: Percent) -> Bool {
   excess = if way is :more { @measured - @expected } else { @expected - @measured }
-  100 * excess > tolerance * @expected
+
+  // Unlike noise, rounding to a notch can err the same way every time.
+  100 * excess > tolerance * @expected and excess > two_notches(@notch)
 }
 
 fn is_persistent(comparisons: [Comparison], way: Way, tolerance: Percent) -> Bool {
@@ -70,7 +73,9 @@ pub fn usual_percent(comparisons: [Comparison]) -> Int? {
 pub data GateRecord { gates: List<Text>, comparisons: List<Comparison>, discrepancy: Discrepancy? }
 
 // A change says little of a gate if it's near the noise, or is what's left of opposite movements.
-fn compare(group: Group, measured: Int, threshold: Int) -> Comparison? {
+fn compare(group: Group, measured: Int, river: River, travel: Seconds) -> Comparison? {
+  due = group.delayed(travel)
+  threshold = river.threshold(due)
   expected = (try group.forecast()).change
   has_opposite =
     group.movements.any(it => it.expected is :change(size) and size.sign() == -expected.sign())
@@ -80,6 +85,7 @@ fn compare(group: Group, measured: Int, threshold: Int) -> Comparison? {
     expected: expected.abs(),
     measured: measured * expected.sign(),
     threshold,
+    notch: river.notch(due),
   }
 }
 
@@ -113,7 +119,7 @@ pub fn assess_gates(
   }
 
   for (group, measured) in measured_groups(findings, mistakes) {
-    comparison = compare(group, measured, river.threshold(group.delayed(travel))) else continue
+    comparison = compare(group, measured, river, travel) else continue
     gates = Set.of(group.movements.map(movement => movement.entry.gate)).keys().sorted()
     by_gates.get_or_insert(gates, []).push(comparison)
   }
