@@ -156,10 +156,12 @@ fn River.largest(self, values: [Int], period: Period) -> Int {
 // The largest change that could be just noise, if the gauges had no notches.
 pub fn River.noise(self, period: Period) -> Int { @largest(@noises, period) }
 
-pub fn River.notch(self, period: Period) -> Int { @largest(@notches, period) }
+pub fn River.notch(self, period: Period) -> Size { @largest(@notches, period) }
 
 // The largest change that could be just noise, or a notch or two.
 pub fn River.threshold(self, period: Period) -> Int {
+  claim result >= 2 * @notch(period)
+
   notch = @notch(period)
 
   // If just one of two gauges is coarse, the other's noise comes on top of its notches.

@@ -64,6 +64,8 @@ fn first_past(progress: [Int], tenths: Int) -> Int {
 
 // The steps are in order of time. They don't overlap, and none reaches across an outage.
 pub fn find_steps(river: River) -> List<Step> {
+  claim every step in result { step.size.abs() > 2 * river.notch(step.extent) }
+
   river.flow.stretches().flat_map(points => {
     moving_runs(river, points).filter_map(run => to_step(river, points[run.first..run.last + 1]))
   })

@@ -13,10 +13,10 @@ pub type Percent = Int where 0 <= it < 100
 pub data Sighting {
   change: Int,
   threshold: Int,  // The largest change that could be just noise, or a notch or two.
-  notch: Int = 0,
+  notch: Size = 0,
   drift: Int = 0,              // How far the river was likely to move by itself.
   is_disturbed: Bool = false,  // Whether something else was passing the gauge too.
-} where threshold >= 0
+} where threshold >= 2 * notch
 
 // How far a measured change may be from the forecast and still agree with it.
 pub fn allowance(forecast: Forecast, threshold: Int, tolerance: Percent) -> Int {
@@ -32,6 +32,14 @@ pub fn judge(forecast: Forecast, seen: Sighting, tolerance: Percent) -> Verdict 
   // A river that stood still, or went the other way, never confirms anything.
   claim if result is :confirmed {
     seen.change.abs() > seen.threshold and seen.change.sign() == forecast.change.sign()
+  }
+
+  // A notch or two confirms nothing and contradicts nothing, and such a movement can't be seen.
+  spec noise = 2 * seen.notch
+  claim if result is :confirmed { seen.change.abs() > noise and forecast.change.abs() > noise }
+  claim if result is :contradicted(_) { error > noise }
+  claim if forecast.change.abs() <= noise and seen.change.abs() <= noise {
+    result == :uncheckable(:too_small)
   }
 
   // The gauge may waver one way while a small movement goes the other.
