@@ -1,8 +1,7 @@
 # Notes
 
 ## Open questions
-- Should a gauge that sticks, and then sticks again at another value, be out both times? Stuck readings count among the 48 before a later run, so after a long stuck run the next one isn't stuck, and may contradict the log. Yet it would be stuck if the first were left blank, so rule 8 can't hold too. Here the rule for counting is followed as written. Passing over stuck readings would catch the second run, but would also take every later still spell for an outage, until the gauge moved again for long enough.
-- Is a run out if it looks frozen only when the stuck readings just before it are counted? Here it is, since it's an outage by the rule for frozen runs, though it would be believed if those readings were blank.
+- Should a gate that's always out by a notch or two be suspect? Here it isn't, since rounding can err the same way every time. So on a coarse gauge, a gate that passes 15% too little is found only by movements of more than 16 notches.
 
 ## Rules that must always hold
 1. Every movement that I logged is classed exactly once: confirmed, contradicted or impossible to check.
@@ -12,7 +11,11 @@
 5. A movement is confirmed only if the river really moved that way, by about that much.
 6. One step in the river never accounts for two different things.
 7. A gate isn't blamed for one or two odd movements.
-8. A stuck run gives the same report as those readings left blank. The open questions have the two exceptions, both about a later run.
+8. A stuck run gives the same report as those readings left blank. There are two exceptions, both about a later run:
+   - Stuck readings count among the 48 before it. So after a long stuck run the next one isn't stuck, and may contradict the log.
+   - A run that's frozen only when the stuck readings just before it are counted stays out.
+9. A gauge that wavers or drifts by a notch or two never gives an unmatched step, and never confirms or contradicts my log. That holds for the side stream's too, wherever the readings show the notch by the rule in README.md, and unless I give `--min-step`.
+10. A large unlogged movement or false entry is still caught on a coarse gauge. On an otherwise steady river five notches are large enough, if they beat the noise, and within the limits in README.md.
 
 ## Other rules
 - A shut gate needs rows in the tables, since assuming that it passes nothing would be an estimate beyond them.

@@ -31,12 +31,26 @@ A gauge is also out if it's frozen: it flickered by more than its last digit for
 
 Readings can't always tell a stuck gauge from a still river. A gauge that never flickered, or that drops to 0, may be believed, and so may one that sticks again soon after a long stuck run. Blank any readings that you know are bad. And a still river may be taken for an outage.
 
+## A coarse gauge
+Many gauges record in notches, such as whole units or a flow for each centimeter of stage. A change of one or two notches is noise. It isn't a step, confirms nothing, and doesn't count against an entry or a gate. A logged movement that small is too small to see, unless the river changed by more. A fine gauge's notches are lost in its noise, and change nothing.
+
+One rule serves the river's gauge and the side stream's: **the notch at a flow is the smallest change between believed readings that the gauge makes three times, at about that flow or above.**
+- Rounding makes notches uneven, so changes up to half as large again count as the same size, and the largest at that flow is taken.
+- It has to look like a notch, there or at a higher flow. So twice the readings on both sides of it have one of its own two values, as they don't on a slope. And it's one or two in the last digit, or else at most a tenth of the flow and growing no faster than the flow.
+- Between the flows that show a notch it follows a straight line, and beyond them it stays the same.
+
+The two gauges' notches are added, and "two notches" is taken as 2.4 of them, since they're uneven. So with two coarse gauges, three or four notches of one may be noise too.
+
+Readings can't always show the notch. In these cases give `--min-step`, which replaces the whole estimate, notches included:
+- **None is found,** or too small a one, if the record is too short or steady to have three such changes, if finer readings are mixed in, or if the notch is always over a tenth of the flow and not in the last digit. A stage gauge's is also too small at flows well above the highest that shows it. A waver may then be taken for a movement.
+- **Too large a one is found** if the gauge never wavers and the gates make three like changes of under a tenth of the flow, or if it only ever moves by several notches. A stage gauge's is also too large at flows well below the lowest that shows it. A small movement may then be missed.
+
 ## How it judges
 1. The tables give each movement's expected change, by straight lines between their rows.
-2. The side stream is subtracted, and steps are found in what's left. A step has to beat both the gauge's noise and 2% of its flow (`--min-step`).
+2. The side stream is subtracted, and steps are found in what's left. A step has to beat the gauge's noise, two notches and 2% of its flow (`--min-step`).
 3. The travel time is the delay that the most movements share with steps of a like size. If none stands out, the report says so and asks for `--travel`.
 4. Movements too close for the river to tell apart are grouped, and judged by their total.
-5. A movement is confirmed if the river changed on time by the expected amount, within 20% (`--flow-tolerance`) or the noise.
+5. A movement is confirmed if the river changed on time by the expected amount, within 20% (`--flow-tolerance`), the noise or two notches.
 6. A contradicted entry is a likely clock mistake if a matching step lies within 3 hours (`--max-shift`), or 12 or 24 hours away.
 7. A gate is suspect if three or more of its changes, and three in four, are over 10% out the same way (`--gate-tolerance`), or if four in a row are, and noise can't explain it.
 
@@ -50,7 +64,8 @@ These hold whenever the comparison finishes:
 - Nothing is contradicted, or confirmed, if the gauge's readings have an outage when it was due, or don't reach that time. Deciding how long a gap makes an outage is only tested.
 - No reading of a stuck run is among those kept from a gauge's file. Counting the changes of direction, keeping the good readings, spotting a frozen gauge, and that the report is the same as for blanks, are only tested.
 - The rule that gives verdicts confirms only a measured change that beats the noise, goes the expected way and is within tolerance. It contradicts only one that's out of tolerance.
+- No step is as small as two notches. The rule that gives verdicts confirms no change that small, contradicts nothing that's within two notches, and calls such a movement too small to see if the river changed no more. That goes by the estimated notch. Estimating it, passing it to that rule, and that five notches are still seen, are only tested.
 - The rule that blames a gate needs three or more changes that were out the same way. Gathering a gate's changes, and telling which are out, are only tested.
 
 ## What's only tested
-Reading the files, measuring the river, the travel time, clock mistakes, that a step is never used twice, and the report's text. The tests use a simulated valley where the truth is known, and ten years of five-minute readings, which take about a second. No real dam's records have been tried.
+Reading the files, measuring the river, the travel time, clock mistakes, that a step is never used twice, and the report's text. The tests use a simulated valley and simulated coarse gauges, where the truth is known, and ten years of five-minute readings, which take about a second. No real dam's records have been tried.
