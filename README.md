@@ -58,7 +58,7 @@ One travel time serves the whole run, so check seasons of high and low water sep
 
 ## What's proved
 These hold whenever the comparison finishes:
-- Each entry that was read from the log gets exactly one verdict, or is set aside once as only repeating an opening. Telling which are repeats is only tested.
+- Each entry that was read from the log gets exactly one verdict, or is set aside once as a repeat. It's a repeat exactly if its gate's entry before it has the same opening. That goes by the times, or by the rows if the report says so.
 - Movements are grouped exactly when each follows the last by less than the spacing in the report, and a group has one verdict. Choosing that spacing is only tested.
 - A movement has an expected change only if its gate's table has rows on every side of both openings at that level. No estimated flow is outside the range of the table's flows. The values in between are only tested.
 - Nothing is contradicted, or confirmed, if the gauge's readings have an outage when it was due, or don't reach that time. Deciding how long a gap makes an outage is only tested.

@@ -3,7 +3,7 @@ import ./clocks { Mistake, Search }
 import ./gates { GateRecord, assess_gates }
 import ./groups { Group, are_cut_at_pauses, group_movements }
 import ./inputs { Entry }
-import ./movements { Dam, Logbook, Movement }
+import ./movements { Dam, Logbook, Movement, repeats_in }
 import ./pairing { Finding, check_group, resolution, spacing, unchecked, watched }
 import ./river { River }
 import ./steps { Step, find_steps }
@@ -61,6 +61,7 @@ spec fn Audit.respects_outages(self, river: River) -> Bool {
 
 fn audit_logbook(logbook: Logbook, river: River, steps: [Step], criteria: Criteria) -> Audit {
   claim is_permutation(result.classed(), logbook.movements) and result.repeats == logbook.repeats
+  claim not result.follows_rows
   claim result.is_grouped()
   claim result.respects_outages(river)
 
@@ -110,12 +111,19 @@ fn Audit.unexplained(self) -> Int {
   @findings.count(finding => finding.verdict is :contradicted(_)) - @mistakes.size + @unmatched.size
 }
 
+fn in_order_of_time(entries: [Entry]) -> List<Entry> { entries.sorted_by(entry => entry.time) }
+
 // A wrong time can put an entry ahead of the one that it followed, which changes the opening that
 // each starts from. But a row may also just have been written up late. So if the rows and the
 // times disagree, both orders are tried, and the river decides.
 pub fn audit(entries: [Entry], dam: Dam, river: River, criteria: Criteria) -> Audit {
   // No entry is lost, and none is classed twice.
   claim is_permutation(result.classed().map(movement => movement.entry) + result.repeats, entries)
+
+  // Only a true repeat goes unclassed, in the order that the report says it followed.
+  claim if result.follows_rows { result.repeats == repeats_in(entries) }
+  claim if not result.follows_rows { result.repeats == repeats_in(in_order_of_time(entries)) }
+
   claim every movement in result.classed() {
     if movement.expected is :change(_) { dam.rates(movement) }
   }
@@ -124,7 +132,7 @@ pub fn audit(entries: [Entry], dam: Dam, river: River, criteria: Criteria) -> Au
   claim result.respects_outages(river)
 
   steps = find_steps(river)
-  in_order = entries.sorted_by(entry => entry.time)
+  in_order = in_order_of_time(entries)
   by_time = audit_logbook(dam.follow(in_order), river, steps, criteria)
   if in_order == entries { return by_time }
 

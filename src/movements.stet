@@ -45,15 +45,32 @@ fn Dam.movement(self, entry: Entry, previous: Amount?) -> Movement {
   Movement { entry, previous, expected: @expected(entry, previous) }
 }
 
+// The opening in the gate's last entry, if it has one.
+spec fn last_opening(entries: [Entry], gate: Text) -> Amount? {
+  last = try entries.last()
+  if last.gate == gate { last.opening } else { last_opening(entries[..entries.size - 1], gate) }
+}
+
+// The entries that give the same opening as the last one before them for that gate.
+pub spec fn repeats_in(entries: [Entry]) -> [Entry] {
+  last = entries.last() else return []
+  earlier = entries[..entries.size - 1]
+  repeats_in(earlier) + if last_opening(earlier, last.gate) == last.opening { [last] } else { [] }
+}
+
 // Follows each gate through the entries, in the order that they're given.
 pub fn Dam.follow(self, entries: [Entry]) -> Logbook {
   claim is_permutation(result.movements.map(movement => movement.entry) + result.repeats, entries)
+  claim result.repeats == repeats_in(entries)
   claim every movement in result.movements {
     if movement.expected is :change(_) { @rates(movement) }
   }
 
   var openings = Map<Text, Amount>(), movements = List<Movement>(), repeats = List<Entry>()
-  for entry in entries {
+  for at, entry in entries {
+    invariant every gate: Text { openings.get(gate) == last_opening(entries[..at], gate) }
+    invariant repeats == repeats_in(entries[..at])
+
     previous = openings.get(entry.gate)
     if previous == entry.opening {
       repeats.push(entry)
