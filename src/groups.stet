@@ -62,9 +62,25 @@ pub fn Group.unknown(self) -> Unknown? {
   none
 }
 
+spec fn change_of(movement: Movement) -> Int {
+  if movement.expected is :change(size) { size } else { 0 }
+}
+
 pub fn Group.forecast(self) -> Forecast? {
+  claim (result is not none) == every movement in @movements { movement.expected is :change(_) }
+  claim if result is some(total) { total.change == @movements.sum(it => change_of(it)) }
+
+  // The tolerance is a share of `largest`, so it mustn't be inflated.
+  claim if result is some(total) {
+    total.largest >= total.change.abs()
+      and (total.largest == total.change.abs()
+        or any movement in @movements { total.largest == change_of(movement).abs() })
+  }
+
   var change = 0, largest = 0, weight = 0.0, weighted_delay = 0.0
   for movement in @movements {
+    invariant largest == 0 or any other in @movements { largest == change_of(other).abs() }
+
     :change(size) = movement.expected else return none
     change += size
     largest = max(largest, size.abs())

@@ -23,9 +23,14 @@ pub fn allowance(forecast: Forecast, threshold: Int, tolerance: Percent) -> Int 
   max(threshold, forecast.largest * tolerance / 100)
 }
 
+// Whether a difference of this size is within the tolerance, noise aside.
+pub spec fn tolerates(forecast: Forecast, size: Int, tolerance: Percent) -> Bool {
+  100 * size <= tolerance * forecast.largest
+}
+
 pub fn judge(forecast: Forecast, seen: Sighting, tolerance: Percent) -> Verdict {
   spec error = (seen.change - forecast.change).abs()
-  spec is_close = error <= seen.threshold or 100 * error <= tolerance * forecast.largest
+  spec is_close = error <= seen.threshold or tolerates(forecast, error, tolerance)
   claim if result is :confirmed { is_close }
   claim if result is :contradicted(_) { not is_close }
 
@@ -41,6 +46,18 @@ pub fn judge(forecast: Forecast, seen: Sighting, tolerance: Percent) -> Verdict 
   claim if forecast.change.abs() <= noise and seen.change.abs() <= noise {
     result == :uncheckable(:too_small)
   }
+
+  // A plain agreement is confirmed, even on an unsteady river.
+  spec size = forecast.change.abs()
+  spec stands_out = size > seen.threshold and not tolerates(forecast, size, tolerance)
+  claim if stands_out and is_close and seen.change.abs() > seen.threshold { result is :confirmed }
+
+  // A difference that nothing else explains is contradicted, if the river really moved or the entry
+  // is of three notches or more.
+  spec unexplained = error - seen.drift.abs()
+  spec is_far = unexplained > seen.threshold and not tolerates(forecast, unexplained, tolerance)
+  spec is_large = size >= 3 * seen.notch or seen.change.abs() > seen.threshold
+  claim if is_far and is_large and not seen.is_disturbed { result is :contradicted(_) }
 
   // The gauge may waver one way while a small movement goes the other.
   if forecast.change.abs() <= two_notches(seen.notch) and seen.change.abs() <= seen.threshold {
