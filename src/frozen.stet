@@ -2,7 +2,7 @@
 // and it would contradict every movement made while it lasted. A run of equal readings is taken for
 // such a fault if it's stuck or frozen. README.md gives both rules.
 import ./curve { Curve, Point }
-import ./series { Series }
+import ./series { Series, are_unbroken, is_usual, keeps_outages }
 import ./statistics { median }
 import ./units { Seconds }
 
@@ -10,10 +10,33 @@ const least_stuck_readings = 12
 const stuck_history = 48
 const least_turns = 12
 
+// The last value before the reading at `at` that differs from it, or its own if there's none.
+spec fn came_from(points: [Point], at: Int) -> Int {
+  if not (0 <= at < points.size) { return 0 }
+  if at == 0 { return points[0].y }
+  if points[at - 1].y == points[at].y { came_from(points, at - 1) } else { points[at - 1].y }
+}
+
+// Whether a peak or a trough ends at this reading.
+spec fn is_turn(points: [Point], at: Int) -> Bool {
+  if not (0 <= at < points.size - 1) { return false }
+  (before, here, after) = (came_from(points, at), points[at].y, points[at + 1].y)
+  (before < here and here > after) or (before > here and here < after)
+}
+
+spec fn turns_in(points: [Point]) -> Int {
+  range_list(0, points.size - 1).count(at => is_turn(points, at))
+}
+
 // How often a rise follows a fall, or a fall a rise, passing over equal neighbors.
 fn count_turns(points: [Point]) -> Int {
+  claim result == turns_in(points)
+
   var turns = 0, direction = 0
   for i in 1..points.size {
+    invariant points.size == 0 or direction == (points[i - 1].y - came_from(points, i - 1)).sign()
+    invariant turns == range_list(0, i - 1).count(at => is_turn(points, at))
+
     next = (points[i].y - points[i - 1].y).sign()
     if next * direction < 0 { turns += 1 }
     if next != 0 { direction = next }
@@ -60,6 +83,20 @@ spec fn is_run(points: [Point], start: Int, end: Int) -> Bool {
     and (end == points.size or points[end].y != points[start].y)
 }
 
+spec fn is_in_faulty_run(
+  points: [Point],
+  time: Int,
+  is_fault: fn([Point], [Point]) -> Bool,
+) -> Bool {
+  any first in 0..points.size {
+    any last in 0..=points.size {
+      is_run(points, first, last)
+        and is_fault(points[..first], points[first..last])
+        and any i in first..last { points[i].x == time }
+    }
+  }
+}
+
 // `is_fault` is given the readings before each run of equal ones, and then the run.
 fn faulty_times(points: [Point], is_fault: fn([Point], [Point]) -> Bool) -> Set<Seconds> {
   claim every first in 0..points.size {
@@ -70,8 +107,11 @@ fn faulty_times(points: [Point], is_fault: fn([Point], [Point]) -> Bool) -> Set<
     }
   }
 
+  claim every time in result { is_in_faulty_run(points, time, is_fault) }
+
   var times = Set<Seconds>(), start = 0
   while start < points.size {
+    invariant every time in times { is_in_faulty_run(points, time, is_fault) }
     invariant start == 0 or start == points.size or points[start - 1].y != points[start].y
     invariant every first in 0..start {
       every last in 0..=points.size {
@@ -100,27 +140,91 @@ fn without(readings: Curve, times: Set<Seconds>) -> Curve {
   Curve { points: readings.points.filter(point => not times.has(point.x)) }
 }
 
+// The numbers are the owner's, and not the code's.
+spec fn is_stuck_run(points: [Point], start: Int, end: Int) -> Bool {
+  is_run(points, start, end)
+    and end - start >= 12
+    and points[start].y != 0
+    and turns_in(points[max(start - 48, 0)..start]) >= 12
+}
+
+spec fn was_stuck(points: [Point], time: Int) -> Bool {
+  any start in 0..points.size {
+    any end in 0..=points.size {
+      is_stuck_run(points, start, end) and any i in start..end { points[i].x == time }
+    }
+  }
+}
+
+// What a file would hold, if its stuck readings were left blank.
+spec fn blanked(points: [Point]) -> [Point] {
+  points.filter(point => not was_stuck(points, point.x))
+}
+
+fn without_stuck(readings: Curve) -> Curve {
+  spec points = readings.points
+  claim result.points == blanked(points)
+
+  stuck = faulty_times(readings.points, is_stuck)
+  prove every point in points {
+    if was_stuck(points, point.x) { stuck.has(point.x) }
+  }
+
+  prove every time in stuck { was_stuck(points, time) }
+  proof filter_same(
+    points,
+    point => not stuck.has(point.x),
+    point => not was_stuck(points, point.x),
+  )
+
+  without(readings, stuck)
+}
+
+// Whether a gauge's file has readings all through the period that aren't stuck. No gap may be over
+// one and a half times their usual interval, unless it's allowed.
+pub spec fn has_good_readings(file: Curve, allowed_gap: Int, start: Int, end: Int) -> Bool {
+  good = blanked(file.points)
+  any usual: Int {
+    is_usual(usual, good) and are_unbroken(good, max(allowed_gap, usual * 3 / 2), start, end)
+  }
+}
+
 // The readings that can be believed, with an outage in place of the rest.
 pub fn believed(readings: Curve, allowed_gap: Seconds) -> Series {
   spec points = readings.points
 
-  // No reading of a stuck run is believed. The numbers are the owner's, and not the code's.
+  // No reading of a stuck run is believed.
   claim every start in 0..points.size {
     every end in 0..=points.size {
-      if is_run(points, start, end)
-          and end - start >= 12
-          and points[start].y != 0
-          and count_turns(points[..start].last_items(48)) >= 12 {
+      if is_stuck_run(points, start, end) {
         every i in start..end { not result.readings.points.has(points[i]) }
       }
     }
   }
 
+  // A stuck run or a long gap is an outage.
+  claim every start: Int {
+    every end: Int {
+      if result.was_working(start, end) { has_good_readings(readings, allowed_gap, start, end) }
+    }
+  }
+
   // Stuck readings are blank, so they have no say in the usual interval either.
-  unstuck = Series(without(readings, faulty_times(readings.points, is_stuck)), allowed_gap)
+  unstuck = Series(without_stuck(readings), allowed_gap)
 
   // Stuck readings just before a run can either hide that it's frozen, or show it.
   frozen =
     faulty_times(unstuck.readings.points, is_frozen).union(faulty_times(readings.points, is_frozen))
-  Series { readings: without(unstuck.readings, frozen), max_gap: unstuck.max_gap }
+  kept = Series { readings: without(unstuck.readings, frozen), max_gap: unstuck.max_gap }
+  prove every point in kept.readings.points { not was_stuck(points, point.x) }
+  prove kept.is_drawn_from(unstuck)
+  prove every start: Int {
+    every end: Int {
+      if kept.was_working(start, end) { unstuck.was_working(start, end) }
+    }
+  } by {
+    if kept.was_working(start, end) { keeps_outages(kept, unstuck, start, end) }
+  }
+
+  kept
 }

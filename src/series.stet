@@ -7,13 +7,44 @@ pub data Period { start: Seconds, end: Seconds }
 // Wherever two readings are more than `max_gap` apart, the instrument was out between them.
 pub data Series { readings: Curve, max_gap: Seconds }
 
+spec fn intervals_in(points: [Point]) -> [Int] {
+  range_list(0, points.size - 1).map(i => points[i + 1].x - points[i].x)
+}
+
+// Whether this is the middle one of the times between readings, or the shorter of the middle two.
+pub spec fn is_usual(interval: Int, points: [Point]) -> Bool {
+  if points.size < 2 { return interval == 0 }
+  all = intervals_in(points)
+  2 * all.count(it => it < interval) < all.size <= 2 * all.count(it => it <= interval)
+}
+
 // The usual time between readings, or 0 if there are fewer than two. Of two middle values it takes
 // the shorter, so that an outage can't pass for the usual wait.
 pub fn usual_interval(readings: Curve) -> Seconds {
+  claim is_usual(result, readings.points)
+
   points = readings.points
   if points.size < 2 { return 0 }
-  intervals = List.filled_by(points.size - 1, i => points[i + 1].x - points[i].x).sorted()
-  intervals[(intervals.size - 1) / 2]
+  intervals = List.filled_by(points.size - 1, i => points[i + 1].x - points[i].x)
+  prove intervals == intervals_in(points)
+
+  ordered = intervals.sorted()
+  middle = (ordered.size - 1) / 2
+  proof counts_around(intervals_in(points), ordered, middle)
+
+  ordered[middle]
+}
+
+proof fn counts_around(values: [Int], ordered: [Int], at: Int) {
+  require is_permutation(ordered, values), 0 <= at < ordered.size
+  require every i in 0..at { ordered[i] <= ordered[at] }
+  require every i in at..ordered.size { ordered[i] >= ordered[at] }
+  claim values.count(it => it < ordered[at]) <= at < values.count(it => it <= ordered[at])
+
+  prove ordered[at..].count(it => it < ordered[at]) == 0
+  prove ordered.count(it => it < ordered[at]) <= at
+  prove ordered[..at + 1].count(it => it <= ordered[at]) == at + 1
+  prove ordered.count(it => it <= ordered[at]) > at
 }
 
 // A single missed reading is an outage, unless the gap that it leaves is within `allowed_gap`.
@@ -22,15 +53,18 @@ pub fn Series.new(take readings: Curve, allowed_gap: Seconds = 0) -> Series {
   Series { readings, max_gap }
 }
 
-// Whether the record reaches both ends of the period, with no outage anywhere in it.
-pub spec fn Series.was_working(self, start: Int, end: Int) -> Bool {
-  points = @readings.points
+// Whether the readings reach both ends of the period, with no gap in it of more than `max_gap`.
+pub spec fn are_unbroken(points: [Point], max_gap: Int, start: Int, end: Int) -> Bool {
   points.size > 0
     and points[0].x <= start
     and end <= points[points.size - 1].x
     and every i in 1..points.size {
-      if points[i - 1].x < end and points[i].x > start { points[i].x - points[i - 1].x <= @max_gap }
+      if points[i - 1].x < end and points[i].x > start { points[i].x - points[i - 1].x <= max_gap }
     }
+}
+
+pub spec fn Series.was_working(self, start: Int, end: Int) -> Bool {
+  are_unbroken(@readings.points, @max_gap, start, end)
 }
 
 pub spec fn Series.is_drawn_from(self, source: Series) -> Bool {
