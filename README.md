@@ -61,7 +61,7 @@ These hold whenever the comparison finishes:
 - Each entry that was read from the log gets exactly one verdict, or is set aside once as a repeat. It's a repeat exactly if its gate's entry before it has the same opening. That goes by the times, or by the rows if the report says so.
 - Movements are grouped exactly when each follows the last by less than the spacing in the report, and a group has one verdict. Choosing that spacing is only tested.
 - A movement has an expected change only if its gate's table has rows on every side of both openings at that level. No estimated flow is outside the range of the table's flows. The values in between are only tested.
-- Nothing is contradicted, or confirmed, if the gauge's readings have an outage when it was due, or don't reach that time.
+- Nothing is contradicted, or confirmed, if the gauge's readings have an outage when it was due, or don't reach that time. That's proved from the readings that the command loads to the audit that it reports. The river has no reading where the side stream's gauge was out.
 - No reading of a stuck run is among those kept from a gauge's file. Any gap in the rest that's over one and a half times their usual interval, and over `--allow-gap`, is an outage. Keeping the good readings, spotting a frozen gauge, and that the report is the same as for blanks, are only tested.
 - The rule that gives verdicts confirms only a measured change that beats the noise, goes the expected way and is within tolerance. It contradicts only one that's out of tolerance. It does confirm a plain agreement, and does contradict a plainly false entry.
 - No step is as small as two notches. The rule that gives verdicts confirms no change that small, contradicts nothing that's within two notches, and calls such a movement too small to see if the river changed no more. That goes by the estimated notch. Estimating it, passing it to that rule, and that five notches are still seen, are only tested.

@@ -51,7 +51,7 @@ spec fn Audit.is_grouped(self) -> Bool {
 }
 
 // Whether the river was being measured whenever a confirmed or a contradicted group was due.
-spec fn Audit.respects_outages(self, river: River) -> Bool {
+pub spec fn Audit.respects_outages(self, river: River) -> Bool {
   every finding in @findings {
     finding.verdict is :uncheckable(_)
       or (@travel is :known(timing)

@@ -5,7 +5,8 @@ import system
 import tzdata
 import zone { Zone }
 import ./audit { Criteria, audit }
-import ./frozen { believed }
+import ./curve { Curve }
+import ./frozen { believed, has_good_readings }
 import ./inputs { read_log, read_readings, read_tables }
 import ./movements { Dam }
 import ./report { report }
@@ -66,9 +67,30 @@ fn load_dam(options: Options, local: Zone) -> Dam {
   Dam { ratings, levels: Series(levels, level_gap.seconds()) }
 }
 
+fn load_readings(file: cli.File, local: Zone) -> Curve {
+  load(file, text => read_readings(text, :flow, local))
+}
+
 fn load_flow(file: cli.File, options: Options, local: Zone) -> Series {
-  readings = load(file, text => read_readings(text, :flow, local))
-  believed(readings, options.allow_gap.seconds())
+  believed(load_readings(file, local), options.allow_gap.seconds())
+}
+
+// Whether the river is known only for the periods in which its gauge's file has good readings.
+spec fn respects_gauge(river: River, readings: Curve, options: Options) -> Bool {
+  gap = options.allow_gap.seconds()
+  every start: Int {
+    every end: Int {
+      if river.flow.was_working(start, end) { has_good_readings(readings, gap, start, end) }
+    }
+  }
+}
+
+// Whether the river has a reading only where the side stream's file has good ones to subtract.
+spec fn respects_side(river: River, readings: Curve, options: Options) -> Bool {
+  (gap, delay) = (options.allow_gap.seconds(), options.side_travel.seconds())
+  every point in river.flow.readings.points {
+    has_good_readings(readings, gap, point.x - delay, point.x - delay)
+  }
 }
 
 fn load_river(options: Options, local: Zone) -> River {
@@ -99,6 +121,22 @@ fn Options.criteria(self) -> Criteria {
 }
 
 fn run(options: Options) -> u8 {
+  // Nothing is reported as confirmed or contradicted across an outage in the files that were read.
+  claim before report(reported, river, _) { reported.respects_outages(river) }
+  claim before report(_, river, _) {
+    any load_readings(file, _) returned readings {
+      identical(file, options.gauge) and respects_gauge(river, readings, options)
+    }
+  }
+
+  claim before report(_, river, _) {
+    if options.side is some(side) {
+      any load_readings(file, _) returned readings {
+        identical(file, side) and respects_side(river, readings, options)
+      }
+    }
+  }
+
   local = tzdata.load(options.zone)
     else fail BadInput { message: "--zone: \"{options.zone}\" isn't a zone such as Europe/Oslo" }
   entries = load(options.log, text => read_log(text, local))

@@ -19,9 +19,15 @@ pub type River {
   wobble: Int,  // How much the flow usually changes within a window.
 }
 
+// Whether the side stream's gauge was working when its part of each of these readings set out.
+pub spec fn SideStream.was_read_for(self, series: Series) -> Bool {
+  every point in series.readings.points { @flow.was_working(point.x - @travel, point.x - @travel) }
+}
+
 // A reading is dropped if the side stream's flow isn't known, so its outages are the river's too.
 fn net_flow(gauge: Series, side: SideStream?) -> Series {
   claim result.is_drawn_from(gauge)
+  claim if side is some(stream) { stream.was_read_for(result) }
 
   stream = side else return gauge
   points = gauge.readings.points.filter_map(point => {
@@ -112,6 +118,10 @@ pub fn River.new(gauge: Series, side: SideStream?, sensitivity: Sensitivity) -> 
       if result.flow.was_working(start, end) { gauge.was_working(start, end) }
     }
   }
+
+  // An outage of the side stream's gauge leaves a gap in the river's, as blank readings would.
+  claim if side is some(stream) { stream.was_read_for(result.flow) }
+  claim result.flow.max_gap == gauge.max_gap
 
   interval = usual_interval(gauge.readings)
   reach = if 0 < interval < sensitivity.window { sensitivity.window / interval } else { 1 }
