@@ -7,6 +7,12 @@ pub data Point { x: Int, y: Amount }
 pub data Curve { points: List<Point> }
   where every i in 1..points.size { points[i - 1].x < points[i].x }
 
+pub spec fn are_ascending(points: [Point]) -> Bool {
+  every later in 0..points.size {
+    every earlier in 0..later { points[earlier].x < points[later].x }
+  }
+}
+
 pub proof fn keeps_order(curve: Curve, earlier: Int, later: Int) {
   require 0 <= earlier <= later < curve.points.size
   claim curve.points[earlier].x <= curve.points[later].x

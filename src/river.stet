@@ -18,6 +18,7 @@ pub type River {
   notches: List<Int>,  // At each reading, the gauge's notch and the side stream's together.
   wobble: Int,  // How much the flow usually changes within a window.
 }
+  claim @reach >= 1
 
 // Whether the side stream's gauge was working when its part of each of these readings set out.
 pub spec fn SideStream.was_read_for(self, series: Series) -> Bool {

@@ -1,5 +1,5 @@
 // An instrument's readings over time, and its outages.
-import ./curve { Curve, Point, keeps_order }
+import ./curve { Curve, Point, are_ascending, keeps_order }
 import ./units { Amount, Seconds }
 
 pub data Period { start: Seconds, end: Seconds }
@@ -140,9 +140,20 @@ pub fn Series.at(self, time: Seconds) -> Amount? {
 
 // The unbroken runs of readings, in order. None is empty.
 pub fn Series.stretches(self) -> List<[Point]> {
+  claim every stretch in result { stretch.size > 0 and are_ascending(stretch) }
+  claim every i in 1..result.size { result[i - 1][result[i - 1].size - 1].x < result[i][0].x }
+
   points = @readings.points[..]
+  prove are_ascending(points)
+
   var stretches = List<[Point]>(), start = 0
   for end in 1..=points.size {
+    invariant 0 <= start < end
+    invariant every stretch in stretches { stretch.size > 0 and are_ascending(stretch) }
+    invariant if stretches.last() is some(last) {
+      start > 0 and last[last.size - 1] == points[start - 1]
+    }
+
     if end == points.size or points[end].x - points[end - 1].x > @max_gap {
       stretches.push(points[start..end])
       start = end

@@ -1,5 +1,5 @@
 // Finds the steps in the river's flow, without looking at the log.
-import ./curve { Point }
+import ./curve { Point, are_ascending }
 import ./river { River }
 import ./series { Period }
 import ./units { Seconds }
@@ -11,12 +11,25 @@ pub data Step {
   extent: Period,  // From a steady reading before it to one after it.
 }
 
+// Whether each step has passed the gauge before the next begins. So no two are the same step.
+pub spec fn are_in_order(steps: [Step]) -> Bool {
+  (every step in steps { step.extent.start <= step.time < step.extent.end })
+    and every later in 0..steps.size {
+      every earlier in 0..later { steps[earlier].extent.end <= steps[later].extent.start }
+    }
+}
+
 // Readings, by their positions, over which the flow kept moving one way.
 data Run { first: Int, last: Int, is_rising: Bool }
 
 fn moving_runs(river: River, points: [Point]) -> List<Run> {
+  claim every run in result { 0 <= run.first <= run.last < points.size }
+  claim every i in 1..result.size { result[i - 1].last <= result[i].first }
+
   var runs = List<Run>()
   for last in river.reach..points.size {
+    invariant every run in runs { 0 <= run.first <= run.last < min(last, points.size) }
+
     first = last - river.reach
     change = points[last].y - points[first].y
 
@@ -40,6 +53,15 @@ fn moving_runs(river: River, points: [Point]) -> List<Run> {
 }
 
 fn to_step(river: River, points: [Point]) -> Step? {
+  claim if result is some(step) {
+    step.extent.start == points[0].x and step.extent.end == points[points.size - 1].x
+  }
+
+  claim if result is some(step) { step.size.abs() > 2 * river.notch(step.extent) }
+  claim if result is some(step) and are_ascending(points) {
+    step.extent.start <= step.time < step.extent.end
+  }
+
   (first, last) = (points[0], points[points.size - 1])
   extent = Period { start: first.x, end: last.x }
   size = last.y - first.y
@@ -62,11 +84,30 @@ fn first_past(progress: [Int], tenths: Int) -> Int {
   progress.find_where(done => 10 * done >= tenths * whole) else panic("the last is the whole")
 }
 
-// The steps are in order of time. They don't overlap, and none reaches across an outage.
+// No step reaches across an outage.
 pub fn find_steps(river: River) -> List<Step> {
+  claim are_in_order(result)
   claim every step in result { step.size.abs() > 2 * river.notch(step.extent) }
 
-  river.flow.stretches().flat_map(points => {
-    moving_runs(river, points).filter_map(run => to_step(river, points[run.first..run.last + 1]))
-  })
+  var steps = List<Step>()
+  stretches = river.flow.stretches()
+  for i, points in stretches {
+    invariant are_in_order(steps)
+    invariant if i < stretches.size {
+      every step in steps { step.extent.end <= stretches[i][0].x }
+    }
+
+    runs = moving_runs(river, points)
+    for j, run in runs {
+      invariant are_in_order(steps)
+      invariant every step in steps { step.extent.end <= points[points.size - 1].x }
+      invariant if j < runs.size {
+        every step in steps { step.extent.end <= points[runs[j].first].x }
+      }
+
+      if to_step(river, points[run.first..run.last + 1]) is some(step) { steps.push(step) }
+    }
+  }
+
+  steps
 }
