@@ -65,7 +65,8 @@ These hold whenever the comparison finishes:
 - No reading of a stuck run is among those kept from a gauge's file. Any gap in the rest that's over one and a half times their usual interval, and over `--allow-gap`, is an outage. Keeping the good readings, spotting a frozen gauge, and that the report is the same as for blanks, are only tested.
 - The rule that gives verdicts confirms only a measured change that beats the noise, goes the expected way and is within tolerance. It contradicts only one that's out of tolerance. It does confirm a plain agreement, and does contradict a plainly false entry.
 - No step is as small as two notches. The rule that gives verdicts confirms no change that small, contradicts nothing that's within two notches, and calls such a movement too small to see if the river changed no more. That goes by the estimated notch. Estimating it, passing it to that rule, and that five notches are still seen, are only tested.
+- Each step that's found in the river is used exactly once: it's paired with one group, explains one clock mistake, or is unmatched. No two steps overlap.
 - The rule that blames a gate needs three or more changes that were out the same way. Gathering a gate's changes, and telling which are out, are only tested.
 
 ## What's only tested
-Reading the files, measuring the river, the travel time, clock mistakes, that a step is never used twice, and the report's text. The tests use a simulated valley and simulated coarse gauges, where the truth is known, and ten years of five-minute readings, which take about a second. No real dam's records have been tried.
+Reading the files, measuring the river, the travel time, clock mistakes, and the report's text. The tests use a simulated valley and simulated coarse gauges, where the truth is known, and ten years of five-minute readings, which take about a second. No real dam's records have been tried.

@@ -4,9 +4,9 @@ import ./gates { GateRecord, assess_gates }
 import ./groups { Group, are_cut_at_pauses, group_movements }
 import ./inputs { Entry }
 import ./movements { Dam, Logbook, Movement, repeats_in }
-import ./pairing { Finding, check_group, resolution, spacing, unchecked, watched }
+import ./pairing { Finding, check_group, pairs_once, resolution, spacing, unchecked, watched }
 import ./river { River }
-import ./steps { Step, find_steps }
+import ./steps { Step, are_in_order, are_picked_from, find_steps, slice_is_picked }
 import ./travel { Hints, NoEstimate, Timing, estimate_timing }
 import ./units { Seconds, hour }
 import ./verdict { Percent }
@@ -38,6 +38,10 @@ fn find_travel(groups: [Group], steps: [Step], river: River, hints: Hints) -> Tr
 }
 
 fn without(steps: [Step], used: [Step]) -> List<Step> {
+  proved require are_in_order(steps), are_picked_from(used, steps)
+  claim is_permutation(used + result, steps)
+  claim are_in_order(result)
+
   extents = Set.of(used.map(step => step.extent))
   steps.filter(step => not extents.has(step.extent))
 }
@@ -59,7 +63,16 @@ pub spec fn Audit.respects_outages(self, river: River) -> Bool {
   }
 }
 
+// Every step that's paired, put down to a wrong time or unmatched, as many times as it is.
+spec fn Audit.steps(self) -> [Step] {
+  @findings.flat_map(finding => finding.steps)
+    + @mistakes.flat_map(mistake => mistake.steps)
+    + @unmatched
+}
+
 fn audit_logbook(logbook: Logbook, river: River, steps: [Step], criteria: Criteria) -> Audit {
+  proved require are_in_order(steps)
+  claim is_permutation(result.steps(), steps)
   claim is_permutation(result.classed(), logbook.movements) and result.repeats == logbook.repeats
   claim not result.follows_rows
   claim result.is_grouped()
@@ -84,6 +97,8 @@ fn audit_logbook(logbook: Logbook, river: River, steps: [Step], criteria: Criter
     groups,
     group => group.movements,
   )
+
+  proof pairs_once(findings, steps, if travel is :known(timing) { timing.travel } else { 0 }, apart)
 
   free = without(steps, findings.flat_map(finding => finding.steps))
   var mistakes = List<Mistake>(), gates = List<GateRecord>()
@@ -131,7 +146,16 @@ pub fn audit(entries: [Entry], dam: Dam, river: River, criteria: Criteria) -> Au
   claim result.is_grouped()
   claim result.respects_outages(river)
 
+  // Each of the river's steps accounts for exactly one thing.
+  claim is_permutation(result.steps(), find_steps(river))
+  claim every step in result.steps() { result.steps().count_of(step) == 1 }
+
+  // A notch or two is never reported as a step.
+  claim every step in result.steps() { step.size.abs() > 2 * river.notch(step.extent) }
+
   steps = find_steps(river)
+  proof slice_is_picked(steps, 0, steps.size)
+
   in_order = in_order_of_time(entries)
   by_time = audit_logbook(dam.follow(in_order), river, steps, criteria)
   if in_order == entries { return by_time }

@@ -2,7 +2,7 @@
 import ./groups { Group }
 import ./pairing { Finding, spacing }
 import ./river { River }
-import ./steps { Step }
+import ./steps { Step, are_in_order, are_picked_from, joins_picks, slice_is_picked }
 import ./travel { Timing }
 import ./units { Seconds }
 import ./verdict { Percent, Sighting, allowance, judge }
@@ -46,13 +46,19 @@ fn Search.suspects(self, finding: Finding) -> List<Group> {
 
 // Every run of free steps that would have confirmed the group, if it had been on time.
 fn Search.matches(self, group: Group, free: [Step]) -> List<Mistake> {
+  proved require are_in_order(free)
+  claim every mistake in result { are_picked_from(mistake.steps, free) }
+
   forecast = group.forecast() else panic("a suspect has a forecast")
   due = forecast.time + @timing.travel
   length = group.end() - group.start() + spacing(@river, @timing) / 2
   reach = max(@max_shift, Slip.one_day.size + @timing.tolerance) + length
   var matches = List<Mistake>()
   for first in arrived_before(free, due - reach)..arrived_before(free, due + reach) {
-    steps = free[first..arrived_before(free, free[first].time + length + 1)]
+    end = arrived_before(free, free[first].time + length + 1)
+    steps = free[first..end]
+    proof slice_is_picked(free, first, end)
+
     shift = due - (steps[0].time + steps[steps.size - 1].time) / 2
     slip = Slip.all.first_where(usual => (shift.abs() - usual.size).abs() <= @timing.tolerance)
     if slip is none and shift.abs() > @max_shift { continue }
@@ -73,8 +79,11 @@ fn arrived_before(steps: [Step], time: Seconds) -> Int {
   steps.partition_point(step => step.time < time)
 }
 
-// The smallest shifts are settled first, and each finding and each step is used at most once.
-pub fn Search.find_mistakes(self, findings: [Finding], free: [Step]) -> List<Mistake> {
+// Every possible mistake, with the position of the finding that it would explain.
+fn Search.candidates(self, findings: [Finding], free: [Step]) -> List<(Int, Mistake)> {
+  proved require are_in_order(free)
+  claim every candidate in result { are_picked_from(candidate.1.steps, free) }
+
   var candidates = List<(Int, Mistake)>()
   for position, finding in findings {
     for suspect in @suspects(finding) {
@@ -82,14 +91,42 @@ pub fn Search.find_mistakes(self, findings: [Finding], free: [Step]) -> List<Mis
     }
   }
 
+  candidates
+}
+
+spec fn share_no_step(mistakes: [Mistake]) -> Bool {
+  every i in 0..mistakes.size {
+    every j in 0..mistakes.size {
+      i == j or every step in mistakes[i].steps { not mistakes[j].steps.has(step) }
+    }
+  }
+}
+
+// The smallest shifts are settled first, and each finding and each step is used at most once.
+pub fn Search.find_mistakes(self, findings: [Finding], free: [Step]) -> List<Mistake> {
+  proved require are_in_order(free)
+  claim are_picked_from(result.flat_map(mistake => mistake.steps), free)
+
+  var candidates = @candidates(findings, free)
   candidates.sort_by_int(candidate => candidate.1.shift.abs())
   var mistakes = List<Mistake>(), explained = Set<Int>(), used = Set<Step>()
   for (position, mistake) in candidates {
+    invariant every found in mistakes { are_picked_from(found.steps, free) }
+    invariant every found in mistakes {
+      every step in found.steps { used.has(step) }
+    }
+
+    invariant share_no_step(mistakes)
+
     if explained.has(position) or mistake.steps.any(step => used.has(step)) { continue }
     explained.add(position)
     used.extend(mistake.steps)
     mistakes.push(mistake)
   }
 
-  mistakes.sorted_by(mistake => mistake.group.start())
+  mistakes.sort_by(mistake => mistake.group.start())
+  prove share_no_step(mistakes)
+  proof joins_picks(mistakes, mistake => mistake.steps, free)
+
+  mistakes
 }

@@ -26,13 +26,29 @@ pub spec fn Group.has_no_pause(self, spacing: Int) -> Bool {
   }
 }
 
-// The movements have to be in order of time.
+// Whether every two groups are `spacing` or more apart, and not just neighbors.
+pub spec fn are_apart(groups: [Group], spacing: Int) -> Bool {
+  every later in 0..groups.size {
+    every earlier in 0..later { groups[later].start() - groups[earlier].end() >= spacing }
+  }
+}
+
 pub fn group_movements(movements: [Movement], spacing: Seconds) -> List<Group> {
+  proved require every later in 0..movements.size {
+    every earlier in 0..later { movements[earlier].entry.time <= movements[later].entry.time }
+  }
+
   claim result.flat_map(group => group.movements) == movements
   claim are_cut_at_pauses(result, spacing)
+  claim are_apart(result, spacing)
 
   var groups = List<Group>(), start = 0
   while start < movements.size {
+    invariant are_apart(groups, spacing)
+    invariant if start < movements.size {
+      every group in groups { movements[start].entry.time - group.end() >= spacing }
+    }
+
     var end = start + 1
     while end < movements.size
         and movements[end].entry.time - movements[end - 1].entry.time < spacing {

@@ -1,8 +1,8 @@
 // Pairs each group with the steps that arrived when it was due, and has it judged.
-import ./groups { Group }
+import ./groups { Group, are_apart }
 import ./river { River }
 import ./series { Period }
-import ./steps { Step }
+import ./steps { Step, are_in_order, are_picked_from, joins_picks, slice_is_picked }
 import ./travel { Timing }
 import ./units { Seconds }
 import ./verdict { Obstacle, Percent, Sighting, Verdict, judge }
@@ -130,6 +130,26 @@ pub spec fn watched(river: River, due: Period, timing: Timing) -> Bool {
   river.flow.was_working(due.start - timing.tolerance, due.end + timing.tolerance)
 }
 
+// Whether its steps arrived less than half the spacing from when it was due.
+pub spec fn Finding.keeps_near(self, travel: Int, apart: Int) -> Bool {
+  every step in @steps {
+    2 * (@group.start() + travel - step.time) < apart
+      and 2 * (step.time - @group.end() - travel) < apart
+  }
+}
+
+// No step is near two groups.
+pub proof fn pairs_once(findings: [Finding], steps: [Step], travel: Int, apart: Int) {
+  require are_apart(findings.map(finding => finding.group), apart)
+  require every finding in findings {
+    finding.keeps_near(travel, apart) and are_picked_from(finding.steps, steps)
+  }
+
+  claim are_picked_from(findings.flat_map(finding => finding.steps), steps)
+
+  joins_picks(findings, finding => finding.steps, steps)
+}
+
 pub fn check_group(
   group: Group,
   river: River,
@@ -137,8 +157,11 @@ pub fn check_group(
   timing: Timing,
   tolerance: Percent,
 ) -> Finding {
+  proved require are_in_order(steps)
   claim result.group == group
   claim result.verdict is :uncheckable(_) or watched(river, group.delayed(timing.travel), timing)
+  claim are_picked_from(result.steps, steps)
+  claim if spacing(river, timing) returns apart { result.keeps_near(timing.travel, apart) }
 
   due = group.delayed(timing.travel)
   own = own_steps(steps, due, river, timing)
@@ -149,6 +172,8 @@ pub fn check_group(
   } else {
     unchecked(group, :outage)
   }
+
+  proof if own.first <= own.end { slice_is_picked(steps, own.first, own.end) }
 
   Finding { group, verdict, measured: sighting?.change, steps: steps[own.first..own.end] }
 }

@@ -19,6 +19,41 @@ pub spec fn are_in_order(steps: [Step]) -> Bool {
     }
 }
 
+// Whether each of the picked steps is one of `steps`, and none is picked twice.
+pub spec fn are_picked_from(picked: [Step], steps: [Step]) -> Bool {
+  every step in picked { steps.has(step) and picked.count_of(step) == 1 }
+}
+
+pub proof fn slice_is_picked(steps: [Step], first: Int, end: Int) {
+  require are_in_order(steps), 0 <= first <= end <= steps.size
+  claim are_picked_from(steps[first..end], steps)
+
+  if first < end {
+    slice_is_picked(steps, first, end - 1)
+    prove not steps[first..end - 1].has(steps[end - 1])
+    prove steps[first..end] == steps[first..end - 1] + [steps[end - 1]]
+  }
+}
+
+// If no two owners share a step, then together they pick none twice.
+pub proof fn joins_picks<T: Exact>(owners: [T], picks: fn(T) -> List<Step>, steps: [Step]) {
+  require every owner in owners { are_picked_from(picks(owner), steps) }
+  require every later in 0..owners.size {
+    every earlier in 0..later {
+      every step in picks(owners[later]) { not picks(owners[earlier]).has(step) }
+    }
+  }
+
+  claim are_picked_from(owners.flat_map(picks), steps)
+
+  if owners.size > 0 {
+    (others, last) = (owners[..owners.size - 1], owners[owners.size - 1])
+    joins_picks(others, picks, steps)
+    prove owners.flat_map(picks) == others.flat_map(picks) + picks(last)
+    prove every step in picks(last) { not others.flat_map(picks).has(step) }
+  }
+}
+
 // Readings, by their positions, over which the flow kept moving one way.
 data Run { first: Int, last: Int, is_rising: Bool }
 
