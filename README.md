@@ -63,8 +63,10 @@ These hold whenever the comparison finishes:
 - A movement has an expected change only if its gate's table has rows on every side of both openings at that level. No estimated flow is outside the range of the table's flows. The values in between are only tested.
 - Nothing is contradicted, or confirmed, if the gauge's readings have an outage when it was due, or don't reach that time. That's proved from the readings that the command loads to the audit that it reports. The river has no reading where the side stream's gauge was out.
 - No reading of a stuck run is among those kept from a gauge's file. Any gap in the rest that's over one and a half times their usual interval, and over `--allow-gap`, is an outage. Keeping the good readings, spotting a frozen gauge, and that the report is the same as for blanks, are only tested.
-- The rule that gives verdicts confirms only a measured change that beats the noise, goes the expected way and is within tolerance. It contradicts only one that's out of tolerance. It does confirm a plain agreement, and does contradict a plainly false entry.
-- No step is as small as two notches. The rule that gives verdicts confirms no change that small, contradicts nothing that's within two notches, and calls such a movement too small to see if the river changed no more. That goes by the estimated notch. Estimating it, passing it to that rule, and that five notches are still seen, are only tested.
+- A group's expected change is the sum of its movements'. Its measured change is the river's when it was due, across all of its own steps and no other step. If it has none, that may be across just a part of that time, or be 0, unless the river is calm. Calm means that the gauge was working, no other step was passing, and the river wasn't going the same way both before and after.
+- A measured group with an expected change is confirmed exactly if the river went that way by more than the noise, the two agree within the tolerance or the noise, and a still river wouldn't have agreed too.
+- A group is contradicted only if the two differ by more than both the tolerance and the noise. On a calm river it then always is, if it's of three notches or more or the river beat the noise, unless one of its own steps was unusually slow.
+- No step is as small as two notches. No change that small confirms a group, no difference that small contradicts one, and such a movement is too small to see if the river changed no more. That goes by the estimated notch. Estimating it is only tested.
 - Each step that's found in the river is used exactly once: it's paired with one group, explains one clock mistake, or is unmatched. No two steps overlap.
 - The rule that blames a gate needs three or more changes that were out the same way. Gathering a gate's changes, and telling which are out, are only tested.
 

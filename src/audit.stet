@@ -70,6 +70,17 @@ spec fn Audit.steps(self) -> [Step] {
     + @unmatched
 }
 
+// Whether each verdict follows from what the river did. See fairness.stet.
+spec fn Audit.judges_fairly(self, river: River, steps: [Step], tolerance: Percent) -> Bool {
+  :known(timing) = @travel else return @findings.all(finding => finding.verdict is :uncheckable(_))
+  every finding in @findings {
+    finding.is_truly_measured(river, steps, timing)
+      and finding.confirms_fairly(river, timing, tolerance)
+      and finding.contradicts_fairly(river, steps, timing, tolerance)
+      and finding.ignores_two_notches(river, timing)
+  }
+}
+
 fn audit_logbook(logbook: Logbook, river: River, steps: [Step], criteria: Criteria) -> Audit {
   proved require are_in_order(steps)
   claim is_permutation(result.steps(), steps)
@@ -77,6 +88,10 @@ fn audit_logbook(logbook: Logbook, river: River, steps: [Step], criteria: Criter
   claim not result.follows_rows
   claim result.is_grouped()
   claim result.respects_outages(river)
+  claim result.judges_fairly(river, steps, criteria.flow_tolerance)
+  claim if criteria.hints.travel is some(given) {
+    result.travel is :known(it) and it.travel == given
+  }
 
   movements = logbook.movements.sorted_by(movement => movement.entry.time)
 
@@ -145,6 +160,12 @@ pub fn audit(entries: [Entry], dam: Dam, river: River, criteria: Criteria) -> Au
 
   claim result.is_grouped()
   claim result.respects_outages(river)
+  claim result.judges_fairly(river, find_steps(river), criteria.flow_tolerance)
+
+  // A travel time that's given is used, so nothing goes unchecked for want of one.
+  claim if criteria.hints.travel is some(given) {
+    result.travel is :known(it) and it.travel == given
+  }
 
   // Each of the river's steps accounts for exactly one thing.
   claim is_permutation(result.steps(), find_steps(river))

@@ -65,6 +65,7 @@ fn Search.matches(self, group: Group, free: [Step]) -> List<Mistake> {
     seen = Sighting {
       change: steps.sum(step => step.size),
       threshold: @river.threshold(steps[0].extent),
+      notch: @river.notch(steps[0].extent),
     }
 
     if judge(forecast, seen, @tolerance) is :confirmed {

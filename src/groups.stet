@@ -41,6 +41,7 @@ pub fn group_movements(movements: [Movement], spacing: Seconds) -> List<Group> {
   claim result.flat_map(group => group.movements) == movements
   claim are_cut_at_pauses(result, spacing)
   claim are_apart(result, spacing)
+  claim every group in result { group.start() <= group.end() }
 
   var groups = List<Group>(), start = 0
   while start < movements.size {

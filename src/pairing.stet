@@ -1,11 +1,13 @@
 // Pairs each group with the steps that arrived when it was due, and has it judged.
-import ./groups { Group, are_apart }
+part fairness
+
+import ./groups { Forecast, Group, are_apart }
 import ./river { River }
 import ./series { Period }
 import ./steps { Step, are_in_order, are_picked_from, joins_picks, slice_is_picked }
 import ./travel { Timing }
 import ./units { Seconds }
-import ./verdict { Obstacle, Percent, Sighting, Verdict, judge }
+import ./verdict { Obstacle, Percent, Sighting, Verdict, judge, tolerates }
 
 pub data Finding { group: Group, verdict: Verdict, measured: Int? = none, steps: List<Step> = [] }
 
@@ -71,6 +73,35 @@ fn end_of_tail(river: River, step: Step, timing: Timing) -> Seconds {
   end
 }
 
+// The time over which the river is compared for a group. It's when the group's change could have
+// been passing the gauge on time, widened to take in the whole of its own steps.
+fn viewing_period(river: River, own: [Step], due: Period, timing: Timing) -> Period {
+  spec earliest = due.start - timing.tolerance - timing.rise / 2
+  spec latest = due.end + timing.tolerance + timing.rise / 2
+  claim result.start <= earliest and result.end >= latest
+  claim if own.size > 0 {
+    result.start <= own[0].extent.start and result.end >= own[own.size - 1].extent.end
+  }
+
+  claim result.start == earliest or any step in own { result.start == step.extent.start }
+  claim result.end == latest or any step in own { result.end <= step.extent.end + timing.rise }
+
+  margin = timing.tolerance + timing.rise / 2
+  var start = due.start - margin, end = due.end + margin
+  if own.first() is some(first) { start = min(start, first.extent.start) }
+  if own.last() is some(last) { end = max(end, end_of_tail(river, last, timing)) }
+  Period { start, end }
+}
+
+// The flow is compared across the whole time, and not just across the steps, so that changes too
+// small to be steps still add up. Steps that aren't this group's are left out.
+fn without_neighbors(whole: Period, steps: [Step], own: Span) -> Period {
+  var start = whole.start, end = whole.end
+  if steps.get(own.first - 1) is some(earlier) { start = max(start, earlier.extent.end) }
+  if steps.get(own.end) is some(later) { end = min(end, later.extent.start) }
+  Period { start, end }
+}
+
 fn observe(
   river: River,
   steps: [Step],
@@ -79,24 +110,41 @@ fn observe(
   timing: Timing,
   expected: Int,
 ) -> Sighting? {
+  proved require are_in_order(steps)
+  require 0 <= own.first <= own.end <= steps.size
+  proved require own.first == 0 or steps[own.first - 1].time < due.start - timing.tolerance
+  proved require own.end == steps.size or steps[own.end].time > due.end + timing.tolerance
   claim if result is not none { watched(river, due, timing) }
 
-  margin = timing.tolerance + timing.rise / 2
-  var start = due.start - margin, end = due.end + margin
-  if own.first < own.end {
-    start = min(start, steps[own.first].extent.start)
-    end = max(end, end_of_tail(river, steps[own.end - 1], timing))
+  spec paired = steps[own.first..own.end]
+  spec period = viewing_period(river, paired, due, timing)
+  claim if result is some(seen) {
+    seen.threshold == river.threshold(period) and seen.notch == river.notch(period)
   }
 
-  whole = Period { start, end }
-  drift = try drift_over(river, whole)
+  claim if result is some(seen) { is_own_change(seen.change, river, period, paired, steps) }
+  claim if due.start <= due.end and is_calm(river, period, paired, steps) {
+    result is some(seen)
+      and seen.change == river.change_between(period.start, period.end)
+      and seen.drift == 0
+      and if are_brisk(paired, timing) { not seen.is_disturbed }
+  }
 
-  // The flow is compared across the whole time, and not just across the steps, so that changes too
-  // small to be steps still add up. Steps that aren't this group's are left out.
-  if steps.get(own.first - 1) is some(earlier) { start = max(start, earlier.extent.end) }
-  if steps.get(own.end) is some(later) { end = min(end, later.extent.start) }
+  whole = viewing_period(river, steps[own.first..own.end], due, timing)
+  drift = try drift_over(river, whole)
+  part = without_neighbors(whole, steps, own)
+  prove has_only(part, paired, steps)
+  prove every step in paired {
+    part.start <= step.extent.start and step.extent.end <= part.end
+  }
+
+  prove if paired.size > 0 { part.start <= paired[0].time < part.end }
+  prove every i in 0..steps.size {
+    if paired.has(steps[i]) { own.first <= i < own.end }
+  }
+
   Sighting {
-    change: if start < end { try river.change(Period { start, end }) } else { 0 },
+    change: if part.start < part.end { try river.change(part) } else { 0 },
     threshold: river.threshold(whole),
     notch: river.notch(whole),
     drift,
@@ -157,11 +205,15 @@ pub fn check_group(
   timing: Timing,
   tolerance: Percent,
 ) -> Finding {
-  proved require are_in_order(steps)
+  proved require are_in_order(steps), group.start() <= group.end()
   claim result.group == group
   claim result.verdict is :uncheckable(_) or watched(river, group.delayed(timing.travel), timing)
   claim are_picked_from(result.steps, steps)
   claim if spacing(river, timing) returns apart { result.keeps_near(timing.travel, apart) }
+  claim result.is_truly_measured(river, steps, timing)
+  claim result.confirms_fairly(river, timing, tolerance)
+  claim result.contradicts_fairly(river, steps, timing, tolerance)
+  claim result.ignores_two_notches(river, timing)
 
   due = group.delayed(timing.travel)
   own = own_steps(steps, due, river, timing)

@@ -18,7 +18,7 @@ pub type River {
   notches: List<Int>,  // At each reading, the gauge's notch and the side stream's together.
   wobble: Int,  // How much the flow usually changes within a window.
 }
-  claim @reach >= 1
+  claim @reach >= 1 and @interval >= 0
 
 // Whether the side stream's gauge was working when its part of each of these readings set out.
 pub spec fn SideStream.was_read_for(self, series: Series) -> Bool {
@@ -158,6 +158,10 @@ pub fn River.window(self) -> Seconds { @reach * @interval }
 
 // The largest of the values that belong to the readings in and beside the period.
 fn River.largest(self, values: [Int], period: Period) -> Int {
+  claim every i, point in @flow.readings.points {
+    if period.start <= point.x <= period.end { i < values.size and result >= values[i] }
+  }
+
   points = @flow.readings.points
   first = max(points.partition_point(point => point.x <= period.start) - 1, 0)
   end = min(points.partition_point(point => point.x < period.end) + 1, points.size)
@@ -171,7 +175,7 @@ pub fn River.notch(self, period: Period) -> Size { @largest(@notches, period) }
 
 // The largest change that could be just noise, or a notch or two.
 pub fn River.threshold(self, period: Period) -> Int {
-  claim result >= 2 * @notch(period)
+  claim result >= 2 * @notch(period) and result >= @noise(period)
 
   notch = @notch(period)
 
@@ -179,8 +183,19 @@ pub fn River.threshold(self, period: Period) -> Int {
   max(@noise(period), max(two_notches(notch), 2 * notch + wobbles_on_notches * @wobble))
 }
 
+pub spec fn River.change_between(self, start: Int, end: Int) -> Int {
+  @flow_at(end) - @flow_at(start)
+}
+
+spec fn River.flow_at(self, time: Int) -> Int {
+  if Int.min_value() <= time <= Int.max_value() { @flow.readings.at(time) else 0 } else { 0 }
+}
+
 // Returns none if the period touches an outage.
 pub fn River.change(self, period: Period) -> Int? {
+  claim (result is not none) == @flow.was_working(period.start, period.end)
+  claim if result is some(size) { size == @change_between(period.start, period.end) }
+
   if not @flow.covers(period) { return none }
   (try @flow.at(period.end)) - (try @flow.at(period.start))
 }

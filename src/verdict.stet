@@ -13,7 +13,7 @@ pub type Percent = Int where 0 <= it < 100
 pub data Sighting {
   change: Int,
   threshold: Int,  // The largest change that could be just noise, or a notch or two.
-  notch: Size = 0,
+  notch: Size,
   drift: Int = 0,              // How far the river was likely to move by itself.
   is_disturbed: Bool = false,  // Whether something else was passing the gauge too.
 } where threshold >= 2 * notch

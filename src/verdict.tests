@@ -1,6 +1,6 @@
 fn verdict(expected: Int, measured: Int, drift: Int = 0, is_disturbed: Bool = false) -> Verdict {
   forecast = Forecast { change: expected, largest: expected.abs(), time: 0 }
-  judge(forecast, Sighting { change: measured, threshold: 5, drift, is_disturbed }, 20)
+  judge(forecast, Sighting { change: measured, threshold: 5, notch: 0, drift, is_disturbed }, 20)
 }
 
 test "a change within the tolerance is confirmed, and one beyond it is contradicted" {

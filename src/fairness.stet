@@ -1,0 +1,111 @@
+// What a finding owes to the river. These are the terms of the claims on `check_group` and `audit`.
+part of pairing
+
+// Whether no step but these was passing the gauge during the period.
+spec fn has_only(period: Period, own: [Step], steps: [Step]) -> Bool {
+  every step in steps {
+    own.has(step) or step.extent.end <= period.start or step.extent.start >= period.end
+  }
+}
+
+// Whether the river changed by this much in a part of the period that has these steps and no
+// others. Other steps may take up the whole period, and leave no change.
+spec fn is_own_change(size: Int, river: River, period: Period, own: [Step], steps: [Step]) -> Bool {
+  (size == 0 and own.size == 0) or any part: Period {
+    period.start <= part.start < part.end <= period.end
+      and (every step in own {
+        part.start <= step.extent.start and step.extent.end <= part.end
+      })
+      and has_only(part, own, steps)
+      and river.change_between(part.start, part.end) == size
+  }
+}
+
+// Whether the gauge was working from a window before the period to a window after it, no other step
+// was passing, and the river wasn't going the same way on both sides.
+spec fn is_calm(river: River, period: Period, own: [Step], steps: [Step]) -> Bool {
+  window = river.reach * river.interval
+  before = river.change_between(period.start - window, period.start)
+  after = river.change_between(period.end, period.end + window)
+  river.flow.was_working(period.start - window, period.end + window)
+    and has_only(period, own, steps)
+    and not ((before > 0 and after > 0) or (before < 0 and after < 0))
+}
+
+// Whether each step passed the gauge about as fast as a gate's change does, and unlike a flood.
+spec fn are_brisk(own: [Step], timing: Timing) -> Bool {
+  every step in own { step.rise <= timing.rise + timing.tolerance }
+}
+
+spec fn Finding.period(self, river: River, timing: Timing) -> Period {
+  viewing_period(river, @steps, @group.delayed(timing.travel), timing)
+}
+
+// Whether what was measured is what the river did when the group was due, other steps aside.
+pub spec fn Finding.is_truly_measured(self, river: River, steps: [Step], timing: Timing) -> Bool {
+  period = @period(river, timing)
+  (if @measured is some(size) { is_own_change(size, river, period, @steps, steps) })
+    and if is_calm(river, period, @steps, steps) {
+      @measured is some(size) and size == river.change_between(period.start, period.end)
+    }
+}
+
+// Whether it's confirmed just if the river visibly moved the expected way, by about that much.
+pub spec fn Finding.confirms_fairly(
+  self,
+  river: River,
+  timing: Timing,
+  tolerance: Percent,
+) -> Bool {
+  (some(forecast), some(measured)) =
+    (@group.forecast(), @measured) else return @verdict is not :confirmed
+  noise = river.threshold(@period(river, timing))
+  (@verdict is :confirmed)
+    == (measured.sign() == forecast.change.sign()
+      and measured.abs() > noise
+      and stands_out(forecast.change, forecast, noise, tolerance)
+      and not stands_out(measured - forecast.change, forecast, noise, tolerance))
+}
+
+// Whether it's contradicted only if the river disagrees, and always if a calm one plainly does.
+pub spec fn Finding.contradicts_fairly(
+  self,
+  river: River,
+  steps: [Step],
+  timing: Timing,
+  tolerance: Percent,
+) -> Bool {
+  is_contradicted = @verdict is :contradicted(_)
+  (some(forecast), some(measured)) = (@group.forecast(), @measured) else return not is_contradicted
+  period = @period(river, timing)
+  noise = river.threshold(period)
+  is_plain = is_calm(river, period, @steps, steps)
+    and are_brisk(@steps, timing)
+    and (forecast.change.abs() >= 3 * river.notch(period) or measured.abs() > noise)
+  if stands_out(measured - forecast.change, forecast, noise, tolerance) {
+    is_contradicted or not is_plain
+  } else {
+    not is_contradicted
+  }
+}
+
+// Whether a notch or two neither confirmed nor contradicted it, and was called too small to see.
+pub spec fn Finding.ignores_two_notches(self, river: River, timing: Timing) -> Bool {
+  (some(forecast), some(measured)) =
+    (@group.forecast(), @measured) else return @verdict is :uncheckable(_)
+  two = 2 * river.notch(@period(river, timing))
+  if measured.abs() <= two and forecast.change.abs() <= two {
+    return @verdict is :uncheckable(:too_small)
+  }
+
+  match @verdict {
+    :confirmed => measured.abs() > two and forecast.change.abs() > two
+    :contradicted(_) => (measured - forecast.change).abs() > two
+    :uncheckable(_) => true
+  }
+}
+
+// Whether a change, or an error in one, is beyond both the noise and the tolerance.
+spec fn stands_out(size: Int, forecast: Forecast, noise: Int, tolerance: Percent) -> Bool {
+  size.abs() > noise and not tolerates(forecast, size.abs(), tolerance)
+}
