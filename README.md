@@ -68,7 +68,8 @@ These hold whenever the comparison finishes:
 - A group is contradicted only if the two differ by more than both the tolerance and the noise. On a calm river it then always is, if it's of three notches or more or the river beat the noise, unless one of its own steps was unusually slow.
 - No step is as small as two notches. No change that small confirms a group, no difference that small contradicts one, and such a movement is too small to see if the river changed no more. That goes by the estimated notch. Estimating it is only tested.
 - Each step that's found in the river is used exactly once: it's paired with one group, explains one clock mistake, or is unmatched. No two steps overlap.
-- The rule that blames a gate needs three or more changes that were out the same way. Gathering a gate's changes, and telling which are out, are only tested.
+- A gate, or a set of gates, is suspect only if three or more checked changes by just those gates were out the same way, by more than the tolerance and two notches. No group counts twice. That a faulty gate is found is only tested.
+- A clock mistake is only given for movements of a contradicted group, and a group has at most one.
 
 ## What's only tested
 Reading the files, measuring the river, the travel time, clock mistakes, and the report's text. The tests use a simulated valley and simulated coarse gauges, where the truth is known, and ten years of five-minute readings, which take about a second. No real dam's records have been tried.

@@ -1,5 +1,5 @@
 // The whole comparison of a log with the river.
-import ./clocks { Mistake, Search }
+import ./clocks { Mistake, Search, explain_once }
 import ./gates { GateRecord, assess_gates }
 import ./groups { Group, are_cut_at_pauses, group_movements }
 import ./inputs { Entry }
@@ -32,6 +32,8 @@ pub data Audit {
 }
 
 fn find_travel(groups: [Group], steps: [Step], river: River, hints: Hints) -> Travel {
+  claim if hints.travel is some(given) { result is :known(it) and it.travel == given }
+
   forecasts = groups.filter_map(group => group.forecast())
   timing = estimate_timing(forecasts, steps, river, hints) catch why { return :unknown(why) }
   :known(timing)
@@ -71,14 +73,39 @@ spec fn Audit.steps(self) -> [Step] {
 }
 
 // Whether each verdict follows from what the river did. See fairness.stet.
-spec fn Audit.judges_fairly(self, river: River, steps: [Step], tolerance: Percent) -> Bool {
-  :known(timing) = @travel else return @findings.all(finding => finding.verdict is :uncheckable(_))
-  every finding in @findings {
-    finding.is_truly_measured(river, steps, timing)
-      and finding.confirms_fairly(river, timing, tolerance)
-      and finding.contradicts_fairly(river, steps, timing, tolerance)
-      and finding.ignores_two_notches(river, timing)
+spec fn are_fair(
+  findings: [Finding],
+  river: River,
+  steps: [Step],
+  travel: Travel,
+  tolerance: Percent,
+) -> Bool {
+  :known(timing) = travel else return findings.all(finding => finding.verdict is :uncheckable(_))
+  every finding in findings { finding.is_fair(river, steps, timing, tolerance) }
+}
+
+// Whether a gate is blamed only for three or more changes, with no group counted twice.
+spec fn Audit.blames_fairly(self, river: River, tolerance: Percent) -> Bool {
+  :known(timing) = @travel else return @gates.size == 0 and @mistakes.size == 0
+  explain_once(@mistakes, @findings) and every record in @gates {
+    record.has_grounds(@findings, @mistakes, river, timing.travel, tolerance)
   }
+}
+
+fn check_groups(
+  groups: [Group],
+  river: River,
+  steps: [Step],
+  travel: Travel,
+  tolerance: Percent,
+) -> List<Finding> {
+  proved require are_in_order(steps), every group in groups { group.start() <= group.end() }
+  claim are_fair(result, river, steps, travel, tolerance)
+
+  groups.map(group => match travel {
+    :known(timing) => check_group(group, river, steps, timing, tolerance)
+    :unknown(_) => Finding { group, verdict: unchecked(group, :no_travel_time) }
+  })
 }
 
 fn audit_logbook(logbook: Logbook, river: River, steps: [Step], criteria: Criteria) -> Audit {
@@ -88,7 +115,8 @@ fn audit_logbook(logbook: Logbook, river: River, steps: [Step], criteria: Criter
   claim not result.follows_rows
   claim result.is_grouped()
   claim result.respects_outages(river)
-  claim result.judges_fairly(river, steps, criteria.flow_tolerance)
+  claim are_fair(result.findings, river, steps, result.travel, criteria.flow_tolerance)
+  claim result.blames_fairly(river, criteria.gate_tolerance)
   claim if criteria.hints.travel is some(given) {
     result.travel is :known(it) and it.travel == given
   }
@@ -101,11 +129,7 @@ fn audit_logbook(logbook: Logbook, river: River, steps: [Step], criteria: Criter
   travel = find_travel(group_movements(movements, rough), steps, river, criteria.hints)
   apart = if travel is :known(timing) { spacing(river, timing) } else { rough }
   groups = group_movements(movements, apart)
-  findings = groups.map(group => match travel {
-    :known(timing) => check_group(group, river, steps, timing, criteria.flow_tolerance)
-    :unknown(_) => Finding { group, verdict: unchecked(group, :no_travel_time) }
-  })
-
+  findings = check_groups(groups, river, steps, travel, criteria.flow_tolerance)
   proof flat_map_same(
     findings,
     finding => finding.group.movements,
@@ -160,7 +184,8 @@ pub fn audit(entries: [Entry], dam: Dam, river: River, criteria: Criteria) -> Au
 
   claim result.is_grouped()
   claim result.respects_outages(river)
-  claim result.judges_fairly(river, find_steps(river), criteria.flow_tolerance)
+  claim are_fair(result.findings, river, find_steps(river), result.travel, criteria.flow_tolerance)
+  claim result.blames_fairly(river, criteria.gate_tolerance)
 
   // A travel time that's given is used, so nothing goes unchecked for want of one.
   claim if criteria.hints.travel is some(given) {

@@ -21,11 +21,28 @@ pub data Mistake {
   steps: List<Step>,
 }
 
+// Whether it's about some or all of the movements of this finding, which was contradicted.
+pub spec fn Mistake.explains(self, finding: Finding) -> Bool {
+  finding.verdict is :contradicted(_)
+    and every movement in @group.movements { finding.group.movements.has(movement) }
+}
+
+// Whether each mistake explains a finding, and no two explain the same one.
+pub spec fn explain_once(mistakes: [Mistake], findings: [Finding]) -> Bool {
+  (every mistake in mistakes { findings.any(finding => mistake.explains(finding)) })
+    and every finding in findings { mistakes.count(mistake => mistake.explains(finding)) <= 1 }
+}
+
 // Beyond `max_shift`, only a usual slip is believed, or any like step that day would do.
 pub data Search { river: read River, timing: Timing, tolerance: Percent, max_shift: Seconds }
 
 // The parts of a contradicted group that would explain it, if they had happened at another time.
 fn Search.suspects(self, finding: Finding) -> List<Group> {
+  claim every suspect in result {
+    finding.verdict is :contradicted(_)
+      and every movement in suspect.movements { finding.group.movements.has(movement) }
+  }
+
   :contradicted(conflict) = finding.verdict else return []
   forecast = finding.group.forecast() else panic("what's contradicted has a forecast")
   measured = finding.measured else panic("what's contradicted was measured")
@@ -47,7 +64,9 @@ fn Search.suspects(self, finding: Finding) -> List<Group> {
 // Every run of free steps that would have confirmed the group, if it had been on time.
 fn Search.matches(self, group: Group, free: [Step]) -> List<Mistake> {
   proved require are_in_order(free)
-  claim every mistake in result { are_picked_from(mistake.steps, free) }
+  claim every mistake in result {
+    mistake.group == group and are_picked_from(mistake.steps, free)
+  }
 
   forecast = group.forecast() else panic("a suspect has a forecast")
   due = forecast.time + @timing.travel
@@ -84,6 +103,9 @@ fn arrived_before(steps: [Step], time: Seconds) -> Int {
 fn Search.candidates(self, findings: [Finding], free: [Step]) -> List<(Int, Mistake)> {
   proved require are_in_order(free)
   claim every candidate in result { are_picked_from(candidate.1.steps, free) }
+  claim every candidate in result {
+    0 <= candidate.0 < findings.size and candidate.1.explains(findings[candidate.0])
+  }
 
   var candidates = List<(Int, Mistake)>()
   for position, finding in findings {
@@ -93,6 +115,16 @@ fn Search.candidates(self, findings: [Finding], free: [Step]) -> List<(Int, Mist
   }
 
   candidates
+}
+
+spec fn share_no_movement(findings: [Finding]) -> Bool {
+  every later in 0..findings.size {
+    every earlier in 0..later {
+      every movement in findings[later].group.movements {
+        not findings[earlier].group.movements.has(movement)
+      }
+    }
+  }
 }
 
 spec fn share_no_step(mistakes: [Mistake]) -> Bool {
@@ -106,7 +138,9 @@ spec fn share_no_step(mistakes: [Mistake]) -> Bool {
 // The smallest shifts are settled first, and each finding and each step is used at most once.
 pub fn Search.find_mistakes(self, findings: [Finding], free: [Step]) -> List<Mistake> {
   proved require are_in_order(free)
+  proved require share_no_movement(findings)
   claim are_picked_from(result.flat_map(mistake => mistake.steps), free)
+  claim explain_once(result, findings)
 
   var candidates = @candidates(findings, free)
   candidates.sort_by_int(candidate => candidate.1.shift.abs())
@@ -118,8 +152,16 @@ pub fn Search.find_mistakes(self, findings: [Finding], free: [Step]) -> List<Mis
     }
 
     invariant share_no_step(mistakes)
+    invariant every found in mistakes { findings.any(finding => found.explains(finding)) }
+    invariant every i, finding in findings {
+      mistakes.count(found => found.explains(finding)) <= Int(explained.has(i))
+    }
 
     if explained.has(position) or mistake.steps.any(step => used.has(step)) { continue }
+    prove every i, finding in findings { mistake.explains(finding) == (i == position) } by {
+      prove findings[position].group.movements.has(mistake.group.movements[0])
+    }
+
     explained.add(position)
     used.extend(mistake.steps)
     mistakes.push(mistake)

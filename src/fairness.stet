@@ -1,6 +1,21 @@
 // What a finding owes to the river. These are the terms of the claims on `check_group` and `audit`.
 part of pairing
 
+pub spec fn Finding.is_fair(
+  self,
+  river: River,
+  steps: [Step],
+  timing: Timing,
+  tolerance: Percent,
+) -> Bool {
+  opaque
+
+  @is_truly_measured(river, steps, timing)
+    and @confirms_fairly(river, timing, tolerance)
+    and @contradicts_fairly(river, steps, timing, tolerance)
+    and @ignores_two_notches(river, timing)
+}
+
 // Whether no step but these was passing the gauge during the period.
 spec fn has_only(period: Period, own: [Step], steps: [Step]) -> Bool {
   every step in steps {
@@ -37,13 +52,17 @@ spec fn are_brisk(own: [Step], timing: Timing) -> Bool {
   every step in own { step.rise <= timing.rise + timing.tolerance }
 }
 
-spec fn Finding.period(self, river: River, timing: Timing) -> Period {
+// These three are optional so that a proof needn't show again that they return.
+fn Finding.period(self, river: River, timing: Timing) -> Period? {
   viewing_period(river, @steps, @group.delayed(timing.travel), timing)
 }
 
+fn threshold_in(river: River, period: Period) -> Int? { river.threshold(period) }
+fn notch_in(river: River, period: Period) -> Size? { river.notch(period) }
+
 // Whether what was measured is what the river did when the group was due, other steps aside.
-pub spec fn Finding.is_truly_measured(self, river: River, steps: [Step], timing: Timing) -> Bool {
-  period = @period(river, timing)
+spec fn Finding.is_truly_measured(self, river: River, steps: [Step], timing: Timing) -> Bool {
+  period = @period(river, timing) else return false
   (if @measured is some(size) { is_own_change(size, river, period, @steps, steps) })
     and if is_calm(river, period, @steps, steps) {
       @measured is some(size) and size == river.change_between(period.start, period.end)
@@ -51,15 +70,11 @@ pub spec fn Finding.is_truly_measured(self, river: River, steps: [Step], timing:
 }
 
 // Whether it's confirmed just if the river visibly moved the expected way, by about that much.
-pub spec fn Finding.confirms_fairly(
-  self,
-  river: River,
-  timing: Timing,
-  tolerance: Percent,
-) -> Bool {
+spec fn Finding.confirms_fairly(self, river: River, timing: Timing, tolerance: Percent) -> Bool {
   (some(forecast), some(measured)) =
     (@group.forecast(), @measured) else return @verdict is not :confirmed
-  noise = river.threshold(@period(river, timing))
+  period = @period(river, timing) else return false
+  noise = threshold_in(river, period) else return false
   (@verdict is :confirmed)
     == (measured.sign() == forecast.change.sign()
       and measured.abs() > noise
@@ -68,7 +83,7 @@ pub spec fn Finding.confirms_fairly(
 }
 
 // Whether it's contradicted only if the river disagrees, and always if a calm one plainly does.
-pub spec fn Finding.contradicts_fairly(
+spec fn Finding.contradicts_fairly(
   self,
   river: River,
   steps: [Step],
@@ -77,11 +92,12 @@ pub spec fn Finding.contradicts_fairly(
 ) -> Bool {
   is_contradicted = @verdict is :contradicted(_)
   (some(forecast), some(measured)) = (@group.forecast(), @measured) else return not is_contradicted
-  period = @period(river, timing)
-  noise = river.threshold(period)
+  period = @period(river, timing) else return false
+  noise = threshold_in(river, period) else return false
+  notch = notch_in(river, period) else return false
   is_plain = is_calm(river, period, @steps, steps)
     and are_brisk(@steps, timing)
-    and (forecast.change.abs() >= 3 * river.notch(period) or measured.abs() > noise)
+    and (forecast.change.abs() >= 3 * notch or measured.abs() > noise)
   if stands_out(measured - forecast.change, forecast, noise, tolerance) {
     is_contradicted or not is_plain
   } else {
@@ -90,10 +106,12 @@ pub spec fn Finding.contradicts_fairly(
 }
 
 // Whether a notch or two neither confirmed nor contradicted it, and was called too small to see.
-pub spec fn Finding.ignores_two_notches(self, river: River, timing: Timing) -> Bool {
+spec fn Finding.ignores_two_notches(self, river: River, timing: Timing) -> Bool {
   (some(forecast), some(measured)) =
     (@group.forecast(), @measured) else return @verdict is :uncheckable(_)
-  two = 2 * river.notch(@period(river, timing))
+  period = @period(river, timing) else return false
+  notch = notch_in(river, period) else return false
+  two = 2 * notch
   if measured.abs() <= two and forecast.change.abs() <= two {
     return @verdict is :uncheckable(:too_small)
   }

@@ -9,7 +9,7 @@ import ./units { Seconds }
 import ./verdict { Percent }
 
 // Both sizes are counted in the direction of the movement, so a closing is like an opening.
-pub data Comparison { time: Seconds, expected: Int, measured: Int, threshold: Int, notch: Int = 0 }
+pub data Comparison { time: Seconds, expected: Int, measured: Int, threshold: Int, notch: Size }
   where expected > 0
 
 pub type Way = less | more
@@ -19,7 +19,22 @@ pub const least_comparisons = 3
 // A long record has more chances of a run by luck, so a run has to be longer than a whole record.
 const least_run = 4
 
+spec fn Comparison.is_out(self, way: Way, tolerance: Percent) -> Bool {
+  is_odd(@expected, @measured, way, tolerance) and (@measured - @expected).abs() > 2 * @notch
+}
+
+// Whether a change was out this way by more than the tolerance.
+spec fn is_odd(expected: Int, measured: Int, way: Way, tolerance: Percent) -> Bool {
+  (rated, passed) = if expected < 0 { (-expected, -measured) } else { (expected, measured) }
+  match way {
+    :less => 100 * passed < 100 * rated - tolerance * rated
+    :more => 100 * passed > 100 * rated + tolerance * rated
+  }
+}
+
 fn Comparison.is_off(self, way: Way, tolerance: Percent) -> Bool {
+  claim if result { @is_out(way, tolerance) }
+
   excess = if way is :more { @measured - @expected } else { @expected - @measured }
 
   // Unlike noise, rounding to a notch can err the same way every time.
@@ -28,7 +43,7 @@ fn Comparison.is_off(self, way: Way, tolerance: Percent) -> Bool {
 
 fn is_persistent(comparisons: [Comparison], way: Way, tolerance: Percent) -> Bool {
   // One or two odd movements never get a gate blamed.
-  claim if result { comparisons.count(it => it.is_off(way, tolerance)) >= 3 }
+  claim if result { comparisons.count(it => it.is_out(way, tolerance)) >= 3 }
 
   off = comparisons.filter(it => it.is_off(way, tolerance))
   if off.size < least_comparisons or 4 * off.size < 3 * comparisons.size { return false }
@@ -40,10 +55,26 @@ fn is_persistent(comparisons: [Comparison], way: Way, tolerance: Percent) -> Boo
 
 pub data Discrepancy { way: Way, evidence: List<Comparison> }
 
+proof fn runs_are_counted(
+  comparisons: [Comparison],
+  breaks: fn(Comparison) -> Bool,
+  counts: fn(Comparison) -> Bool,
+) {
+  decreases comparisons.size
+  claim every run in comparisons.split_where(breaks) {
+    run.count(counts) <= comparisons.count(counts)
+  }
+
+  if comparisons.find_where(breaks) is some(end) {
+    runs_are_counted(comparisons[end + 1..], breaks, counts)
+  }
+}
+
 // A discrepancy may run through the whole record, or through a part of it, as a blockage would.
 fn find_discrepancy(comparisons: [Comparison], tolerance: Percent) -> Discrepancy? {
   claim if result is some(found) {
-    found.evidence.count(it => it.is_off(found.way, tolerance)) >= 3
+    found.evidence.count(it => it.is_out(found.way, tolerance)) >= 3
+      and comparisons.count(it => it.is_out(found.way, tolerance)) >= 3
   }
 
   for way in Way.all {
@@ -54,6 +85,12 @@ fn find_discrepancy(comparisons: [Comparison], tolerance: Percent) -> Discrepanc
 
   for way in Way.all {
     runs = comparisons.split_where(it => not it.is_off(way, tolerance))
+    proof runs_are_counted(
+      comparisons,
+      it => not it.is_off(way, tolerance),
+      it => it.is_out(way, tolerance),
+    )
+
     if runs.max_by(it => it.size) is some(run)
         and run.size >= least_run
         and is_persistent(run, way, tolerance) {
@@ -72,8 +109,74 @@ pub fn usual_percent(comparisons: [Comparison]) -> Int? {
 // The river can't tell apart gates that were moved together, so they share a record of their own.
 pub data GateRecord { gates: List<Text>, comparisons: List<Comparison>, discrepancy: Discrepancy? }
 
+// That a gate, or some that move together, pass less or more than their tables say.
+data Charge { gates: List<Text>, way: Way, tolerance: Percent, river: River, travel: Seconds }
+
+spec fn moves_just(group: Group, gates: [Text]) -> Bool {
+  (every movement in group.movements { gates.has(movement.entry.gate) })
+    and every gate in gates { group.movements.any(movement => movement.entry.gate == gate) }
+}
+
+spec fn Charge.rests_on(self, group: Group, measured: Int) -> Bool {
+  moves_just(group, @gates)
+    and is_odd(group.total(), measured, @way, @tolerance)
+    and @river.is_over_two_notches(
+      measured - group.total(),
+      group.start() + @travel,
+      group.end() + @travel,
+    )
+}
+
+// Whether it was checked, and none of its entries is put down to a clock mistake.
+spec fn counts_as_logged(finding: Finding, mistakes: [Mistake]) -> Bool {
+  finding.verdict is not :uncheckable(_) and every mistake in mistakes {
+    every movement in finding.group.movements { movement.entry != mistake.group.movements[0].entry }
+  }
+}
+
+// How many changes by just those gates were out that way.
+spec fn Charge.grounds(self, findings: [Finding], mistakes: [Mistake]) -> Int {
+  mistakes.count(it => @rests_on(it.group, it.steps.sum(step => step.size)))
+    + findings.count(it => {
+      counts_as_logged(it, mistakes) and it.measured is some(size) and @rests_on(it.group, size)
+    })
+}
+
+// Whether any blame rests on three or more changes.
+pub spec fn GateRecord.has_grounds(
+  self,
+  findings: [Finding],
+  mistakes: [Mistake],
+  river: River,
+  travel: Seconds,
+  tolerance: Percent,
+) -> Bool {
+  found = @discrepancy else return true
+  Charge { gates: @gates, way: found.way, tolerance, river, travel }.grounds(findings, mistakes)
+    >= 3
+}
+
+fn gates_of(group: Group) -> List<Text> {
+  claim moves_just(group, result)
+
+  Set.of(group.movements.map(movement => movement.entry.gate)).keys().sorted()
+}
+
 // A change says little of a gate if it's near the noise, or is what's left of opposite movements.
 fn compare(group: Group, measured: Int, river: River, travel: Seconds) -> Comparison? {
+  claim if result is some(it) {
+    it.expected == group.total().abs()
+      and it.measured == (if group.total() < 0 { -measured } else { measured })
+  }
+
+  claim if result is some(it) and (it.measured - it.expected).abs() > 2 * it.notch {
+    river.is_over_two_notches(
+      measured - group.total(),
+      group.start() + travel,
+      group.end() + travel,
+    )
+  }
+
   due = group.delayed(travel)
   threshold = river.threshold(due)
   expected = (try group.forecast()).change
@@ -91,9 +194,17 @@ fn compare(group: Group, measured: Int, river: River, travel: Seconds) -> Compar
 
 // Each checked group with its measured change. A mistimed one is measured where it really arrived.
 fn measured_groups(findings: [Finding], mistakes: [Mistake]) -> List<(Group, Int)> {
+  claim every charge: Charge {
+    result.count(it => charge.rests_on(it.0, it.1)) == charge.grounds(findings, mistakes)
+  }
+
   mistimed = Set.of(mistakes.map(mistake => mistake.group.movements[0].entry))
   var groups = mistakes.map(mistake => (mistake.group, mistake.steps.sum(step => step.size)))
-  for finding in findings {
+  for at, finding in findings {
+    invariant every charge: Charge {
+      groups.count(it => charge.rests_on(it.0, it.1)) == charge.grounds(findings[..at], mistakes)
+    }
+
     if finding.verdict is :uncheckable(_)
         or finding.group.movements.any(it => mistimed.has(it.entry)) {
       continue
@@ -113,15 +224,30 @@ pub fn assess_gates(
   travel: Seconds,
   tolerance: Percent,
 ) -> List<GateRecord> {
+  claim every record in result {
+    record.has_grounds(findings, mistakes, river, travel, tolerance)
+  }
+
   var by_gates = Map<List<Text>, List<Comparison>>()
   for finding in findings {
     for movement in finding.group.movements { by_gates.put([movement.entry.gate], []) }
   }
 
-  for (group, measured) in measured_groups(findings, mistakes) {
+  prove every _, comparisons in by_gates { comparisons.size == 0 }
+
+  changes = measured_groups(findings, mistakes)
+  for at, (group, measured) in changes {
+    invariant every charge: Charge {
+      if identical(charge.river, river)
+          and charge.travel == travel
+          and by_gates.get(charge.gates) is some(comparisons) {
+        comparisons.count(it => it.is_out(charge.way, charge.tolerance))
+          <= changes[..at].count(it => charge.rests_on(it.0, it.1))
+      }
+    }
+
     comparison = compare(group, measured, river, travel) else continue
-    gates = Set.of(group.movements.map(movement => movement.entry.gate)).keys().sorted()
-    by_gates.get_or_insert(gates, []).push(comparison)
+    by_gates.get_or_insert(gates_of(group), []).push(comparison)
   }
 
   by_gates.map((gates, comparisons) => {

@@ -4,8 +4,14 @@ import ./units { unit }
 
 // The way and the length of the discrepancy, if changes of 100 were measured like this.
 fn discrepancy(measurements: [Int], threshold: Int = 5) -> (Way, Int)? {
-  comparisons =
-    measurements.map(measured => Comparison { time: 0, expected: 100, measured, threshold })
+  comparisons = measurements.map(measured => Comparison {
+    time: 0,
+    expected: 100,
+    measured,
+    threshold,
+    notch: 0,
+  })
+
   found = try find_discrepancy(comparisons, 10)
   (found.way, found.evidence.size)
 }

@@ -26,6 +26,10 @@ pub spec fn Group.has_no_pause(self, spacing: Int) -> Bool {
   }
 }
 
+pub spec fn Group.spans_its_movements(self) -> Bool {
+  every movement in @movements { @start() <= movement.entry.time <= @end() }
+}
+
 // Whether every two groups are `spacing` or more apart, and not just neighbors.
 pub spec fn are_apart(groups: [Group], spacing: Int) -> Bool {
   every later in 0..groups.size {
@@ -41,7 +45,7 @@ pub fn group_movements(movements: [Movement], spacing: Seconds) -> List<Group> {
   claim result.flat_map(group => group.movements) == movements
   claim are_cut_at_pauses(result, spacing)
   claim are_apart(result, spacing)
-  claim every group in result { group.start() <= group.end() }
+  claim every group in result { group.spans_its_movements() }
 
   var groups = List<Group>(), start = 0
   while start < movements.size {
@@ -83,9 +87,11 @@ spec fn change_of(movement: Movement) -> Int {
   if movement.expected is :change(size) { size } else { 0 }
 }
 
+pub spec fn Group.total(self) -> Int { @movements.sum(it => change_of(it)) }
+
 pub fn Group.forecast(self) -> Forecast? {
   claim (result is not none) == every movement in @movements { movement.expected is :change(_) }
-  claim if result is some(total) { total.change == @movements.sum(it => change_of(it)) }
+  claim if result is some(total) { total.change == @total() }
 
   // The tolerance is a share of `largest`, so it mustn't be inflated.
   claim if result is some(total) {

@@ -210,10 +210,7 @@ pub fn check_group(
   claim result.verdict is :uncheckable(_) or watched(river, group.delayed(timing.travel), timing)
   claim are_picked_from(result.steps, steps)
   claim if spacing(river, timing) returns apart { result.keeps_near(timing.travel, apart) }
-  claim result.is_truly_measured(river, steps, timing)
-  claim result.confirms_fairly(river, timing, tolerance)
-  claim result.contradicts_fairly(river, steps, timing, tolerance)
-  claim result.ignores_two_notches(river, timing)
+  claim result.is_fair(river, steps, timing, tolerance)
 
   due = group.delayed(timing.travel)
   own = own_steps(steps, due, river, timing)
@@ -227,7 +224,13 @@ pub fn check_group(
 
   proof if own.first <= own.end { slice_is_picked(steps, own.first, own.end) }
 
-  Finding { group, verdict, measured: sighting?.change, steps: steps[own.first..own.end] }
+  finding = Finding { group, verdict, measured: sighting?.change, steps: steps[own.first..own.end] }
+  prove finding.is_truly_measured(river, steps, timing)
+  prove finding.confirms_fairly(river, timing, tolerance)
+  prove finding.contradicts_fairly(river, steps, timing, tolerance)
+  prove finding.ignores_two_notches(river, timing)
+
+  finding
 }
 
 // A gap in the dam's own records is named ahead of any other obstacle.

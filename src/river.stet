@@ -156,10 +156,24 @@ pub fn River.new(gauge: Series, side: SideStream?, sensitivity: Sensitivity) -> 
 // How far the smoothing looks on each side of a reading.
 pub fn River.window(self) -> Seconds { @reach * @interval }
 
+// Whether the reading at this position is in the period or just beside it.
+spec fn River.is_near(self, at: Int, start: Int, end: Int) -> Bool {
+  points = @flow.readings.points
+  0 <= at < points.size
+    and (at == points.size - 1 or points[at + 1].x > start)
+    and (at == 0 or points[at - 1].x < end)
+}
+
+pub spec fn River.is_over_two_notches(self, size: Int, start: Int, end: Int) -> Bool {
+  every i, notch in @notches {
+    if @is_near(i, start, end) { size.abs() > 2 * notch }
+  }
+}
+
 // The largest of the values that belong to the readings in and beside the period.
 fn River.largest(self, values: [Int], period: Period) -> Int {
-  claim every i, point in @flow.readings.points {
-    if period.start <= point.x <= period.end { i < values.size and result >= values[i] }
+  claim every i, value in values {
+    if @is_near(i, period.start, period.end) { result >= value }
   }
 
   points = @flow.readings.points
@@ -171,7 +185,13 @@ fn River.largest(self, values: [Int], period: Period) -> Int {
 // The largest change that could be just noise, if the gauges had no notches.
 pub fn River.noise(self, period: Period) -> Int { @largest(@noises, period) }
 
-pub fn River.notch(self, period: Period) -> Size { @largest(@notches, period) }
+pub fn River.notch(self, period: Period) -> Size {
+  claim every i, notch in @notches {
+    if @is_near(i, period.start, period.end) { result >= notch }
+  }
+
+  @largest(@notches, period)
+}
 
 // The largest change that could be just noise, or a notch or two.
 pub fn River.threshold(self, period: Period) -> Int {
