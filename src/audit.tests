@@ -129,6 +129,15 @@ test "writing the newest row first doesn't hide a false entry" {
   expect result.verdict_on(2) == :contradicted(:no_change)
 }
 
+test "the rows' order isn't followed just for confirming more, if it has no fewer faults" {
+  valley = Valley { moves: [Move { time: 20 * hour, gate: "A", from: 2, to: 4 }] }
+  beyond_table = Entry { line: 3, time: 9 * hour, gate: "A", opening: 9 * unit }
+  criteria = Criteria { hints: Hints { travel: valley.travel } }
+  result = valley.audit_log(valley.true_log() + [beyond_table], criteria)
+  expect not result.follows_rows
+  expect result.verdict_on(each(2, 3)) == :uncheckable(:no_forecast(:beyond_table))
+}
+
 fn check_coarse(coarse: Coarse) {
   result = coarse.audit_log()
   for i, event in coarse.events {

@@ -1,5 +1,5 @@
 import ./movements { Movement }
-import ./samples { movement, river_of }
+import ./samples { group_of, movement, river_of }
 import ./units { unit }
 
 // The way and the length of the discrepancy, if changes of 100 were measured like this.
@@ -54,4 +54,15 @@ test "two notches never get a gate blamed, however often they're repeated, but t
 
   river = river_of([(25, 8), (26, 8), (25, 8), (26, 8), (25, 8)])
   expect assess_gates(findings, [], river, 0, 10).map(it => it.discrepancy?.way) == [way]
+}
+
+// How many changes a gate is assessed by, after one group on a river whose noise is 2.
+fn changes_counted(moves: [(Int, Int)]) -> Int {
+  finding = Finding { group: group_of(moves), verdict: :contradicted(:no_change), measured: 0 }
+  assess_gates([finding], [], river_of([(100, 50)]), 0, 10)[0].comparisons.size
+}
+
+test "a change near the noise says nothing of a gate, nor does what's left of opposite movements" {
+  expect changes_counted([(0, 5)]) == 1 and changes_counted([(0, 4)]) == 0
+  expect changes_counted([(0, 50), (5, 10)]) == 1 and changes_counted([(0, 50), (5, -10)]) == 0
 }

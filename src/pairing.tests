@@ -1,11 +1,13 @@
-import ./samples { group_of, river_of }
+import ./river { Sensitivity }
+import ./samples { group_of, quarter_hourly, river_of }
 import ./steps { find_steps }
 import ./units { hour, minute, unit }
 
 // A movement at minute 120 is due at minute 180, which is the river's thirteenth reading.
-fn check(moves: [(Int, Int)], spells: [(Int, Int)]) -> Finding {
-  river = river_of(spells)
-  timing = Timing { travel: hour, tolerance: 20 * minute, rise: 15 * minute }
+fn check(moves: [(Int, Int)], spells: [(Int, Int)]) -> Finding { check_on(river_of(spells), moves) }
+
+fn check_on(river: River, moves: [(Int, Int)], rise: Seconds = 15 * minute) -> Finding {
+  timing = Timing { travel: hour, tolerance: 20 * minute, rise }
   check_group(group_of(moves), river, find_steps(river), timing, 20)
 }
 
@@ -62,4 +64,29 @@ test "a movement in a flood can't be checked" {
   for i in 1..=16 { spells.push((10 + 10 * i, 1)) }
   spells.push((170, 12))
   expect check([(120, 5)], spells).verdict == :uncheckable(:unsteady)
+}
+
+test "a drifting river excuses a difference only in its own direction, and up to its own size" {
+  way = each(1, -1)
+  gauge = quarter_hourly(List.filled_by(24, i => 200 + 4 * way * i))
+  river = River(gauge, none, Sensitivity { min_step: 20 * unit })
+  expect check_on(river, [(120, -10 * way)]).verdict == :uncheckable(:unsteady)
+  expect check_on(river, [(120, each(-30, 40) * way)]).verdict == :contradicted(:no_change)
+}
+
+test "a step that was just arriving excuses a movement, unless it looks like that movement" {
+  expect check([(120, 20)], [(10, 15), (60, 12)]).verdict == :uncheckable(:unsteady)
+  expect check([(120, 20)], [(10, 15), (30, 12)]).verdict == :contradicted(:no_change)
+}
+
+test "a slow change that comes in two pieces is paired with both" {
+  finding = check_on(river_of([(10, 12), (20, 4), (30, 20)]), [(120, 20)], rise: 2 * hour)
+  expect finding.verdict == :confirmed and finding.steps.size == 2
+}
+
+test "a group that's spread over time takes a step within half the spacing, and a lone one doesn't" {
+  river = river_of([(10, 16), (30, 20)])
+  expect check_on(river, [(110, 10), (120, 10)], rise: 2 * hour).steps.size == 1
+  expect check_on(river, [(70, 10), (80, 10)], rise: 2 * hour).steps.size == 0
+  expect check_on(river, [(120, 20)], rise: 2 * hour).steps.size == 0
 }

@@ -12,6 +12,14 @@ test "the side stream is subtracted as it was when its water set out" {
   expect river.flows() == [20, 20, 20, 20, 20]
 }
 
+test "the side stream's notch is the one at its flow when its water set out" {
+  flows = List.filled_by(80, i => if i < 40 { 25 + i / 4 % 2 } else { 200 + i / 4 % 2 * 10 })
+  side = SideStream { flow: quarter_hourly(flows), travel: 10 * hour }
+  river = River(quarter_hourly(List.filled(120, 1000)), side, Sensitivity {})
+  (hours, notch) = each((14, 1), (24, 10))
+  expect river.notch(Period { start: hours * hour, end: hours * hour }) == notch * unit
+}
+
 test "an outage of the side stream's gauge is an outage" {
   side = SideStream { flow: quarter_hourly([1, 1, -1, 1, 1]) }
   river = River(quarter_hourly([9, 9, 9, 9, 9]), side, Sensitivity {})
