@@ -96,6 +96,45 @@ test "a false entry is contradicted, but not in an outage or beyond the tables" 
   })
 }
 
+test "with no travel time the steps are listed, but the exit code is 0" with scenarios {
+  with_tool(() => {
+    write_file("gauge", flows([(0, 10), (4, 30)]))
+    result = run_command(files)
+    expect result.stdout.contains("+20.0  unknown without a travel time") and result.exit_code == 0
+  })
+}
+
+test "a step beside an outage isn't called an unlogged movement" with scenarios {
+  with_tool(() => {
+    write_file(
+      "gauge",
+      flows([(0, 10), (4, 30), (10, 20), (14, -1), (15, 20), (16, 28)])
+        .replace("15:00,20", "15:00,"),
+    )
+    expect run_command(files).stdout.contains("+8.00  uncertain, as readings are missing beside it")
+  })
+}
+
+test "levels may be 48 hours apart, and no flow is estimated in a longer outage" with scenarios {
+  (next, confirmed) = each(("00:00", 3), ("00:01", 0))
+  hourly = "2026-05-03 22:00,100\n2026-05-03 23:00,100\n2026-05-04 00:00,100\n"
+  with_tool(() => {
+    write_file("levels", "time,level\n{hourly}2026-05-06 {next},100\n")
+    expect run_command(files).stdout.starts_with("4 movements: {confirmed} confirmed, 0 contra")
+  })
+}
+
+test "the report says when it followed the rows, and not the times" with scenarios {
+  notice = "the order of the rows fits the river better"
+  with_tool(() => {
+    expect not run_command(files).stdout.contains(notice)
+    write_file("gauge", flows([(0, 10), (4, 30), (10, 20), (14, 40)]))
+    write_file("log", "{log}2026-05-04 01:00,A,4\n")
+    result = run_command("{files} --travel 1h")
+    expect result.stdout.contains(notice) and result.stdout.contains("a.m. and p.m. mixed up")
+  })
+}
+
 test "a gauge that froze doesn't contradict the movements that it missed" with scenarios {
   var gauge = "time,flow\n"
   for quarter in 0..96 {
