@@ -121,6 +121,13 @@ fn Options.criteria(self) -> Criteria {
 }
 
 fn run(options: Options) -> u8 {
+  // What's reported is what `audit` returned, so its claims are about the report's contents.
+  claim before report(reported, river, _) {
+    last audit(_, _, audited, _) returned found
+      and identical(found, reported)
+      and identical(audited, river)
+  }
+
   // Nothing is reported as confirmed or contradicted across an outage in the files that were read.
   claim before report(reported, river, _) { reported.respects_outages(river) }
   claim before report(_, river, _) {
