@@ -80,6 +80,8 @@ spec fn are_fair(
   travel: Travel,
   tolerance: Percent,
 ) -> Bool {
+  opaque
+
   :known(timing) = travel else return findings.all(finding => finding.verdict is :uncheckable(_))
   every finding in findings { finding.is_fair(river, steps, timing, tolerance) }
 }
@@ -100,7 +102,21 @@ fn check_groups(
   tolerance: Percent,
 ) -> List<Finding> {
   proved require are_in_order(steps), every group in groups { group.start() <= group.end() }
+  claim result.map(finding => finding.group) == groups
   claim are_fair(result, river, steps, travel, tolerance)
+  claim every finding in result {
+    if travel is :known(timing) {
+      finding.verdict is :uncheckable(_)
+        or watched(river, finding.group.delayed(timing.travel), timing)
+    } else {
+      finding.verdict is :uncheckable(_) and finding.steps.size == 0
+    }
+  }
+
+  claim every finding in result { are_picked_from(finding.steps, steps) }
+  claim if travel is :known(timing) and spacing(river, timing) returns apart {
+    every finding in result { finding.keeps_near(timing.travel, apart) }
+  }
 
   groups.map(group => match travel {
     :known(timing) => check_group(group, river, steps, timing, tolerance)
