@@ -127,7 +127,6 @@ fn faulty_times(points: [Point], is_fault: fn([Point], [Point]) -> Bool) -> Set<
 
     if is_fault(points[..start], points[start..end]) {
       times.extend(points[start..end].map(point => point.x))
-      prove every i in start..end { times.has(points[i].x) }
     }
 
     start = end
@@ -166,9 +165,6 @@ fn without_stuck(readings: Curve) -> Curve {
   claim result.points == blanked(points)
 
   stuck = faulty_times(readings.points, is_stuck)
-  prove every point in points {
-    if was_stuck(points, point.x) { stuck.has(point.x) }
-  }
 
   prove every time in stuck { was_stuck(points, time) }
   proof filter_same(
@@ -216,7 +212,6 @@ pub fn believed(readings: Curve, allowed_gap: Seconds) -> Series {
   frozen =
     faulty_times(unstuck.readings.points, is_frozen).union(faulty_times(readings.points, is_frozen))
   kept = Series { readings: without(unstuck.readings, frozen), max_gap: unstuck.max_gap }
-  prove every point in kept.readings.points { not was_stuck(points, point.x) }
   prove kept.is_drawn_from(unstuck)
   prove every start: Int {
     every end: Int {

@@ -49,7 +49,6 @@ pub fn group_movements(movements: [Movement], spacing: Seconds) -> List<Group> {
 
   var groups = List<Group>(), start = 0
   while start < movements.size {
-    invariant are_apart(groups, spacing)
     invariant if start < movements.size {
       every group in groups { movements[start].entry.time - group.end() >= spacing }
     }

@@ -133,12 +133,9 @@ fn observe(
   whole = viewing_period(river, steps[own.first..own.end], due, timing)
   drift = try drift_over(river, whole)
   part = without_neighbors(whole, steps, own)
-  prove has_only(part, paired, steps)
-  prove every step in paired {
-    part.start <= step.extent.start and step.extent.end <= part.end
-  }
 
-  prove if paired.size > 0 { part.start <= paired[0].time < part.end }
+  // The steps are in order, so leaving out the two neighbors leaves out all the others.
+  prove has_only(part, paired, steps)
   prove every i in 0..steps.size {
     if paired.has(steps[i]) { own.first <= i < own.end }
   }

@@ -26,8 +26,6 @@ pub fn usual_interval(readings: Curve) -> Seconds {
   points = readings.points
   if points.size < 2 { return 0 }
   intervals = List.filled_by(points.size - 1, i => points[i + 1].x - points[i].x)
-  prove intervals == intervals_in(points)
-
   ordered = intervals.sorted()
   middle = (ordered.size - 1) / 2
   proof counts_around(intervals_in(points), ordered, middle)
@@ -42,9 +40,7 @@ proof fn counts_around(values: [Int], ordered: [Int], at: Int) {
   claim values.count(it => it < ordered[at]) <= at < values.count(it => it <= ordered[at])
 
   prove ordered[at..].count(it => it < ordered[at]) == 0
-  prove ordered.count(it => it < ordered[at]) <= at
   prove ordered[..at + 1].count(it => it <= ordered[at]) == at + 1
-  prove ordered.count(it => it <= ordered[at]) > at
 }
 
 // A single missed reading is an outage, unless the gap that it leaves is within `allowed_gap`.
@@ -79,9 +75,7 @@ pub proof fn keeps_outages(part: Series, source: Series, start: Int, end: Int) {
 
   points = source.readings.points
   kept = part.readings.points
-  prove every j in 0..points.size { points[0].x <= points[j].x <= points[points.size - 1].x } by {
-    keeps_order(source.readings, 0, j)
-  }
+  prove every j in 0..points.size { points[0].x <= points[j].x <= points[points.size - 1].x }
 
   prove every i in 1..points.size {
     if points[i - 1].x < end and points[i].x > start {
@@ -107,6 +101,7 @@ proof fn never_crosses(part: Series, source: Series, start: Int, end: Int, gap: 
 
   claim part.readings.points[reading].x <= points[gap - 1].x
 
+  // The source has no reading inside its outage.
   prove every j in 0..points.size {
     points[j].x <= points[gap - 1].x or points[j].x >= points[gap].x
   }
@@ -144,16 +139,8 @@ pub fn Series.stretches(self) -> List<[Point]> {
   claim every i in 1..result.size { result[i - 1][result[i - 1].size - 1].x < result[i][0].x }
 
   points = @readings.points[..]
-  prove are_ascending(points)
-
   var stretches = List<[Point]>(), start = 0
   for end in 1..=points.size {
-    invariant 0 <= start < end
-    invariant every stretch in stretches { stretch.size > 0 and are_ascending(stretch) }
-    invariant if stretches.last() is some(last) {
-      start > 0 and last[last.size - 1] == points[start - 1]
-    }
-
     if end == points.size or points[end].x - points[end - 1].x > @max_gap {
       stretches.push(points[start..end])
       start = end

@@ -28,11 +28,7 @@ pub proof fn slice_is_picked(steps: [Step], first: Int, end: Int) {
   require are_in_order(steps), 0 <= first <= end <= steps.size
   claim are_picked_from(steps[first..end], steps)
 
-  if first < end {
-    slice_is_picked(steps, first, end - 1)
-    prove not steps[first..end - 1].has(steps[end - 1])
-    prove steps[first..end] == steps[first..end - 1] + [steps[end - 1]]
-  }
+  if first < end { slice_is_picked(steps, first, end - 1) }
 }
 
 // If no two owners share a step, then together they pick none twice.
@@ -50,7 +46,6 @@ pub proof fn joins_picks<T: Exact>(owners: [T], picks: fn(T) -> List<Step>, step
     (others, last) = (owners[..owners.size - 1], owners[owners.size - 1])
     joins_picks(others, picks, steps)
     prove owners.flat_map(picks) == others.flat_map(picks) + picks(last)
-    prove every step in picks(last) { not others.flat_map(picks).has(step) }
   }
 }
 
@@ -127,15 +122,12 @@ pub fn find_steps(river: River) -> List<Step> {
   var steps = List<Step>()
   stretches = river.flow.stretches()
   for i, points in stretches {
-    invariant are_in_order(steps)
     invariant if i < stretches.size {
       every step in steps { step.extent.end <= stretches[i][0].x }
     }
 
     runs = moving_runs(river, points)
     for j, run in runs {
-      invariant are_in_order(steps)
-      invariant every step in steps { step.extent.end <= points[points.size - 1].x }
       invariant if j < runs.size {
         every step in steps { step.extent.end <= points[runs[j].first].x }
       }
