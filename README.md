@@ -57,19 +57,31 @@ Readings can't always show the notch. In these cases give `--min-step`, which re
 One travel time serves the whole run, so check seasons of high and low water separately, or widen `--time-tolerance`. If a change takes hours to pass the gauge, widen `--window`. Runoff that no gauge measures can look like an unlogged movement, or now and then contradict a true entry. If every gate is out by the same share, suspect the gauge.
 
 ## What's proved
-These hold whenever the comparison finishes:
-- Each entry that was read from the log gets exactly one verdict, or is set aside once as a repeat. It's a repeat exactly if its gate's entry before it has the same opening. That goes by the times, or by the rows if the report says so.
+These hold whenever the comparison finishes, and the command is proved to hand its result to the report unchanged. "The river" is the gauge's flow after subtracting the side stream and smoothing, and "the noise" and "a notch" are the program's estimates.
+
+**The log**
+- Each entry that was read gets exactly one verdict, or is set aside once as a repeat. It's a repeat exactly if its gate's entry before it has the same opening. That goes by the times, or by the rows if the report says so.
 - Movements are grouped exactly when each follows the last by less than the spacing in the report, and a group has one verdict. Choosing that spacing is only tested.
-- A movement has an expected change only if its gate's table has rows on every side of both openings at that level. No estimated flow is outside the range of the table's flows. The values in between are only tested.
-- Nothing is contradicted, or confirmed, if the gauge's readings have an outage when it was due, or don't reach that time. That's proved from the readings that the command loads to the audit that it reports. The river has no reading where the side stream's gauge was out.
-- No reading of a stuck run is among those kept from a gauge's file. Any gap in the rest that's over one and a half times their usual interval, and over `--allow-gap`, is an outage. Keeping the good readings, spotting a frozen gauge, and that the report is the same as for blanks, are only tested.
-- A group's expected change is the sum of its movements'. Its measured change is the river's when it was due, across all of its own steps and no other step. If it has none, that may be across just a part of that time, or be 0, unless the river is calm. Calm means that the gauge was working, no other step was passing, and the river wasn't going the same way both before and after.
-- A measured group with an expected change is confirmed exactly if the river went that way by more than the noise, the two agree within the tolerance or the noise, and a still river wouldn't have agreed too.
-- A group is contradicted only if the two differ by more than both the tolerance and the noise. On a calm river it then always is, if it's of three notches or more or the river beat the noise, unless one of its own steps was unusually slow.
-- No step is as small as two notches. No change that small confirms a group, no difference that small contradicts one, and such a movement is too small to see if the river changed no more. That goes by the estimated notch. Estimating it is only tested.
-- Each step that's found in the river is used exactly once: it's paired with one group, explains one clock mistake, or is unmatched. No two steps overlap.
-- A gate, or a set of gates, is suspect only if three or more checked changes by just those gates were out the same way, by more than the tolerance and two notches. No group counts twice. That a faulty gate is found is only tested.
+- A movement has an expected change only if its gate's table has rows on every side of both openings at that level. No estimated flow is outside the range of the table's flows. A group's expected change is the sum of its movements'. The opening that a movement starts from, and the size of its change, are only tested.
+
+**Outages**
+- Nothing is contradicted, or confirmed, unless the readings from the gauge's file cover the time when it was due, give or take the time tolerance. Stuck readings don't count, and no gap in the rest may be over both `--allow-gap` and one and a half times their usual interval.
+- No reading of a stuck run is believed, from either gauge. The river has no reading where the side stream's gauge was out by that same rule.
+- Keeping the good readings, spotting a frozen gauge, and that the report is the same as for blanks, are only tested.
+
+**Verdicts**
+- A group's measured change takes in all of its own steps and no other step. On a calm river it's the whole change while the group was due. Calm means that the gauge was working, no other step was passing, and the river wasn't going the same way both before and after. Otherwise it's the change over a part of that time, which may be empty if the group has no steps, or there's no measurement.
+- A group is confirmed exactly if it has an expected and a measured change, the river went that way by more than the noise, the two agree within the tolerance or the noise, and a still river wouldn't have agreed too. The tolerance is a share of the group's change, or of one of its movements that's larger.
+- A group is contradicted only if the two differ by more than both the tolerance and the noise. On a calm river it then always is, provided that it's of three notches or more or the river beat the noise, and that none of its own steps was unusually slow.
+- No change of two notches or less confirms a group, no difference that small contradicts one, and such a movement is too small to see if the river changed no more.
+- Nothing is checked without a travel time, and one that you give is used.
+
+**Steps and gates**
+- Each step that's found is used exactly once: it's paired with one group, explains one clock mistake, or is unmatched. No two steps overlap, and none is as small as two notches. That a large change is found as a step, even one of five notches, is only tested.
 - A clock mistake is only given for movements of a contradicted group, and a group has at most one.
+- A gate, or a set of gates, is suspect only if three or more checked changes by just those gates were out the same way, by more than the tolerance and two notches. No group counts twice. That a faulty gate is found is only tested.
 
 ## What's only tested
-Reading the files, measuring the river, the travel time, clock mistakes, and the report's text. The tests use a simulated valley and simulated coarse gauges, where the truth is known, and ten years of five-minute readings, which take about a second. No real dam's records have been tried.
+Reading the files and options, subtracting the side stream, smoothing, the noise, the notch, the travel time, finding clock mistakes, choosing between the times and the rows, the report's text and the exit code. The tests use a simulated valley and simulated coarse gauges, where the truth is known, and ten years of five-minute readings, which take about a second. No real dam's records have been tried.
+
+Arithmetic, indexes and the order of readings are checked as it runs, so a fault in those stops it with exit code 101.
