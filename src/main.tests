@@ -459,3 +459,23 @@ test "a fine gauge still shows a small step" with scenarios {
     code: 1,
   )
 }
+
+// Keeps one reading in every so many, and leaves the rest blank.
+fn thinned(readings: [Int], pace: Int) -> List<Int> {
+  List.filled_by(readings.size, i => if i % pace == 0 { readings[i] } else { -1 })
+}
+
+test "a side stream's gauge that's blank but for one reading a day is out" with scenarios {
+  moves = [(10, 2), (33, 1)]
+  side = held(List.filled(289, 1000), 136, 30, 3000)
+  gauge = List.filled_by(289, i => side[i] + 2000 * opening_at_gauge(moves, i))
+  with_tool(() => {
+    write_dam(moves)
+    write_flows("gauge", gauge)
+    write_flows("side", thinned(side, 96))
+    result = run_command("{files} --side side --travel 1h")
+    expect result.stdout.starts_with("3 movements: 0 confirmed, 0 contradicted")
+    expect result.stdout.contains("2026-03-02 00:00  2026-03-03 00:00  24h")
+    expect result.exit_code == 0
+  })
+}
