@@ -208,8 +208,8 @@ fn time_of(quarter: Int) -> Text {
   "2026-03-{day} {(quarter % 96 / 4).zero_pad(2)}:{(quarter % 4 * 15).zero_pad(2)}"
 }
 
-fn write_flows(name: Str, hundredths: [Int]) {
-  var text = "time,flow\n"
+fn write_flows(name: Str, hundredths: [Int], column: Str = "flow") {
+  var text = "time,{column}\n"
   for quarter, flow in hundredths {
     cell: Text = if flow < 0 { "" } else { "{flow / 100}.{(flow % 100).zero_pad(2)}" }
     text.add("{time_of(quarter)},{cell}\n")
@@ -477,5 +477,28 @@ test "a side stream's gauge that's blank but for one reading a day is out" with 
     expect result.stdout.starts_with("3 movements: 0 confirmed, 0 contradicted")
     expect result.stdout.contains("2026-03-02 00:00  2026-03-03 00:00  24h")
     expect result.exit_code == 0
+  })
+}
+
+type Pace = Int where 1 <= it <= 400
+
+test "however a file is thinned out, a long run of blanks is an outage and a short one isn't" (
+  pace: Pace,
+) with scenarios {
+  moves = [(10, 2), (33, 1)]
+  flows = List.filled_by(401, i => 1000 + 2000 * opening_at_gauge(moves, i))
+  (name, column, readings, longest) = each(
+    ("gauge", "flow", flows, 6),
+    ("side", "flow", List.filled(401, 1000), 6),
+    ("levels", "level", List.filled(401, 10_500), 192),
+  )
+  with_tool(() => {
+    write_dam(moves)
+    write_flows("gauge", flows)
+    write_flows("side", List.filled(401, 1000))
+    write_flows(name, thinned(readings, pace), column)
+    result = run_command("{files} --side side --travel 1h")
+    confirmed = if pace <= longest { 2 } else { 0 }
+    expect result.stdout.starts_with("3 movements: {confirmed} confirmed, 0 contradicted")
   })
 }
