@@ -65,7 +65,7 @@ These hold whenever the comparison finishes, and the command is proved to hand i
 - A movement has an expected change only if its gate's table has rows on every side of both openings at that level. No estimated flow is outside the range of the table's flows. A group's expected change is the sum of its movements'. The opening that a movement starts from, and the size of its change, are only tested.
 
 **Outages**
-- Nothing is contradicted, or confirmed, unless the readings from the gauge's file cover the time when it was due, give or take the time tolerance. Stuck readings don't count, and no gap in the rest may be over both `--allow-gap` and one and a half times their usual interval.
+- Nothing is contradicted, or confirmed, unless the readings from the gauge's file cover the time when it was due, give or take the time tolerance. Stuck readings don't count, and no gap in the rest may be over both `--allow-gap` and one and a half times their usual interval. Blank and stuck rows can't stretch that interval past an hour, though measuring the rows' own interval is only tested.
 - No reading of a stuck run is believed, from either gauge. The river has no reading where the side stream's gauge was out by that same rule.
 - Keeping the good readings, spotting a frozen gauge, and that the report is the same as for blanks, are only tested.
 

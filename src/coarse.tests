@@ -5,9 +5,10 @@ import ./frozen { believed }
 import ./inputs { Entry, read_tables }
 import ./movements { Dam }
 import ./river { River, Sensitivity, SideStream }
-import ./series { Series }
+import ./samples { recorded, series_from }
 import ./travel { Hints }
 import ./units { Seconds, hour, minute, unit }
+import ./series { Series }
 
 pub type Scale = whole_units | halves | centimeters
 
@@ -59,7 +60,7 @@ fn episode_of(before: Int, change: Int, readings: Int = 20) -> List<Int> {
 
 fn Scale.record(self, notches: [Int]) -> Series {
   points = List.filled_by(notches.size, i => Point { x: i * 15 * minute, y: @flow(notches[i]) })
-  believed(Curve { points }, 0)
+  believed(recorded(Curve { points }), 0)
 }
 
 pub fn Coarse.audit_log(self) -> Audit {
@@ -90,10 +91,10 @@ pub fn Coarse.audit_log(self) -> Audit {
   side.extend(episode_of(side[side.size - 1], 0))
   stream = if @has_side { some(SideStream { flow: @scale.record(side) }) } else { none }
   ratings = read_tables("gate,opening,level,flow\nA,0,9,0\nA,1000,9,1000\n")
-  levels = Curve { points: [Point { x: 0, y: 9 * unit }, Point { x: 99 * hour, y: 9 * unit }] }
+  levels = series_from([Point { x: 0, y: 9 * unit }, Point { x: 99 * hour, y: 9 * unit }])
   audit(
     log,
-    Dam { ratings, levels: Series(levels) },
+    Dam { ratings, levels },
     River(@scale.record(gauge), stream, Sensitivity {}),
     Criteria { hints: Hints { travel: hour } },
   )

@@ -2,7 +2,7 @@
 // and it would contradict every movement made while it lasted. A run of equal readings is taken for
 // such a fault if it's stuck or frozen. README.md gives both rules.
 import ./curve { Curve, Point }
-import ./series { Series, are_unbroken, is_usual, keeps_outages }
+import ./series { Recording, Series, are_unbroken, is_usual, keeps_outages }
 import ./statistics { median }
 import ./units { Seconds }
 
@@ -177,17 +177,19 @@ fn without_stuck(readings: Curve) -> Curve {
 }
 
 // Whether a gauge's file has readings all through the period that aren't stuck. No gap may be over
-// one and a half times their usual interval, unless it's allowed.
-pub spec fn has_good_readings(file: Curve, allowed_gap: Int, start: Int, end: Int) -> Bool {
-  good = blanked(file.points)
-  any usual: Int {
+// one and a half times their usual interval, or over both 90 minutes and one and a half times the
+// rows' interval, unless it's allowed.
+pub spec fn has_good_readings(file: Recording, allowed_gap: Int, start: Int, end: Int) -> Bool {
+  good = blanked(file.readings.points)
+  by_rows = max(90 * 60, file.row_interval * 3 / 2)
+  are_unbroken(good, max(allowed_gap, by_rows), start, end) and any usual: Int {
     is_usual(usual, good) and are_unbroken(good, max(allowed_gap, usual * 3 / 2), start, end)
   }
 }
 
 // The readings that can be believed, with an outage in place of the rest.
-pub fn believed(readings: Curve, allowed_gap: Seconds) -> Series {
-  spec points = readings.points
+pub fn believed(file: Recording, allowed_gap: Seconds) -> Series {
+  spec points = file.readings.points
 
   // No reading of a stuck run is believed.
   claim every start in 0..points.size {
@@ -201,12 +203,13 @@ pub fn believed(readings: Curve, allowed_gap: Seconds) -> Series {
   // A stuck run or a long gap is an outage.
   claim every start: Int {
     every end: Int {
-      if result.was_working(start, end) { has_good_readings(readings, allowed_gap, start, end) }
+      if result.was_working(start, end) { has_good_readings(file, allowed_gap, start, end) }
     }
   }
 
-  // Stuck readings are blank, so they have no say in the usual interval either.
-  unstuck = Series(without_stuck(readings), allowed_gap)
+  // Stuck readings are blank, so they count only as rows.
+  readings = file.readings
+  unstuck = Series(Recording { ..file, readings: without_stuck(readings) }, allowed_gap)
 
   // Stuck readings just before a run can either hide that it's frozen, or show it.
   frozen =

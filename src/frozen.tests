@@ -1,10 +1,10 @@
-import ./samples { quarter_hourly }
+import ./samples { quarter_hourly, recorded }
 import ./series { Period }
 import ./units { hour, unit }
 
 const lively: List<Int> = [100, 103, 98, 101, 99, 104, 100, 97, 102, 99, 103, 98]
 
-fn series_of(flows: [Int]) -> Series { believed(quarter_hourly(flows).readings, 0) }
+fn series_of(flows: [Int]) -> Series { believed(recorded(quarter_hourly(flows).readings), 0) }
 
 fn outages(before: [Int], value: Int, length: Int) -> Int {
   series_of(before + List.filled(length, value) + [150]).outages().size
@@ -71,6 +71,6 @@ test "a run that's frozen only if a stuck one is counted is out too" {
 test "a stuck run has no say in the usual interval, and its gap can be allowed" {
   hourly = flicker(12).flat_map(flow => [flow, -1, -1, -1])
   readings = quarter_hourly(hourly + List.filled(40, 7) + [100]).readings
-  expect believed(readings, 0).outages() == [Period { start: 13 * hour, end: 24 * hour }]
-  expect believed(readings, 11 * hour).outages() == []
+  expect believed(recorded(readings), 0).outages() == [Period { start: 13 * hour, end: 24 * hour }]
+  expect believed(recorded(readings), 11 * hour).outages() == []
 }

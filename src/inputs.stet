@@ -2,6 +2,7 @@
 import zone { Zone }
 import ./curve { Curve, Point }
 import ./rating { Rating, Setting }
+import ./series { Recording, usual_interval }
 import ./sheet { BadLine, each_row }
 import ./units { Amount, Seconds, unit }
 
@@ -64,16 +65,23 @@ fn Quantity.is_placeholder(self, value: Amount) -> Bool {
   }
 }
 
+fn row_interval(take times: List<Seconds>) -> Seconds {
+  times.sort()
+  times.dedup()
+  usual_interval(Curve { points: times.map(time => Point { x: time, y: 0 }) })
+}
+
 // Leaves out the readings that are blank, a placeholder, or a word such as "Ice" or "NaN".
-pub fn read_readings(text: Str, quantity: Quantity, local: Zone) -> Curve {
-  var rows = List<Given>()
+pub fn read_readings(text: Str, quantity: Quantity, local: Zone) -> Recording {
+  var rows = List<Given>(), times = List<Seconds>()
   each_row(text, ["time", quantity.name], row => {
     time = row.time(0, local)
+    times.push(time)
     if not row.cells[1].bytes.any(byte => byte.is_digit()) { return }
     value = row.amount(1)
     if quantity.is_placeholder(value) { return }
     rows.push(Given { line: row.line, point: Point { x: time, y: value } })
   })
 
-  to_curve(rows)
+  Recording { readings: to_curve(rows), row_interval: row_interval(times) }
 }

@@ -43,8 +43,13 @@ test "readings are sorted, and those that are missing are left out" {
   quantity = each(Quantity.all)
   text =
     "time,{quantity.name}\n1970-01-01 00:02,3\n1970-01-01 00:01,{missing}\n1970-01-01 00:00,0\n"
-  expect read_readings(text, quantity, utc()).points
+  expect read_readings(text, quantity, utc()).readings.points
     == [Point { x: 0, y: 0 }, Point { x: 120, y: 3 * unit }]
+}
+
+test "the rows' interval counts blank rows, in any order and however often they're repeated" {
+  rows = ["04:00,3", "00:00,3", "02:00,", "02:00,", "02:00,"].map(row => "1970-01-01 {row}\n")
+  expect read_readings("time,flow\n{rows.join("")}", :flow, utc()).row_interval == 7200
 }
 
 test "a mistyped number isn't taken for an outage" {
@@ -53,7 +58,7 @@ test "a mistyped number isn't taken for an outage" {
 
 test "a reading may be repeated, but not with another value" {
   start = "time,flow\n1970-01-01 00:00,3\n1970-01-01 00:00,"
-  expect read_readings("{start}3", :flow, utc()).points.size == 1
+  expect read_readings("{start}3", :flow, utc()).readings.points.size == 1
   expect read_readings("{start}4", :flow, utc()) fails BadLine {
     line: 3,
     message: "this row disagrees with line 2",

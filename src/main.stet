@@ -5,13 +5,12 @@ import system
 import tzdata
 import zone { Zone }
 import ./audit { Criteria, audit }
-import ./curve { Curve }
 import ./frozen { believed, has_good_readings }
 import ./inputs { read_log, read_readings, read_tables }
 import ./movements { Dam }
 import ./report { report }
 import ./river { River, Sensitivity, SideStream }
-import ./series { Series }
+import ./series { Recording, Series }
 import ./sheet { BadLine }
 import ./travel { Hints }
 import ./verdict { Percent }
@@ -67,7 +66,7 @@ fn load_dam(options: Options, local: Zone) -> Dam {
   Dam { ratings, levels: Series(levels, level_gap.seconds()) }
 }
 
-fn load_readings(file: cli.File, local: Zone) -> Curve {
+fn load_readings(file: cli.File, local: Zone) -> Recording {
   load(file, text => read_readings(text, :flow, local))
 }
 
@@ -76,7 +75,7 @@ fn load_flow(file: cli.File, options: Options, local: Zone) -> Series {
 }
 
 // Whether the river is known only for the periods in which its gauge's file has good readings.
-spec fn respects_gauge(river: River, readings: Curve, options: Options) -> Bool {
+spec fn respects_gauge(river: River, readings: Recording, options: Options) -> Bool {
   gap = options.allow_gap.seconds()
   every start: Int {
     every end: Int {
@@ -86,7 +85,7 @@ spec fn respects_gauge(river: River, readings: Curve, options: Options) -> Bool 
 }
 
 // Whether the river has a reading only where the side stream's file has good ones to subtract.
-spec fn respects_side(river: River, readings: Curve, options: Options) -> Bool {
+spec fn respects_side(river: River, readings: Recording, options: Options) -> Bool {
   (gap, delay) = (options.allow_gap.seconds(), options.side_travel.seconds())
   every point in river.flow.readings.points {
     has_good_readings(readings, gap, point.x - delay, point.x - delay)

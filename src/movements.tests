@@ -1,14 +1,15 @@
-import ./curve { Curve, Point }
+import ./curve { Point }
 import ./inputs { read_tables }
+import ./samples { series_from }
 import ./units { unit }
 
 // The reservoir rises from 100 to 120 in 200 seconds, and so passes the top of the table halfway.
 fn follow(rows: [(Int, Str, Int)]) -> Logbook {
   ratings = read_tables("gate,opening,level,flow\nA,0,100,0\nA,0,110,0\nA,2,100,40\nA,2,110,60\n")
-  levels = Curve { points: [Point { x: 0, y: 100 * unit }, Point { x: 200, y: 120 * unit }] }
+  levels = series_from([Point { x: 0, y: 100 * unit }, Point { x: 200, y: 120 * unit }])
   entries =
     rows.map(((time, gate, opening)) => Entry { line: 0, time, gate, opening: opening * unit })
-  Dam { ratings, levels: Series(levels) }.follow(entries)
+  Dam { ratings, levels }.follow(entries)
 }
 
 fn changes(rows: [(Int, Str, Int)]) -> List<Expected> {

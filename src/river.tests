@@ -1,5 +1,5 @@
 import random
-import ./samples { quarter_hourly, river_of }
+import ./samples { quarter_hourly, river_of, series_from }
 import ./units { hour, unit }
 
 fn River.flows(self) -> List<Int> { @flow.readings.points.map(point => point.y / unit) }
@@ -67,7 +67,7 @@ fn check_fine_gauge(seed: u64, noise: u8, length: u8) {
     })
   }
 
-  river = River(Series(Curve { points }), none, Sensitivity {})
+  river = River(series_from(points), none, Sensitivity {})
   for point in points {
     moment = Period { start: point.x, end: point.x }
     expect river.threshold(moment) == river.noise(moment)

@@ -4,14 +4,21 @@ import ./groups { Group }
 import ./inputs { Entry }
 import ./movements { Movement }
 import ./river { River, Sensitivity }
-import ./series { Period, Series }
+import ./series { Period, Recording, Series, usual_interval }
 import ./steps { Step }
 import ./units { minute, unit }
+
+// A file with no blank rows.
+pub fn recorded(readings: Curve) -> Recording {
+  Recording { readings, row_interval: usual_interval(readings) }
+}
+
+pub fn series_from(points: [Point]) -> Series { Series(recorded(Curve { points }), 0) }
 
 // A reading every quarter of an hour from time 0, where -1 is a missed one.
 pub fn quarter_hourly(flows: [Int]) -> Series {
   points = List.filled_by(flows.size, i => Point { x: i * 15 * minute, y: flows[i] * unit })
-  Series(Curve { points: points.filter(point => point.y >= 0) })
+  series_from(points.filter(point => point.y >= 0))
 }
 
 // A river that holds each flow for a number of readings.

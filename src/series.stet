@@ -1,11 +1,14 @@
 // An instrument's readings over time, and its outages.
 import ./curve { Curve, Point, are_ascending, keeps_order }
-import ./units { Amount, Seconds }
+import ./units { Amount, Seconds, hour }
 
 pub data Period { start: Seconds, end: Seconds }
 
 // Wherever two readings are more than `max_gap` apart, the instrument was out between them.
 pub data Series { readings: Curve, max_gap: Seconds }
+
+// A file's readings, and the usual time between its rows, counting those with no reading.
+pub data Recording { readings: Curve, row_interval: Seconds }
 
 spec fn intervals_in(points: [Point]) -> [Int] {
   range_list(0, points.size - 1).map(i => points[i + 1].x - points[i].x)
@@ -44,9 +47,11 @@ proof fn counts_around(values: [Int], ordered: [Int], at: Int) {
 }
 
 // A single missed reading is an outage, unless the gap that it leaves is within `allowed_gap`.
-pub fn Series.new(take readings: Curve, allowed_gap: Seconds = 0) -> Series {
-  max_gap = max(allowed_gap, usual_interval(readings) * 3 / 2)
-  Series { readings, max_gap }
+pub fn Series.new(take file: Recording, allowed_gap: Seconds) -> Series {
+  // Hourly readings may share a sheet with more frequent ones. But blanks that usually last longer
+  // than that are outages, however regular they are.
+  interval = min(usual_interval(file.readings), max(file.row_interval, hour))
+  Series { readings: take file.readings, max_gap: max(allowed_gap, interval * 3 / 2) }
 }
 
 // Whether the readings reach both ends of the period, with no gap in it of more than `max_gap`.

@@ -1,10 +1,12 @@
+import ./samples { recorded, series_from }
+
 // The reading at 30 was missed.
-fn readings() -> Curve {
-  Curve { points: [0, 10, 20, 40, 50].map(x => Point { x, y: 2 * x }) }
+fn readings() -> Recording {
+  recorded(Curve { points: [0, 10, 20, 40, 50].map(x => Point { x, y: 2 * x }) })
 }
 
 test "a missed reading is an outage" {
-  series = Series(readings())
+  series = Series(readings(), 0)
   expect series.outages() == [Period { start: 20, end: 40 }]
   expect series.stretches().map(stretch => stretch.size) == [3, 2]
   expect series.covers(each(Period { start: 0, end: 20 }, Period { start: 40, end: 45 }))
@@ -12,7 +14,7 @@ test "a missed reading is an outage" {
 }
 
 test "nothing is read in an outage, or outside the record" {
-  series = Series(readings())
+  series = Series(readings(), 0)
   expect series.at(15) == 30 and series.at(40) == 80
   expect series.at(each(-1, 21, 39, 51)) is none
 }
@@ -24,7 +26,7 @@ test "a longer gap can be allowed" {
 }
 
 test "an empty record covers nothing" {
-  series = Series(Curve { points: [] })
+  series = series_from([])
   expect not series.covers(Period { start: 0, end: 0 })
   expect series.stretches().is_empty()
 }

@@ -1,8 +1,6 @@
 import random
-import ./curve { Curve }
 import ./river { Sensitivity, SideStream }
-import ./samples { quarter_hourly, river_of }
-import ./series { Series }
+import ./samples { quarter_hourly, river_of, series_from }
 import ./units { minute, unit }
 
 // Each step's time and rise in minutes, with its size between them.
@@ -79,6 +77,6 @@ test "a coarse side stream's notches don't add up to a step with the gauge's own
     }
   })
 
-  river = River(Series(Curve { points }), SideStream { flow: side }, Sensitivity {})
+  river = River(series_from(points), SideStream { flow: side }, Sensitivity {})
   expect find_steps(river).is_empty()
 }

@@ -2,11 +2,12 @@
 // formula of its own, and not by the program's code.
 import random
 import ./audit { Audit, Criteria, audit }
-import ./curve { Curve, Point }
+import ./curve { Point }
 import ./inputs { Entry, read_tables }
 import ./movements { Dam }
 import ./river { River, Sensitivity, SideStream }
-import ./series { Period, Series }
+import ./samples { series_from }
+import ./series { Period }
 import ./units { Seconds, hour, minute, unit }
 
 // What really happened. A gate passes 20 for each unit of opening, and starts at an opening of 2.
@@ -76,12 +77,12 @@ pub fn Valley.river(self) -> River {
     if not @outages.any(out => out.start <= time <= out.end) { gauge.push(reading(time, flow)) }
   }
 
-  stream = SideStream { flow: Series(Curve { points: side }) }
-  River(Series(Curve { points: gauge }), stream, Sensitivity {})
+  stream = SideStream { flow: series_from(side) }
+  River(series_from(gauge), stream, Sensitivity {})
 }
 
 pub fn Valley.audit_log(self, log: [Entry], criteria: Criteria = Criteria {}) -> Audit {
   ratings = read_tables("gate,opening,level,flow\nA,0,9,0\nA,4,9,80\nB,0,9,0\nB,4,9,80\n")
-  levels = Curve { points: [reading(0, 9.0), reading(10_000 * hour, 9.0)] }
-  audit(log, Dam { ratings, levels: Series(levels) }, @river(), criteria)
+  levels = series_from([reading(0, 9.0), reading(10_000 * hour, 9.0)])
+  audit(log, Dam { ratings, levels }, @river(), criteria)
 }
