@@ -80,3 +80,20 @@ test "a coarse side stream's notches don't add up to a step with the gauge's own
   river = River(series_from(points), SideStream { flow: side }, Sensitivity {})
   expect find_steps(river).is_empty()
 }
+
+// Ten days on which the river falls from 1,000 to `low` for so many hours. The gauge's noise is a
+// share of the flow.
+fn daily_steps(low: Int, hours: Int, noise: F64, seed: u64) -> List<Step> {
+  var rng = random.new(seed), points = List<Point>()
+  for i in 0..10 * 96 {
+    flow = if 2 <= i / 4 % 24 < 2 + hours { low } else { 1000 }
+    reading = F64(flow * unit) * (1.0 + noise * rng.normal().clamp(-2.0, 2.0))
+    points.push(Point { x: i * 15 * minute, y: reading.to_int() else panic("small") })
+  }
+
+  find_steps(River(series_from(points), none, Sensitivity {}))
+}
+
+test "a river that's dry every night has no steps in its noise by day" {
+  expect daily_steps(0, 9, 0.02, 1).size == 20
+}
