@@ -97,3 +97,17 @@ fn daily_steps(low: Int, hours: Int, noise: F64, seed: u64) -> List<Step> {
 test "a river that's dry every night has no steps in its noise by day" {
   expect daily_steps(0, 9, 0.02, 1).size == 20
 }
+
+data Routine {
+  low: Int where 0 <= it <= 500,
+  hours: Int where 2 <= it <= 20,
+  noise_percent: Int where 0 <= it <= 3,
+}
+
+test "however low the river falls and for however long, only its real changes are steps" (
+  routine: Routine,
+  seed: u64,
+) {
+  noise = F64(routine.noise_percent) / 100.0
+  expect daily_steps(routine.low, routine.hours, noise, seed).size == 20
+}
