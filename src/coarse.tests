@@ -6,9 +6,9 @@ import ./inputs { Entry, read_tables }
 import ./movements { Dam }
 import ./river { River, Sensitivity, SideStream }
 import ./samples { recorded, series_from }
+import ./series { Series }
 import ./travel { Hints }
 import ./units { Seconds, hour, minute, unit }
-import ./series { Series }
 
 pub type Scale = whole_units | halves | centimeters
 

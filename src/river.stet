@@ -2,7 +2,7 @@
 import ./curve { Curve, Point }
 import ./notches { Notches, two_notches }
 import ./series { Period, Series, keeps_outages, usual_interval }
-import ./statistics { lower_quartile, running_median }
+import ./statistics { lower_quartile, running_median, upper_quartile }
 import ./units { Seconds, minute }
 
 // `travel` is how long the side stream's water takes from its own gauge to the river's.
@@ -52,7 +52,7 @@ fn smoothed(series: Series, reach: Int) -> Series {
 }
 
 // How much the flow changed within a window, when the gauge's whole flow was `flow`.
-data Wobble { flow: Int, size: Int }
+data Wobble { flow: Int, size: Int, jitter: Int? = none }
 
 // The lower quartile stays true even if gates were moving for much of the time.
 fn typical(by_flow: [Wobble]) -> Wobble {
@@ -60,8 +60,38 @@ fn typical(by_flow: [Wobble]) -> Wobble {
   Wobble { flow: by_flow[by_flow.size / 2].flow, size }
 }
 
+// How far a reading lies outside the range of those a window before and after it. That's 0 on any
+// slope or step, so it shows noise even at flows that the river only passes through.
+fn jitter_at(net: [Point], at: Int, reach: Int) -> Int? {
+  (before, after) = (net[at - reach].y, (try net.get(at + reach)).y)
+  (net[at].y - net[at].y.clamp(min(before, after), max(before, after))).abs()
+}
+
+// The largest change that could be noise, going only by the readings at about this flow.
+data Band { flow: Int, threshold: Int }
+
+const most_bands = 10
+const least_band_readings = 48
+
+fn measure_band(by_flow: [Wobble]) -> Band {
+  wobble = typical(by_flow)
+  jitter = upper_quartile(by_flow.filter_map(it => it.jitter)) else 0
+
+  // That's about four standard deviations, and under five notches if the jitter is one notch.
+  by_jitter = jitter * 9 / 2
+  Band { flow: wobble.flow, threshold: min(wobbles_in_threshold * wobble.size, by_jitter) }
+}
+
+// Noise doesn't shrink as the flow rises, and shrinks no faster than the flow as it falls.
+fn Band.threshold_at(self, flow: Int) -> Int {
+  if flow >= @flow { return @threshold }
+  @threshold.mul_div(flow, @flow, :down) else panic("a share fits")
+}
+
 // Gauges are often noisier in high water, so noise is measured both overall and at the top flows.
-data Noise { usual: Wobble, high: Wobble }
+// But the overall measure is that of the quietest flows, if the river is often low or dry. So each
+// band of flows sets a floor too.
+data Noise { usual: Wobble, high: Wobble, bands: List<Band> }
 
 const high_water_readings = 200
 
@@ -77,12 +107,18 @@ const least_percent_of_flow = 2
 fn measure_noise(net: [Point], totals: [Int], reach: Int) -> Noise {
   var wobbles = List<Wobble>()
   for i in reach..net.size {
-    wobbles.push(Wobble { flow: totals[i], size: (net[i].y - net[i - reach].y).abs() })
+    size = (net[i].y - net[i - reach].y).abs()
+    wobbles.push(Wobble { flow: totals[i], size, jitter: jitter_at(net, i, reach) })
   }
 
   wobbles.sort_by_int(wobble => wobble.flow)
   highest = wobbles.last_items(min(high_water_readings, wobbles.size / 2))
-  Noise { usual: typical(wobbles), high: typical(highest) }
+  count = min(most_bands, wobbles.size / least_band_readings)
+  bands = List.filled_by(count, i => {
+    measure_band(wobbles[i * wobbles.size / count..(i + 1) * wobbles.size / count])
+  })
+
+  Noise { usual: typical(wobbles), high: typical(highest), bands }
 }
 
 fn Noise.threshold(self, flow: Int) -> Int {
@@ -94,7 +130,9 @@ fn Noise.threshold(self, flow: Int) -> Int {
     wobble += (min(growth, limit) * F64(flow - @usual.flow)).to_int() else panic("a flow fits")
   }
 
-  max(wobbles_in_threshold * wobble, flow * least_percent_of_flow / 100)
+  var threshold = max(wobbles_in_threshold * wobble, flow * least_percent_of_flow / 100)
+  for band in @bands { threshold = max(threshold, band.threshold_at(flow)) }
+  threshold
 }
 
 // `totals` has the gauge's whole flow at each of the net readings.

@@ -12,6 +12,7 @@ expect median([4, 1, 90, 8]) == 6
 expect median([]) is none
 
 pub fn lower_quartile(values: [Int]) -> Int? { values.sorted().get(values.size / 4) }
+pub fn upper_quartile(values: [Int]) -> Int? { values.sorted().get(values.size * 3 / 4) }
 
 // Replaces each value with the median of those within `reach` places of it. Unlike a mean, this
 // removes a spike and leaves a step as sharp as it was. Near an end, the window narrows on both

@@ -98,6 +98,8 @@ test "a river that's dry every night has no steps in its noise by day" {
   expect daily_steps(0, 9, 0.02, 1).size == 20
 }
 
+test "nor has one that's dry for most of the day" { expect daily_steps(0, 20, 0.02, 11).size == 20 }
+
 data Routine {
   low: Int where 0 <= it <= 500,
   hours: Int where 2 <= it <= 20,
@@ -109,5 +111,9 @@ test "however low the river falls and for however long, only its real changes ar
   seed: u64,
 ) {
   noise = F64(routine.noise_percent) / 100.0
-  expect daily_steps(routine.low, routine.hours, noise, seed).size == 20
+
+  // A few hours a day can show too little noise by chance, in about one record of 300.
+  records = List.filled_by(5, i => daily_steps(routine.low, routine.hours, noise, seed +% u64(i)))
+  expect records.all(steps => steps.count(step => step.size.abs() > 400 * unit) == 20)
+  expect records.count(steps => steps.size == 20) >= 3
 }
