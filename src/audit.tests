@@ -138,6 +138,26 @@ test "the rows' order isn't followed just for confirming more, if it has no fewe
   expect result.verdict_on(each(2, 3)) == :uncheckable(:no_forecast(:beyond_table))
 }
 
+// Gate A is opened by stages while the reservoir rises, and gate B stands at `other`.
+fn opened_by_stages(stages: Int, other: Int, lift: F64) -> Finding {
+  var moves: List<Move> = [
+    Move { time: 9 * hour, gate: "A", from: 2, to: 4 },
+    Move { time: 17 * hour, gate: "A", from: 4, to: 0 },
+    Move { time: 28 * hour, gate: "B", from: 2, to: other },
+  ]
+  for i in 0..stages {
+    moves.push(Move { time: 48 * hour + i * 55 * minute, gate: "A", from: i, to: i + 1 })
+  }
+
+  filling = Period { start: 48 * hour, end: moves[moves.size - 1].time }
+  valley = Valley { moves, lift, filling, noise: 0.0 }
+  valley.audit_log(valley.true_log()).findings.last() else panic("there are movements")
+}
+
+test "a reservoir that rises during a group doesn't contradict it" {
+  expect opened_by_stages(4, 4, 2.0).verdict == :confirmed
+}
+
 fn check_coarse(coarse: Coarse) {
   result = coarse.audit_log()
   for i, event in coarse.events {

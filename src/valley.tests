@@ -2,12 +2,12 @@
 // formula of its own, and not by the program's code.
 import random
 import ./audit { Audit, Criteria, audit }
-import ./curve { Point }
+import ./curve { Curve, Point }
 import ./inputs { Entry, read_tables }
 import ./movements { Dam }
 import ./river { River, Sensitivity, SideStream }
 import ./samples { series_from }
-import ./series { Period }
+import ./series { Period, Series }
 import ./units { Seconds, hour, minute, unit }
 
 // What really happened. A gate passes 20 for each unit of opening, and starts at an opening of 2.
@@ -18,8 +18,10 @@ pub data Valley {
   travel: Seconds = 100 * minute,
   ramp: Seconds = 30 * minute,
   interval: Seconds = 15 * minute,
-  noise: F64 = 0.005,     // As a share of the flow.
+  noise: F64 = 0.005,  // As a share of the flow.
   share_of_b: F64 = 1.0,  // How much of its rated flow gate B really passes.
+  lift: F64 = 0.0,  // How far the reservoir rises. Each unit adds a tenth to every gate's flow.
+  filling: Period = Period { start: hour, end: 2 * hour },  // When it does.
   outages: List<Period> = [],
   seed: u64 = 1,
 }
@@ -56,6 +58,10 @@ fn reading(time: Seconds, flow: F64) -> Point {
   Point { x: time, y: (flow * F64(unit)).to_int() else panic("it's a small river") }
 }
 
+fn Valley.lift_at(self, time: Seconds) -> F64 {
+  @lift * (F64(time - @filling.start) / F64(@filling.end - @filling.start)).clamp(0.0, 1.0)
+}
+
 fn Valley.from_dam(self, time: Seconds) -> F64 {
   var flow = 40.0 + 40.0 * @share_of_b
   for move in @moves {
@@ -64,7 +70,7 @@ fn Valley.from_dam(self, time: Seconds) -> F64 {
     flow += 20.0 * F64(move.to - move.from) * share * arrived
   }
 
-  flow
+  flow * (1.0 + @lift_at(time - @travel) / 10.0)
 }
 
 pub fn Valley.river(self) -> River {
@@ -82,7 +88,10 @@ pub fn Valley.river(self) -> River {
 }
 
 pub fn Valley.audit_log(self, log: [Entry], criteria: Criteria = Criteria {}) -> Audit {
-  ratings = read_tables("gate,opening,level,flow\nA,0,9,0\nA,4,9,80\nB,0,9,0\nB,4,9,80\n")
-  levels = series_from([reading(0, 9.0), reading(10_000 * hour, 9.0)])
+  rows = ["0,4,0", "0,14,0", "4,4,40", "4,14,120"].map(row => "A,{row}\nB,{row}\n")
+  ratings = read_tables("gate,opening,level,flow\n{rows.join("")}")
+  times = [0, @filling.start, @filling.end, 10_000 * hour]
+  points = times.map(time => reading(time, 9.0 + @lift_at(time)))
+  levels = Series { readings: Curve { points }, max_gap: 10_000 * hour }
   audit(log, Dam { ratings, levels }, @river(), criteria)
 }
