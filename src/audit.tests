@@ -158,6 +158,20 @@ test "a reservoir that rises during a group doesn't contradict it" {
   expect opened_by_stages(4, 4, 2.0).verdict == :confirmed
 }
 
+data Flood {
+  stages: Int where 2 <= it <= 4,
+  other: Int where 0 <= it <= 4,
+  lift_tenths: Int where -40 <= it <= 40,
+}
+
+test "whatever the reservoir does, a true group is measured as it's expected" (flood: Flood) {
+  finding = opened_by_stages(flood.stages, flood.other, F64(flood.lift_tenths) / 10.0)
+  forecast = finding.group.forecast() else panic("it's within the tables")
+  measured = finding.measured else panic("the gauge was working")
+  expect (measured - forecast.change).abs() < unit / 1000
+  expect finding.verdict == :confirmed
+}
+
 fn check_coarse(coarse: Coarse) {
   result = coarse.audit_log()
   for i, event in coarse.events {
