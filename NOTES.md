@@ -26,6 +26,7 @@
 - Two different values for one reading, or for one cell of a table, are refused. So is a time with no offset that a clock change skipped or repeated.
 - Numbers are kept to six places, and must be within a billion of 0. A level of -999 or less means no reading.
 - A gate with no table isn't an error. Its movements are impossible to check, as is any group with a movement that has no estimate.
+- The reservoir's part in a group's change leaves out any other gate whose flow isn't known.
 - A movement is also impossible to check if its net change is too small to see, or the river was changing anyway in a way that could explain the difference.
 - Steps that arrive when a group is due belong to it, even if it can't be checked, and aren't listed as unmatched. A group that's spread over time takes those within half the spacing of it.
 - A movement starts from the gate's last logged opening, so after a missing or false entry the next one may be contradicted too.

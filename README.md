@@ -49,7 +49,7 @@ Readings can't always show the notch. In these cases give `--min-step`, which re
 1. The tables give each movement's expected change, by straight lines between their rows.
 2. The side stream is subtracted, and steps are found in what's left. A step has to beat the gauge's noise at that flow, two notches and 2% of its flow (`--min-step`).
 3. The travel time is the delay that the most movements share with steps of a like size. If none stands out, the report says so and asks for `--travel`.
-4. Movements too close for the river to tell apart are grouped, and judged by their total.
+4. Movements too close for the river to tell apart are grouped, and judged by their total. Whatever the reservoir's level did to the flow between them, by the tables, is taken out of the measured change.
 5. A movement is confirmed if the river changed on time by the expected amount, within 20% (`--flow-tolerance`), the noise or two notches.
 6. A contradicted entry is a likely clock mistake if a matching step lies within 3 hours (`--max-shift`), or 12 or 24 hours away.
 7. A gate is suspect if three or more of its changes, and three in four, are over 10% out the same way (`--gate-tolerance`), or if four in a row are, and noise can't explain it.
@@ -70,7 +70,7 @@ These hold whenever the comparison finishes, and the command is proved to hand i
 - Keeping the good readings, spotting a frozen gauge, and that the report is the same as for blanks, are only tested.
 
 **Verdicts**
-- A group's measured change takes in all of its own steps and no other step. On a calm river it's the whole change while the group was due. Calm means that the gauge was working, no other step was passing, and the river wasn't going the same way both before and after. Otherwise it's the change over a part of that time, which may be empty if the group has no steps, or there's no measurement.
+- A group's measured change takes in all of its own steps and no other step. On a calm river it's the whole change while the group was due. Calm means that the gauge was working, no other step was passing, and the river wasn't going the same way both before and after. Otherwise it's the change over a part of that time, which may be empty if the group has no steps, or there's no measurement. The reservoir's part is taken out, and working that out is only tested.
 - A group is confirmed exactly if it has an expected and a measured change, the river went that way by more than the noise, the two agree within the tolerance or the noise, and a still river wouldn't have agreed too. The tolerance is a share of the group's change, or of one of its movements that's larger.
 - A group is contradicted only if the two differ by more than both the tolerance and the noise. On a calm river it then always is, provided that it's of three notches or more or the river beat the noise, and that none of its own steps was unusually slow.
 - No change of two notches or less confirms a group, no difference that small contradicts one, and such a movement is too small to see if the river changed no more.

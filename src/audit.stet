@@ -124,7 +124,13 @@ fn check_groups(
   })
 }
 
-fn audit_logbook(logbook: Logbook, river: River, steps: [Step], criteria: Criteria) -> Audit {
+fn audit_logbook(
+  logbook: Logbook,
+  dam: Dam,
+  river: River,
+  steps: [Step],
+  criteria: Criteria,
+) -> Audit {
   proved require are_in_order(steps)
   claim is_permutation(result.steps(), steps)
   claim is_permutation(result.classed(), logbook.movements) and result.repeats == logbook.repeats
@@ -138,13 +144,15 @@ fn audit_logbook(logbook: Logbook, river: River, steps: [Step], criteria: Criter
   }
 
   movements = logbook.movements.sorted_by(movement => movement.entry.time)
+  level_effects = dam.level_effects(movements)
 
   // How much the river blurs a change isn't known until the timing is, so a rough grouping is
   // used to find that.
   rough = max(resolution(river, river.window()), 1)
-  travel = find_travel(group_movements(movements, rough), steps, river, criteria.hints)
+  travel =
+    find_travel(group_movements(movements, level_effects, rough), steps, river, criteria.hints)
   apart = if travel is :known(timing) { spacing(river, timing) } else { rough }
-  groups = group_movements(movements, apart)
+  groups = group_movements(movements, level_effects, apart)
   findings = check_groups(groups, river, steps, travel, criteria.flow_tolerance)
   proof flat_map_same(
     findings,
@@ -219,10 +227,10 @@ pub fn audit(entries: [Entry], dam: Dam, river: River, criteria: Criteria) -> Au
   proof slice_is_picked(steps, 0, steps.size)
 
   in_order = in_order_of_time(entries)
-  by_time = audit_logbook(dam.follow(in_order), river, steps, criteria)
+  by_time = audit_logbook(dam.follow(in_order), dam, river, steps, criteria)
   if in_order == entries { return by_time }
 
-  by_row = audit_logbook(dam.follow(entries), river, steps, criteria)
+  by_row = audit_logbook(dam.follow(entries), dam, river, steps, criteria)
 
   // It isn't enough to have fewer faults, which an order can do by making entries uncheckable.
   if by_row.explained() > by_time.explained() and by_row.unexplained() < by_time.unexplained() {

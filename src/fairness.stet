@@ -60,12 +60,16 @@ fn Finding.period(self, river: River, timing: Timing) -> Period? {
 fn threshold_in(river: River, period: Period) -> Int? { river.threshold(period) }
 fn notch_in(river: River, period: Period) -> Size? { river.notch(period) }
 
-// Whether what was measured is what the river did when the group was due, other steps aside.
+// Whether what was measured is what the river did when the group was due, other steps and the
+// reservoir's part aside.
 spec fn Finding.is_truly_measured(self, river: River, steps: [Step], timing: Timing) -> Bool {
   period = @period(river, timing) else return false
-  (if @measured is some(size) { is_own_change(size, river, period, @steps, steps) })
+  (if @measured is some(size) {
+    is_own_change(size + @group.level_effect, river, period, @steps, steps)
+  })
     and if is_calm(river, period, @steps, steps) {
-      @measured is some(size) and size == river.change_between(period.start, period.end)
+      @measured is some(size)
+        and size + @group.level_effect == river.change_between(period.start, period.end)
     }
 }
 

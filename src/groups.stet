@@ -4,7 +4,10 @@ import ./series { Period }
 import ./units { Seconds }
 
 // One movement or more, in order of time.
-pub data Group { movements: List<Movement> } where movements.size > 0
+pub data Group {
+  movements: List<Movement>,
+  level_effect: Int = 0,  // How much the reservoir changed the flow between them.
+} where movements.size > 0
 
 pub fn Group.start(self) -> Seconds { @movements[0].entry.time }
 pub fn Group.end(self) -> Seconds { @movements[@movements.size - 1].entry.time }
@@ -37,7 +40,12 @@ pub spec fn are_apart(groups: [Group], spacing: Int) -> Bool {
   }
 }
 
-pub fn group_movements(movements: [Movement], spacing: Seconds) -> List<Group> {
+// `level_effects` has one for each pause between movements.
+pub fn group_movements(
+  movements: [Movement],
+  level_effects: [Int],
+  spacing: Seconds,
+) -> List<Group> {
   proved require every later in 0..movements.size {
     every earlier in 0..later { movements[earlier].entry.time <= movements[later].entry.time }
   }
@@ -59,7 +67,8 @@ pub fn group_movements(movements: [Movement], spacing: Seconds) -> List<Group> {
       end += 1
     }
 
-    groups.push(Group { movements: movements[start..end] })
+    level_effect = level_effects[start..end - 1].sum()
+    groups.push(Group { movements: movements[start..end], level_effect })
     start = end
   }
 

@@ -3,8 +3,10 @@ import ./units { hour, minute, unit }
 
 test "a group goes on until the log pauses for long enough" {
   log = [0, 0, 59, 118, 178, 300].map(minutes => movement(minutes, 5))
-  expect group_movements(log, hour).map(group => group.movements.size) == [4, 1, 1]
-  expect group_movements([], hour).is_empty()
+  groups = group_movements(log, [1, 2, 4, 8, 16], hour)
+  expect groups.map(group => group.movements.size) == [4, 1, 1]
+  expect groups.map(group => group.level_effect) == [7, 0, 0]
+  expect group_movements([], [], hour).is_empty()
 }
 
 test "a group's forecast adds up its movements" {

@@ -124,6 +124,18 @@ test "levels may be 48 hours apart, and no flow is estimated in a longer outage"
   })
 }
 
+test "a change that the reservoir made doesn't confirm a group, and is shown" with scenarios {
+  levels = ["04 00:00,100", "04 15:00,100", "04 15:30,110", "05 00:00,110"]
+  with_tool(() => {
+    write_file("levels", "time,level\n{levels.map(row => "2026-05-{row}\n").join("")}")
+    write_file("log", "{log}2026-05-04 15:00,A,2.001\n2026-05-04 15:30,A,2.4\n")
+    write_file("gauge", flows([(0, 10), (4, 30), (10, 20), (16, 25)]))
+    printed = run_command(files).stdout
+    expect printed.starts_with("6 movements: 3 confirmed, 2 contradicted")
+    expect printed.contains("not counting +5.00 from the reservoir's level")
+  })
+}
+
 test "the report says when it followed the rows, and not the times" with scenarios {
   notice = "the order of the rows fits the river better"
   with_tool(() => {

@@ -82,3 +82,22 @@ pub fn Dam.follow(self, entries: [Entry]) -> Logbook {
 
   Logbook { movements, repeats }
 }
+
+// How much the reservoir alone changed the dam's flow from each movement to the next. The movements
+// are in order of time. A gate adds nothing where its table or the level isn't known.
+pub fn Dam.level_effects(self, movements: [Movement]) -> List<Int> {
+  var openings = Map<Text, Amount>(), effects = List<Int>()
+  for i in 1..movements.size {
+    (entry, next) = (movements[i - 1].entry, movements[i].entry)
+    if @ratings.has(entry.gate) { openings[entry.gate] = entry.opening }
+    (before, after) = (@levels.at(entry.time), @levels.at(next.time))
+    by_gate = openings.filter_map((gate, opening) => {
+      rating = @ratings[gate]
+      some((try rating.flow(opening, try after)) - (try rating.flow(opening, try before)))
+    })
+
+    effects.push(by_gate.sum())
+  }
+
+  effects
+}

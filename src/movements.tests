@@ -4,12 +4,16 @@ import ./samples { series_from }
 import ./units { unit }
 
 // The reservoir rises from 100 to 120 in 200 seconds, and so passes the top of the table halfway.
-fn follow(rows: [(Int, Str, Int)]) -> Logbook {
+fn dam() -> Dam {
   ratings = read_tables("gate,opening,level,flow\nA,0,100,0\nA,0,110,0\nA,2,100,40\nA,2,110,60\n")
   levels = series_from([Point { x: 0, y: 100 * unit }, Point { x: 200, y: 120 * unit }])
+  Dam { ratings, levels }
+}
+
+fn follow(rows: [(Int, Str, Int)]) -> Logbook {
   entries =
     rows.map(((time, gate, opening)) => Entry { line: 0, time, gate, opening: opening * unit })
-  Dam { ratings, levels }.follow(entries)
+  dam().follow(entries)
 }
 
 fn changes(rows: [(Int, Str, Int)]) -> List<Expected> {
@@ -35,4 +39,9 @@ test "only an entry with its own gate's latest opening is a repeat" {
   logbook = follow([(0, "A", 1), (1, "B", 1), (2, "A", 1), (3, "A", 2), (4, "A", 1)])
   expect logbook.repeats.map(entry => entry.time) == [2]
   expect logbook.movements.map(movement => movement.entry.time) == [0, 1, 3, 4]
+}
+
+test "the reservoir's effect is at the openings that stood, and never beyond the tables" {
+  logbook = follow([(0, "A", 2), (20, "B", 1), (50, "A", 1), (100, "A", 2), (150, "A", 0)])
+  expect dam().level_effects(logbook.movements) == [4 * unit, 6 * unit, 5 * unit, 0]
 }

@@ -213,6 +213,7 @@ pub fn check_group(
   own = own_steps(steps, due, river, timing)
   forecast = group.forecast()
   sighting = observe(river, steps, own, due, timing, forecast?.change else 0)
+    .map(seen => Sighting { ..seen, change: seen.change - group.level_effect })
   verdict = if forecast is some(expected) and sighting is some(seen) {
     judge(expected, seen, tolerance)
   } else {

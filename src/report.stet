@@ -211,6 +211,14 @@ fn movement_cells(movement: Movement, local: Zone) -> List<Text> {
   ["{entry.line}", show_time(entry.time, local), entry.gate, opening, expected]
 }
 
+// It's left out unless it makes a difference to the figure that's shown.
+fn reservoir_note(finding: Finding) -> Text {
+  measured = finding.measured else return ""
+  effect = finding.group.level_effect
+  if show_change(measured + effect) == show_change(measured) { return "" }
+  "not counting {show_change(effect)} from the reservoir's level"
+}
+
 fn movements(findings: [Finding], local: Zone) -> Text {
   var rows = List<List<Text>>(), groups = 0
   for finding in findings {
@@ -227,7 +235,7 @@ fn movements(findings: [Finding], local: Zone) -> Text {
     }
 
     total: Text = if finding.group.forecast() is some(sum) { show_change(sum.change) } else { "?" }
-    rows.push(["", "group {groups} in all", "", "", total, measured])
+    rows.push(["", "group {groups} in all", "", "", total, measured, reservoir_note(finding)])
   }
 
   table_of(["Line", "Time", "Gate", "Opening", "Expected", "Measured", "Verdict"], rows, [
