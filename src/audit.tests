@@ -172,6 +172,22 @@ test "whatever the reservoir does, a true group is measured as it's expected" (f
   expect finding.verdict == :confirmed
 }
 
+// There may be no estimate, but one that's given has to be right.
+fn check_travel(moves: [Move]) {
+  valley = Valley { moves, ramp: 15 * minute }
+  result = valley.audit_log(valley.true_log())
+  if result.travel is :known(timing) {
+    expect (timing.travel - valley.travel).abs() <= timing.tolerance
+  }
+
+  expect result.contradicted().size == 0
+}
+
+test "a busy day's log doesn't give a wrong travel time" {
+  moves = random_moves(20, 16, 6 * hour)
+  check_travel(moves.map(move => Move { ..move, time: 10 * hour + move.time / 12 }))
+}
+
 fn check_coarse(coarse: Coarse) {
   result = coarse.audit_log()
   for i, event in coarse.events {
