@@ -188,6 +188,23 @@ test "a busy day's log doesn't give a wrong travel time" {
   check_travel(moves.map(move => Move { ..move, time: 10 * hour + move.time / 12 }))
 }
 
+// A gate is moved from 2 to each of these openings, so many minutes apart.
+data Routine { openings: [Opening; 3], pause: Int where 1 <= it <= 90 }
+type Opening = Int where 0 <= it <= 4
+
+test "however a gate is worked each day, the travel time is right or unknown" (routine: Routine) {
+  var moves = List<Move>()
+  for day, gate in ["A", "B"] {
+    var from = 2
+    for i, to in routine.openings {
+      moves.push(Move { time: (24 * day + 9) * hour + i * routine.pause * minute, gate, from, to })
+      from = to
+    }
+  }
+
+  check_travel(moves)
+}
+
 fn check_coarse(coarse: Coarse) {
   result = coarse.audit_log()
   for i, event in coarse.events {
