@@ -48,7 +48,7 @@ Readings can't always show the notch. In these cases give `--min-step`, which re
 ## How it judges
 1. The tables give each movement's expected change, by straight lines between their rows.
 2. The side stream is subtracted, and steps are found in what's left. A step has to beat the gauge's noise at that flow, two notches and 2% of its flow (`--min-step`).
-3. The travel time is the delay that the most movements share with steps of a like size. If none stands out, the report says so and asks for `--travel`.
+3. The travel time is the delay that the most movements share with steps of a like size. A group of opposite movements has no say, unless they're all within `--window`. If no delay stands out, the report says so and asks for `--travel`.
 4. Movements too close for the river to tell apart are grouped, and judged by their total. Whatever the reservoir's level did to the flow between them, by the tables, is taken out of the measured change.
 5. A movement is confirmed if the river changed on time by the expected amount, within 20% (`--flow-tolerance`), the noise or two notches.
 6. A contradicted entry is a likely clock mistake if a matching step lies within 3 hours (`--max-shift`), or 12 or 24 hours away.

@@ -34,7 +34,9 @@ pub data Audit {
 fn find_travel(groups: [Group], steps: [Step], river: River, hints: Hints) -> Travel {
   claim if hints.travel is some(given) { result is :known(it) and it.travel == given }
 
-  forecasts = groups.filter_map(group => group.forecast())
+  forecasts = groups
+    .filter(group => group.makes_one_step(river.window()))
+    .filter_map(group => group.forecast())
   timing = estimate_timing(forecasts, steps, river, hints) catch why { return :unknown(why) }
   :known(timing)
 }
