@@ -44,3 +44,8 @@ test "an entry in an outage isn't called mistimed" {
   finding = Finding { group: group_of([(100, 20)]), verdict: :uncheckable(:outage) }
   expect shifts([finding], [(220, 20)]) == []
 }
+
+test "a mistimed group's shift is right if its movements are of different sizes" {
+  group = unseen([(1000, 60), (1055, 10), (1110, 10)])
+  expect shifts([group], [(280, 60), (335, 10), (390, 10)]) == [(1000, 720)]
+}
