@@ -49,3 +49,13 @@ test "a mistimed group's shift is right if its movements are of different sizes"
   group = unseen([(1000, 60), (1055, 10), (1110, 10)])
   expect shifts([group], [(280, 60), (335, 10), (390, 10)]) == [(1000, 720)]
 }
+
+type Change = Int where 1 <= it <= 60
+data Mistimed { changes: [Change; 3], pause: Int where 40 <= it <= 59 }
+
+test "any group that the river shows at another time is given just that shift" (log: Mistimed) {
+  shift = each(-1440, -175, 175, 720)
+  moves = List.filled_by(3, i => (2000 + i * log.pause, Int(log.changes[i])))
+  steps = moves.map(((minutes, size)) => (minutes - shift, size))
+  expect shifts([unseen(moves)], steps) == [(2000, shift)]
+}
