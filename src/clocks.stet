@@ -1,7 +1,8 @@
 // Looks for the contradicted movements among the steps that nothing was paired with.
-import ./groups { Group }
+import ./groups { Forecast, Group }
 import ./pairing { Finding, spacing }
 import ./river { River }
+import ./statistics { mean_time }
 import ./steps { Step, are_in_order, are_picked_from, joins_picks, slice_is_picked }
 import ./travel { Timing }
 import ./units { Seconds }
@@ -78,7 +79,7 @@ fn Search.matches(self, group: Group, free: [Step]) -> List<Mistake> {
     steps = free[first..end]
     proof slice_is_picked(free, first, end)
 
-    shift = due - (steps[0].time + steps[steps.size - 1].time) / 2
+    shift = due - mean_time(steps.map(step => (step.time, step.size)))
     slip = Slip.all.first_where(usual => (shift.abs() - usual.size).abs() <= @timing.tolerance)
     if slip is none and shift.abs() > @max_shift { continue }
     seen = Sighting {
@@ -87,12 +88,20 @@ fn Search.matches(self, group: Group, free: [Step]) -> List<Mistake> {
       notch: @river.notch(steps[0].extent),
     }
 
-    if judge(forecast, seen, @tolerance) is :confirmed {
+    // The end of a run may be within the tolerance by itself, but it would skew the shift.
+    is_remnant = matches.last() is some(whole)
+      and whole.steps.has(steps[0])
+      and misfit(whole.steps, forecast) <= misfit(steps, forecast)
+    if not is_remnant and judge(forecast, seen, @tolerance) is :confirmed {
       matches.push(Mistake { group, shift, slip, steps })
     }
   }
 
   matches
+}
+
+fn misfit(steps: [Step], forecast: Forecast) -> Int {
+  (steps.sum(step => step.size) - forecast.change).abs()
 }
 
 fn arrived_before(steps: [Step], time: Seconds) -> Int {

@@ -1,6 +1,7 @@
 // Gathers the movements that the river would show as one change.
 import ./movements { Movement, Unknown }
 import ./series { Period }
+import ./statistics { mean_time }
 import ./units { Seconds }
 
 // One movement or more, in order of time.
@@ -108,20 +109,17 @@ pub fn Group.forecast(self) -> Forecast? {
         or any movement in @movements { total.largest == change_of(movement).abs() })
   }
 
-  var change = 0, largest = 0, weight = 0.0, weighted_delay = 0.0
+  var change = 0, largest = 0, changes = List<(Seconds, Int)>()
   for movement in @movements {
     invariant largest == 0 or any other in @movements { largest == change_of(other).abs() }
 
     :change(size) = movement.expected else return none
     change += size
     largest = max(largest, size.abs())
-    weight += F64(size.abs())
-    weighted_delay += F64(size.abs()) * F64(movement.entry.time - @start())
+    changes.push((movement.entry.time, size))
   }
 
-  delay = if weight > 0.0 { weighted_delay / weight } else { 0.0 }
-  time = @start() + (delay.to_int() else panic("a mean of times is a time"))
-  Forecast { change, largest: max(largest, change.abs()), time }
+  Forecast { change, largest: max(largest, change.abs()), time: mean_time(changes) }
 }
 
 // Whether the river would show the group's net change as one step. Opposite movements make steps of

@@ -1,4 +1,4 @@
-// Summaries that a few wild readings don't move.
+// Medians, quartiles and other summaries.
 
 pub fn median(values: [Int]) -> Int? {
   ordered = values.sorted()
@@ -13,6 +13,15 @@ expect median([]) is none
 
 pub fn lower_quartile(values: [Int]) -> Int? { values.sorted().get(values.size / 4) }
 pub fn upper_quartile(values: [Int]) -> Int? { values.sorted().get(values.size * 3 / 4) }
+
+// The mean time of one or more changes, each given as a time and a size, weighted by their sizes.
+pub fn mean_time(changes: [(Int, Int)]) -> Int {
+  start = changes[0].0
+  weight = changes.sum(((_, size)) => F64(size.abs()))
+  weighted_delay = changes.sum(((time, size)) => F64(size.abs()) * F64(time - start))
+  delay = if weight > 0.0 { weighted_delay / weight } else { 0.0 }
+  start + (delay.to_int() else panic("a mean of times is a time"))
+}
 
 // Replaces each value with the median of those within `reach` places of it. Unlike a mean, this
 // removes a spike and leaves a step as sharp as it was. Near an end, the window narrows on both
