@@ -6,10 +6,10 @@ fn unseen(moves: [(Int, Int)]) -> Finding {
 }
 
 // Each mistake's logged minute and its shift in minutes, on a river with no travel time.
-fn shifts(findings: [Finding], steps: [(Int, Int)]) -> List<(Int, Int)> {
+fn shifts(findings: [Finding], steps: [(Int, Int)], max_shift: Int = 180) -> List<(Int, Int)> {
   river = river_of([(10, 300)])
   timing = Timing { travel: 0, tolerance: 20 * minute, rise: 15 * minute }
-  Search { river, timing, tolerance: 20, max_shift: 180 * minute }.find_mistakes(
+  Search { river, timing, tolerance: 20, max_shift: max_shift * minute }.find_mistakes(
     findings,
     steps.map(((minutes, size)) => sharp_step(minutes, size)),
   ).map(mistake => (mistake.group.start() / minute, mistake.shift / minute))
@@ -58,4 +58,9 @@ test "any group that the river shows at another time is given just that shift" (
   moves = List.filled_by(3, i => (2000 + i * log.pause, Int(log.changes[i])))
   steps = moves.map(((minutes, size)) => (minutes - shift, size))
   expect shifts([unseen(moves)], steps) == [(2000, shift)]
+}
+
+test "an hour's slip is believed only within the largest shift" {
+  expect shifts([unseen([(200, 20)])], [(140, 20)], max_shift: 60) == [(200, 60)]
+  expect shifts([unseen([(200, 20)])], [(140, 20)], max_shift: each(0, 59)) == []
 }
