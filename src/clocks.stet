@@ -37,6 +37,13 @@ pub spec fn explain_once(mistakes: [Mistake], findings: [Finding]) -> Bool {
 // Beyond `max_shift`, only a usual slip is believed, or any like step that day would do.
 pub data Search { river: read River, timing: Timing, tolerance: Percent, max_shift: Seconds }
 
+// Whether it's a shift that the user asked to look for, give or take the time tolerance.
+spec fn Search.allows(self, shift: Int) -> Bool {
+  shift.abs() <= @max_shift + @timing.tolerance
+    or (shift.abs() - 12 * 3600).abs() <= @timing.tolerance
+    or (shift.abs() - 24 * 3600).abs() <= @timing.tolerance
+}
+
 // The parts of a contradicted group that would explain it, if they had happened at another time.
 fn Search.suspects(self, finding: Finding) -> List<Group> {
   claim every suspect in result {
@@ -65,6 +72,7 @@ fn Search.suspects(self, finding: Finding) -> List<Group> {
 // Every run of free steps that would have confirmed the group, if it had been on time.
 fn Search.matches(self, group: Group, free: [Step]) -> List<Mistake> {
   proved require are_in_order(free)
+  claim every mistake in result { @allows(mistake.shift) }
   claim every mistake in result {
     mistake.group == group and are_picked_from(mistake.steps, free)
   }
@@ -111,6 +119,7 @@ fn arrived_before(steps: [Step], time: Seconds) -> Int {
 // Every possible mistake, with the position of the finding that it would explain.
 fn Search.candidates(self, findings: [Finding], free: [Step]) -> List<(Int, Mistake)> {
   proved require are_in_order(free)
+  claim every candidate in result { @allows(candidate.1.shift) }
   claim every candidate in result { are_picked_from(candidate.1.steps, free) }
   claim every candidate in result {
     0 <= candidate.0 < findings.size and candidate.1.explains(findings[candidate.0])
@@ -150,6 +159,7 @@ pub fn Search.find_mistakes(self, findings: [Finding], free: [Step]) -> List<Mis
   proved require share_no_movement(findings)
   claim are_picked_from(result.flat_map(mistake => mistake.steps), free)
   claim explain_once(result, findings)
+  claim every mistake in result { @allows(mistake.shift) }
 
   var candidates = @candidates(findings, free)
   candidates.sort_by_int(candidate => candidate.1.shift.abs())
