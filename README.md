@@ -78,7 +78,7 @@ These hold whenever the comparison finishes, and the command is proved to hand i
 
 **Steps and gates**
 - Each step that's found is used exactly once: it's paired with one group, explains one clock mistake, or is unmatched. No two steps overlap, and none is as small as two notches. That a large change is found as a step, even one of five notches, is only tested.
-- A clock mistake is only given for movements of a contradicted group, and a group has at most one.
+- A clock mistake is only given for movements of a contradicted group, and a group has at most one. The search gives none beyond `--max-shift` but those of 12 or 24 hours, all give or take the time tolerance.
 - A gate, or a set of gates, is suspect only if three or more checked changes by just those gates were out the same way, by more than the tolerance and two notches. No group counts twice. That a faulty gate is found is only tested.
 
 ## What's only tested

@@ -34,7 +34,7 @@ pub spec fn explain_once(mistakes: [Mistake], findings: [Finding]) -> Bool {
     and every finding in findings { mistakes.count(mistake => mistake.explains(finding)) <= 1 }
 }
 
-// Beyond `max_shift`, only a usual slip is believed, or any like step that day would do.
+// Beyond `max_shift`, only a slip of 12 or 24 hours is believed, or any like step would do.
 pub data Search { river: read River, timing: Timing, tolerance: Percent, max_shift: Seconds }
 
 // Whether it's a shift that the user asked to look for, give or take the time tolerance.
@@ -89,7 +89,8 @@ fn Search.matches(self, group: Group, free: [Step]) -> List<Mistake> {
 
     shift = due - mean_time(steps.map(step => (step.time, step.size)))
     slip = Slip.all.first_where(usual => (shift.abs() - usual.size).abs() <= @timing.tolerance)
-    if slip is none and shift.abs() > @max_shift { continue }
+    size = min(shift.abs(), slip?.size else shift.abs())
+    if size > @max_shift and slip is not some(:half_day | :one_day) { continue }
     seen = Sighting {
       change: steps.sum(step => step.size),
       threshold: @river.threshold(steps[0].extent),

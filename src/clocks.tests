@@ -61,6 +61,6 @@ test "any group that the river shows at another time is given just that shift" (
 }
 
 test "an hour's slip is believed only within the largest shift" {
-  expect shifts([unseen([(200, 20)])], [(140, 20)], max_shift: 60) == [(200, 60)]
+  expect shifts([unseen([(200, 20)])], [(135, 20)], max_shift: 60) == [(200, 65)]
   expect shifts([unseen([(200, 20)])], [(140, 20)], max_shift: each(0, 59)) == []
 }
