@@ -30,6 +30,15 @@ test "a gate that was blocked for a while is found" {
   expect discrepancy([100, 100, 100, 60, 60, 60, 100, 100]) is none
 }
 
+fn alike(count: Int, measured: Int, threshold: Int = 5) -> List<Comparison> {
+  List.filled(count, Comparison { time: 0, expected: 100, measured, threshold, notch: 0 })
+}
+
+test "a blockage isn't hidden by a longer run that noise explains" {
+  record = alike(5, 88, threshold: 40) + alike(9, 100) + alike(4, 50)
+  expect find_discrepancy(record, 10)?.evidence == alike(4, 50)
+}
+
 test "noise isn't a discrepancy" { expect discrepancy([85, 85, 85], threshold: 40) is none }
 
 test "of two gates that always move together, neither is blamed alone" {
