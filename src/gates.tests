@@ -39,6 +39,30 @@ test "a blockage isn't hidden by a longer run that noise explains" {
   expect find_discrepancy(record, 10)?.evidence == alike(4, 50)
 }
 
+data Spell {
+  count: Int where 0 <= it <= 9,
+  measured: Int where 70 <= it <= 130,
+  threshold: Int where 0 <= it <= 49,
+}
+
+test "four plainly wrong changes in a row are found, whatever else a gate did" (
+  spells: [Spell; 4],
+) {
+  (place, wrong) = (each(0..4), each(50, 150))
+  var record = List<Comparison>()
+  for i, spell in spells {
+    record += if i == place {
+      alike(4, wrong)
+    } else {
+      alike(spell.count, spell.measured, spell.threshold)
+    }
+
+    record += alike(3, 100)
+  }
+
+  expect find_discrepancy(record, 10) is not none
+}
+
 test "noise isn't a discrepancy" { expect discrepancy([85, 85, 85], threshold: 40) is none }
 
 test "of two gates that always move together, neither is blamed alone" {
