@@ -91,10 +91,10 @@ fn find_discrepancy(comparisons: [Comparison], tolerance: Percent) -> Discrepanc
       it => it.is_out(way, tolerance),
     )
 
-    if runs.max_by(it => it.size) is some(run)
-        and run.size >= least_run
-        and is_persistent(run, way, tolerance) {
-      return Discrepancy { way, evidence: run }
+    for run in runs.sorted_by(it => -it.size) {
+      if run.size >= least_run and is_persistent(run, way, tolerance) {
+        return Discrepancy { way, evidence: run }
+      }
     }
   }
 
