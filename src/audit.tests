@@ -129,6 +129,28 @@ test "writing the newest row first doesn't hide a false entry" {
   expect result.verdict_on(2) == :contradicted(:no_change)
 }
 
+test "nor does it if the oldest entry was a real movement" {
+  moves = List.filled_by(4, i => {
+    Move { time: (9 + 7 * i) * hour, gate: "A", from: [2, 4][i % 2], to: [4, 2][i % 2] }
+  })
+
+  log = Valley { moves }.true_log()[2..].reversed()
+  result = Valley { moves: moves[..3] }.audit_log(log)
+  expect result.verdict_on(5) == :contradicted(:no_change)
+}
+
+test "entries of one minute are read from the bottom up, if the newest row comes first" {
+  valley = Valley {
+    moves: [
+      Move { time: 9 * hour, gate: "A", from: 2, to: 3 },
+      Move { time: 9 * hour, gate: "A", from: 3, to: 4 },
+      Move { time: 16 * hour, gate: "A", from: 4, to: 1 },
+    ],
+  }
+
+  expect valley.audit_log(valley.true_log().reversed()).verdict_on(each(2, 3, 4)) == :confirmed
+}
+
 test "the rows' order isn't followed just for confirming more, if it has no fewer faults" {
   valley = Valley { moves: [Move { time: 20 * hour, gate: "A", from: 2, to: 4 }] }
   beyond_table = Entry { line: 3, time: 9 * hour, gate: "A", opening: 9 * unit }
