@@ -151,6 +151,17 @@ test "entries of one minute are read from the bottom up, if the newest row comes
   expect valley.audit_log(valley.true_log().reversed()).verdict_on(each(2, 3, 4)) == :confirmed
 }
 
+test "a log gives the same audit if the newest row comes first, whatever is wrong with it" (
+  seed: u64,
+  shifts: [i8; 3],
+) {
+  moves = random_moves(seed, 12, 0)
+  var log = Valley { moves }.true_log()
+  for i, shift in shifts { log[3 + 3 * i].time += Int(shift) * 6 * minute }
+  valley = Valley { moves: moves[..11], seed }
+  expect valley.audit_log(log.reversed()) == valley.audit_log(log)
+}
+
 test "the rows' order isn't followed just for confirming more, if it has no fewer faults" {
   valley = Valley { moves: [Move { time: 20 * hour, gate: "A", from: 2, to: 4 }] }
   beyond_table = Entry { line: 3, time: 9 * hour, gate: "A", opening: 9 * unit }
