@@ -22,7 +22,7 @@
 - A movement that the river shows at the wrong time, or at the wrong size, is contradicted. The report gives the likely clock mistake or the weak gate beside that.
 - A row that repeats a gate's opening is counted but not classed, so that routine rounds don't chain real movements into one group. A gate's first row is classed, as impossible to check.
 - A gap of more than one and a half times a file's usual interval is an outage, unless `--allow-gap` covers it. That's the interval between its readings, leaving out blank and stuck ones. But it's at most an hour, unless the file's rows are usually as far apart. Levels may always be 48 hours apart. An outage of the side stream's gauge counts as the river's: the river's readings in it are taken as blank.
-- Rows may be in any order. If the log's rows and times disagree, the times are followed, unless the rows' order explains more of the river with fewer faults. The report then says so.
+- Rows may be in any order. The log is read from the bottom up if its first row is later than its last, and its times mostly fall. Entries with the same time keep the order that they're read in. If the log's rows and times disagree, the times are followed, unless the rows' order explains more of the river with fewer faults. The report then says so.
 - Two different values for one reading, or for one cell of a table, are refused. So is a time with no offset that a clock change skipped or repeated.
 - Numbers are kept to six places, and must be within a billion of 0. A level of -999 or less means no reading.
 - A gate with no table isn't an error. Its movements are impossible to check, as is any group with a movement that has no estimate.

@@ -191,6 +191,15 @@ fn Audit.unexplained(self) -> Int {
   @findings.count(finding => finding.verdict is :contradicted(_)) - @mistakes.size + @unmatched.size
 }
 
+// Some logs have the newest row at the top.
+fn oldest_first(entries: [Entry]) -> List<Entry> {
+  claim is_permutation(result, entries)
+
+  if entries.size < 2 or entries[0].time <= entries[entries.size - 1].time { return entries }
+  ways = List.filled_by(entries.size - 1, i => (entries[i + 1].time - entries[i].time).sign())
+  if ways.sum() < 0 { entries.reversed() } else { entries }
+}
+
 fn in_order_of_time(entries: [Entry]) -> List<Entry> { entries.sorted_by(entry => entry.time) }
 
 // A wrong time can put an entry ahead of the one that it followed, which changes the opening that
@@ -201,8 +210,9 @@ pub fn audit(entries: [Entry], dam: Dam, river: River, criteria: Criteria) -> Au
   claim is_permutation(result.classed().map(movement => movement.entry) + result.repeats, entries)
 
   // Only a true repeat goes unclassed, in the order that the report says it followed.
-  claim if result.follows_rows { result.repeats == repeats_in(entries) }
-  claim if not result.follows_rows { result.repeats == repeats_in(in_order_of_time(entries)) }
+  spec written = oldest_first(entries)
+  claim if result.follows_rows { result.repeats == repeats_in(written) }
+  claim if not result.follows_rows { result.repeats == repeats_in(in_order_of_time(written)) }
 
   claim every movement in result.classed() {
     if movement.expected is :change(_) { dam.rates(movement) }
@@ -228,11 +238,12 @@ pub fn audit(entries: [Entry], dam: Dam, river: River, criteria: Criteria) -> Au
   steps = find_steps(river)
   proof slice_is_picked(steps, 0, steps.size)
 
-  in_order = in_order_of_time(entries)
+  rows = oldest_first(entries)
+  in_order = in_order_of_time(rows)
   by_time = audit_logbook(dam.follow(in_order), dam, river, steps, criteria)
-  if in_order == entries { return by_time }
+  if in_order == rows { return by_time }
 
-  by_row = audit_logbook(dam.follow(entries), dam, river, steps, criteria)
+  by_row = audit_logbook(dam.follow(rows), dam, river, steps, criteria)
 
   // It isn't enough to have fewer faults, which an order can do by making entries uncheckable.
   if by_row.explained() > by_time.explained() and by_row.unexplained() < by_time.unexplained() {
