@@ -11,6 +11,15 @@ test "columns are found by name, however a spreadsheet saved them" {
   expect read_log(text, utc()) == [Entry { line: 2, time: 3600, gate: "No. 1", opening: 500_000 }]
 }
 
+test "other columns are ignored, even if two have the same name" {
+  text = "time,flow,flag,level,flag\n1970-01-01 00:00,3,A,100,P\n"
+  expect read_readings(text, :flow, utc()).readings.points == [Point { x: 0, y: 3 * unit }]
+}
+
+test "but a column that's needed can't be given twice" {
+  expect read_readings("time,flow,Flow\n", :flow, utc()) fails BadLine { line: 1, .. }
+}
+
 test "a bad row is refused with its line" {
   row = each(
     "noon,A,1",
@@ -18,6 +27,7 @@ test "a bad row is refused with its line" {
     "2026-05-04 12:00,,1",
     "2026-05-04 12:00,A,wide",
     "2026-05-04 12:00,A",
+    "2026-05-04 12:00,A,1,5",
   )
   expect read_log("time,gate,opening\n\n{row}\n", utc()) fails BadLine { line: 3, .. }
 }
