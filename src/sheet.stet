@@ -15,14 +15,28 @@ pub fn each_row(text: Str, columns: [Str], handle: fn(Row) fails BadLine) {
 }
 
 fn read_rows(text: Str, columns: [Str], handle: fn(Row) fails BadLine) {
-  var reader = csv.named_reader(text, ',')
-  reader.rename_columns(name => name.trim().lower_ascii())
+  // A named reader would refuse unused columns that share a name.
+  var reader = csv.reader(text, ',')
+  names: List<Text> = if reader.next() {
+    reader.row.map(name => name.trim().lower_ascii())
+  } else {
+    []
+  }
+
   places = columns.map(column => {
-    reader.names.find_where(name => name == column)
+    if names.count(name => name == column) > 1 {
+      fail csv.ParseError { line: reader.line, kind: :duplicate_column }
+    }
+
+    names.find_where(name => name == column)
       else fail BadLine { line: reader.line, message: "there is no column named \"{column}\"" }
   })
 
   while reader.next() {
+    if reader.row.size != names.size {
+      fail csv.ParseError { line: reader.line, kind: :wrong_cell_count }
+    }
+
     // Spreadsheets often save rows of empty cells.
     if reader.row.all(cell => cell.is_blank()) { continue }
     var cells = List<Text>()
