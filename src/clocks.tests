@@ -1,5 +1,6 @@
 import ./samples { group_of, river_of, sharp_step }
 import ./units { minute, unit }
+import ./verdict { Verdict }
 
 fn unseen(moves: [(Int, Int)]) -> Finding {
   Finding { group: group_of(moves), verdict: :contradicted(:no_change), measured: 0 }
@@ -38,6 +39,12 @@ test "a whole group may be mistimed, or just one of its entries" {
   group = group_of([(200, 30), (210, 20)])
   partly = Finding { group, verdict: :contradicted(:too_little), measured: 30 * unit }
   expect shifts([partly], [(930, 20)]) == [(210, -720)]
+}
+
+test "a lone entry that the river showed on time, at another size, isn't called mistimed" {
+  (verdict, measured) = each((Verdict.contradicted(:too_little), 3), (:contradicted(:too_much), 40))
+  finding = Finding { group: group_of([(100, 20)]), verdict, measured: measured * unit }
+  expect shifts([finding], [(220, 20)]) == []
 }
 
 test "an entry in an outage isn't called mistimed" {

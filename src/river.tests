@@ -27,6 +27,13 @@ test "an outage of the side stream's gauge is an outage" {
   expect river.change(Period { start: 0, end: hour }) is none
 }
 
+test "unless it's wholly between two of the river's readings, where it changes nothing" {
+  gauge = quarter_hourly([9, -1, -1, -1, 12, -1, -1, -1, 12])
+  side = SideStream { flow: quarter_hourly([1, 1, each(-1, 1, 90), 4, 4, 4, 4, 4, 4]) }
+  river = River(gauge, side, Sensitivity {})
+  expect river.flow.outages() == [] and river.flows() == [8, 8, 8]
+}
+
 test "a reading of nothing is believed only if the side stream is dry too" {
   side = SideStream { flow: quarter_hourly([1, 1, 1, 0, 0]) }
   river = River(quarter_hourly([9, 0, 9, 0, 0]), side, Sensitivity {})
