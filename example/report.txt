@@ -30,7 +30,7 @@ Movements:
      5  2026-05-04 08:00  South  0.5 -> 1         +17.7     +14.6  confirmed
      6  2026-05-04 13:00  North  1 -> 1.25        +8.32   group 2  confirmed
      7  2026-05-04 13:20  North  1.25 -> 1.5      +8.32   group 2  confirmed
-        group 2 in all                            +16.6     +16.9
+        group 2 in all                            +16.6     +17.0
      8  2026-05-04 18:00  South  1 -> 0.25        -26.7     -22.4  confirmed
      9  2026-05-05 01:00  North  1.5 -> 1         -16.5    +0.010  contradicted: the river didn't change then
     10  2026-05-05 06:00  South  0.25 -> 0.75     +17.8     +14.9  confirmed

@@ -211,11 +211,11 @@ fn movement_cells(movement: Movement, local: Zone) -> List<Text> {
   ["{entry.line}", show_time(entry.time, local), entry.gate, opening, expected]
 }
 
-// It's left out unless it makes a difference to the figure that's shown.
+// An effect of a hundredth of the change, or less, isn't worth a mention.
 fn reservoir_note(finding: Finding) -> Text {
   measured = finding.measured else return ""
   effect = finding.group.level_effect
-  if show_change(measured + effect) == show_change(measured) { return "" }
+  if 100 * effect.abs() <= measured.abs() { return "" }
   "not counting {show_change(effect)} from the reservoir's level"
 }
 
