@@ -67,6 +67,12 @@ test "so are five notches that come one at a time" {
   expect after_wavers(25, 1, [(26, pace), (27, pace), (28, pace), (29, pace), (30, 8)]) == [5]
 }
 
+test "and five on a gauge that flickers a notch each way all the time" {
+  var rng = random.new(u64(each(0..20)))
+  flows = List.filled_by(1500, i => 24 + 5 * (i / 750) + rng.below(3))
+  expect find_steps(River(quarter_hourly(flows), none, Sensitivity {})).size == 1
+}
+
 test "a coarse side stream's notches don't add up to a step with the gauge's own noise" {
   var rng = random.new(3)
   side = quarter_hourly(List.filled_by(30 * 96, i => [10, 11, 10, 12][i / 8 % 4]))
