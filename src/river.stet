@@ -62,9 +62,12 @@ fn typical(by_flow: [Wobble]) -> Wobble {
 
 // How far a reading lies outside the range of those a window before and after it. That's 0 on any
 // slope or step, so it shows noise even at flows that the river only passes through.
-fn jitter_at(net: [Point], at: Int, reach: Int) -> Int? {
+fn jitter_at(net: [Point], at: Int, reach: Int, notch: Int) -> Int? {
   (before, after) = (net[at - reach].y, (try net.get(at + reach)).y)
-  (net[at].y - net[at].y.clamp(min(before, after), max(before, after))).abs()
+  jitter = (net[at].y - net[at].y.clamp(min(before, after), max(before, after))).abs()
+
+  // A notch or two is allowed for separately, and would hide five if it were counted here too.
+  if jitter > two_notches(notch) { jitter } else { 0 }
 }
 
 // The largest change that could be noise, going only by the readings at about this flow.
@@ -77,7 +80,7 @@ fn measure_band(by_flow: [Wobble]) -> Band {
   wobble = typical(by_flow)
   jitter = upper_quartile(by_flow.filter_map(it => it.jitter)) else 0
 
-  // That's about four standard deviations, and under five notches if the jitter is one notch.
+  // That's about four standard deviations of a reading.
   by_jitter = jitter * 9 / 2
   Band { flow: wobble.flow, threshold: min(wobbles_in_threshold * wobble.size, by_jitter) }
 }
@@ -104,11 +107,11 @@ const wobbles_on_notches = 5
 // However quiet a gauge is, a change of this share of its flow could be rounding or drift.
 const least_percent_of_flow = 2
 
-fn measure_noise(net: [Point], totals: [Int], reach: Int) -> Noise {
+fn measure_noise(net: [Point], totals: [Int], notches: [Int], reach: Int) -> Noise {
   var wobbles = List<Wobble>()
   for i in reach..net.size {
     size = (net[i].y - net[i - reach].y).abs()
-    wobbles.push(Wobble { flow: totals[i], size, jitter: jitter_at(net, i, reach) })
+    wobbles.push(Wobble { flow: totals[i], size, jitter: jitter_at(net, i, reach, notches[i]) })
   }
 
   wobbles.sort_by_int(wobble => wobble.flow)
@@ -171,12 +174,9 @@ pub fn River.new(gauge: Series, side: SideStream?, sensitivity: Sensitivity) -> 
   } else {
     whole = smoothed(gauge, reach).readings
     totals = points.map(point => Int(whole.at(point.x) else panic("the gauge was read then")))
-    noise = measure_noise(points, totals, reach)
-    (
-      totals.map(total => noise.threshold(total)),
-      measure_notches(gauge, side, points, totals),
-      noise.usual.size,
-    )
+    shown = measure_notches(gauge, side, points, totals)
+    noise = measure_noise(points, totals, shown, reach)
+    (totals.map(total => noise.threshold(total)), shown, noise.usual.size)
   }
 
   flow = smoothed(net, reach)
