@@ -6,7 +6,7 @@ Compares a dam's gate log with a flow gauge downstream. It classes each logged m
     tmp/main --log example/log.csv --tables example/tables.csv --levels example/levels.csv \
       --gauge example/gauge.csv --side example/side.csv
 
-That prints [example/report.txt](example/report.txt). The exit code is 1 if there's a contradiction, an unmatched step or a suspect gate, and otherwise 0. It's also 0 if no travel time was found, since nothing is checked then. It's 2 for bad input, and 3 if the report couldn't be written. `--help` lists the options.
+That prints [example/report.txt](example/report.txt). The exit code is 1 if there's a contradiction, an unmatched step or a suspect gate, and otherwise 0. It's also 0 if no travel time was found, since nothing is checked then. It's 2 for bad input, and 3 if the report couldn't be written, or 141 if a pipe was closed. `--help` lists the options.
 
 ## The files
 Each is CSV with a header. Other columns are ignored, and any units will do if the files agree.
@@ -32,7 +32,7 @@ A gauge is also out if it's frozen: it flickered by more than its last digit for
 Readings can't always tell a stuck gauge from a still river. A gauge that never flickered, or that drops to 0, may be believed, and so may one that sticks again soon after a long stuck run. Blank any readings that you know are bad. And a still river may be taken for an outage.
 
 ## A coarse gauge
-Many gauges record in notches, such as whole units or a flow for each centimeter of stage. A change of one or two notches is noise. It isn't a step, confirms nothing, and doesn't count against an entry or a gate. A logged movement that small is too small to see, unless the river changed by more. A fine gauge's notches are lost in its noise, and change nothing.
+Many gauges record in notches, such as whole units or a flow for each centimeter of stage. A change of one or two notches is noise. It isn't a step, confirms nothing, and doesn't count against an entry or a gate. A logged movement that small is too small to see, unless the river changed by more. A swing from two notches below to two above is a change of four, and may be a step. A fine gauge's notches are lost in its noise, and change nothing.
 
 One rule serves the river's gauge and the side stream's: **the notch at a flow is the smallest change between believed readings that the gauge makes three times, at about that flow or above.**
 - Rounding makes notches uneven, so changes up to half as large again count as the same size, and the largest at that flow is taken.
@@ -54,13 +54,13 @@ Readings can't always show the notch. In these cases give `--min-step`, which re
 6. A contradicted entry is a likely clock mistake if a matching step lies within 3 hours (`--max-shift`), or 12 or 24 hours away.
 7. A gate is suspect if three or more of its changes, and three in four, are over 10% out the same way (`--gate-tolerance`), or if four in a row are, and noise can't explain it.
 
-One travel time serves the whole run, so check seasons of high and low water separately, or widen `--time-tolerance`. If a change takes hours to pass the gauge, widen `--window`. Runoff that no gauge measures can look like an unlogged movement, or now and then contradict a true entry. If every gate is out by the same share, suspect the gauge.
+One travel time serves the whole run, so check seasons of high and low water separately, or widen `--time-tolerance`. If a change takes hours to pass the gauge, widen `--window`, or a sound gate may seem weak. An unlogged movement that arrives in an outage isn't found, however short the outage is. Runoff that no gauge measures can look like an unlogged movement, or now and then contradict a true entry. If every gate is out by the same share, suspect the gauge.
 
 ## What's proved
-These hold whenever the comparison finishes, and the command is proved to hand its result to the report unchanged. "The river" is the gauge's flow after subtracting the side stream and smoothing, and "the noise" and "a notch" are the program's estimates.
+These hold whenever the comparison finishes, and the command is proved to hand its result to the report unchanged. "The river" is the gauge's flow after subtracting the side stream and smoothing, and "the noise" and "a notch" are the program's estimates. So is the travel time, which says when a movement was due, unless you give it.
 
 **The log**
-- Each entry that was read gets exactly one verdict, or is set aside once as a repeat. It's a repeat exactly if its gate's entry before it has the same opening. That goes by the times, or by the rows if the report says so.
+- Each entry that was read gets exactly one verdict, or is set aside once as a repeat. It's a repeat exactly if its gate's entry before it has the same opening. That goes by the times, or by the rows if the report says so. Telling which end of the log is its oldest is only tested.
 - Movements are grouped exactly when each follows the last by less than the spacing in the report, and a group has one verdict. Choosing that spacing is only tested.
 - A movement has an expected change only if its gate's table has rows on every side of both openings at that level. No estimated flow is outside the range of the table's flows. A group's expected change is the sum of its movements'. The opening that a movement starts from, and the size of its change, are only tested.
 
