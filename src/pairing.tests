@@ -66,6 +66,15 @@ test "a movement in a flood can't be checked" {
   expect check([(120, 5)], spells).verdict == :uncheckable(:unsteady)
 }
 
+test "nor does the reservoir's part confirm a group that a flood left unmeasured" {
+  var spells: List<(Int, Int)> = [(10, 4)]
+  for i in 1..=40 { spells.push((10 + 10 * i, 1)) }
+  river = river_of(spells + [(410, 400)])
+  group = Group { ..group_of([(120, 10), (130, 10)]), level_effect: -20 * unit }
+  timing = Timing { travel: hour, tolerance: 20 * minute, rise: 15 * minute }
+  expect check_group(group, river, find_steps(river), timing, 20).verdict == :uncheckable(:unsteady)
+}
+
 test "a drifting river excuses a difference only in its own direction, and up to its own size" {
   way = each(1, -1)
   gauge = quarter_hourly(List.filled_by(24, i => 200 + 4 * way * i))
