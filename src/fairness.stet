@@ -23,16 +23,30 @@ spec fn has_only(period: Period, own: [Step], steps: [Step]) -> Bool {
   }
 }
 
+// The river's change over a period, less the reservoir's part if the period spans the group.
+spec fn change_by_gates(river: River, part: Period, due: Period, level_effect: Int) -> Int {
+  spans = part.start < part.end and part.start <= due.start and due.end <= part.end
+  river.change_between(part.start, part.end) - if spans { level_effect } else { 0 }
+}
+
 // Whether the river changed by this much in a part of the period that has these steps and no
 // others. Other steps may take up the whole period, and leave no change.
-spec fn is_own_change(size: Int, river: River, period: Period, own: [Step], steps: [Step]) -> Bool {
+spec fn is_own_change(
+  size: Int,
+  river: River,
+  period: Period,
+  own: [Step],
+  steps: [Step],
+  due: Period,
+  level_effect: Int,
+) -> Bool {
   (size == 0 and own.size == 0) or any part: Period {
     period.start <= part.start < part.end <= period.end
       and (every step in own {
         part.start <= step.extent.start and step.extent.end <= part.end
       })
       and has_only(part, own, steps)
-      and river.change_between(part.start, part.end) == size
+      and change_by_gates(river, part, due, level_effect) == size
   }
 }
 
@@ -64,12 +78,12 @@ fn notch_in(river: River, period: Period) -> Size? { river.notch(period) }
 // reservoir's part aside.
 spec fn Finding.is_truly_measured(self, river: River, steps: [Step], timing: Timing) -> Bool {
   period = @period(river, timing) else return false
+  (due, effect) = (@group.delayed(timing.travel), @group.level_effect)
   (if @measured is some(size) {
-    is_own_change(size + @group.level_effect, river, period, @steps, steps)
+    is_own_change(size, river, period, @steps, steps, due, effect)
   })
     and if is_calm(river, period, @steps, steps) {
-      @measured is some(size)
-        and size + @group.level_effect == river.change_between(period.start, period.end)
+      @measured is some(size) and size == change_by_gates(river, period, due, effect)
     }
 }
 

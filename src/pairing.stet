@@ -109,6 +109,7 @@ fn observe(
   due: Period,
   timing: Timing,
   expected: Int,
+  level_effect: Int,
 ) -> Sighting? {
   proved require are_in_order(steps)
   require 0 <= own.first <= own.end <= steps.size
@@ -122,10 +123,13 @@ fn observe(
     seen.threshold == river.threshold(period) and seen.notch == river.notch(period)
   }
 
-  claim if result is some(seen) { is_own_change(seen.change, river, period, paired, steps) }
+  claim if result is some(seen) {
+    is_own_change(seen.change, river, period, paired, steps, due, level_effect)
+  }
+
   claim if due.start <= due.end and is_calm(river, period, paired, steps) {
     result is some(seen)
-      and seen.change == river.change_between(period.start, period.end)
+      and seen.change == change_by_gates(river, period, due, level_effect)
       and seen.drift == 0
       and if are_brisk(paired, timing) { not seen.is_disturbed }
   }
@@ -140,8 +144,10 @@ fn observe(
     if paired.has(steps[i]) { own.first <= i < own.end }
   }
 
+  // The reservoir's part is known only for the whole of the group's time.
+  by_level = if part.start <= due.start and due.end <= part.end { level_effect } else { 0 }
   Sighting {
-    change: if part.start < part.end { try river.change(part) } else { 0 },
+    change: if part.start < part.end { (try river.change(part)) - by_level } else { 0 },
     threshold: river.threshold(whole),
     notch: river.notch(whole),
     drift,
@@ -212,8 +218,7 @@ pub fn check_group(
   due = group.delayed(timing.travel)
   own = own_steps(steps, due, river, timing)
   forecast = group.forecast()
-  sighting = observe(river, steps, own, due, timing, forecast?.change else 0)
-    .map(seen => Sighting { ..seen, change: seen.change - group.level_effect })
+  sighting = observe(river, steps, own, due, timing, forecast?.change else 0, group.level_effect)
   verdict = if forecast is some(expected) and sighting is some(seen) {
     judge(expected, seen, tolerance)
   } else {
