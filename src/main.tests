@@ -514,3 +514,8 @@ test "however a file is thinned out, a long run of blanks is an outage and a sho
     expect result.stdout.starts_with("3 movements: {confirmed} confirmed, 0 contradicted")
   })
 }
+
+test "the tail of a movement that was due in an outage isn't listed" with scenarios {
+  gauge = spelled("25x28 35x1 45x23 -1x1 55x1 60x1 63x1 65x17 -1x20 55x1 50x1 47x1 45x49")
+  expect_report("logged_tails", [(6, 2), (12, 3), (22, 2)], gauge)
+}
