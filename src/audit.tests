@@ -268,3 +268,38 @@ test "with two gauges in whole units, both may waver by two the opposite way" {
   ]
   check_coarse(Coarse { scale: :whole_units, start: 30, has_side: true, events })
 }
+
+// The gauge is out for so many minutes before and after the middle of a change.
+data Blackout {
+  before: Int where 0 <= it <= 300,
+  after: Int where 0 <= it <= 300,
+  ramp: Int where 1 <= it <= 120,
+  pace: Int where 1 <= it <= 3,  // Readings are so many times five minutes apart.
+}
+
+const middle = 30 * hour
+
+// Gate A is moved from 2 to this opening, after any earlier moves.
+fn Blackout.valley(self, to: Int, seed: u64, earlier: [Move] = []) -> Valley {
+  Valley {
+    moves: earlier + [Move { time: middle - hour, gate: "A", from: 2, to }],
+    travel: hour,
+    ramp: @ramp * minute,
+    interval: @pace * 5 * minute,
+    noise: 0.002,
+    outages: [Period { start: middle - @before * minute, end: middle + @after * minute }],
+    seed,
+  }
+}
+
+const an_hour_away = Criteria { hints: Hints { travel: hour } }
+
+test "a true entry that's due in any outage is impossible to check, and leaves nothing to list" (
+  blackout: Blackout,
+  seed: u64,
+) {
+  valley = blackout.valley(each(0, 3), seed)
+  result = valley.audit_log(valley.true_log(), an_hour_away)
+  expect result.verdict_on(2) == :uncheckable(:outage)
+  expect result.unmatched == []
+}
