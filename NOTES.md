@@ -34,5 +34,6 @@
 - The reservoir's part in a group's change leaves out any other gate whose flow isn't known.
 - A movement is also impossible to check if its net change is too small to see, or the river was changing anyway in a way that could explain the difference.
 - Steps that arrive when a group is due belong to it, even if it can't be checked, and aren't listed as unmatched. A group that's spread over time takes those within half the spacing of it.
+- A change that's under way at the edge of an outage belongs to any movement that was due in that outage, give or take the time tolerance, whatever its size or direction.
 - A movement starts from the gate's last logged opening, so after a missing or false entry the next one may be contradicted too.
 - Gates that are moved together are assessed together, and listed as a set only if the set is suspect.

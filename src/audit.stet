@@ -6,6 +6,7 @@ import ./inputs { Entry }
 import ./movements { Dam, Logbook, Movement, repeats_in }
 import ./pairing { Finding, check_group, pairs_once, resolution, spacing, unchecked, watched }
 import ./river { River }
+import ./series { Period }
 import ./steps { Step, are_in_order, are_picked_from, find_steps, slice_is_picked }
 import ./travel { Hints, NoEstimate, Timing, estimate_timing }
 import ./units { Seconds, hour }
@@ -25,6 +26,7 @@ pub data Audit {
   spacing: Seconds,  // Movements closer together than this were grouped.
   findings: List<Finding>,
   repeats: List<Entry>,
+  in_outages: List<Step>,  // These belong to movements that were due in an outage.
   mistakes: List<Mistake>,
   unmatched: List<Step>,
   gates: List<GateRecord>,
@@ -50,6 +52,24 @@ fn without(steps: [Step], used: [Step]) -> List<Step> {
   steps.filter(step => not extents.has(step.extent))
 }
 
+// The steps that were under way at an outage in which a movement was due.
+fn due_in_outages(steps: [Step], movements: [Movement], travel: Travel) -> List<Step> {
+  proved require are_in_order(steps)
+  claim are_picked_from(result, steps)
+
+  :known(timing) = travel else return []
+  proof slice_is_picked(steps, 0, steps.size)
+
+  steps.filter(step => step.outages.any(outage => is_any_due(movements, outage, timing)))
+}
+
+// The movements are in order of time.
+fn is_any_due(movements: [Movement], outage: Period, timing: Timing) -> Bool {
+  earliest = outage.start - timing.travel - timing.tolerance
+  next = movements.get(movements.partition_point(it => it.entry.time < earliest)) else return false
+  next.entry.time + timing.travel <= outage.end + timing.tolerance
+}
+
 // Every movement that has a verdict, as many times as it has one.
 spec fn Audit.classed(self) -> [Movement] { @findings.flat_map(finding => finding.group.movements) }
 
@@ -67,9 +87,10 @@ pub spec fn Audit.respects_outages(self, river: River) -> Bool {
   }
 }
 
-// Every step that's paired, put down to a wrong time or unmatched, as many times as it is.
+// Every step that's paired, put down to an outage or a wrong time, or unmatched, as often as it is.
 spec fn Audit.steps(self) -> [Step] {
   @findings.flat_map(finding => finding.steps)
+    + @in_outages
     + @mistakes.flat_map(mistake => mistake.steps)
     + @unmatched
 }
@@ -165,7 +186,9 @@ fn audit_logbook(
 
   proof pairs_once(findings, steps, if travel is :known(timing) { timing.travel } else { 0 }, apart)
 
-  free = without(steps, findings.flat_map(finding => finding.steps))
+  unpaired = without(steps, findings.flat_map(finding => finding.steps))
+  in_outages = due_in_outages(unpaired, movements, travel)
+  free = without(unpaired, in_outages)
   var mistakes = List<Mistake>(), gates = List<GateRecord>()
   if travel is :known(timing) {
     search = Search {
@@ -180,7 +203,16 @@ fn audit_logbook(
   }
 
   unmatched = without(free, mistakes.flat_map(mistake => mistake.steps))
-  Audit { travel, spacing: apart, findings, repeats: logbook.repeats, mistakes, unmatched, gates }
+  Audit {
+    travel,
+    spacing: apart,
+    findings,
+    repeats: logbook.repeats,
+    in_outages,
+    mistakes,
+    unmatched,
+    gates,
+  }
 }
 
 fn Audit.explained(self) -> Int {

@@ -519,3 +519,23 @@ test "the tail of a movement that was due in an outage isn't listed" with scenar
   gauge = spelled("25x28 35x1 45x23 -1x1 55x1 60x1 63x1 65x17 -1x20 55x1 50x1 47x1 45x49")
   expect_report("logged_tails", [(6, 2), (12, 3), (22, 2)], gauge)
 }
+
+// How many steps are listed, if the river is out from 10:00 to 15:00 and then reads as spelled.
+fn listed_after_outage(spells: Str, logged: Str) -> Int {
+  write_dam([])
+  write_file("log", "time,gate,opening\n{time_of(0)},A,1\n2026-03-01 {logged},A,2\n")
+  write_flows("gauge", spelled("25x41 -1x19 {spells}"))
+  run_command("{files} --travel 1h").stdout.count("uncertain")
+}
+
+test "a tail is listed if nothing was due in its outage, give or take the tolerance"
+    with scenarios {
+  with_tool(() => {
+    expect listed_after_outage("35x1 40x1 45x30", "08:40") == 0
+    expect listed_after_outage("35x1 40x1 45x30", "08:39") == 1
+  })
+}
+
+test "so is a change that began only after the readings came back" with scenarios {
+  with_tool(() => { expect listed_after_outage("45x2 65x30", "11:00") == 1 })
+}

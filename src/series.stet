@@ -156,13 +156,22 @@ pub fn Series.stretches(self) -> List<[Point]> {
 }
 
 // Each outage runs from the last reading before it to the first one after it.
-pub fn Series.outages(self) -> List<Period> {
+pub fn Series.outages(self) -> List<Period> { gaps_in(@readings.points, @max_gap) }
+
+// The outages that overlap the period, or meet one of its ends.
+pub fn Series.outages_touching(self, period: Period) -> List<Period> {
   points = @readings.points
-  var outages = List<Period>()
+  first = max(points.partition_point(point => point.x < period.start) - 1, 0)
+  end = min(points.partition_point(point => point.x <= period.end) + 1, points.size)
+  gaps_in(points[first..end], @max_gap)
+}
+
+fn gaps_in(points: [Point], max_gap: Seconds) -> List<Period> {
+  var gaps = List<Period>()
   for i in 1..points.size {
     between = Period { start: points[i - 1].x, end: points[i].x }
-    if between.end - between.start > @max_gap { outages.push(between) }
+    if between.end - between.start > max_gap { gaps.push(between) }
   }
 
-  outages
+  gaps
 }

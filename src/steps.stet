@@ -7,8 +7,9 @@ import ./units { Seconds }
 pub data Step {
   time: Seconds,  // When half of the change had passed the gauge.
   size: Int,
-  rise: Seconds,   // How long it took, from a tenth of the change to nine tenths.
-  extent: Period,  // From a steady reading before it to one after it.
+  rise: Seconds,               // How long it took, from a tenth of the change to nine tenths.
+  extent: Period,              // From a steady reading before it to one after it.
+  outages: List<Period> = [],  // Those at whose edge it was under way.
 }
 
 // Whether each step has passed the gauge before the next begins. So no two are the same step.
@@ -105,7 +106,21 @@ fn to_step(river: River, points: [Point]) -> Step? {
     :floor,
   ) else panic("the flow passed halfway between these readings")
   rise = points[first_past(progress, 9)].x - points[first_past(progress, 1) - 1].x
-  Step { time: points[half - 1].x + wait, size, rise, extent }
+  step = Step { time: points[half - 1].x + wait, size, rise, extent }
+  outages = river.flow.outages_touching(extent)
+  Step { ..step, outages: outages.filter(outage => step.was_under_way(outage, points, river)) }
+}
+
+// A step's readings take in up to a window of steady flow at each end, so they may touch an outage
+// that its change doesn't.
+fn Step.was_under_way(self, outage: Period, points: [Point], river: River) -> Bool {
+  // At the step's own pace, it takes this long to beat the noise.
+  needed = @rise.mul_div(river.threshold(@extent), @size.abs(), :down) else panic("a share fits")
+  last = points.size - 1
+  readings = min(needed / river.interval + 1, min(river.reach, last))
+  first = if outage.end == @extent.start { 0 } else { last - readings }
+  change = (points[first + readings].y - points[first].y) * @size.sign()
+  2 * change / readings > river.noise(outage) / river.reach
 }
 
 // The first position at which so many tenths of the whole change had happened.
