@@ -539,3 +539,18 @@ test "a tail is listed if nothing was due in its outage, give or take the tolera
 test "so is a change that began only after the readings came back" with scenarios {
   with_tool(() => { expect listed_after_outage("45x2 65x30", "11:00") == 1 })
 }
+
+test "one blank reading doesn't hide an unlogged movement" with scenarios {
+  expect_report("one_blank", [(6, 2)], spelled("25x28 35x1 45x23 -1x1 65x44"), code: 1)
+}
+
+test "nor does it cut one down to its tail" with scenarios {
+  gauge = spelled("25x28 35x1 45x23 -1x1 55x1 60x1 63x1 65x41")
+  expect_report("unlogged_tail", [(6, 2)], gauge, code: 1)
+}
+
+test "a step reaches across three hours and no more, and a drift isn't one" with scenarios {
+  drift = held(List.filled_by(36, i => 4485 - 15 * i), 12, 11, -1)
+  gauge = spelled("25x20 35x1 45x16 -1x11 25x17 -1x12 45x32") + drift + spelled("39.6x48")
+  expect_report("three_outages", [(4, 2)], gauge, code: 1)
+}
