@@ -303,3 +303,35 @@ test "a true entry that's due in any outage is impossible to check, and leaves n
   expect result.verdict_on(2) == :uncheckable(:outage)
   expect result.unmatched == []
 }
+
+// With the readings on each side, that's at most three hours.
+fn Blackout.shortened(self) -> Blackout {
+  Blackout { ..self, before: @before / 4, after: @after / 4 }
+}
+
+test "an unlogged movement in any short outage is listed once, at its whole size" (
+  blackout: Blackout,
+  seed: u64,
+) {
+  to = each(0, 3)
+  valley = blackout.shortened().valley(to, seed)
+  result = valley.audit_log(valley.true_log()[..2], an_hour_away)
+  expect result.unmatched.size == 1 and result.has_discrepancies()
+  expect (result.unmatched[0].size - 20 * (to - 2) * unit).abs() < 2 * unit
+}
+
+type Lead = Int where 30 <= it <= 180
+
+test "nor is it lost in a logged one that passed earlier, which isn't contradicted" (
+  blackout: Blackout,
+  lead: Lead,
+  seed: u64,
+) {
+  short = Blackout { ..blackout.shortened(), ramp: 1 }
+  time = middle - hour - (short.before + 15 + lead) * minute
+  logged = Move { time, gate: "B", from: 2, to: each(0, 1, 3, 4) }
+  valley = Valley { ..short.valley(3, seed, [logged]), noise: each(0.0, 0.002) }
+  result = valley.audit_log(valley.true_log()[..3], an_hour_away)
+  expect result.has_discrepancies()
+  expect result.contradicted() == []
+}
