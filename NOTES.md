@@ -2,7 +2,6 @@
 
 ## Open questions
 - Should a gate that's always out by a notch or two be suspect? Here it isn't, since rounding can err the same way every time. So on a coarse gauge, a gate that passes 15% too little is found only by movements of more than 16 notches.
-- Should a change across an outage be reported? Here it isn't, so one blank reading can hide an unlogged movement of any size, with exit code 0. It could be listed as uncertain, but so would natural changes across long outages.
 - Should a gap that `--allow-gap` bridges be able to contradict the log? Here it can, even if it's a stuck run, since the river is drawn straight across it. Otherwise no false entry could be caught in such gaps.
 - Should `--window` be estimated? Here it's 30 minutes unless it's given. If a change takes over two hours to pass the gauge, its tail can then be missed, which contradicts true entries and blames sound gates. And two groups can merge into one step, which is called unlogged.
 - Should a travel time need more evidence? Here two agreeing changes can do. A short, busy log with many outages may get a wrong one, and so have a true entry contradicted. A stricter rule would ask for `--travel` far more often.
@@ -12,7 +11,7 @@
 1. Every movement that I logged is classed exactly once: confirmed, contradicted or impossible to check.
 2. Movements too close together to tell apart get one verdict, as a group.
 3. No flow is estimated for an opening or a level beyond my tables.
-4. A gauge outage never contradicts my log, and a gauge that's stuck by the rule in README.md is out.
+4. A gauge outage never confirms or contradicts my log, and a gauge that's stuck by the rule in README.md is out.
 5. A movement is confirmed only if the river really moved that way, by about that much, once the side stream's and the reservoir's parts are taken out.
 6. One step in the river never accounts for two different things.
 7. A gate isn't blamed for one or two odd movements.
@@ -21,6 +20,7 @@
    - A run that's frozen only when the stuck readings just before it are counted stays out.
 9. A gauge that wavers or drifts by a notch or two never gives an unmatched step, and never confirms or contradicts my log. That holds for the side stream's too, wherever the readings show the notch by the rule in README.md, and unless I give `--min-step`.
 10. A large unlogged movement or false entry is still caught on a coarse gauge. On an otherwise steady river five notches are large enough, if they beat the noise, and within the limits in README.md.
+11. On an otherwise steady river, an outage of three hours or less never hides a large unlogged movement, unless a logged one was due then.
 
 ## Other rules
 - A shut gate needs rows in the tables, since assuming that it passes nothing would be an estimate beyond them.
@@ -33,7 +33,7 @@
 - A gate with no table isn't an error. Its movements are impossible to check, as is any group with a movement that has no estimate.
 - The reservoir's part in a group's change leaves out any other gate whose flow isn't known.
 - A movement is also impossible to check if its net change is too small to see, or the river was changing anyway in a way that could explain the difference.
-- Steps that arrive when a group is due belong to it, even if it can't be checked, and aren't listed as unmatched. A group that's spread over time takes those within half the spacing of it.
-- A change that's under way at the edge of an outage belongs to any movement that was due in that outage, give or take the time tolerance, whatever its size or direction.
+- Steps that arrive when a group is due belong to it, even if it can't be checked, and aren't listed as unmatched. A group that's spread over time takes those within half the spacing of it. But rule 11 comes first: if nothing was due in an outage, a step across it is listed if it goes the wrong way for the group, or is plainly more than the group accounts for.
+- A change across an outage, or under way at the edge of one of any length, belongs to any movement that was due in that outage, give or take the time tolerance, whatever its size or direction.
 - A movement starts from the gate's last logged opening, so after a missing or false entry the next one may be contradicted too.
 - Gates that are moved together are assessed together, and listed as a set only if the set is suspect.

@@ -7,7 +7,9 @@ import ./movements { Dam, Logbook, Movement, repeats_in }
 import ./pairing { Finding, check_group, pairs_once, resolution, spacing, unchecked, watched }
 import ./river { River }
 import ./series { Period }
-import ./steps { Step, are_in_order, are_picked_from, find_steps, slice_is_picked }
+import ./steps {
+  Step, are_in_order, are_picked_from, bridge, find_pieces, find_steps, slice_is_picked,
+}
 import ./travel { Hints, NoEstimate, Timing, estimate_timing }
 import ./units { Seconds, hour }
 import ./verdict { Percent }
@@ -33,13 +35,15 @@ pub data Audit {
   follows_rows: Bool = false,  // Whether the order of the rows was believed over their times.
 }
 
-fn find_travel(groups: [Group], steps: [Step], river: River, hints: Hints) -> Travel {
+// This goes by the pieces that the gauge saw, since a step across an outage has only a guessed
+// time.
+fn find_travel(groups: [Group], pieces: [Step], river: River, hints: Hints) -> Travel {
   claim if hints.travel is some(given) { result is :known(it) and it.travel == given }
 
   forecasts = groups
     .filter(group => group.makes_one_step(river.window()))
     .filter_map(group => group.forecast())
-  timing = estimate_timing(forecasts, steps, river, hints) catch why { return :unknown(why) }
+  timing = estimate_timing(forecasts, pieces, river, hints) catch why { return :unknown(why) }
   :known(timing)
 }
 
@@ -151,6 +155,7 @@ fn audit_logbook(
   logbook: Logbook,
   dam: Dam,
   river: River,
+  pieces: [Step],
   steps: [Step],
   criteria: Criteria,
 ) -> Audit {
@@ -173,7 +178,7 @@ fn audit_logbook(
   // used to find that.
   rough = max(resolution(river, river.window()), 1)
   travel =
-    find_travel(group_movements(movements, level_effects, rough), steps, river, criteria.hints)
+    find_travel(group_movements(movements, level_effects, rough), pieces, river, criteria.hints)
   apart = if travel is :known(timing) { spacing(river, timing) } else { rough }
   groups = group_movements(movements, level_effects, apart)
   findings = check_groups(groups, river, steps, travel, criteria.flow_tolerance)
@@ -267,15 +272,16 @@ pub fn audit(entries: [Entry], dam: Dam, river: River, criteria: Criteria) -> Au
   // A notch or two is never reported as a step.
   claim every step in result.steps() { step.size.abs() > 2 * river.notch(step.extent) }
 
-  steps = find_steps(river)
+  pieces = find_pieces(river)
+  steps = bridge(river, pieces)
   proof slice_is_picked(steps, 0, steps.size)
 
   rows = oldest_first(entries)
   in_order = in_order_of_time(rows)
-  by_time = audit_logbook(dam.follow(in_order), dam, river, steps, criteria)
+  by_time = audit_logbook(dam.follow(in_order), dam, river, pieces, steps, criteria)
   if in_order == rows { return by_time }
 
-  by_row = audit_logbook(dam.follow(rows), dam, river, steps, criteria)
+  by_row = audit_logbook(dam.follow(rows), dam, river, pieces, steps, criteria)
 
   // It isn't enough to have fewer faults, which an order can do by making entries uncheckable.
   if by_row.explained() > by_time.explained() and by_row.unexplained() < by_time.unexplained() {

@@ -122,10 +122,14 @@ pub fn Group.forecast(self) -> Forecast? {
   Forecast { change, largest: max(largest, change.abs()), time: mean_time(changes) }
 }
 
+pub fn Group.goes_one_way(self) -> Bool {
+  rises = @movements.any(it => it.expected is :change(size) and size > 0)
+  falls = @movements.any(it => it.expected is :change(size) and size < 0)
+  not (rises and falls)
+}
+
 // Whether the river would show the group's net change as one step. Opposite movements make steps of
 // their own, unless they're all within the smoothing's window.
 pub fn Group.makes_one_step(self, window: Seconds) -> Bool {
-  rises = @movements.any(it => it.expected is :change(size) and size > 0)
-  falls = @movements.any(it => it.expected is :change(size) and size < 0)
-  not (rises and falls) or @end() - @start() <= window
+  @goes_one_way() or @end() - @start() <= window
 }

@@ -554,3 +554,15 @@ test "a step reaches across three hours and no more, and a drift isn't one" with
   gauge = spelled("25x20 35x1 45x16 -1x11 25x17 -1x12 45x32") + drift + spelled("39.6x48")
   expect_report("three_outages", [(4, 2)], gauge, code: 1)
 }
+
+test "a step across an outage explains a clock mistake, unless a movement was due in it"
+    with scenarios {
+  with_tool(() => {
+    write_flows("gauge", spelled("25x52 -1x1 45x44"))
+    write_dam([(14, 2)])
+    expect run_command("{files} --travel 1h").stdout.contains("2026-03-01 12:00  2h late")
+    write_dam([(12, 2), (14, 3)])
+    printed = run_command("{files} --travel 1h").stdout
+    expect printed.contains(" 1 contradicted") and printed.contains("clock mistakes: none")
+  })
+}

@@ -7,7 +7,7 @@ import ./series { Period }
 import ./steps { Step, are_in_order, are_picked_from, joins_picks, slice_is_picked }
 import ./travel { Timing }
 import ./units { Seconds }
-import ./verdict { Obstacle, Percent, Sighting, Verdict, judge, tolerates }
+import ./verdict { Obstacle, Percent, Sighting, Verdict, allowance, judge, tolerates }
 
 pub data Finding { group: Group, verdict: Verdict, measured: Int? = none, steps: List<Step> = [] }
 
@@ -40,6 +40,46 @@ fn own_steps(steps: [Step], due: Period, river: River, timing: Timing) -> Span {
   on_time = arrived_within(steps, due, timing.tolerance)
   if on_time.first == on_time.end and due.start == due.end { return on_time }
   arrived_within(steps, due, (spacing(river, timing) - 1) / 2)
+}
+
+// A group that takes a step across an outage can't be checked, so an unlogged movement in that step
+// would go unseen. It's left out if it comes first or last, and the group can't account for it.
+fn without_strays(own: Span, steps: [Step], due: Period, is_stray: fn(Step) -> Bool) -> Span {
+  if own.first >= own.end { return own }
+  (first, last) = (steps[own.first], steps[own.end - 1])
+  Span {
+    first: own.first + Int(first.time < due.start and first.spans_outage() and is_stray(first)),
+    end: own.end - Int(last.time >= due.start and last.spans_outage() and is_stray(last)),
+  }
+}
+
+// Whether the step could be the group's doing, if those near the group come to `total`.
+fn accounts_for(
+  group: Group,
+  step: Step,
+  total: Int,
+  river: River,
+  timing: Timing,
+  tolerance: Percent,
+) -> Bool {
+  if group.goes_one_way() and group.forecast() is some(forecast) {
+    way = forecast.change.sign()
+    threshold = river.threshold(step.extent)
+
+    // The river may have drifted a little in the outage, too.
+    excess = (total - group.level_effect - forecast.change) * way - threshold
+    return step.size.sign() == way and excess <= allowance(forecast, threshold, tolerance)
+  }
+
+  due = group.delayed(timing.travel)
+  due.start - timing.tolerance <= step.time <= due.end + timing.tolerance
+}
+
+// Whether a step that reaches across an outage was passing the gauge, give or take the tolerance.
+fn is_blurred(steps: [Step], due: Period, timing: Timing) -> Bool {
+  first = steps.partition_point(step => step.extent.end <= due.start - timing.tolerance)
+  end = steps.partition_point(step => step.extent.start < due.end + timing.tolerance)
+  any i in first..end { steps[i].spans_outage() }
 }
 
 // No trend lasts for ever, and a busy log can make a group that goes on for months.
@@ -166,6 +206,7 @@ fn is_disturbed(
 ) -> Bool {
   longest = due.end - due.start + timing.rise + spacing(river, timing) / 2
   if steps[own.first..own.end].any(step => step.rise > longest) { return true }
+  if is_blurred(steps, due, timing) { return true }
 
   // A neighbor that looks like this group's change is more likely that change, wrongly timed.
   [own.first - 1, own.end].any(position => {
@@ -216,7 +257,14 @@ pub fn check_group(
   claim result.is_fair(river, steps, timing, tolerance)
 
   due = group.delayed(timing.travel)
-  own = own_steps(steps, due, river, timing)
+  near = own_steps(steps, due, river, timing)
+  total = steps[near.first..near.end].sum(step => step.size)
+  own = without_strays(
+    near,
+    steps,
+    due,
+    step => not accounts_for(group, step, total, river, timing, tolerance),
+  )
   forecast = group.forecast()
   sighting = observe(river, steps, own, due, timing, forecast?.change else 0, group.level_effect)
   verdict = if forecast is some(expected) and sighting is some(seen) {

@@ -99,3 +99,9 @@ test "a group that's spread over time takes a step within half the spacing, and 
   expect check_on(river, [(70, 10), (80, 10)], rise: 2 * hour).steps.size == 0
   expect check_on(river, [(120, 20)], rise: 2 * hour).steps.size == 0
 }
+
+test "a change that runs on into an outage doesn't contradict its entry, wherever it's timed" {
+  spells: List<(Int, Int)> = [(10, 10)] + List.filled_by(9, i => (11 + i, 1)) + [(-1, 1), (30, 40)]
+  finding = check_on(river_of(spells), [(120, 20)], rise: 80 * minute)
+  expect finding.steps == [] and finding.verdict is :uncheckable(_)
+}

@@ -1,15 +1,18 @@
 // Finds the steps in the river's flow, without looking at the log.
-import ./curve { Point, are_ascending }
+part bridging
+
+import ./curve { Curve, Point, are_ascending }
 import ./river { River }
-import ./series { Period }
-import ./units { Seconds }
+import ./series { Period, Series }
+import ./statistics { median }
+import ./units { Seconds, hour }
 
 pub data Step {
   time: Seconds,  // When half of the change had passed the gauge.
   size: Int,
   rise: Seconds,               // How long it took, from a tenth of the change to nine tenths.
   extent: Period,              // From a steady reading before it to one after it.
-  outages: List<Period> = [],  // Those at whose edge it was under way.
+  outages: List<Period> = [],  // Those that it reaches across, or was under way at the edge of.
 }
 
 // Whether each step has passed the gauge before the next begins. So no two are the same step.
@@ -53,15 +56,15 @@ pub proof fn joins_picks<T: Exact>(owners: [T], picks: fn(T) -> List<Step>, step
 // Readings, by their positions, over which the flow kept moving one way.
 data Run { first: Int, last: Int, is_rising: Bool }
 
-fn moving_runs(river: River, points: [Point]) -> List<Run> {
+fn moving_runs(river: River, points: [Point], reach: Size) -> List<Run> {
   claim every run in result { 0 <= run.first <= run.last < points.size }
   claim every i in 1..result.size { result[i - 1].last <= result[i].first }
 
   var runs = List<Run>()
-  for last in river.reach..points.size {
+  for last in reach..points.size {
     invariant every run in runs { 0 <= run.first <= run.last < min(last, points.size) }
 
-    first = last - river.reach
+    first = last - reach
     change = points[last].y - points[first].y
 
     // Half the noise is enough here, so that a step keeps its slow start and its tail. And a large
@@ -114,10 +117,12 @@ fn to_step(river: River, points: [Point]) -> Step? {
 // A step's readings take in up to a window of steady flow at each end, so they may touch an outage
 // that its change doesn't.
 fn Step.was_under_way(self, outage: Period, points: [Point], river: River) -> Bool {
-  // At the step's own pace, it takes this long to beat the noise.
+  if @extent.start <= outage.start and outage.end <= @extent.end { return true }
+
+  // At the step's own pace, it takes this long to beat the noise. Its ends may be much slower.
   needed = @rise.mul_div(river.threshold(@extent), @size.abs(), :down) else panic("a share fits")
   last = points.size - 1
-  readings = min(needed / river.interval + 1, min(river.reach, last))
+  readings = min(max(needed, @rise / 6) / river.interval + 1, min(river.reach, last))
   first = if outage.end == @extent.start { 0 } else { last - readings }
   change = (points[first + readings].y - points[first].y) * @size.sign()
   2 * change / readings > river.noise(outage) / river.reach
@@ -129,8 +134,23 @@ fn first_past(progress: [Int], tenths: Int) -> Int {
   progress.find_where(done => 10 * done >= tenths * whole) else panic("the last is the whole")
 }
 
-// No step reaches across an outage.
-pub fn find_steps(river: River) -> List<Step> {
+// Each reading is compared with the one `reach` places before it.
+fn steps_in(river: River, points: [Point], reach: Size) -> List<Step> {
+  var steps = List<Step>()
+  runs = moving_runs(river, points, reach)
+  for i, run in runs {
+    invariant if i < runs.size {
+      every step in steps { step.extent.end <= points[runs[i].first].x }
+    }
+
+    if to_step(river, points[run.first..run.last + 1]) is some(step) { steps.push(step) }
+  }
+
+  steps
+}
+
+// The steps as far as the gauge saw them. None reaches across an outage.
+pub fn find_pieces(river: River) -> List<Step> {
   claim are_in_order(result)
   claim every step in result { step.size.abs() > 2 * river.notch(step.extent) }
 
@@ -141,14 +161,7 @@ pub fn find_steps(river: River) -> List<Step> {
       every step in steps { step.extent.end <= stretches[i][0].x }
     }
 
-    runs = moving_runs(river, points)
-    for j, run in runs {
-      invariant if j < runs.size {
-        every step in steps { step.extent.end <= points[runs[j].first].x }
-      }
-
-      if to_step(river, points[run.first..run.last + 1]) is some(step) { steps.push(step) }
-    }
+    steps.append(steps_in(river, points, river.reach))
   }
 
   steps

@@ -28,25 +28,55 @@ test "two changes merge if they're close, and not if they're an hour apart" {
   expect steps_of([(10, 8), (20, 4), (40, 8)]).map(step => step.1) == [10, 20]
 }
 
-test "a spike, a tiny change and a change during an outage aren't steps" {
+test "a spike, a tiny change and a change during a long outage aren't steps" {
   expect steps_of([(10, 8), (90, 2), (10, 8)]).is_empty()
   expect steps_of([(100, 8), (101, 8)]).is_empty()
-  expect steps_of([(10, 8), (-1, 1), (90, 8)]).is_empty()
+  expect steps_of([(10, 8), (-1, 12), (90, 8)]).is_empty()
 }
 
-test "a year of noise has no steps" {
+test "a step reaches across short outages, on a straight line" {
+  expect steps_of([(10, 8), (-1, 11), (90, 8)]) == [(195, 80, 180)]
+  expect steps_of([(10, 8), (-1, 1), (20, 1), (-1, 1), (30, 1), (40, 1), (50, 8)])
+    == [(165, 40, 90)]
+}
+
+test "a change in an outage is a step of its own, if the river had settled before it" {
+  way = each(1, -1)
+  expect steps_of([(50, 8), (70, 2), (-1, 5), (70 + 20 * way, 8)])
+    == [(112, 20, 15), (180, 20 * way, 90)]
+}
+
+test "a wild reading beside a blank one is no step" {
+  expect steps_of([(10, 12), (-1, 1), (90, 1), (10, 12)]) == []
+  expect steps_of([(10, 12), (90, 1), (-1, 1), (10, 12)]) == []
+  expect steps_of([(10, 12), (-1, 1), (90, 1), (-1, 1), (10, 12)]) == []
+}
+
+test "after hours without readings it may be the end of a release, but it makes no step across them" {
+  expect steps_of([(10, 12), (-1, 11), (90, 1), (10, 12)]) == [(352, -80, 15)]
+}
+
+test "a year of noise has no steps, even if some readings are blank" {
   var rng = random.new(7), flows = List<Int>()
   for _ in 0..365 * 96 {
     flows.push(1000 + ((30.0 * rng.normal()).to_int() else panic("small")))
   }
 
   expect find_steps(River(quarter_hourly(flows), none, Sensitivity {})).is_empty()
+
+  for edit flow in flows {
+    if rng.below(50) == 0 { flow = -1 }
+  }
+
+  expect find_steps(River(quarter_hourly(flows), none, Sensitivity {})).is_empty()
 }
 
-test "steps never overlap, or reach across an outage" (spells: List<(i8, u8)>) {
+test "steps never overlap, or reach across an outage of over three hours" (spells: List<(i8, u8)>) {
   river = river_of(spells.map(((flow, readings)) => (Int(flow), Int(readings) % 8)))
   steps = find_steps(river)
-  expect steps.all(step => river.flow.covers(step.extent))
+  bridged = Series { ..river.flow, max_gap: max(river.flow.max_gap, 180 * minute) }
+  expect steps.all(step => bridged.covers(step.extent))
+  expect steps.all(step => step.spans_outage() != river.flow.covers(step.extent))
   expect steps.all(step => step.extent.start <= step.time <= step.extent.end)
   for i in 1..steps.size { expect steps[i - 1].extent.end <= steps[i].extent.start }
 }
@@ -67,7 +97,19 @@ test "so are five notches that come one at a time" {
   expect after_wavers(25, 1, [(26, pace), (27, pace), (28, pace), (29, pace), (30, 8)]) == [5]
 }
 
-test "and five on a gauge that flickers a notch each way all the time" {
+test "across any short outage, two notches are no step and five are" {
+  (flow, outage) = (each(5, 25, 200), each(1..=11))
+  expect after_wavers(flow, 1, [(-1, outage), (flow + each(-2, 2), 8)]) == []
+  expect after_wavers(flow, 1, [(-1, outage), (flow + 5, 8)]) == [5]
+}
+
+test "nor is a river that falls a notch an hour, wherever the outage comes" {
+  start = each(40..44)
+  flows = List.filled_by(96, i => if start <= i < start + 11 { -1 } else { 50 - i / 4 })
+  expect find_steps(River(quarter_hourly(flows), none, Sensitivity {})) == []
+}
+
+test "five notches are a step on a gauge that flickers a notch each way all the time" {
   var rng = random.new(u64(each(0..20)))
   flows = List.filled_by(1500, i => 24 + 5 * (i / 750) + rng.below(3))
   expect find_steps(River(quarter_hourly(flows), none, Sensitivity {})).size == 1
