@@ -566,3 +566,39 @@ test "a step across an outage explains a clock mistake, unless a movement was du
     expect printed.contains(" 1 contradicted") and printed.contains("clock mistakes: none")
   })
 }
+
+// Each move is a quarter of an hour and an opening.
+fn expect_staged(name: Str, moves: [(Int, Str)], gauge: Str, code: u8) {
+  rows = moves.map(((quarter, opening)) => "{time_of(quarter)},A,{opening}\n")
+  with_tool(() => {
+    write_dam([])
+    write_file("log", "time,gate,opening\n{time_of(0)},A,1\n{rows.join("")}")
+    write_flows("gauge", spelled(gauge))
+    expect run_command("{files} --travel 1h") == saved_report(name, code)
+  })
+}
+
+test "two stages that were logged an hour late are contradicted" with scenarios {
+  gauge = """
+    25x27 30x1 35x1 40x1 45x21 40x1 35x1 30x1 25x21
+    30x1 35x1 45x1 55x1 60x1 65x27 60x1 55x1 50x1 45x35
+    """
+  expect_staged("stages_late", [(24, "2"), (48, "1"), (76, "2"), (78, "3"), (104, "2")], gauge, 1)
+}
+
+test "a gate that's always moved by stages doesn't widen the time tolerance" with scenarios {
+  openings: [Str; 8] = ["1.5", "2", "2.5", "3", "2.5", "2", "1.5", "1"]
+  moves = List.filled_by(16, i => ([24, 56, 84, 120][i / 4] + 2 * (i % 4), openings[i % 8]))
+  release = "30x1 35x1 40x1 45x1 50x1 55x1 60x1 65x25 60x1 55x1 50x1 45x1 40x1 35x1 30x1"
+  expect_staged("always_by_stages", moves, "25x28 {release} 25x25 {release} 25x62", 1)
+}
+
+test "a group whose first stage is most of it is on time with that stage" with scenarios {
+  gauge = "25x28 35x1 45x23 35x1 25x23 40x1 55x2 57.5x1 60x2 62.5x1 65x25 55x1 45x36"
+  expect_staged(
+    "uneven_stages",
+    [(24, "2"), (48, "1"), (72, "2.5"), (75, "2.75"), (78, "3"), (104, "2")],
+    gauge,
+    0,
+  )
+}
