@@ -335,3 +335,62 @@ test "nor is it lost in a logged one that passed earlier, which isn't contradict
   expect result.has_discrepancies()
   expect result.contradicted() == []
 }
+
+// Gate A goes from 0 to 4 or back, and pauses at one of the openings between, or at more of them.
+data Stages { stop: Int where 1 <= it <= 3, other_stops: [Bool; 3], pause: Int where 1 <= it <= 55 }
+
+fn Stages.openings(self) -> List<Int> {
+  [1, 2, 3, 4].filter(it => it == 4 or it == @stop or @other_stops[it - 1])
+}
+
+fn Stages.moves(self, start: Seconds, is_closing: Bool = false) -> List<Move> {
+  stops = ([0] + @openings()).map(it => if is_closing { 4 - it } else { it })
+  List.filled_by(stops.size - 1, i => {
+    Move { time: start + i * @pause * minute, gate: "A", from: stops[i], to: stops[i + 1] }
+  })
+}
+
+// How many minutes after its first entry the gate reaches this opening.
+fn Stages.reaches(self, opening: Int) -> Int { @pause * @openings().count(it => it < opening) }
+
+const shutting = Move { time: 9 * hour, gate: "A", from: 2, to: 0 }
+
+test "stages are confirmed if half of their change is on time, and else put down to the clock" (
+  stages: Stages,
+  seed: u64,
+) {
+  late = each(-60, -45, -10, 0, 10, 45, 60)
+  moves = [shutting] + stages.moves(middle)
+  valley = Valley {
+    moves,
+    travel: hour,
+    ramp: 10 * minute,
+    interval: 5 * minute,
+    noise: 0.002,
+    seed,
+  }
+
+  log = valley.true_log()
+    .map(it => Entry { ..it, time: it.time + Int(it.line >= 3) * late * minute })
+  result = valley.audit_log(log, an_hour_away)
+
+  // An opening of 2 is a third or more, and 3 is past two thirds. Half passes between those too.
+  leeway = stages.reaches(3) - stages.reaches(2)
+  if late.abs() <= 10 {
+    expect result.verdict_on(3) == :confirmed and not result.has_discrepancies()
+  } else if late.abs() - leeway > 30 {
+    expect result.verdict_on(3) == :contradicted(:no_change) and result.unmatched == []
+    [mistake] = result.mistakes else panic("expected one mistake")
+    expect mistake.group.movements.size == stages.openings().size
+    expect (mistake.shift - late * minute).abs() <= 20 * minute
+  }
+}
+
+test "however long a gate's stages take, they don't widen the time tolerance" (stages: Stages) {
+  travel = each(1, 6) * hour
+  moves = [shutting] + [1, 2, 3].flat_map(day => stages.moves(day * 24 * hour, day == 2))
+  valley = Valley { moves, travel, ramp: minute, interval: 3 * minute, noise: 0.0 }
+  result = valley.audit_log(valley.true_log(), Criteria { hints: Hints { travel } })
+  :known(timing) = result.travel else panic("it was given")
+  expect timing.tolerance == 20 * minute and not result.has_discrepancies()
+}
