@@ -5,7 +5,6 @@
 - Should a gap that `--allow-gap` bridges be able to contradict the log? Here it can, even if it's a stuck run, since the river is drawn straight across it. Otherwise no false entry could be caught in such gaps.
 - Should `--window` be estimated? Here it's 30 minutes unless it's given. If a change takes over two hours to pass the gauge, its tail can then be missed, which contradicts true entries and blames sound gates. And two groups can merge into one step, which is called unlogged.
 - Should a travel time need more evidence? Here two agreeing changes can do. A short, busy log with many outages may get a wrong one, and so have a true entry contradicted. A stricter rule would ask for `--travel` far more often.
-- Should a gate that's usually moved by stages widen the time tolerance? Here it does, as a slow river would, so entries that are an hour late may be confirmed. The alternative is to go by lone movements only, which such a log may lack.
 
 ## Rules that must always hold
 1. Every movement that I logged is classed exactly once: confirmed, contradicted or impossible to check.
@@ -34,6 +33,7 @@
 - The reservoir's part in a group's change leaves out any other gate whose flow isn't known.
 - A movement is also impossible to check if its net change is too small to see, or the river was changing anyway in a way that could explain the difference.
 - Steps that arrive when a group is due belong to it, even if it can't be checked, and aren't listed as unmatched. A group that's spread over time takes those within half the spacing of it. But rule 11 comes first: if nothing was due in an outage, a step across it is listed if it goes the wrong way for the group, or is plainly more than the group accounts for.
+- A group that isn't on time by the rule for stages in README.md gives up its steps. Unless they explain a clock mistake, they're listed as unmatched.
 - A change across an outage, or under way at the edge of one of any length, belongs to any movement that was due in that outage, give or take the time tolerance, whatever its size or direction.
 - A movement starts from the gate's last logged opening, so after a missing or false entry the next one may be contradicted too.
 - Gates that are moved together are assessed together, and listed as a set only if the set is suspect.

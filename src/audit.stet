@@ -40,10 +40,7 @@ pub data Audit {
 fn find_travel(groups: [Group], pieces: [Step], river: River, hints: Hints) -> Travel {
   claim if hints.travel is some(given) { result is :known(it) and it.travel == given }
 
-  forecasts = groups
-    .filter(group => group.makes_one_step(river.window()))
-    .filter_map(group => group.forecast())
-  timing = estimate_timing(forecasts, pieces, river, hints) catch why { return :unknown(why) }
+  timing = estimate_timing(groups, pieces, river, hints) catch why { return :unknown(why) }
   :known(timing)
 }
 

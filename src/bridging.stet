@@ -33,11 +33,8 @@ pub fn bridge(river: River, pieces: [Step]) -> List<Step> {
 
 fn steps_across(river: River, period: Period) -> List<Step> {
   if river.flow.outages_touching(period).is_empty() { return [] }
-  all = river.flow.readings.points[..]
-  first = all.partition_point(point => point.x < period.start)
-  end = all.partition_point(point => point.x <= period.end)
   bridged = Series {
-    readings: Curve { points: all[first..end] },
+    readings: Curve { points: between(river.flow.readings.points, period.start, period.end) },
     max_gap: max(river.flow.max_gap, longest_bridged),
   }
 
@@ -59,16 +56,14 @@ fn steps_across(river: River, period: Period) -> List<Step> {
 // flow on each side is taken from several.
 fn Step.stands_out(self, river: River, points: [Point]) -> Bool {
   span = 2 * river.window()
-  before = usual_flow(points, @extent.start - span, @extent.start)
-  after = usual_flow(points, @extent.end, @extent.end + span)
+  before = usual_flow(between(points, @extent.start - span, @extent.start))
+  after = usual_flow(between(points, @extent.end, @extent.end + span))
   size = min((after - before) * @size.sign(), @size.abs())
   F64(size - river.threshold(@extent)) > @drift(river, points)
 }
 
-fn usual_flow(points: [Point], start: Seconds, end: Seconds) -> Int {
-  near =
-    points[points.partition_point(it => it.x < start)..points.partition_point(it => it.x <= end)]
-  median(near.map(point => Int(point.y))) else panic("a step begins and ends at a reading")
+fn usual_flow(points: [Point]) -> Int {
+  median(points.map(point => Int(point.y))) else panic("a step begins and ends at a reading")
 }
 
 // How much of the step a drift would explain, if that goes on on both sides. A side that another

@@ -48,6 +48,11 @@ pub fn Curve.at(self, x: Int) -> Amount? {
   interpolate(try @points.get(next - 1), high, x)
 }
 
+// The points from one x to another, both included.
+pub fn between(points: [Point], low: Int, high: Int) -> [Point] {
+  points[points.partition_point(it => it.x < low)..points.partition_point(it => it.x <= high)]
+}
+
 test "a curve is read between its points, and not beyond them" {
   curve = Curve { points: [Point { x: 0, y: 10 }, Point { x: 4, y: 30 }, Point { x: 6, y: 0 }] }
   expect [0, 1, 4, 5, 6].filter_map(x => curve.at(x)) == [10, 15, 30, 15, 0]

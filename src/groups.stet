@@ -133,3 +133,19 @@ pub fn Group.goes_one_way(self) -> Bool {
 pub fn Group.makes_one_step(self, window: Seconds) -> Bool {
   @goes_one_way() or @end() - @start() <= window
 }
+
+// From the entry that brings the group to a third of its total or more, to the one that takes it
+// past two thirds. It's none unless there are several movements, which all go one way.
+pub fn Group.middle_third(self) -> Period? {
+  total = (try @forecast()).change.abs()
+  if @movements.size == 1 or not @goes_one_way() { return none }
+  var done = 0, start = @start()
+  for movement in @movements {
+    :change(size) = movement.expected else panic("the group has a forecast")
+    if 3 * done < total { start = movement.entry.time }
+    done += size.abs()
+    if 3 * done > 2 * total { return Period { start, end: movement.entry.time } }
+  }
+
+  none
+}

@@ -21,3 +21,17 @@ test "one movement with no estimate leaves its whole group with none" {
   expect group.forecast() is none
   expect group.unknown() == :beyond_table
 }
+
+// The positions of the two entries, if the movements are of these sizes.
+fn middle_of(sizes: [Int]) -> (Int, Int)? {
+  middle = try group_of(List.filled_by(sizes.size, i => (i, sizes[i]))).middle_third()
+  (middle.start / minute, middle.end / minute)
+}
+
+test "the middle third runs from a third or more to past two thirds" {
+  expect middle_of([10, 10, 10]) == (0, 2)
+  expect middle_of([-10, -10, -10, -10]) == (1, 2)
+  expect middle_of([30, 5, 5]) == (0, 0)
+  expect middle_of([9, 0, 21]) == (2, 2)
+  expect middle_of([20]) is none and middle_of([30, -5]) is none and middle_of([0, 0]) is none
+}

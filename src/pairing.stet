@@ -1,10 +1,10 @@
 // Pairs each group with the steps that arrived when it was due, and has it judged.
-part fairness
+part fairness, stages
 
 import ./groups { Forecast, Group, are_apart }
 import ./river { River }
 import ./series { Period }
-import ./steps { Step, are_in_order, are_picked_from, joins_picks, slice_is_picked }
+import ./steps { Step, are_in_order, are_picked_from, half_passed, joins_picks, slice_is_picked }
 import ./travel { Timing }
 import ./units { Seconds }
 import ./verdict { Obstacle, Percent, Sighting, Verdict, allowance, judge, tolerates }
@@ -265,10 +265,33 @@ pub fn check_group(
     due,
     step => not accounts_for(group, step, total, river, timing, tolerance),
   )
+  finding = weigh(group, river, steps, own, timing, tolerance)
+  if not finding.is_mistimed(own, steps, river, timing) { return finding }
+
+  // It gives up its steps, which may then show a clock mistake.
+  next = steps.partition_point(step => step.time < due.start + (due.end - due.start) / 2)
+  weigh(group, river, steps, Span { first: next, end: next }, timing, tolerance, is_mistimed: true)
+}
+
+// Judges the group, with these steps as its own.
+fn weigh(
+  group: Group,
+  river: River,
+  steps: [Step],
+  own: Span,
+  timing: Timing,
+  tolerance: Percent,
+  is_mistimed: Bool = false,
+) -> Finding {
+  due = group.delayed(timing.travel)
   forecast = group.forecast()
   sighting = observe(river, steps, own, due, timing, forecast?.change else 0, group.level_effect)
   verdict = if forecast is some(expected) and sighting is some(seen) {
-    judge(expected, seen, tolerance)
+    if is_mistimed {
+      judge_mistimed(expected, seen, tolerance)
+    } else {
+      judge(expected, seen, tolerance)
+    }
   } else {
     unchecked(group, :outage)
   }

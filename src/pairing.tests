@@ -95,8 +95,8 @@ test "a slow change that comes in two pieces is paired with both" {
 
 test "a group that's spread over time takes a step within half the spacing, and a lone one doesn't" {
   river = river_of([(10, 16), (30, 20)])
-  expect check_on(river, [(110, 10), (120, 10)], rise: 2 * hour).steps.size == 1
-  expect check_on(river, [(70, 10), (80, 10)], rise: 2 * hour).steps.size == 0
+  expect check_on(river, [(110, 25), (120, -5)], rise: 2 * hour).steps.size == 1
+  expect check_on(river, [(70, 25), (80, -5)], rise: 2 * hour).steps.size == 0
   expect check_on(river, [(120, 20)], rise: 2 * hour).steps.size == 0
 }
 
@@ -104,4 +104,19 @@ test "a change that runs on into an outage doesn't contradict its entry, whereve
   spells: List<(Int, Int)> = [(10, 10)] + List.filled_by(9, i => (11 + i, 1)) + [(-1, 1), (30, 40)]
   finding = check_on(river_of(spells), [(120, 20)], rise: 80 * minute)
   expect finding.steps == [] and finding.verdict is :uncheckable(_)
+}
+
+test "stages that are off time give up their steps, unless they go both ways" {
+  river = river_of([(10, 17), (30, 20)])
+  finding = check_on(river, [(110, 10), (140, 10)], rise: 2 * hour)
+  expect finding.verdict == :contradicted(:no_change) and finding.steps == []
+  expect check_on(river, [(110, 25), (140, -5)], rise: 2 * hour).verdict == :confirmed
+}
+
+test "stages aren't timed by a step that shows only the last of them" {
+  spells: List<(Int, Int)> =
+    [(1000, 12)] + List.filled_by(10, i => (1005 + 5 * i, 2)) + [(1074, 200)]
+  moves = List.filled_by(10, i => (120 + 30 * i, 5)) + [(420, 24)]
+  finding = check(moves, spells)
+  expect finding.verdict == :confirmed
 }

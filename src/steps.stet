@@ -1,7 +1,7 @@
 // Finds the steps in the river's flow, without looking at the log.
 part bridging
 
-import ./curve { Curve, Point, are_ascending }
+import ./curve { Curve, Point, are_ascending, between }
 import ./river { River }
 import ./series { Period, Series }
 import ./statistics { median }
@@ -102,14 +102,8 @@ fn to_step(river: River, points: [Point]) -> Step? {
   if size.abs() <= river.threshold(extent) { return none }
 
   progress = points.map(point => (point.y - first.y) * size.sign())
-  half = first_past(progress, 5)
-  wait = (points[half].x - points[half - 1].x).mul_div(
-    size.abs() / 2 - progress[half - 1],
-    progress[half] - progress[half - 1],
-    :floor,
-  ) else panic("the flow passed halfway between these readings")
   rise = points[first_past(progress, 9)].x - points[first_past(progress, 1) - 1].x
-  step = Step { time: points[half - 1].x + wait, size, rise, extent }
+  step = Step { time: halfway(points, progress), size, rise, extent }
   outages = river.flow.outages_touching(extent)
   Step { ..step, outages: outages.filter(outage => step.was_under_way(outage, points, river)) }
 }
@@ -126,6 +120,37 @@ fn Step.was_under_way(self, outage: Period, points: [Point], river: River) -> Bo
   first = if outage.end == @extent.start { 0 } else { last - readings }
   change = (points[first + readings].y - points[first].y) * @size.sign()
   2 * change / readings > river.noise(outage) / river.reach
+}
+
+pub fn Step.readings(self, river: River) -> [Point] {
+  between(river.flow.readings.points, @extent.start, @extent.end)
+}
+
+// When half of the steps' change had passed the gauge, leaving out what the river did between them.
+// It's none if they cancel.
+pub fn half_passed(river: River, steps: [Step]) -> Seconds? {
+  way = steps.sum(step => step.size).sign()
+  if way == 0 { return none }
+  var points = List<Point>(), progress = List<Int>()
+  for step in steps {
+    readings = step.readings(river)
+    done = progress.last() else 0
+    points.extend(readings)
+    progress.append(readings.map(point => done + (point.y - readings[0].y) * way))
+  }
+
+  halfway(points, progress)
+}
+
+// `progress` has how much of a change had happened at each of the readings.
+fn halfway(points: [Point], progress: [Int]) -> Seconds {
+  half = first_past(progress, 5)
+  wait = (points[half].x - points[half - 1].x).mul_div(
+    progress[progress.size - 1] / 2 - progress[half - 1],
+    progress[half] - progress[half - 1],
+    :floor,
+  ) else panic("the flow passed halfway between these readings")
+  points[half - 1].x + wait
 }
 
 // The first position at which so many tenths of the whole change had happened.

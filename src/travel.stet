@@ -1,9 +1,9 @@
 // Estimates how long a change takes to reach the gauge. Each logged change votes for its delay to
 // every step of a like size, and the true delay is the one that they share.
-import ./groups { Forecast }
+import ./groups { Group }
 import ./river { River }
 import ./series { Period }
-import ./statistics { median }
+import ./statistics { mean_time, median }
 import ./steps { Step }
 import ./units { Seconds, hour, minute }
 
@@ -32,14 +32,45 @@ const search_stride = 5 * minute
 const full_vote = 100
 
 // A step gets a full vote if it's exactly the expected size.
-data Vote { delay: Seconds, weight: Int, rise: Seconds }
+data Vote { delay: Seconds, weight: Int, step: read Step, group: read Group }
 data Ballot { time: Seconds, votes: List<Vote> }
+
+// How long the step took to pass the gauge, leaving out the group's own length.
+fn Vote.blur(self) -> Seconds { max(@step.rise - (@group.end() - @group.start()), 0) }
+
+// How early or late a group's whole change was, going by all the steps within `margin` of it.
+fn Vote.whole_error(
+  self,
+  travel: Seconds,
+  margin: Seconds,
+  steps: [Step],
+  river: River,
+) -> Seconds {
+  due = @group.delayed(travel)
+  if due.start == due.end { return (@delay - travel).abs() }
+  first = steps.partition_point(step => step.time < due.start - margin)
+  end = steps.partition_point(step => step.time <= due.end + margin)
+  logged = @step.time - @delay
+  (mean_passed(river, steps[first..end]) - logged - travel).abs()
+}
+
+// The mean time at which the change of one or more steps passed the gauge.
+fn mean_passed(river: River, steps: [Step]) -> Seconds {
+  mean_time(steps.flat_map(step => {
+    points = step.readings(river)
+    List.filled_by(points.size - 1, i => {
+      ((points[i].x + points[i + 1].x) / 2, Int(points[i + 1].y - points[i].y))
+    })
+  }))
+}
 
 // Entries are rounded by hand, readings are some way apart, and high water travels faster than low.
 fn least_tolerance(river: River) -> Seconds { max(20 * minute, river.interval * 3 / 4) }
 fn slack(river: River, delay: Seconds) -> Seconds { max(least_tolerance(river), delay / 6) }
 
-fn cast_ballot(forecast: Forecast, steps: [Step], river: River, longest: Seconds) -> Ballot? {
+fn cast_ballot(group: Group, steps: [Step], river: River, longest: Seconds) -> Ballot? {
+  if not group.makes_one_step(river.window()) { return none }
+  forecast = try group.forecast()
   search = Period {
     start: forecast.time - slack(river, 0),
     end: forecast.time + longest + slack(river, longest),
@@ -53,7 +84,7 @@ fn cast_ballot(forecast: Forecast, steps: [Step], river: River, longest: Seconds
     measured = step.size * forecast.change.sign()
     weight = full_vote * min(measured, expected) / max(measured, expected)
     if 4 * weight >= full_vote {
-      votes.push(Vote { delay: step.time - forecast.time, weight, rise: step.rise })
+      votes.push(Vote { delay: step.time - forecast.time, weight, step, group })
     }
   }
 
@@ -103,9 +134,9 @@ fn elect(ballots: [Ballot], river: River, longest: Seconds) -> (Seconds, Source)
   (travel, :estimated(agreeing.size, watched.size))
 }
 
-pub fn estimate_timing(forecasts: [Forecast], steps: [Step], river: River, hints: Hints) -> Timing {
+pub fn estimate_timing(groups: [Group], steps: [Step], river: River, hints: Hints) -> Timing {
   longest = if hints.travel is some(given) { 2 * given } else { hints.max_travel }
-  ballots = forecasts.filter_map(forecast => cast_ballot(forecast, steps, river, longest))
+  ballots = groups.filter_map(group => cast_ballot(group, steps, river, longest))
   (travel, source) = if hints.travel is some(given) {
     (given, Source.given)
   } else {
@@ -115,8 +146,14 @@ pub fn estimate_timing(forecasts: [Forecast], steps: [Step], river: River, hints
   // Scatter beyond a third of the travel time is put down to the log, and not to the river.
   widest = max(least_tolerance(river), travel / 3)
   arrivals = votes_near(ballots, travel, widest)
-  rise = median(arrivals.map(vote => vote.rise)) else river.window()
-  scatter = median(arrivals.map(vote => (vote.delay - travel).abs())) else 0
-  tolerance = max(max(least_tolerance(river), rise / 3), min(5 * scatter, widest))
+  rise = median(arrivals.map(vote => vote.step.rise)) else river.window()
+  blur = median(arrivals.map(vote => vote.blur()))
+
+  // Stages can put a step far from its group's mean time, though the whole change is on time.
+  scatter = min(
+    median(arrivals.map(vote => (vote.delay - travel).abs())) else 0,
+    median(arrivals.map(vote => vote.whole_error(travel, widest, steps, river))) else 0,
+  )
+  tolerance = max(max(least_tolerance(river), (blur else rise) / 3), min(5 * scatter, widest))
   Timing { travel, tolerance: hints.tolerance else tolerance, rise, source }
 }

@@ -3,7 +3,7 @@ import ./samples { group_of, river_of, sharp_step }
 // Changes and steps are each given as a minute and a size.
 fn timing_of(changes: [(Int, Int)], steps: [(Int, Int)], hints: Hints = Hints {}) -> Timing {
   estimate_timing(
-    changes.filter_map(change => group_of([change]).forecast()),
+    changes.map(change => group_of([change])),
     steps.map(((minutes, size)) => sharp_step(minutes, size)),
     river_of([(10, 1000)]),
     hints,

@@ -1,0 +1,41 @@
+// Whether a gate that was moved by stages was on time. Such a group is due for so long that its
+// steps can be an hour out, and still be near it.
+part of pairing
+
+// If steps are this near the size of a change, their half falls well inside its middle third.
+fn add_up_to(steps: [Step], change: Int) -> Bool {
+  4 * (steps.sum(step => step.size) - change).abs() <= change.abs()
+}
+
+// Whether half of the steps' change passed too early or too late to be the group's, as it's logged.
+fn are_off_time(shown: [Step], group: Group, river: River, timing: Timing) -> Bool {
+  middle = group.middle_third() else return false
+  half = half_passed(river, shown) else return false
+  not (middle.start - timing.tolerance <= half - timing.travel <= middle.end + timing.tolerance)
+}
+
+// Whether the group's change shows as steps at another time. `own` has those that it was paired
+// with.
+fn Finding.is_mistimed(self, own: Span, steps: [Step], river: River, timing: Timing) -> Bool {
+  (some(forecast), some(measured)) = (@group.forecast(), @measured) else return false
+  if @steps.is_empty() or is_blurred(steps, @group.delayed(timing.travel), timing) { return false }
+  if @verdict is :confirmed {
+    return add_up_to(@steps, measured) and are_off_time(@steps, @group, river, timing)
+  }
+
+  // Its first stages or its last ones may have been too far out to be paired with it.
+  length = @group.end() - @group.start() + spacing(river, timing) / 2
+  first = steps.partition_point(step => step.time < steps[own.end - 1].time - length)
+  end = steps.partition_point(step => step.time <= steps[own.first].time + length)
+  [steps[first..own.end], steps[own.first..end]].any(run => {
+    run.size > @steps.size
+      and add_up_to(run, forecast.change)
+      and are_off_time(run, @group, river, timing)
+  })
+}
+
+// The change was found at another time, so its passing there is no excuse for its absence here.
+fn judge_mistimed(forecast: Forecast, seen: Sighting, tolerance: Percent) -> Verdict {
+  verdict = judge(forecast, Sighting { ..seen, drift: 0, is_disturbed: false }, tolerance)
+  if verdict is :contradicted(_) { :contradicted(:no_change) } else { verdict }
+}
