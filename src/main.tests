@@ -602,3 +602,25 @@ test "a group whose first stage is most of it is on time with that stage" with s
     0,
   )
 }
+
+const daily_moves: List<(Int, Int)> = [(12, 2), (36, 1), (60, 2), (84, 1)]
+
+// A river that stores water, and so takes `lag` minutes to give up 63% of each change.
+fn write_slow_river(lag: Int, inflow: Int = 85) {
+  write_dam(daily_moves)
+  var text = "time,flow\n", flow = F64(inflow + 20)
+  for quarter in 0..=432 {
+    text.add("{time_of(quarter)},{flow.to_fixed(3)}\n")
+    coming = F64(inflow + 20 * opening_at_gauge(daily_moves, quarter))
+    flow = coming + (flow - coming) * (-15.0 / F64(lag)).exp()
+  }
+
+  write_file("gauge", text)
+}
+
+test "a slow river doesn't get a sound gate blamed" with scenarios {
+  with_tool(() => {
+    write_slow_river(180)
+    expect run_command(files) == saved_report("slow_river")
+  })
+}
