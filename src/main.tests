@@ -624,3 +624,14 @@ test "a slow river doesn't get a sound gate blamed" with scenarios {
     expect run_command(files) == saved_report("slow_river")
   })
 }
+
+data Storage { lag: Int where 1 <= it <= 240, inflow: Int where 0 <= it <= 100 }
+
+test "however much a river stores, a true log is confirmed and its gate is sound" (storage: Storage)
+    with scenarios {
+  with_tool(() => {
+    write_slow_river(storage.lag, storage.inflow)
+    result = run_command(files)
+    expect result.stdout.starts_with("5 movements: 4 confirmed") and result.exit_code == 0
+  })
+}
