@@ -3,7 +3,6 @@
 ## Open questions
 - Should a gate that's always out by a notch or two be suspect? Here it isn't, since rounding can err the same way every time. So on a coarse gauge, a gate that passes 15% too little is found only by movements of more than 16 notches.
 - Should a gap that `--allow-gap` bridges be able to contradict the log? Here it can, even if it's a stuck run, since the river is drawn straight across it. Otherwise no false entry could be caught in such gaps.
-- Should `--window` be estimated? Here it's 30 minutes unless it's given. If a change takes over two hours to pass the gauge, its tail can then be missed, which contradicts true entries and blames sound gates. And two groups can merge into one step, which is called unlogged.
 - Should a travel time need more evidence? Here two agreeing changes can do. A short, busy log with many outages may get a wrong one, and so have a true entry contradicted. A stricter rule would ask for `--travel` far more often.
 
 ## Rules that must always hold

@@ -9,10 +9,11 @@ import ./frozen { believed, has_good_readings }
 import ./inputs { read_log, read_readings, read_tables }
 import ./movements { Dam }
 import ./report { report }
-import ./river { River, Sensitivity, SideStream }
+import ./river { River, Sensitivity, SideStream, slow_window, usual_window }
 import ./series { Recording, Series }
 import ./sheet { BadLine }
 import ./travel { Hints }
+import ./units { Seconds }
 import ./verdict { Percent }
 
 type Length = Duration where it >= 0s, "can't be negative"
@@ -37,7 +38,7 @@ data Options {
   flow_tolerance: Percent = 20,  // how far a change may be from the expected size
   gate_tolerance: Percent = 10,  // how far a gate may keep differing from its table
   min_step: Flow?,  // take changes up to this size for noise, in place of the estimate
-  window: Length = 30m,  // how far to smooth on each side of a reading
+  window: Length?,  // how far to smooth on each side of a reading (30m, or 2h on a slow river)
   allow_gap: Length = 0s,  // don't take a gap this long between flow readings for an outage
 }
 
@@ -92,16 +93,8 @@ spec fn respects_side(river: River, readings: Recording, options: Options) -> Bo
   }
 }
 
-fn load_river(options: Options, local: Zone) -> River {
-  gauge = load_flow(options.gauge, options, local)
-  side = options.side.map(file => {
-    SideStream { flow: load_flow(file, options, local), travel: options.side_travel.seconds() }
-  })
-
-  River(gauge, side, Sensitivity {
-    window: options.window.seconds(),
-    min_step: options.min_step?.units,
-  })
+fn Options.sensitivity(self, window: Seconds) -> Sensitivity {
+  Sensitivity { window, min_step: @min_step?.units }
 }
 
 fn Options.criteria(self) -> Criteria {
@@ -121,21 +114,21 @@ fn Options.criteria(self) -> Criteria {
 
 fn run(options: Options) -> u8 {
   // What's reported is what `audit` returned, so its claims are about the report's contents.
-  claim before report(reported, river, _) {
+  claim before report(reported, river, _, _) {
     last audit(_, _, audited, _) returned found
       and identical(found, reported)
       and identical(audited, river)
   }
 
   // Nothing is reported as confirmed or contradicted across an outage in the files that were read.
-  claim before report(reported, river, _) { reported.respects_outages(river) }
-  claim before report(_, river, _) {
+  claim before report(reported, river, _, _) { reported.respects_outages(river) }
+  claim before report(_, river, _, _) {
     any load_readings(file, _) returned readings {
       identical(file, options.gauge) and respects_gauge(river, readings, options)
     }
   }
 
-  claim before report(_, river, _) {
+  claim before report(_, river, _, _) {
     if options.side is some(side) {
       any load_readings(file, _) returned readings {
         identical(file, side) and respects_side(river, readings, options)
@@ -143,13 +136,32 @@ fn run(options: Options) -> u8 {
     }
   }
 
+  // A window that's given is always used.
+  claim before River.new(_, _, sensitivity) {
+    if options.window is some(given) { sensitivity.window == given.seconds() }
+  }
+
   local = tzdata.load(options.zone)
     else fail BadInput { message: "--zone: \"{options.zone}\" isn't a zone such as Europe/Oslo" }
   entries = load(options.log, text => read_log(text, local))
   dam = load_dam(options, local)
-  river = load_river(options, local)
-  result = audit(entries, dam, river, options.criteria())
-  io.with_stdout(print => print(report(result, river, local))) catch e {
+  gauge = load_flow(options.gauge, options, local)
+  side = options.side.map(file => {
+    SideStream { flow: load_flow(file, options, local), travel: options.side_travel.seconds() }
+  })
+
+  var criteria = options.criteria(), is_widened = false
+  var river = River(gauge, side, options.sensitivity(options.window?.seconds() else usual_window))
+  var result = audit(entries, dam, river, criteria)
+  if options.window is none and result.travel is :known(timing) and timing.is_slow {
+    // The wider window's own tolerance would hide slips of an hour.
+    criteria.hints.tolerance = timing.tolerance
+    river = River(gauge, side, options.sensitivity(slow_window))
+    result = audit(entries, dam, river, criteria)
+    is_widened = true
+  }
+
+  io.with_stdout(print => print(report(result, river, local, is_widened))) catch e {
     return io.report(3, "gatelog: the report is incomplete: {e}")
   }
 

@@ -635,3 +635,30 @@ test "however much a river stores, a true log is confirmed and its gate is sound
     expect result.stdout.starts_with("5 movements: 4 confirmed") and result.exit_code == 0
   })
 }
+
+const slow_notice = "Changes pass the gauge slowly, so --window is 2h.\n"
+
+test "on a slow river, a window or a time tolerance that's given is used" with scenarios {
+  with_tool(() => {
+    write_slow_river(180)
+    narrow = run_command("{files} --window 30m").stdout
+    expect narrow.contains("85%  persistently") and not narrow.contains(slow_notice)
+    expect run_command("{files} --time-tolerance 45m").stdout
+      == run_command("{files} --time-tolerance 45m --window 2h").stdout
+        .replace("as a group.\n", "as a group.\n{slow_notice}")
+  })
+}
+
+test "a river is slow if its logged changes take two hours, and not if an unlogged one does"
+    with scenarios {
+  (quarters, is_logged) = (each(7, 8), each(true, false))
+
+  // The first and the last reading of the change each have over a tenth of it.
+  change = List.filled_by(quarters, i => 2500 + 2000 * i / quarters)
+  with_tool(() => {
+    write_dam(if is_logged { [(6, 2)] } else { [] })
+    write_flows("gauge", spelled("25x24") + change + spelled("45x60"))
+    printed = run_command("{files} --travel 1h").stdout
+    expect printed.contains(slow_notice) == (quarters == 8 and is_logged)
+  })
+}

@@ -6,14 +6,19 @@ import ./clocks { Mistake }
 import ./gates { Comparison, GateRecord, least_comparisons, usual_percent }
 import ./movements { Movement }
 import ./pairing { Finding }
-import ./river { River }
+import ./river { River, slow_window }
 import ./series { Period }
 import ./steps { Step }
 import ./units { Seconds, show_change, show_duration, show_exact }
 import ./verdict { Verdict }
 
-pub fn report(audit: Audit, river: River, local: Zone) -> Text {
+// `is_widened` says that the window was chosen for a slow river.
+pub fn report(audit: Audit, river: River, local: Zone, is_widened: Bool = false) -> Text {
   var parts: List<Text> = [summary(audit, river, local)]
+  if is_widened {
+    parts[0].add("Changes pass the gauge slowly, so --window is {show_duration(slow_window)}.\n")
+  }
+
   steps = unmatched(audit, river, local)
   parts.push(section("Steps in the river that match nothing in the log", steps))
 

@@ -3,12 +3,17 @@ import ./curve { Curve, Point }
 import ./notches { Notches, two_notches }
 import ./series { Period, Series, keeps_outages, usual_interval }
 import ./statistics { lower_quartile, running_median, upper_quartile }
-import ./units { Seconds, minute }
+import ./units { Seconds, hour, minute }
 
 // `travel` is how long the side stream's water takes from its own gauge to the river's.
 pub data SideStream { flow: Series, travel: Seconds = 0 }
 
-pub data Sensitivity { window: Seconds = 30 * minute, min_step: Int? = none }
+pub const usual_window = 30 * minute
+
+// The usual window would miss the tail of a change that takes hours to pass the gauge.
+pub const slow_window = 2 * hour
+
+pub data Sensitivity { window: Seconds = usual_window, min_step: Int? = none }
 
 pub type River {
   pub readonly flow: Series,  // The side stream is taken out, and the rest is smoothed.

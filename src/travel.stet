@@ -21,6 +21,8 @@ pub data Timing {
   tolerance: Seconds,  // How early or late a change may arrive and still be on time.
   rise: Seconds,       // How long one change usually takes to pass the gauge.
   source: Source = :given,
+  // Whether the rise is `slow_rise` or more, without the groups' own lengths.
+  is_slow: Bool = false,
 } where travel >= 0, tolerance >= 0, rise >= 0
 
 pub table NoEstimate | reason: Str {
@@ -28,6 +30,7 @@ pub table NoEstimate | reason: Str {
   ambiguous          | "more than one delay fits the log about as well"
 }
 
+const slow_rise = 2 * hour
 const search_stride = 5 * minute
 const full_vote = 100
 
@@ -155,5 +158,6 @@ pub fn estimate_timing(groups: [Group], steps: [Step], river: River, hints: Hint
     median(arrivals.map(vote => vote.whole_error(travel, widest, steps, river))) else 0,
   )
   tolerance = max(max(least_tolerance(river), (blur else rise) / 3), min(5 * scatter, widest))
-  Timing { travel, tolerance: hints.tolerance else tolerance, rise, source }
+  is_slow = blur is some(usual) and usual >= slow_rise
+  Timing { travel, tolerance: hints.tolerance else tolerance, rise, source, is_slow }
 }
