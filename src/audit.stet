@@ -142,10 +142,16 @@ fn check_groups(
     every finding in result { finding.keeps_near(timing.travel, apart) }
   }
 
-  groups.map(group => match travel {
-    :known(timing) => check_group(group, river, steps, timing, tolerance)
-    :unknown(_) => Finding { group, verdict: unchecked(group, :no_travel_time) }
-  })
+  :known(timing) = travel
+    else return groups.map(group => Finding { group, verdict: unchecked(group, :no_travel_time) })
+
+  findings = groups.map(group => check_group(group, river, steps, timing, tolerance))
+  prove every finding in findings { finding.is_fair(river, steps, timing, tolerance) }
+  prove are_fair(findings, river, steps, travel, tolerance) by {
+    unfold are_fair(findings, river, steps, travel, tolerance) 1
+  }
+
+  findings
 }
 
 fn audit_logbook(
@@ -271,6 +277,7 @@ pub fn audit(entries: [Entry], dam: Dam, river: River, criteria: Criteria) -> Au
 
   pieces = find_pieces(river)
   steps = bridge(river, pieces)
+  prove if find_steps(river) returns found { found == steps }
   proof slice_is_picked(steps, 0, steps.size)
 
   rows = oldest_first(entries)

@@ -19,27 +19,47 @@ pub fn find_steps(river: River) -> List<Step> {
 
 // A piece that no short outage cut off is a whole step. The river between those is searched again.
 pub fn bridge(river: River, pieces: [Step]) -> List<Step> {
-  points = river.flow.readings.points[..]
-  var steps = List<Step>(), start = points.first()?.x else return []
-  for piece in pieces {
+  proved require are_in_order(pieces)
+  claim are_in_order(result)
+  claim every step in result {
+    pieces.has(step) or step.size.abs() > 2 * river.notch(step.extent)
+  }
+
+  var steps = List<Step>(), start = Int.min_value()
+  for at, piece in pieces {
+    invariant are_in_order(steps) and every step in steps { step.extent.end <= start }
+    invariant every later in at..pieces.size { start <= pieces[later].extent.start }
+
     if piece.outages.any(outage => is_short(outage)) { continue }
     steps.append(steps_across(river, Period { start, end: piece.extent.start }))
     steps.push(piece)
     start = piece.extent.end
   }
 
-  steps + steps_across(river, Period { start, end: points[points.size - 1].x })
+  steps + steps_across(river, Period { start, end: Int.max_value() })
 }
 
 fn steps_across(river: River, period: Period) -> List<Step> {
+  claim are_in_order(result) and lie_within(result, period.start, period.end)
+  claim every step in result { step.size.abs() > 2 * river.notch(step.extent) }
+
   if river.flow.outages_touching(period).is_empty() { return [] }
   bridged = Series {
     readings: Curve { points: between(river.flow.readings.points, period.start, period.end) },
     max_gap: max(river.flow.max_gap, longest_bridged),
   }
 
+  prove are_ascending(river.flow.readings.points)
+  prove every point in bridged.readings.points { period.start <= point.x <= period.end }
+
   var steps = List<Step>()
-  for points in bridged.stretches() {
+  stretches = bridged.stretches()
+  for i, points in stretches {
+    invariant lie_within(steps, period.start, period.end)
+    invariant if i < stretches.size {
+      every step in steps { step.extent.end <= stretches[i][0].x }
+    }
+
     whole = Period { start: points[0].x, end: points[points.size - 1].x }
     if points.size < 2 or not river.flow.outages_touching(whole).any(it => is_short(it)) {
       continue

@@ -50,6 +50,10 @@ pub fn Curve.at(self, x: Int) -> Amount? {
 
 // The points from one x to another, both included.
 pub fn between(points: [Point], low: Int, high: Int) -> [Point] {
+  claim if are_ascending(points) {
+    every point in result { low <= point.x <= high }
+  }
+
   points[points.partition_point(it => it.x < low)..points.partition_point(it => it.x <= high)]
 }
 

@@ -26,6 +26,12 @@ pub fn spacing(river: River, timing: Timing) -> Seconds {
 // The positions of a run of steps.
 data Span { first: Int, end: Int }
 
+// Whether the step before the span wasn't late, and the one after it wasn't early.
+spec fn Span.is_placed(self, steps: [Step], due: Period) -> Bool {
+  (if 0 < @first <= steps.size { steps[@first - 1].time < due.end })
+    and if 0 <= @end < steps.size { steps[@end].time >= due.start }
+}
+
 fn arrived_within(steps: [Step], due: Period, margin: Seconds) -> Span {
   Span {
     first: steps.partition_point(step => step.time < due.start - margin),
@@ -37,6 +43,9 @@ fn arrived_within(steps: [Step], due: Period, margin: Seconds) -> Span {
 // So does a group that's spread over time, whose movements may cancel except at its two edges.
 // That reaches less than halfway to the next group, so no step is paired twice.
 fn own_steps(steps: [Step], due: Period, river: River, timing: Timing) -> Span {
+  proved require are_in_order(steps)
+  claim if due.start <= due.end { result.is_placed(steps, due) }
+
   on_time = arrived_within(steps, due, timing.tolerance)
   if on_time.first == on_time.end and due.start == due.end { return on_time }
   arrived_within(steps, due, (spacing(river, timing) - 1) / 2)
@@ -45,6 +54,9 @@ fn own_steps(steps: [Step], due: Period, river: River, timing: Timing) -> Span {
 // A group that takes a step across an outage can't be checked, so an unlogged movement in that step
 // would go unseen. It's left out if it comes first or last, and the group can't account for it.
 fn without_strays(own: Span, steps: [Step], due: Period, is_stray: fn(Step) -> Bool) -> Span {
+  claim own.first <= result.first and result.end <= own.end
+  claim if due.start <= due.end and own.is_placed(steps, due) { result.is_placed(steps, due) }
+
   if own.first >= own.end { return own }
   (first, last) = (steps[own.first], steps[own.end - 1])
   Span {
@@ -73,13 +85,6 @@ fn accounts_for(
 
   due = group.delayed(timing.travel)
   due.start - timing.tolerance <= step.time <= due.end + timing.tolerance
-}
-
-// Whether a step that reaches across an outage was passing the gauge, give or take the tolerance.
-fn is_blurred(steps: [Step], due: Period, timing: Timing) -> Bool {
-  first = steps.partition_point(step => step.extent.end <= due.start - timing.tolerance)
-  end = steps.partition_point(step => step.extent.start < due.end + timing.tolerance)
-  any i in first..end { steps[i].spans_outage() }
 }
 
 // No trend lasts for ever, and a busy log can make a group that goes on for months.
@@ -153,8 +158,7 @@ fn observe(
 ) -> Sighting? {
   proved require are_in_order(steps)
   require 0 <= own.first <= own.end <= steps.size
-  proved require own.first == 0 or steps[own.first - 1].time < due.start - timing.tolerance
-  proved require own.end == steps.size or steps[own.end].time > due.end + timing.tolerance
+  proved require own.is_placed(steps, due)
   claim if result is not none { watched(river, due, timing) }
 
   spec paired = steps[own.first..own.end]
@@ -206,14 +210,17 @@ fn is_disturbed(
 ) -> Bool {
   longest = due.end - due.start + timing.rise + spacing(river, timing) / 2
   if steps[own.first..own.end].any(step => step.rise > longest) { return true }
-  if is_blurred(steps, due, timing) { return true }
 
-  // A neighbor that looks like this group's change is more likely that change, wrongly timed.
+  // A neighbor that looks like this group's change is more likely that change, wrongly timed. But
+  // the time of one that reaches across an outage is only a guess.
   [own.first - 1, own.end].any(position => {
     step = steps.get(position) else return false
     was_passing = step.extent.start < due.end + timing.tolerance
       and step.extent.end > due.start - timing.tolerance
-    was_passing and (step.rise > longest or 2 * (step.size - expected).abs() > expected.abs())
+    was_passing
+      and (step.spans_outage()
+        or step.rise > longest
+        or 2 * (step.size - expected).abs() > expected.abs())
   })
 }
 
@@ -283,6 +290,13 @@ fn weigh(
   tolerance: Percent,
   is_mistimed: Bool = false,
 ) -> Finding {
+  proved require are_in_order(steps), group.start() <= group.end()
+  proved require own.is_placed(steps, group.delayed(timing.travel))
+  claim result.group == group and result.steps == steps[own.first..own.end]
+  claim result.verdict is :uncheckable(_) or watched(river, group.delayed(timing.travel), timing)
+  claim are_picked_from(result.steps, steps)
+  claim result.is_fair(river, steps, timing, tolerance)
+
   due = group.delayed(timing.travel)
   forecast = group.forecast()
   sighting = observe(river, steps, own, due, timing, forecast?.change else 0, group.level_effect)

@@ -141,6 +141,10 @@ pub fn Series.at(self, time: Seconds) -> Amount? {
 // The unbroken runs of readings, in order. None is empty.
 pub fn Series.stretches(self) -> List<[Point]> {
   claim every stretch in result { stretch.size > 0 and are_ascending(stretch) }
+  claim every stretch in result {
+    @readings.points.has(stretch[0]) and @readings.points.has(stretch[stretch.size - 1])
+  }
+
   claim every i in 1..result.size { result[i - 1][result[i - 1].size - 1].x < result[i][0].x }
 
   points = @readings.points[..]

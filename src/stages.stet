@@ -10,6 +10,7 @@ fn add_up_to(steps: [Step], change: Int) -> Bool {
 // Whether half of the steps' change passed too early or too late to be the group's, as it's logged.
 fn are_off_time(shown: [Step], group: Group, river: River, timing: Timing) -> Bool {
   middle = group.middle_third() else return false
+  if shown.any(step => step.spans_outage()) { return false }
   half = half_passed(river, shown) else return false
   not (middle.start - timing.tolerance <= half - timing.travel <= middle.end + timing.tolerance)
 }
@@ -18,7 +19,7 @@ fn are_off_time(shown: [Step], group: Group, river: River, timing: Timing) -> Bo
 // with.
 fn Finding.is_mistimed(self, own: Span, steps: [Step], river: River, timing: Timing) -> Bool {
   (some(forecast), some(measured)) = (@group.forecast(), @measured) else return false
-  if @steps.is_empty() or is_blurred(steps, @group.delayed(timing.travel), timing) { return false }
+  if @steps.is_empty() { return false }
   if @verdict is :confirmed {
     return add_up_to(@steps, measured) and are_off_time(@steps, @group, river, timing)
   }

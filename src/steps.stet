@@ -23,6 +23,10 @@ pub spec fn are_in_order(steps: [Step]) -> Bool {
     }
 }
 
+spec fn lie_within(steps: [Step], start: Int, end: Int) -> Bool {
+  every step in steps { start <= step.extent.start and step.extent.end <= end }
+}
+
 // Whether each of the picked steps is one of `steps`, and none is picked twice.
 pub spec fn are_picked_from(picked: [Step], steps: [Step]) -> Bool {
   every step in picked { steps.has(step) and picked.count_of(step) == 1 }
@@ -161,6 +165,10 @@ fn first_past(progress: [Int], tenths: Int) -> Int {
 
 // Each reading is compared with the one `reach` places before it.
 fn steps_in(river: River, points: [Point], reach: Size) -> List<Step> {
+  proved require points.size > 0, are_ascending(points)
+  claim are_in_order(result) and lie_within(result, points[0].x, points[points.size - 1].x)
+  claim every step in result { step.size.abs() > 2 * river.notch(step.extent) }
+
   var steps = List<Step>()
   runs = moving_runs(river, points, reach)
   for i, run in runs {
