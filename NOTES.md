@@ -10,7 +10,7 @@
 2. Movements too close together to tell apart get one verdict, as a group.
 3. No flow is estimated for an opening or a level beyond my tables.
 4. A gauge outage never confirms or contradicts my log, and a gauge that's stuck by the rule in README.md is out.
-5. A movement is confirmed only if the river really moved that way, by about that much, once the side stream's and the reservoir's parts are taken out.
+5. A movement is confirmed only if the river really moved that way, by about that much, once the side stream's and the reservoir's parts are taken out. A lone movement's measured change is the river's own.
 6. One step in the river never accounts for two different things.
 7. A gate isn't blamed for one or two odd movements.
 8. A stuck run gives the same report as those readings left blank. There are two exceptions, both about a later run:

@@ -70,7 +70,7 @@ These hold whenever the comparison finishes, and the command is proved to hand i
 - Keeping the good readings, spotting a frozen gauge, and that the report is the same as for blanks, are only tested.
 
 **Verdicts**
-- A group's measured change takes in all of its own steps and no other step. On a calm river it's the whole change while the group was due. Calm means that the gauge was working, no other step was passing, and the river wasn't going the same way both before and after. Otherwise it's the change over a part of that time, which may be empty if the group has no steps, or there's no measurement. The reservoir's part is taken out if the whole group was measured, and its size is only tested.
+- A group's measured change takes in all of its own steps and no other step. On a calm river it's the whole change while the group was due. Calm means that the gauge was working, no other step was passing, and the river wasn't going the same way both before and after. Otherwise it's the change over a part of that time, which may be empty if the group has no steps, or there's no measurement. The reservoir's part is taken out if the whole group was measured, and its size is only tested. A lone movement has no such part, so its measured change is the river's own.
 - A group is confirmed exactly if it has an expected and a measured change, the river went that way by more than the noise, the two agree within the tolerance or the noise, and a still river wouldn't have agreed too. The tolerance is a share of the group's change, or of one of its movements that's larger.
 - A group is contradicted only if the two differ by more than both the tolerance and the noise. On a calm river it then always is, provided that it's of three notches or more or the river beat the noise, and that none of its own steps was unusually slow.
 - No change of two notches or less confirms a group, no difference that small contradicts one, and such a movement is too small to see if the river changed no more.

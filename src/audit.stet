@@ -126,6 +126,7 @@ fn check_groups(
   tolerance: Percent,
 ) -> List<Finding> {
   proved require are_in_order(steps), every group in groups { group.start() <= group.end() }
+  proved require every group in groups { group.level_effect == group.reservoir_part() }
   claim result.map(finding => finding.group) == groups
   claim are_fair(result, river, steps, travel, tolerance)
   claim every finding in result {

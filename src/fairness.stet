@@ -78,7 +78,7 @@ fn notch_in(river: River, period: Period) -> Size? { river.notch(period) }
 // reservoir's part aside.
 spec fn Finding.is_truly_measured(self, river: River, steps: [Step], timing: Timing) -> Bool {
   period = @period(river, timing) else return false
-  (due, effect) = (@group.delayed(timing.travel), @group.level_effect)
+  (due, effect) = (@group.delayed(timing.travel), @group.reservoir_part())
   (if @measured is some(size) {
     is_own_change(size, river, period, @steps, steps, due, effect)
   })

@@ -18,6 +18,11 @@ pub fn Group.delayed(self, delay: Seconds) -> Period {
   Period { start: @start() + delay, end: @end() + delay }
 }
 
+// The reservoir has a part only between movements, so a lone movement's change is the river's own.
+pub spec fn Group.reservoir_part(self) -> Int {
+  if @movements.size == 1 { 0 } else { @level_effect }
+}
+
 // Whether the groups are cut exactly where the log has a pause of `spacing` or more.
 pub spec fn are_cut_at_pauses(groups: [Group], spacing: Int) -> Bool {
   (every i in 1..groups.size { groups[i].start() - groups[i - 1].end() >= spacing })
@@ -55,6 +60,7 @@ pub fn group_movements(
   claim are_cut_at_pauses(result, spacing)
   claim are_apart(result, spacing)
   claim every group in result { group.spans_its_movements() }
+  claim every group in result { group.level_effect == group.reservoir_part() }
 
   var groups = List<Group>(), start = 0
   while start < movements.size {

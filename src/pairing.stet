@@ -257,6 +257,7 @@ pub fn check_group(
   tolerance: Percent,
 ) -> Finding {
   proved require are_in_order(steps), group.start() <= group.end()
+  proved require group.level_effect == group.reservoir_part()
   claim result.group == group
   claim result.verdict is :uncheckable(_) or watched(river, group.delayed(timing.travel), timing)
   claim are_picked_from(result.steps, steps)
@@ -291,6 +292,7 @@ fn weigh(
   is_mistimed: Bool = false,
 ) -> Finding {
   proved require are_in_order(steps), group.start() <= group.end()
+  proved require group.level_effect == group.reservoir_part()
   proved require own.is_placed(steps, group.delayed(timing.travel))
   claim result.group == group and result.steps == steps[own.first..own.end]
   claim result.verdict is :uncheckable(_) or watched(river, group.delayed(timing.travel), timing)
