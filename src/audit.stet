@@ -110,6 +110,11 @@ spec fn are_fair(
   every finding in findings { finding.is_fair(river, steps, timing, tolerance) }
 }
 
+spec fn are_punctual(findings: [Finding], river: River, travel: Travel) -> Bool {
+  :known(timing) = travel else return true
+  every finding in findings { finding.is_punctual(river, timing) }
+}
+
 // Whether a gate is blamed only for three or more changes, with no group counted twice.
 spec fn Audit.blames_fairly(self, river: River, tolerance: Percent) -> Bool {
   :known(timing) = @travel else return @gates.size == 0 and @mistakes.size == 0
@@ -129,6 +134,7 @@ fn check_groups(
   proved require every group in groups { group.level_effect == group.reservoir_part() }
   claim result.map(finding => finding.group) == groups
   claim are_fair(result, river, steps, travel, tolerance)
+  claim are_punctual(result, river, travel)
   claim every finding in result {
     if travel is :known(timing) {
       finding.verdict is :uncheckable(_)
@@ -170,6 +176,7 @@ fn audit_logbook(
   claim result.is_grouped()
   claim result.respects_outages(river)
   claim are_fair(result.findings, river, steps, result.travel, criteria.flow_tolerance)
+  claim are_punctual(result.findings, river, result.travel)
   claim result.blames_fairly(river, criteria.gate_tolerance)
   claim if criteria.hints.travel is some(given) {
     result.travel is :known(it) and it.travel == given
@@ -262,6 +269,7 @@ pub fn audit(entries: [Entry], dam: Dam, river: River, criteria: Criteria) -> Au
   claim result.is_grouped()
   claim result.respects_outages(river)
   claim are_fair(result.findings, river, find_steps(river), result.travel, criteria.flow_tolerance)
+  claim are_punctual(result.findings, river, result.travel)
   claim result.blames_fairly(river, criteria.gate_tolerance)
 
   // A travel time that's given is used, so nothing goes unchecked for want of one.

@@ -140,18 +140,42 @@ pub fn Group.makes_one_step(self, window: Seconds) -> Bool {
   @goes_one_way() or @end() - @start() <= window
 }
 
+// How much of a one-way group's change its first so many movements make.
+spec fn Group.done_by(self, count: Int) -> Int {
+  if 0 <= count <= @movements.size { @movements[..count].sum(it => change_of(it).abs()) } else { 0 }
+}
+
 // From the entry that brings the group to a third of its total or more, to the one that takes it
 // past two thirds. It's none unless there are several movements, which all go one way.
 pub fn Group.middle_third(self) -> Period? {
-  total = (try @forecast()).change.abs()
-  if @movements.size == 1 or not @goes_one_way() { return none }
-  var done = 0, start = @start()
-  for movement in @movements {
-    :change(size) = movement.expected else panic("the group has a forecast")
-    if 3 * done < total { start = movement.entry.time }
-    done += size.abs()
-    if 3 * done > 2 * total { return Period { start, end: movement.entry.time } }
+  claim if result is some(middle) {
+    any i, movement in @movements {
+      movement.entry.time == middle.start
+        and 3 * @done_by(i) < @total().abs() <= 3 * @done_by(i + 1)
+    }
   }
 
-  none
+  claim if result is some(middle) {
+    any i, movement in @movements {
+      movement.entry.time == middle.end
+        and 3 * @done_by(i) <= 2 * @total().abs() < 3 * @done_by(i + 1)
+    }
+  }
+
+  total = (try @forecast()).change.abs()
+  if @movements.size == 1 or total == 0 or not @goes_one_way() { return none }
+  var done = 0, first = 0
+  for at, movement in @movements {
+    invariant done == @done_by(at) and 3 * done <= 2 * total and 0 <= first < @movements.size
+    invariant if 3 * done >= total { 3 * @done_by(first) < total <= 3 * @done_by(first + 1) }
+
+    :change(size) = movement.expected else panic("the group has a forecast")
+    if 3 * done < total { first = at }
+    done += size.abs()
+    if 3 * done > 2 * total {
+      return Period { start: @movements[first].entry.time, end: movement.entry.time }
+    }
+  }
+
+  panic("the last movement completes the total")
 }

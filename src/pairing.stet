@@ -262,6 +262,7 @@ pub fn check_group(
   claim result.verdict is :uncheckable(_) or watched(river, group.delayed(timing.travel), timing)
   claim are_picked_from(result.steps, steps)
   claim if spacing(river, timing) returns apart { result.keeps_near(timing.travel, apart) }
+  claim result.is_punctual(river, timing)
   claim result.is_fair(river, steps, timing, tolerance)
 
   due = group.delayed(timing.travel)

@@ -10,7 +10,6 @@ fn add_up_to(steps: [Step], change: Int) -> Bool {
 // Whether half of the steps' change passed too early or too late to be the group's, as it's logged.
 fn are_off_time(shown: [Step], group: Group, river: River, timing: Timing) -> Bool {
   middle = group.middle_third() else return false
-  if shown.any(step => step.spans_outage()) { return false }
   half = half_passed(river, shown) else return false
   not (middle.start - timing.tolerance <= half - timing.travel <= middle.end + timing.tolerance)
 }
@@ -30,6 +29,7 @@ fn Finding.is_mistimed(self, own: Span, steps: [Step], river: River, timing: Tim
   end = steps.partition_point(step => step.time <= steps[own.first].time + length)
   [steps[first..own.end], steps[own.first..end]].any(run => {
     run.size > @steps.size
+      and not run.any(step => step.spans_outage())
       and add_up_to(run, forecast.change)
       and are_off_time(run, @group, river, timing)
   })
@@ -39,4 +39,17 @@ fn Finding.is_mistimed(self, own: Span, steps: [Step], river: River, timing: Tim
 fn judge_mistimed(forecast: Forecast, seen: Sighting, tolerance: Percent) -> Verdict {
   verdict = judge(forecast, Sighting { ..seen, drift: 0, is_disturbed: false }, tolerance)
   if verdict is :contradicted(_) { :contradicted(:no_change) } else { verdict }
+}
+
+// Whether stages that show as steps are confirmed only if half of their change was on time.
+pub spec fn Finding.is_punctual(self, river: River, timing: Timing) -> Bool {
+  opaque
+
+  if @verdict is :confirmed
+      and @measured is some(measured)
+      and 4 * (@steps.sum(step => step.size) - measured).abs() <= measured.abs()
+      and @group.middle_third() returns some(middle)
+      and half_passed(river, @steps) returns some(half) {
+    middle.start - timing.tolerance <= half - timing.travel <= middle.end + timing.tolerance
+  }
 }
