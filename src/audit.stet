@@ -1,7 +1,7 @@
 // The whole comparison of a log with the river.
 import ./clocks { Mistake, Search, explain_once }
 import ./gates { GateRecord, assess_gates }
-import ./groups { Group, are_cut_at_pauses, group_movements }
+import ./groups { Group, are_by_time, are_cut_at_pauses, group_movements }
 import ./inputs { Entry }
 import ./movements { Dam, Logbook, Movement, repeats_in }
 import ./pairing { Finding, check_group, pairs_once, resolution, spacing, unchecked, watched }
@@ -48,15 +48,29 @@ fn without(steps: [Step], used: [Step]) -> List<Step> {
   proved require are_in_order(steps), are_picked_from(used, steps)
   claim is_permutation(used + result, steps)
   claim are_in_order(result)
+  claim every step in result { steps.has(step) and not used.has(step) }
 
   extents = Set.of(used.map(step => step.extent))
   steps.filter(step => not extents.has(step.extent))
 }
 
-// The steps that were under way at an outage in which a movement was due.
+spec fn is_due_in(outage: Period, movement: Movement, timing: Timing) -> Bool {
+  due = movement.entry.time + timing.travel
+  outage.start - timing.tolerance <= due <= outage.end + timing.tolerance
+}
+
+// Whether a movement was due in an outage that the step crossed, or was under way at the edge of.
+spec fn is_excused(step: Step, movements: [Movement], travel: Travel) -> Bool {
+  :known(timing) = travel else return false
+  any outage in step.outages {
+    any movement in movements { is_due_in(outage, movement, timing) }
+  }
+}
+
 fn due_in_outages(steps: [Step], movements: [Movement], travel: Travel) -> List<Step> {
-  proved require are_in_order(steps)
+  proved require are_in_order(steps), are_by_time(movements)
   claim are_picked_from(result, steps)
+  claim every step in steps { result.has(step) == is_excused(step, movements, travel) }
 
   :known(timing) = travel else return []
   proof slice_is_picked(steps, 0, steps.size)
@@ -64,8 +78,10 @@ fn due_in_outages(steps: [Step], movements: [Movement], travel: Travel) -> List<
   steps.filter(step => step.outages.any(outage => is_any_due(movements, outage, timing)))
 }
 
-// The movements are in order of time.
 fn is_any_due(movements: [Movement], outage: Period, timing: Timing) -> Bool {
+  proved require are_by_time(movements)
+  claim result == any movement in movements { is_due_in(outage, movement, timing) }
+
   earliest = outage.start - timing.travel - timing.tolerance
   next = movements.get(movements.partition_point(it => it.entry.time < earliest)) else return false
   next.entry.time + timing.travel <= outage.end + timing.tolerance
@@ -94,6 +110,12 @@ spec fn Audit.steps(self) -> [Step] {
     + @in_outages
     + @mistakes.flat_map(mistake => mistake.steps)
     + @unmatched
+}
+
+// Whether an unpaired step is set aside just if a movement was due in its outage.
+spec fn Audit.excuses_fairly(self) -> Bool {
+  (every step in @in_outages { is_excused(step, @classed(), @travel) })
+    and every step in @unmatched { not is_excused(step, @classed(), @travel) }
 }
 
 // Whether each verdict follows from what the river did. See fairness.stet.
@@ -152,8 +174,13 @@ fn check_groups(
   :known(timing) = travel
     else return groups.map(group => Finding { group, verdict: unchecked(group, :no_travel_time) })
 
-  findings = groups.map(group => check_group(group, river, steps, timing, tolerance))
-  prove every finding in findings { finding.is_fair(river, steps, timing, tolerance) }
+  var findings = List<Finding>()
+  for group in groups {
+    invariant every finding in findings { finding.is_fair(river, steps, timing, tolerance) }
+
+    findings.push(check_group(group, river, steps, timing, tolerance))
+  }
+
   prove are_fair(findings, river, steps, travel, tolerance) by {
     unfold are_fair(findings, river, steps, travel, tolerance) 1
   }
@@ -175,6 +202,7 @@ fn audit_logbook(
   claim not result.follows_rows
   claim result.is_grouped()
   claim result.respects_outages(river)
+  claim result.excuses_fairly()
   claim are_fair(result.findings, river, steps, result.travel, criteria.flow_tolerance)
   claim are_punctual(result.findings, river, result.travel)
   claim result.blames_fairly(river, criteria.gate_tolerance)
@@ -219,6 +247,9 @@ fn audit_logbook(
   }
 
   unmatched = without(free, mistakes.flat_map(mistake => mistake.steps))
+  prove findings.flat_map(finding => finding.group.movements) == movements
+  prove every step in unmatched { not is_excused(step, movements, travel) }
+
   Audit {
     travel,
     spacing: apart,
@@ -268,6 +299,7 @@ pub fn audit(entries: [Entry], dam: Dam, river: River, criteria: Criteria) -> Au
 
   claim result.is_grouped()
   claim result.respects_outages(river)
+  claim result.excuses_fairly()
   claim are_fair(result.findings, river, find_steps(river), result.travel, criteria.flow_tolerance)
   claim are_punctual(result.findings, river, result.travel)
   claim result.blames_fairly(river, criteria.gate_tolerance)

@@ -46,16 +46,19 @@ pub spec fn are_apart(groups: [Group], spacing: Int) -> Bool {
   }
 }
 
+pub spec fn are_by_time(movements: [Movement]) -> Bool {
+  every later in 0..movements.size {
+    every earlier in 0..later { movements[earlier].entry.time <= movements[later].entry.time }
+  }
+}
+
 // `level_effects` has one for each pause between movements.
 pub fn group_movements(
   movements: [Movement],
   level_effects: [Int],
   spacing: Seconds,
 ) -> List<Group> {
-  proved require every later in 0..movements.size {
-    every earlier in 0..later { movements[earlier].entry.time <= movements[later].entry.time }
-  }
-
+  proved require are_by_time(movements)
   claim result.flat_map(group => group.movements) == movements
   claim are_cut_at_pauses(result, spacing)
   claim are_apart(result, spacing)
