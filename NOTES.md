@@ -1,9 +1,8 @@
 # Notes
 
 ## Open questions
-- Should a gate that's always out by a notch or two be suspect? Here it isn't, since rounding can err the same way every time. So on a coarse gauge, a gate that passes 15% too little is found only by movements of more than 16 notches.
-- Should a gap that `--allow-gap` bridges be able to contradict the log? Here it can, even if it's a stuck run, since the river is drawn straight across it. Otherwise no false entry could be caught in such gaps.
-- Should a travel time need more evidence? Here two agreeing changes can do. A short, busy log with many outages may get a wrong one, and so have a true entry contradicted. A stricter rule would ask for `--travel` far more often.
+- Does rule 11's "due then" cover the whole time from a group's first entry to its last? Here it may. An unlogged movement in an outage between two of a group's own steps, or during a mixed group or one with no estimate, goes to that group, which is impossible to check.
+- Is the time before the first reading, or after the last, an outage? Here it isn't, since the report doesn't list it as one. So the tail of a logged movement that was due just before the record begins is listed as uncertain.
 
 ## Rules that must always hold
 1. Every movement that I logged is classed exactly once: confirmed, contradicted or impossible to check.
@@ -33,6 +32,7 @@
 - A movement is also impossible to check if its net change is too small to see, or the river was changing anyway in a way that could explain the difference.
 - Steps that arrive when a group is due belong to it, even if it can't be checked, and aren't listed as unmatched. A group that's spread over time takes those within half the spacing of it. But rule 11 comes first: if nothing was due in an outage, a step across it is listed if it goes the wrong way for the group, or is plainly more than the group accounts for.
 - A group that isn't on time by the rule for stages in README.md gives up its steps. Unless they explain a clock mistake, they're listed as unmatched.
-- A change across an outage, or under way at the edge of one of any length, belongs to any movement that was due in that outage, give or take the time tolerance, whatever its size or direction.
+- A change in an outage belongs to a movement that was due in it whatever its size or direction, and even if that's a gate's first row.
 - A movement starts from the gate's last logged opening, so after a missing or false entry the next one may be contradicted too.
+- A gate that's always out by a notch or two isn't suspect, since rounding can err the same way every time. So on a coarse gauge, a gate that passes 15% too little is found only by movements of more than 16 notches.
 - Gates that are moved together are assessed together, and listed as a set only if the set is suspect.

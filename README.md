@@ -45,6 +45,23 @@ Readings can't always show the notch. In these cases give `--min-step`, which re
 - **None is found,** or too small a one, if the record is too short or steady to have three such changes, if finer readings are mixed in, or if the notch is always over a tenth of the flow and not in the last digit. A stage gauge's is also too small at flows well above the highest that shows it. A waver may then be taken for a movement.
 - **Too large a one is found** if the gauge never wavers and the gates make three like changes of under a tenth of the flow, or if it only ever moves by several notches. A stage gauge's is also too large at flows well below the lowest that shows it. A small movement may then be missed.
 
+## A change in an outage
+A step may reach across an outage whose listed length is 3h or less. It's one step, at its whole size, timed where half had passed on a straight line across the gap. If it's unmatched, it's listed as uncertain, with exit code 1, and it may explain a clock mistake. **A longer outage can still hide a movement.**
+
+Noise, two notches, or a drift that goes on on both sides is no step there. But a drift may be listed if another change hides it on one side, or a coarse gauge doesn't show it there. And noise that looks like a drift can hide a change of a few times its own size.
+
+A change across an outage, or under way at the edge of one of any length, belongs to any movement that was due in that outage, give or take the time tolerance. It isn't listed, and the movement stays impossible to check.
+
+## A gate that's moved by stages
+Take a group whose movements all go one way, and whose change shows as steps, which means that they add up to it within a quarter. It's on time only if half of that change passes the gauge between when two of its entries are due, give or take the time tolerance. They're the entry that brings it to a third of its total or more, and the one that takes it past two thirds. Otherwise it's contradicted, with its likely clock mistake. The time from a group's first entry to its last doesn't widen the time tolerance.
+
+**A long or mixed group may still be an hour out and be confirmed.**
+
+## A slow river
+If you give no `--window`, it's 30m. But if logged changes then usually take 2h or more to pass the gauge, leaving out each group's own length, you get the report that `--window 2h` would give, with a line that says so. The time tolerance that was first found is kept, since the wider one hides slips of an hour. A `--window` that you give is always used.
+
+"Usually" is the median, and a change is timed from the reading before a tenth of its step to the one at nine tenths. So an hourly gauge often counts as slow. The rule has a limit: it widens the window only to 2h, and it sees only the part of a change that stood out at 30m, and only if a travel time was found. On a river that's slower still, noisy or never at rest, true entries may be contradicted and sound gates blamed. Give a wider `--window` then.
+
 ## How it judges
 1. The tables give each movement's expected change, by straight lines between their rows.
 2. The side stream is subtracted, and steps are found in what's left. A step has to beat the gauge's noise at that flow, two notches and 2% of its flow (`--min-step`).
@@ -54,7 +71,11 @@ Readings can't always show the notch. In these cases give `--min-step`, which re
 6. A contradicted entry is a likely clock mistake if a matching step lies within 3 hours (`--max-shift`), or 12 or 24 hours away.
 7. A gate is suspect if three or more of its changes, and three in four, are over 10% out the same way (`--gate-tolerance`), or if four in a row are, and noise can't explain it.
 
-One travel time serves the whole run, so check seasons of high and low water separately, or widen `--time-tolerance`. If a change takes hours to pass the gauge, widen `--window`, or a sound gate may seem weak. An unlogged movement that arrives in an outage isn't found, however short the outage is. Runoff that no gauge measures can look like an unlogged movement, or now and then contradict a true entry. If every gate is out by the same share, suspect the gauge.
+One travel time serves the whole run, so check seasons of high and low water separately, or widen `--time-tolerance`. Runoff that no gauge measures can look like an unlogged movement, or now and then contradict a true entry. If every gate is out by the same share, suspect the gauge.
+
+Two other things can contradict a true entry:
+- **A gap that `--allow-gap` bridges** is no outage, and the river is drawn straight across it.
+- **A wrong travel time.** Two agreeing changes can be enough for an estimate, so a short, busy log with many outages may get a wrong one. So may a log of nothing but stages that each make a step of their own. Give `--travel` if you know it.
 
 ## What's proved
 These hold whenever the comparison finishes, and the command is proved to hand its result to the report unchanged. "The river" is the gauge's flow after subtracting the side stream and smoothing, and "the noise" and "a notch" are the program's estimates. So is the travel time, which says when a movement was due, unless you give it.
@@ -67,21 +88,23 @@ These hold whenever the comparison finishes, and the command is proved to hand i
 **Outages**
 - Nothing is contradicted, or confirmed, unless the readings from the gauge's file cover the time when it was due, give or take the time tolerance. Stuck readings don't count, and no gap in the rest may be over both `--allow-gap` and one and a half times their usual interval. Blank and stuck rows can't stretch that interval past an hour, though measuring the rows' own interval is only tested.
 - No reading of a stuck run is believed, from either gauge. The river has no reading where the side stream's gauge was out by that same rule.
+- A step that no group takes is set aside only if a movement was due in one of its outages, give or take the time tolerance, and then it's never unmatched. Finding which outages a step crosses or was under way at is only tested. So is that a short outage hides no large movement, and that a step across one contradicts nothing.
 - Keeping the good readings, spotting a frozen gauge, and that the report is the same as for blanks, are only tested.
 
 **Verdicts**
 - A group's measured change takes in all of its own steps and no other step. On a calm river it's the whole change while the group was due. Calm means that the gauge was working, no other step was passing, and the river wasn't going the same way both before and after. Otherwise it's the change over a part of that time, which may be empty if the group has no steps, or there's no measurement. The reservoir's part is taken out if the whole group was measured, and its size is only tested. A lone movement has no such part, so its measured change is the river's own.
 - A group is confirmed exactly if it has an expected and a measured change, the river went that way by more than the noise, the two agree within the tolerance or the noise, and a still river wouldn't have agreed too. The tolerance is a share of the group's change, or of one of its movements that's larger.
 - A group is contradicted only if the two differ by more than both the tolerance and the noise. On a calm river it then always is, provided that it's of three notches or more or the river beat the noise, and that none of its own steps was unusually slow.
+- Stages whose own steps add up to the measured change, within a quarter, are confirmed only if half of those steps' change passed between the two entries that the rule names, give or take the time tolerance. Which groups count as stages, working out when half passed, and contradicting those that are off time are only tested.
 - No change of two notches or less confirms a group, no difference that small contradicts one, and such a movement is too small to see if the river changed no more.
-- Nothing is checked without a travel time, and one that you give is used.
+- Nothing is checked without a travel time, and one that you give is used. So is a `--window` that you give.
 
 **Steps and gates**
-- Each step that's found is used exactly once: it's paired with one group, explains one clock mistake, or is unmatched. No two steps overlap, and none is as small as two notches. That a large change is found as a step, even one of five notches, is only tested.
+- Each step that's found is used exactly once: it's paired with one group, is set aside for an outage, explains one clock mistake, or is unmatched. No two steps overlap, and none is as small as two notches. That a large change is found as a step, even one of five notches, is only tested.
 - A clock mistake is only given for movements of a contradicted group, and a group has at most one. The search gives none beyond `--max-shift` but those of 12 or 24 hours, all give or take the time tolerance.
 - A gate, or a set of gates, is suspect only if three or more checked changes by just those gates were out the same way, by more than the tolerance and two notches. No group counts twice. That a faulty gate is found is only tested.
 
 ## What's only tested
-Reading the files and options, subtracting the side stream, smoothing, the noise, the notch, the travel time, finding clock mistakes, choosing between the times and the rows, the report's text and the exit code. The tests use a simulated valley and simulated coarse gauges, where the truth is known, and ten years of five-minute readings, which take about a second. No real dam's records have been tried.
+Reading the files and options, subtracting the side stream, smoothing, the noise, the notch, the travel time and its tolerance, spotting a slow river, finding clock mistakes, choosing between the times and the rows, the report's text and the exit code. The tests use a simulated valley and simulated coarse gauges, where the truth is known, and ten years of five-minute readings, which take about a second. A slow river is compared twice, and takes about two. No real dam's records have been tried.
 
 Arithmetic, indexes and the order of readings are checked as it runs, so a fault in those stops it with exit code 101.
