@@ -10,6 +10,7 @@ pub fn Step.spans_outage(self) -> Bool {
   @outages.any(outage => @extent.start <= outage.start and outage.end <= @extent.end)
 }
 
+// Every step in the river. `audit` makes the two calls itself, since it needs the pieces too.
 pub fn find_steps(river: River) -> List<Step> {
   claim are_in_order(result)
   claim every step in result { step.size.abs() > 2 * river.notch(step.extent) }
@@ -39,6 +40,7 @@ pub fn bridge(river: River, pieces: [Step]) -> List<Step> {
   steps + steps_across(river, Period { start, end: Int.max_value() })
 }
 
+// The steps in those parts of the period that have a short outage.
 fn steps_across(river: River, period: Period) -> List<Step> {
   claim are_in_order(result) and lie_within(result, period.start, period.end)
   claim every step in result { step.size.abs() > 2 * river.notch(step.extent) }
