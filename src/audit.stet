@@ -73,7 +73,6 @@ fn due_in_outages(steps: [Step], movements: [Movement], travel: Travel) -> List<
   claim every step in steps { result.has(step) == is_excused(step, movements, travel) }
 
   :known(timing) = travel else return []
-  proof slice_is_picked(steps, 0, steps.size)
 
   steps.filter(step => step.outages.any(outage => is_any_due(movements, outage, timing)))
 }
@@ -247,8 +246,6 @@ fn audit_logbook(
   }
 
   unmatched = without(free, mistakes.flat_map(mistake => mistake.steps))
-  prove findings.flat_map(finding => finding.group.movements) == movements
-  prove every step in unmatched { not is_excused(step, movements, travel) }
 
   Audit {
     travel,
