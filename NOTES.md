@@ -1,15 +1,15 @@
 # Notes
 
 ## Open questions
-- Does rule 11's "due then" cover the whole time from a group's first entry to its last? Here it may. An unlogged movement in an outage between two of a group's own steps, or during a mixed group or one with no estimate, goes to that group, which is impossible to check.
-- Is the time before the first reading, or after the last, an outage? Here it isn't, since the report doesn't list it as one. So the tail of a logged movement that was due just before the record begins is listed as uncertain.
+- May a step that left the dam while an outlet's flow was unknown explain a clock mistake? Here it may, as a step across an outage does. The entry stays contradicted, but the step isn't then listed as uncertain, and its size counts for or against the gate.
+- Can several gate entries that share a group with a release be one clock mistake? Here they can, if the river agrees with the releases alone, just as they could with no release beside them.
 
 ## Rules that must always hold
 1. Every movement that I logged is classed exactly once: confirmed, contradicted or impossible to check.
 2. Movements too close together to tell apart get one verdict, as a group.
 3. No flow is estimated for an opening or a level beyond my tables.
 4. A gauge outage never confirms or contradicts my log, and a gauge that's stuck by the rule in README.md is out.
-5. A movement is confirmed only if the river really moved that way, by about that much, once the side stream's and the reservoir's parts are taken out. A lone movement's measured change is the river's own.
+5. A movement is confirmed only if the river really moved that way, by about that much, once the side stream's and the reservoir's parts are taken out. A group goes by its total, with any release changes in it. A lone movement's measured change is the river's own.
 6. One step in the river never accounts for two different things.
 7. A gate isn't blamed for one or two odd movements.
 8. A stuck run gives the same report as those readings left blank. There are two exceptions, both about a later run:
@@ -17,13 +17,17 @@
    - A run that's frozen only when the stuck readings just before it are counted stays out.
 9. A gauge that wavers or drifts by a notch or two never gives an unmatched step, and never confirms or contradicts my log. That holds for the side stream's too, wherever the readings show the notch by the rule in README.md, and unless I give `--min-step`.
 10. A large unlogged movement or false entry is still caught on a coarse gauge. On an otherwise steady river five notches are large enough, if they beat the noise, and within the limits in README.md.
-11. On an otherwise steady river, an outage of three hours or less never hides a large unlogged movement, unless a logged one was due then.
+11. On an otherwise steady river, an outage of three hours or less never hides a large unlogged movement, unless a logged one or a release change was due then. "Due then" may cover the whole time from a group's first entry to its last.
+12. A release never confirms my log by itself: gate entries that share its group are confirmed only if the river disagrees with the releases alone.
+13. Nothing is confirmed or contradicted while an outlet's flow is unknown.
+14. Without `--releases`, nothing about releases changes a report.
 
 ## Other rules
 - A shut gate needs rows in the tables, since assuming that it passes nothing would be an estimate beyond them.
 - A movement that the river shows at the wrong time, or at the wrong size, is contradicted. The report gives the likely clock mistake or the weak gate beside that.
 - A row that repeats a gate's opening is counted but not classed, so that routine rounds don't chain real movements into one group. A gate's first row is classed, as impossible to check.
 - A gap of more than one and a half times a file's usual interval is an outage, unless `--allow-gap` covers it. That's the interval between its readings, leaving out blank and stuck ones. But it's at most an hour, unless the file's rows are usually as far apart. Levels may always be 48 hours apart. An outage of the side stream's gauge counts as the river's: the river's readings in it are taken as blank.
+- The time before the first reading, or after the last, is no outage. So the tail of a logged movement that was due just before the record begins is listed as uncertain.
 - Rows may be in any order. The log is read from the bottom up if its first row is later than its last, and its times mostly fall. Entries with the same time keep the order that they're read in. If the log's rows and times disagree, the times are followed, unless the rows' order explains more of the river with fewer faults. The report then says so.
 - Two different values for one reading, or for one cell of a table, are refused. So is a time with no offset that a clock change skipped or repeated.
 - Numbers are kept to six places, and must be within a billion of 0. A level of -999 or less means no reading.
@@ -36,3 +40,9 @@
 - A movement starts from the gate's last logged opening, so after a missing or false entry the next one may be contradicted too.
 - A gate that's always out by a notch or two isn't suspect, since rounding can err the same way every time. So on a coarse gauge, a gate that passes 15% too little is found only by movements of more than 16 notches.
 - Gates that are moved together are assessed together, and listed as a set only if the set is suspect.
+- Release changes are grouped, help to estimate the travel time and take steps as movements do. They aren't counted as movements, and are never clock mistakes. Nor is an entry that a release hides.
+- An entry in a group with a release change never counts for or against a gate, unless a clock mistake moves it out.
+- If an outlet has both a number and a blank, a negative or a word at one time, the number stands. A mistyped number such as `1o.5` is refused, as in a gauge's file.
+- An outlet may share its name with a gate that's in the tables but not in the log. That table isn't used for it.
+- A group near a time when an outlet's flow is unknown has "?" as measured, even if a gap in another file is named. It still takes its steps, and still has a say in the travel time. With no travel time there's no spacing, so the travel time is what's named.
+- The log begins with its first gate entry, however early the releases do.
