@@ -86,6 +86,43 @@ test "a table can't have a negative flow, or two flows for one cell" {
   expect read_tables("gate,opening,level,flow\nA,1,5,10\n{row}\n") fails BadLine { line: 3, .. }
 }
 
+// Each row is given without its date. The log has a gate named A.
+fn outlets_in(rows: [Str]) -> List<Outlet> {
+  log = read_log("time,gate,opening\n1970-01-01 00:00,A,1\n", utc())
+  read_outlets("time,outlet,flow\n{rows.map(row => "1970-01-01 {row}\n").join("")}", log, utc())
+}
+
+test "each outlet's rows are sorted, and those with no flow are kept" {
+  missing = each("", "Off", "-1")
+  turbine = [MeterRow { line: 4, time: 0, flow: 0 }, MeterRow { line: 2, time: 60, flow: none }]
+  expect outlets_in(["00:01,Turbine,{missing}", "00:00,Bypass,2", "00:00,Turbine,0"]) == [
+    Outlet { name: "Turbine", rows: turbine },
+    Outlet { name: "Bypass", rows: [MeterRow { line: 3, time: 0, flow: 2 * unit }] },
+  ]
+}
+
+test "an outlet needs a name that no logged gate has, and one number for each time" {
+  (row, message) = each(
+    ("00:01,,3", "the outlet has no name"),
+    ("00:01,A,", `"A" is the name of a gate in the log`),
+    ("00:00,T,4", "this row disagrees with line 3"),
+    ("00:01,T,1o.5", `"1o.5" isn't a number between -1e9 and 1e9`),
+  )
+  _ = outlets_in(["00:00,T,", "00:00,T,3", row]) catch e {
+    expect e == BadLine { line: 4, message }
+    return
+  }
+
+  panic("it wasn't refused")
+}
+
+test "an outlet's number may be repeated, and stands against a blank of the same time" {
+  other = "00:00,T,{each("3.0", "", "-999")}"
+  for outlets in [outlets_in(["00:00,T,3", other]), outlets_in([other, "00:00,T,3"])] {
+    expect outlets[0].rows.map(row => row.flow) == [some(3 * unit)]
+  }
+}
+
 test "a damaged file is read or refused, and never panics" (position: u8, byte: u8) {
   var bytes = copy "time,gate,opening,level,flow\n2026-05-04 12:00,A,1.5,100,1e2\n".bytes
   bytes[Int(position) % bytes.size] = byte
@@ -93,4 +130,5 @@ test "a damaged file is read or refused, and never panics" (position: u8, byte: 
   _ = read_log(text, utc()) catch BadLine(_) {}
   _ = read_tables(text) catch BadLine(_) {}
   _ = read_readings(text, :flow, utc()) catch BadLine(_) {}
+  _ = read_outlets(text.replace("gate", "outlet"), [], utc()) catch BadLine(_) {}
 }
