@@ -6,8 +6,9 @@ import tzdata
 import zone { Zone }
 import ./audit { Criteria, audit }
 import ./frozen { believed, has_good_readings }
-import ./inputs { read_log, read_readings, read_tables }
+import ./inputs { Entry, read_log, read_outlets, read_readings, read_tables }
 import ./movements { Dam }
+import ./releases { Releases }
 import ./report { report }
 import ./river { River, Sensitivity, SideStream, slow_window, usual_window }
 import ./series { Recording, Series }
@@ -30,6 +31,8 @@ data Options {
   gauge: cli.File,  // the river, as CSV with time,flow
   side: cli.File?,  // a side stream that joins above the gauge, as CSV with time,flow
   side_travel: Length = 0s,  // how long the side stream takes to reach the gauge
+  releases: cli.File?,  // turbines and other metered outlets, as CSV with time,outlet,flow
+  release_step: Flow = 0,  // don't count a change in an outlet's flow of up to this size
   zone: Text = "UTC",  // the zone of the report, and of times that have no offset
   travel: Length?,  // how long a change takes to reach the gauge, in place of the estimate
   max_travel: Length = 12h,  // the longest travel time to try
@@ -43,6 +46,7 @@ data Options {
 }
 
 Options is cli.Cli {
+  release_step as "--release-step FLOW",
   zone as "--zone NAME",
   flow_tolerance as "--flow-tolerance PERCENT",
   gate_tolerance as "--gate-tolerance PERCENT",
@@ -61,10 +65,14 @@ fn load<T: Owned>(file: cli.File, parse: fn(Str) -> T fails BadLine) -> T {
   }
 }
 
-fn load_dam(options: Options, local: Zone) -> Dam {
+fn load_dam(options: Options, log: [Entry], local: Zone) -> Dam {
   ratings = load(options.tables, text => read_tables(text))
   levels = load(options.levels, text => read_readings(text, :level, local))
-  Dam { ratings, levels: Series(levels, level_gap.seconds()) }
+  releases = options.releases.map(file => {
+    Releases(load(file, text => read_outlets(text, log, local)), options.release_step.units)
+  })
+
+  Dam { ratings, levels: Series(levels, level_gap.seconds()), releases }
 }
 
 fn load_readings(file: cli.File, local: Zone) -> Recording {
@@ -114,21 +122,21 @@ fn Options.criteria(self) -> Criteria {
 
 fn run(options: Options) -> u8 {
   // What's reported is what `audit` returned, so its claims are about the report's contents.
-  claim before report(reported, river, _, _) {
+  claim before report(reported, river, _, _, _) {
     last audit(_, _, audited, _) returned found
       and identical(found, reported)
       and identical(audited, river)
   }
 
   // Nothing is reported as confirmed or contradicted across an outage in the files that were read.
-  claim before report(reported, river, _, _) { reported.respects_outages(river) }
-  claim before report(_, river, _, _) {
+  claim before report(reported, river, _, _, _) { reported.respects_outages(river) }
+  claim before report(_, river, _, _, _) {
     any load_readings(file, _) returned readings {
       identical(file, options.gauge) and respects_gauge(river, readings, options)
     }
   }
 
-  claim before report(_, river, _, _) {
+  claim before report(_, river, _, _, _) {
     if options.side is some(side) {
       any load_readings(file, _) returned readings {
         identical(file, side) and respects_side(river, readings, options)
@@ -144,7 +152,7 @@ fn run(options: Options) -> u8 {
   local = tzdata.load(options.zone)
     else fail BadInput { message: "--zone: \"{options.zone}\" isn't a zone such as Europe/Oslo" }
   entries = load(options.log, text => read_log(text, local))
-  dam = load_dam(options, local)
+  dam = load_dam(options, entries, local)
   gauge = load_flow(options.gauge, options, local)
   side = options.side.map(file => {
     SideStream { flow: load_flow(file, options, local), travel: options.side_travel.seconds() }
@@ -161,7 +169,7 @@ fn run(options: Options) -> u8 {
     is_widened = true
   }
 
-  io.with_stdout(print => print(report(result, river, local, is_widened))) catch e {
+  io.with_stdout(print => print(report(result, river, local, is_widened, dam.releases))) catch e {
     return io.report(3, "gatelog: the report is incomplete: {e}")
   }
 

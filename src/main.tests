@@ -662,3 +662,33 @@ test "a river is slow if its logged changes take two hours, and not if an unlogg
     expect printed.contains(slow_notice) == (quarters == 8 and is_logged)
   })
 }
+
+// Each row of the log and of the releases is given without its date, which is the first of March.
+fn write_releases(entries: [Str], rows: [Str], gauge: Str) {
+  write_dam([])
+  logged = entries.map(entry => "2026-03-01 {entry}\n").join("")
+  write_file("log", "time,gate,opening\n{time_of(0)},A,1\n{logged}")
+  metered = rows.map(row => "2026-03-01 {row}\n").join("")
+  write_file("releases.csv", "time,outlet,flow\n2026-02-28 18:00,Turbine,0\n{metered}")
+  write_flows("gauge", spelled(gauge))
+}
+
+const with_releases = "{files} --releases releases.csv --travel 1h"
+
+test "release changes are counted just before the line on the river's readings" with scenarios {
+  (option, count) = each(("", 2), (" --release-step 1.5", 1))
+  with_tool(() => {
+    write_releases(["02:00,A,1"], ["04:00,Turbine,30", "05:00,Turbine,31.5"], "30x40")
+    expect run_command(with_releases + option).stdout
+      .contains("a gate's opening.\nRelease changes: {count}.\nThe river is known")
+  })
+}
+
+test "an outlet with a logged gate's name is refused, and so is a negative step" with scenarios {
+  with_tool(() => {
+    write_releases(["08:00,A,2"], ["08:00,A,30"], "30x29 50x8 80x20")
+    expect run_command(with_releases)
+      == refusal(`releases.csv: line 3: "A" is the name of a gate in the log`)
+    expect run_command("{files} --release-step -1").exit_code == 2
+  })
+}

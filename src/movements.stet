@@ -1,10 +1,11 @@
 // Works out what each entry in the log should have done to the river.
 import ./inputs { Entry }
 import ./rating { Rating }
+import ./releases { Releases }
 import ./series { Series }
 import ./units { Amount }
 
-pub data Dam { ratings: Map<Text, Rating>, levels: Series }
+pub data Dam { ratings: Map<Text, Rating>, levels: Series, releases: Releases? = none }
 
 pub table Unknown | reason: Str {
   first_entry     | "the gate's earlier opening isn't logged"
@@ -15,7 +16,9 @@ pub table Unknown | reason: Str {
 
 pub type Expected = change(Int) | unknown(Unknown)
 
-pub data Movement { entry: Entry, previous: Amount?, expected: Expected }
+// A release change moves the river as a gate does, so it's a Movement too. Its entry has the outlet
+// as its gate, and its openings are flows.
+pub data Movement { entry: Entry, previous: Amount?, expected: Expected, is_release: Bool = false }
 
 // A repeat only restates a gate's opening, as on a daily round, so it isn't a movement.
 pub data Logbook { movements: List<Movement>, repeats: List<Entry> }

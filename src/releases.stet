@@ -1,4 +1,6 @@
 // Turbines, bypasses and other outlets whose flow is metered.
+import ./inputs { Entry }
+import ./movements { Expected, Movement }
 import ./units { Amount, Seconds }
 
 // The flow holds until the outlet's next row. It's none if it isn't known.
@@ -6,3 +8,39 @@ pub data MeterRow { line: Int, time: Seconds, flow: Amount? }
 
 pub data Outlet { name: Text, rows: List<MeterRow> }
   where every i in 1..rows.size { rows[i - 1].time < rows[i].time }
+
+// A meter wavers by up to this share of its flow.
+const waver_percent = 2
+
+fn is_change(counted: Amount, flow: Amount, least_step: Int) -> Bool {
+  size = (flow - counted).abs()
+  100 * size > waver_percent * max(counted, flow) and size > least_step
+}
+
+// Each flow is compared with the last one that was counted, so that a slow ramp adds up.
+fn Outlet.changes(self, least_step: Int) -> List<Movement> {
+  var changes = List<Movement>(), counted: Amount? = none
+  for row in @rows {
+    if counted is some(previous) and row.flow is some(flow) {
+      if not is_change(previous, flow, least_step) { continue }
+      entry = Entry { line: row.line, time: row.time, gate: @name, opening: flow }
+      expected = Expected.change(flow - previous)
+      changes.push(Movement { entry, previous, expected, is_release: true })
+    }
+
+    counted = row.flow
+  }
+
+  changes
+}
+
+pub type Releases {
+  pub readonly outlets: List<Outlet>,
+  pub readonly changes: List<Movement>,  // In order of time, and then of line.
+}
+
+pub fn Releases.new(take outlets: List<Outlet>, least_step: Int) -> Releases {
+  var changes = outlets.flat_map(outlet => outlet.changes(least_step))
+  changes.sort_by(change => (change.entry.time, change.entry.line))
+  Releases { outlets, changes }
+}

@@ -6,6 +6,7 @@ import ./clocks { Mistake }
 import ./gates { Comparison, GateRecord, least_comparisons, usual_percent }
 import ./movements { Movement }
 import ./pairing { Finding }
+import ./releases { Releases }
 import ./river { River, slow_window }
 import ./series { Period }
 import ./steps { Step }
@@ -13,8 +14,14 @@ import ./units { Seconds, show_change, show_duration, show_exact }
 import ./verdict { Verdict }
 
 // `is_widened` says that the window was chosen for a slow river.
-pub fn report(audit: Audit, river: River, local: Zone, is_widened: Bool = false) -> Text {
-  var parts: List<Text> = [summary(audit, river, local)]
+pub fn report(
+  audit: Audit,
+  river: River,
+  local: Zone,
+  is_widened: Bool = false,
+  releases: Releases? = none,
+) -> Text {
+  var parts: List<Text> = [summary(audit, river, releases, local)]
   if is_widened {
     parts[0].add("Changes pass the gauge slowly, so --window is {show_duration(slow_window)}.\n")
   }
@@ -50,7 +57,7 @@ fn show_time(time: Seconds, local: Zone) -> Text {
   local.format("%F %H:%M", moment)
 }
 
-fn summary(audit: Audit, river: River, local: Zone) -> Text {
+fn summary(audit: Audit, river: River, releases: Releases?, local: Zone) -> Text {
   verdicts = audit.findings.flat_map(finding => finding.group.movements.map(_ => finding.verdict))
   confirmed = verdicts.count(verdict => verdict is :confirmed).with_commas()
   contradicted = verdicts.count(verdict => verdict is :contradicted(_)).with_commas()
@@ -66,6 +73,10 @@ fn summary(audit: Audit, river: River, local: Zone) -> Text {
     text.add(
       "Some logged times are out of order, and the order of the rows fits the river better.\n"
     )
+  }
+
+  if releases is some(metered) {
+    text.add("Release changes: {metered.changes.size.with_commas()}.\n")
   }
 
   points = river.flow.readings.points[..]

@@ -3,6 +3,7 @@ import ./curve { Curve, Point }
 import ./groups { Group }
 import ./inputs { Entry }
 import ./movements { Movement }
+import ./releases { MeterRow, Outlet }
 import ./river { River, Sensitivity }
 import ./series { Period, Recording, Series, usual_interval }
 import ./steps { Step }
@@ -35,6 +36,20 @@ pub fn movement(minutes: Int, change: Int, gate: Str = "A") -> Movement {
 // Each movement is given as its minute and its expected change.
 pub fn group_of(moves: [(Int, Int)]) -> Group {
   Group { movements: moves.map(((minutes, change)) => movement(minutes, change)) }
+}
+
+// Each row is given as its minute and its flow, where -1 isn't known.
+pub fn outlet(flows: [(Int, Int)], name: Str = "Turbine") -> Outlet {
+  rows = List.filled_by(flows.size, i => {
+    (minutes, flow) = flows[i]
+    MeterRow {
+      line: i + 2,
+      time: minutes * minute,
+      flow: if flow < 0 { none } else { flow * unit },
+    }
+  })
+
+  Outlet { name, rows }
 }
 
 pub fn sharp_step(minutes: Int, size: Int) -> Step {
