@@ -209,7 +209,9 @@ fn audit_logbook(
     result.travel is :known(it) and it.travel == given
   }
 
-  movements = logbook.movements.sorted_by(movement => movement.entry.time)
+  // The sort is stable, so a release change follows any gate entries of the same time.
+  var movements = logbook.movements + dam.release_changes()
+  movements.sort_by(movement => movement.entry.time)
   level_effects = dam.level_effects(movements)
 
   // How much the river blurs a change isn't known until the timing is, so a rough grouping is

@@ -45,6 +45,7 @@ spec fn Search.allows(self, shift: Int) -> Bool {
 }
 
 // The parts of a contradicted group that would explain it, if they had happened at another time.
+// A meter's clock is believed, so no release change is among them.
 fn Search.suspects(self, finding: Finding) -> List<Group> {
   claim every suspect in result {
     finding.verdict is :contradicted(_)
@@ -55,12 +56,19 @@ fn Search.suspects(self, finding: Finding) -> List<Group> {
   forecast = finding.group.forecast() else panic("what's contradicted has a forecast")
   measured = finding.measured else panic("what's contradicted was measured")
   var suspects = List<Group>()
-  if conflict is :no_change { suspects.push(finding.group) }
+  if conflict is :no_change and not finding.group.has_release() { suspects.push(finding.group) }
   if finding.group.movements.size == 1 { return suspects }
 
   threshold = @river.threshold(finding.group.delayed(@timing.travel))
   allowed = allowance(forecast, threshold, @tolerance)
-  for movement in finding.group.movements {
+  logged = finding.group.logged()
+  if finding.group.has_release()
+      and logged.size > 1
+      and (finding.group.released() - measured).abs() <= allowed {
+    suspects.push(Group { movements: logged })
+  }
+
+  for movement in logged {
     if movement.expected is :change(size) and (forecast.change - size - measured).abs() <= allowed {
       suspects.push(Group { movements: [movement] })
     }

@@ -1,4 +1,5 @@
-import ./samples { group_of, river_of, sharp_step }
+import ./movements { Movement }
+import ./samples { group_of, movement, release, river_of, sharp_step }
 import ./units { minute, unit }
 import ./verdict { Verdict }
 
@@ -70,4 +71,23 @@ test "any group that the river shows at another time is given just that shift" (
 test "an hour's slip is believed only within the largest shift" {
   expect shifts([unseen([(200, 20)])], [(135, 20)], max_shift: 60) == [(200, 65)]
   expect shifts([unseen([(200, 20)])], [(140, 20)], max_shift: each(0, 59)) == []
+}
+
+test "a release change is never a clock mistake, alone or with an entry" {
+  movements: List<Movement> = each([release(200, 30)], [movement(200, 20), release(200, 30)])
+  finding = Finding { group: Group { movements }, verdict: :contradicted(:no_change), measured: 0 }
+  expect shifts([finding], [(80, each(20, 30, 50))]) == []
+}
+
+test "of an entry and a release change, only the entry may be what's missing" {
+  (measured, found) = each((30, 1), (20, 0))
+  group = Group { movements: [movement(200, 20), release(200, 30)] }
+  finding = Finding { group, verdict: :contradicted(:too_little), measured: measured * unit }
+  expect shifts([finding], [(80, 50 - measured)]).size == found
+}
+
+test "several entries may be mistimed together, if the river shows just the release" {
+  group = Group { movements: [release(190, 30), movement(200, 20), movement(240, 20)] }
+  finding = Finding { group, verdict: :contradicted(:too_little), measured: 30 * unit }
+  expect shifts([finding], [(80, 20), (120, 20)]) == [(200, 120)]
 }

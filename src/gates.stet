@@ -127,11 +127,16 @@ spec fn Charge.rests_on(self, group: Group, measured: Int) -> Bool {
     )
 }
 
-// Whether it was checked, and none of its entries is put down to a clock mistake.
+// Whether it was checked, it has no release change, and none of its entries is put down to a clock
+// mistake.
 spec fn counts_as_logged(finding: Finding, mistakes: [Mistake]) -> Bool {
-  finding.verdict is not :uncheckable(_) and every mistake in mistakes {
-    every movement in finding.group.movements { movement.entry != mistake.group.movements[0].entry }
-  }
+  finding.verdict is not :uncheckable(_)
+    and not finding.group.has_release()
+    and every mistake in mistakes {
+      every movement in finding.group.movements {
+        movement.entry != mistake.group.movements[0].entry
+      }
+    }
 }
 
 // How many changes by just those gates were out that way.
@@ -193,6 +198,7 @@ fn compare(group: Group, measured: Int, river: River, travel: Seconds) -> Compar
 }
 
 // Each checked group with its measured change. A mistimed one is measured where it really arrived.
+// One with a release change is left out, since its meter could be what's wrong.
 fn measured_groups(findings: [Finding], mistakes: [Mistake]) -> List<(Group, Int)> {
   claim every charge: Charge {
     result.count(it => charge.rests_on(it.0, it.1)) == charge.grounds(findings, mistakes)
@@ -206,6 +212,7 @@ fn measured_groups(findings: [Finding], mistakes: [Mistake]) -> List<(Group, Int
     }
 
     if finding.verdict is :uncheckable(_)
+        or finding.group.has_release()
         or finding.group.movements.any(it => mistimed.has(it.entry)) {
       continue
     }
@@ -230,7 +237,7 @@ pub fn assess_gates(
 
   var by_gates = Map<List<Text>, List<Comparison>>()
   for finding in findings {
-    for movement in finding.group.movements { by_gates.put([movement.entry.gate], []) }
+    for movement in finding.group.logged() { by_gates.put([movement.entry.gate], []) }
   }
 
   prove every _, comparisons in by_gates { comparisons.size == 0 }

@@ -1,5 +1,5 @@
 import ./movements { Movement }
-import ./samples { group_of, movement, river_of }
+import ./samples { group_of, movement, release, river_of }
 import ./units { unit }
 
 // The way and the length of the discrepancy, if changes of 100 were measured like this.
@@ -98,4 +98,14 @@ fn changes_counted(moves: [(Int, Int)]) -> Int {
 test "a change near the noise says nothing of a gate, nor does what's left of opposite movements" {
   expect changes_counted([(0, 5)]) == 1 and changes_counted([(0, 4)]) == 0
   expect changes_counted([(0, 50), (5, 10)]) == 1 and changes_counted([(0, 50), (5, -10)]) == 0
+}
+
+test "an outlet has no record, and a group with a release change says nothing of a gate" {
+  findings = [0, 300, 600].map(minutes => {
+    group = Group { movements: [movement(minutes, 20), release(minutes, 30)] }
+    Finding { group, verdict: :contradicted(:too_little), measured: 30 * unit }
+  })
+
+  expect assess_gates(findings, [], river_of([(10, 50)]), 0, 10)
+    == [GateRecord { gates: ["A"], comparisons: [], discrepancy: none }]
 }

@@ -4,7 +4,7 @@ import ./series { Period }
 import ./statistics { mean_time }
 import ./units { Seconds }
 
-// One movement or more, in order of time.
+// One movement or more, in order of time. Any of them may be release changes.
 pub data Group {
   movements: List<Movement>,
   level_effect: Int = 0,  // How much the reservoir changed the flow between them.
@@ -12,6 +12,11 @@ pub data Group {
 
 pub fn Group.start(self) -> Seconds { @movements[0].entry.time }
 pub fn Group.end(self) -> Seconds { @movements[@movements.size - 1].entry.time }
+
+// The movements that come from the gate log.
+pub fn Group.logged(self) -> List<Movement> { @movements.filter(it => not it.is_release) }
+
+pub fn Group.has_release(self) -> Bool { @movements.any(it => it.is_release) }
 
 // When the movements would reach the gauge, if they took this long.
 pub fn Group.delayed(self, delay: Seconds) -> Period {
@@ -129,6 +134,11 @@ pub fn Group.forecast(self) -> Forecast? {
   }
 
   Forecast { change, largest: max(largest, change.abs()), time: mean_time(changes) }
+}
+
+// What the group's release changes come to by themselves.
+pub fn Group.released(self) -> Int {
+  @movements.sum(it => if it.is_release and it.expected is :change(size) { size } else { 0 })
 }
 
 pub fn Group.goes_one_way(self) -> Bool {

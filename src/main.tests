@@ -692,3 +692,46 @@ test "an outlet with a logged gate's name is refused, and so is a negative step"
     expect run_command("{files} --release-step -1").exit_code == 2
   })
 }
+
+test "a group lists its release changes by time, after any entries, and then by line"
+    with scenarios {
+  rows = ["01:00,Bypass,0", "08:00,Bypass,5", "08:00,Turbine,30", "07:50,Turbine,10"]
+  with_tool(() => {
+    write_releases(
+      ["08:00,A,2"],
+      rows + ["14:00,Turbine,20", "14:10,Turbine,0"],
+      "30x37 85x24 55x20",
+    )
+    result = run_command(with_releases)
+    expect result.stdout.starts_with("2 movements: 1 confirmed, 0 contra") and result.exit_code == 0
+    listed = result.stdout.lines().last_items(5).map(row => row.words().list().join(" "))
+    expect listed == [
+      "r6 2026-03-01 07:50 Turbine 0 -> 10 +10.0 group 1 release",
+      "3 2026-03-01 08:00 A 1 -> 2 +20.0 group 1 confirmed",
+      "r4 2026-03-01 08:00 Bypass 0 -> 5 +5.00 group 1 release",
+      "r5 2026-03-01 08:00 Turbine 10 -> 30 +20.0 group 1 release",
+      "group 1 in all +55.0 +55.0",
+    ]
+  })
+}
+
+test "a release change that was due in an outage takes the change in it" with scenarios {
+  (time, code) = each(("11:00", 0), ("22:00", 1))
+  with_tool(() => {
+    write_releases(
+      [],
+      ["{time},Turbine,20"],
+      each("25x41 -1x19 35x1 40x1 45x20", "25x47 -1x3 45x30"),
+    )
+    expect run_command(with_releases).exit_code == code
+  })
+}
+
+test "the log begins with its first entry, and not with a release change" with scenarios {
+  with_tool(() => {
+    write_releases([], ["02:00,Turbine,30"], "30x13 60x16 80x30")
+    write_file("log", "time,gate,opening\n2026-03-01 10:00,A,2\n")
+    expect run_command(with_releases).stdout
+      .contains("+20.0  a movement from before the log begins")
+  })
+}

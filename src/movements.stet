@@ -86,13 +86,20 @@ pub fn Dam.follow(self, entries: [Entry]) -> Logbook {
   Logbook { movements, repeats }
 }
 
+pub fn Dam.release_changes(self) -> [Movement] {
+  if @releases is some(metered) { metered.changes[..] } else { [] }
+}
+
 // How much the reservoir alone changed the dam's flow from each movement to the next. The movements
 // are in order of time. A gate adds nothing where its table or the level isn't known.
 pub fn Dam.level_effects(self, movements: [Movement]) -> List<Int> {
   var openings = Map<Text, Amount>(), effects = List<Int>()
   for i in 1..movements.size {
     (entry, next) = (movements[i - 1].entry, movements[i].entry)
-    if @ratings.has(entry.gate) { openings[entry.gate] = entry.opening }
+    if not movements[i - 1].is_release and @ratings.has(entry.gate) {
+      openings[entry.gate] = entry.opening
+    }
+
     (before, after) = (@levels.at(entry.time), @levels.at(next.time))
     by_gate = openings.filter_map((gate, opening) => {
       rating = @ratings[gate]

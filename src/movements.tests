@@ -1,6 +1,6 @@
 import ./curve { Point }
 import ./inputs { read_tables }
-import ./samples { series_from }
+import ./samples { release, series_from }
 import ./units { unit }
 
 // The reservoir rises from 100 to 120 in 200 seconds, and so passes the top of the table halfway.
@@ -44,4 +44,12 @@ test "only an entry with its own gate's latest opening is a repeat" {
 test "the reservoir's effect is at the openings that stood, and never beyond the tables" {
   logbook = follow([(0, "A", 2), (20, "B", 1), (50, "A", 1), (100, "A", 2), (150, "A", 0)])
   expect dam().level_effects(logbook.movements) == [4 * unit, 6 * unit, 5 * unit, 0]
+}
+
+test "a release change leaves the openings as they stood, even if a table has its outlet's name" {
+  change = release(1, 5)
+  named = Movement { ..change, entry: Entry { ..change.entry, gate: "A" } }
+  logged = follow([(0, "A", 2), (100, "A", 1)]).movements
+  expect dam().level_effects([logged[0], change, logged[1]]) == [12 * unit, 8 * unit]
+  expect dam().level_effects([named, logged[1]]) == [0]
 }

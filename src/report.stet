@@ -58,7 +58,7 @@ fn show_time(time: Seconds, local: Zone) -> Text {
 }
 
 fn summary(audit: Audit, river: River, releases: Releases?, local: Zone) -> Text {
-  verdicts = audit.findings.flat_map(finding => finding.group.movements.map(_ => finding.verdict))
+  verdicts = audit.findings.flat_map(finding => finding.group.logged().map(_ => finding.verdict))
   confirmed = verdicts.count(verdict => verdict is :confirmed).with_commas()
   contradicted = verdicts.count(verdict => verdict is :contradicted(_)).with_commas()
   uncheckable = verdicts.count(verdict => verdict is :uncheckable(_)).with_commas()
@@ -108,6 +108,7 @@ fn travel(audit: Audit) -> Text {
 }
 
 fn unmatched(audit: Audit, river: River, local: Zone) -> Text {
+  first_entry = audit.findings.flat_map(finding => finding.group.logged()).first()?.entry.time
   var rows = List<List<Text>>()
   for step in audit.unmatched {
     at_dam: Text = if audit.travel is :known(timing) {
@@ -120,14 +121,14 @@ fn unmatched(audit: Audit, river: River, local: Zone) -> Text {
       show_time(step.time, local),
       at_dam,
       show_change(step.size),
-      likely_cause(step, audit, river),
+      likely_cause(step, audit, river, first_entry),
     ])
   }
 
   table_of(["At the gauge", "At the dam", "Change", "What it may be"], rows, [:left, :left, :right])
 }
 
-fn likely_cause(step: Step, audit: Audit, river: River) -> Text {
+fn likely_cause(step: Step, audit: Audit, river: River, first_entry: Seconds?) -> Text {
   :known(timing) = audit.travel else return "unknown without a travel time"
   around = Period {
     start: step.extent.start - river.window(),
@@ -139,7 +140,7 @@ fn likely_cause(step: Step, audit: Audit, river: River) -> Text {
     return "natural, or several movements, as it took {show_duration(step.rise)}"
   }
 
-  if audit.findings.first() is some(first) and step.time - timing.travel < first.group.start() {
+  if first_entry is some(start) and step.time - timing.travel < start {
     return "a movement from before the log begins"
   }
 
@@ -219,12 +220,16 @@ fn show_verdict(verdict: Verdict) -> Text {
   }
 }
 
+fn show_line(movement: Movement) -> Text {
+  if movement.is_release { "r{movement.entry.line}" } else { "{movement.entry.line}" }
+}
+
 fn movement_cells(movement: Movement, local: Zone) -> List<Text> {
   entry = movement.entry
   previous: Text = if movement.previous is some(opening) { show_exact(opening) } else { "?" }
   expected: Text = if movement.expected is :change(size) { show_change(size) } else { "?" }
   opening = "{previous} -> {show_exact(entry.opening)}"
-  ["{entry.line}", show_time(entry.time, local), entry.gate, opening, expected]
+  [show_line(movement), show_time(entry.time, local), entry.gate, opening, expected]
 }
 
 // An effect of a hundredth of the change, or less, isn't worth a mention.
@@ -238,6 +243,7 @@ fn reservoir_note(finding: Finding) -> Text {
 fn movements(findings: [Finding], local: Zone) -> Text {
   var rows = List<List<Text>>(), groups = 0
   for finding in findings {
+    if finding.group.movements.all(movement => movement.is_release) { continue }
     measured: Text = if finding.measured is some(change) { show_change(change) } else { "?" }
     verdict = show_verdict(finding.verdict)
     if finding.group.movements is [only] {
@@ -247,7 +253,8 @@ fn movements(findings: [Finding], local: Zone) -> Text {
 
     groups += 1
     for movement in finding.group.movements {
-      rows.push(movement_cells(movement, local) + ["group {groups}", verdict])
+      shown: Text = if movement.is_release { "release" } else { verdict }
+      rows.push(movement_cells(movement, local) + ["group {groups}", shown])
     }
 
     total: Text = if finding.group.forecast() is some(sum) { show_change(sum.change) } else { "?" }

@@ -33,6 +33,10 @@ pub fn movement(minutes: Int, change: Int, gate: Str = "A") -> Movement {
   Movement { entry, previous: 0, expected: :change(change * unit) }
 }
 
+pub fn release(minutes: Int, change: Int) -> Movement {
+  Movement { ..movement(minutes, change, "Turbine"), is_release: true }
+}
+
 // Each movement is given as its minute and its expected change.
 pub fn group_of(moves: [(Int, Int)]) -> Group {
   Group { movements: moves.map(((minutes, change)) => movement(minutes, change)) }
