@@ -22,9 +22,9 @@ pub data Mistake {
   steps: List<Step>,
 }
 
-// Whether it's about some or all of the movements of this finding, which was contradicted.
+// Whether it's about some or all of the movements of this finding, which were contradicted.
 pub spec fn Mistake.explains(self, finding: Finding) -> Bool {
-  finding.verdict is :contradicted(_)
+  finding.entry_verdict() is :contradicted(_)
     and every movement in @group.movements { finding.group.movements.has(movement) }
 }
 
@@ -48,11 +48,11 @@ spec fn Search.allows(self, shift: Int) -> Bool {
 // A meter's clock is believed, so no release change is among them.
 fn Search.suspects(self, finding: Finding) -> List<Group> {
   claim every suspect in result {
-    finding.verdict is :contradicted(_)
+    finding.entry_verdict() is :contradicted(_)
       and every movement in suspect.movements { finding.group.movements.has(movement) }
   }
 
-  :contradicted(conflict) = finding.verdict else return []
+  :contradicted(conflict) = finding.entry_verdict() else return []
   forecast = finding.group.forecast() else panic("what's contradicted has a forecast")
   measured = finding.measured else panic("what's contradicted was measured")
   var suspects = List<Group>()

@@ -91,3 +91,10 @@ test "several entries may be mistimed together, if the river shows just the rele
   finding = Finding { group, verdict: :contradicted(:too_little), measured: 30 * unit }
   expect shifts([finding], [(80, 20), (120, 20)]) == [(200, 120)]
 }
+
+test "an entry that a release hides isn't called mistimed" {
+  group = Group { movements: [movement(200, 5), release(200, 40)] }
+  finding = Finding { group, verdict: :contradicted(:too_little), measured: 33 * unit }
+  expect shifts([finding], [(80, 5)]) == [(200, 120)]
+  expect shifts([Finding { ..finding, is_hidden: true }], [(80, 5)]) == []
+}

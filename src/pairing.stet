@@ -7,9 +7,20 @@ import ./series { Period }
 import ./steps { Step, are_in_order, are_picked_from, half_passed, joins_picks, slice_is_picked }
 import ./travel { Timing }
 import ./units { Seconds }
-import ./verdict { Obstacle, Percent, Sighting, Verdict, allowance, judge, tolerates }
+import ./verdict { Obstacle, Percent, Sighting, Verdict, allowance, are_hidden, judge, tolerates }
 
-pub data Finding { group: Group, verdict: Verdict, measured: Int? = none, steps: List<Step> = [] }
+pub data Finding {
+  group: Group,
+  verdict: Verdict,  // This is on the group's total, with any release changes.
+  measured: Int? = none,
+  steps: List<Step> = [],
+  is_hidden: Bool = false,  // Whether the total was checked, but says nothing of any gate entries.
+}
+
+// The verdict on each of the group's gate entries.
+pub fn Finding.entry_verdict(self) -> Verdict {
+  if @is_hidden { :uncheckable(:hidden) } else { @verdict }
+}
 
 // How far apart two changes have to be to show as two steps, if each takes `rise` to pass.
 pub fn resolution(river: River, rise: Seconds) -> Seconds {
@@ -313,9 +324,21 @@ fn weigh(
     unchecked(group, :outage)
   }
 
+  is_hidden = group.has_release()
+    and verdict is not :uncheckable(_)
+    and forecast is some(expected)
+    and sighting is some(seen)
+    and are_hidden(expected, group.released(), seen, tolerance)
   proof if own.first <= own.end { slice_is_picked(steps, own.first, own.end) }
 
-  finding = Finding { group, verdict, measured: sighting?.change, steps: steps[own.first..own.end] }
+  finding = Finding {
+    group,
+    verdict,
+    measured: sighting?.change,
+    steps: steps[own.first..own.end],
+    is_hidden,
+  }
+
   prove finding.is_truly_measured(river, steps, timing)
   prove finding.confirms_fairly(river, timing, tolerance)
   prove finding.contradicts_fairly(river, steps, timing, tolerance)

@@ -1,5 +1,5 @@
 import ./river { Sensitivity }
-import ./samples { group_of, quarter_hourly, river_of }
+import ./samples { group_of, movement, quarter_hourly, release, river_of }
 import ./steps { find_steps }
 import ./units { hour, minute, unit }
 
@@ -119,4 +119,38 @@ test "stages aren't timed by a step that shows only the last of them" {
   moves = List.filled_by(10, i => (120 + 30 * i, 5)) + [(420, 24)]
   finding = check(moves, spells)
   expect finding.verdict == :confirmed
+}
+
+// The verdict on an entry that's logged with a release change, on a river whose noise is about 2.
+fn beside_release(logged: Int, released: Int, measured: Int) -> Verdict {
+  river = river_of([(100, 12), (100 + measured, 12)])
+  group = Group { movements: [movement(120, logged), release(120, released)] }
+  timing = Timing { travel: hour, tolerance: 20 * minute, rise: 15 * minute }
+  check_group(group, river, find_steps(river), timing, 20).entry_verdict()
+}
+
+test "a release hides an entry that's within the group's allowance, whatever the river did" {
+  expect beside_release(10, 40, each(0, 40, 50, 60, 90)) == :uncheckable(:hidden)
+  expect beside_release(11, 40, 51) == :confirmed
+  expect beside_release(11, 40, 40) == :contradicted(:too_little)
+  expect beside_release(2, 4, 6) == :uncheckable(:hidden)
+}
+
+test "it also hides one if the river agrees both with the total and with the release alone" {
+  expect beside_release(20, 30, 39) == :contradicted(:too_little)
+  expect beside_release(20, 30, 40) == :uncheckable(:hidden)
+  expect beside_release(20, 30, 41) == :confirmed
+}
+
+test "a total that can't be checked keeps its own reason" {
+  expect beside_release(1, -1, 0) == :uncheckable(:too_small)
+}
+
+type Change = Int where -90 <= it <= 90
+
+test "a river that shows just the release never confirms an entry" (
+  logged: Change,
+  released: Change,
+) {
+  expect beside_release(logged, released, released) != :confirmed
 }

@@ -58,7 +58,8 @@ fn show_time(time: Seconds, local: Zone) -> Text {
 }
 
 fn summary(audit: Audit, river: River, releases: Releases?, local: Zone) -> Text {
-  verdicts = audit.findings.flat_map(finding => finding.group.logged().map(_ => finding.verdict))
+  verdicts =
+    audit.findings.flat_map(finding => finding.group.logged().map(_ => finding.entry_verdict()))
   confirmed = verdicts.count(verdict => verdict is :confirmed).with_commas()
   contradicted = verdicts.count(verdict => verdict is :contradicted(_)).with_commas()
   uncheckable = verdicts.count(verdict => verdict is :uncheckable(_)).with_commas()
@@ -217,6 +218,7 @@ fn show_verdict(verdict: Verdict) -> Text {
     :uncheckable(:outage) => "impossible to check: gauge readings are missing"
     :uncheckable(:too_small) => "impossible to check: the net change is too small to see"
     :uncheckable(:unsteady) => "impossible to check: the river was changing anyway"
+    :uncheckable(:hidden) => "impossible to check: a release hides it"
   }
 }
 
@@ -245,7 +247,7 @@ fn movements(findings: [Finding], local: Zone) -> Text {
   for finding in findings {
     if finding.group.movements.all(movement => movement.is_release) { continue }
     measured: Text = if finding.measured is some(change) { show_change(change) } else { "?" }
-    verdict = show_verdict(finding.verdict)
+    verdict = show_verdict(finding.entry_verdict())
     if finding.group.movements is [only] {
       rows.push(movement_cells(only, local) + [measured, verdict])
       continue

@@ -5,7 +5,7 @@ import ./notches { two_notches }
 
 pub type Verdict = confirmed | contradicted(Conflict) | uncheckable(Obstacle)
 pub type Conflict = no_change | wrong_way | too_little | too_much
-pub type Obstacle = no_forecast(Unknown) | no_travel_time | outage | too_small | unsteady
+pub type Obstacle = no_forecast(Unknown) | no_travel_time | outage | too_small | unsteady | hidden
 
 pub type Percent = Int where 0 <= it < 100
 
@@ -75,6 +75,14 @@ pub fn judge(forecast: Forecast, seen: Sighting, tolerance: Percent) -> Verdict 
   could_be_drift = min(seen.drift, 0) - allowed <= excess <= max(seen.drift, 0) + allowed
   if seen.is_disturbed or could_be_drift { return :uncheckable(:unsteady) }
   :contradicted(conflict(forecast.change, seen))
+}
+
+// Whether a group's gate entries are lost beside its release changes, which come to `released`.
+pub fn are_hidden(forecast: Forecast, released: Int, seen: Sighting, tolerance: Percent) -> Bool {
+  allowed = allowance(forecast, seen.threshold, tolerance)
+  (forecast.change - released).abs() <= allowed
+    or ((seen.change - forecast.change).abs() <= allowed
+      and (seen.change - released).abs() <= allowed)
 }
 
 fn conflict(expected: Int, seen: Sighting) -> Conflict {
