@@ -335,7 +335,7 @@ pub fn audit(entries: [Entry], dam: Dam, river: River, criteria: Criteria) -> Au
   by_time
 }
 
-// Whether the river disagrees with the log anywhere. What can't be checked doesn't count.
+// Whether the river disagrees with the log or the releases. What can't be checked doesn't count.
 pub fn Audit.has_discrepancies(self) -> Bool {
   @findings.any(finding => finding.verdict is :contradicted(_))
     or @gates.any(record => record.discrepancy is not none)

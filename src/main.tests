@@ -735,3 +735,68 @@ test "the log begins with its first entry, and not with a release change" with s
       .contains("+20.0  a movement from before the log begins")
   })
 }
+
+test "release changes take their steps, and help to estimate the travel time" with scenarios {
+  rows = [
+    "04:00,Turbine,40",
+    "05:00,Turbine,40.3",
+    "06:00,Turbine,39.6",
+    "09:00,Turbine,15",
+    "17:00,Turbine,45",
+    "21:00,Bypass,2",
+    "00:00+06:00,Bypass,2",
+  ]
+  with_tool(() => {
+    write_releases(["13:00,A,2"], rows, "30x21 70x20 45x16 65x16 95x24")
+    expect run_command("{files} --releases releases.csv") == saved_report("releases_alone")
+  })
+}
+
+fn expect_releases(name: Str, entries: [Str], rows: [Str], gauge: Str, code: u8, option: Str = "") {
+  with_tool(() => {
+    write_releases(entries, rows, gauge)
+    expect run_command(with_releases + option) == saved_report(name, code)
+  })
+}
+
+test "an entry and a release change are judged by their total" with scenarios {
+  rows = ["04:00,Turbine,30", "10:00,Turbine,50"]
+  expect_releases("with_release", ["04:00,A,2", "10:00,A,1"], rows, "30x21 80x44", 0)
+}
+
+test "a release hides a small entry, and not a large false one" with scenarios {
+  rows = ["04:00,Turbine,40", "10:00,Turbine,0"]
+  expect_releases("hidden_entry", ["04:00,A,1.25", "10:00,A,0.25"], rows, "30x21 70x24 30x20", 1)
+}
+
+test "releases that don't match the river are listed, and aren't clock mistakes" with scenarios {
+  rows = ["04:00,Turbine,30", "12:00,Turbine,70"]
+  expect_releases("wrong_releases", ["12:00,A,1.25"], rows, "30x29 60x24 80x20", 1)
+}
+
+test "such a row is enough for exit code 1, and its section needs a travel time" with scenarios {
+  with_tool(() => {
+    write_releases([], ["04:00,Turbine,30", "04:10,Turbine,40"], "30x60")
+    result = run_command(with_releases)
+    expect result.stdout.contains("r3  2026-03-01 04:00  Turbine     +40.0       0.0\n\n")
+    expect result.stdout.contains("nothing in the log: none") and result.exit_code == 1
+    untimed = run_command("{files} --releases releases.csv")
+    expect not untimed.stdout.contains("Releases that") and untimed.exit_code == 0
+  })
+}
+
+test "a clock mistake moves an entry out of a release's group, and then it counts" with scenarios {
+  expect_releases("late_by_release", ["08:00,A,2"], ["08:00,Turbine,30"], "30x29 50x8 80x20", 1)
+}
+
+test "a weak turbine doesn't get the gate that moves with it blamed" with scenarios {
+  entries = ["04:00,A,2", "09:00,A,1", "14:00,A,2"]
+  rows = [
+    "04:00,Turbine,30",
+    "09:00,Turbine,0",
+    "14:00,Turbine,30",
+    "15:00,Turbine,31",
+    "19:00,Turbine,29",
+  ]
+  expect_releases("weak_turbine", entries, rows, "30x21 72x20 30x20 72x28", 0, " --release-step 1")
+}

@@ -14,7 +14,8 @@ pub data Finding {
   verdict: Verdict,  // This is on the group's total, with any release changes.
   measured: Int? = none,
   steps: List<Step> = [],
-  is_hidden: Bool = false,  // Whether the total was checked, but says nothing of any gate entries.
+  // Whether the total was checked, but tells only of its releases, as it does if there's no entry.
+  is_hidden: Bool = false,
 }
 
 // The verdict on each of the group's gate entries.

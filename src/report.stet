@@ -33,6 +33,10 @@ pub fn report(
   if audit.travel is :known(_) {
     parts.push(section("Likely clock mistakes", clock_mistakes(audit.mistakes, local)))
     parts.push(section("Gates against their tables", gates(audit.gates, local)))
+    if releases is not none {
+      rows = mismatched_releases(audit.findings, local)
+      parts.push(section("Releases that don't match the river", rows))
+    }
   }
 
   parts.push(section("Outages of the gauge or the side stream's gauge", outages(river, local)))
@@ -194,6 +198,28 @@ fn standing(record: GateRecord, local: Zone) -> Text {
   if found.evidence.size == record.comparisons.size { return text }
   (first, last) = (found.evidence[0], found.evidence[found.evidence.size - 1])
   "{text}: {show_share(found.evidence)} from {show_time(first.time, local)} to {show_time(last.time, local)}"
+}
+
+// The groups whose total is contradicted, though none of their gate entries is.
+fn mismatched_releases(findings: [Finding], local: Zone) -> Text {
+  var rows = List<List<Text>>()
+  for finding in findings {
+    if not (finding.verdict is :contradicted(_) and finding.is_hidden) { continue }
+    first =
+      finding.group.movements.first_where(it => it.is_release) else panic("a release hid them")
+    forecast = finding.group.forecast() else panic("what's contradicted has a forecast")
+    measured = finding.measured else panic("what's contradicted was measured")
+    rows.push([
+      show_line(first),
+      show_time(first.entry.time, local),
+      first.entry.gate,
+      show_change(forecast.change),
+      show_change(measured),
+    ])
+  }
+
+  alignments: [Align; 5] = [:right, :left, :left, :right, :right]
+  table_of(["Line", "Time", "Outlet", "Expected", "Measured"], rows, alignments)
 }
 
 fn outages(river: River, local: Zone) -> Text {
