@@ -5,6 +5,7 @@ import ./groups { Group, are_by_time, are_cut_at_pauses, group_movements }
 import ./inputs { Entry }
 import ./movements { Dam, Logbook, Movement, repeats_in }
 import ./pairing { Finding, check_group, pairs_once, resolution, spacing, unchecked, watched }
+import ./releases { Releases }
 import ./river { River }
 import ./series { Period }
 import ./steps {
@@ -146,6 +147,8 @@ spec fn Audit.blames_fairly(self, river: River, tolerance: Percent) -> Bool {
 
 fn check_groups(
   groups: [Group],
+  releases: Releases?,
+  apart: Seconds,
   river: River,
   steps: [Step],
   travel: Travel,
@@ -166,8 +169,8 @@ fn check_groups(
   }
 
   claim every finding in result { are_picked_from(finding.steps, steps) }
-  claim if travel is :known(timing) and spacing(river, timing) returns apart {
-    every finding in result { finding.keeps_near(timing.travel, apart) }
+  claim if travel is :known(timing) and spacing(river, timing) returns least {
+    every finding in result { finding.keeps_near(timing.travel, least) }
   }
 
   :known(timing) = travel
@@ -177,7 +180,9 @@ fn check_groups(
   for group in groups {
     invariant every finding in findings { finding.is_fair(river, steps, timing, tolerance) }
 
-    findings.push(check_group(group, river, steps, timing, tolerance))
+    is_near_unknown =
+      releases is some(metered) and metered.are_unknown_near(group.delayed(0), apart)
+    findings.push(check_group(group, river, steps, timing, tolerance, is_near_unknown))
   }
 
   prove are_fair(findings, river, steps, travel, tolerance) by {
@@ -221,7 +226,8 @@ fn audit_logbook(
     find_travel(group_movements(movements, level_effects, rough), pieces, river, criteria.hints)
   apart = if travel is :known(timing) { spacing(river, timing) } else { rough }
   groups = group_movements(movements, level_effects, apart)
-  findings = check_groups(groups, river, steps, travel, criteria.flow_tolerance)
+  findings =
+    check_groups(groups, dam.releases, apart, river, steps, travel, criteria.flow_tolerance)
   proof flat_map_same(
     findings,
     finding => finding.group.movements,

@@ -800,3 +800,61 @@ test "a weak turbine doesn't get the gate that moves with it blamed" with scenar
   ]
   expect_releases("weak_turbine", entries, rows, "30x21 72x20 30x20 72x28", 0, " --release-step 1")
 }
+
+const meter_out: [Str; 2] = ["06:00,Turbine,", "10:00,Turbine,30"]
+
+test "nothing is checked while an outlet's flow is unknown, and a step then is uncertain"
+    with scenarios {
+  gauge = "30x26 50x11 80x12 60x24"
+  expect_releases("unknown_outlet", ["05:15,A,2", "11:00,A,1"], meter_out, gauge, 1)
+}
+
+const no_outlet_flow = "?  impossible to check: an outlet's flow isn't known\n"
+
+test "a false entry is spared just if it's less than the spacing from such a time" with scenarios {
+  (time, code) = each(("04:45", 1), ("04:46", 0), ("08:00", 0), ("11:14", 0), ("11:15", 1))
+  with_tool(() => {
+    write_releases(["{time},A,2"], meter_out, "30x73")
+    result = run_command(with_releases)
+    expect result.stdout.contains("Movements less than 1h15m apart")
+    expect result.exit_code == code and result.stdout.ends_with(no_outlet_flow) == (code == 0)
+  })
+}
+
+test "an outlet's flow is unknown before its first row, and after a last one that's blank"
+    with scenarios {
+  row = each("12:00,Bypass,0", "02:00,Turbine,Off")
+  with_tool(() => {
+    write_releases(["07:00,A,2"], [row], "30x33 50x40")
+    result = run_command(with_releases)
+    expect result.stdout.ends_with(no_outlet_flow) and result.exit_code == 0
+  })
+}
+
+test "gaps in the other files are named ahead of an outlet's" with scenarios {
+  (opening, gauge, reason) = each(
+    (2, "30x36 -1x1 50x36", "gauge readings are missing"),
+    (9, "30x73", "the opening or the level is beyond the gate's table"),
+  )
+  with_tool(() => {
+    write_releases(["08:00,A,{opening}"], meter_out, gauge)
+    expect run_command(with_releases).stdout.ends_with("?  impossible to check: {reason}\n")
+  })
+}
+
+test "a step is uncertain within the time tolerance of such a time, and missing readings come first"
+    with scenarios {
+  // The step leaves the dam at 08:07:30.
+  (blank, number, gauge, cause) = each(
+    ("08:27:30", "10:00", "30x37 60x36", "uncertain, as an outlet's flow isn't known"),
+    ("08:27:31", "10:00", "30x37 60x36", "an unlogged movement"),
+    ("06:00", "07:47:30", "30x37 60x36", "uncertain, as an outlet's flow isn't known"),
+    ("06:00", "07:47:29", "30x37 60x36", "an unlogged movement"),
+    ("06:00", "10:00", "30x36 -1x1 60x36", "uncertain, as readings are missing beside it"),
+  )
+  with_tool(() => {
+    write_releases([], ["{blank},Turbine,-1", "{number},Turbine,0"], gauge)
+    result = run_command(with_releases)
+    expect result.stdout.contains("+30.0  {cause}\n") and result.exit_code == 1
+  })
+}

@@ -261,12 +261,14 @@ pub proof fn pairs_once(findings: [Finding], steps: [Step], travel: Int, apart: 
   joins_picks(findings, finding => finding.steps, steps)
 }
 
+// `is_near_unknown` says that an outlet's flow is unknown too near the group for it to be judged.
 pub fn check_group(
   group: Group,
   river: River,
   steps: [Step],
   timing: Timing,
   tolerance: Percent,
+  is_near_unknown: Bool = false,
 ) -> Finding {
   proved require are_in_order(steps), group.start() <= group.end()
   proved require group.level_effect == group.reservoir_part()
@@ -287,6 +289,11 @@ pub fn check_group(
     step => not accounts_for(group, step, total, river, timing, tolerance),
   )
   finding = weigh(group, river, steps, own, timing, tolerance)
+  if is_near_unknown {
+    obstacle: Obstacle = if finding.measured is none { :outage } else { :unknown_outlet }
+    return Finding { group, verdict: unchecked(group, obstacle), steps: finding.steps }
+  }
+
   if not finding.is_mistimed(own, steps, river, timing) { return finding }
 
   // It gives up its steps, which may then show a clock mistake.

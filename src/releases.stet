@@ -1,6 +1,7 @@
 // Turbines, bypasses and other outlets whose flow is metered.
 import ./inputs { Entry }
 import ./movements { Expected, Movement }
+import ./series { Period }
 import ./units { Amount, Seconds }
 
 // The flow holds until the outlet's next row. It's none if it isn't known.
@@ -34,6 +35,13 @@ fn Outlet.changes(self, least_step: Int) -> List<Movement> {
   changes
 }
 
+// Whether the flow was unknown at any time after `start` and before `end`.
+fn Outlet.is_unknown_between(self, start: Seconds, end: Seconds) -> Bool {
+  begun = @rows.partition_point(row => row.time <= start)
+  if begun == 0 { return true }
+  @rows[begun - 1..@rows.partition_point(row => row.time < end)].any(row => row.flow is none)
+}
+
 pub type Releases {
   pub readonly outlets: List<Outlet>,
   pub readonly changes: List<Movement>,  // In order of time, and then of line.
@@ -43,4 +51,11 @@ pub fn Releases.new(take outlets: List<Outlet>, least_step: Int) -> Releases {
   var changes = outlets.flat_map(outlet => outlet.changes(least_step))
   changes.sort_by(change => (change.entry.time, change.entry.line))
   Releases { outlets, changes }
+}
+
+// Whether any outlet's flow was unknown at a time that's less than `margin` from the period.
+pub fn Releases.are_unknown_near(self, period: Period, margin: Seconds) -> Bool {
+  require period.start <= period.end, margin > 0
+
+  @outlets.any(outlet => outlet.is_unknown_between(period.start - margin, period.end + margin))
 }

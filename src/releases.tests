@@ -43,3 +43,36 @@ test "changes are in order of time, and then of line" {
   expect changes.map(it => (it.entry.time / minute, it.entry.gate[..]))
     == [(5, "Turbine"), (9, "Bypass"), (9, "Turbine")]
 }
+
+data Row { pause: Int where 1 <= it <= 4, is_known: Bool }
+
+data Asked {
+  start: Int where -3 <= it <= 25,
+  length: Int where 0 <= it <= 3,
+  margin: Int where 1 <= it <= 3,
+}
+
+fn outlet_of(rows: [Row]) -> Outlet {
+  outlet(List.filled_by(rows.size, i => {
+    (rows[..i + 1].sum(row => Int(row.pause)), if rows[i].is_known { 5 } else { -1 })
+  }))
+}
+
+test "a flow is unknown before the first row, and from a blank until the next number" (
+  files: [[Row; 6]; 2],
+  asked: Asked,
+) {
+  outlets = files.map(rows => outlet_of(rows))
+  period = Period { start: asked.start * minute, end: (asked.start + asked.length) * minute }
+
+  // Rows are on the minute, so the middle of each minute stands for all of it.
+  var is_unknown = false
+  for minutes in asked.start - asked.margin..asked.start + asked.length + asked.margin {
+    for metered in outlets {
+      latest = metered.rows.last_where(row => row.time <= minutes * minute + 30)
+      if latest is not some(MeterRow { flow: some(_), .. }) { is_unknown = true }
+    }
+  }
+
+  expect Releases(outlets, 0).are_unknown_near(period, asked.margin * minute) == is_unknown
+}

@@ -26,7 +26,7 @@ pub fn report(
     parts[0].add("Changes pass the gauge slowly, so --window is {show_duration(slow_window)}.\n")
   }
 
-  steps = unmatched(audit, river, local)
+  steps = unmatched(audit, river, releases, local)
   parts.push(section("Steps in the river that match nothing in the log", steps))
 
   // With no travel time nobody looked for these, so it would be wrong to say that there are none.
@@ -112,7 +112,7 @@ fn travel(audit: Audit) -> Text {
   }
 }
 
-fn unmatched(audit: Audit, river: River, local: Zone) -> Text {
+fn unmatched(audit: Audit, river: River, releases: Releases?, local: Zone) -> Text {
   first_entry = audit.findings.flat_map(finding => finding.group.logged()).first()?.entry.time
   var rows = List<List<Text>>()
   for step in audit.unmatched {
@@ -126,14 +126,20 @@ fn unmatched(audit: Audit, river: River, local: Zone) -> Text {
       show_time(step.time, local),
       at_dam,
       show_change(step.size),
-      likely_cause(step, audit, river, first_entry),
+      likely_cause(step, audit, river, releases, first_entry),
     ])
   }
 
   table_of(["At the gauge", "At the dam", "Change", "What it may be"], rows, [:left, :left, :right])
 }
 
-fn likely_cause(step: Step, audit: Audit, river: River, first_entry: Seconds?) -> Text {
+fn likely_cause(
+  step: Step,
+  audit: Audit,
+  river: River,
+  releases: Releases?,
+  first_entry: Seconds?,
+) -> Text {
   :known(timing) = audit.travel else return "unknown without a travel time"
   around = Period {
     start: step.extent.start - river.window(),
@@ -141,13 +147,17 @@ fn likely_cause(step: Step, audit: Audit, river: River, first_entry: Seconds?) -
   }
 
   if not river.flow.covers(around) { return "uncertain, as readings are missing beside it" }
+  left = step.time - timing.travel
+  if releases is some(metered)
+      and metered.are_unknown_near(Period { start: left, end: left }, timing.tolerance + 1) {
+    return "uncertain, as an outlet's flow isn't known"
+  }
+
   if step.rise > timing.rise + audit.spacing {
     return "natural, or several movements, as it took {show_duration(step.rise)}"
   }
 
-  if first_entry is some(start) and step.time - timing.travel < start {
-    return "a movement from before the log begins"
-  }
+  if first_entry is some(start) and left < start { return "a movement from before the log begins" }
 
   if step.size.abs() <= 2 * river.threshold(step.extent) {
     return "noise, or a small unlogged movement"
@@ -245,6 +255,7 @@ fn show_verdict(verdict: Verdict) -> Text {
     :uncheckable(:too_small) => "impossible to check: the net change is too small to see"
     :uncheckable(:unsteady) => "impossible to check: the river was changing anyway"
     :uncheckable(:hidden) => "impossible to check: a release hides it"
+    :uncheckable(:unknown_outlet) => "impossible to check: an outlet's flow isn't known"
   }
 }
 

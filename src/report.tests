@@ -12,7 +12,14 @@ test "every verdict is shown under its own class, in words that no other has" {
   contradicted = Conflict.all.map(conflict => show_verdict(:contradicted(conflict)))
   expect contradicted.all(text => text.starts_with("contradicted: "))
 
-  var obstacles: List<Obstacle> = [:no_travel_time, :outage, :too_small, :unsteady, :hidden]
+  var obstacles: List<Obstacle> = [
+    :no_travel_time,
+    :outage,
+    :too_small,
+    :unsteady,
+    :hidden,
+    :unknown_outlet,
+  ]
   for why in Unknown.all { obstacles.push(:no_forecast(why)) }
   uncheckable = obstacles.map(obstacle => show_verdict(:uncheckable(obstacle)))
   expect uncheckable.all(text => text.starts_with("impossible to check: "))

@@ -5,7 +5,15 @@ import ./notches { two_notches }
 
 pub type Verdict = confirmed | contradicted(Conflict) | uncheckable(Obstacle)
 pub type Conflict = no_change | wrong_way | too_little | too_much
-pub type Obstacle = no_forecast(Unknown) | no_travel_time | outage | too_small | unsteady | hidden
+
+pub type Obstacle =
+  | no_forecast(Unknown)
+  | no_travel_time
+  | outage
+  | too_small
+  | unsteady
+  | hidden
+  | unknown_outlet
 
 pub type Percent = Int where 0 <= it < 100
 
