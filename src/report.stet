@@ -52,8 +52,10 @@ fn section(title: Str, body: Str) -> Text {
 }
 
 // A table with no rows is left out, headings and all.
-fn table_of(headings: List<Text>, rows: List<List<Text>>, alignments: [Align] = []) -> Text {
-  if rows.is_empty() { "" } else { unicode.format_table([headings] + rows, alignments) }
+fn table_of(headings: List<Text>, take rows: List<List<Text>>, alignments: [Align] = []) -> Text {
+  if rows.is_empty() { return "" }
+  rows.insert(0, headings)
+  unicode.format_table(rows, alignments)
 }
 
 fn show_time(time: Seconds, local: Zone) -> Text {
