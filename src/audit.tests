@@ -2,7 +2,7 @@ import random
 import ./coarse { Coarse, Event, episode }
 import ./series { Period }
 import ./units { hour, minute, unit }
-import ./valley { Move, Valley, random_moves }
+import ./valley { Move, Valley, random_moves, random_turbine }
 import ./verdict { Verdict }
 
 fn Audit.verdict_on(self, line: Int) -> Verdict? {
@@ -393,4 +393,59 @@ test "however long a gate's stages take, they don't widen the time tolerance" (s
   result = valley.audit_log(valley.true_log(), Criteria { hints: Hints { travel } })
   :known(timing) = result.travel else panic("it was given")
   expect timing.tolerance == 20 * minute and not result.has_discrepancies()
+}
+
+type Pause = Int where 1 <= it <= 24
+
+fn with_turbine(seed: u64, longest_pause: Pause) -> Valley {
+  moves = random_moves(seed, 10, 0)
+  Valley { moves, turbine: random_turbine(seed, moves, longest_pause), travel: hour, seed }
+}
+
+test "however a turbine is run, a true log leaves nothing to report" (seed: u64, pause: Pause) {
+  valley = with_turbine(seed, pause)
+  result = valley.audit_log(valley.true_log(), an_hour_away)
+  expect not result.has_discrepancies()
+  expect result.findings.flat_map(it => it.group.logged().map(one => one.entry))
+    == valley.true_log()
+}
+
+test "and if no gate really moved, it confirms no entry" (seed: u64, pause: Pause) {
+  valley = with_turbine(seed, pause)
+  still = Valley { ..valley, moves: valley.moves.map(move => Move { ..move, to: move.from }) }
+  result = still.audit_log(valley.true_log(), an_hour_away)
+  expect result.findings.all(finding => finding.entry_verdict() != :confirmed)
+}
+
+test "what it does while its meter is out contradicts nothing" (
+  seed: u64,
+  pause: Pause,
+  gap: (u8, u8),
+) {
+  start = Int(gap.0) * 15 * minute
+  meter_outage = Period { start, end: start + (1 + Int(gap.1)) * 5 * minute }
+  valley = Valley { ..with_turbine(seed, pause), meter_outage }
+  result = valley.audit_log(valley.true_log(), an_hour_away)
+  expect result.contradicted() == []
+  for step in result.unmatched {
+    expect step.extent.start - hour <= meter_outage.end and step.extent.end - hour >= start
+  }
+}
+
+test "a weak gate is still named beside a turbine, and a sound one isn't" {
+  moves = random_moves(3, 20, 3 * hour)
+  valley = Valley { moves, turbine: random_turbine(3, moves, 12), share_of_b: 0.6 }
+  expect valley.audit_log(valley.true_log()).gates
+      .map(it => (it.gates.join("+"), it.discrepancy?.way))
+    == [("A", none), ("B", some(:less))]
+}
+
+test "an outlet that never changes leaves the audit as it was, whatever is wrong with the log" (
+  seed: u64,
+  shifts: [i8; 3],
+) {
+  valley = Valley { moves: random_moves(seed, 12, 0), seed }
+  var log = valley.true_log()
+  for i, shift in shifts { log[3 + 3 * i].time += Int(shift) * 6 * minute }
+  expect Valley { ..valley, turbine: [(0, 0)] }.audit_log(log) == valley.audit_log(log)
 }

@@ -5,6 +5,7 @@ import ./audit { Audit, Criteria, audit }
 import ./curve { Curve, Point }
 import ./inputs { Entry, read_tables }
 import ./movements { Dam }
+import ./releases { MeterRow, Outlet, Releases }
 import ./river { River, Sensitivity, SideStream }
 import ./samples { series_from }
 import ./series { Period, Series }
@@ -23,6 +24,8 @@ pub data Valley {
   lift: F64 = 0.0,  // How far the reservoir rises. Each unit adds a tenth to every gate's flow.
   filling: Period = Period { start: hour, end: 2 * hour },  // When it does.
   outages: List<Period> = [],
+  turbine: List<(Seconds, Int)> = [],  // Each time that it was set to a flow. It starts at 0.
+  meter_outage: Period? = none,        // When its meter's rows are blank.
   seed: u64 = 1,
 }
 
@@ -38,6 +41,18 @@ pub fn random_moves(seed: u64, count: Int, least_pause: Seconds) -> List<Move> {
   }
 
   moves
+}
+
+// A turbine that's changed by 10 or more, so many hours apart at most, until the last move.
+pub fn random_turbine(seed: u64, moves: [Move], longest_pause: Int) -> List<(Seconds, Int)> {
+  var rng = random.new(seed ^ 1), settings = List<(Seconds, Int)>(), time = 12 * hour, flow = 0
+  while time < moves[moves.size - 1].time {
+    flow = (flow + 10 * (1 + rng.below(6))) % 70
+    settings.push((time, flow))
+    time += (1 + rng.below(12 * longest_pause)) * 5 * minute
+  }
+
+  settings
 }
 
 // The first two entries give the starting openings, and each line's number is its position.
@@ -62,12 +77,39 @@ fn Valley.lift_at(self, time: Seconds) -> F64 {
   @lift * (F64(time - @filling.start) / F64(@filling.end - @filling.start)).clamp(0.0, 1.0)
 }
 
+// How much of a change that was made at one time has reached the gauge by another.
+fn Valley.arrived(self, made: Seconds, time: Seconds) -> F64 {
+  (F64(time - made - @travel) / F64(@ramp) + 0.5).clamp(0.0, 1.0)
+}
+
+fn Valley.from_turbine(self, time: Seconds) -> F64 {
+  var flow = 0.0, before = 0
+  for (made, after) in @turbine {
+    flow += F64(after - before) * @arrived(made, time)
+    before = after
+  }
+
+  flow
+}
+
+// The meter has a row every five minutes, from the day before the log begins.
+fn Valley.releases(self) -> Releases? {
+  (end, _) = try @turbine.last()
+  var rows = List<MeterRow>()
+  for time in -24 * hour..end + 48 * hour by 5 * minute {
+    flow = @turbine.last_where(it => it.0 <= time)?.1 else 0
+    is_out = @meter_outage is some(out) and out.start <= time < out.end
+    rows.push(MeterRow { line: rows.size, time, flow: if is_out { none } else { flow * unit } })
+  }
+
+  Releases([Outlet { name: "Turbine", rows }], 0)
+}
+
 fn Valley.from_dam(self, time: Seconds) -> F64 {
   var flow = 40.0 + 40.0 * @share_of_b
   for move in @moves {
-    arrived = (F64(time - move.time - @travel) / F64(@ramp) + 0.5).clamp(0.0, 1.0)
     share = if move.gate == "B" { @share_of_b } else { 1.0 }
-    flow += 20.0 * F64(move.to - move.from) * share * arrived
+    flow += 20.0 * F64(move.to - move.from) * share * @arrived(move.time, time)
   }
 
   flow * (1.0 + @lift_at(time - @travel) / 10.0)
@@ -79,7 +121,7 @@ pub fn Valley.river(self) -> River {
     // The side stream has a sudden spate every 31 hours, as large as a gate movement.
     stream = if time % (31 * hour) < 7 * hour { 40.0 } else { 10.0 }
     side.push(reading(time, stream))
-    flow = (@from_dam(time) + stream) * (1.0 + @noise * rng.normal())
+    flow = (@from_dam(time) + @from_turbine(time) + stream) * (1.0 + @noise * rng.normal())
     if not @outages.any(out => out.start <= time <= out.end) { gauge.push(reading(time, flow)) }
   }
 
@@ -93,5 +135,5 @@ pub fn Valley.audit_log(self, log: [Entry], criteria: Criteria = Criteria {}) ->
   times = [0, @filling.start, @filling.end, 10_000 * hour]
   points = times.map(time => reading(time, 9.0 + @lift_at(time)))
   levels = Series { readings: Curve { points }, max_gap: 10_000 * hour }
-  audit(log, Dam { ratings, levels }, @river(), criteria)
+  audit(log, Dam { ratings, levels, releases: @releases() }, @river(), criteria)
 }
