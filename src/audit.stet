@@ -87,12 +87,15 @@ fn is_any_due(movements: [Movement], outage: Period, timing: Timing) -> Bool {
   next.entry.time + timing.travel <= outage.end + timing.tolerance
 }
 
-// Every movement that has a verdict, as many times as it has one.
-spec fn Audit.classed(self) -> [Movement] { @findings.flat_map(finding => finding.group.movements) }
+// Every movement and release change, as many times as it's in a group.
+spec fn Audit.grouped(self) -> [Movement] { @findings.flat_map(finding => finding.group.movements) }
+
+// Every logged movement that has a verdict, as many times as it has one.
+spec fn Audit.classed(self) -> [Movement] { @grouped().filter(movement => not movement.is_release) }
 
 spec fn Audit.is_grouped(self) -> Bool {
   are_cut_at_pauses(@findings.map(finding => finding.group), @spacing)
-    and every i in 1..@classed().size { @classed()[i - 1].entry.time <= @classed()[i].entry.time }
+    and every i in 1..@grouped().size { @grouped()[i - 1].entry.time <= @grouped()[i].entry.time }
 }
 
 // Whether the river was being measured whenever a confirmed or a contradicted group was due.
@@ -114,13 +117,27 @@ spec fn Audit.steps(self) -> [Step] {
 
 // Whether an unpaired step is set aside just if a movement was due in its outage.
 spec fn Audit.excuses_fairly(self) -> Bool {
-  (every step in @in_outages { is_excused(step, @classed(), @travel) })
-    and every step in @unmatched { not is_excused(step, @classed(), @travel) }
+  (every step in @in_outages { is_excused(step, @grouped(), @travel) })
+    and every step in @unmatched { not is_excused(step, @grouped(), @travel) }
 }
 
-// Whether each verdict follows from what the river did. See fairness.stet.
+// Whether the group is less than `apart` from a time when an outlet's flow was unknown.
+spec fn is_near_gap(group: Group, releases: Releases?, apart: Int) -> Bool {
+  releases is some(metered) and metered.have_gap(group.start() - apart, group.end() + apart)
+}
+
+// Whether no such group is confirmed or contradicted, or even measured.
+pub spec fn Audit.respects_outlets(self, releases: Releases?) -> Bool {
+  every finding in @findings {
+    if is_near_gap(finding.group, releases, @spacing) { finding.is_withheld() }
+  }
+}
+
+// Whether each other verdict follows from what the river did. See fairness.stet.
 spec fn are_fair(
   findings: [Finding],
+  releases: Releases?,
+  apart: Int,
   river: River,
   steps: [Step],
   travel: Travel,
@@ -129,7 +146,9 @@ spec fn are_fair(
   opaque
 
   :known(timing) = travel else return findings.all(finding => finding.verdict is :uncheckable(_))
-  every finding in findings { finding.is_fair(river, steps, timing, tolerance) }
+  every finding in findings {
+    is_near_gap(finding.group, releases, apart) or finding.is_fair(river, steps, timing, tolerance)
+  }
 }
 
 spec fn are_punctual(findings: [Finding], river: River, travel: Travel) -> Bool {
@@ -157,7 +176,11 @@ fn check_groups(
   proved require are_in_order(steps), every group in groups { group.start() <= group.end() }
   proved require every group in groups { group.level_effect == group.reservoir_part() }
   claim result.map(finding => finding.group) == groups
-  claim are_fair(result, river, steps, travel, tolerance)
+  claim every finding in result {
+    if is_near_gap(finding.group, releases, apart) { finding.is_withheld() }
+  }
+
+  claim are_fair(result, releases, apart, river, steps, travel, tolerance)
   claim are_punctual(result, river, travel)
   claim every finding in result {
     if travel is :known(timing) {
@@ -178,18 +201,29 @@ fn check_groups(
 
   var findings = List<Finding>()
   for group in groups {
-    invariant every finding in findings { finding.is_fair(river, steps, timing, tolerance) }
+    invariant every finding in findings {
+      is_near_gap(finding.group, releases, apart)
+        or finding.is_fair(river, steps, timing, tolerance)
+    }
 
     is_near_unknown =
       releases is some(metered) and metered.are_unknown_near(group.delayed(0), apart)
     findings.push(check_group(group, river, steps, timing, tolerance, is_near_unknown))
   }
 
-  prove are_fair(findings, river, steps, travel, tolerance) by {
-    unfold are_fair(findings, river, steps, travel, tolerance) 1
+  prove are_fair(findings, releases, apart, river, steps, travel, tolerance) by {
+    unfold are_fair(findings, releases, apart, river, steps, travel, tolerance) 1
   }
 
   findings
+}
+
+// Taking the release changes out again leaves just the log's movements.
+proof fn leaves_logged(all: [Movement], logged: [Movement], changes: [Movement]) {
+  require is_permutation(all, logged + changes)
+  require every movement in logged { not movement.is_release }
+  require every change in changes { change.is_release }
+  claim is_permutation(all.filter(movement => not movement.is_release), logged)
 }
 
 fn audit_logbook(
@@ -201,13 +235,19 @@ fn audit_logbook(
   criteria: Criteria,
 ) -> Audit {
   proved require are_in_order(steps)
+  proved require every movement in logbook.movements { not movement.is_release }
   claim is_permutation(result.steps(), steps)
+  claim is_permutation(result.grouped(), logbook.movements + dam.release_changes())
   claim is_permutation(result.classed(), logbook.movements) and result.repeats == logbook.repeats
   claim not result.follows_rows
   claim result.is_grouped()
   claim result.respects_outages(river)
+  claim result.respects_outlets(dam.releases)
   claim result.excuses_fairly()
-  claim are_fair(result.findings, river, steps, result.travel, criteria.flow_tolerance)
+  claim are_fair(
+    result.findings, dam.releases, result.spacing, river, steps, result.travel,
+    criteria.flow_tolerance,
+  )
   claim are_punctual(result.findings, river, result.travel)
   claim result.blames_fairly(river, criteria.gate_tolerance)
   claim if criteria.hints.travel is some(given) {
@@ -235,6 +275,11 @@ fn audit_logbook(
     group => group.movements,
   )
 
+  proof leaves_logged(
+    findings.flat_map(finding => finding.group.movements),
+    logbook.movements,
+    dam.release_changes(),
+  )
   proof pairs_once(findings, steps, if travel is :known(timing) { timing.travel } else { 0 }, apart)
 
   unpaired = without(steps, findings.flat_map(finding => finding.steps))
@@ -298,14 +343,26 @@ pub fn audit(entries: [Entry], dam: Dam, river: River, criteria: Criteria) -> Au
   claim if result.follows_rows { result.repeats == repeats_in(written) }
   claim if not result.follows_rows { result.repeats == repeats_in(in_order_of_time(written)) }
 
+  // Each release change is in exactly one group, too.
+  claim is_permutation(result.grouped(), result.classed() + dam.release_changes())
+
   claim every movement in result.classed() {
     if movement.expected is :change(_) { dam.rates(movement) }
   }
 
   claim result.is_grouped()
   claim result.respects_outages(river)
+  claim result.respects_outlets(dam.releases)
   claim result.excuses_fairly()
-  claim are_fair(result.findings, river, find_steps(river), result.travel, criteria.flow_tolerance)
+  claim are_fair(
+    result.findings,
+    dam.releases,
+    result.spacing,
+    river,
+    find_steps(river),
+    result.travel,
+    criteria.flow_tolerance,
+  )
   claim are_punctual(result.findings, river, result.travel)
   claim result.blames_fairly(river, criteria.gate_tolerance)
 

@@ -16,6 +16,8 @@ pub spec fn Finding.is_fair(
     and @ignores_two_notches(river, timing)
 }
 
+pub spec fn Finding.is_withheld(self) -> Bool { @verdict is :uncheckable(_) and @measured is none }
+
 // Whether no step but these was passing the gauge during the period.
 spec fn has_only(period: Period, own: [Step], steps: [Step]) -> Bool {
   every step in steps {

@@ -144,6 +144,9 @@ fn run(options: Options) -> u8 {
     }
   }
 
+  // Nor while an outlet's flow is unknown, going by the releases that the report is given.
+  claim before report(reported, _, _, _, releases) { reported.respects_outlets(releases) }
+
   // A window that's given is always used.
   claim before River.new(_, _, sensitivity) {
     if options.window is some(given) { sensitivity.window == given.seconds() }

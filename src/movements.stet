@@ -42,7 +42,7 @@ fn Dam.expected(self, entry: Entry, previous: Amount?) -> Expected {
 }
 
 fn Dam.movement(self, entry: Entry, previous: Amount?) -> Movement {
-  claim result.entry == entry and result.previous == previous
+  claim result.entry == entry and result.previous == previous and not result.is_release
   claim if result.expected is :change(_) { @rates(result) }
 
   Movement { entry, previous, expected: @expected(entry, previous) }
@@ -65,6 +65,7 @@ pub spec fn repeats_in(entries: [Entry]) -> [Entry] {
 pub fn Dam.follow(self, entries: [Entry]) -> Logbook {
   claim is_permutation(result.movements.map(movement => movement.entry) + result.repeats, entries)
   claim result.repeats == repeats_in(entries)
+  claim every movement in result.movements { not movement.is_release }
   claim every movement in result.movements {
     if movement.expected is :change(_) { @rates(movement) }
   }

@@ -277,7 +277,11 @@ pub fn check_group(
   claim are_picked_from(result.steps, steps)
   claim if spacing(river, timing) returns apart { result.keeps_near(timing.travel, apart) }
   claim result.is_punctual(river, timing)
-  claim result.is_fair(river, steps, timing, tolerance)
+  claim if is_near_unknown {
+    result.is_withheld()
+  } else {
+    result.is_fair(river, steps, timing, tolerance)
+  }
 
   due = group.delayed(timing.travel)
   near = own_steps(steps, due, river, timing)

@@ -20,6 +20,8 @@ fn is_change(counted: Amount, flow: Amount, least_step: Int) -> Bool {
 
 // Each flow is compared with the last one that was counted, so that a slow ramp adds up.
 fn Outlet.changes(self, least_step: Int) -> List<Movement> {
+  claim every change in result { change.is_release }
+
   var changes = List<Movement>(), counted: Amount? = none
   for row in @rows {
     if counted is some(previous) and row.flow is some(flow) {
@@ -35,8 +37,18 @@ fn Outlet.changes(self, least_step: Int) -> List<Movement> {
   changes
 }
 
-// Whether the flow was unknown at any time after `start` and before `end`.
+// Whether the flow was unknown at any time after `start` and before `end`. It's unknown before the
+// first row, and from a row with no flow until the next one, or for good.
+spec fn Outlet.has_gap(self, start: Int, end: Int) -> Bool {
+  @rows.size == 0 or start < @rows[0].time or any i, row in @rows {
+    row.flow is none and row.time < end and (i == @rows.size - 1 or start < @rows[i + 1].time)
+  }
+}
+
 fn Outlet.is_unknown_between(self, start: Seconds, end: Seconds) -> Bool {
+  require start < end
+  claim result == @has_gap(start, end)
+
   begun = @rows.partition_point(row => row.time <= start)
   if begun == 0 { return true }
   @rows[begun - 1..@rows.partition_point(row => row.time < end)].any(row => row.flow is none)
@@ -46,6 +58,7 @@ pub type Releases {
   pub readonly outlets: List<Outlet>,
   pub readonly changes: List<Movement>,  // In order of time, and then of line.
 }
+  claim every change in @changes { change.is_release }
 
 pub fn Releases.new(take outlets: List<Outlet>, least_step: Int) -> Releases {
   var changes = outlets.flat_map(outlet => outlet.changes(least_step))
@@ -53,9 +66,14 @@ pub fn Releases.new(take outlets: List<Outlet>, least_step: Int) -> Releases {
   Releases { outlets, changes }
 }
 
+pub spec fn Releases.have_gap(self, start: Int, end: Int) -> Bool {
+  any outlet in @outlets { outlet.has_gap(start, end) }
+}
+
 // Whether any outlet's flow was unknown at a time that's less than `margin` from the period.
 pub fn Releases.are_unknown_near(self, period: Period, margin: Seconds) -> Bool {
   require period.start <= period.end, margin > 0
+  claim result == @have_gap(period.start - margin, period.end + margin)
 
   @outlets.any(outlet => outlet.is_unknown_between(period.start - margin, period.end + margin))
 }
