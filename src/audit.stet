@@ -151,6 +151,16 @@ spec fn are_fair(
   }
 }
 
+spec fn Audit.judges_fairly(
+  self,
+  releases: Releases?,
+  river: River,
+  steps: [Step],
+  tolerance: Percent,
+) -> Bool {
+  are_fair(@findings, releases, @spacing, river, steps, @travel, tolerance)
+}
+
 spec fn are_punctual(findings: [Finding], river: River, travel: Travel) -> Bool {
   :known(timing) = travel else return true
   every finding in findings { finding.is_punctual(river, timing) }
@@ -244,10 +254,7 @@ fn audit_logbook(
   claim result.respects_outages(river)
   claim result.respects_outlets(dam.releases)
   claim result.excuses_fairly()
-  claim are_fair(
-    result.findings, dam.releases, result.spacing, river, steps, result.travel,
-    criteria.flow_tolerance,
-  )
+  claim result.judges_fairly(dam.releases, river, steps, criteria.flow_tolerance)
   claim are_punctual(result.findings, river, result.travel)
   claim result.blames_fairly(river, criteria.gate_tolerance)
   claim if criteria.hints.travel is some(given) {
@@ -354,15 +361,10 @@ pub fn audit(entries: [Entry], dam: Dam, river: River, criteria: Criteria) -> Au
   claim result.respects_outages(river)
   claim result.respects_outlets(dam.releases)
   claim result.excuses_fairly()
-  claim are_fair(
-    result.findings,
-    dam.releases,
-    result.spacing,
-    river,
-    find_steps(river),
-    result.travel,
-    criteria.flow_tolerance,
-  )
+  claim if find_steps(river) returns found {
+    result.judges_fairly(dam.releases, river, found, criteria.flow_tolerance)
+  }
+
   claim are_punctual(result.findings, river, result.travel)
   claim result.blames_fairly(river, criteria.gate_tolerance)
 
@@ -380,7 +382,7 @@ pub fn audit(entries: [Entry], dam: Dam, river: River, criteria: Criteria) -> Au
 
   pieces = find_pieces(river)
   steps = bridge(river, pieces)
-  prove if find_steps(river) returns found { found == steps }
+  prove if find_steps(river) returns found { identical(found, steps) }
   proof slice_is_picked(steps, 0, steps.size)
 
   rows = oldest_first(entries)

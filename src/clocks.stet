@@ -22,10 +22,11 @@ pub data Mistake {
   steps: List<Step>,
 }
 
-// Whether it's about some or all of the movements of this finding, which were contradicted.
+// Whether it's about some or all of the gate entries of this finding, which were contradicted.
 pub spec fn Mistake.explains(self, finding: Finding) -> Bool {
-  finding.entry_verdict() is :contradicted(_)
-    and every movement in @group.movements { finding.group.movements.has(movement) }
+  finding.entry_verdict() is :contradicted(_) and every movement in @group.movements {
+    finding.group.movements.has(movement) and not movement.is_release
+  }
 }
 
 // Whether each mistake explains a finding, and no two explain the same one.
@@ -48,8 +49,9 @@ spec fn Search.allows(self, shift: Int) -> Bool {
 // A meter's clock is believed, so no release change is among them.
 fn Search.suspects(self, finding: Finding) -> List<Group> {
   claim every suspect in result {
-    finding.entry_verdict() is :contradicted(_)
-      and every movement in suspect.movements { finding.group.movements.has(movement) }
+    finding.entry_verdict() is :contradicted(_) and every movement in suspect.movements {
+      finding.group.movements.has(movement) and not movement.is_release
+    }
   }
 
   :contradicted(conflict) = finding.entry_verdict() else return []

@@ -14,9 +14,13 @@ pub spec fn Finding.is_fair(
     and @confirms_fairly(river, timing, tolerance)
     and @contradicts_fairly(river, steps, timing, tolerance)
     and @ignores_two_notches(river, timing)
+    and @hides_fairly(river, timing, tolerance)
+    and @rests_on_no_release(river, timing, tolerance)
 }
 
-pub spec fn Finding.is_withheld(self) -> Bool { @verdict is :uncheckable(_) and @measured is none }
+pub spec fn Finding.is_withheld(self) -> Bool {
+  @verdict is :uncheckable(_) and @measured is none and not @is_hidden
+}
 
 // Whether no step but these was passing the gauge during the period.
 spec fn has_only(period: Period, own: [Step], steps: [Step]) -> Bool {
@@ -141,6 +145,38 @@ spec fn Finding.ignores_two_notches(self, river: River, timing: Timing) -> Bool 
     :contradicted(_) => (measured - forecast.change).abs() > two
     :uncheckable(_) => true
   }
+}
+
+// Whether a release hides its entries just if the total was checked, and they come to little or the
+// river fits both with them and without.
+spec fn Finding.hides_fairly(self, river: River, timing: Timing, tolerance: Percent) -> Bool {
+  if @verdict is :uncheckable(_) or not @group.movements.any(it => it.is_release) {
+    return not @is_hidden
+  }
+
+  (some(forecast), some(measured)) = (@group.forecast(), @measured) else return false
+  period = @period(river, timing) else return false
+  noise = threshold_in(river, period) else return false
+  released = @group.total_released()
+  @is_hidden
+    == (not stands_out(forecast.change - released, forecast, noise, tolerance)
+      or not (stands_out(measured - forecast.change, forecast, noise, tolerance)
+        or stands_out(measured - released, forecast, noise, tolerance)))
+}
+
+// Whether its entries are confirmed only if the river disagrees with the releases alone.
+spec fn Finding.rests_on_no_release(
+  self,
+  river: River,
+  timing: Timing,
+  tolerance: Percent,
+) -> Bool {
+  if @entry_verdict() is not :confirmed { return true }
+  (some(forecast), some(measured)) = (@group.forecast(), @measured) else return false
+  period = @period(river, timing) else return false
+  noise = threshold_in(river, period) else return false
+  not @group.movements.any(it => it.is_release)
+    or stands_out(measured - @group.total_released(), forecast, noise, tolerance)
 }
 
 // Whether a change, or an error in one, is beyond both the noise and the tolerance.

@@ -131,7 +131,7 @@ spec fn Charge.rests_on(self, group: Group, measured: Int) -> Bool {
 // mistake.
 spec fn counts_as_logged(finding: Finding, mistakes: [Mistake]) -> Bool {
   finding.verdict is not :uncheckable(_)
-    and not finding.group.has_release()
+    and not finding.group.movements.any(it => it.is_release)
     and every mistake in mistakes {
       every movement in finding.group.movements {
         movement.entry != mistake.group.movements[0].entry

@@ -112,6 +112,10 @@ spec fn change_of(movement: Movement) -> Int {
 
 pub spec fn Group.total(self) -> Int { @movements.sum(it => change_of(it)) }
 
+pub spec fn Group.total_released(self) -> Int {
+  @movements.sum(it => if it.is_release { change_of(it) } else { 0 })
+}
+
 pub fn Group.forecast(self) -> Forecast? {
   claim (result is not none) == every movement in @movements { movement.expected is :change(_) }
   claim if result is some(total) { total.change == @total() }
@@ -138,6 +142,8 @@ pub fn Group.forecast(self) -> Forecast? {
 
 // What the group's release changes come to by themselves.
 pub fn Group.released(self) -> Int {
+  claim result == @total_released()
+
   @movements.sum(it => if it.is_release and it.expected is :change(size) { size } else { 0 })
 }
 

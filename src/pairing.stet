@@ -355,6 +355,8 @@ fn weigh(
   prove finding.confirms_fairly(river, timing, tolerance)
   prove finding.contradicts_fairly(river, steps, timing, tolerance)
   prove finding.ignores_two_notches(river, timing)
+  prove finding.hides_fairly(river, timing, tolerance)
+  prove finding.rests_on_no_release(river, timing, tolerance)
 
   finding
 }

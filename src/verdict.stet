@@ -85,8 +85,20 @@ pub fn judge(forecast: Forecast, seen: Sighting, tolerance: Percent) -> Verdict 
   :contradicted(conflict(forecast.change, seen))
 }
 
+spec fn is_slight(size: Int, forecast: Forecast, seen: Sighting, tolerance: Percent) -> Bool {
+  size <= seen.threshold or tolerates(forecast, size, tolerance)
+}
+
 // Whether a group's gate entries are lost beside its release changes, which come to `released`.
 pub fn are_hidden(forecast: Forecast, released: Int, seen: Sighting, tolerance: Percent) -> Bool {
+  spec logged = (forecast.change - released).abs()
+  spec error = (seen.change - forecast.change).abs()
+  spec rest = (seen.change - released).abs()
+  claim result
+    == (is_slight(logged, forecast, seen, tolerance)
+      or (is_slight(error, forecast, seen, tolerance)
+        and is_slight(rest, forecast, seen, tolerance)))
+
   allowed = allowance(forecast, seen.threshold, tolerance)
   (forecast.change - released).abs() <= allowed
     or ((seen.change - forecast.change).abs() <= allowed
