@@ -6,7 +6,7 @@ Compares a dam's gate log with a flow gauge downstream. It classes each logged m
     tmp/main --log example/log.csv --tables example/tables.csv --levels example/levels.csv \
       --gauge example/gauge.csv --side example/side.csv
 
-That prints [example/report.txt](example/report.txt). The exit code is 1 if there's a contradiction, an unmatched step or a suspect gate, and otherwise 0. It's also 0 if no travel time was found, since nothing is checked then. It's 2 for bad input, and 3 if the report couldn't be written, or 141 if a pipe was closed. `--help` lists the options.
+That prints [example/report.txt](example/report.txt). The exit code is 1 if there's a contradiction, an unmatched step, a suspect gate or a release that doesn't match the river, and otherwise 0. It's also 0 if no travel time was found, since nothing is checked then. It's 2 for bad input, and 3 if the report couldn't be written, or 141 if a pipe was closed. `--help` lists the options.
 
 ## The files
 Each is CSV with a header. Other columns are ignored, and any units will do if the files agree.
@@ -18,8 +18,25 @@ Each is CSV with a header. Other columns are ignored, and any units will do if t
 | `--levels` | time, level | The reservoir. |
 | `--gauge` | time, flow | The river. |
 | `--side` | time, flow | A side stream that joins above the gauge, if any. `--side-travel` gives its delay. |
+| `--releases` | time, outlet, flow | Turbines, bypasses and other metered outlets, if any. |
 
 A time looks like `2026-05-04 13:30`. It's in `--zone`, or UTC by default, unless it has an offset such as `+02:00`. A flow that's absent, blank, negative or a word such as `Ice` is an outage.
+
+## Metered releases
+An outlet's flow holds until its next row, or for good. It's unknown before its first row, and from a blank, a negative or a word until the next number. Rows may be in any order. An outlet with no name or a logged gate's name is refused, and so are two different numbers for one outlet and time.
+
+The first number, and the first after an unknown time, is counted but isn't a change. Any other is a **release change** if it differs from the last counted one by more than 2% of the larger, and by more than `--release-step` (0 by default). Release changes are grouped, help to estimate the travel time and take steps, in outages too, as movements do. They aren't counted as movements, and are never clock mistakes.
+- A group is judged by its total. If that confirms or contradicts it, its gate entries are still impossible to check when **a release hides them**. That's when their net change is within the group's allowance (the tolerance or the noise), or the river agrees within that allowance both with the total and with the releases alone.
+- An entry in a group with a release change never counts for or against a gate, unless a clock mistake moves it out.
+- A group less than the spacing from a time when any outlet's flow is unknown is impossible to check. Gaps in the other files are named first. An unmatched step that left the dam in such a time, give or take the time tolerance, is listed as uncertain, with exit code 1.
+
+Movements lists a release change only if its group has a gate entry, with "r" before its line and its two counted flows as openings. "Releases that don't match the river" has each group whose total is contradicted while none of its gate entries is, with its first release change and the group's totals.
+
+The limits:
+- **Constantly changing releases chain everything into one group,** whose entries all get one verdict from its total, even if it lasts for years. Raise `--release-step` above the outlet's hunting. But a change that isn't counted is taken for the river's own, so keep the step well below your smallest movement.
+- **A large release can hide a small movement,** logged or not, since the tolerance is a share of the group's change, or of its largest part.
+- A wrong meter can contradict a true entry in its group. And a gate that's only ever moved with a release is never assessed.
+- One outlet whose rows begin late leaves everything before them unchecked. Begin each with a row from before the log does.
 
 ## A stuck gauge
 One rule serves the river's gauge and the side stream's. Take a file's readings in time order, leaving out missing ones.
@@ -78,12 +95,12 @@ Two other things can contradict a true entry:
 - **A wrong travel time.** Two agreeing changes can be enough for an estimate, so a short, busy log with many outages may get a wrong one. So may a log of nothing but stages that each make a step of their own. Give `--travel` if you know it.
 
 ## What's proved
-These hold whenever the comparison finishes, and the command is proved to hand its result to the report unchanged. "The river" is the gauge's flow after subtracting the side stream and smoothing, and "the noise" and "a notch" are the program's estimates. So is the travel time, which says when a movement was due, unless you give it.
+These hold whenever the comparison finishes, and the command is proved to hand its result to the report unchanged. "The river" is the gauge's flow after subtracting the side stream and smoothing, and "the noise" and "a notch" are the program's estimates. So is the travel time, which says when a movement was due, unless you give it. Below, a group's movements include its release changes, as does a movement that's due in an outage, and its verdict is the one on its total.
 
 **The log**
 - Each entry that was read gets exactly one verdict, or is set aside once as a repeat. It's a repeat exactly if its gate's entry before it has the same opening. That goes by the times, or by the rows if the report says so. Telling which end of the log is its oldest is only tested.
 - Movements are grouped exactly when each follows the last by less than the spacing in the report, and a group has one verdict. Choosing that spacing is only tested.
-- A movement has an expected change only if its gate's table has rows on every side of both openings at that level. No estimated flow is outside the range of the table's flows. A group's expected change is the sum of its movements'. The opening that a movement starts from, and the size of its change, are only tested.
+- A gate's movement has an expected change only if its gate's table has rows on every side of both openings at that level. No estimated flow is outside the range of the table's flows. A group's expected change is the sum of its movements'. The opening that a movement starts from, and the size of its change, are only tested.
 
 **Outages**
 - Nothing is contradicted, or confirmed, unless the readings from the gauge's file cover the time when it was due, give or take the time tolerance. Stuck readings don't count, and no gap in the rest may be over both `--allow-gap` and one and a half times their usual interval. Blank and stuck rows can't stretch that interval past an hour, though measuring the rows' own interval is only tested.
@@ -91,7 +108,14 @@ These hold whenever the comparison finishes, and the command is proved to hand i
 - A step that no group takes is set aside only if a movement was due in one of its outages, give or take the time tolerance, and then it's never unmatched. Finding which outages a step crosses or was under way at is only tested. So is that a short outage hides no large movement, and that a step across one contradicts nothing.
 - Keeping the good readings, spotting a frozen gauge, and that the report is the same as for blanks, are only tested.
 
-**Verdicts**
+**Releases**
+- Each release change is in exactly one group, and none is classed as an entry of the log or given as a clock mistake.
+- Gate entries that share a group with a release change are confirmed only if the measured change differs from the releases alone by more than both the tolerance and the noise. They're hidden exactly when the rule above says so. Otherwise, and in any other group, they get the group's verdict.
+- A group less than the spacing from a time when an outlet's flow is unknown is impossible to check, and has no measured change. That goes by each outlet's rows, once they're read and sorted.
+- No gate is blamed on the grounds of a group with a release change, except for entries that a clock mistake moves out.
+- Which rows are release changes and how large they are, their order within one time, which obstacle is named, and calling a step uncertain are only tested.
+
+**Verdicts,** for groups that aren't near a time when an outlet's flow is unknown
 - A group's measured change takes in all of its own steps and no other step. On a calm river it's the whole change while the group was due. Calm means that the gauge was working, no other step was passing, and the river wasn't going the same way both before and after. Otherwise it's the change over a part of that time, which may be empty if the group has no steps, or there's no measurement. The reservoir's part is taken out if the whole group was measured, and its size is only tested. A lone movement has no such part, so its measured change is the river's own.
 - A group is confirmed exactly if it has an expected and a measured change, the river went that way by more than the noise, the two agree within the tolerance or the noise, and a still river wouldn't have agreed too. The tolerance is a share of the group's change, or of one of its movements that's larger.
 - A group is contradicted only if the two differ by more than both the tolerance and the noise. On a calm river it then always is, provided that it's of three notches or more or the river beat the noise, and that none of its own steps was unusually slow.
@@ -101,10 +125,10 @@ These hold whenever the comparison finishes, and the command is proved to hand i
 
 **Steps and gates**
 - Each step that's found is used exactly once: it's paired with one group, is set aside for an outage, explains one clock mistake, or is unmatched. No two steps overlap, and none is as small as two notches. That a large change is found as a step, even one of five notches, is only tested.
-- A clock mistake is only given for movements of a contradicted group, and a group has at most one. The search gives none beyond `--max-shift` but those of 12 or 24 hours, all give or take the time tolerance.
+- A clock mistake is only given for gate entries that are contradicted, and a group has at most one. The search gives none beyond `--max-shift` but those of 12 or 24 hours, all give or take the time tolerance.
 - A gate, or a set of gates, is suspect only if three or more checked changes by just those gates were out the same way, by more than the tolerance and two notches. No group counts twice. That a faulty gate is found is only tested.
 
 ## What's only tested
-Reading the files and options, subtracting the side stream, smoothing, the noise, the notch, the travel time and its tolerance, spotting a slow river, finding clock mistakes, choosing between the times and the rows, the report's text and the exit code. The tests use a simulated valley and simulated coarse gauges, where the truth is known, and ten years of five-minute readings, which take about a second. A slow river is compared twice, and takes about two. No real dam's records have been tried.
+Reading the files and options, subtracting the side stream, smoothing, the noise, the notch, the travel time and its tolerance, spotting a slow river, finding clock mistakes, choosing between the times and the rows, the report's text and the exit code. The tests use a simulated valley and simulated coarse gauges, where the truth is known, and ten years of five-minute readings, which take about a second. A slow river is compared twice, and takes about two. Ten years of five-minute rows for four outlets take about two seconds. If every one of those rows is a change, it's about ten seconds and 3 GB of memory, and the report has four million lines. No real dam's records have been tried.
 
 Arithmetic, indexes and the order of readings are checked as it runs, so a fault in those stops it with exit code 101.
