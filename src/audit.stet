@@ -145,7 +145,7 @@ spec fn are_fair(
 ) -> Bool {
   opaque
 
-  :known(timing) = travel else return findings.all(finding => finding.verdict is :uncheckable(_))
+  :known(timing) = travel else return findings.all(finding => finding.is_withheld())
   every finding in findings {
     is_near_gap(finding.group, releases, apart) or finding.is_fair(river, steps, timing, tolerance)
   }
