@@ -1,8 +1,10 @@
 # Notes
 
 ## Open questions
-- May a step that left the dam while an outlet's flow was unknown explain a clock mistake? Here it may, as a step across an outage does. The entry stays contradicted, but the step isn't then listed as uncertain, and its size counts for or against the gate.
-- Can several gate entries that share a group with a release be one clock mistake? Here they can, if the river agrees with the releases alone, just as they could with no release beside them.
+`--forgive` was asked to forgive every clock mistake within its limit. Where that would break a rule below, the rule is kept: the mistake is listed, and its entries stay contradicted.
+- Should one entry be forgiven when the rest of its group isn't in the mistake? Here it isn't, since a group has one verdict (rule 2), and the others can't be forgiven with it (rule 15).
+- Should a mistake be forgiven if the river's time for it is in a gauge outage, or while an outlet's flow was unknown? Here it isn't (rules 4 and 13).
+- Should entries beside a release be forgiven? Here they are, if the river's changes at the two times together agree with the group's total, and not with the releases alone (rules 5 and 12).
 
 ## Rules that must always hold
 1. Every movement that I logged is classed exactly once: confirmed, contradicted or impossible to check.
@@ -21,10 +23,13 @@
 12. A release never confirms my log by itself: gate entries that share its group are confirmed only if the river disagrees with the releases alone.
 13. Nothing is confirmed or contradicted while an outlet's flow is unknown.
 14. Without `--releases`, nothing about releases changes a report.
+15. Only an entry that's listed as a clock mistake, within my limit, is ever forgiven. The limit is `--forgive` plus the time tolerance.
+16. Forgiving never hides an unmatched step or a suspect gate.
+17. Without `--forgive`, nothing about forgiving changes a report.
 
 ## Other rules
 - A shut gate needs rows in the tables, since assuming that it passes nothing would be an estimate beyond them.
-- A movement that the river shows at the wrong time, or at the wrong size, is contradicted. The report gives the likely clock mistake or the weak gate beside that.
+- A movement that the river shows at the wrong time, or at the wrong size, is contradicted, unless its time is forgiven. The report gives the likely clock mistake or the weak gate beside that.
 - A row that repeats a gate's opening is counted but not classed, so that routine rounds don't chain real movements into one group. A gate's first row is classed, as impossible to check.
 - A gap of more than one and a half times a file's usual interval is an outage, unless `--allow-gap` covers it. That's the interval between its readings, leaving out blank and stuck ones. But it's at most an hour, unless the file's rows are usually as far apart. Levels may always be 48 hours apart. An outage of the side stream's gauge counts as the river's: the river's readings in it are taken as blank.
 - The time before the first reading, or after the last, is no outage. So the tail of a logged movement that was due just before the record begins is listed as uncertain.
@@ -42,6 +47,9 @@
 - Gates that are moved together are assessed together, and listed as a set only if the set is suspect.
 - Release changes are grouped, help to estimate the travel time and take steps as movements do. They aren't counted as movements, and are never clock mistakes. Nor is an entry that a release hides.
 - An entry in a group with a release change never counts for or against a gate, unless a clock mistake moves it out.
+- Several entries beside a release may be one clock mistake, if the river agrees with the releases alone when the group was due.
+- A step that left the dam while an outlet's flow was unknown, give or take the time tolerance, may explain a clock mistake. If any of a mistake's steps did, its entries don't count for or against a gate.
+- The limit for forgiving goes by seconds, though the report rounds to minutes. So a mistake that's listed at just the limit may be a few seconds over it.
 - If an outlet has both a number and a blank, a negative or a word at one time, the number stands. A mistyped number such as `1o.5` is refused, as in a gauge's file.
 - An outlet may share its name with a gate that's in the tables but not in the log. That table isn't used for it.
 - A group near a time when an outlet's flow is unknown has "?" as measured, even if a gap in another file is named. It still takes its steps, and still has a say in the travel time. With no travel time there's no spacing, so the travel time is what's named.
