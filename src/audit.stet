@@ -296,6 +296,7 @@ fn audit_logbook(
   if travel is :known(timing) {
     search = Search {
       river,
+      releases: dam.releases,
       timing,
       tolerance: criteria.flow_tolerance,
       max_shift: criteria.max_shift,

@@ -1,6 +1,7 @@
 // Looks for the contradicted movements among the steps that nothing was paired with.
 import ./groups { Forecast, Group }
 import ./pairing { Finding, spacing }
+import ./releases { Releases, is_any_unknown }
 import ./river { River }
 import ./statistics { mean_time }
 import ./steps { Step, are_in_order, are_picked_from, joins_picks, slice_is_picked }
@@ -20,7 +21,12 @@ pub data Mistake {
   shift: Seconds,  // How much later the log says it was than the river does.
   slip: Slip?,
   steps: List<Step>,
+  // Whether any of those left the dam while an outlet's flow was unknown.
+  may_be_release: Bool,
 }
+
+// The river's change at the time that the river says.
+pub fn Mistake.change(self) -> Int { @steps.sum(step => step.size) }
 
 // Whether it's about some or all of the gate entries of this finding, which were contradicted.
 pub spec fn Mistake.explains(self, finding: Finding) -> Bool {
@@ -36,7 +42,13 @@ pub spec fn explain_once(mistakes: [Mistake], findings: [Finding]) -> Bool {
 }
 
 // Beyond `max_shift`, only a slip of 12 or 24 hours is believed, or any like step would do.
-pub data Search { river: read River, timing: Timing, tolerance: Percent, max_shift: Seconds }
+pub data Search {
+  river: read River,
+  releases: read Releases?,
+  timing: Timing,
+  tolerance: Percent,
+  max_shift: Seconds,
+}
 
 // Whether it's a shift that the user asked to look for, give or take the time tolerance.
 spec fn Search.allows(self, shift: Int) -> Bool {
@@ -112,7 +124,12 @@ fn Search.matches(self, group: Group, free: [Step]) -> List<Mistake> {
       and whole.steps.has(steps[0])
       and misfit(whole.steps, forecast) <= misfit(steps, forecast)
     if not is_remnant and judge(forecast, seen, @tolerance) is :confirmed {
-      matches.push(Mistake { group, shift, slip, steps })
+      may_be_release = steps.any(step => {
+        left = step.time - @timing.travel
+        is_any_unknown(@releases, left, left, @timing.tolerance)
+      })
+
+      matches.push(Mistake { group, shift, slip, steps, may_be_release })
     }
   }
 

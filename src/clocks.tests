@@ -11,10 +11,14 @@ fn unseen(moves: [(Int, Int)]) -> Finding {
 fn shifts(findings: [Finding], steps: [(Int, Int)], max_shift: Int = 180) -> List<(Int, Int)> {
   river = river_of([(10, 300)])
   timing = Timing { travel: 0, tolerance: 20 * minute, rise: 15 * minute }
-  Search { river, timing, tolerance: 20, max_shift: max_shift * minute }.find_mistakes(
-    findings,
-    steps.map(((minutes, size)) => sharp_step(minutes, size)),
-  ).map(mistake => (mistake.group.start() / minute, mistake.shift / minute))
+  Search {
+    river,
+    releases: none,
+    timing,
+    tolerance: 20,
+    max_shift: max_shift * minute,
+  }.find_mistakes(findings, steps.map(((minutes, size)) => sharp_step(minutes, size)))
+    .map(mistake => (mistake.group.start() / minute, mistake.shift / minute))
 }
 
 test "a near shift or a usual slip is believed, and no other" {

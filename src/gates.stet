@@ -141,7 +141,9 @@ spec fn counts_as_logged(finding: Finding, mistakes: [Mistake]) -> Bool {
 
 // How many changes by just those gates were out that way.
 spec fn Charge.grounds(self, findings: [Finding], mistakes: [Mistake]) -> Int {
-  mistakes.count(it => @rests_on(it.group, it.steps.sum(step => step.size)))
+  mistakes.count(
+    it => not it.may_be_release and @rests_on(it.group, it.steps.sum(step => step.size))
+  )
     + findings.count(it => {
       counts_as_logged(it, mistakes) and it.measured is some(size) and @rests_on(it.group, size)
     })
@@ -198,14 +200,15 @@ fn compare(group: Group, measured: Int, river: River, travel: Seconds) -> Compar
 }
 
 // Each checked group with its measured change. A mistimed one is measured where it really arrived.
-// One with a release change is left out, since its meter could be what's wrong.
+// One with a release change is left out, since its meter could be what's wrong. So is a mistimed
+// one whose steps may be an outlet's.
 fn measured_groups(findings: [Finding], mistakes: [Mistake]) -> List<(Group, Int)> {
   claim every charge: Charge {
     result.count(it => charge.rests_on(it.0, it.1)) == charge.grounds(findings, mistakes)
   }
 
   mistimed = Set.of(mistakes.map(mistake => mistake.group.movements[0].entry))
-  var groups = mistakes.map(mistake => (mistake.group, mistake.steps.sum(step => step.size)))
+  var groups = mistakes.filter(it => not it.may_be_release).map(it => (it.group, it.change()))
   for at, finding in findings {
     invariant every charge: Charge {
       groups.count(it => charge.rests_on(it.0, it.1)) == charge.grounds(findings[..at], mistakes)

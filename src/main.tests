@@ -858,3 +858,63 @@ test "a step is uncertain within the time tolerance of such a time, and missing 
     expect result.stdout.contains("+30.0  {cause}\n") and result.exit_code == 1
   })
 }
+
+// The gauge is read every ten minutes. Each entry begins with its day in March.
+fn write_mistimed(entries: [Str], gauge: Str, releases: [Str] = []) {
+  write_releases([], releases, "")
+  rated = ["0,100,0", "0,110,0", "4,100,80", "4,110,80"].map(row => "A,{row}\nB,{row}\n")
+  write_file("tables", "gate,opening,level,flow\n{rated.join("")}")
+  logged = entries.map(entry => "2026-03-{entry}\n")
+  write_file("log", "time,gate,opening\n{time_of(0)},A,1\n{logged.join("")}")
+  var text = "time,flow\n"
+  for i, hundredths in spelled(gauge) {
+    text.add("2026-03-0{1 + i / 144} {(i % 144 / 6).zero_pad(2)}:{i % 6}0,{hundredths / 100}\n")
+  }
+
+  write_file("gauge", text)
+}
+
+test "a step from such a time may explain a clock mistake, which says nothing of the gate"
+    with scenarios {
+  with_tool(() => {
+    write_mistimed(["01 04:05,A,2"], "50x46 70x27", ["06:00,Turbine,", "08:00,Turbine,20"])
+    expect run_command(with_releases) == saved_report("early_or_turbine", 1)
+  })
+}
+
+// When the meter is blank, when it's back, and whether 06:35 is within 20 minutes of that time.
+const meter_gaps: [(Str, Str, Bool); 4] = [
+  ("06:55:00", "08:00", true),
+  ("06:55:01", "08:00", false),
+  ("06:00", "06:15:00", true),
+  ("06:00", "06:14:59", false),
+]
+
+test "that goes by when the step left the dam, give or take the time tolerance" with scenarios {
+  (blank, number, is_near) = each(meter_gaps)
+  with_tool(() => {
+    write_mistimed(["01 04:05,A,2"], "50x46 70x27", ["{blank},Turbine,", "{number},Turbine,0"])
+    printed = run_command(with_releases).stdout
+    expect printed.contains("2h30m early") and printed.contains("  A           {Int(not is_near)} ")
+  })
+}
+
+test "one such step is enough to leave out all of a mistake's entries" with scenarios {
+  (flow, changes) = each(("0", 1), ("", 0))
+  with_tool(() => {
+    write_mistimed(["01 04:05,A,2", "01 05:20,A,3"], "50x46 70x8 90x30", ["08:00,Turbine,{flow}"])
+    printed = run_command(with_releases).stdout
+    expect printed.contains("3,4  2026") and printed.contains("  A           {changes} ")
+  })
+}
+
+test "four starts and stops of an unmetered turbine don't get a gate blamed" with scenarios {
+  entries = ["01 02:05,A,2", "01 07:05,A,1", "01 12:05,A,2", "01 17:05,A,1"]
+  rows = ["04", "09", "14", "19"].flat_map(hours => ["{hours}:00,Turbine,", "{hours}:30,Turbine,0"])
+  with_tool(() => {
+    write_mistimed(entries, "50x31 67x30 50x30 67x30 50x20", rows.map(row => row[..]))
+    expect run_command("{files} --travel 1h").stdout.contains("85%  persistently passes less")
+    printed = run_command(with_releases).stdout
+    expect printed.count("2h early") == 4 and not printed.contains("persistently")
+  })
+}

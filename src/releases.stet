@@ -77,3 +77,13 @@ pub fn Releases.are_unknown_near(self, period: Period, margin: Seconds) -> Bool 
 
   @outlets.any(outlet => outlet.is_unknown_between(period.start - margin, period.end + margin))
 }
+
+// Whether an outlet's flow was unknown at any time from `start` to `end`, give or take `tolerance`.
+pub fn is_any_unknown(
+  releases: Releases?,
+  start: Seconds,
+  end: Seconds,
+  tolerance: Seconds,
+) -> Bool {
+  releases is some(metered) and metered.are_unknown_near(Period { start, end }, tolerance + 1)
+}

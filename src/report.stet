@@ -6,7 +6,7 @@ import ./clocks { Mistake }
 import ./gates { Comparison, GateRecord, least_comparisons, usual_percent }
 import ./movements { Movement }
 import ./pairing { Finding }
-import ./releases { Releases }
+import ./releases { Releases, is_any_unknown }
 import ./river { River, slow_window }
 import ./series { Period }
 import ./steps { Step }
@@ -150,8 +150,7 @@ fn likely_cause(
 
   if not river.flow.covers(around) { return "uncertain, as readings are missing beside it" }
   left = step.time - timing.travel
-  if releases is some(metered)
-      and metered.are_unknown_near(Period { start: left, end: left }, timing.tolerance + 1) {
+  if is_any_unknown(releases, left, left, timing.tolerance) {
     return "uncertain, as an outlet's flow isn't known"
   }
 
