@@ -5,6 +5,7 @@ import ./groups { Group, are_by_time, are_cut_at_pauses, group_movements }
 import ./inputs { Entry }
 import ./movements { Dam, Logbook, Movement, repeats_in }
 import ./pairing { Finding, check_group, pairs_once, resolution, spacing, unchecked, watched }
+import ./pardons { Pardons }
 import ./releases { Releases }
 import ./river { River }
 import ./series { Period }
@@ -401,9 +402,13 @@ pub fn audit(entries: [Entry], dam: Dam, river: River, criteria: Criteria) -> Au
   by_time
 }
 
-// Whether the river disagrees with the log or the releases. What can't be checked doesn't count.
-pub fn Audit.has_discrepancies(self) -> Bool {
-  @findings.any(finding => finding.verdict is :contradicted(_))
-    or @gates.any(record => record.discrepancy is not none)
+// Whether the river disagrees with the log or the releases. What can't be checked doesn't count,
+// and nor does what's forgiven.
+pub fn Audit.has_discrepancies(self, pardons: Pardons = Map()) -> Bool {
+  for position, finding in @findings {
+    if finding.verdict is :contradicted(_) and not pardons.has(position) { return true }
+  }
+
+  @gates.any(record => record.discrepancy is not none)
     or (@travel is :known(_) and not @unmatched.is_empty())
 }

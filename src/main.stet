@@ -8,6 +8,7 @@ import ./audit { Criteria, audit }
 import ./frozen { believed, has_good_readings }
 import ./inputs { Entry, read_log, read_outlets, read_readings, read_tables }
 import ./movements { Dam }
+import ./pardons { forgive }
 import ./releases { Releases }
 import ./report { report }
 import ./river { River, Sensitivity, SideStream, slow_window, usual_window }
@@ -38,6 +39,7 @@ data Options {
   max_travel: Length = 12h,  // the longest travel time to try
   time_tolerance: Length?,  // how early or late a change may arrive, in place of the estimate
   max_shift: Length = 3h,  // the largest clock mistake to look for, besides 12h and 24h
+  forgive: Length?,  // count a clock mistake of up to this size as confirmed
   flow_tolerance: Percent = 20,  // how far a change may be from the expected size
   gate_tolerance: Percent = 10,  // how far a gate may keep differing from its table
   min_step: Flow?,  // take changes up to this size for noise, in place of the estimate
@@ -122,21 +124,21 @@ fn Options.criteria(self) -> Criteria {
 
 fn run(options: Options) -> u8 {
   // What's reported is what `audit` returned, so its claims are about the report's contents.
-  claim before report(reported, river, _, _, _) {
+  claim before report(reported, river, _, _, _, _) {
     last audit(_, _, audited, _) returned found
       and identical(found, reported)
       and identical(audited, river)
   }
 
   // Nothing is reported as confirmed or contradicted across an outage in the files that were read.
-  claim before report(reported, river, _, _, _) { reported.respects_outages(river) }
-  claim before report(_, river, _, _, _) {
+  claim before report(reported, river, _, _, _, _) { reported.respects_outages(river) }
+  claim before report(_, river, _, _, _, _) {
     any load_readings(file, _) returned readings {
       identical(file, options.gauge) and respects_gauge(river, readings, options)
     }
   }
 
-  claim before report(_, river, _, _, _) {
+  claim before report(_, river, _, _, _, _) {
     if options.side is some(side) {
       any load_readings(file, _) returned readings {
         identical(file, side) and respects_side(river, readings, options)
@@ -145,7 +147,7 @@ fn run(options: Options) -> u8 {
   }
 
   // Nor while an outlet's flow is unknown, going by the releases that the report is given.
-  claim before report(reported, _, _, _, releases) { reported.respects_outlets(releases) }
+  claim before report(reported, _, _, _, releases, _) { reported.respects_outlets(releases) }
 
   // A window that's given is always used.
   claim before River.new(_, _, sensitivity) {
@@ -172,11 +174,13 @@ fn run(options: Options) -> u8 {
     is_widened = true
   }
 
-  io.with_stdout(print => print(report(result, river, local, is_widened, dam.releases))) catch e {
+  pardons = forgive(result, options.forgive?.seconds())
+  text = report(result, river, local, is_widened, dam.releases, pardons)
+  io.with_stdout(print => print(text)) catch e {
     return io.report(3, "gatelog: the report is incomplete: {e}")
   }
 
-  if result.has_discrepancies() { 1 } else { 0 }
+  if result.has_discrepancies(pardons) { 1 } else { 0 }
 }
 
 fn main() -> u8 {

@@ -918,3 +918,82 @@ test "four starts and stops of an unmetered turbine don't get a gate blamed" wit
     expect printed.count("2h early") == 4 and not printed.contains("persistently")
   })
 }
+
+fn expect_forgiving(name: Str, entries: [Str], gauge: Str, limit: Str, code: u8) {
+  with_tool(() => {
+    write_mistimed(entries, gauge)
+    expect run_command("{files} --travel 1h --forgive {limit}") == saved_report(name, code)
+  })
+}
+
+test "a forgiven entry is confirmed and measured where it arrived, and is still listed"
+    with scenarios {
+  limit = each("40m", "1h", "2000000h")
+  expect_forgiving("forgiven", ["01 04:05,A,2", "01 10:05,A,1"], "50x31 70x30 50x30", limit, 0)
+}
+
+test "a mistake is forgiven up to the limit plus the time tolerance, and no further"
+    with scenarios {
+  entries = ["01 03:45,A,2", "01 14:26,A,0.5"]
+  expect_forgiving("forgiven_to_limit", entries, "50x43 70x36 40x36", "2h", 1)
+}
+
+test "forgiving hides no false entry, and no unmatched step" with scenarios {
+  entries = ["01 05:05,A,2", "01 16:05,A,3"]
+  expect_forgiving("forgiven_and_false", entries, "50x31 70x36 35x54", "1h", 1)
+}
+
+test "nor does it hide a suspect gate" with scenarios {
+  entries = ["01 04:05,A,2", "01 09:05,A,1", "01 14:05,A,2"]
+  expect_forgiving("forgiven_weak_gate", entries, "50x37 67x30 50x30 67x18", "1h", 1)
+}
+
+test "nor does it widen the search" with scenarios {
+  entries = ["01 03:05,A,2", "02 01:05,A,0.5"]
+  expect_forgiving("forgiven_half_day", entries, "50x97 70x30 40x48", "12h", 1)
+}
+
+test "a whole group is forgiven together" with scenarios {
+  entries = ["01 00:00,B,1", "01 06:05,A,2", "01 06:05,B,1.5"]
+  expect_forgiving("forgiven_group", entries, "50x37 80x30", "1h", 0)
+}
+
+// The files have one clock mistake, within the limit. If it isn't forgiven, nothing may change.
+fn is_forgiven() -> Bool {
+  (strict, lenient) = (run_command(with_releases), run_command("{with_releases} --forgive 3h"))
+  expect strict.stdout.contains("Likely clock mistakes:\n") and strict.exit_code == 1
+  if lenient == strict { return false }
+  expect lenient.stdout.contains("confirmed: logged") and lenient.exit_code == 0
+  true
+}
+
+test "a part of a group isn't forgiven, since a group has one verdict" with scenarios {
+  gauge = each("50x31 70x12 80x30", "50x31 60x12 80x30")
+  with_tool(() => {
+    write_mistimed(["01 00:00,B,1", "01 06:05,A,2", "01 06:05,B,1.5"], gauge)
+    expect not is_forgiven()
+  })
+}
+
+test "entries beside a release are forgiven, and each part is measured at its own time"
+    with scenarios {
+  entries: List<Str> = each(["01 06:05,A,2"], ["01 06:05,A,1.5", "01 06:05,A,2"])
+  with_tool(() => {
+    write_mistimed(entries, "50x31 70x12 100x30", ["06:00,Turbine,30"])
+    expect is_forgiven()
+    printed = run_command("{with_releases} --forgive 2h").stdout
+    expect printed.count("group 1  confirmed: logged 2h late\n") == entries.size
+    expect printed.contains("match the river: none") and printed.ends_with("+50.0     +50.0\n")
+  })
+}
+
+test "--forgive is refused as any other length of time is" with scenarios {
+  length = each("soon", "-1h", "1", "1h --forgive 2h")
+  with_tool(() => {
+    result = run_command("{files} --forgive {length}")
+    other = run_command("{files} --forgive {length}".replace("forgive", "travel"))
+    expect result.stderr.contains("--forgive")
+    expect result
+      == CommandResult { exit_code: 2, stderr: other.stderr.replace("travel", "forgive") }
+  })
+}

@@ -6,6 +6,7 @@ import ./clocks { Mistake }
 import ./gates { Comparison, GateRecord, least_comparisons, usual_percent }
 import ./movements { Movement }
 import ./pairing { Finding }
+import ./pardons { Pardon, Pardons }
 import ./releases { Releases, is_any_unknown }
 import ./river { River, slow_window }
 import ./series { Period }
@@ -20,8 +21,9 @@ pub fn report(
   local: Zone,
   is_widened: Bool = false,
   releases: Releases? = none,
+  pardons: Pardons = Map(),
 ) -> Text {
-  var parts: List<Text> = [summary(audit, river, releases, local)]
+  var parts: List<Text> = [summary(audit, pardons, river, releases, local)]
   if is_widened {
     parts[0].add("Changes pass the gauge slowly, so --window is {show_duration(slow_window)}.\n")
   }
@@ -40,7 +42,7 @@ pub fn report(
   }
 
   parts.push(section("Outages of the gauge or the side stream's gauge", outages(river, local)))
-  parts.push(section("Movements", movements(audit.findings, local)))
+  parts.push(section("Movements", movements(audit.findings, pardons, local)))
   parts.join("\n")
 }
 
@@ -63,9 +65,13 @@ fn show_time(time: Seconds, local: Zone) -> Text {
   local.format("%F %H:%M", moment)
 }
 
-fn summary(audit: Audit, river: River, releases: Releases?, local: Zone) -> Text {
-  verdicts =
-    audit.findings.flat_map(finding => finding.group.logged().map(_ => finding.entry_verdict()))
+fn summary(audit: Audit, pardons: Pardons, river: River, releases: Releases?, local: Zone) -> Text {
+  var verdicts = List<Verdict>()
+  for position, finding in audit.findings {
+    verdict: Verdict = if pardons.has(position) { :confirmed } else { finding.entry_verdict() }
+    verdicts.grow_by(finding.group.logged().size, verdict)
+  }
+
   confirmed = verdicts.count(verdict => verdict is :confirmed).with_commas()
   contradicted = verdicts.count(verdict => verdict is :contradicted(_)).with_commas()
   uncheckable = verdicts.count(verdict => verdict is :uncheckable(_)).with_commas()
@@ -167,6 +173,10 @@ fn likely_cause(
   "an unlogged movement"
 }
 
+fn show_shift(mistake: Mistake) -> Text {
+  "{show_duration(mistake.shift.abs())} {if mistake.shift > 0 { "late" } else { "early" }}"
+}
+
 fn clock_mistakes(mistakes: [Mistake], local: Zone) -> Text {
   var rows = List<List<Text>>()
   for mistake in mistakes {
@@ -175,7 +185,7 @@ fn clock_mistakes(mistakes: [Mistake], local: Zone) -> Text {
       mistake.group.movements.map(movement => "{movement.entry.line}").join(","),
       show_time(logged, local),
       show_time(logged - mistake.shift, local),
-      "{show_duration(mistake.shift.abs())} {if mistake.shift > 0 { "late" } else { "early" }}",
+      show_shift(mistake),
       mistake.slip?.hint else "a miswritten time",
     ])
   }
@@ -273,19 +283,28 @@ fn movement_cells(movement: Movement, local: Zone) -> List<Text> {
 }
 
 // An effect of a hundredth of the change, or less, isn't worth a mention.
-fn reservoir_note(finding: Finding) -> Text {
+fn reservoir_note(finding: Finding, pardon: Pardon?) -> Text {
+  // Of a forgiven group, only the releases are still measured at the logged time.
+  if pardon is not none and not finding.group.has_release() { return "" }
   measured = finding.measured else return ""
   effect = finding.group.level_effect
   if 100 * effect.abs() <= measured.abs() { return "" }
   "not counting {show_change(effect)} from the reservoir's level"
 }
 
-fn movements(findings: [Finding], local: Zone) -> Text {
+fn movements(findings: [Finding], pardons: Pardons, local: Zone) -> Text {
   var rows = List<List<Text>>(), groups = 0
-  for finding in findings {
+  for position, finding in findings {
     if finding.group.movements.all(movement => movement.is_release) { continue }
-    measured: Text = if finding.measured is some(change) { show_change(change) } else { "?" }
-    verdict = show_verdict(finding.entry_verdict())
+    pardon = pardons.get(position)
+    change = pardon?.measured else finding.measured
+    measured: Text = if change is some(size) { show_change(size) } else { "?" }
+    verdict = if pardon is some(forgiven) {
+      "confirmed: logged {show_shift(forgiven.mistake)}"
+    } else {
+      show_verdict(finding.entry_verdict())
+    }
+
     if finding.group.movements is [only] {
       rows.push(movement_cells(only, local) + [measured, verdict])
       continue
@@ -298,7 +317,15 @@ fn movements(findings: [Finding], local: Zone) -> Text {
     }
 
     total: Text = if finding.group.forecast() is some(sum) { show_change(sum.change) } else { "?" }
-    rows.push(["", "group {groups} in all", "", "", total, measured, reservoir_note(finding)])
+    rows.push([
+      "",
+      "group {groups} in all",
+      "",
+      "",
+      total,
+      measured,
+      reservoir_note(finding, pardon),
+    ])
   }
 
   table_of(["Line", "Time", "Gate", "Opening", "Expected", "Measured", "Verdict"], rows, [

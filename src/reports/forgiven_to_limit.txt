@@ -1,0 +1,23 @@
+3 movements: 1 confirmed, 1 contradicted, 1 impossible to check.
+The river is known from 2026-03-01 00:00 to 2026-03-01 19:00 (UTC).
+Travel time: 1h, as given, give or take 20m.
+Movements less than 1h20m apart are judged as a group.
+
+Steps in the river that match nothing in the log: none
+
+Likely clock mistakes:
+  Line  Logged at         River says        Entry is     What it may be
+     3  2026-03-01 03:45  2026-03-01 06:05  2h20m early  a miswritten time
+     4  2026-03-01 14:26  2026-03-01 12:05  2h21m late   a miswritten time
+
+Gates against their tables:
+  Gate  Changes  Of expected  Finding
+  A           2         100%  too few changes were measured to say
+
+Outages of the gauge or the side stream's gauge: none
+
+Movements:
+  Line  Time              Gate  Opening   Expected  Measured  Verdict
+     2  2026-03-01 00:00  A     ? -> 1           ?         ?  impossible to check: the gate's earlier opening isn't logged
+     3  2026-03-01 03:45  A     1 -> 2       +20.0     +20.0  confirmed: logged 2h20m early
+     4  2026-03-01 14:26  A     2 -> 0.5     -30.0       0.0  contradicted: the river didn't change then
