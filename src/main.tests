@@ -997,3 +997,38 @@ test "--forgive is refused as any other length of time is" with scenarios {
       == CommandResult { exit_code: 2, stderr: other.stderr.replace("travel", "forgive") }
   })
 }
+
+test "a mistake isn't forgiven if the gauge was out at the time that the river says"
+    with scenarios {
+  (gauge, is_seen) = each(
+    ("50x25 -1x12 70x50", false),
+    ("50x31 -1x1 70x50", false),
+    // The change was under way as a long outage ended.
+    ("50x10 -1x19 50x1 53x1 56x1 59x1 62x1 65x1 68x1 70x50", false),
+    ("50x15 -1x6 50x10 70x50", true),
+  )
+  with_tool(() => {
+    write_mistimed(["01 07:00,A,2"], gauge)
+    expect is_forgiven() == is_seen
+  })
+}
+
+test "nor is it if an outlet's flow was unknown then" with scenarios {
+  (blank, number, is_near) = each(meter_gaps)
+  with_tool(() => {
+    write_mistimed(["01 04:05,A,2"], "50x46 70x27", ["{blank},Turbine,", "{number},Turbine,0"])
+    expect is_forgiven() == not is_near
+  })
+}
+
+test "nor if either was so between its stages" with scenarios {
+  (between, flow, is_seen) =
+    each(("70x8", "0", true), ("70x8", "", false), ("70x4 -1x1 70x3", "0", false))
+  with_tool(() => {
+    write_mistimed(["01 04:05,A,2", "01 05:20,A,3"], "50x46 {between} 90x30", [
+      "07:10,Turbine,{flow}",
+      "07:15,Turbine,0",
+    ])
+    expect is_forgiven() == is_seen
+  })
+}
