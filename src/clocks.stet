@@ -113,11 +113,7 @@ fn Search.matches(self, group: Group, free: [Step]) -> List<Mistake> {
     slip = Slip.all.first_where(usual => (shift.abs() - usual.size).abs() <= @timing.tolerance)
     size = min(shift.abs(), slip?.size else shift.abs())
     if size > @max_shift and slip is not some(:half_day | :one_day) { continue }
-    seen = Sighting {
-      change: steps.sum(step => step.size),
-      threshold: @river.threshold(steps[0].extent),
-      notch: @river.notch(steps[0].extent),
-    }
+    seen = sighting_of(steps, @river)
 
     // The end of a run may be within the tolerance by itself, but it would skew the shift.
     is_remnant = matches.last() is some(whole)
@@ -134,6 +130,14 @@ fn Search.matches(self, group: Group, free: [Step]) -> List<Mistake> {
   }
 
   matches
+}
+
+pub fn sighting_of(steps: [Step], river: River) -> Sighting {
+  Sighting {
+    change: steps.sum(step => step.size),
+    threshold: river.threshold(steps[0].extent),
+    notch: river.notch(steps[0].extent),
+  }
 }
 
 fn misfit(steps: [Step], forecast: Forecast) -> Int {

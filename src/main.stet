@@ -174,7 +174,7 @@ fn run(options: Options) -> u8 {
     is_widened = true
   }
 
-  pardons = forgive(result, dam, river, options.forgive?.seconds())
+  pardons = forgive(result, dam, river, options.flow_tolerance, options.forgive?.seconds())
   text = report(result, river, local, is_widened, dam.releases, pardons)
   io.with_stdout(print => print(text)) catch e {
     return io.report(3, "gatelog: the report is incomplete: {e}")

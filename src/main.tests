@@ -1032,3 +1032,51 @@ test "nor if either was so between its stages" with scenarios {
     expect is_forgiven() == is_seen
   })
 }
+
+test "beside a release, the two changes together have to agree with the total" with scenarios {
+  // The gate gives 23 for its 20. The allowance is 10, and the turbine is 7 or 8 over.
+  (flow, agrees) = each((110, true), (111, false))
+  with_tool(() => {
+    write_mistimed(["01 06:05,A,2"], "50x31 73x12 {flow}x30", ["06:00,Turbine,30"])
+    expect is_forgiven() == agrees
+  })
+}
+
+test "and they mustn't agree with the release alone" with scenarios {
+  // The allowance is 18 beside a release of 70, and 10 beside one of 30.
+  (released, gauge, stands_out) =
+    each((70, "70x12 139x30", true), (70, "70x12 138x30", false), (30, "67x12 90x30", false))
+  with_tool(() => {
+    write_mistimed(["01 06:05,A,2"], "50x31 {gauge}", ["06:00,Turbine,{released}"])
+    expect is_forgiven() == stands_out
+  })
+}
+
+// The reservoir rises in the half hour from this hour, which adds 20 to gate B's flow.
+fn write_filling(hours: Str) {
+  rated = "A,0,100,0\nA,0,110,0\nA,4,100,80\nA,4,110,80\nB,1,100,20\nB,1,110,40\n"
+  write_file("tables", "gate,opening,level,flow\n{rated}")
+  levels = ["01 00:00,100", "01 {hours}:00,100", "01 {hours}:30,110", "02 00:00,110"]
+  write_file("levels", "time,level\n{levels.map(row => "2026-03-{row}\n").join("")}")
+}
+
+const two_stages: [Str; 3] = ["01 00:00,B,1", "01 06:00,A,1.5", "01 06:30,A,2"]
+
+test "a change that the reservoir made doesn't get a group forgiven" with scenarios {
+  (hours, is_by_gate) = each(("04", false), ("12", true))
+  with_tool(() => {
+    write_mistimed(two_stages, "50x31 57x1 63x1 70x40")
+    write_filling(hours)
+    expect is_forgiven() == is_by_gate
+  })
+}
+
+test "what the reservoir did at the logged time isn't mentioned, once that's forgiven"
+    with scenarios {
+  with_tool(() => {
+    write_mistimed(two_stages, "50x31 57x1 63x1 70x10 77x1 83x1 90x30")
+    write_filling("06")
+    expect run_command(with_releases).stdout.contains("not counting +20.0 from the reservoir")
+    expect run_command("{with_releases} --forgive 2h").stdout.ends_with("+20.0     +20.0\n")
+  })
+}

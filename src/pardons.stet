@@ -1,15 +1,17 @@
 // Forgives small clock mistakes. This only reads a finished audit, so it can't change which steps
 // are unmatched, which gates are suspect or which order of the log is followed.
 import ./audit { Audit }
-import ./clocks { Mistake }
+import ./clocks { Mistake, sighting_of }
+import ./groups { Group }
 import ./inputs { Entry }
-import ./movements { Dam }
+import ./movements { Dam, Movement }
 import ./pairing { Finding }
 import ./releases { is_any_unknown }
 import ./river { River }
 import ./series { Period }
 import ./travel { Timing }
 import ./units { Seconds }
+import ./verdict { Percent, Sighting, allowance, judge }
 
 // That a group's gate entries count as confirmed, though they were logged at the wrong time.
 pub data Pardon {
@@ -21,7 +23,28 @@ pub data Pardon {
 // The key is the position of the group's finding in the audit.
 pub type Pardons = Map<Int, Pardon>
 
-data Terms { limit: Seconds, dam: read Dam, river: read River, timing: Timing }
+// The logged movements at the times that the river says, with the reservoir's part in each pause.
+data History { movements: List<Movement>, level_effects: List<Int> }
+
+fn History.new(audit: Audit, mistaken: Map<Entry, Int>, dam: Dam) -> History {
+  var movements = audit.findings.flat_map(finding => finding.group.logged())
+  for edit movement in movements {
+    if mistaken.get(movement.entry) is some(at) { movement.entry.time -= audit.mistakes[at].shift }
+  }
+
+  movements.sort_by(movement => movement.entry.time)
+  History { level_effects: dam.level_effects(movements), movements }
+}
+
+// How much the reservoir changed the flow while the mistake's movements were really being made.
+fn History.level_effect(self, mistake: Mistake) -> Int {
+  moved = mistake.group.delayed(-mistake.shift)
+  first = @movements.partition_point(it => it.entry.time < moved.start)
+  last = @movements.partition_point(it => it.entry.time < moved.end)
+  @level_effects[first..last].sum()
+}
+
+data Terms { limit: Seconds, dam: read Dam, river: read River, timing: Timing, tolerance: Percent }
 
 // Whether the gauge was working, and every outlet's flow was known, at the time that the river
 // says.
@@ -35,26 +58,51 @@ fn Terms.was_watched(self, mistake: Mistake) -> Bool {
     and not mistake.may_be_release
 }
 
-fn Terms.pardon(self, finding: Finding, mistake: Mistake) -> Pardon? {
+// Whether the change agrees with the group's total, and not with its releases alone.
+fn Terms.fits_only_total(self, group: Group, change: Int) -> Bool {
+  forecast = group.forecast() else panic("what's contradicted has a forecast")
+  allowed = allowance(forecast, @river.threshold(group.delayed(@timing.travel)), @tolerance)
+  (change - forecast.change).abs() <= allowed and (change - group.released()).abs() > allowed
+}
+
+fn Terms.pardon(self, finding: Finding, mistake: Mistake, level_effect: Int) -> Pardon? {
   if mistake.shift.abs() > @limit + @timing.tolerance or not @was_watched(mistake) { return none }
 
   // A group has one verdict, so its entries are forgiven together or not at all.
   if mistake.group.movements != finding.group.logged() { return none }
+
+  // The search for mistakes doesn't take out the reservoir's part, but a confirmation has to.
+  forecast = mistake.group.forecast() else panic("a mistake has a forecast")
+  seen = sighting_of(mistake.steps, @river)
+  by_gates = seen.change - level_effect
+  if judge(forecast, Sighting { ..seen, change: by_gates }, @tolerance) is not :confirmed {
+    return none
+  }
+
   if not finding.group.has_release() { return Pardon { mistake, measured: mistake.change() } }
 
   by_releases = finding.measured else panic("what's contradicted was measured")
+  if not @fits_only_total(finding.group, by_releases + by_gates) { return none }
   Pardon { mistake, measured: by_releases + mistake.change() }
 }
 
-pub fn forgive(audit: Audit, dam: Dam, river: River, limit: Seconds?) -> Pardons {
+pub fn forgive(
+  audit: Audit,
+  dam: Dam,
+  river: River,
+  tolerance: Percent,
+  limit: Seconds?,
+) -> Pardons {
   var pardons = Map<Int, Pardon>()
   (some(longest), :known(timing)) = (limit, audit.travel) else return pardons
-  terms = Terms { limit: longest, dam, river, timing }
+  terms = Terms { limit: longest, dam, river, timing, tolerance }
   mistaken = mistaken_entries(audit.mistakes)
+  history = History(audit, mistaken, dam)
   for position, finding in audit.findings {
     first = finding.group.movements.first_where(it => not it.is_release) else continue
     at = mistaken.get(first.entry) else continue
-    if terms.pardon(finding, audit.mistakes[at]) is some(pardon) { pardons[position] = pardon }
+    mistake = audit.mistakes[at]
+    pardons[position] = terms.pardon(finding, mistake, history.level_effect(mistake)) else continue
   }
 
   pardons
