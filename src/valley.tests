@@ -129,11 +129,15 @@ pub fn Valley.river(self) -> River {
   River(series_from(gauge), stream, Sensitivity {})
 }
 
-pub fn Valley.audit_log(self, log: [Entry], criteria: Criteria = Criteria {}) -> Audit {
+pub fn Valley.dam(self) -> Dam {
   rows = ["0,4,0", "0,14,0", "4,4,40", "4,14,120"].map(row => "A,{row}\nB,{row}\n")
   ratings = read_tables("gate,opening,level,flow\n{rows.join("")}")
   times = [0, @filling.start, @filling.end, 10_000 * hour]
   points = times.map(time => reading(time, 9.0 + @lift_at(time)))
   levels = Series { readings: Curve { points }, max_gap: 10_000 * hour }
-  audit(log, Dam { ratings, levels, releases: @releases() }, @river(), criteria)
+  Dam { ratings, levels, releases: @releases() }
+}
+
+pub fn Valley.audit_log(self, log: [Entry], criteria: Criteria = Criteria {}) -> Audit {
+  audit(log, @dam(), @river(), criteria)
 }

@@ -34,3 +34,8 @@ head -n 8 out
 grep -q '^14,609 movements: 14,462 confirmed, 146 contradicted, 1 impossible to check' out
 grep -q 'match nothing in the log: none' out
 [ "$(grep -c 'daylight saving' out)" = 146 ]
+
+"$PROGRAM" --log log --tables tables --levels levels --gauge gauge --side side --forgive 1h > out
+grep -q '^14,609 movements: 14,608 confirmed, 0 contradicted, 1 impossible to check' out
+[ "$(grep -c 'daylight saving' out)" = 146 ]
+[ "$(grep -c 'confirmed: logged .* late$' out)" = 146 ]
