@@ -175,6 +175,13 @@ spec fn Audit.blames_fairly(self, river: River, tolerance: Percent) -> Bool {
   }
 }
 
+// Whether the mistakes that are no grounds for blame are just those whose steps may be an outlet's.
+spec fn Audit.marks_mistakes(self, releases: Releases?) -> Bool {
+  every mistake in @mistakes {
+    @travel is :known(timing) and mistake.is_truly_marked(releases, timing)
+  }
+}
+
 fn check_groups(
   groups: [Group],
   releases: Releases?,
@@ -258,6 +265,7 @@ fn audit_logbook(
   claim result.judges_fairly(dam.releases, river, steps, criteria.flow_tolerance)
   claim are_punctual(result.findings, river, result.travel)
   claim result.blames_fairly(river, criteria.gate_tolerance)
+  claim result.marks_mistakes(dam.releases)
   claim if criteria.hints.travel is some(given) {
     result.travel is :known(it) and it.travel == given
   }
@@ -369,6 +377,7 @@ pub fn audit(entries: [Entry], dam: Dam, river: River, criteria: Criteria) -> Au
 
   claim are_punctual(result.findings, river, result.travel)
   claim result.blames_fairly(river, criteria.gate_tolerance)
+  claim result.marks_mistakes(dam.releases)
 
   // A travel time that's given is used, so nothing goes unchecked for want of one.
   claim if criteria.hints.travel is some(given) {
@@ -405,6 +414,15 @@ pub fn audit(entries: [Entry], dam: Dam, river: River, criteria: Criteria) -> Au
 // Whether the river disagrees with the log or the releases. What can't be checked doesn't count,
 // and nor does what's forgiven.
 pub fn Audit.has_discrepancies(self, pardons: Pardons = Map()) -> Bool {
+  // Forgiving hides no unmatched step, no suspect gate and no other group's contradiction.
+  spec has_step = @travel is :known(_) and @unmatched.size > 0
+  spec has_suspect = any record in @gates { record.discrepancy is not none }
+  spec is_unforgiven = any position, finding in @findings {
+    finding.verdict is :contradicted(_) and not pardons.has(position)
+  }
+
+  claim result == (has_step or has_suspect or is_unforgiven)
+
   for position, finding in @findings {
     if finding.verdict is :contradicted(_) and not pardons.has(position) { return true }
   }

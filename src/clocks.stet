@@ -1,7 +1,7 @@
 // Looks for the contradicted movements among the steps that nothing was paired with.
 import ./groups { Forecast, Group }
 import ./pairing { Finding, spacing }
-import ./releases { Releases, is_any_unknown }
+import ./releases { Releases, has_any_gap, is_any_unknown }
 import ./river { River }
 import ./statistics { mean_time }
 import ./steps { Step, are_in_order, are_picked_from, joins_picks, slice_is_picked }
@@ -32,6 +32,13 @@ pub fn Mistake.change(self) -> Int { @steps.sum(step => step.size) }
 pub spec fn Mistake.explains(self, finding: Finding) -> Bool {
   finding.entry_verdict() is :contradicted(_) and every movement in @group.movements {
     finding.group.movements.has(movement) and not movement.is_release
+  }
+}
+
+// Whether it's marked just if one of its steps left the dam while an outlet's flow was unknown.
+pub spec fn Mistake.is_truly_marked(self, releases: Releases?, timing: Timing) -> Bool {
+  @may_be_release == any step in @steps {
+    has_any_gap(releases, step.time - timing.travel, step.time - timing.travel, timing.tolerance)
   }
 }
 
@@ -95,6 +102,7 @@ fn Search.suspects(self, finding: Finding) -> List<Group> {
 fn Search.matches(self, group: Group, free: [Step]) -> List<Mistake> {
   proved require are_in_order(free)
   claim every mistake in result { @allows(mistake.shift) }
+  claim every mistake in result { mistake.is_truly_marked(@releases, @timing) }
   claim every mistake in result {
     mistake.group == group and are_picked_from(mistake.steps, free)
   }
@@ -152,6 +160,7 @@ fn arrived_before(steps: [Step], time: Seconds) -> Int {
 fn Search.candidates(self, findings: [Finding], free: [Step]) -> List<(Int, Mistake)> {
   proved require are_in_order(free)
   claim every candidate in result { @allows(candidate.1.shift) }
+  claim every candidate in result { candidate.1.is_truly_marked(@releases, @timing) }
   claim every candidate in result { are_picked_from(candidate.1.steps, free) }
   claim every candidate in result {
     0 <= candidate.0 < findings.size and candidate.1.explains(findings[candidate.0])
@@ -192,6 +201,7 @@ pub fn Search.find_mistakes(self, findings: [Finding], free: [Step]) -> List<Mis
   claim are_picked_from(result.flat_map(mistake => mistake.steps), free)
   claim explain_once(result, findings)
   claim every mistake in result { @allows(mistake.shift) }
+  claim every mistake in result { mistake.is_truly_marked(@releases, @timing) }
 
   var candidates = @candidates(findings, free)
   candidates.sort_by_int(candidate => candidate.1.shift.abs())

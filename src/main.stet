@@ -8,7 +8,7 @@ import ./audit { Criteria, audit }
 import ./frozen { believed, has_good_readings }
 import ./inputs { Entry, read_log, read_outlets, read_readings, read_tables }
 import ./movements { Dam }
-import ./pardons { forgive }
+import ./pardons { are_deserved, forgive }
 import ./releases { Releases }
 import ./report { report }
 import ./river { River, Sensitivity, SideStream, slow_window, usual_window }
@@ -148,6 +148,11 @@ fn run(options: Options) -> u8 {
 
   // Nor while an outlet's flow is unknown, going by the releases that the report is given.
   claim before report(reported, _, _, _, releases, _) { reported.respects_outlets(releases) }
+
+  // Only listed mistakes within --forgive are forgiven, and none at either kind of time.
+  claim before report(reported, river, _, _, releases, forgiven) {
+    are_deserved(forgiven, reported, releases, river, options.forgive?.seconds())
+  }
 
   // A window that's given is always used.
   claim before River.new(_, _, sensitivity) {

@@ -6,12 +6,12 @@ import ./groups { Group }
 import ./inputs { Entry }
 import ./movements { Dam, Movement }
 import ./pairing { Finding }
-import ./releases { is_any_unknown }
+import ./releases { Releases, has_any_gap, is_any_unknown }
 import ./river { River }
 import ./series { Period }
 import ./travel { Timing }
 import ./units { Seconds }
-import ./verdict { Percent, Sighting, allowance, judge }
+import ./verdict { Percent, Sighting, allowance, judge, tolerates }
 
 // That a group's gate entries count as confirmed, though they were logged at the wrong time.
 pub data Pardon {
@@ -22,6 +22,44 @@ pub data Pardon {
 
 // The key is the position of the group's finding in the audit.
 pub type Pardons = Map<Int, Pardon>
+
+// Whether it's for a listed mistake within the limit, which has all of that group's gate entries.
+spec fn Pardon.is_allowed(self, position: Int, audit: Audit, limit: Int?) -> Bool {
+  (some(longest), :known(timing)) = (limit, audit.travel) else return false
+  finding = audit.findings.get(position) else return false
+  audit.mistakes.has(@mistake)
+    and @mistake.shift.abs() <= longest + timing.tolerance
+    and @mistake.group.movements == finding.group.movements.filter(it => not it.is_release)
+}
+
+// Whether no outage, and no time when an outlet's flow was unknown, could be what confirms it.
+spec fn rests_on_no_gap(
+  mistake: Mistake,
+  releases: Releases?,
+  river: River,
+  timing: Timing,
+) -> Bool {
+  (start, end) = (mistake.group.start() - mistake.shift, mistake.group.end() - mistake.shift)
+  (travel, margin) = (timing.travel, timing.tolerance)
+  river.flow.was_working(start + travel - margin, end + travel + margin)
+    and (every step in mistake.steps { step.outages.size == 0 })
+    and not has_any_gap(releases, start, end, margin)
+    and not mistake.may_be_release
+}
+
+pub spec fn are_deserved(
+  pardons: Pardons,
+  audit: Audit,
+  releases: Releases?,
+  river: River,
+  limit: Int?,
+) -> Bool {
+  every position, pardon in pardons {
+    pardon.is_allowed(position, audit, limit)
+      and audit.travel is :known(timing)
+      and rests_on_no_gap(pardon.mistake, releases, river, timing)
+  }
+}
 
 // The logged movements at the times that the river says, with the reservoir's part in each pause.
 data History { movements: List<Movement>, level_effects: List<Int> }
@@ -38,6 +76,8 @@ fn History.new(audit: Audit, mistaken: Map<Entry, Int>, dam: Dam) -> History {
 
 // How much the reservoir changed the flow while the mistake's movements were really being made.
 fn History.level_effect(self, mistake: Mistake) -> Int {
+  claim if mistake.group.movements.size == 1 { result == 0 }
+
   moved = mistake.group.delayed(-mistake.shift)
   first = @movements.partition_point(it => it.entry.time < moved.start)
   last = @movements.partition_point(it => it.entry.time < moved.end)
@@ -49,6 +89,8 @@ data Terms { limit: Seconds, dam: read Dam, river: read River, timing: Timing, t
 // Whether the gauge was working, and every outlet's flow was known, at the time that the river
 // says.
 fn Terms.was_watched(self, mistake: Mistake) -> Bool {
+  claim result == rests_on_no_gap(mistake, @dam.releases, @river, @timing)
+
   moved = mistake.group.delayed(-mistake.shift)
   due = mistake.group.delayed(@timing.travel - mistake.shift)
   on_time = Period { start: due.start - @timing.tolerance, end: due.end + @timing.tolerance }
@@ -60,12 +102,35 @@ fn Terms.was_watched(self, mistake: Mistake) -> Bool {
 
 // Whether the change agrees with the group's total, and not with its releases alone.
 fn Terms.fits_only_total(self, group: Group, change: Int) -> Bool {
+  claim if result
+      and group.forecast() returns some(total)
+      and @river.threshold(group.delayed(@timing.travel)) returns noise {
+    error = (change - total.change).abs()
+    rest = (change - group.total_released()).abs()
+    (error <= noise or tolerates(total, error, @tolerance))
+      and not (rest <= noise or tolerates(total, rest, @tolerance))
+  }
+
   forecast = group.forecast() else panic("what's contradicted has a forecast")
   allowed = allowance(forecast, @river.threshold(group.delayed(@timing.travel)), @tolerance)
   (change - forecast.change).abs() <= allowed and (change - group.released()).abs() > allowed
 }
 
 fn Terms.pardon(self, finding: Finding, mistake: Mistake, level_effect: Int) -> Pardon? {
+  // The river really moved that way, by about that much, once the reservoir's part is taken out.
+  spec moved = mistake.steps.sum(step => step.size) - level_effect
+  claim if result is not none and mistake.group.forecast() returns some(total) {
+    noise = @river.threshold(mistake.steps[0].extent)
+    error = (moved - total.change).abs()
+    moved.sign() == total.change.sign()
+      and moved.abs() > noise
+      and (error <= noise or tolerates(total, error, @tolerance))
+  }
+
+  claim if result is not none and finding.group.has_release() {
+    finding.measured is some(size) and @fits_only_total(finding.group, size + moved)
+  }
+
   if mistake.shift.abs() > @limit + @timing.tolerance or not @was_watched(mistake) { return none }
 
   // A group has one verdict, so its entries are forgiven together or not at all.
@@ -93,6 +158,9 @@ pub fn forgive(
   tolerance: Percent,
   limit: Seconds?,
 ) -> Pardons {
+  claim are_deserved(result, audit, dam.releases, river, limit)
+  claim if limit is none { result.size == 0 }
+
   var pardons = Map<Int, Pardon>()
   (some(longest), :known(timing)) = (limit, audit.travel) else return pardons
   terms = Terms { limit: longest, dam, river, timing, tolerance }
