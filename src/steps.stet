@@ -53,6 +53,8 @@ pub proof fn joins_picks<T: Exact>(owners: [T], picks: fn(T) -> List<Step>, step
   if owners.size > 0 {
     (others, last) = (owners[..owners.size - 1], owners[owners.size - 1])
     joins_picks(others, picks, steps)
+
+    // The last owner only adds its own steps, which none of the others has.
     prove owners.flat_map(picks) == others.flat_map(picks) + picks(last)
   }
 }
