@@ -5,6 +5,7 @@
 - Should one entry be forgiven when the rest of its group isn't in the mistake? Here it isn't, since a group has one verdict (rule 2), and the others can't be forgiven with it (rule 15).
 - Should a mistake be forgiven if the river's time for it is in a gauge outage, or while an outlet's flow was unknown? Here it isn't (rules 4 and 13).
 - Should entries beside a release be forgiven? Here they are, if the river's changes at the two times together agree with the group's total, and not with the releases alone (rules 5 and 12).
+- Should a group be forgiven if its steps fit only because of what the reservoir did between its entries? Here it isn't (rule 5).
 
 ## Rules that must always hold
 1. Every movement that I logged is classed exactly once: confirmed, contradicted or impossible to check.

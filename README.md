@@ -6,7 +6,7 @@ Compares a dam's gate log with a flow gauge downstream. It classes each logged m
     tmp/main --log example/log.csv --tables example/tables.csv --levels example/levels.csv \
       --gauge example/gauge.csv --side example/side.csv
 
-That prints [example/report.txt](example/report.txt). The exit code is 1 if there's a contradiction, an unmatched step, a suspect gate or a release that doesn't match the river, and otherwise 0. It's also 0 if no travel time was found, since nothing is checked then. It's 2 for bad input, and 3 if the report couldn't be written, or 141 if a pipe was closed. `--help` lists the options.
+That prints [example/report.txt](example/report.txt). The exit code is 1 if there's a contradiction that isn't forgiven, an unmatched step, a suspect gate or a release that doesn't match the river, and otherwise 0. It's also 0 if no travel time was found, since nothing is checked then. It's 2 for bad input, and 3 if the report couldn't be written, or 141 if a pipe was closed. `--help` lists the options.
 
 ## The files
 Each is CSV with a header. Other columns are ignored, and any units will do if the files agree.
@@ -22,6 +22,20 @@ Each is CSV with a header. Other columns are ignored, and any units will do if t
 
 A time looks like `2026-05-04 13:30`. It's in `--zone`, or UTC by default, unless it has an offset such as `+02:00`. A flow that's absent, blank, negative or a word such as `Ice` is an outage.
 
+## Forgiving clock mistakes
+With `--forgive TIME`, such as `--forgive 1h`, a likely clock mistake is forgiven if it's early or late by no more than TIME plus the time tolerance. Its entries are counted as confirmed, with a verdict such as "confirmed: logged 1h late", and it doesn't give exit code 1. Measured shows the river's change at the time that the river says. If the group has release changes, what was measured at their own time is added to that.
+
+The rest of the report is as it would be without the option. The mistake is still listed, the search still goes by `--max-shift`, and an unmatched step or a suspect gate still gives exit code 1.
+
+**A mistake within the limit isn't forgiven, and its entries stay contradicted,** in these cases:
+- It has only some of its group's gate entries. A group has one verdict.
+- The gauge was out at the time that the river says, give or take the time tolerance, or one of its steps crossed an outage or was under way at the edge of one.
+- An outlet's flow was unknown at that time, or when one of its steps left the dam, give or take the time tolerance.
+- Its steps no longer agree with its entries, once what the reservoir did between them at that time is taken out.
+- It's beside a release, and the river's two changes together don't agree with the group's total, or agree with the releases alone as well.
+
+A false entry and an unlogged movement of the same size look just like a clock mistake, and are forgiven if they're near enough. So keep TIME small.
+
 ## Metered releases
 An outlet's flow holds until its next row, or for good. It's unknown before its first row, and from a blank, a negative or a word until the next number. Rows may be in any order. An outlet with no name or a logged gate's name is refused, and so are two different numbers for one outlet and time.
 
@@ -29,6 +43,7 @@ The first number, and the first after an unknown time, is counted but isn't a ch
 - A group is judged by its total. If that confirms or contradicts it, its gate entries are still impossible to check when **a release hides them**. That's when their net change is within the group's allowance (the tolerance or the noise), or the river agrees within that allowance both with the total and with the releases alone.
 - An entry in a group with a release change never counts for or against a gate, unless a clock mistake moves it out.
 - A group less than the spacing from a time when any outlet's flow is unknown is impossible to check. Gaps in the other files are named first. An unmatched step that left the dam in such a time, give or take the time tolerance, is listed as uncertain, with exit code 1.
+- Such a step may still explain a clock mistake, but that mistake's entries don't count for or against a gate.
 
 Movements lists a release change only if its group has a gate entry, with "r" before its line and its two counted flows as openings. "Releases that don't match the river" has each group whose total is contradicted while none of its gate entries is, with its first release change and the group's totals.
 
@@ -95,7 +110,7 @@ Two other things can contradict a true entry:
 - **A wrong travel time.** Two agreeing changes can be enough for an estimate, so a short, busy log with many outages may get a wrong one. So may a log of nothing but stages that each make a step of their own. Give `--travel` if you know it.
 
 ## What's proved
-These hold whenever the comparison finishes, and the command is proved to hand its result to the report unchanged. "The river" is the gauge's flow after subtracting the side stream and smoothing, and "the noise" and "a notch" are the program's estimates. So is the travel time, which says when a movement was due, unless you give it. Below, a group's movements include its release changes, as does a movement that's due in an outage, and its verdict is the one on its total.
+These hold whenever the comparison finishes, and the command is proved to hand its result to the report unchanged. "The river" is the gauge's flow after subtracting the side stream and smoothing, and "the noise" and "a notch" are the program's estimates. So is the travel time, which says when a movement was due, unless you give it. Below, a group's movements include its release changes, as does a movement that's due in an outage, and its verdict is the one on its total. Verdicts and measured changes are those before any forgiving, which has its own heading.
 
 **The log**
 - Each entry that was read gets exactly one verdict, or is set aside once as a repeat. It's a repeat exactly if its gate's entry before it has the same opening. That goes by the times, or by the rows if the report says so. Telling which end of the log is its oldest is only tested.
@@ -113,6 +128,7 @@ These hold whenever the comparison finishes, and the command is proved to hand i
 - Gate entries that share a group with a release change are confirmed only if the measured change differs from the releases alone by more than both the tolerance and the noise. They're hidden exactly when the rule above says so. Otherwise, and in any other group, they get the group's verdict.
 - A group less than the spacing from a time when an outlet's flow is unknown is impossible to check, and has no measured change. That goes by each outlet's rows, once they're read and sorted.
 - No gate is blamed on the grounds of a group with a release change, except for entries that a clock mistake moves out.
+- Nor is one blamed on the grounds of a clock mistake with a step that left the dam while an outlet's flow was unknown, give or take the time tolerance. That it doesn't count in a gate's favor either is only tested.
 - Which rows are release changes and how large they are, their order within one time, which obstacle is named, and calling a step uncertain are only tested.
 
 **Verdicts,** for groups that aren't near a time when an outlet's flow is unknown
@@ -127,6 +143,13 @@ These hold whenever the comparison finishes, and the command is proved to hand i
 - Each step that's found is used exactly once: it's paired with one group, is set aside for an outage, explains one clock mistake, or is unmatched. No two steps overlap, and none is as small as two notches. That a large change is found as a step, even one of five notches, is only tested.
 - A clock mistake is only given for gate entries that are contradicted, and a group has at most one. The search gives none beyond `--max-shift` but those of 12 or 24 hours, all give or take the time tolerance.
 - A gate, or a set of gates, is suspect only if three or more checked changes by just those gates were out the same way, by more than the tolerance and two notches. No group counts twice. That a faulty gate is found is only tested.
+
+**Forgiving**
+- Only a listed clock mistake within `--forgive` plus the time tolerance is forgiven, and only if it has all of its group's gate entries. Without the option, none is.
+- None is forgiven unless the gauge was working and every outlet's flow was known at the time that the river says, give or take the time tolerance.
+- A forgiven mistake's steps, less the reservoir's part, go the expected way by more than the noise, and agree with its entries within the tolerance or the noise. Beside a release, the two changes together agree with the total, and not with the releases alone. The size of the reservoir's part is only tested, though a lone entry is proved to have none.
+- Whatever is forgiven, a suspect gate, another group's contradiction or, given a travel time, an unmatched step still counts as a discrepancy.
+- That every other mistake within the limit is forgiven, what's shown as measured, and that the rest of the report stays the same are only tested.
 
 ## What's only tested
 Reading the files and options, subtracting the side stream, smoothing, the noise, the notch, the travel time and its tolerance, spotting a slow river, finding clock mistakes, choosing between the times and the rows, the report's text and the exit code. The tests use a simulated valley and simulated coarse gauges, where the truth is known, and ten years of five-minute readings, which take about a second. A slow river is compared twice, and takes about two. Ten years of five-minute rows for four outlets take about two seconds. If every one of those rows is a change, it's about ten seconds and 3 GB of memory, and the report has four million lines. No real dam's records have been tried.
