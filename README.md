@@ -110,46 +110,54 @@ Two other things can contradict a true entry:
 - **A wrong travel time.** Two agreeing changes can be enough for an estimate, so a short, busy log with many outages may get a wrong one. So may a log of nothing but stages that each make a step of their own. Give `--travel` if you know it.
 
 ## What's proved
-These hold whenever the comparison finishes, and the command is proved to hand its result to the report unchanged. "The river" is the gauge's flow after subtracting the side stream and smoothing, and "the noise" and "a notch" are the program's estimates. So is the travel time, which says when a movement was due, unless you give it. Below, a group's movements include its release changes, as does a movement that's due in an outage, and its verdict is the one on its total. Verdicts and measured changes are those before any forgiving, which has its own heading.
+These rules hold whenever the comparison finishes, and its result is proved to reach the report unchanged. They say that a verdict follows from what the program measured. **They don't say that a true entry is always confirmed, or that a sound gate is never blamed,** because of three gaps that they share:
+- The river's flow, its noise and its notch are the program's estimates. So are the travel time and the time tolerance, unless you give them. "The river" is the gauge's flow after subtracting the side stream and smoothing.
+- A group is proved to take only steps that arrive near the time when it's due. That it takes the right ones is only tested.
+- Which entries a clock mistake has, and how early or late they are, is only tested. Every limit on a mistake is proved of the figure that the report lists.
+
+Below, a movement with no other near it is a group of one, and release changes count as movements. A group's verdict is the one on its total, before any forgiving.
 
 **The log**
-- Each entry that was read gets exactly one verdict, or is set aside once as a repeat. It's a repeat exactly if its gate's entry before it has the same opening. That goes by the times, or by the rows if the report says so. Telling which end of the log is its oldest is only tested.
+- Each entry that was read gets exactly one verdict, or is set aside once as a repeat. A repeat has the same opening as its gate's entry before it, by the times, or by the rows if the report says so. Telling which end of the log is its oldest is only tested.
 - Movements are grouped exactly when each follows the last by less than the spacing in the report, and a group has one verdict. Choosing that spacing is only tested.
-- A gate's movement has an expected change only if its gate's table has rows on every side of both openings at that level. No estimated flow is outside the range of the table's flows. A group's expected change is the sum of its movements'. The opening that a movement starts from, and the size of its change, are only tested.
+- A gate's movement has an expected change only if the gate's table has rows on every side of both openings, at the level of the logged time. No estimated flow is outside the range of the table's flows.
+- A group's expected change is the sum of its movements'. The opening that a movement starts from, and the size of its change, are only tested.
 
 **Outages**
-- Nothing is contradicted, or confirmed, unless the readings from the gauge's file cover the time when it was due, give or take the time tolerance. Stuck readings don't count, and no gap in the rest may be over both `--allow-gap` and one and a half times their usual interval. Blank and stuck rows can't stretch that interval past an hour, though measuring the rows' own interval is only tested.
-- No reading of a stuck run is believed, from either gauge. The river has no reading where the side stream's gauge was out by that same rule.
-- A step that no group takes is set aside only if a movement was due in one of its outages, give or take the time tolerance, and then it's never unmatched. Finding which outages a step crosses or was under way at is only tested. So is that a short outage hides no large movement, and that a step across one contradicts nothing.
-- Keeping the good readings, spotting a frozen gauge, and that the report is the same as for blanks, are only tested.
+- Nothing is confirmed or contradicted unless the gauge's file has readings all through the time when it was due, give or take the time tolerance. Stuck readings don't count.
+- A gap is an outage if it's longer than `--allow-gap`, and than one and a half times the readings' usual interval. Blank and stuck rows can't stretch that interval past an hour, though measuring the rows' own interval is only tested.
+- No reading of a stuck run is believed, from either gauge. The river has no reading where the side stream's gauge was stuck or out.
+- A step that no group takes is set aside only if a movement was due in one of its outages, give or take the time tolerance. Such a step is never unmatched.
+- Only tested: which outages a step touches, that a short outage hides no large movement, and that a step across one contradicts nothing. So are keeping the good readings, spotting a frozen gauge, and that a stuck run gives the same report as blanks.
 
 **Releases**
 - Each release change is in exactly one group, and none is classed as an entry of the log or given as a clock mistake.
-- Gate entries that share a group with a release change are confirmed only if the measured change differs from the releases alone by more than both the tolerance and the noise. They're hidden exactly when the rule above says so. Otherwise, and in any other group, they get the group's verdict.
+- Gate entries that share a group with a release change are confirmed only if the measured change differs from the releases alone by more than both the tolerance and the noise. A release hides them exactly when the rule under "Metered releases" says so.
 - A group less than the spacing from a time when an outlet's flow is unknown is impossible to check, and has no measured change. That goes by each outlet's rows, once they're read and sorted.
-- No gate is blamed on the grounds of a group with a release change, except for entries that a clock mistake moves out.
-- Nor is one blamed on the grounds of a clock mistake with a step that left the dam while an outlet's flow was unknown, give or take the time tolerance. That it doesn't count in a gate's favor either is only tested.
-- Which rows are release changes and how large they are, their order within one time, which obstacle is named, and calling a step uncertain are only tested.
+- Only tested: which rows are release changes, their sizes, and their order within one time. So are giving the group's verdict to entries that aren't hidden, the reason shown for "impossible to check", and calling a step uncertain.
 
-**Verdicts,** for groups that aren't near a time when an outlet's flow is unknown
-- A group's measured change takes in all of its own steps and no other step. On a calm river it's the whole change while the group was due. Calm means that the gauge was working, no other step was passing, and the river wasn't going the same way both before and after. Otherwise it's the change over a part of that time, which may be empty if the group has no steps, or there's no measurement. The reservoir's part is taken out if the whole group was measured, and its size is only tested. A lone movement has no such part, so its measured change is the river's own.
-- A group is confirmed exactly if it has an expected and a measured change, the river went that way by more than the noise, the two agree within the tolerance or the noise, and a still river wouldn't have agreed too. The tolerance is a share of the group's change, or of one of its movements that's larger.
-- A group is contradicted only if the two differ by more than both the tolerance and the noise. On a calm river it then always is, provided that it's of three notches or more or the river beat the noise, and that none of its own steps was unusually slow.
-- Stages whose own steps add up to the measured change, within a quarter, are confirmed only if half of those steps' change passed between the two entries that the rule names, give or take the time tolerance. Which groups count as stages, working out when half passed, and contradicting those that are off time are only tested.
-- No change of two notches or less confirms a group, no difference that small contradicts one, and such a movement is too small to see if the river changed no more.
-- Nothing is checked without a travel time, and one that you give is used. So is a `--window` that you give.
+**Verdicts,** for groups that aren't near a time when an outlet's flow is unknown. The river is *calm* if the gauge was working, no step but the group's own was passing, and the flow wasn't going the same way both before and after.
+- A group's measured change takes in all of its own steps, and no other step. On a calm river it's the whole change while the group was due. Otherwise it may be missing, or cover just a part of that time, or be 0 if the group has no steps.
+- The reservoir's part is taken out if the whole group was measured. Its size is only tested, but a lone movement is proved to have none.
+- A group is confirmed exactly if the river went the expected way by more than the noise, the measured and expected changes agree within the tolerance or the noise, and a still river wouldn't have agreed too. The tolerance is a share of the group's change, or of one of its movements that's larger.
+- A group is contradicted only if the two changes differ by more than both the tolerance and the noise. On a calm river it then always is, with two exceptions: one of its steps was unusually slow, or it's under three notches and the river didn't beat the noise.
+- If a group of stages shows as steps, it's confirmed only if half of their change passed on time, by the rule under "A gate that's moved by stages". Which groups count as stages, working out when half passed, and contradicting those that are off time are only tested.
+- No change of two notches or less confirms a group, and no difference that small contradicts one. A movement that small is too small to see, if the river changed no more.
+- Nothing is checked without a travel time, and one that you give is used. A `--window` that you give is never replaced by the slow river's.
 
 **Steps and gates**
 - Each step that's found is used exactly once: it's paired with one group, is set aside for an outage, explains one clock mistake, or is unmatched. No two steps overlap, and none is as small as two notches. That a large change is found as a step, even one of five notches, is only tested.
 - A clock mistake is only given for gate entries that are contradicted, and a group has at most one. The search gives none beyond `--max-shift` but those of 12 or 24 hours, all give or take the time tolerance.
-- A gate, or a set of gates, is suspect only if three or more checked changes by just those gates were out the same way, by more than the tolerance and two notches. No group counts twice. That a faulty gate is found is only tested.
+- A gate, or a set of gates, is suspect only if three or more changes by just those gates were measured as out the same way, by more than `--gate-tolerance` and two notches. Each is a checked group or a clock mistake, and no group counts twice. A mistake is measured by its steps alone, which may be less than the whole change.
+- Two kinds of change are never among those three. One is a group with a release change, except for entries that a clock mistake moves out. The other is a mistake with a step that left the dam while an outlet's flow was unknown, give or take the time tolerance.
+- Only tested: that those two kinds don't count in a gate's favor either, the rule of three in four or four in a row, and that a faulty gate is found.
 
 **Forgiving**
-- Only a listed clock mistake within `--forgive` plus the time tolerance is forgiven, and only if it has all of its group's gate entries. Without the option, none is.
+- A clock mistake is forgiven only if it's listed as within `--forgive` plus the time tolerance, and has all of its group's gate entries. Without the option, none is.
 - None is forgiven unless the gauge was working and every outlet's flow was known at the time that the river says, give or take the time tolerance.
-- A forgiven mistake's steps, less the reservoir's part, go the expected way by more than the noise, and agree with its entries within the tolerance or the noise. Beside a release, the two changes together agree with the total, and not with the releases alone. The size of the reservoir's part is only tested, though a lone entry is proved to have none.
-- Whatever is forgiven, a suspect gate, another group's contradiction or, given a travel time, an unmatched step still counts as a discrepancy.
-- That every other mistake within the limit is forgiven, what's shown as measured, and that the rest of the report stays the same are only tested.
+- A mistake passes the check on its size only if its steps, less the reservoir's part, go the expected way by more than the noise, and agree with its entries' total within the tolerance or the noise. Beside a release, the two changes together must also agree with the group's total, and not with the releases alone.
+- Whatever is forgiven, a suspect gate or another group's contradiction still counts as a discrepancy. So does an unmatched step, if there's a travel time.
+- Only tested: that every forgiven mistake passed the check on its size, and that every mistake that should be forgiven is. So are what's shown as measured, and that the rest of the report stays the same.
 
 ## What's only tested
 Reading the files and options, subtracting the side stream, smoothing, the noise, the notch, the travel time and its tolerance, spotting a slow river, finding clock mistakes, choosing between the times and the rows, the report's text and the exit code. The tests use a simulated valley and simulated coarse gauges, where the truth is known, and ten years of five-minute readings, which take about a second. A slow river is compared twice, and takes about two. Ten years of five-minute rows for four outlets take about two seconds. If every one of those rows is a change, it's about ten seconds and 3 GB of memory, and the report has four million lines. No real dam's records have been tried.
