@@ -1080,3 +1080,53 @@ test "what the reservoir did at the logged time isn't mentioned, once that's for
     expect run_command("{with_releases} --forgive 2h").stdout.ends_with("+20.0     +20.0\n")
   })
 }
+
+fn at_minute(minutes: Int) -> Text {
+  day = (1 + minutes / 1440).zero_pad(2)
+  "2026-03-{day} {(minutes % 1440 / 60).zero_pad(2)}:{(minutes % 60).zero_pad(2)}"
+}
+
+// Each entry is a minute and an opening, and the gauge is read at the minutes in `readings`.
+fn write_minutes(entries: [(Int, Int)], readings: [Int], flow_at: fn(Int) -> F64) {
+  write_dam([])
+  write_file("tables", "gate,opening,level,flow\nA,0,105,0\nA,10,105,200\n")
+  logged = entries.map(((minutes, opening)) => "{at_minute(minutes)},A,{opening}\n")
+  write_file("log", "time,gate,opening\n{logged.join("")}")
+  rows = readings.map(minutes => "{at_minute(minutes)},{flow_at(minutes).to_fixed(2)}\n")
+  write_file("gauge", "time,flow\n{rows.join("")}")
+}
+
+// What the moves have added to the river. `share` is how much of one has passed after so long.
+fn added_by(moves: [(Int, Int)], minutes: Int, share: fn(F64) -> F64) -> F64 {
+  List
+    .filled_by(moves.size - 1, i => {
+      20.0 * F64(moves[i + 1].1 - moves[i].1) * share(F64(minutes - moves[i + 1].0))
+    })
+    .sum()
+}
+
+fn ramp(minutes: F64, start: F64, end: F64) -> F64 {
+  ((minutes - start) / (end - start)).clamp(0.0, 1.0)
+}
+
+fn with_tail(minutes: F64) -> F64 {
+  0.5 * ramp(minutes, 45.0, 60.0)
+    + 0.4 * ramp(minutes, 60.0, 90.0)
+    + 0.1 * ramp(minutes, 90.0, 125.0)
+}
+
+const morning: List<(Int, Int)> = [(0, 0), (180, 1), (420, 0), (660, 1)]
+
+test "movements that are just over the spacing apart are each judged by their own change"
+    with scenarios {
+  (name, later, hours): (Str, List<(Int, Int)>, Int) = each(
+    ("close_group", [(915, 0), (960, 2), (1065, 3)], 22),
+    ("close_openings", [(900, 3), (1005, 5)], 21),
+  )
+  moves = morning + later
+  with_tool(() => {
+    readings = List.filled_by(12 * hours + 1, i => 5 * i)
+    write_minutes(moves, readings, minutes => 50.0 + added_by(moves, minutes, with_tail))
+    expect run_command("{files} --travel 1h") == saved_report(name)
+  })
+}
