@@ -449,3 +449,68 @@ test "an outlet that never changes leaves the audit as it was, whatever is wrong
   for i, shift in shifts { log[3 + 3 * i].time += Int(shift) * 6 * minute }
   expect Valley { ..valley, turbine: [(0, 0)] }.audit_log(log) == valley.audit_log(log)
 }
+
+// Gate A is moved, and then gate B. The river stores water if it has a lag.
+data Pair {
+  ramp: Int where 1 <= it <= 120,
+  lag: Int where 0 <= it <= 50,
+  pace: Int where 1 <= it <= 3,  // Readings are so many times five minutes apart.
+  pause: Int where 0 <= it <= 240,
+  is_alone: Bool,  // Whether no earlier movement shows how long a change takes.
+}
+
+fn Pair.valley(self, first: Int, pause: Seconds, second: Int) -> Valley {
+  openings = [2, 4, 0, 2, 4 - first]
+  earlier = List.filled_by(if @is_alone { 0 } else { 4 }, i => {
+    Move { time: (8 + 10 * i) * hour, gate: "A", from: openings[i], to: openings[i + 1] }
+  })
+
+  Valley {
+    moves: earlier + [
+      Move { time: 50 * hour, gate: "A", from: earlier.last()?.to else 2, to: first },
+      Move { time: 50 * hour + pause, gate: "B", from: 2, to: second },
+    ],
+    travel: hour,
+    ramp: @ramp * minute,
+    lag: @lag * minute,
+    interval: @pace * 5 * minute,
+    noise: 0.001,  // With none, the gates' own changes would be taken for the gauge's notch.
+  }
+}
+
+fn Pair.spacing(self) -> Seconds {
+  valley = @valley(3, 0, 4)
+  valley.audit_log(valley.true_log(), an_hour_away).spacing
+}
+
+test "two true movements leave nothing to report, whatever the time between them" (pair: Pair) {
+  (first, second) = each((4, 3), (3, 4), (1, 0), (4, 1), (0, 3))
+  river = Pair { ..pair, lag: each(0, pair.lag) }
+  pause = each(pair.pause * minute, river.spacing() + pair.pause / 8 * minute)
+  valley = river.valley(first, pause, second)
+  result = valley.audit_log(valley.true_log(), an_hour_away)
+  expect not result.has_discrepancies()
+  if not pair.is_alone and pause >= result.spacing {
+    expect result.verdict_on(6) == :confirmed and result.verdict_on(7) == :confirmed
+  }
+}
+
+type Length = Int where 60 <= it <= 720
+
+test "one even rise never confirms two false entries that add up to it" (
+  pair: Pair,
+  length: Length,
+  seed: u64,
+) {
+  river = Pair { ..pair, is_alone: false }
+  pause = river.spacing() + pair.pause * minute
+  logged = river.valley(3, pause, 4)
+  half = 51 * hour + pause / 2
+  flood = Period { start: half - length * minute / 2, end: half + length * minute / 2 }
+  valley = Valley { ..logged, moves: logged.moves[..4], flood, noise: each(0.0, 0.005), seed }
+  result = valley.audit_log(logged.true_log(), an_hour_away)
+
+  // A group is judged by its total.
+  if pause < result.spacing { return }
+  expect result.verdict_on(6) != :confirmed and result.verdict_on(7) != :confirmed
+}

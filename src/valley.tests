@@ -18,11 +18,13 @@ pub data Valley {
   moves: List<Move>,
   travel: Seconds = 100 * minute,
   ramp: Seconds = 30 * minute,
+  lag: Seconds = 0,  // If the river stores water, how long 63% of a change takes, in place of a ramp.
   interval: Seconds = 15 * minute,
   noise: F64 = 0.005,  // As a share of the flow.
   share_of_b: F64 = 1.0,  // How much of its rated flow gate B really passes.
   lift: F64 = 0.0,  // How far the reservoir rises. Each unit adds a tenth to every gate's flow.
   filling: Period = Period { start: hour, end: 2 * hour },  // When it does.
+  flood: Period? = none,  // When runoff that no gauge measures raises the river evenly by 80.
   outages: List<Period> = [],
   turbine: List<(Seconds, Int)> = [],  // Each time that it was set to a flow. It starts at 0.
   meter_outage: Period? = none,        // When its meter's rows are blank.
@@ -79,7 +81,9 @@ fn Valley.lift_at(self, time: Seconds) -> F64 {
 
 // How much of a change that was made at one time has reached the gauge by another.
 fn Valley.arrived(self, made: Seconds, time: Seconds) -> F64 {
-  (F64(time - made - @travel) / F64(@ramp) + 0.5).clamp(0.0, 1.0)
+  since_due = F64(time - made - @travel)
+  if @lag > 0 { return max(1.0 - 0.5 * (-since_due / F64(@lag)).exp(), 0.0) }
+  (since_due / F64(@ramp) + 0.5).clamp(0.0, 1.0)
 }
 
 fn Valley.from_turbine(self, time: Seconds) -> F64 {
@@ -115,13 +119,19 @@ fn Valley.from_dam(self, time: Seconds) -> F64 {
   flow * (1.0 + @lift_at(time - @travel) / 10.0)
 }
 
+fn Valley.runoff(self, time: Seconds) -> F64 {
+  flood = @flood else return 0.0
+  80.0 * (F64(time - flood.start) / F64(flood.end - flood.start)).clamp(0.0, 1.0)
+}
+
 pub fn Valley.river(self) -> River {
   var rng = random.new(@seed), gauge = List<Point>(), side = List<Point>()
   for time in 0..(@moves.last()?.time else 0) + 48 * hour by @interval {
     // The side stream has a sudden spate every 31 hours, as large as a gate movement.
     stream = if time % (31 * hour) < 7 * hour { 40.0 } else { 10.0 }
     side.push(reading(time, stream))
-    flow = (@from_dam(time) + @from_turbine(time) + stream) * (1.0 + @noise * rng.normal())
+    truth = @from_dam(time) + @from_turbine(time) + @runoff(time) + stream
+    flow = truth * (1.0 + @noise * rng.normal())
     if not @outages.any(out => out.start <= time <= out.end) { gauge.push(reading(time, flow)) }
   }
 
