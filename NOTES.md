@@ -27,6 +27,8 @@
 15. Only an entry that's listed as a clock mistake, within my limit, is ever forgiven. The limit is `--forgive` plus the time tolerance.
 16. Forgiving never hides an unmatched step or a suspect gate.
 17. Without `--forgive`, nothing about forgiving changes a report.
+18. On an otherwise steady river, two true movements never get each other contradicted or listed as unlogged, whatever the time between them.
+19. One long, even rise doesn't confirm two false entries that are judged apart.
 
 ## Other rules
 - A shut gate needs rows in the tables, since assuming that it passes nothing would be an estimate beyond them.

@@ -89,6 +89,15 @@ Take a group whose movements all go one way, and whose change shows as steps, wh
 
 **A long or mixed group may still be an hour out and be confirmed.**
 
+## Movements that run together
+A change's tail can run on into the next change, though the two are the spacing apart.
+- **A step is cut in two at a lull,** if the surges on each side are the spacing apart or nearest to different groups. In one window there, the river moved at most half as far as it did in each surge, and a third as far as the whole step did on average. Noise and notches mustn't explain the difference, so an even rise isn't cut. Each part is then judged by itself, or listed.
+- **With no lull, groups blend** if one step was passing when each was due, or a step was too slow for the pause between them, and if the river agrees with their total or that isn't known. They aren't contradicted and their steps aren't listed. Unless its own change confirms it, each is impossible to check. A step across an outage never blends. Nor does one that took over twice the time from their first entry to their last, if any logged change shows how long changes take.
+- A difference that the end of the step before, or the start of the one after, could explain is impossible to check. That goes by the step's pace, and is at most a tenth of it.
+- A step at the edge of a group of opposite movements isn't listed if it makes up what the group's measured change lacks, and the group agrees with the river even so.
+
+So false or mistimed entries are only impossible to check, with exit code 0, if one unbroken rise has just their total and about their time.
+
 ## A slow river
 If you give no `--window`, it's 30m. But if logged changes then usually take 2h or more to pass the gauge, leaving out each group's own length, you get the report that `--window 2h` would give, with a line that says so. The time tolerance that was first found is kept, since the wider one hides slips of an hour. A `--window` that you give is always used.
 
@@ -127,7 +136,7 @@ Below, a movement with no other near it is a group of one, and release changes c
 - Nothing is confirmed or contradicted unless the gauge's file has readings all through the time when it was due, give or take the time tolerance. Stuck readings don't count.
 - A gap is an outage if it's longer than `--allow-gap`, and than one and a half times the readings' usual interval. Blank and stuck rows can't stretch that interval past an hour, though measuring the rows' own interval is only tested.
 - No reading of a stuck run is believed, from either gauge. The river has no reading where the side stream's gauge was stuck or out.
-- A step that no group takes is set aside only if a movement was due in one of its outages, give or take the time tolerance. Such a step is never unmatched.
+- A step that no group takes is set aside for an outage only if a movement was due in one of its outages, give or take the time tolerance. Such a step is never unmatched.
 - Only tested: which outages a step touches, that a short outage hides no large movement, and that a step across one contradicts nothing. So are keeping the good readings, spotting a frozen gauge, and that a stuck run gives the same report as blanks.
 
 **Releases**
@@ -140,13 +149,13 @@ Below, a movement with no other near it is a group of one, and release changes c
 - A group's measured change takes in all of its own steps, and no other step. On a calm river it's the whole change while the group was due. Otherwise it may be missing, or cover just a part of that time, or be 0 if the group has no steps.
 - The reservoir's part is taken out if the whole group was measured. Its size is only tested, but a lone movement is proved to have none.
 - A group is confirmed exactly if the river went the expected way by more than the noise, the measured and expected changes agree within the tolerance or the noise, and a still river wouldn't have agreed too. The tolerance is a share of the group's change, or of one of its movements that's larger.
-- A group is contradicted only if the two changes differ by more than both the tolerance and the noise. On a calm river it then always is, with two exceptions: one of its steps was unusually slow, or it's under three notches and the river didn't beat the noise.
+- A group is contradicted only if the two changes differ by more than both the tolerance and the noise. On a calm river it then always is, unless one of its steps was unusually slow, another step passed within a window of it, it's under three notches and the river didn't beat the noise, or it blends with another group. A group that blends is never contradicted. Which groups blend is only tested.
 - If a group of stages shows as steps, it's confirmed only if half of their change passed on time, by the rule under "A gate that's moved by stages". Which groups count as stages, working out when half passed, and contradicting those that are off time are only tested.
 - No change of two notches or less confirms a group, and no difference that small contradicts one. A movement that small is too small to see, if the river changed no more.
 - Nothing is checked without a travel time, and one that you give is used. A `--window` that you give is never replaced by the slow river's.
 
 **Steps and gates**
-- Each step that's found is used exactly once: it's paired with one group, is set aside for an outage, explains one clock mistake, or is unmatched. No two steps overlap, and none is as small as two notches. That a large change is found as a step, even one of five notches, is only tested.
+- Each step that's found is used exactly once: it's paired with one group, is set aside for an outage or for movements that ran together, explains one clock mistake, or is unmatched. Cutting steps at lulls keeps their total, though where they're cut is only tested. No two steps overlap, and none is as small as two notches. That a large change is found as a step, even one of five notches, is only tested.
 - A clock mistake is only given for gate entries that are contradicted, and a group has at most one. The search gives none beyond `--max-shift` but those of 12 or 24 hours, all give or take the time tolerance.
 - A gate, or a set of gates, is suspect only if three or more changes by just those gates were measured as out the same way, by more than `--gate-tolerance` and two notches. Each is a checked group or a clock mistake, and no group counts twice. A mistake is measured by its steps alone, which may be less than the whole change.
 - Two kinds of change are never among those three. One is a group with a release change, except for entries that a clock mistake moves out. The other is a mistake with a step that left the dam while an outlet's flow was unknown, give or take the time tolerance.

@@ -4,13 +4,17 @@ import ./gates { GateRecord, assess_gates }
 import ./groups { Group, are_by_time, are_cut_at_pauses, group_movements }
 import ./inputs { Entry }
 import ./movements { Dam, Logbook, Movement, repeats_in }
-import ./pairing { Finding, check_group, pairs_once, resolution, spacing, unchecked, watched }
+import ./pairing {
+  Blend, Finding, check_group, find_blends, is_in_blend, pairs_once, resolution, spacing, unchecked,
+  watched,
+}
 import ./pardons { Pardons }
 import ./releases { Releases }
 import ./river { River }
 import ./series { Period }
 import ./steps {
-  Step, are_in_order, are_picked_from, bridge, find_pieces, find_steps, slice_is_picked,
+  Step, are_in_order, are_picked_from, bridge, cut_at_lulls, find_pieces, find_steps,
+  slice_is_picked,
 }
 import ./travel { Hints, NoEstimate, Timing, estimate_timing }
 import ./units { Seconds, hour }
@@ -27,10 +31,12 @@ pub type Travel = known(Timing) | unknown(NoEstimate)
 
 pub data Audit {
   travel: Travel,
-  spacing: Seconds,  // Movements closer together than this were grouped.
+  spacing: Seconds,   // Movements closer together than this were grouped.
+  found: List<Step>,  // Every step in the river, once those that ran together are cut apart.
   findings: List<Finding>,
   repeats: List<Entry>,
   in_outages: List<Step>,  // These belong to movements that were due in an outage.
+  in_blends: List<Step>,   // These belong to movements that the river ran together.
   mistakes: List<Mistake>,
   unmatched: List<Step>,
   gates: List<GateRecord>,
@@ -44,6 +50,38 @@ fn find_travel(groups: [Group], pieces: [Step], river: River, hints: Hints) -> T
 
   timing = estimate_timing(groups, pieces, river, hints) catch why { return :unknown(why) }
   :known(timing)
+}
+
+// The steps as they're paired, which takes the timing to work out.
+fn told_apart(
+  steps: [Step],
+  groups: [Group],
+  apart: Seconds,
+  river: River,
+  travel: Travel,
+) -> List<Step> {
+  proved require are_in_order(steps)
+  claim are_in_order(result)
+  claim result.sum(step => step.size) == steps.sum(step => step.size)
+  claim every step in result {
+    steps.has(step) or step.size.abs() > 2 * river.notch(step.extent)
+  }
+
+  :known(timing) = travel else return steps
+  var borders = List<Seconds>()
+  for i in 1..groups.size {
+    borders.push((groups[i - 1].end() + groups[i].start()) / 2 + timing.travel)
+  }
+
+  cut_at_lulls(river, steps, apart, borders)
+}
+
+fn those_among(steps: [Step], wanted: [Step]) -> List<Step> {
+  proved require are_in_order(steps)
+  claim are_picked_from(result, steps)
+
+  known = Set.of(wanted)
+  steps.filter(step => known.has(step))
 }
 
 fn without(steps: [Step], used: [Step]) -> List<Step> {
@@ -108,10 +146,11 @@ pub spec fn Audit.respects_outages(self, river: River) -> Bool {
   }
 }
 
-// Every step that's paired, put down to an outage or a wrong time, or unmatched, as often as it is.
+// Every step that's paired, set aside, put down to a wrong time or unmatched, as often as it is.
 spec fn Audit.steps(self) -> [Step] {
   @findings.flat_map(finding => finding.steps)
     + @in_outages
+    + @in_blends
     + @mistakes.flat_map(mistake => mistake.steps)
     + @unmatched
 }
@@ -152,14 +191,8 @@ spec fn are_fair(
   }
 }
 
-spec fn Audit.judges_fairly(
-  self,
-  releases: Releases?,
-  river: River,
-  steps: [Step],
-  tolerance: Percent,
-) -> Bool {
-  are_fair(@findings, releases, @spacing, river, steps, @travel, tolerance)
+spec fn Audit.judges_fairly(self, releases: Releases?, river: River, tolerance: Percent) -> Bool {
+  are_fair(@findings, releases, @spacing, river, @found, @travel, tolerance)
 }
 
 spec fn are_punctual(findings: [Finding], river: River, travel: Travel) -> Bool {
@@ -184,6 +217,7 @@ spec fn Audit.marks_mistakes(self, releases: Releases?) -> Bool {
 
 fn check_groups(
   groups: [Group],
+  blends: [Blend],
   releases: Releases?,
   apart: Seconds,
   river: River,
@@ -226,7 +260,8 @@ fn check_groups(
 
     is_near_unknown =
       releases is some(metered) and metered.are_unknown_near(group.delayed(0), apart)
-    findings.push(check_group(group, river, steps, timing, tolerance, is_near_unknown))
+    is_blended = is_in_blend(group, blends)
+    findings.push(check_group(group, river, steps, timing, tolerance, is_near_unknown, is_blended))
   }
 
   prove are_fair(findings, releases, apart, river, steps, travel, tolerance) by {
@@ -249,12 +284,17 @@ fn audit_logbook(
   dam: Dam,
   river: River,
   pieces: [Step],
-  steps: [Step],
+  uncut: [Step],
   criteria: Criteria,
 ) -> Audit {
-  proved require are_in_order(steps)
+  proved require are_in_order(uncut)
   proved require every movement in logbook.movements { not movement.is_release }
-  claim is_permutation(result.steps(), steps)
+  claim is_permutation(result.steps(), result.found) and are_in_order(result.found)
+  claim result.found.sum(step => step.size) == uncut.sum(step => step.size)
+  claim every step in result.found {
+    uncut.has(step) or step.size.abs() > 2 * river.notch(step.extent)
+  }
+
   claim is_permutation(result.grouped(), logbook.movements + dam.release_changes())
   claim is_permutation(result.classed(), logbook.movements) and result.repeats == logbook.repeats
   claim not result.follows_rows
@@ -262,7 +302,7 @@ fn audit_logbook(
   claim result.respects_outages(river)
   claim result.respects_outlets(dam.releases)
   claim result.excuses_fairly()
-  claim result.judges_fairly(dam.releases, river, steps, criteria.flow_tolerance)
+  claim result.judges_fairly(dam.releases, river, criteria.flow_tolerance)
   claim are_punctual(result.findings, river, result.travel)
   claim result.blames_fairly(river, criteria.gate_tolerance)
   claim result.marks_mistakes(dam.releases)
@@ -282,8 +322,15 @@ fn audit_logbook(
     find_travel(group_movements(movements, level_effects, rough), pieces, river, criteria.hints)
   apart = if travel is :known(timing) { spacing(river, timing) } else { rough }
   groups = group_movements(movements, level_effects, apart)
+  steps = told_apart(uncut, groups, apart, river, travel)
+  blends = if travel is :known(timing) {
+    find_blends(groups, river, steps, timing, criteria.flow_tolerance)
+  } else {
+    []
+  }
+
   findings =
-    check_groups(groups, dam.releases, apart, river, steps, travel, criteria.flow_tolerance)
+    check_groups(groups, blends, dam.releases, apart, river, steps, travel, criteria.flow_tolerance)
   proof flat_map_same(
     findings,
     finding => finding.group.movements,
@@ -300,7 +347,14 @@ fn audit_logbook(
 
   unpaired = without(steps, findings.flat_map(finding => finding.steps))
   in_outages = due_in_outages(unpaired, movements, travel)
-  free = without(unpaired, in_outages)
+  unexcused = without(unpaired, in_outages)
+  var blended = blends.flat_map(blend => blend.steps)
+  if travel is :known(timing) {
+    blended.append(findings.flat_map(finding => finding.remnants(river, steps, timing)))
+  }
+
+  in_blends = those_among(unexcused, blended)
+  free = without(unexcused, in_blends)
   var mistakes = List<Mistake>(), gates = List<GateRecord>()
   if travel is :known(timing) {
     search = Search {
@@ -320,9 +374,11 @@ fn audit_logbook(
   Audit {
     travel,
     spacing: apart,
+    found: steps,
     findings,
     repeats: logbook.repeats,
     in_outages,
+    in_blends,
     mistakes,
     unmatched,
     gates,
@@ -371,10 +427,7 @@ pub fn audit(entries: [Entry], dam: Dam, river: River, criteria: Criteria) -> Au
   claim result.respects_outages(river)
   claim result.respects_outlets(dam.releases)
   claim result.excuses_fairly()
-  claim if find_steps(river) returns found {
-    result.judges_fairly(dam.releases, river, found, criteria.flow_tolerance)
-  }
-
+  claim result.judges_fairly(dam.releases, river, criteria.flow_tolerance)
   claim are_punctual(result.findings, river, result.travel)
   claim result.blames_fairly(river, criteria.gate_tolerance)
   claim result.marks_mistakes(dam.releases)
@@ -385,7 +438,8 @@ pub fn audit(entries: [Entry], dam: Dam, river: River, criteria: Criteria) -> Au
   }
 
   // Each of the river's steps accounts for exactly one thing.
-  claim is_permutation(result.steps(), find_steps(river))
+  claim is_permutation(result.steps(), result.found) and are_in_order(result.found)
+  claim result.found.sum(step => step.size) == find_steps(river).sum(step => step.size)
   claim every step in result.steps() { result.steps().count_of(step) == 1 }
 
   // A notch or two is never reported as a step.

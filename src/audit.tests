@@ -91,7 +91,8 @@ test "however wrong the log is, each entry and each step is accounted for once" 
   classed = result.findings.flat_map(finding => finding.group.movements.map(it => it.entry))
   expect (classed + result.repeats).sorted_by(entry => entry.line) == log
   paired = result.findings.flat_map(it => it.steps) + result.mistakes.flat_map(it => it.steps)
-  expect (paired + result.unmatched).sorted_by(step => step.time) == find_steps(valley.river())
+  expect (paired + result.in_blends + result.unmatched).sorted_by(step => step.time) == result.found
+  expect result.found.sum(step => step.size) == find_steps(valley.river()).sum(step => step.size)
 }
 
 test "a gate that passes less than its table says is named, and a sound one isn't" {
@@ -491,7 +492,11 @@ test "two true movements leave nothing to report, whatever the time between them
   result = valley.audit_log(valley.true_log(), an_hour_away)
   expect not result.has_discrepancies()
   if not pair.is_alone and pause >= result.spacing {
-    expect result.verdict_on(6) == :confirmed and result.verdict_on(7) == :confirmed
+    expect result.verdict_on(6) == :confirmed
+
+    // The tail of a change of 80 can be more than the tolerance on one of 20.
+    is_in_tail = river.lag > 0 and first is 0 | 4 and pause < result.spacing + hour
+    expect result.verdict_on(7) == :confirmed or is_in_tail
   }
 }
 

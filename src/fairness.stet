@@ -67,6 +67,16 @@ spec fn is_calm(river: River, period: Period, own: [Step], steps: [Step]) -> Boo
     and not ((before > 0 and after > 0) or (before < 0 and after < 0))
 }
 
+// Whether no other step was passing within a window of the period, either.
+spec fn is_clear(river: River, period: Period, own: [Step], steps: [Step]) -> Bool {
+  window = river.reach * river.interval
+  every step in steps {
+    own.has(step)
+      or step.extent.end <= period.start - window
+      or step.extent.start >= period.end + window
+  }
+}
+
 // Whether each step passed the gauge about as fast as a gate's change does, and unlike a flood.
 spec fn are_brisk(own: [Step], timing: Timing) -> Bool {
   every step in own { step.rise <= timing.rise + timing.tolerance }
@@ -115,11 +125,13 @@ spec fn Finding.contradicts_fairly(
   tolerance: Percent,
 ) -> Bool {
   is_contradicted = @verdict is :contradicted(_)
+  if @is_blended { return not is_contradicted }
   (some(forecast), some(measured)) = (@group.forecast(), @measured) else return not is_contradicted
   period = @period(river, timing) else return false
   noise = threshold_in(river, period) else return false
   notch = notch_in(river, period) else return false
   is_plain = is_calm(river, period, @steps, steps)
+    and is_clear(river, period, @steps, steps)
     and are_brisk(@steps, timing)
     and (forecast.change.abs() >= 3 * notch or measured.abs() > noise)
   if stands_out(measured - forecast.change, forecast, noise, tolerance) {

@@ -12,6 +12,7 @@ pub data Group {
 
 pub fn Group.start(self) -> Seconds { @movements[0].entry.time }
 pub fn Group.end(self) -> Seconds { @movements[@movements.size - 1].entry.time }
+pub fn Group.length(self) -> Seconds { @end() - @start() }
 
 // The movements that come from the gate log.
 pub fn Group.logged(self) -> List<Movement> { @movements.filter(it => not it.is_release) }

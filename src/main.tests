@@ -1130,3 +1130,37 @@ test "movements that are just over the spacing apart are each judged by their ow
     expect run_command("{files} --travel 1h") == saved_report(name)
   })
 }
+
+test "one even rise confirms neither of two entries, and is listed if it's too long to be theirs"
+    with scenarios {
+  (half, code) = each((105.0, 0), (240.0, 1))
+  with_tool(() => {
+    write_minutes(morning + [(1200, 3), (1305, 5)], List.filled_by(400, i => 5 * i), minutes => {
+      50.0 + added_by(morning, minutes, with_tail) + 80.0 * ramp(F64(minutes) - 1312.5, -half, half)
+    })
+
+    result = run_command("{files} --travel 1h")
+    expect result.stdout.starts_with("6 movements: 3 confirmed, 0 contradicted")
+    expect result.exit_code == code and result.stdout.contains("+80.0  natural") == (code == 1)
+  })
+}
+
+// The share of a change that has passed, if half takes an hour and the river stores the rest.
+fn stored(minutes: F64, lag: F64) -> F64 { max(1.0 - 0.5 * ((60.0 - minutes) / lag).exp(), 0.0) }
+
+test "a large movement's tail doesn't contradict a small one, or get listed after it"
+    with scenarios {
+  (later, lag): (List<(Int, Int)>, F64) = each(
+    ([(300, 2), (900, 0), (1500, 2), (2100, 10), (2250, 9)], 50.0),
+    ([(300, 4), (346, 0)], 60.0),
+    ([(300, 1), (400, 0)], 80.0),
+  )
+  moves = [(0, 0)] + later
+  with_tool(() => {
+    write_minutes(moves, List.filled_by(600, i => 5 * i), minutes => {
+      50.0 + added_by(moves, minutes, since => stored(since, lag))
+    })
+
+    expect run_command("{files} --travel 1h").exit_code == 0
+  })
+}

@@ -1,5 +1,5 @@
 // Pairs each group with the steps that arrived when it was due, and has it judged.
-part fairness, stages
+part blends, fairness, stages
 
 import ./groups { Forecast, Group, are_apart }
 import ./river { River }
@@ -16,6 +16,8 @@ pub data Finding {
   steps: List<Step> = [],
   // Whether the total was checked, but tells only of its releases, as it does if there's no entry.
   is_hidden: Bool = false,
+  // Whether the river ran it together with another group. See blends.stet.
+  is_blended: Bool = false,
 }
 
 // The verdict on each of the group's gate entries.
@@ -159,6 +161,23 @@ fn without_neighbors(whole: Period, steps: [Step], own: Span) -> Period {
   Period { start, end }
 }
 
+// How much of the change over the period may be the end of the step before it, or the start of the
+// one after. A step's rise leaves out a tenth at each end, so the spacing doesn't allow for that.
+fn spill_into(period: Period, river: River, steps: [Step], own: Span) -> Int {
+  before = Period { start: period.start - river.window(), end: period.start }
+  after = Period { start: period.end, end: period.end + river.window() }
+  windows = (period.end - period.start).ceil_div(max(river.window(), 1))
+  spill(steps, own.first - 1, before, windows, river) + spill(steps, own.end, after, windows, river)
+}
+
+// How far the step at this position would take the river in so many windows, at its pace in one.
+fn spill(steps: [Step], position: Int, window: Period, windows: Int, river: River) -> Int {
+  step = steps.get(position) else return 0
+  if step.extent.end <= window.start or step.extent.start >= window.end { return 0 }
+  pace = (river.change(window) else panic("the drift was measured there")) * step.size.sign()
+  (pace * windows).clamp(0, step.size.abs() / 10) * step.size.sign()
+}
+
 fn observe(
   river: River,
   steps: [Step],
@@ -186,7 +205,7 @@ fn observe(
   claim if due.start <= due.end and is_calm(river, period, paired, steps) {
     result is some(seen)
       and seen.change == change_by_gates(river, period, due, level_effect)
-      and seen.drift == 0
+      and (if is_clear(river, period, paired, steps) { seen.drift == 0 })
       and if are_brisk(paired, timing) { not seen.is_disturbed }
   }
 
@@ -206,7 +225,7 @@ fn observe(
     change: if part.start < part.end { (try river.change(part)) - by_level } else { 0 },
     threshold: river.threshold(whole),
     notch: river.notch(whole),
-    drift,
+    drift: drift + spill_into(whole, river, steps, own),
     is_disturbed: is_disturbed(river, steps, own, due, timing, expected),
   }
 }
@@ -269,10 +288,11 @@ pub fn check_group(
   timing: Timing,
   tolerance: Percent,
   is_near_unknown: Bool = false,
+  is_blended: Bool = false,
 ) -> Finding {
   proved require are_in_order(steps), group.start() <= group.end()
   proved require group.level_effect == group.reservoir_part()
-  claim result.group == group
+  claim result.group == group and result.is_blended == is_blended
   claim result.verdict is :uncheckable(_) or watched(river, group.delayed(timing.travel), timing)
   claim are_picked_from(result.steps, steps)
   claim if spacing(river, timing) returns apart { result.keeps_near(timing.travel, apart) }
@@ -292,17 +312,26 @@ pub fn check_group(
     due,
     step => not accounts_for(group, step, total, river, timing, tolerance),
   )
-  finding = weigh(group, river, steps, own, timing, tolerance)
+  finding = weigh(group, river, steps, own, timing, tolerance, is_blended)
   if is_near_unknown {
     obstacle: Obstacle = if finding.measured is none { :outage } else { :unknown_outlet }
-    return Finding { group, verdict: unchecked(group, obstacle), steps: finding.steps }
+    return Finding { group, verdict: unchecked(group, obstacle), steps: finding.steps, is_blended }
   }
 
   if not finding.is_mistimed(own, steps, river, timing) { return finding }
 
   // It gives up its steps, which may then show a clock mistake.
   next = steps.partition_point(step => step.time < due.start + (due.end - due.start) / 2)
-  weigh(group, river, steps, Span { first: next, end: next }, timing, tolerance, is_mistimed: true)
+  weigh(
+    group,
+    river,
+    steps,
+    Span { first: next, end: next },
+    timing,
+    tolerance,
+    is_blended,
+    is_mistimed: true,
+  )
 }
 
 // Judges the group, with these steps as its own.
@@ -313,12 +342,14 @@ fn weigh(
   own: Span,
   timing: Timing,
   tolerance: Percent,
+  is_blended: Bool,
   is_mistimed: Bool = false,
 ) -> Finding {
   proved require are_in_order(steps), group.start() <= group.end()
   proved require group.level_effect == group.reservoir_part()
   proved require own.is_placed(steps, group.delayed(timing.travel))
   claim result.group == group and result.steps == steps[own.first..own.end]
+  claim result.is_blended == is_blended
   claim result.verdict is :uncheckable(_) or watched(river, group.delayed(timing.travel), timing)
   claim are_picked_from(result.steps, steps)
   claim result.is_fair(river, steps, timing, tolerance)
@@ -327,7 +358,9 @@ fn weigh(
   forecast = group.forecast()
   sighting = observe(river, steps, own, due, timing, forecast?.change else 0, group.level_effect)
   verdict = if forecast is some(expected) and sighting is some(seen) {
-    if is_mistimed {
+    if is_blended {
+      judge(expected, Sighting { ..seen, is_disturbed: true }, tolerance)
+    } else if is_mistimed {
       judge_mistimed(expected, seen, tolerance)
     } else {
       judge(expected, seen, tolerance)
@@ -349,6 +382,7 @@ fn weigh(
     measured: sighting?.change,
     steps: steps[own.first..own.end],
     is_hidden,
+    is_blended,
   }
 
   prove finding.is_truly_measured(river, steps, timing)

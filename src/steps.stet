@@ -1,5 +1,5 @@
 // Finds the steps in the river's flow, without looking at the log.
-part bridging
+part bridging, lulls
 
 import ./curve { Curve, Point, are_ascending, between }
 import ./river { River }
@@ -171,8 +171,17 @@ fn steps_in(river: River, points: [Point], reach: Size) -> List<Step> {
   claim are_in_order(result) and lie_within(result, points[0].x, points[points.size - 1].x)
   claim every step in result { step.size.abs() > 2 * river.notch(step.extent) }
 
+  to_steps(river, points, moving_runs(river, points, reach))
+}
+
+fn to_steps(river: River, points: [Point], runs: [Run]) -> List<Step> {
+  proved require points.size > 0, are_ascending(points)
+  require every run in runs { 0 <= run.first <= run.last < points.size }
+  require every i in 1..runs.size { runs[i - 1].last <= runs[i].first }
+  claim are_in_order(result) and lie_within(result, points[0].x, points[points.size - 1].x)
+  claim every step in result { step.size.abs() > 2 * river.notch(step.extent) }
+
   var steps = List<Step>()
-  runs = moving_runs(river, points, reach)
   for i, run in runs {
     invariant if i < runs.size {
       every step in steps { step.extent.end <= points[runs[i].first].x }

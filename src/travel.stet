@@ -23,6 +23,7 @@ pub data Timing {
   source: Source = :given,
   // Whether the rise is `slow_rise` or more, without the groups' own lengths.
   is_slow: Bool = false,
+  is_rise_known: Bool = true,  // It's only a guess if no logged change showed as a step.
 } where travel >= 0, tolerance >= 0, rise >= 0
 
 pub table NoEstimate | reason: Str {
@@ -159,5 +160,6 @@ pub fn estimate_timing(groups: [Group], steps: [Step], river: River, hints: Hint
   )
   tolerance = max(max(least_tolerance(river), (blur else rise) / 3), min(5 * scatter, widest))
   is_slow = blur is some(usual) and usual >= slow_rise
-  Timing { travel, tolerance: hints.tolerance else tolerance, rise, source, is_slow }
+  is_rise_known = not arrivals.is_empty()
+  Timing { travel, tolerance: hints.tolerance else tolerance, rise, source, is_slow, is_rise_known }
 }

@@ -18,7 +18,8 @@ pub data Valley {
   moves: List<Move>,
   travel: Seconds = 100 * minute,
   ramp: Seconds = 30 * minute,
-  lag: Seconds = 0,  // If the river stores water, how long 63% of a change takes, in place of a ramp.
+  // If the river stores water, how long 63% of a change takes, in place of a ramp.
+  lag: Seconds = 0,
   interval: Seconds = 15 * minute,
   noise: F64 = 0.005,  // As a share of the flow.
   share_of_b: F64 = 1.0,  // How much of its rated flow gate B really passes.

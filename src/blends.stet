@@ -1,0 +1,99 @@
+// Groups that are the spacing apart can still show as one step, with no lull to cut it at. The
+// river then can't say which part is whose, and can only be asked about their total.
+part of pairing
+
+// Groups that the river ran together, and whose total it agrees with.
+pub data Blend { logged: Period, steps: List<Step> }
+
+// Whether the same step was passing when each was due, or the pause between them is too short for a
+// step that was passing when either was, since that's slower than the spacing allows for.
+fn run_together(earlier: Group, later: Group, river: River, steps: [Step], timing: Timing) -> Bool {
+  (start, end) = (earlier.end() + timing.travel, later.start() + timing.travel)
+  [(start, earlier.length()), (end, later.length())].any(((due, length)) => {
+    step = steps.get(steps.partition_point(it => it.extent.end < due)) else return false
+    blur = step.rise - length
+    is_slow = blur > timing.rise + timing.tolerance and end - start < resolution(river, blur)
+    (step.extent.start <= start and end <= step.extent.end)
+      or (step.extent.start <= due and is_slow)
+  })
+}
+
+fn blend_of(
+  groups: [Group],
+  river: River,
+  steps: [Step],
+  timing: Timing,
+  tolerance: Percent,
+) -> Blend? {
+  proved require are_in_order(steps)
+
+  whole = Group { movements: groups.flat_map(group => group.movements) }
+  if whole.length() <= 0 { panic("groups are in order, and apart") }
+  due = whole.delayed(timing.travel)
+  finding =
+    weigh(whole, river, steps, own_steps(steps, due, river, timing), timing, tolerance, false)
+
+  // An unlogged movement could hide in a step across an outage.
+  if finding.steps.any(step => step.spans_outage()) { return none }
+  if whole.forecast() is some(forecast) {
+    measured = finding.measured else finding.steps.sum(step => step.size)
+    error = measured - groups.sum(group => group.level_effect) - forecast.change
+    threshold = river.threshold(due)
+    if error.abs() > allowance(forecast, threshold, tolerance) { return none }
+  }
+
+  // A step that took far longer is a flood, unless every change on this river may be as slow.
+  if timing.is_rise_known and finding.steps.any(step => step.rise > 2 * whole.length()) {
+    return none
+  }
+
+  Blend { logged: whole.delayed(0), steps: finding.steps }
+}
+
+// These are in order of time.
+pub fn find_blends(
+  groups: [Group],
+  river: River,
+  steps: [Step],
+  timing: Timing,
+  tolerance: Percent,
+) -> List<Blend> {
+  proved require are_in_order(steps)
+
+  var blends = List<Blend>(), first = 0
+  for end in 1..=groups.size {
+    if end < groups.size and run_together(groups[end - 1], groups[end], river, steps, timing) {
+      continue
+    }
+
+    if end - first > 1
+        and blend_of(groups[first..end], river, steps, timing, tolerance) is some(blend) {
+      blends.push(blend)
+    }
+
+    first = end
+  }
+
+  blends
+}
+
+pub fn is_in_blend(group: Group, blends: [Blend]) -> Bool {
+  next = blends.get(blends.partition_point(blend => blend.logged.end < group.start()))
+  next is some(blend) and blend.logged.start <= group.start()
+}
+
+// Opposite movements cancel in the middle, and can leave a step at either edge that's too early or
+// too late to be paired. It's the group's if it makes up what the measured change lacks.
+pub fn Finding.remnants(self, river: River, steps: [Step], timing: Timing) -> List<Step> {
+  // If much is lacking, a step of that size may well be something else.
+  agrees = @verdict is :confirmed | :uncheckable(:too_small)
+  if @group.goes_one_way() or not agrees { return [] }
+  (some(forecast), some(measured)) = (@group.forecast(), @measured) else return []
+  period = viewing_period(river, @steps, @group.delayed(timing.travel), timing)
+  first = steps.partition_point(step => step.extent.end < period.start)
+  end = steps.partition_point(step => step.extent.start <= period.end)
+  steps[first..end].filter(step => {
+    not step.spans_outage()
+      and 2 * (measured + step.size - forecast.change).abs() <= step.size.abs()
+  })
+}

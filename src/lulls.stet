@@ -1,0 +1,98 @@
+// A change's tail can run on into the next change, and make one step of the two. This cuts them
+// apart again, where the river all but paused between them.
+part of steps
+
+// Two surges are cut apart if they're `spacing` or more apart, or on either side of one of the
+// `borders`, which are times in order.
+pub fn cut_at_lulls(
+  river: River,
+  steps: [Step],
+  spacing: Seconds,
+  borders: [Seconds],
+) -> List<Step> {
+  proved require are_in_order(steps)
+  claim are_in_order(result)
+  claim result.sum(step => step.size) == steps.sum(step => step.size)
+  claim every step in result {
+    steps.has(step) or step.size.abs() > 2 * river.notch(step.extent)
+  }
+
+  var parts = List<Step>()
+  for at, step in steps {
+    invariant parts.sum(it => it.size) == steps[..at].sum(it => it.size)
+    invariant if at < steps.size {
+      every done in parts { done.extent.end <= steps[at].extent.start }
+    }
+
+    parts.append(step.parts(river, spacing, borders))
+  }
+
+  parts
+}
+
+fn Step.parts(self, river: River, spacing: Seconds, borders: [Seconds]) -> List<Step> {
+  proved require @extent.start <= @time < @extent.end
+  claim are_in_order(result) and lie_within(result, @extent.start, @extent.end)
+  claim result.sum(step => step.size) == @size
+  claim every step in result {
+    step == self or step.size.abs() > 2 * river.notch(step.extent)
+  }
+
+  points = @readings(river)
+  ends = [0] + @lulls(river, points) + [points.size - 1]
+  var runs = List<Run>(), first = 0
+  for i in 1..ends.size - 1 {
+    before = to_step(river, points[ends[i - 1]..ends[i] + 1]) else continue
+    after = to_step(river, points[ends[i]..ends[i + 1] + 1]) else continue
+    border = borders.get(borders.partition_point(time => time < before.time))
+    if after.time - before.time >= spacing or (border is some(time) and time < after.time) {
+      runs.push(Run { first, last: ends[i], is_rising: @size > 0 })
+      first = ends[i]
+    }
+  }
+
+  if runs.is_empty() { return [self] }
+  runs.push(Run { first, last: points.size - 1, is_rising: @size > 0 })
+  parts = to_steps(river, points, runs)
+
+  // A part that's too small to be a step would be lost.
+  if parts.sum(step => step.size) == @size { parts } else { [self] }
+}
+
+// The positions of the readings at which the river had all but paused between two surges. A pace is
+// the change in one window. Noise on an even rise mustn't pass for a lull, or two false entries
+// could each be confirmed by a part of it.
+fn Step.lulls(self, river: River, points: [Point]) -> List<Int> {
+  // Rounding can add a notch to one pace, and take one from another.
+  threshold = river.threshold(@extent) + 2 * river.notch(@extent)
+  usual = @size.abs().mul_div(river.window(), max(@rise, river.window()), :down)
+    else panic("a share fits")
+  var lulls = List<Int>(), fastest = 0, slowest = 0, slowest_at = 0
+  for at, point in points {
+    since = lulls.last() else 0
+    start = max(point.x - river.window(), points[since].x)
+    pace = (point.y - flow_at(river, start)) * @size.sign()
+    surge = min(fastest, pace)
+    is_past_lull = 2 * slowest <= surge and 3 * slowest <= usual and surge - slowest > threshold
+    if is_past_lull {
+      lulls.push(since + @stillest(points[since..slowest_at + 1], river.window()))
+    }
+
+    if is_past_lull or pace > fastest { fastest = pace }
+    if pace == fastest or pace <= slowest { (slowest, slowest_at) = (pace, at) }
+  }
+
+  lulls
+}
+
+// Of the readings in the last window, the one that the river came to most slowly.
+fn Step.stillest(self, points: [Point], window: Seconds) -> Int {
+  start = points[points.size - 1].x - window
+  first = max(points.partition_point(point => point.x <= start), 1)
+  paces = List.filled_by(points.size - first, i => {
+    (from, to) = (points[first + i - 1], points[first + i])
+    F64((to.y - from.y) * @size.sign()) / F64(to.x - from.x)
+  })
+
+  first + (paces.find_min_by(pace => pace) else panic("a lull follows a surge"))
+}
