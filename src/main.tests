@@ -1164,3 +1164,16 @@ test "a large movement's tail doesn't contradict a small one, or get listed afte
     expect run_command("{files} --travel 1h").exit_code == 0
   })
 }
+
+test "a late clock doesn't get a sound gate blamed on a river that stores water" with scenarios {
+  moves = List.filled_by(9, i => (720 * i, 1 + i % 2))
+  entries = moves.map(((minutes, opening)) => (minutes + 60 * Int(minutes >= 3600), opening))
+  with_tool(() => {
+    write_minutes(entries, List.filled_by(433, i => 15 * i), minutes => {
+      200.0 + added_by(moves, minutes, since => max(1.0 - (1.0 - since / 60.0).exp(), 0.0))
+    })
+
+    expect run_command("{files} --travel 1h32m --forgive 1h") == saved_report("late_clock")
+    expect run_command("{files} --travel 1h32m").stdout.contains("96%  no persistent discrepancy")
+  })
+}
