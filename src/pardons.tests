@@ -82,3 +82,103 @@ test "however wrong the log is, forgiving changes only the totals and the forgiv
   )
   expect lenient[0].ends_with(": {totals.join(", ")}.")
 }
+
+// The clock is out from this line of the log to its end, on a river that stores water.
+data WrongClock {
+  first: Int where 2 <= it <= 15,
+  lag: Int where 1 <= it <= 55,
+  pace: Int where 1 <= it <= 3,  // Readings are so many times five minutes apart.
+}
+
+test "a clock mistake is measured just as if it were logged at the time that the river says" (
+  clock: WrongClock,
+  seed: u64,
+) {
+  (shift, share_of_b) = each((-3 * hour, 1.0), (2 * hour, 1.0), (2 * hour, 0.87))
+  valley = Valley {
+    moves: random_moves(seed, 14, 12 * hour),
+    travel: hour,
+    lag: clock.lag * minute,
+    interval: clock.pace * 5 * minute,
+    noise: 0.001,
+    share_of_b,
+    seed,
+  }
+
+  var log = valley.true_log()
+  for line in clock.first..log.size { log[line].time += shift }
+  (audit, pardons) = forgiving(valley, log, 3 * hour)
+  for mistake in audit.mistakes {
+    log[mistake.group.movements[0].entry.line].time -= mistake.shift
+  }
+
+  corrected = valley.audit_log(log, an_hour_away)
+  for position, pardon in pardons {
+    expect pardon.measured == corrected.findings[position].measured
+  }
+
+  if share_of_b == 1.0 {
+    expect pardons.size > 0 and audit.gates.all(it => it.discrepancy is none)
+  }
+}
+
+// What happens each day near the time that gate A is really moved.
+type Nearby = nothing | outage | other_gate
+
+type Wait = Int where 20 <= it <= 150
+
+// Gate A is moved each day, and is logged 12 hours late from the fifth day on.
+fn daily_slips(nearby: Nearby, wait: Seconds, lag: Seconds) -> Audit {
+  var moves = List<Move>(), outages = List<Period>()
+  for day in 1..=12 {
+    (time, from, to) = (day * 31 * hour, [3, 2][day % 2], [2, 3][day % 2])
+    moves.push(Move { time, gate: "A", from, to })
+    if day < 5 { continue }
+    match nearby {
+      :nothing => {}
+      :outage => outages.push(Period { start: time + hour + wait, end: time + 6 * hour + wait })
+      :other_gate =>
+        moves.push(Move { time: time + wait, gate: "B", from: 6 - 2 * from, to: 6 - 2 * to })
+    }
+  }
+
+  valley = Valley {
+    moves: moves.sorted_by(it => it.time),
+    outages,
+    travel: hour,
+    lag,
+    noise: 0.001,
+  }
+
+  log = valley.true_log().map(it => {
+    Entry { ..it, time: it.time + 12 * hour * Int(it.gate == "A" and it.line >= 6) }
+  })
+
+  valley.audit_log(log, an_hour_away)
+}
+
+test "a listed mistake counts against no sound gate, whatever cuts its change short" (
+  clock: WrongClock,
+  wait: Wait,
+) {
+  (nearby, way) = each((Nearby.nothing, 1), (:outage, 1), (:other_gate, 1), (:other_gate, -1))
+  audit = daily_slips(nearby, way * wait * minute, clock.lag * minute)
+
+  // An entry whose mistake isn't found looks like a gate that didn't move.
+  if audit.mistakes.size == 8 { expect audit.gates.all(it => it.discrepancy is none) }
+}
+
+test "a weak gate is found though every one of its entries is late" {
+  valley = Valley {
+    moves: random_moves(3, 20, 12 * hour),
+    travel: hour,
+    lag: each(0, 20) * minute,
+    noise: 0.001,
+    share_of_b: 0.87,
+  }
+
+  log = valley.true_log().map(it => Entry { ..it, time: it.time + 2 * hour * Int(it.line >= 2) })
+  audit = valley.audit_log(log, an_hour_away)
+  expect audit.mistakes.size == 20
+  expect audit.gates.map(it => it.discrepancy?.way) == [none, some(:less)]
+}
