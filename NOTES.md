@@ -1,11 +1,7 @@
 # Notes
 
 ## Open questions
-`--forgive` was asked to forgive every clock mistake within its limit. Where that would break a rule below, the rule is kept: the mistake is listed, and its entries stay contradicted.
-- Should one entry be forgiven when the rest of its group isn't in the mistake? Here it isn't, since a group has one verdict (rule 2), and the others can't be forgiven with it (rule 15).
-- Should a mistake be forgiven if the river's time for it is in a gauge outage, or while an outlet's flow was unknown? Here it isn't (rules 4 and 13).
-- Should entries beside a release be forgiven? Here they are, if the river's changes at the two times together agree with the group's total, and not with the releases alone (rules 5 and 12).
-- Should a group be forgiven if its steps fit only because of what the reservoir did between its entries? Here it isn't (rule 5).
+None.
 
 ## Rules that must always hold
 1. Every movement that I logged is classed exactly once: confirmed, contradicted or impossible to check.
@@ -29,6 +25,7 @@
 17. Without `--forgive`, nothing about forgiving changes a report.
 18. On an otherwise steady river, two true movements never get each other contradicted or listed as unlogged, whatever the time between them.
 19. One long, even rise doesn't confirm two false entries that are judged apart.
+20. A listed clock mistake never makes a sound gate look weak, and a weak gate is still found.
 
 ## Other rules
 - A shut gate needs rows in the tables, since assuming that it passes nothing would be an estimate beyond them.
@@ -52,6 +49,8 @@
 - An entry in a group with a release change never counts for or against a gate, unless a clock mistake moves it out.
 - Several entries beside a release may be one clock mistake, if the river agrees with the releases alone when the group was due.
 - A step that left the dam while an outlet's flow was unknown, give or take the time tolerance, may explain a clock mistake. If any of a mistake's steps did, its entries don't count for or against a gate.
+- A clock mistake is looked for by its steps alone. So it isn't found if a slow tail leaves them short by more than the tolerance, and its entries then count against their gate as logged.
+- A forgiven entry's Expected goes by the level at its logged time.
 - The limit for forgiving goes by seconds, though the report rounds to minutes. So a mistake that's listed at just the limit may be a few seconds over it.
 - If an outlet has both a number and a blank, a negative or a word at one time, the number stands. A mistyped number such as `1o.5` is refused, as in a gauge's file.
 - An outlet may share its name with a gate that's in the tables but not in the log. That table isn't used for it.

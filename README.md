@@ -22,8 +22,13 @@ Each is CSV with a header. Other columns are ignored, and any units will do if t
 
 A time looks like `2026-05-04 13:30`. It's in `--zone`, or UTC by default, unless it has an offset such as `+02:00`. A flow that's absent, blank, negative or a word such as `Ice` is an outage.
 
+## Clock mistakes
+**A mistake's change is measured as it would be if it were logged at the time that the river says,** forgiven or not. Its gate is assessed by that, against the table at the level of that time.
+
+That can't be done if it would be impossible to check there or would take other steps, if another movement was passing the gauge along with it, or if only the corrected log shows that the river is slow. It's then measured by its steps alone, which may be less than the whole change. So it counts for its gate if it's within `--gate-tolerance`, and never against it. The same goes for the other movement.
+
 ## Forgiving clock mistakes
-With `--forgive TIME`, such as `--forgive 1h`, a likely clock mistake is forgiven if it's early or late by no more than TIME plus the time tolerance. Its entries are counted as confirmed, with a verdict such as "confirmed: logged 1h late", and it doesn't give exit code 1. Measured shows the river's change at the time that the river says. If the group has release changes, what was measured at their own time is added to that.
+With `--forgive TIME`, such as `--forgive 1h`, a likely clock mistake is forgiven if it's early or late by no more than TIME plus the time tolerance. Its entries are counted as confirmed, with a verdict such as "confirmed: logged 1h late", and it doesn't give exit code 1. Measured shows the mistake's change, by the rule under "Clock mistakes". If the group has release changes, what was measured at their own time is added to that.
 
 The rest of the report is as it would be without the option. The mistake is still listed, the search still goes by `--max-shift`, and an unmatched step or a suspect gate still gives exit code 1.
 
@@ -31,7 +36,7 @@ The rest of the report is as it would be without the option. The mistake is stil
 - It has only some of its group's gate entries. A group has one verdict.
 - The gauge was out at the time that the river says, give or take the time tolerance, or one of its steps crossed an outage or was under way at the edge of one.
 - An outlet's flow was unknown at that time, or when one of its steps left the dam, give or take the time tolerance.
-- Its steps no longer agree with its entries, once what the reservoir did between them at that time is taken out.
+- Its change doesn't agree with its entries, once that's measured in full and what the reservoir did between them is taken out.
 - It's beside a release, and the river's two changes together don't agree with the group's total, or agree with the releases alone as well.
 
 A false entry and an unlogged movement of the same size look just like a clock mistake, and are forgiven if they're near enough. So keep TIME small.
@@ -157,14 +162,14 @@ Below, a movement with no other near it is a group of one, and release changes c
 **Steps and gates**
 - Each step that's found is used exactly once: it's paired with one group, is set aside for an outage or for movements that ran together, explains one clock mistake, or is unmatched. Cutting steps at lulls keeps their total, though where they're cut is only tested. No two steps overlap, and none is as small as two notches. That a large change is found as a step, even one of five notches, is only tested.
 - A clock mistake is only given for gate entries that are contradicted, and a group has at most one. The search gives none beyond `--max-shift` but those of 12 or 24 hours, all give or take the time tolerance.
-- A gate, or a set of gates, is suspect only if three or more changes by just those gates were measured as out the same way, by more than `--gate-tolerance` and two notches. Each is a checked group or a clock mistake, and no group counts twice. A mistake is measured by its steps alone, which may be less than the whole change.
-- Two kinds of change are never among those three. One is a group with a release change, except for entries that a clock mistake moves out. The other is a mistake with a step that left the dam while an outlet's flow was unknown, give or take the time tolerance.
-- Only tested: that those two kinds don't count in a gate's favor either, the rule of three in four or four in a row, and that a faulty gate is found.
+- A gate, or a set of gates, is suspect only if three or more changes by just those gates were measured as out the same way, by more than `--gate-tolerance` and two notches. Each is a checked group or a clock mistake, and no group counts twice.
+- Three kinds of change are never among those three. One is a mistake that couldn't be measured in full. Another is a group with a release change, except for entries that a clock mistake moves out. The last is a mistake with a step that left the dam while an outlet's flow was unknown, give or take the time tolerance.
+- Only tested: that a mistake is measured as its corrected entry would be, that the last two kinds don't count in a gate's favor either, the rule of three in four or four in a row, and that a faulty gate is found.
 
 **Forgiving**
 - A clock mistake is forgiven only if it's listed as within `--forgive` plus the time tolerance, and has all of its group's gate entries. Without the option, none is.
 - None is forgiven unless the gauge was working and every outlet's flow was known at the time that the river says, give or take the time tolerance.
-- A mistake passes the check on its size only if its steps, less the reservoir's part, go the expected way by more than the noise, and agree with its entries' total within the tolerance or the noise. Beside a release, the two changes together must also agree with the group's total, and not with the releases alone.
+- A mistake passes the check on its size only if its measured change goes the expected way by more than the noise, and agrees with its entries' total within the tolerance or the noise. Beside a release, the two changes together must also agree with the group's total, and not with the releases alone.
 - Whatever is forgiven, a suspect gate or another group's contradiction still counts as a discrepancy. So does an unmatched step, if there's a travel time.
 - Only tested: that every forgiven mistake passed the check on its size, and that every mistake that should be forgiven is. So are what's shown as measured, and that the rest of the report stays the same.
 

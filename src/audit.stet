@@ -5,11 +5,12 @@ import ./groups { Group, are_by_time, are_cut_at_pauses, group_movements }
 import ./inputs { Entry }
 import ./movements { Dam, Logbook, Movement, repeats_in }
 import ./pairing {
-  Blend, Finding, check_group, find_blends, is_in_blend, pairs_once, resolution, spacing, unchecked,
-  watched,
+  Blend, Finding, check_group, find_blends, is_in_blend, pairs_once, rough_spacing, spacing,
+  unchecked, watched,
 }
 import ./pardons { Pardons }
 import ./releases { Releases }
+import ./retiming { History, Retiming }
 import ./river { River }
 import ./series { Period }
 import ./steps {
@@ -38,6 +39,7 @@ pub data Audit {
   in_outages: List<Step>,  // These belong to movements that were due in an outage.
   in_blends: List<Step>,   // These belong to movements that the river ran together.
   mistakes: List<Mistake>,
+  retimings: List<Retiming>,  // There's one for each mistake.
   unmatched: List<Step>,
   gates: List<GateRecord>,
   follows_rows: Bool = false,  // Whether the order of the rows was believed over their times.
@@ -203,9 +205,11 @@ spec fn are_punctual(findings: [Finding], river: River, travel: Travel) -> Bool 
 // Whether a gate is blamed only for three or more changes, with no group counted twice.
 spec fn Audit.blames_fairly(self, river: River, tolerance: Percent) -> Bool {
   :known(timing) = @travel else return @gates.size == 0 and @mistakes.size == 0
-  explain_once(@mistakes, @findings) and every record in @gates {
-    record.has_grounds(@findings, @mistakes, river, timing.travel, tolerance)
-  }
+  explain_once(@mistakes, @findings)
+    and @retimings.map(it => it.mistake) == @mistakes
+    and every record in @gates {
+      record.has_grounds(@findings, @retimings, river, timing.travel, tolerance)
+    }
 }
 
 // Whether the mistakes that are no grounds for blame are just those whose steps may be an outlet's.
@@ -314,10 +318,7 @@ fn audit_logbook(
   var movements = logbook.movements + dam.release_changes()
   movements.sort_by(movement => movement.entry.time)
   level_effects = dam.level_effects(movements)
-
-  // How much the river blurs a change isn't known until the timing is, so a rough grouping is
-  // used to find that.
-  rough = max(resolution(river, river.window()), 1)
+  rough = rough_spacing(river)
   travel =
     find_travel(group_movements(movements, level_effects, rough), pieces, river, criteria.hints)
   apart = if travel is :known(timing) { spacing(river, timing) } else { rough }
@@ -355,7 +356,7 @@ fn audit_logbook(
 
   in_blends = those_among(unexcused, blended)
   free = without(unexcused, in_blends)
-  var mistakes = List<Mistake>(), gates = List<GateRecord>()
+  var mistakes = List<Mistake>(), retimings = List<Retiming>(), gates = List<GateRecord>()
   if travel is :known(timing) {
     search = Search {
       river,
@@ -366,7 +367,15 @@ fn audit_logbook(
     }
 
     mistakes = search.find_mistakes(findings, free)
-    gates = assess_gates(findings, mistakes, river, timing.travel, criteria.gate_tolerance)
+    if not mistakes.is_empty() {
+      hints = Hints { ..criteria.hints, travel: timing.travel }
+      history = History(movements, mistakes, dam, river, pieces, hints)
+      retimings = mistakes.map(mistake => {
+        history.retime(mistake, dam, river, steps, criteria.flow_tolerance, timing.is_slow)
+      })
+    }
+
+    gates = assess_gates(findings, retimings, river, timing.travel, criteria.gate_tolerance)
   }
 
   unmatched = without(free, mistakes.flat_map(mistake => mistake.steps))
@@ -380,6 +389,7 @@ fn audit_logbook(
     in_outages,
     in_blends,
     mistakes,
+    retimings,
     unmatched,
     gates,
   }

@@ -25,9 +25,6 @@ pub data Mistake {
   may_be_release: Bool,
 }
 
-// The river's change at the time that the river says.
-pub fn Mistake.change(self) -> Int { @steps.sum(step => step.size) }
-
 // Whether it's about some or all of the gate entries of this finding, which were contradicted.
 pub spec fn Mistake.explains(self, finding: Finding) -> Bool {
   finding.entry_verdict() is :contradicted(_) and every movement in @group.movements {

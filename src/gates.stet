@@ -1,8 +1,8 @@
 // Finds the gates whose movements keep changing the river by less, or more, than their tables say.
-import ./clocks { Mistake }
 import ./groups { Group }
 import ./notches { two_notches }
 import ./pairing { Finding }
+import ./retiming { Retiming }
 import ./river { River }
 import ./statistics { median }
 import ./units { Seconds }
@@ -39,6 +39,11 @@ fn Comparison.is_off(self, way: Way, tolerance: Percent) -> Bool {
 
   // Unlike noise, rounding to a notch can err the same way every time.
   100 * excess > tolerance * @expected and excess > two_notches(@notch)
+}
+
+fn Comparison.is_within(self, tolerance: Percent) -> Bool {
+  error = (@measured - @expected).abs()
+  100 * error <= tolerance * @expected or error <= 2 * @notch
 }
 
 fn is_persistent(comparisons: [Comparison], way: Way, tolerance: Percent) -> Bool {
@@ -129,23 +134,23 @@ spec fn Charge.rests_on(self, group: Group, measured: Int) -> Bool {
 
 // Whether it was checked, it has no release change, and none of its entries is put down to a clock
 // mistake.
-spec fn counts_as_logged(finding: Finding, mistakes: [Mistake]) -> Bool {
+spec fn counts_as_logged(finding: Finding, retimings: [Retiming]) -> Bool {
   finding.verdict is not :uncheckable(_)
     and not finding.group.movements.any(it => it.is_release)
-    and every mistake in mistakes {
+    and every retiming in retimings {
       every movement in finding.group.movements {
-        movement.entry != mistake.group.movements[0].entry
+        movement.entry != retiming.mistake.group.movements[0].entry
       }
     }
 }
 
 // How many changes by just those gates were out that way.
-spec fn Charge.grounds(self, findings: [Finding], mistakes: [Mistake]) -> Int {
-  mistakes.count(
-    it => not it.may_be_release and @rests_on(it.group, it.steps.sum(step => step.size))
-  )
+spec fn Charge.grounds(self, findings: [Finding], retimings: [Retiming]) -> Int {
+  retimings.count(it => {
+    not it.mistake.may_be_release and it.is_whole and @rests_on(it.group, it.measured)
+  })
     + findings.count(it => {
-      counts_as_logged(it, mistakes) and it.measured is some(size) and @rests_on(it.group, size)
+      counts_as_logged(it, retimings) and it.measured is some(size) and @rests_on(it.group, size)
     })
 }
 
@@ -153,13 +158,13 @@ spec fn Charge.grounds(self, findings: [Finding], mistakes: [Mistake]) -> Int {
 pub spec fn GateRecord.has_grounds(
   self,
   findings: [Finding],
-  mistakes: [Mistake],
+  retimings: [Retiming],
   river: River,
   travel: Seconds,
   tolerance: Percent,
 ) -> Bool {
   found = @discrepancy else return true
-  Charge { gates: @gates, way: found.way, tolerance, river, travel }.grounds(findings, mistakes)
+  Charge { gates: @gates, way: found.way, tolerance, river, travel }.grounds(findings, retimings)
     >= 3
 }
 
@@ -170,7 +175,13 @@ fn gates_of(group: Group) -> List<Text> {
 }
 
 // A change says little of a gate if it's near the noise, or is what's left of opposite movements.
-fn compare(group: Group, measured: Int, river: River, travel: Seconds) -> Comparison? {
+fn compare(
+  group: Group,
+  measured: Int,
+  time: Seconds,
+  river: River,
+  travel: Seconds,
+) -> Comparison? {
   claim if result is some(it) {
     it.expected == group.total().abs()
       and it.measured == (if group.total() < 0 { -measured } else { measured })
@@ -191,7 +202,7 @@ fn compare(group: Group, measured: Int, river: River, travel: Seconds) -> Compar
     group.movements.any(it => it.expected is :change(size) and size.sign() == -expected.sign())
   if has_opposite or expected.abs() <= 2 * threshold { return none }
   Comparison {
-    time: group.start(),
+    time,
     expected: expected.abs(),
     measured: measured * expected.sign(),
     threshold,
@@ -199,43 +210,61 @@ fn compare(group: Group, measured: Int, river: River, travel: Seconds) -> Compar
   }
 }
 
+// A change isn't whole if it may have been cut short, or have a part of another in it.
+data Change { logged_at: Seconds, group: Group, measured: Int, is_whole: Bool }
+
+spec fn Charge.counts(self, change: Change) -> Bool {
+  change.is_whole and @rests_on(change.group, change.measured)
+}
+
 // Each checked group with its measured change. A mistimed one is measured where it really arrived.
 // One with a release change is left out, since its meter could be what's wrong. So is a mistimed
 // one whose steps may be an outlet's.
-fn measured_groups(findings: [Finding], mistakes: [Mistake]) -> List<(Group, Int)> {
+fn measured_groups(findings: [Finding], retimings: [Retiming]) -> List<Change> {
   claim every charge: Charge {
-    result.count(it => charge.rests_on(it.0, it.1)) == charge.grounds(findings, mistakes)
+    result.count(it => charge.counts(it)) <= charge.grounds(findings, retimings)
   }
 
-  mistimed = Set.of(mistakes.map(mistake => mistake.group.movements[0].entry))
-  var groups = mistakes.filter(it => not it.may_be_release).map(it => (it.group, it.change()))
+  mistimed = Set.of(retimings.map(it => it.mistake.group.movements[0].entry))
+  neighbors = retimings.flat_map(it => it.neighbors).filter(it => not it.is_release)
+  crowded_lines = Set.of(neighbors.map(movement => movement.entry.line))
+  var changes = retimings.filter(it => not it.mistake.may_be_release).map(it => Change {
+    logged_at: it.mistake.group.start(),
+    group: it.group,
+    measured: it.measured,
+    is_whole: it.is_whole,
+  })
+
   for at, finding in findings {
     invariant every charge: Charge {
-      groups.count(it => charge.rests_on(it.0, it.1)) == charge.grounds(findings[..at], mistakes)
+      changes.count(it => charge.counts(it)) <= charge.grounds(findings[..at], retimings)
     }
 
+    group = finding.group
     if finding.verdict is :uncheckable(_)
-        or finding.group.has_release()
-        or finding.group.movements.any(it => mistimed.has(it.entry)) {
+        or group.has_release()
+        or group.movements.any(it => mistimed.has(it.entry)) {
       continue
     }
 
-    groups.push((finding.group, finding.measured else panic("what's checked was measured")))
+    measured = finding.measured else panic("what's checked was measured")
+    is_crowded = group.movements.any(it => crowded_lines.has(it.entry.line))
+    changes.push(Change { logged_at: group.start(), group, measured, is_whole: not is_crowded })
   }
 
-  groups.sorted_by(it => it.0.start())
+  changes.sorted_by(it => it.logged_at)
 }
 
 // Every gate in the log gets a record, even if none of its movements could be measured.
 pub fn assess_gates(
   findings: [Finding],
-  mistakes: [Mistake],
+  retimings: [Retiming],
   river: River,
   travel: Seconds,
   tolerance: Percent,
 ) -> List<GateRecord> {
   claim every record in result {
-    record.has_grounds(findings, mistakes, river, travel, tolerance)
+    record.has_grounds(findings, retimings, river, travel, tolerance)
   }
 
   var by_gates = Map<List<Text>, List<Comparison>>()
@@ -245,19 +274,22 @@ pub fn assess_gates(
 
   prove every _, comparisons in by_gates { comparisons.size == 0 }
 
-  changes = measured_groups(findings, mistakes)
-  for at, (group, measured) in changes {
+  changes = measured_groups(findings, retimings)
+  for at, change in changes {
     invariant every charge: Charge {
       if identical(charge.river, river)
           and charge.travel == travel
+          and charge.tolerance == tolerance
           and by_gates.get(charge.gates) is some(comparisons) {
         comparisons.count(it => it.is_out(charge.way, charge.tolerance))
-          <= changes[..at].count(it => charge.rests_on(it.0, it.1))
+          <= changes[..at].count(it => charge.counts(it))
       }
     }
 
-    comparison = compare(group, measured, river, travel) else continue
-    by_gates.get_or_insert(gates_of(group), []).push(comparison)
+    comparison =
+      compare(change.group, change.measured, change.logged_at, river, travel) else continue
+    if not (change.is_whole or comparison.is_within(tolerance)) { continue }
+    by_gates.get_or_insert(gates_of(change.group), []).push(comparison)
   }
 
   by_gates.map((gates, comparisons) => {

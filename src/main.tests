@@ -1177,3 +1177,32 @@ test "a late clock doesn't get a sound gate blamed on a river that stores water"
     expect run_command("{files} --travel 1h32m").stdout.contains("96%  no persistent discrepancy")
   })
 }
+
+test "a mistimed entry counts for its gate at the level when it was really made" with scenarios {
+  moves = List.filled_by(5, i => (1440 * i + 60 * Int(i > 0), 1 + i % 2))
+  entries = moves.map(((minutes, opening)) => (minutes + 720 * Int(minutes > 0), opening))
+  levels = List.filled_by(12, i => "{at_minute(720 * i)},{100 + 10 * (i % 2)}\n")
+  with_tool(() => {
+    write_minutes(entries, List.filled_by(720, i => 10 * i), minutes => {
+      50.0 + added_by(moves, minutes, since => ramp(since, 55.0, 65.0))
+    })
+
+    write_file("tables", "gate,opening,level,flow\nA,0,100,0\nA,0,110,0\nA,2,100,40\nA,2,110,48\n")
+    write_file("levels", "time,level\n{levels.join("")}")
+    printed = run_command("{files} --travel 1h").stdout
+    expect printed.count("12h late") == 4 and printed.contains("98%  no persistent discrepancy")
+  })
+}
+
+test "a mistake isn't forgiven if its entry would be contradicted at the right time too"
+    with scenarios {
+  (drift, agrees) = each((1.0, true), (3.0, false))
+  with_tool(() => {
+    write_minutes([(0, 1), (480, 2)], List.filled_by(200, i => 5 * i), minutes => {
+      50.0 + 22.0 * ramp(F64(minutes), 415.0, 425.0) + drift * ramp(F64(minutes), 360.0, 480.0)
+    })
+
+    result = run_command("{files} --travel 1h --time-tolerance 1h --min-step 2 --forgive 2h")
+    expect result.stdout.contains("2h late") and (result.exit_code == 0) == agrees
+  })
+}

@@ -3,7 +3,7 @@ import ./inputs { Entry }
 import ./rating { Rating }
 import ./releases { Releases }
 import ./series { Series }
-import ./units { Amount }
+import ./units { Amount, Seconds }
 
 pub data Dam { ratings: Map<Text, Rating>, levels: Series, releases: Releases? = none }
 
@@ -46,6 +46,11 @@ fn Dam.movement(self, entry: Entry, previous: Amount?) -> Movement {
   claim if result.expected is :change(_) { @rates(result) }
 
   Movement { entry, previous, expected: @expected(entry, previous) }
+}
+
+// The movement as it would be if it were logged so much earlier.
+pub fn Dam.made_earlier(self, movement: Movement, shift: Seconds) -> Movement {
+  @movement(Entry { ..movement.entry, time: movement.entry.time - shift }, movement.previous)
 }
 
 // The opening in the gate's last entry, if it has one.

@@ -26,11 +26,15 @@ pub fn Finding.entry_verdict(self) -> Verdict {
 }
 
 // How far apart two changes have to be to show as two steps, if each takes `rise` to pass.
-pub fn resolution(river: River, rise: Seconds) -> Seconds {
+fn resolution(river: River, rise: Seconds) -> Seconds {
   // Changes in one direction merge if their windows overlap, and opposite ones are smoothed away
   // unless the flow between them lasts longer than a window.
   rise + max(2 * river.window() - river.interval, river.window() + river.interval)
 }
+
+// How much the river blurs a change isn't known until the timing is, so a rough grouping is used to
+// find that.
+pub fn rough_spacing(river: River) -> Seconds { max(resolution(river, river.window()), 1) }
 
 // Movements closer than this could merge in the river, or both be on time for the same step.
 pub fn spacing(river: River, timing: Timing) -> Seconds {
@@ -134,7 +138,7 @@ fn end_of_tail(river: River, step: Step, timing: Timing) -> Seconds {
 
 // The time over which the river is compared for a group. It's when the group's change could have
 // been passing the gauge on time, widened to take in the whole of its own steps.
-fn viewing_period(river: River, own: [Step], due: Period, timing: Timing) -> Period {
+pub fn viewing_period(river: River, own: [Step], due: Period, timing: Timing) -> Period {
   spec earliest = due.start - timing.tolerance - timing.rise / 2
   spec latest = due.end + timing.tolerance + timing.rise / 2
   claim result.start <= earliest and result.end >= latest
@@ -145,8 +149,7 @@ fn viewing_period(river: River, own: [Step], due: Period, timing: Timing) -> Per
   claim result.start == earliest or any step in own { result.start == step.extent.start }
   claim result.end == latest or any step in own { result.end <= step.extent.end + timing.rise }
 
-  margin = timing.tolerance + timing.rise / 2
-  var start = due.start - margin, end = due.end + margin
+  var start = due.start - timing.margin(), end = due.end + timing.margin()
   if own.first() is some(first) { start = min(start, first.extent.start) }
   if own.last() is some(last) { end = max(end, end_of_tail(river, last, timing)) }
   Period { start, end }

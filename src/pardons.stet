@@ -3,10 +3,10 @@
 import ./audit { Audit }
 import ./clocks { Mistake, sighting_of }
 import ./groups { Group }
-import ./inputs { Entry }
-import ./movements { Dam, Movement }
+import ./movements { Dam }
 import ./pairing { Finding }
 import ./releases { Releases, has_any_gap, is_any_unknown }
+import ./retiming { Retiming, mistaken_entries }
 import ./river { River }
 import ./series { Period }
 import ./travel { Timing }
@@ -18,6 +18,7 @@ pub data Pardon {
   mistake: Mistake,
   // The group's change, with the entries' part taken at the time that the river says.
   measured: Int,
+  level_effect: Int,  // The reservoir's part, which that leaves out.
 }
 
 // The key is the position of the group's finding in the audit.
@@ -61,29 +62,6 @@ pub spec fn are_deserved(
   }
 }
 
-// The logged movements at the times that the river says, with the reservoir's part in each pause.
-data History { movements: List<Movement>, level_effects: List<Int> }
-
-fn History.new(audit: Audit, mistaken: Map<Entry, Int>, dam: Dam) -> History {
-  var movements = audit.findings.flat_map(finding => finding.group.logged())
-  for edit movement in movements {
-    if mistaken.get(movement.entry) is some(at) { movement.entry.time -= audit.mistakes[at].shift }
-  }
-
-  movements.sort_by(movement => movement.entry.time)
-  History { level_effects: dam.level_effects(movements), movements }
-}
-
-// How much the reservoir changed the flow while the mistake's movements were really being made.
-fn History.level_effect(self, mistake: Mistake) -> Int {
-  claim if mistake.group.movements.size == 1 { result == 0 }
-
-  moved = mistake.group.delayed(-mistake.shift)
-  first = @movements.partition_point(it => it.entry.time < moved.start)
-  last = @movements.partition_point(it => it.entry.time < moved.end)
-  @level_effects[first..last].sum()
-}
-
 data Terms { limit: Seconds, dam: read Dam, river: read River, timing: Timing, tolerance: Percent }
 
 // Whether the gauge was working, and every outlet's flow was known, at the time that the river
@@ -116,11 +94,11 @@ fn Terms.fits_only_total(self, group: Group, change: Int) -> Bool {
   (change - forecast.change).abs() <= allowed and (change - group.released()).abs() > allowed
 }
 
-fn Terms.pardon(self, finding: Finding, mistake: Mistake, level_effect: Int) -> Pardon? {
+fn Terms.pardon(self, finding: Finding, retiming: Retiming) -> Pardon? {
   // The river really moved that way, by about that much, once the reservoir's part is taken out.
-  spec moved = mistake.steps.sum(step => step.size) - level_effect
-  claim if result is not none and mistake.group.forecast() returns some(total) {
-    noise = @river.threshold(mistake.steps[0].extent)
+  spec moved = retiming.measured
+  claim if result is not none and retiming.mistake.group.forecast() returns some(total) {
+    noise = @river.threshold(retiming.mistake.steps[0].extent)
     error = (moved - total.change).abs()
     moved.sign() == total.change.sign()
       and moved.abs() > noise
@@ -131,24 +109,29 @@ fn Terms.pardon(self, finding: Finding, mistake: Mistake, level_effect: Int) -> 
     finding.measured is some(size) and @fits_only_total(finding.group, size + moved)
   }
 
+  mistake = retiming.mistake
   if mistake.shift.abs() > @limit + @timing.tolerance or not @was_watched(mistake) { return none }
 
   // A group has one verdict, so its entries are forgiven together or not at all.
   if mistake.group.movements != finding.group.logged() { return none }
 
-  // The search for mistakes doesn't take out the reservoir's part, but a confirmation has to.
+  // The search for mistakes goes by steps, but a confirmation goes by what the gates did.
   forecast = mistake.group.forecast() else panic("a mistake has a forecast")
   seen = sighting_of(mistake.steps, @river)
-  by_gates = seen.change - level_effect
+  (by_gates, level_effect) = (retiming.measured, retiming.group.level_effect)
   if judge(forecast, Sighting { ..seen, change: by_gates }, @tolerance) is not :confirmed {
     return none
   }
 
-  if not finding.group.has_release() { return Pardon { mistake, measured: mistake.change() } }
+  if not finding.group.has_release() { return Pardon { mistake, measured: by_gates, level_effect } }
 
   by_releases = finding.measured else panic("what's contradicted was measured")
   if not @fits_only_total(finding.group, by_releases + by_gates) { return none }
-  Pardon { mistake, measured: by_releases + mistake.change() }
+  Pardon {
+    mistake,
+    measured: by_releases + by_gates,
+    level_effect: level_effect + finding.group.level_effect,
+  }
 }
 
 pub fn forgive(
@@ -158,6 +141,8 @@ pub fn forgive(
   tolerance: Percent,
   limit: Seconds?,
 ) -> Pardons {
+  require audit.retimings.size == audit.mistakes.size
+  require every at, retiming in audit.retimings { retiming.mistake == audit.mistakes[at] }
   claim are_deserved(result, audit, dam.releases, river, limit)
   claim if limit is none { result.size == 0 }
 
@@ -165,23 +150,11 @@ pub fn forgive(
   (some(longest), :known(timing)) = (limit, audit.travel) else return pardons
   terms = Terms { limit: longest, dam, river, timing, tolerance }
   mistaken = mistaken_entries(audit.mistakes)
-  history = History(audit, mistaken, dam)
   for position, finding in audit.findings {
     first = finding.group.movements.first_where(it => not it.is_release) else continue
     at = mistaken.get(first.entry) else continue
-    mistake = audit.mistakes[at]
-    pardons[position] = terms.pardon(finding, mistake, history.level_effect(mistake)) else continue
+    pardons[position] = terms.pardon(finding, audit.retimings[at]) else continue
   }
 
   pardons
-}
-
-// Each mistimed entry, with the position of its mistake.
-fn mistaken_entries(mistakes: [Mistake]) -> Map<Entry, Int> {
-  var positions = Map<Entry, Int>()
-  for at, mistake in mistakes {
-    for movement in mistake.group.movements { positions[movement.entry] = at }
-  }
-
-  positions
 }

@@ -4,6 +4,7 @@ import ./report { report }
 import ./travel { Hints }
 import ./units { hour, minute }
 import ./valley { Move, Valley, random_moves, random_turbine }
+import ./inputs { Entry }
 
 const an_hour_away = Criteria { hints: Hints { travel: hour } }
 
@@ -90,11 +91,21 @@ data WrongClock {
   pace: Int where 1 <= it <= 3,  // Readings are so many times five minutes apart.
 }
 
+// The audit of the same log, with the river's time for each mistimed entry.
+fn audit_corrected(valley: Valley, log: [Entry], mistakes: [Mistake]) -> Audit {
+  var corrected = copy log
+  for mistake in mistakes {
+    for movement in mistake.group.movements { corrected[movement.entry.line].time -= mistake.shift }
+  }
+
+  valley.audit_log(corrected, an_hour_away)
+}
+
 test "a clock mistake is measured just as if it were logged at the time that the river says" (
   clock: WrongClock,
   seed: u64,
 ) {
-  (shift, share_of_b) = each((-3 * hour, 1.0), (2 * hour, 1.0), (2 * hour, 0.87))
+  (shift, share_of_b) = each((-2 * hour, 1.0), (2 * hour, 1.0), (2 * hour, 0.87))
   valley = Valley {
     moves: random_moves(seed, 14, 12 * hour),
     travel: hour,
@@ -108,17 +119,13 @@ test "a clock mistake is measured just as if it were logged at the time that the
   var log = valley.true_log()
   for line in clock.first..log.size { log[line].time += shift }
   (audit, pardons) = forgiving(valley, log, 3 * hour)
-  for mistake in audit.mistakes {
-    log[mistake.group.movements[0].entry.line].time -= mistake.shift
-  }
-
-  corrected = valley.audit_log(log, an_hour_away)
+  corrected = audit_corrected(valley, log, audit.mistakes)
   for position, pardon in pardons {
     expect pardon.measured == corrected.findings[position].measured
   }
 
   if share_of_b == 1.0 {
-    expect pardons.size > 0 and audit.gates.all(it => it.discrepancy is none)
+    expect pardons.size == audit.mistakes.size and audit.gates.all(it => it.discrepancy is none)
   }
 }
 
@@ -127,8 +134,8 @@ type Nearby = nothing | outage | other_gate
 
 type Wait = Int where 20 <= it <= 150
 
-// Gate A is moved each day, and is logged 12 hours late from the fifth day on.
-fn daily_slips(nearby: Nearby, wait: Seconds, lag: Seconds) -> Audit {
+// Gate A is moved each day, and has company from the fifth day on.
+fn daily_moves(nearby: Nearby, wait: Seconds, lag: Seconds) -> Valley {
   var moves = List<Move>(), outages = List<Period>()
   for day in 1..=12 {
     (time, from, to) = (day * 31 * hour, [3, 2][day % 2], [2, 3][day % 2])
@@ -142,30 +149,28 @@ fn daily_slips(nearby: Nearby, wait: Seconds, lag: Seconds) -> Audit {
     }
   }
 
-  valley = Valley {
-    moves: moves.sorted_by(it => it.time),
-    outages,
-    travel: hour,
-    lag,
-    noise: 0.001,
-  }
-
-  log = valley.true_log().map(it => {
-    Entry { ..it, time: it.time + 12 * hour * Int(it.gate == "A" and it.line >= 6) }
-  })
-
-  valley.audit_log(log, an_hour_away)
+  Valley { moves: moves.sorted_by(it => it.time), outages, travel: hour, lag, noise: 0.001 }
 }
+
+fn blames(audit: Audit) -> Bool { audit.gates.any(it => it.discrepancy is not none) }
 
 test "a listed mistake counts against no sound gate, whatever cuts its change short" (
   clock: WrongClock,
   wait: Wait,
 ) {
   (nearby, way) = each((Nearby.nothing, 1), (:outage, 1), (:other_gate, 1), (:other_gate, -1))
-  audit = daily_slips(nearby, way * wait * minute, clock.lag * minute)
+  valley = daily_moves(nearby, way * wait * minute, clock.lag * minute)
+  log = valley.true_log().map(it => {
+    Entry { ..it, time: it.time + 12 * hour * Int(it.gate == "A" and it.line >= 6) }
+  })
 
-  // An entry whose mistake isn't found looks like a gate that didn't move.
-  if audit.mistakes.size == 8 { expect audit.gates.all(it => it.discrepancy is none) }
+  audit = valley.audit_log(log, an_hour_away)
+
+  // An entry whose mistake isn't found looks like a gate that didn't move. And on a river that's
+  // nearly slow, the right times can get a gate blamed too.
+  if audit.mistakes.size == 8 and blames(audit) {
+    expect blames(audit_corrected(valley, log, audit.mistakes))
+  }
 }
 
 test "a weak gate is found though every one of its entries is late" {

@@ -284,10 +284,8 @@ fn movement_cells(movement: Movement, local: Zone) -> List<Text> {
 
 // An effect of a hundredth of the change, or less, isn't worth a mention.
 fn reservoir_note(finding: Finding, pardon: Pardon?) -> Text {
-  // Of a forgiven group, only the releases are still measured at the logged time.
-  if pardon is not none and not finding.group.has_release() { return "" }
-  measured = finding.measured else return ""
-  effect = finding.group.level_effect
+  measured = (pardon?.measured else finding.measured) else return ""
+  effect = pardon?.level_effect else finding.group.level_effect
   if 100 * effect.abs() <= measured.abs() { return "" }
   "not counting {show_change(effect)} from the reservoir's level"
 }

@@ -26,6 +26,9 @@ pub data Timing {
   is_rise_known: Bool = true,  // It's only a guess if no logged change showed as a step.
 } where travel >= 0, tolerance >= 0, rise >= 0
 
+// How long before and after it's due a change may be passing the gauge, if it's on time.
+pub fn Timing.margin(self) -> Seconds { @tolerance + @rise / 2 }
+
 pub table NoEstimate | reason: Str {
   too_few            | "too few movements match steps in the river at any one delay"
   ambiguous          | "more than one delay fits the log about as well"
