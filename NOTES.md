@@ -24,7 +24,7 @@ None.
 16. Forgiving never hides an unmatched step or a suspect gate.
 17. Without `--forgive`, nothing about forgiving changes a report.
 18. On an otherwise steady river, two true movements never get each other contradicted or listed as unlogged, whatever the time between them.
-19. One long, even rise doesn't confirm two false entries that are judged apart.
+19. One long, even rise doesn't confirm two false entries that are judged apart, if it's steep enough to show as one step.
 20. A listed clock mistake never makes a sound gate look weak, and a weak gate is still found.
 
 ## Other rules

@@ -101,7 +101,7 @@ A change's tail can run on into the next change, though the two are the spacing 
 - A difference that the end of the step before, or the start of the one after, could explain is impossible to check. That goes by the step's pace, and is at most a tenth of it.
 - A step at the edge of a group of opposite movements isn't listed if it makes up what the group's measured change lacks, and the group agrees with the river even so.
 
-So false or mistimed entries are only impossible to check, with exit code 0, if one unbroken rise has just their total and about their time.
+So false or mistimed entries are only impossible to check, with exit code 0, if one unbroken rise has just their total and about their time. And noise can break up a rise that barely beats it, so that a piece confirms a false entry of its size.
 
 ## A slow river
 If you give no `--window`, it's 30m. But if logged changes then usually take 2h or more to pass the gauge, leaving out each group's own length, you get the report that `--window 2h` would give, with a line that says so. The time tolerance that was first found is kept, since the wider one hides slips of an hour. A `--window` that you give is always used.

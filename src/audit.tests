@@ -502,11 +502,7 @@ test "two true movements leave nothing to report, whatever the time between them
 
 type Length = Int where 60 <= it <= 720
 
-test "one even rise never confirms two false entries that add up to it" (
-  pair: Pair,
-  length: Length,
-  seed: u64,
-) {
+fn check_even_rise(pair: Pair, length: Length, seed: u64) {
   river = Pair { ..pair, is_alone: false }
   pause = river.spacing() + pair.pause * minute
   logged = river.valley(3, pause, 4)
@@ -515,7 +511,21 @@ test "one even rise never confirms two false entries that add up to it" (
   valley = Valley { ..logged, moves: logged.moves[..4], flood, noise: each(0.0, 0.005), seed }
   result = valley.audit_log(logged.true_log(), an_hour_away)
 
-  // A group is judged by its total.
-  if pause < result.spacing { return }
+  // A group is judged by its total. And a rise that barely beats the noise never was one step.
+  expect result.found == find_steps(valley.river())
+  if pause < result.spacing or result.found.size > 5 { return }
   expect result.verdict_on(6) != :confirmed and result.verdict_on(7) != :confirmed
+}
+
+test "one even rise is never cut, and doesn't confirm two false entries that add up to it" (
+  pair: Pair,
+  length: Length,
+  seed: u64,
+) {
+  check_even_rise(pair, length, seed)
+}
+
+test "nor is a gentle one cut any further, once noise has broken it up" {
+  pair = Pair { ramp: 1, lag: 0, pace: 3, pause: 209, is_alone: false }
+  check_even_rise(pair, 660, 9_403_746_324_081_225_772)
 }
