@@ -1206,3 +1206,30 @@ test "a mistake isn't forgiven if its entry would be contradicted at the right t
     expect result.stdout.contains("2h late") and (result.exit_code == 0) == agrees
   })
 }
+
+test "more readings don't hide an unlogged change" with scenarios {
+  moves = [(0, 1), (360, 3), (720, 1), (1080, 3)]
+  readings = List.filled_by(1441, i => 5 * i).filter(it => it % 60 == 0 or 1440 < it < 1800)
+  with_tool(() => {
+    write_minutes(moves, readings, minutes => {
+      logged = added_by(moves, minutes, since => ramp(since, 0.0, 60.0))
+      200.0 + logged + 40.0 * ramp(F64(minutes), 1560.0, 1680.0)
+    })
+
+    expect run_command("{files} --travel 30m") == saved_report("read_more_often", 1)
+  })
+}
+
+test "nor do fewer readings contradict true entries, if they're no outage" with scenarios {
+  (wait, second) = each((15, 380), (60, 480))
+  moves = [(0, 1), (300, 2), (second, 1), (660, 2), (900, 1), (1800, 2), (2100, 1), (2400, 2)]
+  readings = List.filled_by(577, i => 5 * i).filter(it => it % wait == 0 or it > 1440)
+  with_tool(() => {
+    write_minutes(moves, readings, minutes => {
+      50.0 + added_by(moves, minutes, since => ramp(since, 59.0, 60.0))
+    })
+
+    result = run_command("{files} --travel 1h --allow-gap {wait}m")
+    expect result.stdout.count("20.0  confirmed") == 7 and result.exit_code == 0
+  })
+}
