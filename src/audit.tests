@@ -529,3 +529,56 @@ test "nor is a gentle one cut any further, once noise has broken it up" {
   pair = Pair { ramp: 1, lag: 0, pace: 3, pause: 209, is_alone: false }
   check_even_rise(pair, 660, 9_403_746_324_081_225_772)
 }
+
+// The gauges are read every `interval` minutes from so long before a change to so long after it.
+data Spell {
+  interval: Int where 1 <= it <= 60,
+  before: Int where 0 <= it <= 400,
+  after: Int where 0 <= it <= 400,
+  ramp: Int where 1 <= it <= 120,
+  offset: Int where 0 <= it <= 59,  // The gate is moved so many minutes past the hour.
+}
+
+// Gate A is opened by 2 in the spell, after two movements before it.
+fn Spell.valley(self, usual: Int, seed: u64) -> Valley {
+  time = middle + @offset * minute
+  when = Period { start: time + (60 - @before) * minute, end: time + (60 + @after) * minute }
+  Valley {
+    moves: [
+      shutting,
+      Move { time: 16 * hour, gate: "A", from: 0, to: 2 },
+      Move { time, gate: "A", from: 2, to: 4 },
+    ],
+    travel: hour,
+    ramp: @ramp * minute,
+    interval: usual * minute,
+    spell: (when, @interval * minute),
+    noise: 0.002,
+    seed,
+  }
+}
+
+test "however often the gauge is read while a change passes, it's found at its whole size" (
+  spell: Spell,
+  seed: u64,
+) {
+  valley = spell.valley(each(5, 15, 60), seed)
+  unlogged = valley.audit_log(valley.true_log()[..4], an_hour_away).unmatched
+  expect unlogged.size == 1 and (unlogged[0].size - 40 * unit).abs() < 4 * unit
+  logged = valley.audit_log(valley.true_log(), an_hour_away)
+  expect logged.verdict_on(4) == :confirmed and not logged.has_discrepancies()
+  expect logged.findings[3].measured is some(size) and (size - 40 * unit).abs() < 4 * unit
+}
+
+type Delay = Int where 0 <= it <= 300
+
+test "nor does that get two true movements contradicted or listed" (
+  spell: Spell,
+  pause: Delay,
+  seed: u64,
+) {
+  var valley = spell.valley(each(5, 15, 60), seed)
+  time = valley.moves[2].time + pause * minute
+  valley.moves.push(Move { time, gate: "B", from: 2, to: each(0, 1, 3) })
+  expect not valley.audit_log(valley.true_log(), an_hour_away).has_discrepancies()
+}

@@ -21,6 +21,7 @@ pub data Valley {
   // If the river stores water, how long 63% of a change takes, in place of a ramp.
   lag: Seconds = 0,
   interval: Seconds = 15 * minute,
+  spell: (Period, Seconds)? = none,  // A time when the gauges are read at another interval.
   noise: F64 = 0.005,  // As a share of the flow.
   share_of_b: F64 = 1.0,  // How much of its rated flow gate B really passes.
   lift: F64 = 0.0,  // How far the reservoir rises. Each unit adds a tenth to every gate's flow.
@@ -125,9 +126,19 @@ fn Valley.runoff(self, time: Seconds) -> F64 {
   80.0 * (F64(time - flood.start) / F64(flood.end - flood.start)).clamp(0.0, 1.0)
 }
 
+fn Valley.reading_times(self) -> List<Seconds> {
+  var times = List<Seconds>(), time = 0
+  while time < (@moves.last()?.time else 0) + 48 * hour {
+    times.push(time)
+    time += if @spell is some((when, other)) and when.start <= time < when.end { other } else { @interval }
+  }
+
+  times
+}
+
 pub fn Valley.river(self) -> River {
   var rng = random.new(@seed), gauge = List<Point>(), side = List<Point>()
-  for time in 0..(@moves.last()?.time else 0) + 48 * hour by @interval {
+  for time in @reading_times() {
     // The side stream has a sudden spate every 31 hours, as large as a gate movement.
     stream = if time % (31 * hour) < 7 * hour { 40.0 } else { 10.0 }
     side.push(reading(time, stream))
@@ -136,8 +147,9 @@ pub fn Valley.river(self) -> River {
     if not @outages.any(out => out.start <= time <= out.end) { gauge.push(reading(time, flow)) }
   }
 
-  stream = SideStream { flow: series_from(side) }
-  River(series_from(gauge), stream, Sensitivity {})
+  allowed_gap = if @spell is some((_, other)) { max(other, @interval) } else { 0 }
+  stream = SideStream { flow: series_from(side, allowed_gap) }
+  River(series_from(gauge, allowed_gap), stream, Sensitivity {})
 }
 
 pub fn Valley.dam(self) -> Dam {
