@@ -103,6 +103,14 @@ A change's tail can run on into the next change, though the two are the spacing 
 
 So false or mistimed entries are only impossible to check, with exit code 0, if one unbroken rise has just their total and about their time. And noise can break up a rise that barely beats it, so that a piece confirms a false entry of its size.
 
+## A gauge that changes its interval
+The window is a length of time: the whole number of usual intervals that fits in `--window`, and at least one. Smoothing, steps and noise all go by that, however many readings it has, and always take in at least the next reading. What counts as an outage is the same, so give `--allow-gap` for a part of the record that's read less often.
+
+The time tolerance and the spacing are those of the usual interval. Where two readings are over one and a half times that apart, and it's no outage:
+- A step between them is on time for a movement that was due between them, give or take the time tolerance, unless it goes the other way or is plainly larger.
+- Up to an hour of the wait is allowed for in how long a step took, and half of that in whether stages were on time.
+- Groups blend if fewer than three readings show the flow between their changes.
+
 ## A slow river
 If you give no `--window`, it's 30m. But if logged changes then usually take 2h or more to pass the gauge, leaving out each group's own length, you get the report that `--window 2h` would give, with a line that says so. The time tolerance that was first found is kept, since the wider one hides slips of an hour. A `--window` that you give is always used.
 
@@ -120,7 +128,7 @@ If you give no `--window`, it's 30m. But if logged changes then usually take 2h 
 One travel time serves the whole run, so check seasons of high and low water separately, or widen `--time-tolerance`. Runoff that no gauge measures can look like an unlogged movement, or now and then contradict a true entry. If every gate is out by the same share, suspect the gauge.
 
 Two other things can contradict a true entry:
-- **A gap that `--allow-gap` bridges** is no outage, and the river is drawn straight across it.
+- **A gap that `--allow-gap` bridges** is no outage, and whatever else the river did in it is counted in the change.
 - **A wrong travel time.** Two agreeing changes can be enough for an estimate, so a short, busy log with many outages may get a wrong one. So may a log of nothing but stages that each make a step of their own. Give `--travel` if you know it.
 
 ## What's proved

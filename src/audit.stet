@@ -9,6 +9,7 @@ import ./pairing {
   unchecked, watched,
 }
 import ./pardons { Pardons }
+import ./placing { place_steps }
 import ./releases { Releases }
 import ./retiming { History, Retiming }
 import ./river { River }
@@ -54,20 +55,25 @@ fn find_travel(groups: [Group], pieces: [Step], river: River, hints: Hints) -> T
   :known(timing)
 }
 
+spec fn beat_two_notches(steps: [Step], river: River) -> Bool {
+  every step in steps {
+    if river.notch(step.extent) returns notch { step.size.abs() > 2 * notch }
+  }
+}
+
 // The steps as they're paired, which takes the timing to work out.
 fn told_apart(
   steps: [Step],
+  movements: [Movement],
   groups: [Group],
   apart: Seconds,
   river: River,
   travel: Travel,
+  tolerance: Percent,
 ) -> List<Step> {
-  proved require are_in_order(steps)
-  claim are_in_order(result)
+  proved require are_in_order(steps), beat_two_notches(steps, river), are_by_time(movements)
+  claim are_in_order(result) and beat_two_notches(result, river)
   claim result.sum(step => step.size) == steps.sum(step => step.size)
-  claim every step in result {
-    steps.has(step) or step.size.abs() > 2 * river.notch(step.extent)
-  }
 
   :known(timing) = travel else return steps
   var borders = List<Seconds>()
@@ -75,7 +81,7 @@ fn told_apart(
     borders.push((groups[i - 1].end() + groups[i].start()) / 2 + timing.travel)
   }
 
-  cut_at_lulls(river, steps, apart, borders)
+  place_steps(cut_at_lulls(river, steps, apart, borders), movements, river, timing, tolerance)
 }
 
 fn those_among(steps: [Step], wanted: [Step]) -> List<Step> {
@@ -291,14 +297,11 @@ fn audit_logbook(
   uncut: [Step],
   criteria: Criteria,
 ) -> Audit {
-  proved require are_in_order(uncut)
+  proved require are_in_order(uncut), beat_two_notches(uncut, river)
   proved require every movement in logbook.movements { not movement.is_release }
   claim is_permutation(result.steps(), result.found) and are_in_order(result.found)
   claim result.found.sum(step => step.size) == uncut.sum(step => step.size)
-  claim every step in result.found {
-    uncut.has(step) or step.size.abs() > 2 * river.notch(step.extent)
-  }
-
+  claim beat_two_notches(result.found, river)
   claim is_permutation(result.grouped(), logbook.movements + dam.release_changes())
   claim is_permutation(result.classed(), logbook.movements) and result.repeats == logbook.repeats
   claim not result.follows_rows
@@ -323,7 +326,7 @@ fn audit_logbook(
     find_travel(group_movements(movements, level_effects, rough), pieces, river, criteria.hints)
   apart = if travel is :known(timing) { spacing(river, timing) } else { rough }
   groups = group_movements(movements, level_effects, apart)
-  steps = told_apart(uncut, groups, apart, river, travel)
+  steps = told_apart(uncut, movements, groups, apart, river, travel, criteria.flow_tolerance)
   blends = if travel is :known(timing) {
     find_blends(groups, river, steps, timing, criteria.flow_tolerance)
   } else {
@@ -453,7 +456,7 @@ pub fn audit(entries: [Entry], dam: Dam, river: River, criteria: Criteria) -> Au
   claim every step in result.steps() { result.steps().count_of(step) == 1 }
 
   // A notch or two is never reported as a step.
-  claim every step in result.steps() { step.size.abs() > 2 * river.notch(step.extent) }
+  claim beat_two_notches(result.found, river)
 
   pieces = find_pieces(river)
   steps = bridge(river, pieces)

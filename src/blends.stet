@@ -5,10 +5,20 @@ part of pairing
 // Groups that the river ran together, and whose total it agrees with.
 pub data Blend { logged: Period, steps: List<Step> }
 
+// Whether the gauge was read too seldom to show the flow between two changes that were due at its
+// ends. Smoothing removes a flow that has one reading, and lowers one that has two.
+fn is_barely_read(pause: Period, river: River, timing: Timing) -> Bool {
+  (start, end) = (pause.start + timing.rise / 2, pause.end - timing.rise / 2)
+  [start, end].any(time => river.long_wait_at(time) is not none)
+    and between(river.flow.readings.points, start, end).size < 3
+}
+
 // Whether the same step was passing when each was due, or the pause between them is too short for a
-// step that was passing when either was, since that's slower than the spacing allows for.
+// step that was passing when either was, since that's slower than the spacing allows for. Or the
+// gauge may have been read too seldom to show the pause.
 fn run_together(earlier: Group, later: Group, river: River, steps: [Step], timing: Timing) -> Bool {
   (start, end) = (earlier.end() + timing.travel, later.start() + timing.travel)
+  if is_barely_read(Period { start, end }, river, timing) { return true }
   [(start, earlier.length()), (end, later.length())].any(((due, length)) => {
     step = steps.get(steps.partition_point(it => it.extent.end < due)) else return false
     blur = step.rise - length
@@ -43,7 +53,8 @@ fn blend_of(
   }
 
   // A step that took far longer is a flood, unless every change on this river may be as slow.
-  if timing.is_rise_known and finding.steps.any(step => step.rise > 2 * whole.length()) {
+  if timing.is_rise_known
+      and finding.steps.any(step => step.least_rise(river) > 2 * whole.length()) {
     return none
   }
 

@@ -67,7 +67,7 @@ fn steps_across(river: River, period: Period) -> List<Step> {
       continue
     }
 
-    found = steps_in(river, points, min(river.reach, points.size - 1))
+    found = steps_in(river, points, min(river.window(), river.waits(points).sum()))
     steps.append(found.filter(step => step.stands_out(river, points)))
   }
 

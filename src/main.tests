@@ -1233,3 +1233,25 @@ test "nor do fewer readings contradict true entries, if they're no outage" with 
     expect result.stdout.count("20.0  confirmed") == 7 and result.exit_code == 0
   })
 }
+
+test "readings that are only frequent while the river moves aren't taken for its noise"
+    with scenarios {
+  readings = List.filled_by(2880, i => i).filter(it => it % 60 == 0 or 1560 < it < 1800)
+  with_tool(() => {
+    write_minutes([(0, 1)], readings, minutes => 200.0 + 100.0 * ramp(F64(minutes), 1560.0, 1800.0))
+    expect run_command("{files} --travel 1h --allow-gap 1h").stdout.contains("  +100.0  ")
+  })
+}
+
+test "a weak gate is found where the gauge was read less often" with scenarios {
+  moves = List.filled_by(5, i => (300 * i, 1 + i % 2))
+  readings = List.filled_by(577, i => 5 * i).filter(it => it % 60 == 0 or it > 1440)
+  with_tool(() => {
+    write_minutes(moves, readings, minutes => {
+      50.0 + added_by(moves, minutes, since => 0.6 * ramp(since, 59.0, 60.0))
+    })
+
+    printed = run_command("{files} --travel 1h --allow-gap 1h").stdout
+    expect printed.contains("60%  persistently") and printed.contains("nothing in the log: none")
+  })
+}

@@ -1,6 +1,7 @@
 // Pairs each group with the steps that arrived when it was due, and has it judged.
 part blends, fairness, stages
 
+import ./curve { between }
 import ./groups { Forecast, Group, are_apart }
 import ./river { River }
 import ./series { Period }
@@ -243,7 +244,7 @@ fn is_disturbed(
   expected: Int,
 ) -> Bool {
   longest = due.end - due.start + timing.rise + spacing(river, timing) / 2
-  if steps[own.first..own.end].any(step => step.rise > longest) { return true }
+  if steps[own.first..own.end].any(step => step.least_rise(river) > longest) { return true }
 
   // A neighbor that looks like this group's change is more likely that change, wrongly timed. But
   // the time of one that reaches across an outage is only a guess.
@@ -253,7 +254,7 @@ fn is_disturbed(
       and step.extent.end > due.start - timing.tolerance
     was_passing
       and (step.spans_outage()
-        or step.rise > longest
+        or step.least_rise(river) > longest
         or 2 * (step.size - expected).abs() > expected.abs())
   })
 }

@@ -4,6 +4,7 @@ import ./notches { Notches, two_notches }
 import ./series { Period, Series, keeps_outages, usual_interval }
 import ./statistics { lower_quartile, running_median, upper_quartile }
 import ./units { Seconds, hour, minute }
+import ./windows { reaches_ahead, reaches_back, waits_between }
 
 // `travel` is how long the side stream's water takes from its own gauge to the river's.
 pub data SideStream { flow: Series, travel: Seconds = 0 }
@@ -18,7 +19,7 @@ pub data Sensitivity { window: Seconds = usual_window, min_step: Int? = none }
 pub type River {
   pub readonly flow: Series,  // The side stream is taken out, and the rest is smoothed.
   pub readonly interval: Seconds,
-  pub readonly reach: Int,  // How many readings on each side went into the smoothing.
+  pub readonly reach: Int,  // How many readings a window usually has.
   noises: List<Int>,  // At each reading, the largest change that could be noise, notches aside.
   notches: List<Int>,  // At each reading, the gauge's notch and the side stream's together.
   wobble: Int,  // How much the flow usually changes within a window.
@@ -47,11 +48,22 @@ fn net_flow(gauge: Series, side: SideStream?) -> Series {
   Series { readings: Curve { points }, max_gap: gauge.max_gap }
 }
 
-fn smoothed(series: Series, reach: Int) -> Series {
+// A median takes as many readings from each side, or it would move a change toward the busier one.
+fn smoothed_flows(stretch: [Point], window: Seconds) -> List<Int> {
+  waits = List.filled_by(stretch.size - 1, i => stretch[i + 1].x - stretch[i].x)
+  (back, ahead) = (reaches_back(waits, window), reaches_ahead(waits, window))
+  running_median(stretch.map(it => Int(it.y)), at => {
+    min(
+      if back[at] > 0 { back[at] } else { stretch.size },
+      if ahead[at] > 0 { ahead[at] } else { stretch.size },
+    )
+  })
+}
+
+fn smoothed(series: Series, window: Seconds) -> Series {
   claim result.is_drawn_from(series)
 
-  flows =
-    series.stretches().flat_map(stretch => running_median(stretch.map(it => Int(it.y)), reach))
+  flows = series.stretches().flat_map(stretch => smoothed_flows(stretch, window))
   points = List.filled_by(flows.size, i => Point { x: series.readings.points[i].x, y: flows[i] })
   Series { readings: Curve { points }, max_gap: series.max_gap }
 }
@@ -67,8 +79,9 @@ fn typical(by_flow: [Wobble]) -> Wobble {
 
 // How far a reading lies outside the range of those a window before and after it. That's 0 on any
 // slope or step, so it shows noise even at flows that the river only passes through.
-fn jitter_at(net: [Point], at: Int, reach: Int, notch: Int) -> Int? {
-  (before, after) = (net[at - reach].y, (try net.get(at + reach)).y)
+fn jitter_at(net: [Point], at: Int, back: Int, ahead: Int, notch: Int) -> Int? {
+  if ahead == 0 { return none }
+  (before, after) = (net[at - back].y, net[at + ahead].y)
   jitter = (net[at].y - net[at].y.clamp(min(before, after), max(before, after))).abs()
 
   // A notch or two is allowed for separately, and would hide five if it were counted here too.
@@ -112,13 +125,32 @@ const wobbles_on_notches = 5
 // However quiet a gauge is, a change of this share of its flow could be rounding or drift.
 const least_percent_of_flow = 2
 
-fn measure_noise(net: [Point], totals: [Int], notches: [Int], reach: Int) -> Noise {
-  var wobbles = List<Wobble>()
-  for i in reach..net.size {
-    size = (net[i].y - net[i - reach].y).abs()
-    wobbles.push(Wobble { flow: totals[i], size, jitter: jitter_at(net, i, reach, notches[i]) })
+fn measure_wobbles(
+  net: [Point],
+  totals: [Int],
+  notches: [Int],
+  waits: [Seconds],
+  window: Seconds,
+) -> List<Wobble> {
+  if waits.is_empty() { return [] }
+  (back, ahead) = (reaches_back(waits, window), reaches_ahead(waits, window))
+
+  // A logger may speed up just while the river moves, so its extra readings get no extra say.
+  stride = waits.sum(wait => min(wait, window)) / waits.size
+  var wobbles = List<Wobble>(), waited = 0
+  for i in 1..net.size {
+    waited += waits[i - 1]
+    if back[i] == 0 or waited + waits[i - 1] / 2 < stride { continue }
+    waited = 0
+    size = (net[i].y - net[i - back[i]].y).abs()
+    jitter = jitter_at(net, i, back[i], ahead[i], notches[i])
+    wobbles.push(Wobble { flow: totals[i], size, jitter })
   }
 
+  wobbles
+}
+
+fn measure_noise(take wobbles: List<Wobble>) -> Noise {
   wobbles.sort_by_int(wobble => wobble.flow)
   highest = wobbles.last_items(min(high_water_readings, wobbles.size / 2))
   count = min(most_bands, wobbles.size / least_band_readings)
@@ -172,19 +204,21 @@ pub fn River.new(gauge: Series, side: SideStream?, sensitivity: Sensitivity) -> 
 
   interval = usual_interval(gauge.readings)
   reach = if 0 < interval < sensitivity.window { sensitivity.window / interval } else { 1 }
+  window = reach * interval
   net = net_flow(gauge, side)
   points = net.readings.points[..]
   (noises, notches, wobble) = if sensitivity.min_step is some(given) {
     (List.filled(points.size, given), List.filled(points.size, 0), 0)
   } else {
-    whole = smoothed(gauge, reach).readings
+    whole = smoothed(gauge, window).readings
     totals = points.map(point => Int(whole.at(point.x) else panic("the gauge was read then")))
     shown = measure_notches(gauge, side, points, totals)
-    noise = measure_noise(points, totals, shown, reach)
+    waits = waits_between(points, net.max_gap, interval)
+    noise = measure_noise(measure_wobbles(points, totals, shown, waits, window))
     (totals.map(total => noise.threshold(total)), shown, noise.usual.size)
   }
 
-  flow = smoothed(net, reach)
+  flow = smoothed(net, window)
   prove every start: Int {
     every end: Int {
       if flow.was_working(start, end) { gauge.was_working(start, end) }
@@ -198,6 +232,25 @@ pub fn River.new(gauge: Series, side: SideStream?, sensitivity: Sensitivity) -> 
 
 // How far the smoothing looks on each side of a reading.
 pub fn River.window(self) -> Seconds { @reach * @interval }
+
+pub fn River.waits(self, points: [Point]) -> List<Seconds> {
+  waits_between(points, @flow.max_gap, @interval)
+}
+
+// The two readings around this time, if they're further apart than usual but that's no outage.
+pub fn River.long_wait_at(self, time: Seconds) -> Period? {
+  points = @flow.readings.points
+  next = points.partition_point(point => point.x <= time)
+  (start, end) = ((try points.get(next - 1)).x, (try points.get(next)).x)
+  if @interval * 3 / 2 < end - start <= @flow.max_gap { Period { start, end } } else { none }
+}
+
+// How much that wait blurs a change at this time. It's at most an hour, since a longer gap could
+// hide a flood.
+pub fn River.blur_at(self, time: Seconds) -> Size {
+  wait = @long_wait_at(time) else return 0
+  min(wait.end - wait.start, hour)
+}
 
 // Whether the reading at this position is in the period or just beside it.
 spec fn River.is_near(self, at: Int, start: Int, end: Int) -> Bool {

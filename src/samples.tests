@@ -14,7 +14,9 @@ pub fn recorded(readings: Curve) -> Recording {
   Recording { readings, row_interval: usual_interval(readings) }
 }
 
-pub fn series_from(points: [Point], allowed_gap: Int = 0) -> Series { Series(recorded(Curve { points }), allowed_gap) }
+pub fn series_from(points: [Point], allowed_gap: Int = 0) -> Series {
+  Series(recorded(Curve { points }), allowed_gap)
+}
 
 // A reading every quarter of an hour from time 0, where -1 is a missed one.
 pub fn quarter_hourly(flows: [Int]) -> Series {

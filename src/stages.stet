@@ -11,7 +11,8 @@ fn add_up_to(steps: [Step], change: Int) -> Bool {
 fn are_off_time(shown: [Step], group: Group, river: River, timing: Timing) -> Bool {
   middle = group.middle_third() else return false
   half = half_passed(river, shown) else return false
-  not (middle.start - timing.tolerance <= half - timing.travel <= middle.end + timing.tolerance)
+  margin = timing.tolerance + river.blur_at(half) / 2
+  not (middle.start - margin <= half - timing.travel <= middle.end + margin)
 }
 
 // Whether the group's change shows as steps at another time. `own` has those that it was paired
@@ -49,7 +50,9 @@ pub spec fn Finding.is_punctual(self, river: River, timing: Timing) -> Bool {
       and @measured is some(measured)
       and 4 * (@steps.sum(step => step.size) - measured).abs() <= measured.abs()
       and @group.middle_third() returns some(middle)
-      and half_passed(river, @steps) returns some(half) {
-    middle.start - timing.tolerance <= half - timing.travel <= middle.end + timing.tolerance
+      and half_passed(river, @steps) returns some(half)
+      and river.blur_at(half) returns blur {
+    margin = timing.tolerance + blur / 2
+    middle.start - margin <= half - timing.travel <= middle.end + margin
   }
 }

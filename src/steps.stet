@@ -6,6 +6,7 @@ import ./river { River }
 import ./series { Period, Series }
 import ./statistics { median }
 import ./units { Seconds, hour }
+import ./windows { reaches_back }
 
 pub data Step {
   time: Seconds,  // When half of the change had passed the gauge.
@@ -62,15 +63,17 @@ pub proof fn joins_picks<T: Exact>(owners: [T], picks: fn(T) -> List<Step>, step
 // Readings, by their positions, over which the flow kept moving one way.
 data Run { first: Int, last: Int, is_rising: Bool }
 
-fn moving_runs(river: River, points: [Point], reach: Size) -> List<Run> {
+fn moving_runs(river: River, points: [Point], window: Seconds) -> List<Run> {
   claim every run in result { 0 <= run.first <= run.last < points.size }
   claim every i in 1..result.size { result[i - 1].last <= result[i].first }
 
+  reaches = reaches_back(river.waits(points), window)
   var runs = List<Run>()
-  for last in reach..points.size {
+  for last in 1..points.size {
     invariant every run in runs { 0 <= run.first <= run.last < min(last, points.size) }
 
-    first = last - reach
+    if reaches[last] == 0 { continue }
+    first = last - reaches[last]
     change = points[last].y - points[first].y
 
     // Half the noise is enough here, so that a step keeps its slow start and its tail. And a large
@@ -121,12 +124,20 @@ fn Step.was_under_way(self, outage: Period, points: [Point], river: River) -> Bo
 
   // At the step's own pace, it takes this long to beat the noise. Its ends may be much slower.
   needed = @rise.mul_div(river.threshold(@extent), @size.abs(), :down) else panic("a share fits")
-  last = points.size - 1
-  readings = min(max(needed, @rise / 6) / river.interval + 1, min(river.reach, last))
-  first = if outage.end == @extent.start { 0 } else { last - readings }
-  change = (points[first + readings].y - points[first].y) * @size.sign()
-  2 * change / readings > river.noise(outage) / river.reach
+  span = min(max(needed, @rise / 6) / river.interval + 1, river.reach) * river.interval
+
+  // The readings are put in order toward the outage.
+  is_after = outage.end == @extent.start
+  toward = if is_after { points.reversed() } else { copy points }
+  waits = if is_after { river.waits(points).reversed() } else { river.waits(points) }
+  first = waits.size - reaches_back(waits, min(span, waits.sum()))[waits.size]
+  change = (toward[waits.size].y - toward[first].y) * @size.sign() * (if is_after { -1 } else { 1 })
+  pace = (2 * change).mul_div(river.interval, waits[first..].sum(), :down) else panic("a pace fits")
+  pace > river.noise(outage) / river.reach
 }
+
+// How long it took at least, since readings that are far apart stretch both of its ends.
+pub fn Step.least_rise(self, river: River) -> Seconds { @rise - 2 * river.blur_at(@time) }
 
 pub fn Step.readings(self, river: River) -> [Point] {
   between(river.flow.readings.points, @extent.start, @extent.end)
@@ -165,13 +176,13 @@ fn first_past(progress: [Int], tenths: Int) -> Int {
   progress.find_where(done => 10 * done >= tenths * whole) else panic("the last is the whole")
 }
 
-// Each reading is compared with the one `reach` places before it.
-fn steps_in(river: River, points: [Point], reach: Size) -> List<Step> {
+// Each reading is compared with the one a window before it.
+fn steps_in(river: River, points: [Point], window: Seconds) -> List<Step> {
   proved require points.size > 0, are_ascending(points)
   claim are_in_order(result) and lie_within(result, points[0].x, points[points.size - 1].x)
   claim every step in result { step.size.abs() > 2 * river.notch(step.extent) }
 
-  to_steps(river, points, moving_runs(river, points, reach))
+  to_steps(river, points, moving_runs(river, points, window))
 }
 
 fn to_steps(river: River, points: [Point], runs: [Run]) -> List<Step> {
@@ -205,7 +216,7 @@ pub fn find_pieces(river: River) -> List<Step> {
       every step in steps { step.extent.end <= stretches[i][0].x }
     }
 
-    steps.append(steps_in(river, points, river.reach))
+    steps.append(steps_in(river, points, river.window()))
   }
 
   steps

@@ -130,7 +130,11 @@ fn Valley.reading_times(self) -> List<Seconds> {
   var times = List<Seconds>(), time = 0
   while time < (@moves.last()?.time else 0) + 48 * hour {
     times.push(time)
-    time += if @spell is some((when, other)) and when.start <= time < when.end { other } else { @interval }
+    time += if @spell is some((when, other)) and when.start <= time < when.end {
+      other
+    } else {
+      @interval
+    }
   }
 
   times

@@ -1,0 +1,66 @@
+// A step is timed on a straight line between two readings. Where the gauge was read less often than
+// usual, that guess can be further out than the time tolerance allows for.
+import ./groups { are_by_time }
+import ./movements { Movement }
+import ./river { River }
+import ./series { Period }
+import ./steps { Step, are_in_order }
+import ./travel { Timing }
+import ./units { Seconds }
+import ./verdict { Percent }
+
+fn due_in(period: Period, movements: [Movement], timing: Timing) -> [Movement] {
+  (start, end) = (period.start - timing.tolerance, period.end + timing.tolerance)
+  first = movements.partition_point(it => it.entry.time + timing.travel < start)
+  movements[first..movements.partition_point(it => it.entry.time + timing.travel <= end)]
+}
+
+// When the nearest movement that could have made the step was due, between those two readings.
+fn likely_time(
+  step: Step,
+  movements: [Movement],
+  river: River,
+  timing: Timing,
+  tolerance: Percent,
+) -> Seconds? {
+  wait = try river.long_wait_at(step.time)
+  possible = due_in(step.extent, movements, timing).sum(movement => share_in(step, movement))
+  allowed = max(river.threshold(step.extent), possible * tolerance / 100)
+  if step.size.abs() > possible + allowed { return none }
+  makers = due_in(wait, movements, timing).filter(movement => share_in(step, movement) > 0)
+  dues = makers.map(movement => movement.entry.time + timing.travel)
+  due = try dues.min_by(time => (time - step.time).abs())
+  if (due - step.time).abs() <= timing.tolerance { return none }
+  due.clamp(wait.start, wait.end)
+}
+
+// The most of the step that the movement could account for.
+fn share_in(step: Step, movement: Movement) -> Int {
+  match movement.expected {
+    :change(size) => max(size * step.size.sign(), 0)
+    :unknown(:first_entry) => 0
+    :unknown(_) => step.size.abs()
+  }
+}
+
+// Changes nothing but the times of steps that the readings can't place.
+pub fn place_steps(
+  steps: [Step],
+  movements: [Movement],
+  river: River,
+  timing: Timing,
+  tolerance: Percent,
+) -> List<Step> {
+  proved require are_in_order(steps), are_by_time(movements)
+  claim are_in_order(result) and result.size == steps.size
+  claim every at, step in result {
+    step.size == steps[at].size and step.extent == steps[at].extent
+  }
+
+  claim result.sum(step => step.size) == steps.sum(step => step.size)
+
+  steps.map(step => {
+    time = likely_time(step, movements, river, timing, tolerance) else step.time
+    Step { ..step, time: time.clamp(step.extent.start, step.extent.end - 1) }
+  })
+}
