@@ -1255,3 +1255,12 @@ test "a weak gate is found where the gauge was read less often" with scenarios {
     expect printed.contains("60%  persistently") and printed.contains("nothing in the log: none")
   })
 }
+
+test "entries that were on time aren't moved, to bring another within a limit" with scenarios {
+  (name, option) = each(("early_beside_true", "--forgive"), ("too_early_to_find", "--max-shift"))
+  entries = ["01 00:00,B,1", "01 09:05,B,2", "01 09:55,A,2", "01 10:55,A,1"]
+  with_tool(() => {
+    write_mistimed(entries, "50x66 70x6 50x6 70x19")
+    expect run_command("{files} --travel 1h {option} 2h") == saved_report(name, 1)
+  })
+}

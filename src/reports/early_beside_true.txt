@@ -1,0 +1,27 @@
+5 movements: 0 confirmed, 3 contradicted, 2 impossible to check.
+The river is known from 2026-03-01 00:00 to 2026-03-01 16:00 (UTC).
+Travel time: 1h, as given, give or take 20m.
+Movements less than 1h20m apart are judged as a group.
+
+Steps in the river that match nothing in the log: none
+
+Likely clock mistakes:
+  Line  Logged at         River says        Entry is     What it may be
+     4  2026-03-01 09:05  2026-03-01 11:55  2h50m early  a miswritten time
+
+Gates against their tables:
+  Gate  Changes  Of expected  Finding
+  A           0            ?  too few changes were measured to say
+  B           1         100%  too few changes were measured to say
+
+Outages of the gauge or the side stream's gauge: none
+
+Movements:
+  Line  Time              Gate  Opening  Expected  Measured  Verdict
+     2  2026-03-01 00:00  A     ? -> 1          ?   group 1  impossible to check: the gate's earlier opening isn't logged
+     3  2026-03-01 00:00  B     ? -> 1          ?   group 1  impossible to check: the gate's earlier opening isn't logged
+        group 1 in all                          ?         ?
+     4  2026-03-01 09:05  B     1 -> 2      +20.0   group 2  contradicted: the river didn't change then
+     5  2026-03-01 09:55  A     1 -> 2      +20.0   group 2  contradicted: the river didn't change then
+     6  2026-03-01 10:55  A     2 -> 1      -20.0   group 2  contradicted: the river didn't change then
+        group 2 in all                      +20.0       0.0
