@@ -582,3 +582,49 @@ test "nor does that get two true movements contradicted or listed" (
   valley.moves.push(Move { time, gate: "B", from: 2, to: each(0, 1, 3) })
   expect not valley.audit_log(valley.true_log(), an_hour_away).has_discrepancies()
 }
+
+// Like movements that follow each other closely, any of which may be logged at a wrong time.
+data Muddle { is_opening: Bool, pause: Int where 45 <= it <= 90, error: Int where -3 <= it <= 3 }
+
+fn is_on_time_for(step: Step, movement: Movement, shift: Seconds) -> Bool {
+  (movement.entry.time - shift + hour - step.time).abs() <= 20 * minute
+    and movement.expected is :change(size)
+    and 5 * (step.size - size).abs() <= size.abs()
+}
+
+test "no clock mistake moves an entry from a step that was on time, and leaves that with none" (
+  muddles: [Muddle; 4],
+) {
+  wrong = each(0..4)
+  var moves = List<Move>(), openings = [2, 2], time = 10 * hour
+  for i, muddle in muddles {
+    gate = Int(i == wrong)
+    (from, way) = (openings[gate], if muddle.is_opening { 1 } else { -1 })
+    openings[gate] = if 0 <= from + way <= 4 { from + way } else { from - way }
+    time += muddle.pause * minute
+    moves.push(Move { time, gate: ["A", "B"][gate], from, to: openings[gate] })
+  }
+
+  valley = Valley {
+    moves: moves[..each(3, 4)],
+    travel: hour,
+    ramp: minute,
+    interval: 10 * minute,
+    noise: 0.001,
+  }
+
+  log = valley.true_log().map(it => {
+    Entry { ..it, time: it.time + Int(it.line == 2 + wrong) * muddles[wrong].error * hour }
+  })
+
+  result = valley.audit_log(log, an_hour_away)
+  shifted = result.findings.flat_map(it => it.group.movements).map(movement => {
+    (movement, result.mistakes.first_where(it => it.group.movements.has(movement))?.shift else 0)
+  })
+
+  for step in result.found {
+    if shifted.any(((movement, _)) => is_on_time_for(step, movement, 0)) {
+      expect shifted.any(((movement, shift)) => is_on_time_for(step, movement, shift))
+    }
+  }
+}
