@@ -26,6 +26,7 @@ None.
 18. On an otherwise steady river, two true movements never get each other contradicted or listed as unlogged, whatever the time between them.
 19. One long, even rise doesn't confirm two false entries that are judged apart, if it's steep enough to show as one step.
 20. A listed clock mistake never makes a sound gate look weak, and a weak gate is still found.
+21. A clock mistake never moves an entry from a step that's on time for it, and of its direction and size, and leaves that step with no such entry or release change due.
 
 ## Other rules
 - A shut gate needs rows in the tables, since assuming that it passes nothing would be an estimate beyond them.

@@ -27,6 +27,8 @@ A time looks like `2026-05-04 13:30`. It's in `--zone`, or UTC by default, unles
 
 That can't be done if it would be impossible to check there or would take other steps, if another movement was passing the gauge along with it, or if only the corrected log shows that the river is slow. It's then measured by its steps alone, which may be less than the whole change. So it counts for its gate if it's within `--gate-tolerance`, and never against it. The same goes for the other movement.
 
+**If a step is on time for an entry, and of its direction and size, no mistake may move that entry and leave the step with no such entry due.** A like release change will do, and so will an entry that this mistake or another brings there.
+
 ## Forgiving clock mistakes
 With `--forgive TIME`, such as `--forgive 1h`, a likely clock mistake is forgiven if it's early or late by no more than TIME plus the time tolerance. Its entries are counted as confirmed, with a verdict such as "confirmed: logged 1h late", and it doesn't give exit code 1. Measured shows the mistake's change, by the rule under "Clock mistakes". If the group has release changes, what was measured at their own time is added to that.
 

@@ -1,5 +1,9 @@
 // Looks for the contradicted movements among the steps that nothing was paired with.
+part stranding
+
 import ./groups { Forecast, Group }
+import ./inputs { Entry }
+import ./movements { Movement }
 import ./pairing { Finding, spacing }
 import ./releases { Releases, has_any_gap, is_any_unknown }
 import ./river { River }
@@ -23,6 +27,16 @@ pub data Mistake {
   steps: List<Step>,
   // Whether any of those left the dam while an outlet's flow was unknown.
   may_be_release: Bool,
+}
+
+// Each mistimed entry, with the position of its mistake.
+pub fn mistaken_entries(mistakes: [Mistake]) -> Map<Entry, Int> {
+  var positions = Map<Entry, Int>()
+  for at, mistake in mistakes {
+    for movement in mistake.group.movements { positions[movement.entry] = at }
+  }
+
+  positions
 }
 
 // Whether it's about some or all of the gate entries of this finding, which were contradicted.
@@ -153,15 +167,25 @@ fn arrived_before(steps: [Step], time: Seconds) -> Int {
   steps.partition_point(step => step.time < time)
 }
 
+// Whether the mistake could explain the finding at this position.
+spec fn Search.is_possible(
+  self,
+  position: Int,
+  mistake: Mistake,
+  findings: [Finding],
+  free: [Step],
+) -> Bool {
+  @allows(mistake.shift)
+    and mistake.is_truly_marked(@releases, @timing)
+    and are_picked_from(mistake.steps, free)
+    and 0 <= position < findings.size
+    and mistake.explains(findings[position])
+}
+
 // Every possible mistake, with the position of the finding that it would explain.
 fn Search.candidates(self, findings: [Finding], free: [Step]) -> List<(Int, Mistake)> {
   proved require are_in_order(free)
-  claim every candidate in result { @allows(candidate.1.shift) }
-  claim every candidate in result { candidate.1.is_truly_marked(@releases, @timing) }
-  claim every candidate in result { are_picked_from(candidate.1.steps, free) }
-  claim every candidate in result {
-    0 <= candidate.0 < findings.size and candidate.1.explains(findings[candidate.0])
-  }
+  claim every it in result { @is_possible(it.0, it.1, findings, free) }
 
   var candidates = List<(Int, Mistake)>()
   for position, finding in findings {
@@ -191,17 +215,20 @@ spec fn share_no_step(mistakes: [Mistake]) -> Bool {
   }
 }
 
-// The smallest shifts are settled first, and each finding and each step is used at most once.
-pub fn Search.find_mistakes(self, findings: [Finding], free: [Step]) -> List<Mistake> {
-  proved require are_in_order(free)
+// The candidates are taken in order, and each finding and each step is used at most once.
+fn Search.settle(
+  self,
+  candidates: [(Int, Mistake)],
+  findings: [Finding],
+  free: [Step],
+) -> List<Mistake> {
+  proved require every it in candidates { @is_possible(it.0, it.1, findings, free) }
   proved require share_no_movement(findings)
   claim are_picked_from(result.flat_map(mistake => mistake.steps), free)
   claim explain_once(result, findings)
   claim every mistake in result { @allows(mistake.shift) }
   claim every mistake in result { mistake.is_truly_marked(@releases, @timing) }
 
-  var candidates = @candidates(findings, free)
-  candidates.sort_by_int(candidate => candidate.1.shift.abs())
   var mistakes = List<Mistake>(), explained = Set<Int>(), used = Set<Step>()
   for (position, mistake) in candidates {
     invariant every found in mistakes { are_picked_from(found.steps, free) }
@@ -230,4 +257,26 @@ pub fn Search.find_mistakes(self, findings: [Finding], free: [Step]) -> List<Mis
   proof joins_picks(mistakes, mistake => mistake.steps, free)
 
   mistakes
+}
+
+// The smallest shifts are settled first.
+pub fn Search.find_mistakes(self, findings: [Finding], free: [Step]) -> List<Mistake> {
+  proved require are_in_order(free)
+  proved require share_no_movement(findings)
+  claim are_picked_from(result.flat_map(mistake => mistake.steps), free)
+  claim explain_once(result, findings)
+  claim every mistake in result { @allows(mistake.shift) }
+  claim every mistake in result { mistake.is_truly_marked(@releases, @timing) }
+
+  var candidates = @candidates(findings, free)
+  candidates.sort_by_int(candidate => candidate.1.shift.abs())
+  loop {
+    invariant every it in candidates { @is_possible(it.0, it.1, findings, free) }
+
+    // One mistake may bring an entry to the step that another leaves, so they're checked together.
+    mistakes = @settle(candidates, findings, free)
+    refused = @stranding(mistakes, findings, free)
+    if refused.is_empty() { return mistakes }
+    candidates.retain(candidate => not refused.has(candidate.1))
+  }
 }

@@ -1,4 +1,3 @@
-import ./movements { Movement }
 import ./samples { group_of, movement, release, river_of, sharp_step }
 import ./units { minute, unit }
 import ./verdict { Verdict }
@@ -101,4 +100,20 @@ test "an entry that a release hides isn't called mistimed" {
   finding = Finding { group, verdict: :contradicted(:too_little), measured: 33 * unit }
   expect shifts([finding], [(80, 5)]) == [(200, 120)]
   expect shifts([Finding { ..finding, is_hidden: true }], [(80, 5)]) == []
+}
+
+test "an entry leaves a step that's on time only if another takes its place" {
+  stages = unseen([(200, 20), (260, 20)])
+  expect shifts([stages], [(140, 20), (200, 20)]) == [(200, 60)]
+  unlike = unseen([(200, 20), (240, 40)])
+  steps = [(80, 20), (120, 40), (200, 20)]
+  expect shifts([unlike], steps) == []
+  expect shifts([unlike, unseen([(320, 20)])], steps) == [(200, 120), (320, 120)]
+}
+
+test "a release change can keep such a step" {
+  group = Group { movements: [movement(200, 20), release(200, 20)] }
+  steps: List<Step> = [sharp_step(200, 20)]
+  finding = Finding { group, verdict: :contradicted(:too_little), measured: 20 * unit, steps }
+  expect shifts([finding], [(80, 20)]) == [(200, 120)]
 }

@@ -1043,9 +1043,9 @@ test "beside a release, the two changes together have to agree with the total" w
 }
 
 test "and they mustn't agree with the release alone" with scenarios {
-  // The allowance is 18 beside a release of 70, and 10 beside one of 30.
+  // The allowance is 18 beside a release of 70, and 12 beside one of 40.
   (released, gauge, stands_out) =
-    each((70, "70x12 139x30", true), (70, "70x12 138x30", false), (30, "67x12 90x30", false))
+    each((70, "70x12 139x30", true), (70, "70x12 138x30", false), (40, "67x12 100x30", false))
   with_tool(() => {
     write_mistimed(["01 06:05,A,2"], "50x31 {gauge}", ["06:00,Turbine,{released}"])
     expect is_forgiven() == stands_out
@@ -1262,5 +1262,14 @@ test "entries that were on time aren't moved, to bring another within a limit" w
   with_tool(() => {
     write_mistimed(entries, "50x66 70x6 50x6 70x19")
     expect run_command("{files} --travel 1h {option} 2h") == saved_report(name, 1)
+  })
+}
+
+test "nor is an entry moved from a step that fits it, and not the release beside it"
+    with scenarios {
+  with_tool(() => {
+    write_mistimed(["01 06:05,A,2"], "50x31 67x12 90x30", ["06:00,Turbine,30"])
+    result = run_command("{with_releases} --forgive 3h")
+    expect result.stdout.contains("clock mistakes: none") and result.exit_code == 1
   })
 }

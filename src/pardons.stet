@@ -1,12 +1,12 @@
 // Forgives small clock mistakes. This only reads a finished audit, so it can't change which steps
 // are unmatched, which gates are suspect or which order of the log is followed.
 import ./audit { Audit }
-import ./clocks { Mistake, sighting_of }
+import ./clocks { Mistake, mistaken_entries, sighting_of }
 import ./groups { Group }
 import ./movements { Dam }
 import ./pairing { Finding }
 import ./releases { Releases, has_any_gap, is_any_unknown }
-import ./retiming { Retiming, mistaken_entries }
+import ./retiming { Retiming }
 import ./river { River }
 import ./series { Period }
 import ./travel { Timing }

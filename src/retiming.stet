@@ -1,8 +1,7 @@
 // Measures each clock mistake as it would be if it were logged at the time that the river says. Its
 // steps alone leave out a slow tail, and would make a sound gate seem weak.
-import ./clocks { Mistake }
+import ./clocks { Mistake, mistaken_entries }
 import ./groups { Group, group_movements }
-import ./inputs { Entry }
 import ./movements { Dam, Movement }
 import ./pairing { Finding, check_group, rough_spacing, spacing, viewing_period }
 import ./river { River }
@@ -17,16 +16,6 @@ pub data Retiming {
   measured: Int,  // This goes by the steps alone, if they couldn't have been checked by themselves.
   is_whole: Bool,  // Whether that's sure to be all of their change, and nothing else.
   neighbors: List<Movement>,  // Any others that were passing the gauge along with them.
-}
-
-// Each mistimed entry, with the position of its mistake.
-pub fn mistaken_entries(mistakes: [Mistake]) -> Map<Entry, Int> {
-  var positions = Map<Entry, Int>()
-  for at, mistake in mistakes {
-    for movement in mistake.group.movements { positions[movement.entry] = at }
-  }
-
-  positions
 }
 
 // The log and the releases, once the mistakes are corrected.

@@ -1,0 +1,46 @@
+// A group's total can fit at another time though some of its entries were on time. A mistake that
+// moved them would strand their steps.
+part of clocks
+
+// Whether the step is on time for the movement, and of its direction and size.
+fn Search.fits(self, step: Step, movement: Movement) -> Bool {
+  forecast = Group { movements: [movement] }.forecast() else return false
+  (forecast.time + @timing.travel - step.time).abs() <= @timing.tolerance
+    and judge(forecast, sighting_of([step], @river), @tolerance) is :confirmed
+}
+
+fn Search.steps_for(self, movement: Movement, steps: [Step]) -> List<Step> {
+  due = movement.entry.time + @timing.travel
+  first = arrived_before(steps, due - @timing.tolerance)
+  end = arrived_before(steps, due + @timing.tolerance + 1)
+  steps[first..end].filter(step => @fits(step, movement))
+}
+
+// The movements are in order of time.
+fn Search.fits_any(self, step: Step, movements: [Movement]) -> Bool {
+  left = step.time - @timing.travel
+  first = movements.partition_point(it => it.entry.time < left - @timing.tolerance)
+  end = movements.partition_point(it => it.entry.time <= left + @timing.tolerance)
+  movements[first..end].any(movement => @fits(step, movement))
+}
+
+// Those of the mistakes that move an entry from a step that fits it, and leave it with none that
+// does.
+fn Search.stranding(self, mistakes: [Mistake], findings: [Finding], free: [Step]) -> Set<Mistake> {
+  if mistakes.is_empty() { return Set() }
+  mistaken = mistaken_entries(mistakes)
+
+  // No other group is near enough to be on time for the same step.
+  touched = findings.filter(it => it.group.movements.any(movement => mistaken.has(movement.entry)))
+  steps = (touched.flat_map(finding => finding.steps) + free).sorted_by(step => step.time)
+  var corrected = touched.flat_map(finding => finding.group.movements)
+  for edit movement in corrected {
+    if mistaken.get(movement.entry) is some(at) { movement.entry.time -= mistakes[at].shift }
+  }
+
+  corrected.sort_by(movement => movement.entry.time)
+  Set.of(mistakes.filter(mistake => {
+    left = mistake.group.movements.flat_map(movement => @steps_for(movement, steps))
+    left.any(step => not @fits_any(step, corrected))
+  }))
+}
