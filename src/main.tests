@@ -1273,3 +1273,14 @@ test "nor is an entry moved from a step that fits it, and not the release beside
     expect result.stdout.contains("clock mistakes: none") and result.exit_code == 1
   })
 }
+
+test "two openings that are both an hour late don't take each other's steps" with scenarios {
+  expect_forgiving("both_late", ["01 09:55,A,2", "01 11:35,A,3"], "50x60 70x10 90x27", "1h", 0)
+}
+
+test "nor does a false entry take the step of one that's as late as the rest" with scenarios {
+  entries = [
+    "01 00:00,B,1", "01 03:55,A,2", "01 07:55,A,1", "01 10:00,B,2", "01 11:55,A,2", "01 15:55,A,1",
+  ]
+  expect_forgiving("false_among_late", entries, "50x24 70x24 50x24 70x24 50x25", "1h", 1)
+}
