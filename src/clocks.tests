@@ -117,3 +117,46 @@ test "a release change can keep such a step" {
   finding = Finding { group, verdict: :contradicted(:too_little), measured: 20 * unit, steps }
   expect shifts([finding], [(80, 20)]) == [(200, 120)]
 }
+
+// Like openings, which are all logged by a clock that's out by the same time.
+data WrongClock {
+  pauses: [Pause; 5],
+  count: Int where 2 <= it <= 5,
+  error: Int where 45 <= it <= 170,
+}
+
+type Pause = Int where 60 <= it <= 300
+
+test "entries that are all out by the same time are each given their own step" (clock: WrongClock) {
+  shift = clock.error * each(1, -1)
+  logged = List.filled_by(clock.count, i => 200 + clock.pauses[..i].sum(it => Int(it)))
+  arrivals = logged.map(minutes => minutes - shift)
+
+  // An entry with a step on time wouldn't have been contradicted.
+  if logged.any(minutes => arrivals.any(it => (it - minutes).abs() <= 20)) { return }
+  findings = logged.map(minutes => unseen([(minutes, 20)]))
+  expect shifts(findings, arrivals.map(it => (it, 20))) == logged.map(minutes => (minutes, shift))
+}
+
+type Nearness = Int where 21 <= it <= 170
+
+test "false entries don't take their steps, however near they are" (
+  clock: WrongClock,
+  nearness: [Nearness?; 5],
+) {
+  way = each(1, -1)
+  arrivals = List.filled_by(clock.count, i => 300 + 530 * i)
+  rivals = List.filled_by(clock.count, i => nearness[i].map(near => arrivals[i] - near * way))
+
+  // If every step had a false entry, those might agree just as well.
+  if rivals.all(it => it is not none) { return }
+  logged = arrivals.map(minutes => minutes + clock.error * way)
+  findings = (logged + rivals.filter_map(it => it)).sorted().map(minutes => unseen([(minutes, 20)]))
+  expect shifts(findings, arrivals.map(it => (it, 20))) == logged.map(it => (it, clock.error * way))
+}
+
+test "if no more mistakes agree either way, the smaller shift is chosen" {
+  findings = [300, 500, 700, 830, 1130].map(minutes => unseen([(minutes, 20)]))
+  steps = [370, 570, 770, 1070].map(minutes => (minutes, 20))
+  expect shifts(findings, steps, max_shift: 90) == [(300, -70), (500, -70), (830, 60), (1130, 60)]
+}
