@@ -25,9 +25,13 @@ A time looks like `2026-05-04 13:30`. It's in `--zone`, or UTC by default, unles
 ## Clock mistakes
 **A mistake's change is measured as it would be if it were logged at the time that the river says,** forgiven or not. Its gate is assessed by that, against the table at the level of that time.
 
-That can't be done if it would be impossible to check there or would take other steps, if another movement was passing the gauge along with it, or if only the corrected log shows that the river is slow. It's then measured by its steps alone, which may be less than the whole change. So it counts for its gate if it's within `--gate-tolerance`, and never against it. The same goes for the other movement.
+That can't be done if it would be impossible to check there or would take other steps, if another movement was passing the gauge along with it, or if only the corrected log shows that the river is slow. It's then measured by its steps alone, which may be less than the whole change. So it counts for its gate if it's within `--gate-tolerance`, and never against it. The same goes for the other movement, if that has a step.
 
 **If a step is on time for an entry, and of its direction and size, no mistake may move that entry and leave the step with no such entry due.** A like release change will do, and so will an entry that this mistake or another brings there.
+
+**Where entries compete for steps, the pairing in which more mistakes agree is preferred.** A mistake agrees if it's out the same way and by the same time as the one before or after it, give or take the time tolerance. Two pairings are compared wherever they differ: one takes the smallest shifts first, and the other takes the longest runs of agreeing mistakes first. The smallest shifts win a tie.
+
+The limit is that no other pairing is tried, and a run passes over at most two competing groups in a row. And the river can't always settle it. A lone mistimed entry still loses its step to a nearer false one, and so do several if as many false ones agree. A regular routine may fit at two shifts.
 
 ## Forgiving clock mistakes
 With `--forgive TIME`, such as `--forgive 1h`, a likely clock mistake is forgiven if it's early or late by no more than TIME plus the time tolerance. Its entries are counted as confirmed, with a verdict such as "confirmed: logged 1h late", and it doesn't give exit code 1. Measured shows the mistake's change, by the rule under "Clock mistakes". If the group has release changes, what was measured at their own time is added to that.

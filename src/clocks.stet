@@ -6,6 +6,7 @@ import ./inputs { Entry }
 import ./movements { Movement }
 import ./pairing { Finding, spacing }
 import ./releases { Releases, has_any_gap, is_any_unknown }
+import ./rivals { Bid, award }
 import ./river { River }
 import ./statistics { mean_time }
 import ./steps { Step, are_in_order, are_picked_from, joins_picks, slice_is_picked }
@@ -259,7 +260,7 @@ fn Search.settle(
   mistakes
 }
 
-// The smallest shifts are settled first.
+// `award` proposes which candidates win, and `settle` makes sure that they share nothing.
 pub fn Search.find_mistakes(self, findings: [Finding], free: [Step]) -> List<Mistake> {
   proved require are_in_order(free)
   proved require share_no_movement(findings)
@@ -269,12 +270,17 @@ pub fn Search.find_mistakes(self, findings: [Finding], free: [Step]) -> List<Mis
   claim every mistake in result { mistake.is_truly_marked(@releases, @timing) }
 
   var candidates = @candidates(findings, free)
-  candidates.sort_by_int(candidate => candidate.1.shift.abs())
   loop {
     invariant every it in candidates { @is_possible(it.0, it.1, findings, free) }
 
+    bids = candidates.map(((finding, mistake)) => {
+      Bid { finding, shift: mistake.shift, steps: mistake.steps.map(step => step.time) }
+    })
+
+    winners = award(bids, @timing.tolerance).map(at => candidates[at])
+    mistakes = @settle(winners, findings, free)
+
     // One mistake may bring an entry to the step that another leaves, so they're checked together.
-    mistakes = @settle(candidates, findings, free)
     refused = @stranding(mistakes, findings, free)
     if refused.is_empty() { return mistakes }
     candidates.retain(candidate => not refused.has(candidate.1))

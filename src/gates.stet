@@ -248,7 +248,10 @@ fn measured_groups(findings: [Finding], retimings: [Retiming]) -> List<Change> {
     }
 
     measured = finding.measured else panic("what's checked was measured")
-    is_crowded = group.movements.any(it => crowded_lines.has(it.entry.line))
+
+    // If it has no step, there was no change for a mistimed neighbor to cut short.
+    is_crowded =
+      not finding.steps.is_empty() and group.movements.any(it => crowded_lines.has(it.entry.line))
     changes.push(Change { logged_at: group.start(), group, measured, is_whole: not is_crowded })
   }
 
