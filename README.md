@@ -103,8 +103,8 @@ Take a group whose movements all go one way, and whose change shows as steps, wh
 ## Movements that run together
 A change's tail can run on into the next change, though the two are the spacing apart.
 - **A step is cut in two at a lull,** if the surges on each side are the spacing apart or nearest to different groups. In one window there, the river moved at most half as far as it did in each surge, and a third as far as the whole step did on average. Noise and notches mustn't explain the difference, so an even rise isn't cut. Each part is then judged by itself, or listed.
-- **With no lull, groups blend** if one step was passing when each was due, or a step was too slow for the pause between them, and if the river agrees with their total or that isn't known. They aren't contradicted and their steps aren't listed. Unless its own change confirms it, each is impossible to check. A step across an outage never blends. Nor does one that took over twice the time from their first entry to their last, if any logged change shows how long changes take.
-- A difference that the end of the step before, or the start of the one after, could explain is impossible to check. That goes by the step's pace, and is at most a tenth of it.
+- **With no lull, groups blend** if one step was passing when each was due, or two were and either was too slow for the pause between them. One slow step is enough if no logged change shows how long changes take. The river has to agree with their total too, unless that isn't known. They aren't contradicted and their steps aren't listed. Unless its own change confirms it, each is impossible to check. A step across an outage never blends. Nor does one that took over twice the time from their first entry to their last, if any logged change shows how long changes take.
+- A difference that the end of the step before, or the start of the one after, could explain is impossible to check. That goes by the step's pace, and is at most an eighth of it. A step that begins or ends abruptly there explains nothing.
 - A step at the edge of a group of opposite movements isn't listed if it makes up what the group's measured change lacks, and the group agrees with the river even so.
 
 So false or mistimed entries are only impossible to check, with exit code 0, if one unbroken rise has just their total and about their time. And noise can break up a rise that barely beats it, so that a piece confirms a false entry of its size.

@@ -13,19 +13,29 @@ fn is_barely_read(pause: Period, river: River, timing: Timing) -> Bool {
     and between(river.flow.readings.points, start, end).size < 3
 }
 
-// Whether the same step was passing when each was due, or the pause between them is too short for a
-// step that was passing when either was, since that's slower than the spacing allows for. Or the
-// gauge may have been read too seldom to show the pause.
+fn passing_at(time: Seconds, steps: [Step]) -> read Step? {
+  step = try steps.get(steps.partition_point(it => it.extent.end < time))
+  if step.extent.start <= time { step } else { none }
+}
+
+// Whether the group's step was slower than the spacing allows for, and needs a longer pause.
+fn outlasts(step: Step, group: Group, pause: Period, river: River, timing: Timing) -> Bool {
+  blur = step.rise - group.length()
+  blur > timing.rise + max(timing.tolerance, river.interval)
+    and pause.end - pause.start < resolution(river, blur)
+}
+
+// Whether the river may not show where one's change ends and the other's begins.
 fn run_together(earlier: Group, later: Group, river: River, steps: [Step], timing: Timing) -> Bool {
-  (start, end) = (earlier.end() + timing.travel, later.start() + timing.travel)
-  if is_barely_read(Period { start, end }, river, timing) { return true }
-  [(start, earlier.length()), (end, later.length())].any(((due, length)) => {
-    step = steps.get(steps.partition_point(it => it.extent.end < due)) else return false
-    blur = step.rise - length
-    is_slow = blur > timing.rise + timing.tolerance and end - start < resolution(river, blur)
-    (step.extent.start <= start and end <= step.extent.end)
-      or (step.extent.start <= due and is_slow)
-  })
+  pause = Period { start: earlier.end() + timing.travel, end: later.start() + timing.travel }
+  if is_barely_read(pause, river, timing) { return true }
+  (first, second) = (passing_at(pause.start, steps), passing_at(pause.end, steps))
+  if first is some(step) and pause.end <= step.extent.end { return true }
+
+  // If the river was still when one was due, that one is more likely mistimed.
+  if timing.is_rise_known and (first is none or second is none) { return false }
+  (first is some(one) and outlasts(one, earlier, pause, river, timing))
+    or (second is some(other) and outlasts(other, later, pause, river, timing))
 }
 
 fn blend_of(

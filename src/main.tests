@@ -1284,3 +1284,18 @@ test "nor does a false entry take the step of one that's as late as the rest" wi
   ]
   expect_forgiving("false_among_late", entries, "50x24 70x24 50x24 70x24 50x25", "1h", 1)
 }
+
+test "a sharp change nearby excuses neither a weak movement nor a late entry" with scenarios {
+  // The second change is given as its minute, its logged minute and its size.
+  (made, logged, size) = each((1250, 1250, -14.0), (1230, 1290, 20.0))
+  entries = morning + if size > 0.0 { [(1200, 3), (logged, 4)] } else { [(1200, 1), (logged, 0)] }
+  with_tool(() => {
+    write_minutes(entries, List.filled_by(400, i => 5 * i), minutes => {
+      first = added_by(morning + [(1200, 3)], minutes, since => ramp(since, 55.0, 65.0))
+      50.0 + first + size * ramp(F64(minutes - made), 55.0, 65.0)
+    })
+
+    printed = run_command("{files} --travel 1h").stdout
+    expect printed.lines().last() is some(row) and row.contains("contradicted")
+  })
+}

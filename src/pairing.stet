@@ -166,20 +166,37 @@ fn without_neighbors(whole: Period, steps: [Step], own: Span) -> Period {
 }
 
 // How much of the change over the period may be the end of the step before it, or the start of the
-// one after. A step's rise leaves out a tenth at each end, so the spacing doesn't allow for that.
+// one after. A step's rise leaves out a tenth at each end, so the spacing doesn't allow for that,
+// and smoothing can hide a little more.
 fn spill_into(period: Period, river: River, steps: [Step], own: Span) -> Int {
-  before = Period { start: period.start - river.window(), end: period.start }
-  after = Period { start: period.end, end: period.end + river.window() }
-  windows = (period.end - period.start).ceil_div(max(river.window(), 1))
-  spill(steps, own.first - 1, before, windows, river) + spill(steps, own.end, after, windows, river)
+  spill(steps, own.first - 1, period, river, is_earlier: true)
+    + spill(steps, own.end, period, river, is_earlier: false)
 }
 
-// How far the step at this position would take the river in so many windows, at its pace in one.
-fn spill(steps: [Step], position: Int, window: Period, windows: Int, river: River) -> Int {
+// How far the step at this position would take the river in the period, at its pace just beside it.
+fn spill(steps: [Step], position: Int, period: Period, river: River, is_earlier: Bool) -> Int {
   step = steps.get(position) else return 0
+  window = if is_earlier {
+    Period { start: period.start - river.window(), end: period.start }
+  } else {
+    Period { start: period.end, end: period.end + river.window() }
+  }
+
   if step.extent.end <= window.start or step.extent.start >= window.end { return 0 }
+
+  // A step that begins or ends abruptly has nothing beyond its own readings.
+  (start, end) = (step.extent.start, step.extent.end)
+  edge = if is_earlier {
+    Period { start: end - river.window(), end }
+  } else {
+    Period { start, end: start + river.window() }
+  }
+
+  at_edge = river.change(edge) else return 0
+  if step.rise <= river.window() or 5 * at_edge.abs() > step.size.abs() { return 0 }
   pace = (river.change(window) else panic("the drift was measured there")) * step.size.sign()
-  (pace * windows).clamp(0, step.size.abs() / 10) * step.size.sign()
+  windows = (period.end - period.start).ceil_div(river.window())
+  Int((i128(pace) * windows).clamp(0, step.size.abs() / 8)) * step.size.sign()
 }
 
 fn observe(

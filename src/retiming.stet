@@ -67,7 +67,7 @@ fn History.neighbors(self, finding: Finding, river: River) -> List<Movement> {
   period = viewing_period(river, finding.steps, due, @timing)
 
   // Smoothing can flatten up to a window of a slow change, if the next goes the other way.
-  margin = @timing.margin() + min(river.window(), @timing.rise)
+  margin = @timing.rise / 2 + (@timing.rise / 2).clamp(river.window() / 2, river.window())
   start = max(due.start - apart, period.start - margin) - @timing.travel
   end = min(due.end + apart, period.end + margin) - @timing.travel
   own = Set.of(finding.group.movements.map(movement => movement.entry))
