@@ -1299,3 +1299,16 @@ test "a sharp change nearby excuses neither a weak movement nor a late entry" wi
     expect printed.lines().last() is some(row) and row.contains("contradicted")
   })
 }
+
+test "two true stages aren't contradicted because the smaller drags half of their change off time"
+    with scenarios {
+  moves = [(0, 0), (300, 5), (372, 7)]
+  with_tool(() => {
+    write_minutes(moves, List.filled_by(100, i => 15 * i), minutes => {
+      50.0 + added_by(moves, minutes, since => stored(since, 45.0))
+    })
+
+    result = run_command("{files} --travel 1h")
+    expect result.stdout.contains(" 0 contradicted") and result.exit_code == 0
+  })
+}
