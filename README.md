@@ -96,7 +96,7 @@ Noise, two notches, or a drift that goes on on both sides is no step there. But 
 A change across an outage, or under way at the edge of one of any length, belongs to any movement that was due in that outage, give or take the time tolerance. It isn't listed, and the movement stays impossible to check.
 
 ## A gate that's moved by stages
-Take a group whose movements all go one way, and whose change shows as steps, which means that they add up to it within a quarter. It's on time only if half of that change passes the gauge between when two of its entries are due, give or take the time tolerance. They're the entry that brings it to a third of its total or more, and the one that takes it past two thirds. Otherwise it's contradicted, with its likely clock mistake. The time from a group's first entry to its last doesn't widen the time tolerance.
+Take a group whose movements all go one way, and whose change shows as steps, which means that they add up to it within a quarter. It's on time only if half of that change passes the gauge between when two of its entries are due, give or take the time tolerance. They're the entry that brings it to a third of its total or more, and the one that takes it past two thirds. Otherwise it's contradicted, with its likely clock mistake. But it's only impossible to check if the mean time of its whole change is within the time tolerance, since true stages that overlap can drag the half off time. The time from a group's first entry to its last doesn't widen the time tolerance.
 
 **A long or mixed group may still be an hour out and be confirmed.**
 

@@ -38,6 +38,19 @@ fn run_together(earlier: Group, later: Group, river: River, steps: [Step], timin
     or (second is some(other) and outlasts(other, later, pause, river, timing))
 }
 
+// Whether half of a group's change passed off time just because its stages overlap. The mean time
+// of the whole change is then still right.
+fn has_blurred_stages(group: Group, river: River, steps: [Step], timing: Timing) -> Bool {
+  proved require are_in_order(steps)
+
+  if group.length() <= 0 { return false }
+  forecast = group.forecast() else return false
+  own = own_steps(steps, group.delayed(timing.travel), river, timing)
+  shown = steps[own.first..own.end]
+  are_off_time(shown, group, river, timing)
+    and (mean_passed(river, shown) - timing.travel - forecast.time).abs() <= timing.tolerance
+}
+
 fn blend_of(
   groups: [Group],
   river: River,
@@ -63,7 +76,8 @@ fn blend_of(
   }
 
   // A step that took far longer is a flood, unless every change on this river may be as slow.
-  if timing.is_rise_known
+  if groups.size > 1
+      and timing.is_rise_known
       and finding.steps.any(step => step.least_rise(river) > 2 * whole.length()) {
     return none
   }
@@ -87,7 +101,7 @@ pub fn find_blends(
       continue
     }
 
-    if end - first > 1
+    if (end - first > 1 or has_blurred_stages(groups[first], river, steps, timing))
         and blend_of(groups[first..end], river, steps, timing, tolerance) is some(blend) {
       blends.push(blend)
     }

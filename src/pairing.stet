@@ -6,7 +6,7 @@ import ./groups { Forecast, Group, are_apart }
 import ./river { River }
 import ./series { Period }
 import ./steps { Step, are_in_order, are_picked_from, half_passed, joins_picks, slice_is_picked }
-import ./travel { Timing }
+import ./travel { Timing, mean_passed }
 import ./units { Seconds }
 import ./verdict { Obstacle, Percent, Sighting, Verdict, allowance, are_hidden, judge, tolerates }
 

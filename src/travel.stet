@@ -62,7 +62,7 @@ fn Vote.whole_error(
 }
 
 // The mean time at which the change of one or more steps passed the gauge.
-fn mean_passed(river: River, steps: [Step]) -> Seconds {
+pub fn mean_passed(river: River, steps: [Step]) -> Seconds {
   mean_time(steps.flat_map(step => {
     points = step.readings(river)
     List.filled_by(points.size - 1, i => {
