@@ -1,7 +1,9 @@
 # Notes
 
 ## Open questions
-None.
+- Should one unbroken rise be listed, if it has just the total of two entries and about their time? Here it isn't, and they're impossible to check, since two true movements can look the same (rule 18). So two false entries can give exit code 0.
+- Should stages be contradicted if half of their change was off time, but its mean time was right? Here they're impossible to check (rule 18).
+- Should a mistake be forgiven if its steps fit, but its change at the river's time doesn't? Here it isn't (rule 5).
 
 ## Rules that must always hold
 1. Every movement that I logged is classed exactly once: confirmed, contradicted or impossible to check.
@@ -23,7 +25,7 @@ None.
 15. Only an entry that's listed as a clock mistake, within my limit, is ever forgiven. The limit is `--forgive` plus the time tolerance.
 16. Forgiving never hides an unmatched step or a suspect gate.
 17. Without `--forgive`, nothing about forgiving changes a report.
-18. On an otherwise steady river, two true movements never get each other contradicted or listed as unlogged, whatever the time between them.
+18. On an otherwise steady river, two true movements never get each other contradicted or listed as unlogged, whatever the time between them. That's within the limits that README.md gives for a slow river.
 19. One long, even rise doesn't confirm two false entries that are judged apart, if it's steep enough to show as one step.
 20. A listed clock mistake never makes a sound gate look weak, and a weak gate is still found.
 21. A clock mistake never moves an entry from a step that's on time for it, and of its direction and size, and leaves that step with no such entry or release change due.
@@ -41,7 +43,7 @@ None.
 - The reservoir's part in a group's change leaves out any other gate whose flow isn't known.
 - A movement is also impossible to check if its net change is too small to see, or the river was changing anyway in a way that could explain the difference.
 - Steps that arrive when a group is due belong to it, even if it can't be checked, and aren't listed as unmatched. A group that's spread over time takes those within half the spacing of it. But rule 11 comes first: if nothing was due in an outage, a step across it is listed if it goes the wrong way for the group, or is plainly more than the group accounts for.
-- A group that isn't on time by the rule for stages in README.md gives up its steps. Unless they explain a clock mistake, they're listed as unmatched.
+- A group that isn't on time by the rule for stages in README.md gives up its steps. Unless it blends or they explain a clock mistake, they're listed as unmatched.
 - A change in an outage belongs to a movement that was due in it whatever its size or direction, and even if that's a gate's first row.
 - A movement starts from the gate's last logged opening, so after a missing or false entry the next one may be contradicted too.
 - A gate that's always out by a notch or two isn't suspect, since rounding can err the same way every time. So on a coarse gauge, a gate that passes 15% too little is found only by movements of more than 16 notches.

@@ -120,7 +120,7 @@ The time tolerance and the spacing are those of the usual interval. Where two re
 ## A slow river
 If you give no `--window`, it's 30m. But if logged changes then usually take 2h or more to pass the gauge, leaving out each group's own length, you get the report that `--window 2h` would give, with a line that says so. The time tolerance that was first found is kept, since the wider one hides slips of an hour. A `--window` that you give is always used.
 
-"Usually" is the median, and a change is timed from the reading before a tenth of its step to the one at nine tenths. So an hourly gauge often counts as slow. The rule has a limit: it widens the window only to 2h, and it sees only the part of a change that stood out at 30m, and only if a travel time was found. On a river that's slower still, noisy or never at rest, true entries may be contradicted and sound gates blamed. Give a wider `--window` then.
+"Usually" is the median, and a change is timed from the reading before a tenth of its step to the one at nine tenths. So an hourly gauge often counts as slow. The rule has a limit: it widens the window only to 2h, and it sees only the part of a change that stood out at 30m, and only if a travel time was found. On a river that's slower still, noisy or never at rest, true entries may be contradicted and sound gates blamed. That can also happen on one that's nearly slow, or whose slowness no logged change shows, and a piece of a change may be listed there. Give a wider `--window` then.
 
 ## How it judges
 1. The tables give each movement's expected change, by straight lines between their rows.
@@ -169,8 +169,9 @@ Below, a movement with no other near it is a group of one, and release changes c
 - The reservoir's part is taken out if the whole group was measured. Its size is only tested, but a lone movement is proved to have none.
 - A group is confirmed exactly if the river went the expected way by more than the noise, the measured and expected changes agree within the tolerance or the noise, and a still river wouldn't have agreed too. The tolerance is a share of the group's change, or of one of its movements that's larger.
 - A group is contradicted only if the two changes differ by more than both the tolerance and the noise. On a calm river it then always is, unless one of its steps was unusually slow, another step passed within a window of it, it's under three notches and the river didn't beat the noise, or it blends with another group. A group that blends is never contradicted. Which groups blend is only tested.
-- If a group of stages shows as steps, it's confirmed only if half of their change passed on time, by the rule under "A gate that's moved by stages". Which groups count as stages, working out when half passed, and contradicting those that are off time are only tested.
+- If a group of stages shows as steps, it's confirmed only if half of their change passed on time, by the rule under "A gate that's moved by stages", with up to 30m more where the gauge was read less often. Which groups count as stages, working out when half passed, and contradicting those that are off time are only tested.
 - No change of two notches or less confirms a group, and no difference that small contradicts one. A movement that small is too small to see, if the river changed no more.
+- Only tested: that two true movements don't get each other contradicted or listed, that an even rise confirms no false entries, and all that depends on how often the gauge was read.
 - Nothing is checked without a travel time, and one that you give is used. A `--window` that you give is never replaced by the slow river's.
 
 **Steps and gates**
@@ -188,6 +189,6 @@ Below, a movement with no other near it is a group of one, and release changes c
 - Only tested: that every forgiven mistake passed the check on its size, and that every mistake that should be forgiven is. So are what's shown as measured, and that the rest of the report stays the same.
 
 ## What's only tested
-Reading the files and options, subtracting the side stream, smoothing, the noise, the notch, the travel time and its tolerance, spotting a slow river, finding clock mistakes, choosing between the times and the rows, the report's text and the exit code. The tests use a simulated valley and simulated coarse gauges, where the truth is known, and ten years of five-minute readings, which take about a second. A slow river is compared twice, and takes about two. Ten years of five-minute rows for four outlets take about two seconds. If every one of those rows is a change, it's about ten seconds and 3 GB of memory, and the report has four million lines. No real dam's records have been tried.
+Reading the files and options, subtracting the side stream, smoothing, the noise, the notch, the travel time and its tolerance, spotting a slow river, finding clock mistakes, choosing among them, refusing those that strand a step, choosing between the times and the rows, the report's text and the exit code. The tests use a simulated valley and simulated coarse gauges, where the truth is known, and ten years of five-minute readings, which take about a second. A slow river is compared twice, and takes about two. Ten years of five-minute rows for four outlets take about two seconds. If every one of those rows is a change, it's about ten seconds and 3 GB of memory, and the report has four million lines. No real dam's records have been tried.
 
 Arithmetic, indexes and the order of readings are checked as it runs, so a fault in those stops it with exit code 101.

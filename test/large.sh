@@ -39,3 +39,13 @@ grep -q 'match nothing in the log: none' out
 grep -q '^14,609 movements: 14,608 confirmed, 0 contradicted, 1 impossible to check' out
 [ "$(grep -c 'daylight saving' out)" = 146 ]
 [ "$(grep -c 'confirmed: logged .* late$' out)" = 146 ]
+
+# Now every entry is an hour late, so most have a rival a day away.
+awk 'NR > 2 { $0 = sprintf("%s%02d%s", substr($0, 1, 11), int(substr($0, 12, 2) / 6) * 6 + 3, substr($0, 14)) } 1' log > late
+"$PROGRAM" --log late --tables tables --levels levels --gauge gauge --side side --travel 90m --forgive 1h > out
+[ "$(grep -c 'confirmed: logged 1h0.m late$' out)" = 14608 ]
+
+# And with the first log, the gauge is read only hourly for the first four years.
+awk '!/^201[0-3]/ || /:00,/' gauge > uneven
+"$PROGRAM" --log log --tables tables --levels levels --gauge uneven --side side --allow-gap 1h --forgive 1h > out
+grep -q '^14,609 movements: 14,608 confirmed, 0 contradicted, 1 impossible to check' out
