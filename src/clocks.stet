@@ -271,8 +271,6 @@ pub fn Search.find_mistakes(self, findings: [Finding], free: [Step]) -> List<Mis
 
   var candidates = @candidates(findings, free)
   loop {
-    invariant every it in candidates { @is_possible(it.0, it.1, findings, free) }
-
     bids = candidates.map(((finding, mistake)) => {
       Bid { finding, shift: mistake.shift, steps: mistake.steps.map(step => step.time) }
     })

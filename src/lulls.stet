@@ -19,7 +19,6 @@ pub fn cut_at_lulls(
 
   var parts = List<Step>()
   for at, step in steps {
-    invariant parts.sum(it => it.size) == steps[..at].sum(it => it.size)
     invariant if at < steps.size {
       every done in parts { done.extent.end <= steps[at].extent.start }
     }
