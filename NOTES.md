@@ -1,61 +1,53 @@
 # Notes
 
-## Open questions
-- Should one unbroken rise be listed, if it has just the total of two entries and about their time? Here it isn't, and they're impossible to check, since two true movements can look the same (rule 18). So two false entries can give exit code 0.
-- Should stages be contradicted if half of their change was off time, but its mean time was right? Here they're impossible to check (rule 18).
-- Should a mistake be forgiven if its steps fit, but its change at the river's time doesn't? Here it isn't (rule 5).
-
 ## Rules that must always hold
-1. Every movement that I logged is classed exactly once: confirmed, contradicted or impossible to check.
-2. Movements too close together to tell apart get one verdict, as a group.
-3. No flow is estimated for an opening or a level beyond my tables.
-4. A gauge outage never confirms or contradicts my log, and a gauge that's stuck by the rule in README.md is out.
-5. A movement is confirmed only if the river really moved that way, by about that much, once the side stream's and the reservoir's parts are taken out. A group goes by its total, with any release changes in it. A lone movement's measured change is the river's own.
-6. One step in the river never accounts for two different things.
-7. A gate isn't blamed for one or two odd movements.
-8. A stuck run gives the same report as those readings left blank. There are two exceptions, both about a later run:
+1. Every movement that I logged is classed exactly once: confirmed, contradicted or impossible to check. Movements too close together to tell apart get one verdict, as a group.
+2. No flow is estimated for an opening or a level beyond my tables.
+3. A gauge outage never confirms or contradicts my log, and nothing is confirmed or contradicted while an outlet's flow is unknown.
+4. A gauge that's stuck by the rule in README.md is out, and gives the same report as those readings left blank. There are two exceptions, both about a later run:
    - Stuck readings count among the 48 before it. So after a long stuck run the next one isn't stuck, and may contradict the log.
    - A run that's frozen only when the stuck readings just before it are counted stays out.
-9. A gauge that wavers or drifts by a notch or two never gives an unmatched step, and never confirms or contradicts my log. That holds for the side stream's too, wherever the readings show the notch by the rule in README.md, and unless I give `--min-step`.
-10. A large unlogged movement or false entry is still caught on a coarse gauge. On an otherwise steady river five notches are large enough, if they beat the noise, and within the limits in README.md.
-11. On an otherwise steady river, an outage of three hours or less never hides a large unlogged movement, unless a logged one or a release change was due then. "Due then" may cover the whole time from a group's first entry to its last.
-12. A release never confirms my log by itself: gate entries that share its group are confirmed only if the river disagrees with the releases alone.
-13. Nothing is confirmed or contradicted while an outlet's flow is unknown.
-14. Without `--releases`, nothing about releases changes a report.
-15. Only an entry that's listed as a clock mistake, within my limit, is ever forgiven. The limit is `--forgive` plus the time tolerance.
-16. Forgiving never hides an unmatched step or a suspect gate.
-17. Without `--forgive`, nothing about forgiving changes a report.
-18. On an otherwise steady river, two true movements never get each other contradicted or listed as unlogged, whatever the time between them. That's within the limits that README.md gives for a slow river.
-19. One long, even rise doesn't confirm two false entries that are judged apart, if it's steep enough to show as one step.
-20. A listed clock mistake never makes a sound gate look weak, and a weak gate is still found.
-21. A clock mistake never moves an entry from a step that's on time for it, and of its direction and size, and leaves that step with no such entry or release change due.
+5. A movement is confirmed only if the river really moved that way, by about that much, once the side stream's and the reservoir's parts are taken out. A lone movement's measured change is the river's own. A group goes by its total, with any release changes in it, but its gate entries are confirmed only if the river disagrees with the releases alone.
+6. One step in the river never accounts for two different things. So one long, even rise doesn't confirm two false entries that are judged apart, if it's steep enough to show as one step.
+7. A gate isn't blamed for one or two odd movements. A listed clock mistake never makes a sound gate look weak, and a weak gate is still found.
+8. A gauge that wavers or drifts by a notch or two never gives an unmatched step, and never confirms or contradicts my log. That holds for the side stream's too, wherever the readings show the notch by the rule in README.md, and unless I give `--min-step`.
+9. On an otherwise steady river, a large fault is still caught:
+   - A coarse gauge hides no large unlogged movement or false entry. Five notches are large enough, if they beat the noise, and within the limits in README.md.
+   - An outage of three hours or less hides no large unlogged movement, unless a logged one or a release change was due then. "Due then" may cover the whole time from a group's first entry to its last.
+10. On an otherwise steady river, two true movements never get each other contradicted or listed as unlogged, whatever the time between them. That's within the limits that README.md gives for a slow river.
+11. A clock mistake never moves an entry from a step that's on time for it, and of its direction and size, and leaves that step with no such entry or release change due.
+12. Only an entry that's listed as a clock mistake, within `--forgive` plus the time tolerance, is ever forgiven. Forgiving never hides an unmatched step or a suspect gate.
 
 ## Other rules
-- A shut gate needs rows in the tables, since assuming that it passes nothing would be an estimate beyond them.
-- A movement that the river shows at the wrong time, or at the wrong size, is contradicted, unless its time is forgiven. The report gives the likely clock mistake or the weak gate beside that.
-- A row that repeats a gate's opening is counted but not classed, so that routine rounds don't chain real movements into one group. A gate's first row is classed, as impossible to check.
-- A gap of more than one and a half times a file's usual interval is an outage, unless `--allow-gap` covers it. That's the interval between its readings, leaving out blank and stuck ones. But it's at most an hour, unless the file's rows are usually as far apart. Levels may always be 48 hours apart. An outage of the side stream's gauge counts as the river's: the river's readings in it are taken as blank.
-- The time before the first reading, or after the last, is no outage. So the tail of a logged movement that was due just before the record begins is listed as uncertain.
+**The files**
 - Rows may be in any order. The log is read from the bottom up if its first row is later than its last, and its times mostly fall. Entries with the same time keep the order that they're read in. If the log's rows and times disagree, the times are followed, unless the rows' order explains more of the river with fewer faults. The report then says so.
 - Two different values for one reading, or for one cell of a table, are refused. So is a time with no offset that a clock change skipped or repeated.
 - Numbers are kept to six places, and must be within a billion of 0. A level of -999 or less means no reading.
-- A gate with no table isn't an error. Its movements are impossible to check, as is any group with a movement that has no estimate.
-- The reservoir's part in a group's change leaves out any other gate whose flow isn't known.
-- A movement is also impossible to check if its net change is too small to see, or the river was changing anyway in a way that could explain the difference.
-- Steps that arrive when a group is due belong to it, even if it can't be checked, and aren't listed as unmatched. A group that's spread over time takes those within half the spacing of it. But rule 11 comes first: if nothing was due in an outage, a step across it is listed if it goes the wrong way for the group, or is plainly more than the group accounts for.
-- A group that isn't on time by the rule for stages in README.md gives up its steps. Unless it blends or they explain a clock mistake, they're listed as unmatched.
-- A change in an outage belongs to a movement that was due in it whatever its size or direction, and even if that's a gate's first row.
+- If an outlet has both a number and a blank, a negative or a word at one time, the number stands. A mistyped number such as `1o.5` is refused, as in a gauge's file.
+- An outlet may share its name with a gate that's in the tables but not in the log. That table isn't used for it.
+
+**Movements**
+- A row that repeats a gate's opening is counted but not classed, so that routine rounds don't chain real movements into one group. A gate's first row is classed, as impossible to check.
 - A movement starts from the gate's last logged opening, so after a missing or false entry the next one may be contradicted too.
+- A gate with no table isn't an error. Its movements are impossible to check, as is any group with a movement that has no estimate.
+- A movement that the river shows at the wrong time, or at the wrong size, is contradicted, unless its time is forgiven. The report gives the likely clock mistake or the weak gate beside that.
+- A movement is also impossible to check if its net change is too small to see, or the river was changing anyway in a way that could explain the difference.
+- The reservoir's part in a group's change leaves out any other gate whose flow isn't known.
+
+**Outages and steps**
+- A gap of more than one and a half times a file's usual interval is an outage, unless `--allow-gap` covers it. That's the interval between its readings, leaving out blank and stuck ones. But it's at most an hour, unless the file's rows are usually as far apart. Levels may always be 48 hours apart. An outage of the side stream's gauge counts as the river's: the river's readings in it are taken as blank.
+- The time before the first reading, or after the last, is no outage. So the tail of a logged movement that was due just before the record begins is listed as uncertain.
+- Steps that arrive when a group is due belong to it, even if it can't be checked, and aren't listed as unmatched. A group that's spread over time takes those within half the spacing of it. A change in an outage belongs to a movement that was due in it whatever its size or direction, and even if that's a gate's first row. But rule 9 comes first: if nothing was due in an outage, a step across it is listed if it goes the wrong way for the group, or is plainly more than the group accounts for.
+- A group that isn't on time by the rule for stages in README.md gives up its steps. Unless it blends or they explain a clock mistake, they're listed as unmatched.
+
+**Gates and clock mistakes**
 - A gate that's always out by a notch or two isn't suspect, since rounding can err the same way every time. So on a coarse gauge, a gate that passes 15% too little is found only by movements of more than 16 notches.
 - Gates that are moved together are assessed together, and listed as a set only if the set is suspect.
-- Release changes are grouped, help to estimate the travel time and take steps as movements do. They aren't counted as movements, and are never clock mistakes. Nor is an entry that a release hides.
-- An entry in a group with a release change never counts for or against a gate, unless a clock mistake moves it out.
-- Several entries beside a release may be one clock mistake, if the river agrees with the releases alone when the group was due.
-- A step that left the dam while an outlet's flow was unknown, give or take the time tolerance, may explain a clock mistake. If any of a mistake's steps did, its entries don't count for or against a gate.
 - A clock mistake is looked for by its steps alone. So it isn't found if a slow tail leaves them short by more than the tolerance, and its entries then count against their gate as logged.
 - A forgiven entry's Expected goes by the level at its logged time.
 - The limit for forgiving goes by seconds, though the report rounds to minutes. So a mistake that's listed at just the limit may be a few seconds over it.
-- If an outlet has both a number and a blank, a negative or a word at one time, the number stands. A mistyped number such as `1o.5` is refused, as in a gauge's file.
-- An outlet may share its name with a gate that's in the tables but not in the log. That table isn't used for it.
+
+**Releases**
+- An entry that a release hides is never a clock mistake. Several entries beside a release may be one, if the river agrees with the releases alone when the group was due.
 - A group near a time when an outlet's flow is unknown has "?" as measured, even if a gap in another file is named. It still takes its steps, and still has a say in the travel time. With no travel time there's no spacing, so the travel time is what's named.
 - The log begins with its first gate entry, however early the releases do.
