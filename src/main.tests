@@ -3,6 +3,17 @@ import random
 import server/scenarios { CommandResult, run_command, write_file }
 import ./units { parse_amount, unit }
 
+// Each file is a name and its text.
+pub fn run_main(arguments: Str, disk: [(Str, Str)]) -> CommandResult {
+  var result = CommandResult {}
+  scenarios.run(main, autostart: false, () => {
+    for (name, text) in disk { write_file(name, text) }
+    result = run_command(arguments)
+  })
+
+  result
+}
+
 const files = "--log log --tables tables --levels levels --gauge gauge"
 
 const log = """
