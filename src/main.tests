@@ -1,5 +1,4 @@
 // These tests run the real main on a simulated machine.
-import random
 import server/scenarios { CommandResult, run_command, write_file }
 import ./units { parse_amount, unit }
 
@@ -158,20 +157,6 @@ test "the report says when it followed the rows, and not the times" with scenari
   })
 }
 
-test "a gauge that froze doesn't contradict the movements that it missed" with scenarios {
-  var gauge = "time,flow\n"
-  for quarter in 0..96 {
-    flow: Text = if quarter < 30 { "30.0{quarter * 3 % 7}" } else { "30.03" }
-    gauge.add("2026-05-04 {(quarter / 4).zero_pad(2)}:{(quarter % 4 * 15).zero_pad(2)},{flow}\n")
-  }
-
-  with_tool(() => {
-    write_file("gauge", gauge)
-    write_file("log", "time,gate,opening\n2026-05-04 00:00,A,3\n2026-05-04 12:00,A,1\n")
-    expect run_command("{files} --travel 1h").stdout.contains("gauge readings are missing")
-  })
-}
-
 test "a file with no rows contradicts nothing" with scenarios {
   name = each("log", "tables", "levels", "gauge")
   travel = each("", " --travel 1h")
@@ -254,14 +239,6 @@ fn opening_at_gauge(moves: [(Int, Int)], quarter: Int) -> Int {
   moves.last_where(move => move.0 < quarter / 4)?.1 else 1
 }
 
-// What a working gauge reads for 42 hours.
-fn flickering(moves: [(Int, Int)], inflow: Int = 500) -> List<Int> {
-  List.filled_by(
-    169,
-    i => inflow + 2000 * opening_at_gauge(moves, i) + [0, 20, -10, 10, -20][i % 5],
-  )
-}
-
 fn held(readings: [Int], first: Int, length: Int, value: Int) -> List<Int> {
   List.filled_by(readings.size, i => if first <= i < first + length { value } else { readings[i] })
 }
@@ -283,125 +260,6 @@ fn expect_report(name: Str, moves: [(Int, Int)], gauge: [Int], side: [Int] = [],
   })
 }
 
-test "a gauge that sticks as a release arrives is out" with scenarios {
-  moves = [(14, 2), (20, 3), (26, 2), (36, 1)]
-  expect_report("stuck_on_release", moves, held(flickering(moves), 60, 60, 3850))
-}
-
-test "a gauge that sticks on a steady river is out, though it had just drifted" with scenarios {
-  moves = [(20, 2), (26, 1), (36, 2)]
-  drift = [2530, 2520, 2510, 2500, 2490, 2480, 2470, 2480, 2490, 2500, 2510, 2520]
-  stuck = held(flickering(moves), 60, 60, 2510)
-  expect_report("stuck_when_steady", moves, stuck[..48] + drift + stuck[60..])
-}
-
-test "twelve equal readings are stuck, and eleven aren't" with scenarios {
-  (name, length) = each(("twelve_equal", 12), ("eleven_equal", 11))
-  moves = [(14, 2), (30, 1)]
-  expect_report(name, moves, held(flickering(moves), 60, length, 4530))
-}
-
-test "twelve changes of direction are a flicker, and eleven aren't" with scenarios {
-  moves = [(14, 2), (24, 3)]
-  gauge = held(
-    List.filled_by(169, i => if 30 <= i <= 40 and i % 2 == 0 { 2510 } else { 2500 }),
-    60,
-    109,
-    4500,
-  )
-  if each(true, false) {
-    expect_report("twelve_turns", moves, held(gauge, 50, 10, 2510))
-  } else {
-    expect_report("eleven_turns", moves, gauge, code: 1)
-  }
-}
-
-test "a river that runs dry is believed" with scenarios {
-  moves = [(14, 0), (26, 1)]
-  expect_report("dry_river", moves, held(flickering(moves, 0), 60, 48, 0))
-}
-
-test "a side stream's gauge that sticks is out" with scenarios {
-  moves = [(20, 2), (36, 1)]
-  side = List.filled_by(169, i => [995, 1005, 990, 1000, 1010][i % 5])
-  river = flickering(moves)
-  gauge = List.filled_by(169, i => river[i] + side[i])
-  expect_report("stuck_side", moves, gauge, held(side, 60, 60, 2250))
-}
-
-type Instrument = gauge | side
-
-// A gauge reads unevenly high and low by turns, sticks for `length` readings, and may recover.
-data Sticking {
-  instrument: Instrument,
-  after: Int where 14 <= it <= 60,
-  length: Int where 12 <= it <= 200,
-  value: Int where 0 <= it <= 5000,
-  flicker: Int where 1 <= it <= 10,
-  pace: Int where 1 <= it <= 3,  // While it works, it's read at every so many quarters of an hour.
-}
-
-// What the instrument records of the true flows, and the same with the stuck readings blank.
-fn Sticking.record(self, flows: [Int], edit rng: random.Rng) -> (List<Int>, List<Int>) {
-  working = List.filled_by(flows.size, i => {
-    if i % @pace != 0 { return -1 }
-    flows[i] + 2 * (1 + rng.below(@flicker)) * [1, -1][i / @pace % 2]
-  })
-
-  // Only the stuck value is odd, so no working reading is part of its run.
-  first = @after * @pace
-  (held(working, first, @length, 2 * @value + 1), held(working, first, @length, -1))
-}
-
-// Runs a true log past the gauge that stuck, and past the same readings left blank.
-fn check_true_log(sticking: Sticking, seed: u64) {
-  var rng = random.new(seed), moves = List<(Int, Int)>(), opening = 1
-
-  // A move can hide two changes of direction, so none arrives until there are two to spare.
-  for hours in 11..77 by 8 {
-    opening = (opening + 1 + rng.below(3)) % 4
-    moves.push((hours + rng.below(3), opening))
-  }
-
-  side = List.filled(320, 1000)
-  gauge = List.filled_by(320, i => side[i] + 2000 * opening_at_gauge(moves, i))
-  (stuck, blank) =
-    sticking.record(if sticking.instrument is :side { side } else { gauge }, edit rng)
-  with_tool(() => {
-    write_dam(moves)
-    write_flows("gauge", gauge)
-    write_flows("side", side)
-    command = "{files} --side side --travel 1h"
-    write_flows(sticking.instrument.name, stuck)
-    result = run_command(command)
-    expect result.stdout.contains(" 0 contradicted") and not result.stdout.contains("persistently")
-
-    // Noise can pass for a step, as it can beside any gap, but it's no larger than the flicker.
-    steps = result.stdout.split_text("\n\n").get(1) else panic("the steps follow the summary")
-    rows = steps.lines()
-    for row in rows.last_items(max(rows.size - 2, 0)) {
-      size = row.words().get(4)?.to_float() else panic("a step's size follows its two times")
-      expect size.abs() <= F64(4 * sticking.flicker) / 100.0
-    }
-
-    expect result.exit_code == if steps.ends_with(": none") { 0 } else { 1 }
-    write_flows(sticking.instrument.name, blank)
-    expect result == run_command(command)
-  })
-}
-
-test "however a gauge sticks, it's as if blank, and never contradicts a true log" (
-  sticking: Sticking,
-  seed: u64,
-) with scenarios {
-  check_true_log(sticking, seed)
-}
-
-test "noise just after a stuck run is reported as it is after blanks" with scenarios {
-  sticking = Sticking { instrument: :side, after: 16, length: 77, value: 0, flicker: 9, pace: 1 }
-  check_true_log(sticking, 0)
-}
-
 // "25.4x3" is three readings of 25.4.
 fn spelled(spells: Str) -> List<Int> {
   spells.words().list().flat_map(spell => {
@@ -409,78 +267,6 @@ fn spelled(spells: Str) -> List<Int> {
     hundredths = (parse_amount(flow) else panic("it's a flow")) * 100 / unit
     List.filled(count.to_int() else panic("it's a count"), hundredths)
   })
-}
-
-test "a gauge that wavers by a whole unit has no steps, unless --min-step is less" with scenarios {
-  moves = [(14, 2), (30, 1)]
-  gauge = spelled("""
-    25x8 26x1 25x7 26x6 25x5 26x1 25x6 26x7 25x19 45x20 46x1 45x7 46x7 45x7 46x1 45x21 25x18
-    26x6 25x7 26x1 25x13
-    """)
-  if each(true, false) { return expect_report("whole_units", moves, gauge) }
-  with_tool(() => {
-    write_dam(moves)
-    write_flows("gauge", gauge)
-    expect run_command("{files} --travel 1h --min-step 0.5") == saved_report("given_step", 1)
-  })
-}
-
-test "nor has a river that falls a unit at a time" with scenarios {
-  gauge = spelled("33x12 32x16 31x16 30x16 29x24 49x24 48x16 47x16 46x16 45x13")
-  expect_report("falling_river", [(20, 2)], gauge)
-}
-
-test "nor has a stage gauge, whose notch grows with the flow" with scenarios {
-  gauge = spelled("""
-    25x6 25.4x1 25x5 24.6x1 25x5 25.9x7 25x6 25.4x1 25x6 24.6x1 25x21 5.04x18 5.27x1 5.04x5
-    5.27x7 5.04x5 4.83x1 5.04x4 4.83x6 5.04x17 25x16 25.4x1 25x5 24.2x7 25x7 24.6x1 25x8
-    """)
-  expect_report("stage_gauge", [(14, 0), (30, 1)], gauge)
-}
-
-test "a coarse gauge still shows an unlogged movement and a false entry" with scenarios {
-  gauge = spelled("""
-    25x8 26x1 25x7 26x6 25x14 45x14 46x1 45x17 33x16 34x1 33x7 34x7 33x7 34x1 33x48 34x1
-    33x13
-    """)
-  expect_report("coarse_faults", [(8, 2), (30, 3)], gauge, code: 1)
-}
-
-test "a movement of a notch or less is too small to see" with scenarios {
-  gauge =
-    spelled("25x8 26x1 25x7 26x1 25x10 26x1 25x44 26x1 25x19 26x18 27x1 26x21 46x23 47x1 46x13")
-  rows = [(0, "1"), (12, "1.03"), (22, "1.08"), (32, "2.08")].map(
-    ((hours, opening)) => "{time_of(4 * hours)},A,{opening}\n"
-  )
-  with_tool(() => {
-    write_dam([])
-    write_file("log", "time,gate,opening\n{rows.join("")}")
-    write_flows("gauge", gauge)
-    expect run_command("{files} --travel 1h") == saved_report("within_notch")
-  })
-}
-
-fn finely_read(moves: [(Int, Int)], inflow: fn(Int) -> Int) -> List<Int> {
-  List.filled_by(169, i => inflow(i) + 2000 * opening_at_gauge(moves, i) + [0, 2, -1, 1, -2][i % 5])
-}
-
-test "the side stream's notches are noise too" with scenarios {
-  moves = [(14, 2), (30, 1)]
-  side = spelled("""
-    10x8 11x1 10x7 11x6 10x5 11x1 10x6 11x7 10x39 11x1 10x7 11x7 10x7 11x1 10x39 11x6 10x7
-    11x1 10x13
-    """)
-  expect_report("coarse_side", moves, finely_read(moves, _ => 1545), side)
-}
-
-test "a fine gauge still shows a small step" with scenarios {
-  moves = [(30, 2)]
-  expect_report(
-    "fine_gauge",
-    moves,
-    finely_read(moves, i => if i < 56 { 500 } else { 650 }),
-    code: 1,
-  )
 }
 
 // Keeps one reading in every so many, and leaves the rest blank.

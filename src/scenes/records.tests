@@ -91,3 +91,31 @@ pub fn spelled(spells: Str) -> List<Int> {
 
 pub fn quarter_hourly(spells: Str) -> Text { readings(spelled(spells)) }
 pub fn ten_minutely(spells: Str) -> Text { readings(spelled(spells), wait: 10) }
+
+// Each move is a minute, and the opening that gate A goes to.
+pub fn log_by_minutes(moves: [(Int, Int)]) -> Text {
+  file_of("time,gate,opening", moves.map(((minutes, opening)) => "{time_at(minutes)},A,{opening}"))
+}
+
+// Gate A starts at 1, and each move is an hour and an opening.
+pub fn log_by_hours(moves: [(Int, Int)]) -> Text {
+  log_by_minutes([(0, 1)] + moves.map(((hours, opening)) => (60 * hours, opening)))
+}
+
+// Such a move takes an hour to reach the gauge.
+pub fn opening_at_gauge(moves: [(Int, Int)], quarter: Int) -> Int {
+  moves.last_where(move => move.0 < quarter / 4)?.1 else 1
+}
+
+// The same readings, but for `length` of them that have this value.
+pub fn held(flows: [Int], first: Int, length: Int, value: Int) -> List<Int> {
+  List.filled_by(flows.size, i => if first <= i < first + length { value } else { flows[i] })
+}
+
+// The gauge is read at each of these minutes.
+pub fn sampled(times: [Int], flow_at: fn(Int) -> F64, places: Size = 2) -> Text {
+  file_of("time,flow", times.map(it => "{time_at(it)},{flow_at(it).to_fixed(places)}"))
+}
+
+// The minutes of so many readings, from minute 0.
+pub fn evenly(count: Size, wait: Int) -> List<Int> { List.filled_by(count, i => wait * i) }
