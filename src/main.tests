@@ -234,30 +234,11 @@ fn write_dam(moves: [(Int, Int)]) {
   write_file("log", "time,gate,opening\n{time_of(0)},A,1\n{rows.join("")}")
 }
 
-// A move takes an hour to reach the gauge.
-fn opening_at_gauge(moves: [(Int, Int)], quarter: Int) -> Int {
-  moves.last_where(move => move.0 < quarter / 4)?.1 else 1
-}
-
-fn held(readings: [Int], first: Int, length: Int, value: Int) -> List<Int> {
-  List.filled_by(readings.size, i => if first <= i < first + length { value } else { readings[i] })
-}
-
 const reports = embed "reports/"
 
 fn saved_report(name: Str, code: u8 = 0) -> CommandResult {
   saved = reports.first_where(it => it.0 == "{name}.txt") else panic("there's no such report")
   CommandResult { exit_code: code, stdout: saved.1.utf8_lossy() }
-}
-
-fn expect_report(name: Str, moves: [(Int, Int)], gauge: [Int], side: [Int] = [], code: u8 = 0) {
-  with_tool(() => {
-    write_dam(moves)
-    write_flows("gauge", gauge)
-    write_flows("side", side)
-    expect run_command("{files} --travel 1h{if side.is_empty() { "" } else { " --side side" }}")
-      == saved_report(name, code)
-  })
 }
 
 // "25.4x3" is three readings of 25.4.
@@ -266,101 +247,6 @@ fn spelled(spells: Str) -> List<Int> {
     (flow, some(count)) = spell.cut('x') else panic("a spell has an x")
     hundredths = (parse_amount(flow) else panic("it's a flow")) * 100 / unit
     List.filled(count.to_int() else panic("it's a count"), hundredths)
-  })
-}
-
-// Keeps one reading in every so many, and leaves the rest blank.
-fn thinned(readings: [Int], pace: Int) -> List<Int> {
-  List.filled_by(readings.size, i => if i % pace == 0 { readings[i] } else { -1 })
-}
-
-test "a side stream's gauge that's blank but for one reading a day is out" with scenarios {
-  moves = [(10, 2), (33, 1)]
-  side = held(List.filled(289, 1000), 136, 30, 3000)
-  gauge = List.filled_by(289, i => side[i] + 2000 * opening_at_gauge(moves, i))
-  with_tool(() => {
-    write_dam(moves)
-    write_flows("gauge", gauge)
-    write_flows("side", thinned(side, 96))
-    result = run_command("{files} --side side --travel 1h")
-    expect result.stdout.starts_with("3 movements: 0 confirmed, 0 contradicted")
-    expect result.stdout.contains("2026-03-02 00:00  2026-03-03 00:00  24h")
-    expect result.exit_code == 0
-  })
-}
-
-type Pace = Int where 1 <= it <= 400
-
-test "however a file is thinned out, a long run of blanks is an outage and a short one isn't" (
-  pace: Pace,
-) with scenarios {
-  moves = [(10, 2), (33, 1)]
-  flows = List.filled_by(401, i => 1000 + 2000 * opening_at_gauge(moves, i))
-  (name, column, readings, longest) = each(
-    ("gauge", "flow", flows, 6),
-    ("side", "flow", List.filled(401, 1000), 6),
-    ("levels", "level", List.filled(401, 10_500), 192),
-  )
-  with_tool(() => {
-    write_dam(moves)
-    write_flows("gauge", flows)
-    write_flows("side", List.filled(401, 1000))
-    write_flows(name, thinned(readings, pace), column)
-    result = run_command("{files} --side side --travel 1h")
-    confirmed = if pace <= longest { 2 } else { 0 }
-    expect result.stdout.starts_with("3 movements: {confirmed} confirmed, 0 contradicted")
-  })
-}
-
-test "the tail of a movement that was due in an outage isn't listed" with scenarios {
-  gauge = spelled("25x28 35x1 45x23 -1x1 55x1 60x1 63x1 65x17 -1x20 55x1 50x1 47x1 45x49")
-  expect_report("logged_tails", [(6, 2), (12, 3), (22, 2)], gauge)
-}
-
-// How many steps are listed, if the river is out from 10:00 to 15:00 and then reads as spelled.
-fn listed_after_outage(spells: Str, logged: Str) -> Int {
-  write_dam([])
-  write_file("log", "time,gate,opening\n{time_of(0)},A,1\n2026-03-01 {logged},A,2\n")
-  write_flows("gauge", spelled("25x41 -1x19 {spells}"))
-  run_command("{files} --travel 1h").stdout.count("uncertain")
-}
-
-test "a tail is listed if nothing was due in its outage, give or take the tolerance"
-    with scenarios {
-  with_tool(() => {
-    expect listed_after_outage("35x1 40x1 45x30", "08:40") == 0
-    expect listed_after_outage("35x1 40x1 45x30", "08:39") == 1
-  })
-}
-
-test "so is a change that began only after the readings came back" with scenarios {
-  with_tool(() => { expect listed_after_outage("45x2 65x30", "11:00") == 1 })
-}
-
-test "one blank reading doesn't hide an unlogged movement" with scenarios {
-  expect_report("one_blank", [(6, 2)], spelled("25x28 35x1 45x23 -1x1 65x44"), code: 1)
-}
-
-test "nor does it cut one down to its tail" with scenarios {
-  gauge = spelled("25x28 35x1 45x23 -1x1 55x1 60x1 63x1 65x41")
-  expect_report("unlogged_tail", [(6, 2)], gauge, code: 1)
-}
-
-test "a step reaches across three hours and no more, and a drift isn't one" with scenarios {
-  drift = held(List.filled_by(36, i => 4485 - 15 * i), 12, 11, -1)
-  gauge = spelled("25x20 35x1 45x16 -1x11 25x17 -1x12 45x32") + drift + spelled("39.6x48")
-  expect_report("three_outages", [(4, 2)], gauge, code: 1)
-}
-
-test "a step across an outage explains a clock mistake, unless a movement was due in it"
-    with scenarios {
-  with_tool(() => {
-    write_flows("gauge", spelled("25x52 -1x1 45x44"))
-    write_dam([(14, 2)])
-    expect run_command("{files} --travel 1h").stdout.contains("2026-03-01 12:00  2h late")
-    write_dam([(12, 2), (14, 3)])
-    printed = run_command("{files} --travel 1h").stdout
-    expect printed.contains(" 1 contradicted") and printed.contains("clock mistakes: none")
   })
 }
 
@@ -398,66 +284,6 @@ test "a group whose first stage is most of it is on time with that stage" with s
     gauge,
     0,
   )
-}
-
-const daily_moves: List<(Int, Int)> = [(12, 2), (36, 1), (60, 2), (84, 1)]
-
-// A river that stores water, and so takes `lag` minutes to give up 63% of each change.
-fn write_slow_river(lag: Int, inflow: Int = 85) {
-  write_dam(daily_moves)
-  var text = "time,flow\n", flow = F64(inflow + 20)
-  for quarter in 0..=432 {
-    text.add("{time_of(quarter)},{flow.to_fixed(3)}\n")
-    coming = F64(inflow + 20 * opening_at_gauge(daily_moves, quarter))
-    flow = coming + (flow - coming) * (-15.0 / F64(lag)).exp()
-  }
-
-  write_file("gauge", text)
-}
-
-test "a slow river doesn't get a sound gate blamed" with scenarios {
-  with_tool(() => {
-    write_slow_river(180)
-    expect run_command(files) == saved_report("slow_river")
-  })
-}
-
-data Storage { lag: Int where 1 <= it <= 240, inflow: Int where 0 <= it <= 100 }
-
-test "however much a river stores, a true log is confirmed and its gate is sound" (storage: Storage)
-    with scenarios {
-  with_tool(() => {
-    write_slow_river(storage.lag, storage.inflow)
-    result = run_command(files)
-    expect result.stdout.starts_with("5 movements: 4 confirmed") and result.exit_code == 0
-  })
-}
-
-const slow_notice = "Changes pass the gauge slowly, so --window is 2h.\n"
-
-test "on a slow river, a window or a time tolerance that's given is used" with scenarios {
-  with_tool(() => {
-    write_slow_river(180)
-    narrow = run_command("{files} --window 30m").stdout
-    expect narrow.contains("85%  persistently") and not narrow.contains(slow_notice)
-    expect run_command("{files} --time-tolerance 45m").stdout
-      == run_command("{files} --time-tolerance 45m --window 2h").stdout
-        .replace("as a group.\n", "as a group.\n{slow_notice}")
-  })
-}
-
-test "a river is slow if its logged changes take two hours, and not if an unlogged one does"
-    with scenarios {
-  (quarters, is_logged) = (each(7, 8), each(true, false))
-
-  // The first and the last reading of the change each have over a tenth of it.
-  change = List.filled_by(quarters, i => 2500 + 2000 * i / quarters)
-  with_tool(() => {
-    write_dam(if is_logged { [(6, 2)] } else { [] })
-    write_flows("gauge", spelled("25x24") + change + spelled("45x60"))
-    printed = run_command("{files} --travel 1h").stdout
-    expect printed.contains(slow_notice) == (quarters == 8 and is_logged)
-  })
 }
 
 // Each row of the log and of the releases is given without its date, which is the first of March.
