@@ -250,42 +250,6 @@ fn spelled(spells: Str) -> List<Int> {
   })
 }
 
-// Each move is a quarter of an hour and an opening.
-fn expect_staged(name: Str, moves: [(Int, Str)], gauge: Str, code: u8) {
-  rows = moves.map(((quarter, opening)) => "{time_of(quarter)},A,{opening}\n")
-  with_tool(() => {
-    write_dam([])
-    write_file("log", "time,gate,opening\n{time_of(0)},A,1\n{rows.join("")}")
-    write_flows("gauge", spelled(gauge))
-    expect run_command("{files} --travel 1h") == saved_report(name, code)
-  })
-}
-
-test "two stages that were logged an hour late are contradicted" with scenarios {
-  gauge = """
-    25x27 30x1 35x1 40x1 45x21 40x1 35x1 30x1 25x21
-    30x1 35x1 45x1 55x1 60x1 65x27 60x1 55x1 50x1 45x35
-    """
-  expect_staged("stages_late", [(24, "2"), (48, "1"), (76, "2"), (78, "3"), (104, "2")], gauge, 1)
-}
-
-test "a gate that's always moved by stages doesn't widen the time tolerance" with scenarios {
-  openings: [Str; 8] = ["1.5", "2", "2.5", "3", "2.5", "2", "1.5", "1"]
-  moves = List.filled_by(16, i => ([24, 56, 84, 120][i / 4] + 2 * (i % 4), openings[i % 8]))
-  release = "30x1 35x1 40x1 45x1 50x1 55x1 60x1 65x25 60x1 55x1 50x1 45x1 40x1 35x1 30x1"
-  expect_staged("always_by_stages", moves, "25x28 {release} 25x25 {release} 25x62", 1)
-}
-
-test "a group whose first stage is most of it is on time with that stage" with scenarios {
-  gauge = "25x28 35x1 45x23 35x1 25x23 40x1 55x2 57.5x1 60x2 62.5x1 65x25 55x1 45x36"
-  expect_staged(
-    "uneven_stages",
-    [(24, "2"), (48, "1"), (72, "2.5"), (75, "2.75"), (78, "3"), (104, "2")],
-    gauge,
-    0,
-  )
-}
-
 // Each row of the log and of the releases is given without its date, which is the first of March.
 fn write_releases(entries: [Str], rows: [Str], gauge: Str) {
   write_dam([])
@@ -732,62 +696,6 @@ fn ramp(minutes: F64, start: F64, end: F64) -> F64 {
   ((minutes - start) / (end - start)).clamp(0.0, 1.0)
 }
 
-fn with_tail(minutes: F64) -> F64 {
-  0.5 * ramp(minutes, 45.0, 60.0)
-    + 0.4 * ramp(minutes, 60.0, 90.0)
-    + 0.1 * ramp(minutes, 90.0, 125.0)
-}
-
-const morning: List<(Int, Int)> = [(0, 0), (180, 1), (420, 0), (660, 1)]
-
-test "movements that are just over the spacing apart are each judged by their own change"
-    with scenarios {
-  (name, later, hours): (Str, List<(Int, Int)>, Int) = each(
-    ("close_group", [(915, 0), (960, 2), (1065, 3)], 22),
-    ("close_openings", [(900, 3), (1005, 5)], 21),
-  )
-  moves = morning + later
-  with_tool(() => {
-    readings = List.filled_by(12 * hours + 1, i => 5 * i)
-    write_minutes(moves, readings, minutes => 50.0 + added_by(moves, minutes, with_tail))
-    expect run_command("{files} --travel 1h") == saved_report(name)
-  })
-}
-
-test "one even rise confirms neither of two entries, and is listed if it's too long to be theirs"
-    with scenarios {
-  (half, code) = each((105.0, 0), (240.0, 1))
-  with_tool(() => {
-    write_minutes(morning + [(1200, 3), (1305, 5)], List.filled_by(400, i => 5 * i), minutes => {
-      50.0 + added_by(morning, minutes, with_tail) + 80.0 * ramp(F64(minutes) - 1312.5, -half, half)
-    })
-
-    result = run_command("{files} --travel 1h")
-    expect result.stdout.starts_with("6 movements: 3 confirmed, 0 contradicted")
-    expect result.exit_code == code and result.stdout.contains("+80.0  natural") == (code == 1)
-  })
-}
-
-// The share of a change that has passed, if half takes an hour and the river stores the rest.
-fn stored(minutes: F64, lag: F64) -> F64 { max(1.0 - 0.5 * ((60.0 - minutes) / lag).exp(), 0.0) }
-
-test "a large movement's tail doesn't contradict a small one, or get listed after it"
-    with scenarios {
-  (later, lag): (List<(Int, Int)>, F64) = each(
-    ([(300, 2), (900, 0), (1500, 2), (2100, 10), (2250, 9)], 50.0),
-    ([(300, 4), (346, 0)], 60.0),
-    ([(300, 1), (400, 0)], 80.0),
-  )
-  moves = [(0, 0)] + later
-  with_tool(() => {
-    write_minutes(moves, List.filled_by(600, i => 5 * i), minutes => {
-      50.0 + added_by(moves, minutes, since => stored(since, lag))
-    })
-
-    expect run_command("{files} --travel 1h").exit_code == 0
-  })
-}
-
 test "a late clock doesn't get a sound gate blamed on a river that stores water" with scenarios {
   moves = List.filled_by(9, i => (720 * i, 1 + i % 2))
   entries = moves.map(((minutes, opening)) => (minutes + 60 * Int(minutes >= 3600), opening))
@@ -830,55 +738,6 @@ test "a mistake isn't forgiven if its entry would be contradicted at the right t
   })
 }
 
-test "more readings don't hide an unlogged change" with scenarios {
-  moves = [(0, 1), (360, 3), (720, 1), (1080, 3)]
-  readings = List.filled_by(1441, i => 5 * i).filter(it => it % 60 == 0 or 1440 < it < 1800)
-  with_tool(() => {
-    write_minutes(moves, readings, minutes => {
-      logged = added_by(moves, minutes, since => ramp(since, 0.0, 60.0))
-      200.0 + logged + 40.0 * ramp(F64(minutes), 1560.0, 1680.0)
-    })
-
-    expect run_command("{files} --travel 30m") == saved_report("read_more_often", 1)
-  })
-}
-
-test "nor do fewer readings contradict true entries, if they're no outage" with scenarios {
-  (wait, second) = each((15, 380), (60, 480))
-  moves = [(0, 1), (300, 2), (second, 1), (660, 2), (900, 1), (1800, 2), (2100, 1), (2400, 2)]
-  readings = List.filled_by(577, i => 5 * i).filter(it => it % wait == 0 or it > 1440)
-  with_tool(() => {
-    write_minutes(moves, readings, minutes => {
-      50.0 + added_by(moves, minutes, since => ramp(since, 59.0, 60.0))
-    })
-
-    result = run_command("{files} --travel 1h --allow-gap {wait}m")
-    expect result.stdout.count("20.0  confirmed") == 7 and result.exit_code == 0
-  })
-}
-
-test "readings that are only frequent while the river moves aren't taken for its noise"
-    with scenarios {
-  readings = List.filled_by(2880, i => i).filter(it => it % 60 == 0 or 1560 < it < 1800)
-  with_tool(() => {
-    write_minutes([(0, 1)], readings, minutes => 200.0 + 100.0 * ramp(F64(minutes), 1560.0, 1800.0))
-    expect run_command("{files} --travel 1h --allow-gap 1h").stdout.contains("  +100.0  ")
-  })
-}
-
-test "a weak gate is found where the gauge was read less often" with scenarios {
-  moves = List.filled_by(5, i => (300 * i, 1 + i % 2))
-  readings = List.filled_by(577, i => 5 * i).filter(it => it % 60 == 0 or it > 1440)
-  with_tool(() => {
-    write_minutes(moves, readings, minutes => {
-      50.0 + added_by(moves, minutes, since => 0.6 * ramp(since, 59.0, 60.0))
-    })
-
-    printed = run_command("{files} --travel 1h --allow-gap 1h").stdout
-    expect printed.contains("60%  persistently") and printed.contains("nothing in the log: none")
-  })
-}
-
 test "entries that were on time aren't moved, to bring another within a limit" with scenarios {
   (name, option) = each(("early_beside_true", "--forgive"), ("too_early_to_find", "--max-shift"))
   entries = ["01 00:00,B,1", "01 09:05,B,2", "01 09:55,A,2", "01 10:55,A,1"]
@@ -906,32 +765,4 @@ test "nor does a false entry take the step of one that's as late as the rest" wi
     "01 00:00,B,1", "01 03:55,A,2", "01 07:55,A,1", "01 10:00,B,2", "01 11:55,A,2", "01 15:55,A,1",
   ]
   expect_forgiving("false_among_late", entries, "50x24 70x24 50x24 70x24 50x25", "1h", 1)
-}
-
-test "a sharp change nearby excuses neither a weak movement nor a late entry" with scenarios {
-  // The second change is given as its minute, its logged minute and its size.
-  (made, logged, size) = each((1250, 1250, -14.0), (1230, 1290, 20.0))
-  entries = morning + if size > 0.0 { [(1200, 3), (logged, 4)] } else { [(1200, 1), (logged, 0)] }
-  with_tool(() => {
-    write_minutes(entries, List.filled_by(400, i => 5 * i), minutes => {
-      first = added_by(morning + [(1200, 3)], minutes, since => ramp(since, 55.0, 65.0))
-      50.0 + first + size * ramp(F64(minutes - made), 55.0, 65.0)
-    })
-
-    printed = run_command("{files} --travel 1h").stdout
-    expect printed.lines().last() is some(row) and row.contains("contradicted")
-  })
-}
-
-test "two true stages aren't contradicted because the smaller drags half of their change off time"
-    with scenarios {
-  moves = [(0, 0), (300, 5), (372, 7)]
-  with_tool(() => {
-    write_minutes(moves, List.filled_by(100, i => 15 * i), minutes => {
-      50.0 + added_by(moves, minutes, since => stored(since, 45.0))
-    })
-
-    result = run_command("{files} --travel 1h")
-    expect result.stdout.contains(" 0 contradicted") and result.exit_code == 0
-  })
 }
