@@ -71,6 +71,11 @@ pub fn file_of(header: Str, rows: [Text]) -> Text {
 // Gate A starts at an opening of 1, and these rows follow.
 pub fn log_of(rows: [Text]) -> Text { file_of("time,gate,opening", ["00:00,A,1"] + rows) }
 
+// A turbine is at rest from the evening before, and these rows follow.
+pub fn releases_of(rows: [Text]) -> Text {
+  file_of("time,outlet,flow", ["2026-02-28 18:00,Turbine,0"] + rows)
+}
+
 // The gauge is read every `wait` minutes. Flows are in hundredths, and a negative one is left
 // blank.
 pub fn readings(flows: [Int], wait: Int = 15, start: Int = 0, column: Str = "flow") -> Text {
