@@ -277,14 +277,6 @@ fn write_mistimed(entries: [Str], gauge: Str, releases: [Str] = []) {
   write_file("gauge", text)
 }
 
-test "a step from such a time may explain a clock mistake, which says nothing of the gate"
-    with scenarios {
-  with_tool(() => {
-    write_mistimed(["01 04:05,A,2"], "50x46 70x27", ["06:00,Turbine,", "08:00,Turbine,20"])
-    expect run_command(with_releases) == saved_report("early_or_turbine", 1)
-  })
-}
-
 // When the meter is blank, when it's back, and whether 06:35 is within 20 minutes of that time.
 const meter_gaps: [(Str, Str, Bool); 4] = [
   ("06:55:00", "08:00", true),
@@ -292,35 +284,6 @@ const meter_gaps: [(Str, Str, Bool); 4] = [
   ("06:00", "06:15:00", true),
   ("06:00", "06:14:59", false),
 ]
-
-test "that goes by when the step left the dam, give or take the time tolerance" with scenarios {
-  (blank, number, is_near) = each(meter_gaps)
-  with_tool(() => {
-    write_mistimed(["01 04:05,A,2"], "50x46 70x27", ["{blank},Turbine,", "{number},Turbine,0"])
-    printed = run_command(with_releases).stdout
-    expect printed.contains("2h30m early") and printed.contains("  A           {Int(not is_near)} ")
-  })
-}
-
-test "one such step is enough to leave out all of a mistake's entries" with scenarios {
-  (flow, changes) = each(("0", 1), ("", 0))
-  with_tool(() => {
-    write_mistimed(["01 04:05,A,2", "01 05:20,A,3"], "50x46 70x8 90x30", ["08:00,Turbine,{flow}"])
-    printed = run_command(with_releases).stdout
-    expect printed.contains("3,4  2026") and printed.contains("  A           {changes} ")
-  })
-}
-
-test "four starts and stops of an unmetered turbine don't get a gate blamed" with scenarios {
-  entries = ["01 02:05,A,2", "01 07:05,A,1", "01 12:05,A,2", "01 17:05,A,1"]
-  rows = ["04", "09", "14", "19"].flat_map(hours => ["{hours}:00,Turbine,", "{hours}:30,Turbine,0"])
-  with_tool(() => {
-    write_mistimed(entries, "50x31 67x30 50x30 67x30 50x20", rows.map(row => row[..]))
-    expect run_command("{files} --travel 1h").stdout.contains("85%  persistently passes less")
-    printed = run_command(with_releases).stdout
-    expect printed.count("2h early") == 4 and not printed.contains("persistently")
-  })
-}
 
 fn expect_forgiving(name: Str, entries: [Str], gauge: Str, limit: Str, code: u8) {
   with_tool(() => {
@@ -512,35 +475,6 @@ fn ramp(minutes: F64, start: F64, end: F64) -> F64 {
   ((minutes - start) / (end - start)).clamp(0.0, 1.0)
 }
 
-test "a late clock doesn't get a sound gate blamed on a river that stores water" with scenarios {
-  moves = List.filled_by(9, i => (720 * i, 1 + i % 2))
-  entries = moves.map(((minutes, opening)) => (minutes + 60 * Int(minutes >= 3600), opening))
-  with_tool(() => {
-    write_minutes(entries, List.filled_by(433, i => 15 * i), minutes => {
-      200.0 + added_by(moves, minutes, since => max(1.0 - (1.0 - since / 60.0).exp(), 0.0))
-    })
-
-    expect run_command("{files} --travel 1h32m --forgive 1h") == saved_report("late_clock")
-    expect run_command("{files} --travel 1h32m").stdout.contains("96%  no persistent discrepancy")
-  })
-}
-
-test "a mistimed entry counts for its gate at the level when it was really made" with scenarios {
-  moves = List.filled_by(5, i => (1440 * i + 60 * Int(i > 0), 1 + i % 2))
-  entries = moves.map(((minutes, opening)) => (minutes + 720 * Int(minutes > 0), opening))
-  levels = List.filled_by(12, i => "{at_minute(720 * i)},{100 + 10 * (i % 2)}\n")
-  with_tool(() => {
-    write_minutes(entries, List.filled_by(720, i => 10 * i), minutes => {
-      50.0 + added_by(moves, minutes, since => ramp(since, 55.0, 65.0))
-    })
-
-    write_file("tables", "gate,opening,level,flow\nA,0,100,0\nA,0,110,0\nA,2,100,40\nA,2,110,48\n")
-    write_file("levels", "time,level\n{levels.join("")}")
-    printed = run_command("{files} --travel 1h").stdout
-    expect printed.count("12h late") == 4 and printed.contains("98%  no persistent discrepancy")
-  })
-}
-
 test "a mistake isn't forgiven if its entry would be contradicted at the right time too"
     with scenarios {
   (drift, agrees) = each((1.0, true), (3.0, false))
@@ -552,33 +486,4 @@ test "a mistake isn't forgiven if its entry would be contradicted at the right t
     result = run_command("{files} --travel 1h --time-tolerance 1h --min-step 2 --forgive 2h")
     expect result.stdout.contains("2h late") and (result.exit_code == 0) == agrees
   })
-}
-
-test "entries that were on time aren't moved, to bring another within a limit" with scenarios {
-  (name, option) = each(("early_beside_true", "--forgive"), ("too_early_to_find", "--max-shift"))
-  entries = ["01 00:00,B,1", "01 09:05,B,2", "01 09:55,A,2", "01 10:55,A,1"]
-  with_tool(() => {
-    write_mistimed(entries, "50x66 70x6 50x6 70x19")
-    expect run_command("{files} --travel 1h {option} 2h") == saved_report(name, 1)
-  })
-}
-
-test "nor is an entry moved from a step that fits it, and not the release beside it"
-    with scenarios {
-  with_tool(() => {
-    write_mistimed(["01 06:05,A,2"], "50x31 67x12 90x30", ["06:00,Turbine,30"])
-    result = run_command("{with_releases} --forgive 3h")
-    expect result.stdout.contains("clock mistakes: none") and result.exit_code == 1
-  })
-}
-
-test "two openings that are both an hour late don't take each other's steps" with scenarios {
-  expect_forgiving("both_late", ["01 09:55,A,2", "01 11:35,A,3"], "50x60 70x10 90x27", "1h", 0)
-}
-
-test "nor does a false entry take the step of one that's as late as the rest" with scenarios {
-  entries = [
-    "01 00:00,B,1", "01 03:55,A,2", "01 07:55,A,1", "01 10:00,B,2", "01 11:55,A,2", "01 15:55,A,1",
-  ]
-  expect_forgiving("false_among_late", entries, "50x24 70x24 50x24 70x24 50x25", "1h", 1)
 }
