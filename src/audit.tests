@@ -2,7 +2,7 @@ import random
 import ./coarse { Coarse, Event, episode }
 import ./series { Period }
 import ./units { hour, minute, unit }
-import ./valley { Move, Valley, random_moves, random_turbine }
+import ./valley { Move, Valley, an_hour_away, random_moves, random_turbine }
 import ./verdict { Verdict }
 
 fn Audit.verdict_on(self, line: Int) -> Verdict? {
@@ -85,8 +85,7 @@ test "however wrong the log is, each entry and each step is accounted for once" 
   shifts: [i8; 6],
 ) {
   valley = Valley { moves: random_moves(seed, 12, 0), seed }
-  var log = valley.true_log()
-  for i, shift in shifts { log[2 + 2 * i].time += Int(shift) * 6 * minute }
+  log = valley.mistimed_log(shifts, one_in: 2)
   result = valley.audit_log(log, Criteria { hints: Hints { travel: valley.travel } })
   classed = result.findings.flat_map(finding => finding.group.movements.map(it => it.entry))
   expect (classed + result.repeats).sorted_by(entry => entry.line) == log
@@ -130,7 +129,7 @@ test "writing the newest row first doesn't hide a false entry" {
   expect result.verdict_on(2) == :contradicted(:no_change)
 }
 
-test "nor does it if the oldest entry was a real movement" {
+test "the newest row first hides no false entry, though the oldest entry was a real movement" {
   moves = List.filled_by(4, i => {
     Move { time: (9 + 7 * i) * hour, gate: "A", from: [2, 4][i % 2], to: [4, 2][i % 2] }
   })
@@ -157,8 +156,7 @@ test "a log gives the same audit if the newest row comes first, whatever is wron
   shifts: [i8; 3],
 ) {
   moves = random_moves(seed, 12, 0)
-  var log = Valley { moves }.true_log()
-  for i, shift in shifts { log[3 + 3 * i].time += Int(shift) * 6 * minute }
+  log = Valley { moves }.mistimed_log(shifts, one_in: 3)
   valley = Valley { moves: moves[..11], seed }
   expect valley.audit_log(log.reversed()) == valley.audit_log(log)
 }
@@ -293,8 +291,6 @@ fn Blackout.valley(self, to: Int, seed: u64, earlier: [Move] = []) -> Valley {
   }
 }
 
-const an_hour_away = Criteria { hints: Hints { travel: hour } }
-
 test "a true entry that's due in any outage is impossible to check, and leaves nothing to list" (
   blackout: Blackout,
   seed: u64,
@@ -323,7 +319,7 @@ test "an unlogged movement in any short outage is listed once, at its whole size
 
 type Lead = Int where 30 <= it <= 180
 
-test "nor is it lost in a logged one that passed earlier, which isn't contradicted" (
+test "a movement in a short outage isn't lost in an earlier logged one, and doesn't contradict it" (
   blackout: Blackout,
   lead: Lead,
   seed: u64,
@@ -411,14 +407,14 @@ test "however a turbine is run, a true log leaves nothing to report" (seed: u64,
     == valley.true_log()
 }
 
-test "and if no gate really moved, it confirms no entry" (seed: u64, pause: Pause) {
+test "if no gate really moved, a turbine confirms no entry" (seed: u64, pause: Pause) {
   valley = with_turbine(seed, pause)
   still = Valley { ..valley, moves: valley.moves.map(move => Move { ..move, to: move.from }) }
   result = still.audit_log(valley.true_log(), an_hour_away)
   expect result.findings.all(finding => finding.entry_verdict() != :confirmed)
 }
 
-test "what it does while its meter is out contradicts nothing" (
+test "what a turbine does while its meter is out contradicts nothing" (
   seed: u64,
   pause: Pause,
   gap: (u8, u8),
@@ -446,8 +442,7 @@ test "an outlet that never changes leaves the audit as it was, whatever is wrong
   shifts: [i8; 3],
 ) {
   valley = Valley { moves: random_moves(seed, 12, 0), seed }
-  var log = valley.true_log()
-  for i, shift in shifts { log[3 + 3 * i].time += Int(shift) * 6 * minute }
+  log = valley.mistimed_log(shifts, one_in: 3)
   expect Valley { ..valley, turbine: [(0, 0)] }.audit_log(log) == valley.audit_log(log)
 }
 
@@ -525,7 +520,7 @@ test "one even rise is never cut, and doesn't confirm two false entries that add
   check_even_rise(pair, length, seed)
 }
 
-test "nor is a gentle one cut any further, once noise has broken it up" {
+test "a gentle rise isn't cut any further, once noise has broken it up" {
   pair = Pair { ramp: 1, lag: 0, pace: 3, pause: 209, is_alone: false }
   check_even_rise(pair, 660, 9_403_746_324_081_225_772)
 }
@@ -572,7 +567,7 @@ test "however often the gauge is read while a change passes, it's found at its w
 
 type Delay = Int where 0 <= it <= 300
 
-test "nor does that get two true movements contradicted or listed" (
+test "however often the gauge is read, two true movements aren't contradicted or listed" (
   spell: Spell,
   pause: Delay,
   seed: u64,

@@ -111,7 +111,7 @@ test "an entry leaves a step that's on time only if another takes its place" {
   expect shifts([unlike, unseen([(320, 20)])], steps) == [(200, 120), (320, 120)]
 }
 
-test "a release change can keep such a step" {
+test "an entry may leave a step that's on time to a like release change" {
   group = Group { movements: [movement(200, 20), release(200, 20)] }
   steps: List<Step> = [sharp_step(200, 20)]
   finding = Finding { group, verdict: :contradicted(:too_little), measured: 20 * unit, steps }
@@ -140,7 +140,7 @@ test "entries that are all out by the same time are each given their own step" (
 
 type Nearness = Int where 21 <= it <= 170
 
-test "false entries don't take their steps, however near they are" (
+test "false entries don't take the steps of a wrong clock's entries, however near they are" (
   clock: WrongClock,
   nearness: [Nearness?; 5],
 ) {

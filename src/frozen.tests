@@ -43,7 +43,7 @@ test "changes of direction count only within the 48 readings before a run" {
   expect outages([101] + flicker(10), 7, 12) == 0
 }
 
-test "equal neighbors and missing readings are passed over" {
+test "changes of direction pass over equal neighbors and missing readings" {
   expect outages(flicker(12).flat_map(flow => [flow, flow, flow]), 7, 12) == 1
   expect outages(rising(24).flat_map(flow => [flow, flow]), 7, 12) == 0
   expect kept(flicker(12) + List.filled(60, -1) + List.filled(12, 7)) == flicker(12)

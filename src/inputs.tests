@@ -16,7 +16,7 @@ test "other columns are ignored, even if two have the same name" {
   expect read_readings(text, :flow, utc()).readings.points == [Point { x: 0, y: 3 * unit }]
 }
 
-test "but a column that's needed can't be given twice" {
+test "a column that's needed can't be given twice" {
   expect read_readings("time,flow,Flow\n", :flow, utc()) fails BadLine { line: 1, .. }
 }
 

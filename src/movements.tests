@@ -30,7 +30,7 @@ test "a movement to or from beyond the table has no estimate" {
     .all(expected => expected == :unknown(:beyond_table))
 }
 
-test "nor has one with no table or no level" {
+test "a movement with no table or no level has no estimate" {
   expect changes([(0, "B", 0), (1, "B", 1)])[1] == :unknown(:no_table)
   expect changes([(0, "A", 0), (201, "A", 1)])[1] == :unknown(:no_level)
 }

@@ -16,19 +16,19 @@ test "three wavers or three stairs show the notch, and it holds at other flows" 
   expect notch([2500, 2700, 2500, 2700, 2600, 2500, 2600], at) == 100
 }
 
-test "a short or steady record shows none" {
+test "a short or steady record shows no notch" {
   expect notch([], 2500) == 0 and notch([2500], 2500) == 0
   expect notch([2500, 2600, 2500], 2500) == 0
 }
 
-test "nor do a gate's changes on a steady river, if they're large or take a while" {
+test "a gate's changes on a steady river show no notch, if they're large or take a while" {
   expect notch([2500, 4500, 2500, 4500, 6500], 2500) == 0
   expect notch([8900, 10_000, 8900, 10_000], 9000) == 0
   expect notch([9000, 10_000, 9000, 10_000], 9000) == 1000
   expect notch([9000, 9000, 9100, 9200, 9300, 9400, 9400], 9000, readings: 1) == 0
 }
 
-test "one or two in the last digit can be any share of the flow" {
+test "a notch of one or two in the last digit can be any share of the flow" {
   expect notch([0, 100, 0, 100], 0) == 100
   expect notch([30, 50, 30, 50], 30) == 20
   expect notch([30, 60, 30, 60], 30) == 0
@@ -40,7 +40,7 @@ test "a notch grows with the flow, in a straight line between the flows that sho
   expect [100, 500, 2500, 4500, 9000].map(at => notch(flows, at)) == [20, 20, 40, 60, 60]
 }
 
-test "near a dry bed it's found if a higher flow shows one" {
+test "near a dry bed a notch is found if a higher flow shows one" {
   trickle: List<Int> = [37, 45, 37, 45]
   expect notch(trickle, 37) == 0
   expect notch(trickle + [2500, 2540, 2500, 2540], 37) == 8
@@ -56,7 +56,7 @@ test "of notches that rounding made uneven, the larger is taken" {
   expect notch([1000, 1020, 1000, 1020, 1050], 1000) == 30
 }
 
-test "one odd reading doesn't shrink it, and small movements don't enlarge it" {
+test "one odd reading doesn't shrink the notch, and small movements don't enlarge it" {
   wavers: List<Int> = [6500, 6600, 6500, 6600, 6500]
   expect notch(wavers + [6513, 6500], 6500) == 100
   expect notch([2000, 2200, 2000, 2200] + wavers + [7000, 6500, 7000], each(2000, 7000)) == 100

@@ -32,11 +32,11 @@ test "one missed reading near the due time is enough to spare the log" {
     == :uncheckable(:outage)
 }
 
-test "so is a record that stops early" {
+test "a record that stops early spares the log" {
   expect check([(120, 20)], [(10, each(0..=15))]).verdict == :uncheckable(:outage)
 }
 
-test "an outage at another time doesn't matter" {
+test "an outage at another time doesn't spare a false entry" {
   expect check([(120, 20)], [(10, 3), (-1, 2), (10, 20)]).verdict == :contradicted(:no_change)
 }
 
@@ -66,7 +66,7 @@ test "a movement in a flood can't be checked" {
   expect check([(120, 5)], spells).verdict == :uncheckable(:unsteady)
 }
 
-test "nor does the reservoir's part confirm a group that a flood left unmeasured" {
+test "the reservoir's part doesn't confirm a group that a flood left unmeasured" {
   var spells: List<(Int, Int)> = [(10, 4)]
   for i in 1..=40 { spells.push((10 + 10 * i, 1)) }
   river = river_of(spells + [(410, 400)])
@@ -136,7 +136,7 @@ test "a release hides an entry that's within the group's allowance, whatever the
   expect beside_release(2, 4, 6) == :uncheckable(:hidden)
 }
 
-test "it also hides one if the river agrees both with the total and with the release alone" {
+test "a release hides an entry if the river agrees both with the total and with the release alone" {
   expect beside_release(20, 30, 39) == :contradicted(:too_little)
   expect beside_release(20, 30, 40) == :uncheckable(:hidden)
   expect beside_release(20, 30, 41) == :confirmed

@@ -1,12 +1,9 @@
 import tzdata
 import ./audit { Criteria }
 import ./report { report }
-import ./travel { Hints }
 import ./units { hour, minute }
-import ./valley { Move, Valley, random_moves, random_turbine }
+import ./valley { Move, Valley, an_hour_away, random_moves, random_turbine }
 import ./inputs { Entry }
-
-const an_hour_away = Criteria { hints: Hints { travel: hour } }
 
 fn forgiving(valley: Valley, log: [Entry], limit: Seconds) -> (Audit, Pardons) {
   audit = valley.audit_log(log, an_hour_away)
@@ -64,8 +61,7 @@ test "however wrong the log is, forgiving changes only the totals and the forgiv
 ) {
   var valley = Valley { moves: random_moves(seed, 12, 0), travel: hour, seed }
   if has_turbine { valley.turbine = random_turbine(seed, valley.moves, 12) }
-  var log = valley.true_log()
-  for i, shift in shifts { log[2 + 2 * i].time += Int(shift) * 2 * minute }
+  log = valley.mistimed_log(shifts, one_in: 2, scale: 2 * minute)
   (audit, pardons) = forgiving(valley, log, 2 * hour)
   forgiven = pardons.values().flat_map(it => it.mistake.group.movements.map(one => one.entry.line))
   (strict, lenient) = (lines_of(audit, valley, Map()), lines_of(audit, valley, pardons))
@@ -85,7 +81,7 @@ test "however wrong the log is, forgiving changes only the totals and the forgiv
 }
 
 // The clock is out from this line of the log to its end, on a river that stores water.
-data WrongClock {
+data Mistiming {
   first: Int where 2 <= it <= 15,
   lag: Int where 1 <= it <= 55,
   pace: Int where 1 <= it <= 3,  // Readings are so many times five minutes apart.
@@ -102,22 +98,22 @@ fn audit_corrected(valley: Valley, log: [Entry], mistakes: [Mistake]) -> Audit {
 }
 
 test "a clock mistake is measured just as if it were logged at the time that the river says" (
-  clock: WrongClock,
+  mistiming: Mistiming,
   seed: u64,
 ) {
   (shift, share_of_b) = each((-2 * hour, 1.0), (2 * hour, 1.0), (2 * hour, 0.87))
   valley = Valley {
     moves: random_moves(seed, 14, 12 * hour),
     travel: hour,
-    lag: clock.lag * minute,
-    interval: clock.pace * 5 * minute,
+    lag: mistiming.lag * minute,
+    interval: mistiming.pace * 5 * minute,
     noise: 0.001,
     share_of_b,
     seed,
   }
 
   var log = valley.true_log()
-  for line in clock.first..log.size { log[line].time += shift }
+  for line in mistiming.first..log.size { log[line].time += shift }
   (audit, pardons) = forgiving(valley, log, 3 * hour)
   corrected = audit_corrected(valley, log, audit.mistakes)
   for position, pardon in pardons {
@@ -155,11 +151,11 @@ fn daily_moves(nearby: Nearby, wait: Seconds, lag: Seconds) -> Valley {
 fn blames(audit: Audit) -> Bool { audit.gates.any(it => it.discrepancy is not none) }
 
 test "a listed mistake counts against no sound gate, whatever cuts its change short" (
-  clock: WrongClock,
+  mistiming: Mistiming,
   wait: Wait,
 ) {
   (nearby, way) = each((Nearby.nothing, 1), (:outage, 1), (:other_gate, 1), (:other_gate, -1))
-  valley = daily_moves(nearby, way * wait * minute, clock.lag * minute)
+  valley = daily_moves(nearby, way * wait * minute, mistiming.lag * minute)
   log = valley.true_log().map(it => {
     Entry { ..it, time: it.time + 12 * hour * Int(it.gate == "A" and it.line >= 6) }
   })

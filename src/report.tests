@@ -2,7 +2,6 @@ import tzdata
 import ./audit { Criteria }
 import ./movements { Unknown }
 import ./travel { Hints }
-import ./units { minute }
 import ./valley { Valley, random_moves }
 import ./verdict { Conflict, Obstacle }
 
@@ -32,8 +31,7 @@ test "however wrong the log is, the report lists each movement once, and its tot
   shifts: [i8; 6],
 ) {
   valley = Valley { moves: random_moves(seed, 12, 0), seed }
-  var log = valley.true_log()
-  for i, shift in shifts { log[2 + 2 * i].time += Int(shift) * 6 * minute }
+  log = valley.mistimed_log(shifts, one_in: 2)
   result = valley.audit_log(log, Criteria { hints: Hints { travel: valley.travel } })
   text = report(result, valley.river(), tzdata.load("UTC") else panic("that's a zone"))
 

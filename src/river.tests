@@ -27,7 +27,7 @@ test "an outage of the side stream's gauge is an outage" {
   expect river.change(Period { start: 0, end: hour }) is none
 }
 
-test "unless it's wholly between two of the river's readings, where it changes nothing" {
+test "an outage of the side stream's gauge changes nothing between two of the river's readings" {
   gauge = quarter_hourly([9, -1, -1, -1, 12, -1, -1, -1, 12])
   side = SideStream { flow: quarter_hourly([1, 1, each(-1, 1, 90), 4, 4, 4, 4, 4, 4]) }
   river = River(gauge, side, Sensitivity {})

@@ -17,7 +17,7 @@ test "a change that arrives slowly is one step" {
   expect steps_of([(10, 8), (15, 1), (20, 1), (25, 1), (30, 8)]) == [(135, 20, 60)]
 }
 
-test "so is one that's compared from each reading to the next" {
+test "a slow change is one step, even if each reading is compared with the next" {
   gauge = quarter_hourly([10, 10, 10, 10, 15, 20, 25, 25, 25, 25])
   river = River(gauge, none, Sensitivity { window: 15 * minute })
   expect find_steps(river).map(step => step.size) == [15 * unit]
@@ -52,7 +52,7 @@ test "a wild reading beside a blank one is no step" {
   expect steps_of([(10, 12), (-1, 1), (90, 1), (-1, 1), (10, 12)]) == []
 }
 
-test "after hours without readings it may be the end of a release, but it makes no step across them" {
+test "a wild reading after hours of none may end a release, but makes no step across them" {
   expect steps_of([(10, 12), (-1, 11), (90, 1), (10, 12)]) == [(352, -80, 15)]
 }
 
@@ -92,7 +92,7 @@ test "five notches are a step, even at a low flow or if the gauge only wavers by
   expect after_wavers(flow, each(1, 2), [(flow + 5, 8), (flow, 8)]) == [5, -5]
 }
 
-test "so are five notches that come one at a time" {
+test "five notches are a step if they come one at a time" {
   pace = each(1, 2)
   expect after_wavers(25, 1, [(26, pace), (27, pace), (28, pace), (29, pace), (30, 8)]) == [5]
 }
@@ -103,7 +103,7 @@ test "across any short outage, two notches are no step and five are" {
   expect after_wavers(flow, 1, [(-1, outage), (flow + 5, 8)]) == [5]
 }
 
-test "nor is a river that falls a notch an hour, wherever the outage comes" {
+test "a river that falls a notch an hour has no step, wherever an outage comes" {
   start = each(40..44)
   flows = List.filled_by(96, i => if start <= i < start + 11 { -1 } else { 50 - i / 4 })
   expect find_steps(River(quarter_hourly(flows), none, Sensitivity {})) == []
@@ -146,7 +146,9 @@ test "a river that's dry every night has no steps in its noise by day" {
   expect daily_steps(0, 9, 0.02, 1).size == 20
 }
 
-test "nor has one that's dry for most of the day" { expect daily_steps(0, 20, 0.02, 11).size == 20 }
+test "a river that's dry for most of the day has no steps in its noise" {
+  expect daily_steps(0, 20, 0.02, 11).size == 20
+}
 
 data Routine {
   low: Int where 0 <= it <= 500,

@@ -9,6 +9,7 @@ import ./releases { MeterRow, Outlet, Releases }
 import ./river { River, Sensitivity, SideStream }
 import ./samples { series_from }
 import ./series { Period, Series }
+import ./travel { Hints }
 import ./units { Seconds, hour, minute, unit }
 
 // What really happened. A gate passes 20 for each unit of opening, and starts at an opening of 2.
@@ -70,6 +71,18 @@ pub fn Valley.true_log(self) -> List<Entry> {
     log.push(Entry { line: log.size, time: move.time, gate: move.gate, opening: move.to * unit })
   }
 
+  log
+}
+
+// The true log, but with every so many entries out by the next of the shifts, counted in `scale`.
+pub fn Valley.mistimed_log(
+  self,
+  shifts: [i8],
+  one_in: Int,
+  scale: Seconds = 6 * minute,
+) -> List<Entry> {
+  var log = @true_log()
+  for i, shift in shifts { log[one_in * (i + 1)].time += Int(shift) * scale }
   log
 }
 
@@ -164,6 +177,8 @@ pub fn Valley.dam(self) -> Dam {
   levels = Series { readings: Curve { points }, max_gap: 10_000 * hour }
   Dam { ratings, levels, releases: @releases() }
 }
+
+pub const an_hour_away = Criteria { hints: Hints { travel: hour } }
 
 pub fn Valley.audit_log(self, log: [Entry], criteria: Criteria = Criteria {}) -> Audit {
   audit(log, @dam(), @river(), criteria)

@@ -17,7 +17,7 @@ test "a change that's lost in the noise can't be checked" {
   expect verdict(8, 4) == :uncheckable(:too_small)
 }
 
-test "but a large step contradicts a small movement" {
+test "a large step contradicts a small movement" {
   expect verdict(each(0, 5), 50) == :contradicted(:too_much)
 }
 
