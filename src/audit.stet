@@ -69,7 +69,7 @@ fn told_apart(
   apart: Seconds,
   river: River,
   travel: Travel,
-  tolerance: Percent,
+  flow_tolerance: Percent,
 ) -> List<Step> {
   proved require are_in_order(steps), beat_two_notches(steps, river), are_by_time(movements)
   claim are_in_order(result) and beat_two_notches(result, river)
@@ -81,7 +81,7 @@ fn told_apart(
     borders.push((groups[i - 1].end() + groups[i].start()) / 2 + timing.travel)
   }
 
-  place_steps(cut_at_lulls(river, steps, apart, borders), movements, river, timing, tolerance)
+  place_steps(cut_at_lulls(river, steps, apart, borders), movements, river, timing, flow_tolerance)
 }
 
 fn those_among(steps: [Step], wanted: [Step]) -> List<Step> {
@@ -104,7 +104,7 @@ fn without(steps: [Step], used: [Step]) -> List<Step> {
 
 spec fn is_due_in(outage: Period, movement: Movement, timing: Timing) -> Bool {
   due = movement.entry.time + timing.travel
-  outage.start - timing.tolerance <= due <= outage.end + timing.tolerance
+  outage.start - timing.time_tolerance <= due <= outage.end + timing.time_tolerance
 }
 
 // Whether a movement was due in an outage that the step crossed, or was under way at the edge of.
@@ -129,9 +129,9 @@ fn is_any_due(movements: [Movement], outage: Period, timing: Timing) -> Bool {
   proved require are_by_time(movements)
   claim result == any movement in movements { is_due_in(outage, movement, timing) }
 
-  earliest = outage.start - timing.travel - timing.tolerance
+  earliest = outage.start - timing.travel - timing.time_tolerance
   next = movements.get(movements.partition_point(it => it.entry.time < earliest)) else return false
-  next.entry.time + timing.travel <= outage.end + timing.tolerance
+  next.entry.time + timing.travel <= outage.end + timing.time_tolerance
 }
 
 // Every movement and release change, as many times as it's in a group.
@@ -189,18 +189,24 @@ spec fn are_fair(
   river: River,
   steps: [Step],
   travel: Travel,
-  tolerance: Percent,
+  flow_tolerance: Percent,
 ) -> Bool {
   opaque
 
   :known(timing) = travel else return findings.all(finding => finding.is_withheld())
   every finding in findings {
-    is_near_gap(finding.group, releases, apart) or finding.is_fair(river, steps, timing, tolerance)
+    is_near_gap(finding.group, releases, apart)
+      or finding.is_fair(river, steps, timing, flow_tolerance)
   }
 }
 
-spec fn Audit.judges_fairly(self, releases: Releases?, river: River, tolerance: Percent) -> Bool {
-  are_fair(@findings, releases, @spacing, river, @found, @travel, tolerance)
+spec fn Audit.judges_fairly(
+  self,
+  releases: Releases?,
+  river: River,
+  flow_tolerance: Percent,
+) -> Bool {
+  are_fair(@findings, releases, @spacing, river, @found, @travel, flow_tolerance)
 }
 
 spec fn are_punctual(findings: [Finding], river: River, travel: Travel) -> Bool {
@@ -209,12 +215,12 @@ spec fn are_punctual(findings: [Finding], river: River, travel: Travel) -> Bool 
 }
 
 // Whether a gate is blamed only for three or more changes, with no group counted twice.
-spec fn Audit.blames_fairly(self, river: River, tolerance: Percent) -> Bool {
+spec fn Audit.blames_fairly(self, river: River, gate_tolerance: Percent) -> Bool {
   :known(timing) = @travel else return @gates.size == 0 and @mistakes.size == 0
   explain_once(@mistakes, @findings)
     and @retimings.map(it => it.mistake) == @mistakes
     and every record in @gates {
-      record.has_grounds(@findings, @retimings, river, timing.travel, tolerance)
+      record.has_grounds(@findings, @retimings, river, timing.travel, gate_tolerance)
     }
 }
 
@@ -233,7 +239,7 @@ fn check_groups(
   river: River,
   steps: [Step],
   travel: Travel,
-  tolerance: Percent,
+  flow_tolerance: Percent,
 ) -> List<Finding> {
   proved require are_in_order(steps), every group in groups { group.start() <= group.end() }
   proved require every group in groups { group.level_effect == group.reservoir_part() }
@@ -242,7 +248,7 @@ fn check_groups(
     if is_near_gap(finding.group, releases, apart) { finding.is_withheld() }
   }
 
-  claim are_fair(result, releases, apart, river, steps, travel, tolerance)
+  claim are_fair(result, releases, apart, river, steps, travel, flow_tolerance)
   claim are_punctual(result, river, travel)
   claim every finding in result {
     if travel is :known(timing) {
@@ -265,17 +271,19 @@ fn check_groups(
   for group in groups {
     invariant every finding in findings {
       is_near_gap(finding.group, releases, apart)
-        or finding.is_fair(river, steps, timing, tolerance)
+        or finding.is_fair(river, steps, timing, flow_tolerance)
     }
 
     is_near_unknown =
       releases is some(metered) and metered.are_unknown_near(group.delayed(0), apart)
     is_blended = is_in_blend(group, blends)
-    findings.push(check_group(group, river, steps, timing, tolerance, is_near_unknown, is_blended))
+    findings.push(
+      check_group(group, river, steps, timing, flow_tolerance, is_near_unknown, is_blended)
+    )
   }
 
-  prove are_fair(findings, releases, apart, river, steps, travel, tolerance) by {
-    unfold are_fair(findings, releases, apart, river, steps, travel, tolerance) 1
+  prove are_fair(findings, releases, apart, river, steps, travel, flow_tolerance) by {
+    unfold are_fair(findings, releases, apart, river, steps, travel, flow_tolerance) 1
   }
 
   findings
@@ -365,7 +373,7 @@ fn audit_logbook(
       river,
       releases: dam.releases,
       timing,
-      tolerance: criteria.flow_tolerance,
+      flow_tolerance: criteria.flow_tolerance,
       max_shift: criteria.max_shift,
     }
 

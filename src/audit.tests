@@ -209,7 +209,7 @@ fn check_travel(moves: [Move]) {
   valley = Valley { moves, ramp: 15 * minute }
   result = valley.audit_log(valley.true_log())
   if result.travel is :known(timing) {
-    expect (timing.travel - valley.travel).abs() <= timing.tolerance
+    expect (timing.travel - valley.travel).abs() <= timing.time_tolerance
   }
 
   expect result.contradicted().size == 0
@@ -389,7 +389,7 @@ test "however long a gate's stages take, they don't widen the time tolerance" (s
   valley = Valley { moves, travel, ramp: minute, interval: 3 * minute, noise: 0.0 }
   result = valley.audit_log(valley.true_log(), Criteria { hints: Hints { travel } })
   :known(timing) = result.travel else panic("it was given")
-  expect timing.tolerance == 20 * minute and not result.has_discrepancies()
+  expect timing.time_tolerance == 20 * minute and not result.has_discrepancies()
 }
 
 type Pause = Int where 1 <= it <= 24

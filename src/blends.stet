@@ -21,7 +21,7 @@ fn passing_at(time: Seconds, steps: [Step]) -> read Step? {
 // Whether the group's step was slower than the spacing allows for, and needs a longer pause.
 fn outlasts(step: Step, group: Group, pause: Period, river: River, timing: Timing) -> Bool {
   blur = step.rise - group.length()
-  blur > timing.rise + max(timing.tolerance, river.interval)
+  blur > timing.rise + max(timing.time_tolerance, river.interval)
     and pause.end - pause.start < resolution(river, blur)
 }
 
@@ -48,7 +48,7 @@ fn has_blurred_stages(group: Group, river: River, steps: [Step], timing: Timing)
   own = own_steps(steps, group.delayed(timing.travel), river, timing)
   shown = steps[own.first..own.end]
   are_off_time(shown, group, river, timing)
-    and (mean_passed(river, shown) - timing.travel - forecast.time).abs() <= timing.tolerance
+    and (mean_passed(river, shown) - timing.travel - forecast.time).abs() <= timing.time_tolerance
 }
 
 fn blend_of(
@@ -56,7 +56,7 @@ fn blend_of(
   river: River,
   steps: [Step],
   timing: Timing,
-  tolerance: Percent,
+  flow_tolerance: Percent,
 ) -> Blend? {
   proved require are_in_order(steps)
 
@@ -64,7 +64,7 @@ fn blend_of(
   if whole.length() <= 0 { panic("groups are in order, and apart") }
   due = whole.delayed(timing.travel)
   finding =
-    weigh(whole, river, steps, own_steps(steps, due, river, timing), timing, tolerance, false)
+    weigh(whole, river, steps, own_steps(steps, due, river, timing), timing, flow_tolerance, false)
 
   // An unlogged movement could hide in a step across an outage.
   if finding.steps.any(step => step.spans_outage()) { return none }
@@ -72,7 +72,7 @@ fn blend_of(
     measured = finding.measured else finding.steps.sum(step => step.size)
     error = measured - groups.sum(group => group.level_effect) - forecast.change
     threshold = river.threshold(due)
-    if error.abs() > allowance(forecast, threshold, tolerance) { return none }
+    if error.abs() > allowance(forecast, threshold, flow_tolerance) { return none }
   }
 
   // A step that took far longer is a flood, unless every change on this river may be as slow.
@@ -91,7 +91,7 @@ pub fn find_blends(
   river: River,
   steps: [Step],
   timing: Timing,
-  tolerance: Percent,
+  flow_tolerance: Percent,
 ) -> List<Blend> {
   proved require are_in_order(steps)
 
@@ -102,7 +102,7 @@ pub fn find_blends(
     }
 
     if (end - first > 1 or has_blurred_stages(groups[first], river, steps, timing))
-        and blend_of(groups[first..end], river, steps, timing, tolerance) is some(blend) {
+        and blend_of(groups[first..end], river, steps, timing, flow_tolerance) is some(blend) {
       blends.push(blend)
     }
 

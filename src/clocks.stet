@@ -50,7 +50,12 @@ pub spec fn Mistake.explains(self, finding: Finding) -> Bool {
 // Whether it's marked just if one of its steps left the dam while an outlet's flow was unknown.
 pub spec fn Mistake.is_truly_marked(self, releases: Releases?, timing: Timing) -> Bool {
   @may_be_release == any step in @steps {
-    has_any_gap(releases, step.time - timing.travel, step.time - timing.travel, timing.tolerance)
+    has_any_gap(
+      releases,
+      step.time - timing.travel,
+      step.time - timing.travel,
+      timing.time_tolerance,
+    )
   }
 }
 
@@ -65,15 +70,15 @@ pub data Search {
   river: read River,
   releases: read Releases?,
   timing: Timing,
-  tolerance: Percent,
+  flow_tolerance: Percent,
   max_shift: Seconds,
 }
 
 // Whether it's a shift that the user asked to look for, give or take the time tolerance.
 spec fn Search.allows(self, shift: Int) -> Bool {
-  shift.abs() <= @max_shift + @timing.tolerance
-    or (shift.abs() - 12 * 3600).abs() <= @timing.tolerance
-    or (shift.abs() - 24 * 3600).abs() <= @timing.tolerance
+  shift.abs() <= @max_shift + @timing.time_tolerance
+    or (shift.abs() - 12 * 3600).abs() <= @timing.time_tolerance
+    or (shift.abs() - 24 * 3600).abs() <= @timing.time_tolerance
 }
 
 // The parts of a contradicted group that would explain it, if they had happened at another time.
@@ -93,7 +98,7 @@ fn Search.suspects(self, finding: Finding) -> List<Group> {
   if finding.group.movements.size == 1 { return suspects }
 
   threshold = @river.threshold(finding.group.delayed(@timing.travel))
-  allowed = allowance(forecast, threshold, @tolerance)
+  allowed = allowance(forecast, threshold, @flow_tolerance)
   logged = finding.group.logged()
   if finding.group.has_release()
       and logged.size > 1
@@ -122,7 +127,7 @@ fn Search.matches(self, group: Group, free: [Step]) -> List<Mistake> {
   forecast = group.forecast() else panic("a suspect has a forecast")
   due = forecast.time + @timing.travel
   length = group.end() - group.start() + spacing(@river, @timing) / 2
-  reach = max(@max_shift, Slip.one_day.size + @timing.tolerance) + length
+  reach = max(@max_shift, Slip.one_day.size + @timing.time_tolerance) + length
   var matches = List<Mistake>()
   for first in arrived_before(free, due - reach)..arrived_before(free, due + reach) {
     end = arrived_before(free, free[first].time + length + 1)
@@ -130,7 +135,7 @@ fn Search.matches(self, group: Group, free: [Step]) -> List<Mistake> {
     proof slice_is_picked(free, first, end)
 
     shift = due - mean_time(steps.map(step => (step.time, step.size)))
-    slip = Slip.all.first_where(usual => (shift.abs() - usual.size).abs() <= @timing.tolerance)
+    slip = Slip.all.first_where(usual => (shift.abs() - usual.size).abs() <= @timing.time_tolerance)
     size = min(shift.abs(), slip?.size else shift.abs())
     if size > @max_shift and slip is not some(:half_day | :one_day) { continue }
     seen = sighting_of(steps, @river)
@@ -139,10 +144,10 @@ fn Search.matches(self, group: Group, free: [Step]) -> List<Mistake> {
     is_remnant = matches.last() is some(whole)
       and whole.steps.has(steps[0])
       and misfit(whole.steps, forecast) <= misfit(steps, forecast)
-    if not is_remnant and judge(forecast, seen, @tolerance) is :confirmed {
+    if not is_remnant and judge(forecast, seen, @flow_tolerance) is :confirmed {
       may_be_release = steps.any(step => {
         left = step.time - @timing.travel
-        is_any_unknown(@releases, left, left, @timing.tolerance)
+        is_any_unknown(@releases, left, left, @timing.time_tolerance)
       })
 
       matches.push(Mistake { group, shift, slip, steps, may_be_release })
@@ -275,7 +280,7 @@ pub fn Search.find_mistakes(self, findings: [Finding], free: [Step]) -> List<Mis
       Bid { finding, shift: mistake.shift, steps: mistake.steps.map(step => step.time) }
     })
 
-    winners = award(bids, @timing.tolerance).map(at => candidates[at])
+    winners = award(bids, @timing.time_tolerance).map(at => candidates[at])
     mistakes = @settle(winners, findings, free)
 
     // One mistake may bring an entry to the step that another leaves, so they're checked together.

@@ -9,12 +9,12 @@ fn unseen(moves: [(Int, Int)]) -> Finding {
 // Each mistake's logged minute and its shift in minutes, on a river with no travel time.
 fn shifts(findings: [Finding], steps: [(Int, Int)], max_shift: Int = 180) -> List<(Int, Int)> {
   river = river_of([(10, 300)])
-  timing = Timing { travel: 0, tolerance: 20 * minute, rise: 15 * minute }
+  timing = Timing { travel: 0, time_tolerance: 20 * minute, rise: 15 * minute }
   Search {
     river,
     releases: none,
     timing,
-    tolerance: 20,
+    flow_tolerance: 20,
     max_shift: max_shift * minute,
   }.find_mistakes(findings, steps.map(((minutes, size)) => sharp_step(minutes, size)))
     .map(mistake => (mistake.group.start() / minute, mistake.shift / minute))

@@ -6,16 +6,16 @@ pub spec fn Finding.is_fair(
   river: River,
   steps: [Step],
   timing: Timing,
-  tolerance: Percent,
+  flow_tolerance: Percent,
 ) -> Bool {
   opaque
 
   @is_truly_measured(river, steps, timing)
-    and @confirms_fairly(river, timing, tolerance)
-    and @contradicts_fairly(river, steps, timing, tolerance)
+    and @confirms_fairly(river, timing, flow_tolerance)
+    and @contradicts_fairly(river, steps, timing, flow_tolerance)
     and @ignores_two_notches(river, timing)
-    and @hides_fairly(river, timing, tolerance)
-    and @rests_on_no_release(river, timing, tolerance)
+    and @hides_fairly(river, timing, flow_tolerance)
+    and @rests_on_no_release(river, timing, flow_tolerance)
 }
 
 pub spec fn Finding.is_withheld(self) -> Bool {
@@ -79,7 +79,7 @@ spec fn is_clear(river: River, period: Period, own: [Step], steps: [Step]) -> Bo
 
 // Whether each step passed the gauge about as fast as a gate's change does, and unlike a flood.
 spec fn are_brisk(own: [Step], timing: Timing) -> Bool {
-  every step in own { step.rise <= timing.rise + timing.tolerance }
+  every step in own { step.rise <= timing.rise + timing.time_tolerance }
 }
 
 // These three are optional so that a proof needn't show again that they return.
@@ -104,7 +104,12 @@ spec fn Finding.is_truly_measured(self, river: River, steps: [Step], timing: Tim
 }
 
 // Whether it's confirmed just if the river visibly moved the expected way, by about that much.
-spec fn Finding.confirms_fairly(self, river: River, timing: Timing, tolerance: Percent) -> Bool {
+spec fn Finding.confirms_fairly(
+  self,
+  river: River,
+  timing: Timing,
+  flow_tolerance: Percent,
+) -> Bool {
   (some(forecast), some(measured)) =
     (@group.forecast(), @measured) else return @verdict is not :confirmed
   period = @period(river, timing) else return false
@@ -112,8 +117,8 @@ spec fn Finding.confirms_fairly(self, river: River, timing: Timing, tolerance: P
   (@verdict is :confirmed)
     == (measured.sign() == forecast.change.sign()
       and measured.abs() > noise
-      and stands_out(forecast.change, forecast, noise, tolerance)
-      and not stands_out(measured - forecast.change, forecast, noise, tolerance))
+      and stands_out(forecast.change, forecast, noise, flow_tolerance)
+      and not stands_out(measured - forecast.change, forecast, noise, flow_tolerance))
 }
 
 // Whether it's contradicted only if the river disagrees, and always if a calm one plainly does.
@@ -122,7 +127,7 @@ spec fn Finding.contradicts_fairly(
   river: River,
   steps: [Step],
   timing: Timing,
-  tolerance: Percent,
+  flow_tolerance: Percent,
 ) -> Bool {
   is_contradicted = @verdict is :contradicted(_)
   if @is_blended { return not is_contradicted }
@@ -134,7 +139,7 @@ spec fn Finding.contradicts_fairly(
     and is_clear(river, period, @steps, steps)
     and are_brisk(@steps, timing)
     and (forecast.change.abs() >= 3 * notch or measured.abs() > noise)
-  if stands_out(measured - forecast.change, forecast, noise, tolerance) {
+  if stands_out(measured - forecast.change, forecast, noise, flow_tolerance) {
     is_contradicted or not is_plain
   } else {
     not is_contradicted
@@ -161,7 +166,7 @@ spec fn Finding.ignores_two_notches(self, river: River, timing: Timing) -> Bool 
 
 // Whether a release hides its entries just if the total was checked, and they come to little or the
 // river fits both with them and without.
-spec fn Finding.hides_fairly(self, river: River, timing: Timing, tolerance: Percent) -> Bool {
+spec fn Finding.hides_fairly(self, river: River, timing: Timing, flow_tolerance: Percent) -> Bool {
   if @verdict is :uncheckable(_) or not @group.movements.any(it => it.is_release) {
     return not @is_hidden
   }
@@ -171,9 +176,9 @@ spec fn Finding.hides_fairly(self, river: River, timing: Timing, tolerance: Perc
   noise = threshold_in(river, period) else return false
   released = @group.total_released()
   @is_hidden
-    == (not stands_out(forecast.change - released, forecast, noise, tolerance)
-      or not (stands_out(measured - forecast.change, forecast, noise, tolerance)
-        or stands_out(measured - released, forecast, noise, tolerance)))
+    == (not stands_out(forecast.change - released, forecast, noise, flow_tolerance)
+      or not (stands_out(measured - forecast.change, forecast, noise, flow_tolerance)
+        or stands_out(measured - released, forecast, noise, flow_tolerance)))
 }
 
 // Whether its entries are confirmed only if the river disagrees with the releases alone.
@@ -181,17 +186,17 @@ spec fn Finding.rests_on_no_release(
   self,
   river: River,
   timing: Timing,
-  tolerance: Percent,
+  flow_tolerance: Percent,
 ) -> Bool {
   if @entry_verdict() is not :confirmed { return true }
   (some(forecast), some(measured)) = (@group.forecast(), @measured) else return false
   period = @period(river, timing) else return false
   noise = threshold_in(river, period) else return false
   not @group.movements.any(it => it.is_release)
-    or stands_out(measured - @group.total_released(), forecast, noise, tolerance)
+    or stands_out(measured - @group.total_released(), forecast, noise, flow_tolerance)
 }
 
 // Whether a change, or an error in one, is beyond both the noise and the tolerance.
-spec fn stands_out(size: Int, forecast: Forecast, noise: Int, tolerance: Percent) -> Bool {
-  size.abs() > noise and not tolerates(forecast, size.abs(), tolerance)
+spec fn stands_out(size: Int, forecast: Forecast, noise: Int, flow_tolerance: Percent) -> Bool {
+  size.abs() > noise and not tolerates(forecast, size.abs(), flow_tolerance)
 }

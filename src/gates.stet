@@ -19,38 +19,38 @@ pub const least_comparisons = 3
 // A long record has more chances of a run by luck, so a run has to be longer than a whole record.
 const least_run = 4
 
-spec fn Comparison.is_out(self, way: Way, tolerance: Percent) -> Bool {
-  is_odd(@expected, @measured, way, tolerance) and (@measured - @expected).abs() > 2 * @notch
+spec fn Comparison.is_out(self, way: Way, gate_tolerance: Percent) -> Bool {
+  is_odd(@expected, @measured, way, gate_tolerance) and (@measured - @expected).abs() > 2 * @notch
 }
 
 // Whether a change was out this way by more than the tolerance.
-spec fn is_odd(expected: Int, measured: Int, way: Way, tolerance: Percent) -> Bool {
+spec fn is_odd(expected: Int, measured: Int, way: Way, gate_tolerance: Percent) -> Bool {
   (rated, passed) = if expected < 0 { (-expected, -measured) } else { (expected, measured) }
   match way {
-    :less => 100 * passed < 100 * rated - tolerance * rated
-    :more => 100 * passed > 100 * rated + tolerance * rated
+    :less => 100 * passed < 100 * rated - gate_tolerance * rated
+    :more => 100 * passed > 100 * rated + gate_tolerance * rated
   }
 }
 
-fn Comparison.is_off(self, way: Way, tolerance: Percent) -> Bool {
-  claim if result { @is_out(way, tolerance) }
+fn Comparison.is_off(self, way: Way, gate_tolerance: Percent) -> Bool {
+  claim if result { @is_out(way, gate_tolerance) }
 
   excess = if way is :more { @measured - @expected } else { @expected - @measured }
 
   // Unlike noise, rounding to a notch can err the same way every time.
-  100 * excess > tolerance * @expected and excess > two_notches(@notch)
+  100 * excess > gate_tolerance * @expected and excess > two_notches(@notch)
 }
 
-fn Comparison.is_within(self, tolerance: Percent) -> Bool {
+fn Comparison.is_within(self, gate_tolerance: Percent) -> Bool {
   error = (@measured - @expected).abs()
-  100 * error <= tolerance * @expected or error <= 2 * @notch
+  100 * error <= gate_tolerance * @expected or error <= 2 * @notch
 }
 
-fn is_persistent(comparisons: [Comparison], way: Way, tolerance: Percent) -> Bool {
+fn is_persistent(comparisons: [Comparison], way: Way, gate_tolerance: Percent) -> Bool {
   // One or two odd movements never get a gate blamed.
-  claim if result { comparisons.count(it => it.is_out(way, tolerance)) >= 3 }
+  claim if result { comparisons.count(it => it.is_out(way, gate_tolerance)) >= 3 }
 
-  off = comparisons.filter(it => it.is_off(way, tolerance))
+  off = comparisons.filter(it => it.is_off(way, gate_tolerance))
   if off.size < least_comparisons or 4 * off.size < 3 * comparisons.size { return false }
 
   // Noise adds up as the root of the sum of squares, while a real discrepancy adds up in full.
@@ -76,28 +76,28 @@ proof fn runs_are_counted(
 }
 
 // A discrepancy may run through the whole record, or through a part of it, as a blockage would.
-fn find_discrepancy(comparisons: [Comparison], tolerance: Percent) -> Discrepancy? {
+fn find_discrepancy(comparisons: [Comparison], gate_tolerance: Percent) -> Discrepancy? {
   claim if result is some(found) {
-    found.evidence.count(it => it.is_out(found.way, tolerance)) >= 3
-      and comparisons.count(it => it.is_out(found.way, tolerance)) >= 3
+    found.evidence.count(it => it.is_out(found.way, gate_tolerance)) >= 3
+      and comparisons.count(it => it.is_out(found.way, gate_tolerance)) >= 3
   }
 
   for way in Way.all {
-    if is_persistent(comparisons, way, tolerance) {
+    if is_persistent(comparisons, way, gate_tolerance) {
       return Discrepancy { way, evidence: comparisons }
     }
   }
 
   for way in Way.all {
-    runs = comparisons.split_where(it => not it.is_off(way, tolerance))
+    runs = comparisons.split_where(it => not it.is_off(way, gate_tolerance))
     proof runs_are_counted(
       comparisons,
-      it => not it.is_off(way, tolerance),
-      it => it.is_out(way, tolerance),
+      it => not it.is_off(way, gate_tolerance),
+      it => it.is_out(way, gate_tolerance),
     )
 
     for run in runs.sorted_by(it => -it.size) {
-      if run.size >= least_run and is_persistent(run, way, tolerance) {
+      if run.size >= least_run and is_persistent(run, way, gate_tolerance) {
         return Discrepancy { way, evidence: run }
       }
     }
@@ -115,7 +115,7 @@ pub fn usual_percent(comparisons: [Comparison]) -> Int? {
 pub data GateRecord { gates: List<Text>, comparisons: List<Comparison>, discrepancy: Discrepancy? }
 
 // That a gate, or some that move together, pass less or more than their tables say.
-data Charge { gates: List<Text>, way: Way, tolerance: Percent, river: River, travel: Seconds }
+data Charge { gates: List<Text>, way: Way, gate_tolerance: Percent, river: River, travel: Seconds }
 
 spec fn moves_just(group: Group, gates: [Text]) -> Bool {
   (every movement in group.movements { gates.has(movement.entry.gate) })
@@ -124,7 +124,7 @@ spec fn moves_just(group: Group, gates: [Text]) -> Bool {
 
 spec fn Charge.rests_on(self, group: Group, measured: Int) -> Bool {
   moves_just(group, @gates)
-    and is_odd(group.total(), measured, @way, @tolerance)
+    and is_odd(group.total(), measured, @way, @gate_tolerance)
     and @river.is_over_two_notches(
       measured - group.total(),
       group.start() + @travel,
@@ -161,11 +161,12 @@ pub spec fn GateRecord.has_grounds(
   retimings: [Retiming],
   river: River,
   travel: Seconds,
-  tolerance: Percent,
+  gate_tolerance: Percent,
 ) -> Bool {
   found = @discrepancy else return true
-  Charge { gates: @gates, way: found.way, tolerance, river, travel }.grounds(findings, retimings)
-    >= 3
+  Charge { gates: @gates, way: found.way, gate_tolerance, river, travel }.grounds(
+    findings, retimings,
+  ) >= 3
 }
 
 fn gates_of(group: Group) -> List<Text> {
@@ -264,10 +265,10 @@ pub fn assess_gates(
   retimings: [Retiming],
   river: River,
   travel: Seconds,
-  tolerance: Percent,
+  gate_tolerance: Percent,
 ) -> List<GateRecord> {
   claim every record in result {
-    record.has_grounds(findings, retimings, river, travel, tolerance)
+    record.has_grounds(findings, retimings, river, travel, gate_tolerance)
   }
 
   var by_gates = Map<List<Text>, List<Comparison>>()
@@ -282,20 +283,20 @@ pub fn assess_gates(
     invariant every charge: Charge {
       if identical(charge.river, river)
           and charge.travel == travel
-          and charge.tolerance == tolerance
+          and charge.gate_tolerance == gate_tolerance
           and by_gates.get(charge.gates) is some(comparisons) {
-        comparisons.count(it => it.is_out(charge.way, charge.tolerance))
+        comparisons.count(it => it.is_out(charge.way, charge.gate_tolerance))
           <= changes[..at].count(it => charge.counts(it))
       }
     }
 
     comparison =
       compare(change.group, change.measured, change.logged_at, river, travel) else continue
-    if not (change.is_whole or comparison.is_within(tolerance)) { continue }
+    if not (change.is_whole or comparison.is_within(gate_tolerance)) { continue }
     by_gates.get_or_insert(gates_of(change.group), []).push(comparison)
   }
 
   by_gates.map((gates, comparisons) => {
-    GateRecord { gates, comparisons, discrepancy: find_discrepancy(comparisons, tolerance) }
+    GateRecord { gates, comparisons, discrepancy: find_discrepancy(comparisons, gate_tolerance) }
   })
 }

@@ -111,7 +111,7 @@ fn Options.criteria(self) -> Criteria {
   hints = Hints {
     travel: @travel?.seconds(),
     max_travel: @max_travel.seconds(),
-    tolerance: @time_tolerance?.seconds(),
+    time_tolerance: @time_tolerance?.seconds(),
   }
 
   Criteria {
@@ -173,7 +173,7 @@ fn run(options: Options) -> u8 {
   var result = audit(entries, dam, river, criteria)
   if options.window is none and result.travel is :known(timing) and timing.is_slow {
     // The wider window's own tolerance would hide slips of an hour.
-    criteria.hints.tolerance = timing.tolerance
+    criteria.hints.time_tolerance = timing.time_tolerance
     river = River(gauge, side, options.sensitivity(slow_window))
     result = audit(entries, dam, river, criteria)
     is_widened = true

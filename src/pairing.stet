@@ -39,7 +39,7 @@ pub fn rough_spacing(river: River) -> Seconds { max(resolution(river, river.wind
 
 // Movements closer than this could merge in the river, or both be on time for the same step.
 pub fn spacing(river: River, timing: Timing) -> Seconds {
-  max(resolution(river, timing.rise), 2 * timing.tolerance + 1)
+  max(resolution(river, timing.rise), 2 * timing.time_tolerance + 1)
 }
 
 // The positions of a run of steps.
@@ -65,7 +65,7 @@ fn own_steps(steps: [Step], due: Period, river: River, timing: Timing) -> Span {
   proved require are_in_order(steps)
   claim if due.start <= due.end { result.is_placed(steps, due) }
 
-  on_time = arrived_within(steps, due, timing.tolerance)
+  on_time = arrived_within(steps, due, timing.time_tolerance)
   if on_time.first == on_time.end and due.start == due.end { return on_time }
   arrived_within(steps, due, (spacing(river, timing) - 1) / 2)
 }
@@ -91,7 +91,7 @@ fn accounts_for(
   total: Int,
   river: River,
   timing: Timing,
-  tolerance: Percent,
+  flow_tolerance: Percent,
 ) -> Bool {
   if group.goes_one_way() and group.forecast() is some(forecast) {
     way = forecast.change.sign()
@@ -99,11 +99,11 @@ fn accounts_for(
 
     // The river may have drifted a little in the outage, too.
     excess = (total - group.level_effect - forecast.change) * way - threshold
-    return step.size.sign() == way and excess <= allowance(forecast, threshold, tolerance)
+    return step.size.sign() == way and excess <= allowance(forecast, threshold, flow_tolerance)
   }
 
   due = group.delayed(timing.travel)
-  due.start - timing.tolerance <= step.time <= due.end + timing.tolerance
+  due.start - timing.time_tolerance <= step.time <= due.end + timing.time_tolerance
 }
 
 // No trend lasts for ever, and a busy log can make a group that goes on for months.
@@ -140,8 +140,8 @@ fn end_of_tail(river: River, step: Step, timing: Timing) -> Seconds {
 // The time over which the river is compared for a group. It's when the group's change could have
 // been passing the gauge on time, widened to take in the whole of its own steps.
 pub fn viewing_period(river: River, own: [Step], due: Period, timing: Timing) -> Period {
-  spec earliest = due.start - timing.tolerance - timing.rise / 2
-  spec latest = due.end + timing.tolerance + timing.rise / 2
+  spec earliest = due.start - timing.time_tolerance - timing.rise / 2
+  spec latest = due.end + timing.time_tolerance + timing.rise / 2
   claim result.start <= earliest and result.end >= latest
   claim if own.size > 0 {
     result.start <= own[0].extent.start and result.end >= own[own.size - 1].extent.end
@@ -267,8 +267,8 @@ fn is_disturbed(
   // the time of one that reaches across an outage is only a guess.
   [own.first - 1, own.end].any(position => {
     step = steps.get(position) else return false
-    was_passing = step.extent.start < due.end + timing.tolerance
-      and step.extent.end > due.start - timing.tolerance
+    was_passing = step.extent.start < due.end + timing.time_tolerance
+      and step.extent.end > due.start - timing.time_tolerance
     was_passing
       and (step.spans_outage()
         or step.least_rise(river) > longest
@@ -278,7 +278,7 @@ fn is_disturbed(
 
 // Whether the river was being measured for all the time that a change could have been on time.
 pub spec fn watched(river: River, due: Period, timing: Timing) -> Bool {
-  river.flow.was_working(due.start - timing.tolerance, due.end + timing.tolerance)
+  river.flow.was_working(due.start - timing.time_tolerance, due.end + timing.time_tolerance)
 }
 
 // Whether its steps arrived less than half the spacing from when it was due.
@@ -307,7 +307,7 @@ pub fn check_group(
   river: River,
   steps: [Step],
   timing: Timing,
-  tolerance: Percent,
+  flow_tolerance: Percent,
   is_near_unknown: Bool = false,
   is_blended: Bool = false,
 ) -> Finding {
@@ -321,7 +321,7 @@ pub fn check_group(
   claim if is_near_unknown {
     result.is_withheld()
   } else {
-    result.is_fair(river, steps, timing, tolerance)
+    result.is_fair(river, steps, timing, flow_tolerance)
   }
 
   due = group.delayed(timing.travel)
@@ -331,9 +331,9 @@ pub fn check_group(
     near,
     steps,
     due,
-    step => not accounts_for(group, step, total, river, timing, tolerance),
+    step => not accounts_for(group, step, total, river, timing, flow_tolerance),
   )
-  finding = weigh(group, river, steps, own, timing, tolerance, is_blended)
+  finding = weigh(group, river, steps, own, timing, flow_tolerance, is_blended)
   if is_near_unknown {
     obstacle: Obstacle = if finding.measured is none { :outage } else { :unknown_outlet }
     return Finding { group, verdict: unchecked(group, obstacle), steps: finding.steps, is_blended }
@@ -349,7 +349,7 @@ pub fn check_group(
     steps,
     Span { first: next, end: next },
     timing,
-    tolerance,
+    flow_tolerance,
     is_blended,
     is_mistimed: true,
   )
@@ -362,7 +362,7 @@ fn weigh(
   steps: [Step],
   own: Span,
   timing: Timing,
-  tolerance: Percent,
+  flow_tolerance: Percent,
   is_blended: Bool,
   is_mistimed: Bool = false,
 ) -> Finding {
@@ -373,18 +373,18 @@ fn weigh(
   claim result.is_blended == is_blended
   claim result.verdict is :uncheckable(_) or watched(river, group.delayed(timing.travel), timing)
   claim are_picked_from(result.steps, steps)
-  claim result.is_fair(river, steps, timing, tolerance)
+  claim result.is_fair(river, steps, timing, flow_tolerance)
 
   due = group.delayed(timing.travel)
   forecast = group.forecast()
   sighting = observe(river, steps, own, due, timing, forecast?.change else 0, group.level_effect)
   verdict = if forecast is some(expected) and sighting is some(seen) {
     if is_blended {
-      judge(expected, Sighting { ..seen, is_disturbed: true }, tolerance)
+      judge(expected, Sighting { ..seen, is_disturbed: true }, flow_tolerance)
     } else if is_mistimed {
-      judge_mistimed(expected, seen, tolerance)
+      judge_mistimed(expected, seen, flow_tolerance)
     } else {
-      judge(expected, seen, tolerance)
+      judge(expected, seen, flow_tolerance)
     }
   } else {
     unchecked(group, :outage)
@@ -394,7 +394,7 @@ fn weigh(
     and verdict is not :uncheckable(_)
     and forecast is some(expected)
     and sighting is some(seen)
-    and are_hidden(expected, group.released(), seen, tolerance)
+    and are_hidden(expected, group.released(), seen, flow_tolerance)
   proof if own.first <= own.end { slice_is_picked(steps, own.first, own.end) }
 
   finding = Finding {
@@ -407,11 +407,11 @@ fn weigh(
   }
 
   prove finding.is_truly_measured(river, steps, timing)
-  prove finding.confirms_fairly(river, timing, tolerance)
-  prove finding.contradicts_fairly(river, steps, timing, tolerance)
+  prove finding.confirms_fairly(river, timing, flow_tolerance)
+  prove finding.contradicts_fairly(river, steps, timing, flow_tolerance)
   prove finding.ignores_two_notches(river, timing)
-  prove finding.hides_fairly(river, timing, tolerance)
-  prove finding.rests_on_no_release(river, timing, tolerance)
+  prove finding.hides_fairly(river, timing, flow_tolerance)
+  prove finding.rests_on_no_release(river, timing, flow_tolerance)
 
   finding
 }

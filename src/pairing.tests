@@ -7,7 +7,7 @@ import ./units { hour, minute, unit }
 fn check(moves: [(Int, Int)], spells: [(Int, Int)]) -> Finding { check_on(river_of(spells), moves) }
 
 fn check_on(river: River, moves: [(Int, Int)], rise: Seconds = 15 * minute) -> Finding {
-  timing = Timing { travel: hour, tolerance: 20 * minute, rise }
+  timing = Timing { travel: hour, time_tolerance: 20 * minute, rise }
   check_group(group_of(moves), river, find_steps(river), timing, 20)
 }
 
@@ -54,7 +54,7 @@ test "a change's slow tail is measured too, for up to one rise after its step" {
     (1100, 40),
   ]
   river = river_of(spells)
-  timing = Timing { travel: hour, tolerance: 20 * minute, rise: 2 * hour }
+  timing = Timing { travel: hour, time_tolerance: 20 * minute, rise: 2 * hour }
   finding = check_group(group_of([(120, 100)]), river, find_steps(river), timing, 20)
   expect finding.measured == 98 * unit
 }
@@ -71,7 +71,7 @@ test "the reservoir's part doesn't confirm a group that a flood left unmeasured"
   for i in 1..=40 { spells.push((10 + 10 * i, 1)) }
   river = river_of(spells + [(410, 400)])
   group = Group { ..group_of([(120, 10), (130, 10)]), level_effect: -20 * unit }
-  timing = Timing { travel: hour, tolerance: 20 * minute, rise: 15 * minute }
+  timing = Timing { travel: hour, time_tolerance: 20 * minute, rise: 15 * minute }
   expect check_group(group, river, find_steps(river), timing, 20).verdict == :uncheckable(:unsteady)
 }
 
@@ -125,7 +125,7 @@ test "stages aren't timed by a step that shows only the last of them" {
 fn beside_release(logged: Int, released: Int, measured: Int) -> Verdict {
   river = river_of([(100, 12), (100 + measured, 12)])
   group = Group { movements: [movement(120, logged), release(120, released)] }
-  timing = Timing { travel: hour, tolerance: 20 * minute, rise: 15 * minute }
+  timing = Timing { travel: hour, time_tolerance: 20 * minute, rise: 15 * minute }
   check_group(group, river, find_steps(river), timing, 20).entry_verdict()
 }
 

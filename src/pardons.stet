@@ -29,7 +29,7 @@ spec fn Pardon.is_allowed(self, position: Int, audit: Audit, limit: Int?) -> Boo
   (some(longest), :known(timing)) = (limit, audit.travel) else return false
   finding = audit.findings.get(position) else return false
   audit.mistakes.has(@mistake)
-    and @mistake.shift.abs() <= longest + timing.tolerance
+    and @mistake.shift.abs() <= longest + timing.time_tolerance
     and @mistake.group.movements == finding.group.movements.filter(it => not it.is_release)
 }
 
@@ -41,7 +41,7 @@ spec fn rests_on_no_gap(
   timing: Timing,
 ) -> Bool {
   (start, end) = (mistake.group.start() - mistake.shift, mistake.group.end() - mistake.shift)
-  (travel, margin) = (timing.travel, timing.tolerance)
+  (travel, margin) = (timing.travel, timing.time_tolerance)
   river.flow.was_working(start + travel - margin, end + travel + margin)
     and (every step in mistake.steps { step.outages.size == 0 })
     and not has_any_gap(releases, start, end, margin)
@@ -62,7 +62,13 @@ pub spec fn are_deserved(
   }
 }
 
-data Terms { limit: Seconds, dam: read Dam, river: read River, timing: Timing, tolerance: Percent }
+data Terms {
+  limit: Seconds,
+  dam: read Dam,
+  river: read River,
+  timing: Timing,
+  flow_tolerance: Percent,
+}
 
 // Whether the gauge was working, and every outlet's flow was known, at the time that the river
 // says.
@@ -71,10 +77,14 @@ fn Terms.was_watched(self, mistake: Mistake) -> Bool {
 
   moved = mistake.group.delayed(-mistake.shift)
   due = mistake.group.delayed(@timing.travel - mistake.shift)
-  on_time = Period { start: due.start - @timing.tolerance, end: due.end + @timing.tolerance }
+  on_time = Period {
+    start: due.start - @timing.time_tolerance,
+    end: due.end + @timing.time_tolerance,
+  }
+
   @river.flow.covers(on_time)
     and mistake.steps.all(step => step.outages.is_empty())
-    and not is_any_unknown(@dam.releases, moved.start, moved.end, @timing.tolerance)
+    and not is_any_unknown(@dam.releases, moved.start, moved.end, @timing.time_tolerance)
     and not mistake.may_be_release
 }
 
@@ -85,12 +95,12 @@ fn Terms.fits_only_total(self, group: Group, change: Int) -> Bool {
       and @river.threshold(group.delayed(@timing.travel)) returns noise {
     error = (change - total.change).abs()
     rest = (change - group.total_released()).abs()
-    (error <= noise or tolerates(total, error, @tolerance))
-      and not (rest <= noise or tolerates(total, rest, @tolerance))
+    (error <= noise or tolerates(total, error, @flow_tolerance))
+      and not (rest <= noise or tolerates(total, rest, @flow_tolerance))
   }
 
   forecast = group.forecast() else panic("what's contradicted has a forecast")
-  allowed = allowance(forecast, @river.threshold(group.delayed(@timing.travel)), @tolerance)
+  allowed = allowance(forecast, @river.threshold(group.delayed(@timing.travel)), @flow_tolerance)
   (change - forecast.change).abs() <= allowed and (change - group.released()).abs() > allowed
 }
 
@@ -102,7 +112,7 @@ fn Terms.pardon(self, finding: Finding, retiming: Retiming) -> Pardon? {
     error = (moved - total.change).abs()
     moved.sign() == total.change.sign()
       and moved.abs() > noise
-      and (error <= noise or tolerates(total, error, @tolerance))
+      and (error <= noise or tolerates(total, error, @flow_tolerance))
   }
 
   claim if result is not none and finding.group.has_release() {
@@ -110,7 +120,9 @@ fn Terms.pardon(self, finding: Finding, retiming: Retiming) -> Pardon? {
   }
 
   mistake = retiming.mistake
-  if mistake.shift.abs() > @limit + @timing.tolerance or not @was_watched(mistake) { return none }
+  if mistake.shift.abs() > @limit + @timing.time_tolerance or not @was_watched(mistake) {
+    return none
+  }
 
   // A group has one verdict, so its entries are forgiven together or not at all.
   if mistake.group.movements != finding.group.logged() { return none }
@@ -119,7 +131,7 @@ fn Terms.pardon(self, finding: Finding, retiming: Retiming) -> Pardon? {
   forecast = mistake.group.forecast() else panic("a mistake has a forecast")
   seen = sighting_of(mistake.steps, @river)
   (by_gates, level_effect) = (retiming.measured, retiming.group.level_effect)
-  if judge(forecast, Sighting { ..seen, change: by_gates }, @tolerance) is not :confirmed {
+  if judge(forecast, Sighting { ..seen, change: by_gates }, @flow_tolerance) is not :confirmed {
     return none
   }
 
@@ -138,7 +150,7 @@ pub fn forgive(
   audit: Audit,
   dam: Dam,
   river: River,
-  tolerance: Percent,
+  flow_tolerance: Percent,
   limit: Seconds?,
 ) -> Pardons {
   require audit.retimings.size == audit.mistakes.size
@@ -148,7 +160,7 @@ pub fn forgive(
 
   var pardons = Map<Int, Pardon>()
   (some(longest), :known(timing)) = (limit, audit.travel) else return pardons
-  terms = Terms { limit: longest, dam, river, timing, tolerance }
+  terms = Terms { limit: longest, dam, river, timing, flow_tolerance }
   mistaken = mistaken_entries(audit.mistakes)
   for position, finding in audit.findings {
     first = finding.group.movements.first_where(it => not it.is_release) else continue

@@ -10,7 +10,7 @@ import ./units { Seconds }
 import ./verdict { Percent }
 
 fn due_in(period: Period, movements: [Movement], timing: Timing) -> [Movement] {
-  (start, end) = (period.start - timing.tolerance, period.end + timing.tolerance)
+  (start, end) = (period.start - timing.time_tolerance, period.end + timing.time_tolerance)
   first = movements.partition_point(it => it.entry.time + timing.travel < start)
   movements[first..movements.partition_point(it => it.entry.time + timing.travel <= end)]
 }
@@ -21,16 +21,16 @@ fn likely_time(
   movements: [Movement],
   river: River,
   timing: Timing,
-  tolerance: Percent,
+  flow_tolerance: Percent,
 ) -> Seconds? {
   wait = try river.long_wait_at(step.time)
   possible = due_in(step.extent, movements, timing).sum(movement => share_in(step, movement))
-  allowed = max(river.threshold(step.extent), possible * tolerance / 100)
+  allowed = max(river.threshold(step.extent), possible * flow_tolerance / 100)
   if step.size.abs() > possible + allowed { return none }
   makers = due_in(wait, movements, timing).filter(movement => share_in(step, movement) > 0)
   dues = makers.map(movement => movement.entry.time + timing.travel)
   due = try dues.min_by(time => (time - step.time).abs())
-  if (due - step.time).abs() <= timing.tolerance { return none }
+  if (due - step.time).abs() <= timing.time_tolerance { return none }
   due.clamp(wait.start, wait.end)
 }
 
@@ -49,7 +49,7 @@ pub fn place_steps(
   movements: [Movement],
   river: River,
   timing: Timing,
-  tolerance: Percent,
+  flow_tolerance: Percent,
 ) -> List<Step> {
   proved require are_in_order(steps), are_by_time(movements)
   claim are_in_order(result) and result.size == steps.size
@@ -60,7 +60,7 @@ pub fn place_steps(
   claim result.sum(step => step.size) == steps.sum(step => step.size)
 
   steps.map(step => {
-    time = likely_time(step, movements, river, timing, tolerance) else step.time
+    time = likely_time(step, movements, river, timing, flow_tolerance) else step.time
     Step { ..step, time: time.clamp(step.extent.start, step.extent.end - 1) }
   })
 }

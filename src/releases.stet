@@ -78,18 +78,20 @@ pub fn Releases.are_unknown_near(self, period: Period, margin: Seconds) -> Bool 
   @outlets.any(outlet => outlet.is_unknown_between(period.start - margin, period.end + margin))
 }
 
-pub spec fn has_any_gap(releases: Releases?, start: Int, end: Int, tolerance: Int) -> Bool {
-  releases is some(metered) and metered.have_gap(start - tolerance - 1, end + tolerance + 1)
+pub spec fn has_any_gap(releases: Releases?, start: Int, end: Int, time_tolerance: Int) -> Bool {
+  releases is some(metered)
+    and metered.have_gap(start - time_tolerance - 1, end + time_tolerance + 1)
 }
 
-// Whether an outlet's flow was unknown at any time from `start` to `end`, give or take `tolerance`.
+// Whether an outlet's flow was unknown at any time from `start` to `end`, give or take
+// `time_tolerance`.
 pub fn is_any_unknown(
   releases: Releases?,
   start: Seconds,
   end: Seconds,
-  tolerance: Seconds,
+  time_tolerance: Seconds,
 ) -> Bool {
-  claim result == has_any_gap(releases, start, end, tolerance)
+  claim result == has_any_gap(releases, start, end, time_tolerance)
 
-  releases is some(metered) and metered.are_unknown_near(Period { start, end }, tolerance + 1)
+  releases is some(metered) and metered.are_unknown_near(Period { start, end }, time_tolerance + 1)
 }

@@ -114,7 +114,7 @@ fn travel(audit: Audit) -> Text {
       }
 
       "Travel time: {show_duration(timing.travel)}, {source}, give or take "
-        + "{show_duration(timing.tolerance)}.\n"
+        + "{show_duration(timing.time_tolerance)}.\n"
         + "Movements less than {show_duration(audit.spacing)} apart are judged as a group.\n"
     }
   }
@@ -156,7 +156,7 @@ fn likely_cause(
 
   if not river.flow.covers(around) { return "uncertain, as readings are missing beside it" }
   left = step.time - timing.travel
-  if is_any_unknown(releases, left, left, timing.tolerance) {
+  if is_any_unknown(releases, left, left, timing.time_tolerance) {
     return "uncertain, as an outlet's flow isn't known"
   }
 

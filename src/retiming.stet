@@ -81,7 +81,7 @@ pub fn History.retime(
   dam: Dam,
   river: River,
   steps: [Step],
-  tolerance: Percent,
+  flow_tolerance: Percent,
   is_slow: Bool,
 ) -> Retiming {
   proved require are_in_order(steps)
@@ -89,7 +89,7 @@ pub fn History.retime(
 
   group = @group_for(mistake, dam)
   if group.length() < 0 { panic("a group is in order of time") }
-  finding = check_group(group, river, steps, @timing, tolerance)
+  finding = check_group(group, river, steps, @timing, flow_tolerance)
   neighbors = @neighbors(finding, river)
   if finding.verdict is :uncheckable(_)
       or finding.steps != mistake.steps

@@ -6,11 +6,11 @@ import ./units { Seconds }
 pub data Bid { finding: Int, shift: Seconds, steps: List<Seconds> } where steps.size > 0
 
 // From here on, a bid is known by its position in `bids`.
-data Auction { bids: [Bid], by_finding: List<List<Int>>, tolerance: Seconds }
+data Auction { bids: [Bid], by_finding: List<List<Int>>, time_tolerance: Seconds }
 
 fn Auction.agree(self, one: Int, other: Int) -> Bool {
   (first, second) = (@bids[one].shift, @bids[other].shift)
-  first.sign() == second.sign() and (first - second).abs() <= @tolerance
+  first.sign() == second.sign() and (first - second).abs() <= @time_tolerance
 }
 
 // How many of these agree with the one before or after.
@@ -81,10 +81,10 @@ fn Auction.contests(self, chosen: Set<Int>) -> List<List<Int>> {
 
 // Returns the positions of the bids that win. The smallest shifts are taken first, except where
 // taking the longest runs first makes more mistakes agree.
-pub fn award(bids: [Bid], tolerance: Seconds) -> List<Int> {
+pub fn award(bids: [Bid], time_tolerance: Seconds) -> List<Int> {
   all = List.filled_by(bids.size, at => at).sorted_by(at => bids[at].finding)
   by_finding = all.chunks_by(at => bids[at].finding).map(row => copy row)
-  auction = Auction { bids, by_finding, tolerance }
+  auction = Auction { bids, by_finding, time_tolerance }
   by_shift = all.sorted_by(at => bids[at].shift.abs())
   (forward, back) = (auction.runs(1), auction.runs(-1))
   nearest = auction.winners(by_shift)

@@ -11,7 +11,7 @@ fn add_up_to(steps: [Step], change: Int) -> Bool {
 fn are_off_time(shown: [Step], group: Group, river: River, timing: Timing) -> Bool {
   middle = group.middle_third() else return false
   half = half_passed(river, shown) else return false
-  margin = timing.tolerance + river.blur_at(half) / 2
+  margin = timing.time_tolerance + river.blur_at(half) / 2
   not (middle.start - margin <= half - timing.travel <= middle.end + margin)
 }
 
@@ -37,8 +37,8 @@ fn Finding.is_mistimed(self, own: Span, steps: [Step], river: River, timing: Tim
 }
 
 // The change was found at another time, so its passing there is no excuse for its absence here.
-fn judge_mistimed(forecast: Forecast, seen: Sighting, tolerance: Percent) -> Verdict {
-  verdict = judge(forecast, Sighting { ..seen, drift: 0, is_disturbed: false }, tolerance)
+fn judge_mistimed(forecast: Forecast, seen: Sighting, flow_tolerance: Percent) -> Verdict {
+  verdict = judge(forecast, Sighting { ..seen, drift: 0, is_disturbed: false }, flow_tolerance)
   if verdict is :contradicted(_) { :contradicted(:no_change) } else { verdict }
 }
 
@@ -52,7 +52,7 @@ pub spec fn Finding.is_punctual(self, river: River, timing: Timing) -> Bool {
       and @group.middle_third() returns some(middle)
       and half_passed(river, @steps) returns some(half)
       and river.blur_at(half) returns blur {
-    margin = timing.tolerance + blur / 2
+    margin = timing.time_tolerance + blur / 2
     middle.start - margin <= half - timing.travel <= middle.end + margin
   }
 }

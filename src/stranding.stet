@@ -5,22 +5,22 @@ part of clocks
 // Whether the step is on time for the movement, and of its direction and size.
 fn Search.fits(self, step: Step, movement: Movement) -> Bool {
   forecast = Group { movements: [movement] }.forecast() else return false
-  (forecast.time + @timing.travel - step.time).abs() <= @timing.tolerance
-    and judge(forecast, sighting_of([step], @river), @tolerance) is :confirmed
+  (forecast.time + @timing.travel - step.time).abs() <= @timing.time_tolerance
+    and judge(forecast, sighting_of([step], @river), @flow_tolerance) is :confirmed
 }
 
 fn Search.steps_for(self, movement: Movement, steps: [Step]) -> List<Step> {
   due = movement.entry.time + @timing.travel
-  first = arrived_before(steps, due - @timing.tolerance)
-  end = arrived_before(steps, due + @timing.tolerance + 1)
+  first = arrived_before(steps, due - @timing.time_tolerance)
+  end = arrived_before(steps, due + @timing.time_tolerance + 1)
   steps[first..end].filter(step => @fits(step, movement))
 }
 
 // The movements are in order of time.
 fn Search.fits_any(self, step: Step, movements: [Movement]) -> Bool {
   left = step.time - @timing.travel
-  first = movements.partition_point(it => it.entry.time < left - @timing.tolerance)
-  end = movements.partition_point(it => it.entry.time <= left + @timing.tolerance)
+  first = movements.partition_point(it => it.entry.time < left - @timing.time_tolerance)
+  end = movements.partition_point(it => it.entry.time <= left + @timing.time_tolerance)
   movements[first..end].any(movement => @fits(step, movement))
 }
 

@@ -11,23 +11,23 @@ import ./units { Seconds, hour, minute }
 pub data Hints {
   travel: Seconds? = none,
   max_travel: Seconds = 12 * hour,
-  tolerance: Seconds? = none,
+  time_tolerance: Seconds? = none,
 }
 
 pub type Source = given | estimated(agreeing: Int, watched: Int)
 
 pub data Timing {
   travel: Seconds,
-  tolerance: Seconds,  // How early or late a change may arrive and still be on time.
-  rise: Seconds,       // How long one change usually takes to pass the gauge.
+  time_tolerance: Seconds,  // How early or late a change may arrive and still be on time.
+  rise: Seconds,            // How long one change usually takes to pass the gauge.
   source: Source = :given,
   // Whether the rise is `slow_rise` or more, without the groups' own lengths.
   is_slow: Bool = false,
   is_rise_known: Bool = true,  // It's only a guess if no logged change showed as a step.
-} where travel >= 0, tolerance >= 0, rise >= 0
+} where travel >= 0, time_tolerance >= 0, rise >= 0
 
 // How long before and after it's due a change may be passing the gauge, if it's on time.
-pub fn Timing.margin(self) -> Seconds { @tolerance + @rise / 2 }
+pub fn Timing.margin(self) -> Seconds { @time_tolerance + @rise / 2 }
 
 pub table NoEstimate | reason: Str {
   too_few            | "too few movements match steps in the river at any one delay"
@@ -161,8 +161,15 @@ pub fn estimate_timing(groups: [Group], steps: [Step], river: River, hints: Hint
     median(arrivals.map(vote => (vote.delay - travel).abs())) else 0,
     median(arrivals.map(vote => vote.whole_error(travel, widest, steps, river))) else 0,
   )
-  tolerance = max(max(least_tolerance(river), (blur else rise) / 3), min(5 * scatter, widest))
+  time_tolerance = max(max(least_tolerance(river), (blur else rise) / 3), min(5 * scatter, widest))
   is_slow = blur is some(usual) and usual >= slow_rise
   is_rise_known = not arrivals.is_empty()
-  Timing { travel, tolerance: hints.tolerance else tolerance, rise, source, is_slow, is_rise_known }
+  Timing {
+    travel,
+    time_tolerance: hints.time_tolerance else time_tolerance,
+    rise,
+    source,
+    is_slow,
+    is_rise_known,
+  }
 }

@@ -19,7 +19,7 @@ fn arriving_after(delays: [Int]) -> List<(Int, Int)> {
 test "the travel time is the delay that most movements share" {
   expect timing_of(log, arriving_after([88, 90, 150, 92, 90])) == Timing {
     travel: 90 * minute,
-    tolerance: 20 * minute,
+    time_tolerance: 20 * minute,
     rise: 15 * minute,
     source: :estimated(4, 5),
   }
@@ -31,7 +31,7 @@ test "a gauge may be right below the dam" {
 
 test "scattered arrivals widen the tolerance" {
   timing = timing_of(log, arriving_after([330, 350, 360, 370, 390]))
-  expect timing.travel == 6 * hour and timing.tolerance == 50 * minute
+  expect timing.travel == 6 * hour and timing.time_tolerance == 50 * minute
 }
 
 test "one movement can't vouch for itself" {
@@ -49,6 +49,6 @@ test "a tie isn't settled by guessing" {
 }
 
 test "what the user gives is used as it is" {
-  timing = timing_of([], [], Hints { travel: hour, tolerance: minute })
-  expect timing.travel == hour and timing.tolerance == minute and timing.source == :given
+  timing = timing_of([], [], Hints { travel: hour, time_tolerance: minute })
+  expect timing.travel == hour and timing.time_tolerance == minute and timing.source == :given
 }

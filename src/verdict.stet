@@ -27,18 +27,18 @@ pub data Sighting {
 } where threshold >= 2 * notch
 
 // How far a measured change may be from the forecast and still agree with it.
-pub fn allowance(forecast: Forecast, threshold: Int, tolerance: Percent) -> Int {
-  max(threshold, forecast.largest * tolerance / 100)
+pub fn allowance(forecast: Forecast, threshold: Int, flow_tolerance: Percent) -> Int {
+  max(threshold, forecast.largest * flow_tolerance / 100)
 }
 
 // Whether a difference of this size is within the tolerance, noise aside.
-pub spec fn tolerates(forecast: Forecast, size: Int, tolerance: Percent) -> Bool {
-  100 * size <= tolerance * forecast.largest
+pub spec fn tolerates(forecast: Forecast, size: Int, flow_tolerance: Percent) -> Bool {
+  100 * size <= flow_tolerance * forecast.largest
 }
 
-pub fn judge(forecast: Forecast, seen: Sighting, tolerance: Percent) -> Verdict {
+pub fn judge(forecast: Forecast, seen: Sighting, flow_tolerance: Percent) -> Verdict {
   spec error = (seen.change - forecast.change).abs()
-  spec is_close = error <= seen.threshold or tolerates(forecast, error, tolerance)
+  spec is_close = error <= seen.threshold or tolerates(forecast, error, flow_tolerance)
   claim if result is :confirmed { is_close }
   claim if result is :contradicted(_) { not is_close }
 
@@ -57,13 +57,14 @@ pub fn judge(forecast: Forecast, seen: Sighting, tolerance: Percent) -> Verdict 
 
   // A plain agreement is confirmed, even on an unsteady river.
   spec size = forecast.change.abs()
-  spec stands_out = size > seen.threshold and not tolerates(forecast, size, tolerance)
+  spec stands_out = size > seen.threshold and not tolerates(forecast, size, flow_tolerance)
   claim if stands_out and is_close and seen.change.abs() > seen.threshold { result is :confirmed }
 
   // A difference that nothing else explains is contradicted, if the river really moved or the entry
   // is of three notches or more.
   spec unexplained = error - seen.drift.abs()
-  spec is_far = unexplained > seen.threshold and not tolerates(forecast, unexplained, tolerance)
+  spec is_far =
+    unexplained > seen.threshold and not tolerates(forecast, unexplained, flow_tolerance)
   spec is_large = size >= 3 * seen.notch or seen.change.abs() > seen.threshold
   claim if is_far and is_large and not seen.is_disturbed { result is :contradicted(_) }
 
@@ -72,7 +73,7 @@ pub fn judge(forecast: Forecast, seen: Sighting, tolerance: Percent) -> Verdict 
     return :uncheckable(:too_small)
   }
 
-  allowed = allowance(forecast, seen.threshold, tolerance)
+  allowed = allowance(forecast, seen.threshold, flow_tolerance)
   excess = seen.change - forecast.change
   if excess.abs() <= allowed {
     // Agreement means nothing if no movement at all would have agreed as well.
@@ -85,21 +86,26 @@ pub fn judge(forecast: Forecast, seen: Sighting, tolerance: Percent) -> Verdict 
   :contradicted(conflict(forecast.change, seen))
 }
 
-spec fn is_slight(size: Int, forecast: Forecast, seen: Sighting, tolerance: Percent) -> Bool {
-  size <= seen.threshold or tolerates(forecast, size, tolerance)
+spec fn is_slight(size: Int, forecast: Forecast, seen: Sighting, flow_tolerance: Percent) -> Bool {
+  size <= seen.threshold or tolerates(forecast, size, flow_tolerance)
 }
 
 // Whether a group's gate entries are lost beside its release changes, which come to `released`.
-pub fn are_hidden(forecast: Forecast, released: Int, seen: Sighting, tolerance: Percent) -> Bool {
+pub fn are_hidden(
+  forecast: Forecast,
+  released: Int,
+  seen: Sighting,
+  flow_tolerance: Percent,
+) -> Bool {
   spec logged = (forecast.change - released).abs()
   spec error = (seen.change - forecast.change).abs()
   spec rest = (seen.change - released).abs()
   claim result
-    == (is_slight(logged, forecast, seen, tolerance)
-      or (is_slight(error, forecast, seen, tolerance)
-        and is_slight(rest, forecast, seen, tolerance)))
+    == (is_slight(logged, forecast, seen, flow_tolerance)
+      or (is_slight(error, forecast, seen, flow_tolerance)
+        and is_slight(rest, forecast, seen, flow_tolerance)))
 
-  allowed = allowance(forecast, seen.threshold, tolerance)
+  allowed = allowance(forecast, seen.threshold, flow_tolerance)
   (forecast.change - released).abs() <= allowed
     or ((seen.change - forecast.change).abs() <= allowed
       and (seen.change - released).abs() <= allowed)
