@@ -1,8 +1,10 @@
-// Groups that are the spacing apart can still show as one step, with no lull to cut it at. The
-// river then can't say which part is whose, and can only be asked about their total.
+// The river can run changes together, so that it can only be asked about their total. That's a
+// blend, and it comes in two kinds. Groups that are the spacing apart can still show as one step,
+// with no lull to cut it at. And the stages of one group can overlap so much that they seem off
+// time.
 part of pairing
 
-// Groups that the river ran together, and whose total it agrees with.
+// One group or more whose changes the river ran together, and whose total it agrees with.
 pub data Blend { logged: Period, steps: List<Step> }
 
 // Whether the gauge was read too seldom to show the flow between two changes that were due at its
@@ -20,9 +22,9 @@ fn passing_at(time: Seconds, steps: [Step]) -> read Step? {
 
 // Whether the group's step was slower than the spacing allows for, and needs a longer pause.
 fn outlasts(step: Step, group: Group, pause: Period, river: River, timing: Timing) -> Bool {
-  blur = step.rise - group.length()
-  blur > timing.rise + max(timing.time_tolerance, river.interval)
-    and pause.end - pause.start < resolution(river, blur)
+  net_rise = step.rise - group.length()
+  net_rise > timing.rise + max(timing.time_tolerance, river.interval)
+    and pause.end - pause.start < resolution(river, net_rise)
 }
 
 // Whether the river may not show where one's change ends and the other's begins.
@@ -40,7 +42,7 @@ fn run_together(earlier: Group, later: Group, river: River, steps: [Step], timin
 
 // Whether half of a group's change passed off time just because its stages overlap. The mean time
 // of the whole change is then still right.
-fn has_blurred_stages(group: Group, river: River, steps: [Step], timing: Timing) -> Bool {
+fn has_overlapping_stages(group: Group, river: River, steps: [Step], timing: Timing) -> Bool {
   proved require are_in_order(steps)
 
   if group.length() <= 0 { return false }
@@ -101,8 +103,13 @@ pub fn find_blends(
       continue
     }
 
-    if (end - first > 1 or has_blurred_stages(groups[first], river, steps, timing))
-        and blend_of(groups[first..end], river, steps, timing, flow_tolerance) is some(blend) {
+    run = groups[first..end]
+    is_candidate = match run {
+      [only] => has_overlapping_stages(only, river, steps, timing)
+      else => true
+    }
+
+    if is_candidate and blend_of(run, river, steps, timing, flow_tolerance) is some(blend) {
       blends.push(blend)
     }
 

@@ -126,7 +126,7 @@ fn Search.matches(self, group: Group, free: [Step]) -> List<Mistake> {
 
   forecast = group.forecast() else panic("a suspect has a forecast")
   due = forecast.time + @timing.travel
-  length = group.end() - group.start() + spacing(@river, @timing) / 2
+  length = group.length() + spacing(@river, @timing) / 2
   reach = max(@max_shift, Slip.one_day.size + @timing.time_tolerance) + length
   var matches = List<Mistake>()
   for first in arrived_before(free, due - reach)..arrived_before(free, due + reach) {

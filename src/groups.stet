@@ -157,7 +157,7 @@ pub fn Group.goes_one_way(self) -> Bool {
 // Whether the river would show the group's net change as one step. Opposite movements make steps of
 // their own, unless they're all within the smoothing's window.
 pub fn Group.makes_one_step(self, window: Seconds) -> Bool {
-  @goes_one_way() or @end() - @start() <= window
+  @goes_one_way() or @length() <= window
 }
 
 // How much of a one-way group's change its first so many movements make.

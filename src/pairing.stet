@@ -17,7 +17,8 @@ pub data Finding {
   steps: List<Step> = [],
   // Whether the total was checked, but tells only of its releases, as it does if there's no entry.
   is_hidden: Bool = false,
-  // Whether the river ran it together with another group. See blends.stet.
+  // Whether the river ran it together with another group, or ran its own stages together. See
+  // blends.stet.
   is_blended: Bool = false,
 }
 
@@ -33,8 +34,8 @@ fn resolution(river: River, rise: Seconds) -> Seconds {
   rise + max(2 * river.window() - river.interval, river.window() + river.interval)
 }
 
-// How much the river blurs a change isn't known until the timing is, so a rough grouping is used to
-// find that.
+// How long a change takes to pass the gauge isn't known until the timing is, so a rough grouping is
+// used to find that.
 pub fn rough_spacing(river: River) -> Seconds { max(resolution(river, river.window()), 1) }
 
 // Movements closer than this could merge in the river, or both be on time for the same step.
@@ -226,7 +227,7 @@ fn observe(
   claim if due.start <= due.end and is_calm(river, period, paired, steps) {
     result is some(seen)
       and seen.change == change_by_gates(river, period, due, level_effect)
-      and (if is_clear(river, period, paired, steps) { seen.drift == 0 })
+      and (if is_clear(river, period, paired, steps) { seen.background == 0 })
       and if are_brisk(paired, timing) { not seen.is_disturbed }
   }
 
@@ -246,7 +247,7 @@ fn observe(
     change: if part.start < part.end { (try river.change(part)) - by_level } else { 0 },
     threshold: river.threshold(whole),
     notch: river.notch(whole),
-    drift: drift + spill_into(whole, river, steps, own),
+    background: drift + spill_into(whole, river, steps, own),
     is_disturbed: is_disturbed(river, steps, own, due, timing, expected),
   }
 }

@@ -245,9 +245,9 @@ pub fn River.long_wait_at(self, time: Seconds) -> Period? {
   if @interval * 3 / 2 < end - start <= @flow.max_gap { Period { start, end } } else { none }
 }
 
-// How much that wait blurs a change at this time. It's at most an hour, since a longer gap could
-// hide a flood.
-pub fn River.blur_at(self, time: Seconds) -> Size {
+// How much of such a wait is allowed for in timing a change. It's at most an hour, since a longer
+// gap could hide a flood.
+pub fn River.wait_allowed_at(self, time: Seconds) -> Size {
   wait = @long_wait_at(time) else return 0
   min(wait.end - wait.start, hour)
 }

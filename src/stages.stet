@@ -11,7 +11,7 @@ fn add_up_to(steps: [Step], change: Int) -> Bool {
 fn are_off_time(shown: [Step], group: Group, river: River, timing: Timing) -> Bool {
   middle = group.middle_third() else return false
   half = half_passed(river, shown) else return false
-  margin = timing.time_tolerance + river.blur_at(half) / 2
+  margin = timing.time_tolerance + river.wait_allowed_at(half) / 2
   not (middle.start - margin <= half - timing.travel <= middle.end + margin)
 }
 
@@ -25,7 +25,7 @@ fn Finding.is_mistimed(self, own: Span, steps: [Step], river: River, timing: Tim
   }
 
   // Its first stages or its last ones may have been too far out to be paired with it.
-  length = @group.end() - @group.start() + spacing(river, timing) / 2
+  length = @group.length() + spacing(river, timing) / 2
   first = steps.partition_point(step => step.time < steps[own.end - 1].time - length)
   end = steps.partition_point(step => step.time <= steps[own.first].time + length)
   [steps[first..own.end], steps[own.first..end]].any(run => {
@@ -38,7 +38,7 @@ fn Finding.is_mistimed(self, own: Span, steps: [Step], river: River, timing: Tim
 
 // The change was found at another time, so its passing there is no excuse for its absence here.
 fn judge_mistimed(forecast: Forecast, seen: Sighting, flow_tolerance: Percent) -> Verdict {
-  verdict = judge(forecast, Sighting { ..seen, drift: 0, is_disturbed: false }, flow_tolerance)
+  verdict = judge(forecast, Sighting { ..seen, background: 0, is_disturbed: false }, flow_tolerance)
   if verdict is :contradicted(_) { :contradicted(:no_change) } else { verdict }
 }
 
@@ -51,8 +51,8 @@ pub spec fn Finding.is_punctual(self, river: River, timing: Timing) -> Bool {
       and 4 * (@steps.sum(step => step.size) - measured).abs() <= measured.abs()
       and @group.middle_third() returns some(middle)
       and half_passed(river, @steps) returns some(half)
-      and river.blur_at(half) returns blur {
-    margin = timing.time_tolerance + blur / 2
+      and river.wait_allowed_at(half) returns wait {
+    margin = timing.time_tolerance + wait / 2
     middle.start - margin <= half - timing.travel <= middle.end + margin
   }
 }

@@ -137,7 +137,7 @@ fn Step.was_under_way(self, outage: Period, points: [Point], river: River) -> Bo
 }
 
 // How long it took at least, since readings that are far apart stretch both of its ends.
-pub fn Step.least_rise(self, river: River) -> Seconds { @rise - 2 * river.blur_at(@time) }
+pub fn Step.least_rise(self, river: River) -> Seconds { @rise - 2 * river.wait_allowed_at(@time) }
 
 pub fn Step.readings(self, river: River) -> [Point] {
   between(river.flow.readings.points, @extent.start, @extent.end)

@@ -43,7 +43,7 @@ data Vote { delay: Seconds, weight: Int, step: read Step, group: read Group }
 data Ballot { time: Seconds, votes: List<Vote> }
 
 // How long the step took to pass the gauge, leaving out the group's own length.
-fn Vote.blur(self) -> Seconds { max(@step.rise - (@group.end() - @group.start()), 0) }
+fn Vote.net_rise(self) -> Seconds { max(@step.rise - @group.length(), 0) }
 
 // How early or late a group's whole change was, going by all the steps within `margin` of it.
 fn Vote.whole_error(
@@ -154,15 +154,16 @@ pub fn estimate_timing(groups: [Group], steps: [Step], river: River, hints: Hint
   widest = max(least_tolerance(river), travel / 3)
   arrivals = votes_near(ballots, travel, widest)
   rise = median(arrivals.map(vote => vote.step.rise)) else river.window()
-  blur = median(arrivals.map(vote => vote.blur()))
+  net_rise = median(arrivals.map(vote => vote.net_rise()))
 
   // Stages can put a step far from its group's mean time, though the whole change is on time.
   scatter = min(
     median(arrivals.map(vote => (vote.delay - travel).abs())) else 0,
     median(arrivals.map(vote => vote.whole_error(travel, widest, steps, river))) else 0,
   )
-  time_tolerance = max(max(least_tolerance(river), (blur else rise) / 3), min(5 * scatter, widest))
-  is_slow = blur is some(usual) and usual >= slow_rise
+  time_tolerance =
+    max(max(least_tolerance(river), (net_rise else rise) / 3), min(5 * scatter, widest))
+  is_slow = net_rise is some(usual) and usual >= slow_rise
   is_rise_known = not arrivals.is_empty()
   Timing {
     travel,

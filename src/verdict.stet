@@ -22,7 +22,9 @@ pub data Sighting {
   change: Int,
   threshold: Int,  // The largest change that could be just noise, or a notch or two.
   notch: Size,
-  drift: Int = 0,              // How far the river was likely to move by itself.
+  // How much of the change may not be the group's doing: the river's own drift, together with what
+  // spills in from the step before and the step after.
+  background: Int = 0,
   is_disturbed: Bool = false,  // Whether something else was passing the gauge too.
 } where threshold >= 2 * notch
 
@@ -62,7 +64,7 @@ pub fn judge(forecast: Forecast, seen: Sighting, flow_tolerance: Percent) -> Ver
 
   // A difference that nothing else explains is contradicted, if the river really moved or the entry
   // is of three notches or more.
-  spec unexplained = error - seen.drift.abs()
+  spec unexplained = error - seen.background.abs()
   spec is_far =
     unexplained > seen.threshold and not tolerates(forecast, unexplained, flow_tolerance)
   spec is_large = size >= 3 * seen.notch or seen.change.abs() > seen.threshold
@@ -81,8 +83,9 @@ pub fn judge(forecast: Forecast, seen: Sighting, flow_tolerance: Percent) -> Ver
     return if is_visible { :confirmed } else { :uncheckable(:too_small) }
   }
 
-  could_be_drift = min(seen.drift, 0) - allowed <= excess <= max(seen.drift, 0) + allowed
-  if seen.is_disturbed or could_be_drift { return :uncheckable(:unsteady) }
+  could_be_background =
+    min(seen.background, 0) - allowed <= excess <= max(seen.background, 0) + allowed
+  if seen.is_disturbed or could_be_background { return :uncheckable(:unsteady) }
   :contradicted(conflict(forecast.change, seen))
 }
 
@@ -112,7 +115,7 @@ pub fn are_hidden(
 }
 
 fn conflict(expected: Int, seen: Sighting) -> Conflict {
-  if seen.change.abs() <= seen.threshold + seen.drift.abs() { return :no_change }
+  if seen.change.abs() <= seen.threshold + seen.background.abs() { return :no_change }
   if seen.change.sign() == -expected.sign() { return :wrong_way }
   if seen.change.abs() < expected.abs() { :too_little } else { :too_much }
 }

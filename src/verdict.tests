@@ -1,6 +1,15 @@
-fn verdict(expected: Int, measured: Int, drift: Int = 0, is_disturbed: Bool = false) -> Verdict {
+fn verdict(
+  expected: Int,
+  measured: Int,
+  background: Int = 0,
+  is_disturbed: Bool = false,
+) -> Verdict {
   forecast = Forecast { change: expected, largest: expected.abs(), time: 0 }
-  judge(forecast, Sighting { change: measured, threshold: 5, notch: 0, drift, is_disturbed }, 20)
+  judge(
+    forecast,
+    Sighting { change: measured, threshold: 5, notch: 0, background, is_disturbed },
+    20,
+  )
 }
 
 test "a change within the tolerance is confirmed, and one beyond it is contradicted" {
@@ -23,6 +32,6 @@ test "a large step contradicts a small movement" {
 
 test "an unsteady river excuses a difference only if it could have caused it" {
   expect verdict(100, 300, is_disturbed: true) == :uncheckable(:unsteady)
-  expect verdict(100, 130, drift: 15) == :uncheckable(:unsteady)
-  expect verdict(100, 70, drift: 15) == :contradicted(:too_little)
+  expect verdict(100, 130, background: 15) == :uncheckable(:unsteady)
+  expect verdict(100, 70, background: 15) == :contradicted(:too_little)
 }
