@@ -9,11 +9,11 @@ import ./pairing {
   unchecked, watched,
 }
 import ./pardons { Pardons }
+import ./periods { Period }
 import ./placing { place_steps }
 import ./releases { Releases }
 import ./retiming { History, Retiming }
 import ./river { River }
-import ./series { Period }
 import ./steps {
   Step, are_in_order, are_picked_from, bridge, cut_at_lulls, find_pieces, find_steps,
   slice_is_picked,
@@ -122,16 +122,7 @@ fn due_in_outages(steps: [Step], movements: [Movement], travel: Travel) -> List<
 
   :known(timing) = travel else return []
 
-  steps.filter(step => step.outages.any(outage => is_any_due(movements, outage, timing)))
-}
-
-fn is_any_due(movements: [Movement], outage: Period, timing: Timing) -> Bool {
-  proved require are_by_time(movements)
-  claim result == any movement in movements { is_due_in(outage, movement, timing) }
-
-  earliest = outage.start - timing.travel - timing.time_tolerance
-  next = movements.get(movements.partition_point(it => it.entry.time < earliest)) else return false
-  next.entry.time + timing.travel <= outage.end + timing.time_tolerance
+  steps.filter(step => step.outages.any(outage => not timing.due_in(outage, movements).is_empty()))
 }
 
 // Every movement and release change, as many times as it's in a group.

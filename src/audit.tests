@@ -1,6 +1,6 @@
 import random
 import ./coarse { Coarse, Event, episode }
-import ./series { Period }
+import ./periods { Period }
 import ./units { hour, minute, unit }
 import ./valley { Move, Valley, an_hour_away, random_moves, random_turbine }
 import ./verdict { Verdict }

@@ -24,7 +24,7 @@ fn passing_at(time: Seconds, steps: [Step]) -> read Step? {
 fn outlasts(step: Step, group: Group, pause: Period, river: River, timing: Timing) -> Bool {
   net_rise = step.rise - group.length()
   net_rise > timing.rise + max(timing.time_tolerance, river.interval)
-    and pause.end - pause.start < resolution(river, net_rise)
+    and pause.length() < resolution(river, net_rise)
 }
 
 // Whether the river may not show where one's change ends and the other's begins.

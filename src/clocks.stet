@@ -5,6 +5,7 @@ import ./groups { Forecast, Group }
 import ./inputs { Entry }
 import ./movements { Movement }
 import ./pairing { Finding, spacing }
+import ./periods { instant }
 import ./releases { Releases, has_any_gap, is_any_unknown }
 import ./rivals { Bid, award }
 import ./river { River }

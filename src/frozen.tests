@@ -1,5 +1,5 @@
+import ./periods { Period }
 import ./samples { quarter_hourly, recorded }
-import ./series { Period }
 import ./units { hour, unit }
 
 const lively: List<Int> = [100, 103, 98, 101, 99, 104, 100, 97, 102, 99, 103, 98]

@@ -1,6 +1,6 @@
 // Gathers the movements that the river would show as one change.
 import ./movements { Movement, Unknown }
-import ./series { Period }
+import ./periods { Period }
 import ./statistics { mean_time }
 import ./units { Seconds }
 

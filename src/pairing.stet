@@ -3,8 +3,8 @@ part blends, fairness, stages
 
 import ./curve { between }
 import ./groups { Forecast, Group, are_apart }
+import ./periods { Period, Span }
 import ./river { River }
-import ./series { Period }
 import ./steps { Step, are_in_order, are_picked_from, half_passed, joins_picks, slice_is_picked }
 import ./travel { Timing, mean_passed }
 import ./units { Seconds }
@@ -43,20 +43,10 @@ pub fn spacing(river: River, timing: Timing) -> Seconds {
   max(resolution(river, timing.rise), 2 * timing.time_tolerance + 1)
 }
 
-// The positions of a run of steps.
-data Span { first: Int, end: Int }
-
 // Whether the step before the span wasn't late, and the one after it wasn't early.
-spec fn Span.is_placed(self, steps: [Step], due: Period) -> Bool {
-  (if 0 < @first <= steps.size { steps[@first - 1].time < due.end })
-    and if 0 <= @end < steps.size { steps[@end].time >= due.start }
-}
-
-fn arrived_within(steps: [Step], due: Period, margin: Seconds) -> Span {
-  Span {
-    first: steps.partition_point(step => step.time < due.start - margin),
-    end: steps.partition_point(step => step.time <= due.end + margin),
-  }
+spec fn is_placed(own: Span, steps: [Step], due: Period) -> Bool {
+  (if 0 < own.first <= steps.size { steps[own.first - 1].time < due.end })
+    and if 0 <= own.end < steps.size { steps[own.end].time >= due.start }
 }
 
 // Noise can break a slow change into pieces, so a step that's on time brings its close neighbors.
@@ -64,18 +54,18 @@ fn arrived_within(steps: [Step], due: Period, margin: Seconds) -> Span {
 // That reaches less than halfway to the next group, so no step is paired twice.
 fn own_steps(steps: [Step], due: Period, river: River, timing: Timing) -> Span {
   proved require are_in_order(steps)
-  claim if due.start <= due.end { result.is_placed(steps, due) }
+  claim if due.start <= due.end { is_placed(result, steps, due) }
 
-  on_time = arrived_within(steps, due, timing.time_tolerance)
+  on_time = due.widened(timing.time_tolerance).span_of(steps, step => step.time)
   if on_time.first == on_time.end and due.start == due.end { return on_time }
-  arrived_within(steps, due, (spacing(river, timing) - 1) / 2)
+  due.widened((spacing(river, timing) - 1) / 2).span_of(steps, step => step.time)
 }
 
 // A group that takes a step across an outage can't be checked, so an unlogged movement in that step
 // would go unseen. It's left out if it comes first or last, and the group can't account for it.
 fn without_strays(own: Span, steps: [Step], due: Period, is_stray: fn(Step) -> Bool) -> Span {
   claim own.first <= result.first and result.end <= own.end
-  claim if due.start <= due.end and own.is_placed(steps, due) { result.is_placed(steps, due) }
+  claim if due.start <= due.end and is_placed(own, steps, due) { is_placed(result, steps, due) }
 
   if own.first >= own.end { return own }
   (first, last) = (steps[own.first], steps[own.end - 1])
@@ -120,7 +110,7 @@ fn drift_over(river: River, period: Period) -> Int? {
 
   // Anything faster than half the noise is a step, and not a drift.
   rate = min(min(before.abs(), after.abs()), river.noise(period) / 2) * before.sign()
-  length = min(period.end - period.start, max_drift_windows * river.window())
+  length = min(period.length(), max_drift_windows * river.window())
   some(rate.mul_div(length, river.window(), :down) else panic("a drift fits"))
 }
 
@@ -196,7 +186,7 @@ fn spill(steps: [Step], position: Int, period: Period, river: River, is_earlier:
   at_edge = river.change(edge) else return 0
   if step.rise <= river.window() or 5 * at_edge.abs() > step.size.abs() { return 0 }
   pace = (river.change(window) else panic("the drift was measured there")) * step.size.sign()
-  windows = (period.end - period.start).ceil_div(river.window())
+  windows = period.length().ceil_div(river.window())
   Int((i128(pace) * windows).clamp(0, step.size.abs() / 8)) * step.size.sign()
 }
 
@@ -211,7 +201,7 @@ fn observe(
 ) -> Sighting? {
   proved require are_in_order(steps)
   require 0 <= own.first <= own.end <= steps.size
-  proved require own.is_placed(steps, due)
+  proved require is_placed(own, steps, due)
   claim if result is not none { watched(river, due, timing) }
 
   spec paired = steps[own.first..own.end]
@@ -261,7 +251,7 @@ fn is_disturbed(
   timing: Timing,
   expected: Int,
 ) -> Bool {
-  longest = due.end - due.start + timing.rise + spacing(river, timing) / 2
+  longest = due.length() + timing.rise + spacing(river, timing) / 2
   if steps[own.first..own.end].any(step => step.least_rise(river) > longest) { return true }
 
   // A neighbor that looks like this group's change is more likely that change, wrongly timed. But
@@ -343,7 +333,7 @@ pub fn check_group(
   if not finding.is_mistimed(own, steps, river, timing) { return finding }
 
   // It gives up its steps, which may then show a clock mistake.
-  next = steps.partition_point(step => step.time < due.start + (due.end - due.start) / 2)
+  next = steps.partition_point(step => step.time < due.start + due.length() / 2)
   weigh(
     group,
     river,
@@ -369,7 +359,7 @@ fn weigh(
 ) -> Finding {
   proved require are_in_order(steps), group.start() <= group.end()
   proved require group.level_effect == group.reservoir_part()
-  proved require own.is_placed(steps, group.delayed(timing.travel))
+  proved require is_placed(own, steps, group.delayed(timing.travel))
   claim result.group == group and result.steps == steps[own.first..own.end]
   claim result.is_blended == is_blended
   claim result.verdict is :uncheckable(_) or watched(river, group.delayed(timing.travel), timing)

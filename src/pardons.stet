@@ -5,10 +5,10 @@ import ./clocks { Mistake, mistaken_entries, sighting_of }
 import ./groups { Group }
 import ./movements { Dam }
 import ./pairing { Finding }
+import ./periods { Period }
 import ./releases { Releases, has_any_gap, is_any_unknown }
 import ./retiming { Retiming }
 import ./river { River }
-import ./series { Period }
 import ./travel { Timing }
 import ./units { Seconds }
 import ./verdict { Percent, Sighting, allowance, judge, tolerates }
@@ -77,12 +77,7 @@ fn Terms.was_watched(self, mistake: Mistake) -> Bool {
 
   moved = mistake.group.delayed(-mistake.shift)
   due = mistake.group.delayed(@timing.travel - mistake.shift)
-  on_time = Period {
-    start: due.start - @timing.time_tolerance,
-    end: due.end + @timing.time_tolerance,
-  }
-
-  @river.flow.covers(on_time)
+  @river.flow.covers(due.widened(@timing.time_tolerance))
     and mistake.steps.all(step => step.outages.is_empty())
     and not is_any_unknown(@dam.releases, moved.start, moved.end, @timing.time_tolerance)
     and not mistake.may_be_release

@@ -3,17 +3,10 @@
 import ./groups { are_by_time }
 import ./movements { Movement }
 import ./river { River }
-import ./series { Period }
 import ./steps { Step, are_in_order }
 import ./travel { Timing }
 import ./units { Seconds }
 import ./verdict { Percent }
-
-fn due_in(period: Period, movements: [Movement], timing: Timing) -> [Movement] {
-  (start, end) = (period.start - timing.time_tolerance, period.end + timing.time_tolerance)
-  first = movements.partition_point(it => it.entry.time + timing.travel < start)
-  movements[first..movements.partition_point(it => it.entry.time + timing.travel <= end)]
-}
 
 // When the nearest movement that could have made the step was due, between those two readings.
 fn likely_time(
@@ -24,10 +17,10 @@ fn likely_time(
   flow_tolerance: Percent,
 ) -> Seconds? {
   wait = try river.long_wait_at(step.time)
-  possible = due_in(step.extent, movements, timing).sum(movement => share_in(step, movement))
+  possible = timing.due_in(step.extent, movements).sum(movement => share_in(step, movement))
   allowed = max(river.threshold(step.extent), possible * flow_tolerance / 100)
   if step.size.abs() > possible + allowed { return none }
-  makers = due_in(wait, movements, timing).filter(movement => share_in(step, movement) > 0)
+  makers = timing.due_in(wait, movements).filter(movement => share_in(step, movement) > 0)
   dues = makers.map(movement => movement.entry.time + timing.travel)
   due = try dues.min_by(time => (time - step.time).abs())
   if (due - step.time).abs() <= timing.time_tolerance { return none }

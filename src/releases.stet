@@ -1,7 +1,7 @@
 // Turbines, bypasses and other outlets whose flow is metered.
 import ./inputs { Entry }
 import ./movements { Expected, Movement }
-import ./series { Period }
+import ./periods { Period }
 import ./units { Amount, Seconds }
 
 // The flow holds until the outlet's next row. It's none if it isn't known.

@@ -9,7 +9,6 @@ import ./pairing { Finding }
 import ./pardons { Pardon, Pardons }
 import ./releases { Releases, is_any_unknown }
 import ./river { River, slow_window }
-import ./series { Period }
 import ./steps { Step }
 import ./units { Seconds, show_change, show_duration, show_exact }
 import ./verdict { Verdict }
@@ -149,11 +148,7 @@ fn likely_cause(
   first_entry: Seconds?,
 ) -> Text {
   :known(timing) = audit.travel else return "unknown without a travel time"
-  around = Period {
-    start: step.extent.start - river.window(),
-    end: step.extent.end + river.window(),
-  }
-
+  around = step.extent.widened(river.window())
   if not river.flow.covers(around) { return "uncertain, as readings are missing beside it" }
   left = step.time - timing.travel
   if is_any_unknown(releases, left, left, timing.time_tolerance) {

@@ -1,7 +1,8 @@
 // The part of the gauge's flow that came from the dam, and how small a change can be seen in it.
 import ./curve { Curve, Point }
 import ./notches { Notches, two_notches }
-import ./series { Period, Series, keeps_outages, usual_interval }
+import ./periods { Period }
+import ./series { Series, keeps_outages, usual_interval }
 import ./statistics { lower_quartile, running_median, upper_quartile }
 import ./units { Seconds, hour, minute }
 import ./windows { reaches_ahead, reaches_back, waits_between }

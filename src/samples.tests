@@ -3,9 +3,10 @@ import ./curve { Curve, Point }
 import ./groups { Group }
 import ./inputs { Entry }
 import ./movements { Movement }
+import ./periods { Period }
 import ./releases { MeterRow, Outlet }
 import ./river { River, Sensitivity }
-import ./series { Period, Recording, Series, usual_interval }
+import ./series { Recording, Series, usual_interval }
 import ./steps { Step }
 import ./units { minute, unit }
 

@@ -1,8 +1,7 @@
 // An instrument's readings over time, and its outages.
 import ./curve { Curve, Point, are_ascending, keeps_order }
+import ./periods { Period }
 import ./units { Amount, Seconds, hour }
-
-pub data Period { start: Seconds, end: Seconds }
 
 // Wherever two readings are more than `max_gap` apart, the instrument was out between them.
 pub data Series { readings: Curve, max_gap: Seconds }

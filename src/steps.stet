@@ -2,8 +2,9 @@
 part bridging, lulls
 
 import ./curve { Curve, Point, are_ascending, between }
+import ./periods { Period }
 import ./river { River }
-import ./series { Period, Series }
+import ./series { Series }
 import ./statistics { median }
 import ./units { Seconds, hour }
 import ./windows { reaches_back }

@@ -10,18 +10,13 @@ fn Search.fits(self, step: Step, movement: Movement) -> Bool {
 }
 
 fn Search.steps_for(self, movement: Movement, steps: [Step]) -> List<Step> {
-  due = movement.entry.time + @timing.travel
-  first = arrived_before(steps, due - @timing.time_tolerance)
-  end = arrived_before(steps, due + @timing.time_tolerance + 1)
-  steps[first..end].filter(step => @fits(step, movement))
+  on_time = instant(movement.entry.time + @timing.travel).widened(@timing.time_tolerance)
+  on_time.select(steps, step => step.time).filter(step => @fits(step, movement))
 }
 
 // The movements are in order of time.
 fn Search.fits_any(self, step: Step, movements: [Movement]) -> Bool {
-  left = step.time - @timing.travel
-  first = movements.partition_point(it => it.entry.time < left - @timing.time_tolerance)
-  end = movements.partition_point(it => it.entry.time <= left + @timing.time_tolerance)
-  movements[first..end].any(movement => @fits(step, movement))
+  @timing.due_in(instant(step.time), movements).any(movement => @fits(step, movement))
 }
 
 // Those of the mistakes that move an entry from a step that fits it, and leave it with none that

@@ -1,8 +1,9 @@
 // Estimates how long a change takes to reach the gauge. Each logged change votes for its delay to
 // every step of a like size, and the true delay is the one that they share.
 import ./groups { Group }
+import ./movements { Movement }
+import ./periods { Period }
 import ./river { River }
-import ./series { Period }
 import ./statistics { mean_time, median }
 import ./steps { Step }
 import ./units { Seconds, hour, minute }
@@ -28,6 +29,12 @@ pub data Timing {
 
 // How long before and after it's due a change may be passing the gauge, if it's on time.
 pub fn Timing.margin(self) -> Seconds { @time_tolerance + @rise / 2 }
+
+// The movements that were due at the gauge in the period, give or take the time tolerance. They're
+// in order of time.
+pub fn Timing.due_in(self, period: Period, movements: [Movement]) -> [Movement] {
+  period.delayed(-@travel).widened(@time_tolerance).select(movements, it => it.entry.time)
+}
 
 pub table NoEstimate | reason: Str {
   too_few            | "too few movements match steps in the river at any one delay"
@@ -55,10 +62,9 @@ fn Vote.whole_error(
 ) -> Seconds {
   due = @group.delayed(travel)
   if due.start == due.end { return (@delay - travel).abs() }
-  first = steps.partition_point(step => step.time < due.start - margin)
-  end = steps.partition_point(step => step.time <= due.end + margin)
+  near = due.widened(margin).select(steps, step => step.time)
   logged = @step.time - @delay
-  (mean_passed(river, steps[first..end]) - logged - travel).abs()
+  (mean_passed(river, near) - logged - travel).abs()
 }
 
 // The mean time at which the change of one or more steps passed the gauge.
@@ -86,8 +92,7 @@ fn cast_ballot(group: Group, steps: [Step], river: River, longest: Seconds) -> B
   expected = forecast.change.abs()
   if expected <= river.threshold(search) { return none }
   var votes = List<Vote>()
-  for step in steps[steps.partition_point(each_step => each_step.time < search.start)..] {
-    if step.time > search.end { break }
+  for step in search.select(steps, it => it.time) {
     measured = step.size * forecast.change.sign()
     weight = full_vote * min(measured, expected) / max(measured, expected)
     if 4 * weight >= full_vote {

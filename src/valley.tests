@@ -5,10 +5,11 @@ import ./audit { Audit, Criteria, audit }
 import ./curve { Curve, Point }
 import ./inputs { Entry, read_tables }
 import ./movements { Dam }
+import ./periods { Period }
 import ./releases { MeterRow, Outlet, Releases }
 import ./river { River, Sensitivity, SideStream }
 import ./samples { series_from }
-import ./series { Period, Series }
+import ./series { Series }
 import ./travel { Hints }
 import ./units { Seconds, hour, minute, unit }
 
