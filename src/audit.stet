@@ -11,7 +11,7 @@ import ./pairing {
 import ./pardons { Pardons }
 import ./periods { Period }
 import ./placing { place_steps }
-import ./releases { Releases }
+import ./releases { Releases, has_any_gap, is_any_unknown }
 import ./retiming { History, Retiming }
 import ./river { River }
 import ./steps {
@@ -160,9 +160,10 @@ spec fn Audit.excuses_fairly(self) -> Bool {
     and every step in @unmatched { not is_excused(step, @grouped(), @travel) }
 }
 
-// Whether the group is less than `apart` from a time when an outlet's flow was unknown.
+// Whether the group is less than `apart` from a time when an outlet's flow was unknown. Times
+// are in whole seconds, so that's at most `apart - 1`.
 spec fn is_near_gap(group: Group, releases: Releases?, apart: Int) -> Bool {
-  releases is some(metered) and metered.have_gap(group.start() - apart, group.end() + apart)
+  has_any_gap(releases, group.start(), group.end(), apart - 1)
 }
 
 // Whether no such group is confirmed or contradicted, or even measured.
@@ -265,8 +266,7 @@ fn check_groups(
         or finding.is_fair(river, steps, timing, flow_tolerance)
     }
 
-    is_near_unknown =
-      releases is some(metered) and metered.are_unknown_near(group.delayed(0), apart)
+    is_near_unknown = is_any_unknown(releases, group.delayed(0), apart - 1)
     is_blended = is_in_blend(group, blends)
     findings.push(
       check_group(group, river, steps, timing, flow_tolerance, is_near_unknown, is_blended)

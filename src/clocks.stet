@@ -147,8 +147,7 @@ fn Search.matches(self, group: Group, free: [Step]) -> List<Mistake> {
       and misfit(whole.steps, forecast) <= misfit(steps, forecast)
     if not is_remnant and judge(forecast, seen, @flow_tolerance) is :confirmed {
       may_be_release = steps.any(step => {
-        left = step.time - @timing.travel
-        is_any_unknown(@releases, left, left, @timing.time_tolerance)
+        is_any_unknown(@releases, instant(step.time - @timing.travel), @timing.time_tolerance)
       })
 
       matches.push(Mistake { group, shift, slip, steps, may_be_release })

@@ -79,7 +79,7 @@ fn Terms.was_watched(self, mistake: Mistake) -> Bool {
   due = mistake.group.delayed(@timing.travel - mistake.shift)
   @river.flow.covers(due.widened(@timing.time_tolerance))
     and mistake.steps.all(step => step.outages.is_empty())
-    and not is_any_unknown(@dam.releases, moved.start, moved.end, @timing.time_tolerance)
+    and not is_any_unknown(@dam.releases, moved, @timing.time_tolerance)
     and not mistake.may_be_release
 }
 

@@ -37,21 +37,21 @@ fn Outlet.changes(self, least_step: Int) -> List<Movement> {
   changes
 }
 
-// Whether the flow was unknown at any time after `start` and before `end`. It's unknown before the
-// first row, and from a row with no flow until the next one, or for good.
+// Whether the flow was unknown at any time from `start` to `end`. It's unknown up to the first row,
+// and from a row with no flow up to the next one, or for good.
 spec fn Outlet.has_gap(self, start: Int, end: Int) -> Bool {
-  @rows.size == 0 or start < @rows[0].time or any i, row in @rows {
-    row.flow is none and row.time < end and (i == @rows.size - 1 or start < @rows[i + 1].time)
+  @rows.size == 0 or start <= @rows[0].time or any i, row in @rows {
+    row.flow is none and row.time <= end and (i == @rows.size - 1 or start <= @rows[i + 1].time)
   }
 }
 
-fn Outlet.is_unknown_between(self, start: Seconds, end: Seconds) -> Bool {
-  require start < end
-  claim result == @has_gap(start, end)
+fn Outlet.is_unknown_in(self, period: Period) -> Bool {
+  require period.start <= period.end
+  claim result == @has_gap(period.start, period.end)
 
-  begun = @rows.partition_point(row => row.time <= start)
-  if begun == 0 { return true }
-  @rows[begun - 1..@rows.partition_point(row => row.time < end)].any(row => row.flow is none)
+  // The row before those in the period gives the flow as it begins.
+  within = period.span_of(@rows, row => row.time)
+  within.first == 0 or @rows[within.first - 1..within.end].any(row => row.flow is none)
 }
 
 pub type Releases {
@@ -66,32 +66,16 @@ pub fn Releases.new(take outlets: List<Outlet>, least_step: Int) -> Releases {
   Releases { outlets, changes }
 }
 
-pub spec fn Releases.have_gap(self, start: Int, end: Int) -> Bool {
-  any outlet in @outlets { outlet.has_gap(start, end) }
-}
-
-// Whether any outlet's flow was unknown at a time that's less than `margin` from the period.
-pub fn Releases.are_unknown_near(self, period: Period, margin: Seconds) -> Bool {
-  require period.start <= period.end, margin > 0
-  claim result == @have_gap(period.start - margin, period.end + margin)
-
-  @outlets.any(outlet => outlet.is_unknown_between(period.start - margin, period.end + margin))
-}
-
-pub spec fn has_any_gap(releases: Releases?, start: Int, end: Int, time_tolerance: Int) -> Bool {
+// Whether any outlet's flow was unknown at any time from `start` to `end`, give or take the margin.
+pub spec fn has_any_gap(releases: Releases?, start: Int, end: Int, margin: Int) -> Bool {
   releases is some(metered)
-    and metered.have_gap(start - time_tolerance - 1, end + time_tolerance + 1)
+    and any outlet in metered.outlets { outlet.has_gap(start - margin, end + margin) }
 }
 
-// Whether an outlet's flow was unknown at any time from `start` to `end`, give or take
-// `time_tolerance`.
-pub fn is_any_unknown(
-  releases: Releases?,
-  start: Seconds,
-  end: Seconds,
-  time_tolerance: Seconds,
-) -> Bool {
-  claim result == has_any_gap(releases, start, end, time_tolerance)
+// Whether any outlet's flow was unknown at any time in the period, give or take the margin.
+pub fn is_any_unknown(releases: Releases?, period: Period, margin: Seconds) -> Bool {
+  claim result == has_any_gap(releases, period.start, period.end, margin)
 
-  releases is some(metered) and metered.are_unknown_near(Period { start, end }, time_tolerance + 1)
+  releases is some(metered)
+    and metered.outlets.any(outlet => outlet.is_unknown_in(period.widened(margin)))
 }

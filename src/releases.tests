@@ -74,5 +74,6 @@ test "a flow is unknown before the first row, and from a blank until the next nu
     }
   }
 
-  expect Releases(outlets, 0).are_unknown_near(period, asked.margin * minute) == is_unknown
+  // A second more would reach a row at the edge of the minutes that were looked at.
+  expect is_any_unknown(Releases(outlets, 0), period, asked.margin * minute - 1) == is_unknown
 }

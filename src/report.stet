@@ -7,6 +7,7 @@ import ./gates { Comparison, GateRecord, least_comparisons, usual_percent }
 import ./movements { Movement }
 import ./pairing { Finding }
 import ./pardons { Pardon, Pardons }
+import ./periods { instant }
 import ./releases { Releases, is_any_unknown }
 import ./river { River, slow_window }
 import ./steps { Step }
@@ -151,7 +152,7 @@ fn likely_cause(
   around = step.extent.widened(river.window())
   if not river.flow.covers(around) { return "uncertain, as readings are missing beside it" }
   left = step.time - timing.travel
-  if is_any_unknown(releases, left, left, timing.time_tolerance) {
+  if is_any_unknown(releases, instant(left), timing.time_tolerance) {
     return "uncertain, as an outlet's flow isn't known"
   }
 
