@@ -6,7 +6,7 @@ import ./inputs { Entry }
 import ./movements { Dam, Logbook, Movement, repeats_in }
 import ./pairing {
   Blend, Finding, check_group, find_blends, is_in_blend, pairs_once, rough_spacing, spacing,
-  unchecked, watched,
+  unchecked, watched, withhold_group,
 }
 import ./pardons { Pardons }
 import ./periods { Period }
@@ -266,11 +266,13 @@ fn check_groups(
         or finding.is_fair(river, steps, timing, flow_tolerance)
     }
 
-    is_near_unknown = is_any_unknown(releases, group.delayed(0), apart - 1)
-    is_blended = is_in_blend(group, blends)
-    findings.push(
-      check_group(group, river, steps, timing, flow_tolerance, is_near_unknown, is_blended)
-    )
+    finding = if is_any_unknown(releases, group.delayed(0), apart - 1) {
+      withhold_group(group, river, steps, timing, flow_tolerance)
+    } else {
+      check_group(group, river, steps, timing, flow_tolerance)
+    }
+
+    findings.push(if is_in_blend(group, blends) { finding.blended() } else { finding })
   }
 
   prove are_fair(findings, releases, apart, river, steps, travel, flow_tolerance) by {

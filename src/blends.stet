@@ -65,8 +65,7 @@ fn blend_of(
   whole = Group { movements: groups.flat_map(group => group.movements) }
   if whole.length() <= 0 { panic("groups are in order, and apart") }
   due = whole.delayed(timing.travel)
-  finding =
-    weigh(whole, river, steps, own_steps(steps, due, river, timing), timing, flow_tolerance, false)
+  finding = weigh(whole, river, steps, own_steps(steps, due, river, timing), timing, flow_tolerance)
 
   // An unlogged movement could hide in a step across an outage.
   if finding.steps.any(step => step.spans_outage()) { return none }
@@ -122,6 +121,16 @@ pub fn find_blends(
 pub fn is_in_blend(group: Group, blends: [Blend]) -> Bool {
   next = blends.get(blends.partition_point(blend => blend.logged.end < group.start()))
   next is some(blend) and blend.logged.start <= group.start()
+}
+
+// The river agrees with a blend's total, so no group in one is contradicted. A group that its own
+// change confirms stays confirmed.
+pub fn Finding.blended(take self) -> Finding {
+  if @verdict is :contradicted(_) {
+    Finding { ..self, verdict: :uncheckable(:unsteady), is_hidden: false, is_blended: true }
+  } else {
+    Finding { ..self, is_blended: true }
+  }
 }
 
 // Opposite movements cancel in the middle, and can leave a step at either edge that's too early or

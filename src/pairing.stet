@@ -292,59 +292,76 @@ pub proof fn pairs_once(findings: [Finding], steps: [Step], travel: Int, apart: 
   joins_picks(findings, finding => finding.steps, steps)
 }
 
-// `is_near_unknown` says that an outlet's flow is unknown too near the group for it to be judged.
+// The steps that arrived when the group was due, and that it can account for.
+fn paired_steps(
+  group: Group,
+  river: River,
+  steps: [Step],
+  timing: Timing,
+  flow_tolerance: Percent,
+) -> Span {
+  proved require are_in_order(steps)
+
+  due = group.delayed(timing.travel)
+  near = own_steps(steps, due, river, timing)
+  total = steps[near.first..near.end].sum(step => step.size)
+  without_strays(
+    near,
+    steps,
+    due,
+    step => not accounts_for(group, step, total, river, timing, flow_tolerance),
+  )
+}
+
 pub fn check_group(
   group: Group,
   river: River,
   steps: [Step],
   timing: Timing,
   flow_tolerance: Percent,
-  is_near_unknown: Bool = false,
-  is_blended: Bool = false,
 ) -> Finding {
   proved require are_in_order(steps), group.start() <= group.end()
   proved require group.level_effect == group.reservoir_part()
-  claim result.group == group and result.is_blended == is_blended
+  claim result.group == group and not result.is_blended
   claim result.verdict is :uncheckable(_) or watched(river, group.delayed(timing.travel), timing)
   claim are_picked_from(result.steps, steps)
   claim if spacing(river, timing) returns apart { result.keeps_near(timing.travel, apart) }
   claim result.is_punctual(river, timing)
-  claim if is_near_unknown {
-    result.is_withheld()
-  } else {
-    result.is_fair(river, steps, timing, flow_tolerance)
-  }
+  claim result.is_fair(river, steps, timing, flow_tolerance)
 
-  due = group.delayed(timing.travel)
-  near = own_steps(steps, due, river, timing)
-  total = steps[near.first..near.end].sum(step => step.size)
-  own = without_strays(
-    near,
-    steps,
-    due,
-    step => not accounts_for(group, step, total, river, timing, flow_tolerance),
-  )
-  finding = weigh(group, river, steps, own, timing, flow_tolerance, is_blended)
-  if is_near_unknown {
-    obstacle: Obstacle = if finding.measured is none { :outage } else { :unknown_outlet }
-    return Finding { group, verdict: unchecked(group, obstacle), steps: finding.steps, is_blended }
-  }
-
+  own = paired_steps(group, river, steps, timing, flow_tolerance)
+  finding = weigh(group, river, steps, own, timing, flow_tolerance)
   if not finding.is_mistimed(own, steps, river, timing) { return finding }
 
   // It gives up its steps, which may then show a clock mistake.
+  due = group.delayed(timing.travel)
   next = steps.partition_point(step => step.time < due.start + due.length() / 2)
-  weigh(
-    group,
-    river,
-    steps,
-    Span { first: next, end: next },
-    timing,
-    flow_tolerance,
-    is_blended,
-    is_mistimed: true,
-  )
+  weigh(group, river, steps, Span { first: next, end: next }, timing, flow_tolerance, :off_time)
 }
+
+// This is for a group that's too near a time when an outlet's flow is unknown. It still takes its
+// steps, but isn't judged.
+pub fn withhold_group(
+  group: Group,
+  river: River,
+  steps: [Step],
+  timing: Timing,
+  flow_tolerance: Percent,
+) -> Finding {
+  proved require are_in_order(steps), group.start() <= group.end()
+  proved require group.level_effect == group.reservoir_part()
+  claim result.group == group and result.is_withheld()
+  claim are_picked_from(result.steps, steps)
+  claim if spacing(river, timing) returns apart { result.keeps_near(timing.travel, apart) }
+
+  own = paired_steps(group, river, steps, timing, flow_tolerance)
+  finding = weigh(group, river, steps, own, timing, flow_tolerance)
+  obstacle: Obstacle = if finding.measured is none { :outage } else { :unknown_outlet }
+  Finding { group, verdict: unchecked(group, obstacle), steps: finding.steps }
+}
+
+// Whether a group's change is looked for when it was due, or has been found at another time.
+type Arrival = when_due | off_time
 
 // Judges the group, with these steps as its own.
 fn weigh(
@@ -354,14 +371,13 @@ fn weigh(
   own: Span,
   timing: Timing,
   flow_tolerance: Percent,
-  is_blended: Bool,
-  is_mistimed: Bool = false,
+  arrival: Arrival = :when_due,
 ) -> Finding {
   proved require are_in_order(steps), group.start() <= group.end()
   proved require group.level_effect == group.reservoir_part()
   proved require is_placed(own, steps, group.delayed(timing.travel))
   claim result.group == group and result.steps == steps[own.first..own.end]
-  claim result.is_blended == is_blended
+  claim not result.is_blended
   claim result.verdict is :uncheckable(_) or watched(river, group.delayed(timing.travel), timing)
   claim are_picked_from(result.steps, steps)
   claim result.is_fair(river, steps, timing, flow_tolerance)
@@ -370,12 +386,9 @@ fn weigh(
   forecast = group.forecast()
   sighting = observe(river, steps, own, due, timing, forecast?.change else 0, group.level_effect)
   verdict = if forecast is some(expected) and sighting is some(seen) {
-    if is_blended {
-      judge(expected, Sighting { ..seen, is_disturbed: true }, flow_tolerance)
-    } else if is_mistimed {
-      judge_mistimed(expected, seen, flow_tolerance)
-    } else {
-      judge(expected, seen, flow_tolerance)
+    match arrival {
+      :when_due => judge(expected, seen, flow_tolerance)
+      :off_time => judge_mistimed(expected, seen, flow_tolerance)
     }
   } else {
     unchecked(group, :outage)
@@ -394,7 +407,6 @@ fn weigh(
     measured: sighting?.change,
     steps: steps[own.first..own.end],
     is_hidden,
-    is_blended,
   }
 
   prove finding.is_truly_measured(river, steps, timing)
