@@ -5,8 +5,7 @@ import ./groups { Group, are_by_time, are_cut_at_pauses, group_movements }
 import ./inputs { Entry }
 import ./movements { Dam, Logbook, Movement, repeats_in }
 import ./pairing {
-  Blend, Finding, check_group, find_blends, is_in_blend, pairs_once, rough_spacing, spacing,
-  unchecked, watched, withhold_group,
+  Blend, Evidence, Finding, is_in_blend, pairs_once, rough_spacing, spacing, unchecked, watched,
 }
 import ./pardons { Pardons }
 import ./periods { Period }
@@ -259,6 +258,7 @@ fn check_groups(
   :known(timing) = travel
     else return groups.map(group => Finding { group, verdict: unchecked(group, :no_travel_time) })
 
+  evidence = Evidence(river, steps, timing, flow_tolerance)
   var findings = List<Finding>()
   for group in groups {
     invariant every finding in findings {
@@ -267,9 +267,9 @@ fn check_groups(
     }
 
     finding = if is_any_unknown(releases, group.delayed(0), apart - 1) {
-      withhold_group(group, river, steps, timing, flow_tolerance)
+      evidence.withhold_group(group)
     } else {
-      check_group(group, river, steps, timing, flow_tolerance)
+      evidence.check_group(group)
     }
 
     findings.push(if is_in_blend(group, blends) { finding.blended() } else { finding })
@@ -329,7 +329,7 @@ fn audit_logbook(
   groups = group_movements(movements, level_effects, apart)
   steps = told_apart(uncut, movements, groups, apart, river, travel, criteria.flow_tolerance)
   blends = if travel is :known(timing) {
-    find_blends(groups, river, steps, timing, criteria.flow_tolerance)
+    Evidence(river, steps, timing, criteria.flow_tolerance).find_blends(groups)
   } else {
     []
   }
@@ -355,7 +355,8 @@ fn audit_logbook(
   unexcused = without(unpaired, in_outages)
   var blended = blends.flat_map(blend => blend.steps)
   if travel is :known(timing) {
-    blended.append(findings.flat_map(finding => finding.remnants(river, steps, timing)))
+    evidence = Evidence(river, steps, timing, criteria.flow_tolerance)
+    blended.append(findings.flat_map(finding => evidence.remnants(finding)))
   }
 
   in_blends = those_among(unexcused, blended)

@@ -43,6 +43,30 @@ pub fn spacing(river: River, timing: Timing) -> Seconds {
   max(resolution(river, timing.rise), 2 * timing.time_tolerance + 1)
 }
 
+// What every group is judged against.
+pub type Evidence {
+  pub readonly river: read River,
+  pub readonly steps: [Step],
+  pub readonly timing: Timing,
+  pub readonly spacing: Seconds,
+  pub readonly flow_tolerance: Percent,
+}
+  claim are_in_order(@steps) and @spacing > 2 * @timing.time_tolerance
+
+pub fn Evidence.new(
+  river: River,
+  steps: [Step],
+  timing: Timing,
+  flow_tolerance: Percent,
+) -> Evidence {
+  proved require are_in_order(steps)
+
+  Evidence { river, steps, timing, spacing: spacing(river, timing), flow_tolerance }
+}
+
+// When the group's movements should have reached the gauge.
+pub fn Evidence.due(self, group: Group) -> Period { group.delayed(@timing.travel) }
+
 // Whether the step before the span wasn't late, and the one after it wasn't early.
 spec fn is_placed(own: Span, steps: [Step], due: Period) -> Bool {
   (if 0 < own.first <= steps.size { steps[own.first - 1].time < due.end })
@@ -52,13 +76,12 @@ spec fn is_placed(own: Span, steps: [Step], due: Period) -> Bool {
 // Noise can break a slow change into pieces, so a step that's on time brings its close neighbors.
 // So does a group that's spread over time, whose movements may cancel except at its two edges.
 // That reaches less than halfway to the next group, so no step is paired twice.
-fn own_steps(steps: [Step], due: Period, river: River, timing: Timing) -> Span {
-  proved require are_in_order(steps)
-  claim if due.start <= due.end { is_placed(result, steps, due) }
+fn Evidence.steps_near(self, due: Period) -> Span {
+  claim if due.start <= due.end { is_placed(result, @steps, due) }
 
-  on_time = due.widened(timing.time_tolerance).span_of(steps, step => step.time)
+  on_time = due.widened(@timing.time_tolerance).span_of(@steps, step => step.time)
   if on_time.first == on_time.end and due.start == due.end { return on_time }
-  due.widened((spacing(river, timing) - 1) / 2).span_of(steps, step => step.time)
+  due.widened((@spacing - 1) / 2).span_of(@steps, step => step.time)
 }
 
 // A group that takes a step across an outage can't be checked, so an unlogged movement in that step
@@ -76,25 +99,26 @@ fn without_strays(own: Span, steps: [Step], due: Period, is_stray: fn(Step) -> B
 }
 
 // Whether the step could be the group's doing, if those near the group come to `total`.
-fn accounts_for(
-  group: Group,
-  step: Step,
-  total: Int,
-  river: River,
-  timing: Timing,
-  flow_tolerance: Percent,
-) -> Bool {
+fn Evidence.accounts_for(self, group: Group, step: Step, total: Int) -> Bool {
   if group.goes_one_way() and group.forecast() is some(forecast) {
     way = forecast.change.sign()
-    threshold = river.threshold(step.extent)
+    threshold = @river.threshold(step.extent)
 
     // The river may have drifted a little in the outage, too.
     excess = (total - group.level_effect - forecast.change) * way - threshold
-    return step.size.sign() == way and excess <= allowance(forecast, threshold, flow_tolerance)
+    return step.size.sign() == way and excess <= allowance(forecast, threshold, @flow_tolerance)
   }
 
-  due = group.delayed(timing.travel)
-  due.start - timing.time_tolerance <= step.time <= due.end + timing.time_tolerance
+  on_time = @due(group).widened(@timing.time_tolerance)
+  on_time.start <= step.time <= on_time.end
+}
+
+// The steps that arrived when the group was due, and that it can account for.
+fn Evidence.paired_steps(self, group: Group) -> Span {
+  due = @due(group)
+  near = @steps_near(due)
+  total = @steps[near.first..near.end].sum(step => step.size)
+  without_strays(near, @steps, due, step => not @accounts_for(group, step, total))
 }
 
 // No trend lasts for ever, and a busy log can make a group that goes on for months.
@@ -190,79 +214,63 @@ fn spill(steps: [Step], position: Int, period: Period, river: River, is_earlier:
   Int((i128(pace) * windows).clamp(0, step.size.abs() / 8)) * step.size.sign()
 }
 
-fn observe(
-  river: River,
-  steps: [Step],
-  own: Span,
-  due: Period,
-  timing: Timing,
-  expected: Int,
-  level_effect: Int,
-) -> Sighting? {
-  proved require are_in_order(steps)
-  require 0 <= own.first <= own.end <= steps.size
-  proved require is_placed(own, steps, due)
-  claim if result is not none { watched(river, due, timing) }
+fn Evidence.observe(self, own: Span, due: Period, expected: Int, level_effect: Int) -> Sighting? {
+  require 0 <= own.first <= own.end <= @steps.size
+  proved require is_placed(own, @steps, due)
+  claim if result is not none { watched(@river, due, @timing) }
 
-  spec paired = steps[own.first..own.end]
-  spec period = viewing_period(river, paired, due, timing)
+  spec paired = @steps[own.first..own.end]
+  spec period = viewing_period(@river, paired, due, @timing)
   claim if result is some(seen) {
-    seen.threshold == river.threshold(period) and seen.notch == river.notch(period)
+    seen.threshold == @river.threshold(period) and seen.notch == @river.notch(period)
   }
 
   claim if result is some(seen) {
-    is_own_change(seen.change, river, period, paired, steps, due, level_effect)
+    is_own_change(seen.change, @river, period, paired, @steps, due, level_effect)
   }
 
-  claim if due.start <= due.end and is_calm(river, period, paired, steps) {
+  claim if due.start <= due.end and is_calm(@river, period, paired, @steps) {
     result is some(seen)
-      and seen.change == change_by_gates(river, period, due, level_effect)
-      and (if is_clear(river, period, paired, steps) { seen.background == 0 })
-      and if are_brisk(paired, timing) { not seen.is_disturbed }
+      and seen.change == change_by_gates(@river, period, due, level_effect)
+      and (if is_clear(@river, period, paired, @steps) { seen.background == 0 })
+      and if are_brisk(paired, @timing) { not seen.is_disturbed }
   }
 
-  whole = viewing_period(river, steps[own.first..own.end], due, timing)
-  drift = try drift_over(river, whole)
-  part = without_neighbors(whole, steps, own)
+  whole = viewing_period(@river, @steps[own.first..own.end], due, @timing)
+  drift = try drift_over(@river, whole)
+  part = without_neighbors(whole, @steps, own)
 
   // The steps are in order, so leaving out the two neighbors leaves out all the others.
-  prove has_only(part, paired, steps)
-  prove every i in 0..steps.size {
-    if paired.has(steps[i]) { own.first <= i < own.end }
+  prove has_only(part, paired, @steps)
+  prove every i in 0..@steps.size {
+    if paired.has(@steps[i]) { own.first <= i < own.end }
   }
 
   // The reservoir's part is known only for the whole of the group's time.
   by_level = if part.start <= due.start and due.end <= part.end { level_effect } else { 0 }
   Sighting {
-    change: if part.start < part.end { (try river.change(part)) - by_level } else { 0 },
-    threshold: river.threshold(whole),
-    notch: river.notch(whole),
-    background: drift + spill_into(whole, river, steps, own),
-    is_disturbed: is_disturbed(river, steps, own, due, timing, expected),
+    change: if part.start < part.end { (try @river.change(part)) - by_level } else { 0 },
+    threshold: @river.threshold(whole),
+    notch: @river.notch(whole),
+    background: drift + spill_into(whole, @river, @steps, own),
+    is_disturbed: @is_disturbed(own, due, expected),
   }
 }
 
 // Whether the group's change could be hidden in some other one, such as a flood.
-fn is_disturbed(
-  river: River,
-  steps: [Step],
-  own: Span,
-  due: Period,
-  timing: Timing,
-  expected: Int,
-) -> Bool {
-  longest = due.length() + timing.rise + spacing(river, timing) / 2
-  if steps[own.first..own.end].any(step => step.least_rise(river) > longest) { return true }
+fn Evidence.is_disturbed(self, own: Span, due: Period, expected: Int) -> Bool {
+  longest = due.length() + @timing.rise + @spacing / 2
+  if @steps[own.first..own.end].any(step => step.least_rise(@river) > longest) { return true }
 
   // A neighbor that looks like this group's change is more likely that change, wrongly timed. But
   // the time of one that reaches across an outage is only a guess.
+  on_time = due.widened(@timing.time_tolerance)
   [own.first - 1, own.end].any(position => {
-    step = steps.get(position) else return false
-    was_passing = step.extent.start < due.end + timing.time_tolerance
-      and step.extent.end > due.start - timing.time_tolerance
+    step = @steps.get(position) else return false
+    was_passing = step.extent.start < on_time.end and step.extent.end > on_time.start
     was_passing
       and (step.spans_outage()
-        or step.least_rise(river) > longest
+        or step.least_rise(@river) > longest
         or 2 * (step.size - expected).abs() > expected.abs())
   })
 }
@@ -292,70 +300,32 @@ pub proof fn pairs_once(findings: [Finding], steps: [Step], travel: Int, apart: 
   joins_picks(findings, finding => finding.steps, steps)
 }
 
-// The steps that arrived when the group was due, and that it can account for.
-fn paired_steps(
-  group: Group,
-  river: River,
-  steps: [Step],
-  timing: Timing,
-  flow_tolerance: Percent,
-) -> Span {
-  proved require are_in_order(steps)
-
-  due = group.delayed(timing.travel)
-  near = own_steps(steps, due, river, timing)
-  total = steps[near.first..near.end].sum(step => step.size)
-  without_strays(
-    near,
-    steps,
-    due,
-    step => not accounts_for(group, step, total, river, timing, flow_tolerance),
-  )
-}
-
-pub fn check_group(
-  group: Group,
-  river: River,
-  steps: [Step],
-  timing: Timing,
-  flow_tolerance: Percent,
-) -> Finding {
-  proved require are_in_order(steps), group.start() <= group.end()
-  proved require group.level_effect == group.reservoir_part()
+pub fn Evidence.check_group(self, group: Group) -> Finding {
+  proved require group.start() <= group.end(), group.level_effect == group.reservoir_part()
   claim result.group == group and not result.is_blended
-  claim result.verdict is :uncheckable(_) or watched(river, group.delayed(timing.travel), timing)
-  claim are_picked_from(result.steps, steps)
-  claim if spacing(river, timing) returns apart { result.keeps_near(timing.travel, apart) }
-  claim result.is_punctual(river, timing)
-  claim result.is_fair(river, steps, timing, flow_tolerance)
+  claim result.verdict is :uncheckable(_) or watched(@river, group.delayed(@timing.travel), @timing)
+  claim are_picked_from(result.steps, @steps) and result.keeps_near(@timing.travel, @spacing)
+  claim result.is_punctual(@river, @timing)
+  claim result.is_fair(@river, @steps, @timing, @flow_tolerance)
 
-  own = paired_steps(group, river, steps, timing, flow_tolerance)
-  finding = weigh(group, river, steps, own, timing, flow_tolerance)
-  if not finding.is_mistimed(own, steps, river, timing) { return finding }
+  own = @paired_steps(group)
+  finding = @weigh(group, own, :when_due)
+  if not @is_mistimed(finding, own) { return finding }
 
   // It gives up its steps, which may then show a clock mistake.
-  due = group.delayed(timing.travel)
-  next = steps.partition_point(step => step.time < due.start + due.length() / 2)
-  weigh(group, river, steps, Span { first: next, end: next }, timing, flow_tolerance, :off_time)
+  due = @due(group)
+  next = @steps.partition_point(step => step.time < due.start + due.length() / 2)
+  @weigh(group, Span { first: next, end: next }, :off_time)
 }
 
 // This is for a group that's too near a time when an outlet's flow is unknown. It still takes its
 // steps, but isn't judged.
-pub fn withhold_group(
-  group: Group,
-  river: River,
-  steps: [Step],
-  timing: Timing,
-  flow_tolerance: Percent,
-) -> Finding {
-  proved require are_in_order(steps), group.start() <= group.end()
-  proved require group.level_effect == group.reservoir_part()
+pub fn Evidence.withhold_group(self, group: Group) -> Finding {
+  proved require group.start() <= group.end(), group.level_effect == group.reservoir_part()
   claim result.group == group and result.is_withheld()
-  claim are_picked_from(result.steps, steps)
-  claim if spacing(river, timing) returns apart { result.keeps_near(timing.travel, apart) }
+  claim are_picked_from(result.steps, @steps) and result.keeps_near(@timing.travel, @spacing)
 
-  own = paired_steps(group, river, steps, timing, flow_tolerance)
-  finding = weigh(group, river, steps, own, timing, flow_tolerance)
+  finding = @weigh(group, @paired_steps(group), :when_due)
   obstacle: Obstacle = if finding.measured is none { :outage } else { :unknown_outlet }
   Finding { group, verdict: unchecked(group, obstacle), steps: finding.steps }
 }
@@ -364,31 +334,21 @@ pub fn withhold_group(
 type Arrival = when_due | off_time
 
 // Judges the group, with these steps as its own.
-fn weigh(
-  group: Group,
-  river: River,
-  steps: [Step],
-  own: Span,
-  timing: Timing,
-  flow_tolerance: Percent,
-  arrival: Arrival = :when_due,
-) -> Finding {
-  proved require are_in_order(steps), group.start() <= group.end()
-  proved require group.level_effect == group.reservoir_part()
-  proved require is_placed(own, steps, group.delayed(timing.travel))
-  claim result.group == group and result.steps == steps[own.first..own.end]
+fn Evidence.weigh(self, group: Group, own: Span, arrival: Arrival) -> Finding {
+  proved require group.start() <= group.end(), group.level_effect == group.reservoir_part()
+  proved require is_placed(own, @steps, group.delayed(@timing.travel))
+  claim result.group == group and result.steps == @steps[own.first..own.end]
   claim not result.is_blended
-  claim result.verdict is :uncheckable(_) or watched(river, group.delayed(timing.travel), timing)
-  claim are_picked_from(result.steps, steps)
-  claim result.is_fair(river, steps, timing, flow_tolerance)
+  claim result.verdict is :uncheckable(_) or watched(@river, group.delayed(@timing.travel), @timing)
+  claim are_picked_from(result.steps, @steps)
+  claim result.is_fair(@river, @steps, @timing, @flow_tolerance)
 
-  due = group.delayed(timing.travel)
   forecast = group.forecast()
-  sighting = observe(river, steps, own, due, timing, forecast?.change else 0, group.level_effect)
+  sighting = @observe(own, @due(group), forecast?.change else 0, group.level_effect)
   verdict = if forecast is some(expected) and sighting is some(seen) {
     match arrival {
-      :when_due => judge(expected, seen, flow_tolerance)
-      :off_time => judge_mistimed(expected, seen, flow_tolerance)
+      :when_due => judge(expected, seen, @flow_tolerance)
+      :off_time => judge_mistimed(expected, seen, @flow_tolerance)
     }
   } else {
     unchecked(group, :outage)
@@ -398,23 +358,17 @@ fn weigh(
     and verdict is not :uncheckable(_)
     and forecast is some(expected)
     and sighting is some(seen)
-    and are_hidden(expected, group.released(), seen, flow_tolerance)
-  proof if own.first <= own.end { slice_is_picked(steps, own.first, own.end) }
+    and are_hidden(expected, group.released(), seen, @flow_tolerance)
+  proof if own.first <= own.end { slice_is_picked(@steps, own.first, own.end) }
 
-  finding = Finding {
-    group,
-    verdict,
-    measured: sighting?.change,
-    steps: steps[own.first..own.end],
-    is_hidden,
-  }
-
-  prove finding.is_truly_measured(river, steps, timing)
-  prove finding.confirms_fairly(river, timing, flow_tolerance)
-  prove finding.contradicts_fairly(river, steps, timing, flow_tolerance)
-  prove finding.ignores_two_notches(river, timing)
-  prove finding.hides_fairly(river, timing, flow_tolerance)
-  prove finding.rests_on_no_release(river, timing, flow_tolerance)
+  steps = @steps[own.first..own.end]
+  finding = Finding { group, verdict, measured: sighting?.change, steps, is_hidden }
+  prove finding.is_truly_measured(@river, @steps, @timing)
+  prove finding.confirms_fairly(@river, @timing, @flow_tolerance)
+  prove finding.contradicts_fairly(@river, @steps, @timing, @flow_tolerance)
+  prove finding.ignores_two_notches(@river, @timing)
+  prove finding.hides_fairly(@river, @timing, @flow_tolerance)
+  prove finding.rests_on_no_release(@river, @timing, @flow_tolerance)
 
   finding
 }

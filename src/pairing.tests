@@ -6,9 +6,14 @@ import ./units { hour, minute, unit }
 // A movement at minute 120 is due at minute 180, which is the river's thirteenth reading.
 fn check(moves: [(Int, Int)], spells: [(Int, Int)]) -> Finding { check_on(river_of(spells), moves) }
 
+fn check_timed(group: Group, river: River, timing: Timing) -> Finding {
+  steps = find_steps(river)
+  Evidence(river, steps, timing, 20).check_group(group)
+}
+
 fn check_on(river: River, moves: [(Int, Int)], rise: Seconds = 15 * minute) -> Finding {
   timing = Timing { travel: hour, time_tolerance: 20 * minute, rise }
-  check_group(group_of(moves), river, find_steps(river), timing, 20)
+  check_timed(group_of(moves), river, timing)
 }
 
 test "a step that's on time is paired, and confirms its movement" {
@@ -55,7 +60,7 @@ test "a change's slow tail is measured too, for up to one rise after its step" {
   ]
   river = river_of(spells)
   timing = Timing { travel: hour, time_tolerance: 20 * minute, rise: 2 * hour }
-  finding = check_group(group_of([(120, 100)]), river, find_steps(river), timing, 20)
+  finding = check_timed(group_of([(120, 100)]), river, timing)
   expect finding.measured == 98 * unit
 }
 
@@ -72,7 +77,7 @@ test "the reservoir's part doesn't confirm a group that a flood left unmeasured"
   river = river_of(spells + [(410, 400)])
   group = Group { ..group_of([(120, 10), (130, 10)]), level_effect: -20 * unit }
   timing = Timing { travel: hour, time_tolerance: 20 * minute, rise: 15 * minute }
-  expect check_group(group, river, find_steps(river), timing, 20).verdict == :uncheckable(:unsteady)
+  expect check_timed(group, river, timing).verdict == :uncheckable(:unsteady)
 }
 
 test "a drifting river excuses a difference only in its own direction, and up to its own size" {
@@ -126,7 +131,7 @@ fn beside_release(logged: Int, released: Int, measured: Int) -> Verdict {
   river = river_of([(100, 12), (100 + measured, 12)])
   group = Group { movements: [movement(120, logged), release(120, released)] }
   timing = Timing { travel: hour, time_tolerance: 20 * minute, rise: 15 * minute }
-  check_group(group, river, find_steps(river), timing, 20).entry_verdict()
+  check_timed(group, river, timing).entry_verdict()
 }
 
 test "a release hides an entry that's within the group's allowance, whatever the river did" {

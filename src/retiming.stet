@@ -3,7 +3,7 @@
 import ./clocks { Mistake, mistaken_entries }
 import ./groups { Group, group_movements }
 import ./movements { Dam, Movement }
-import ./pairing { Finding, check_group, rough_spacing, spacing, viewing_period }
+import ./pairing { Evidence, Finding, rough_spacing, spacing, viewing_period }
 import ./river { River }
 import ./steps { Step, are_in_order }
 import ./travel { Hints, Timing, estimate_timing }
@@ -89,7 +89,7 @@ pub fn History.retime(
 
   group = @group_for(mistake, dam)
   if group.length() < 0 { panic("a group is in order of time") }
-  finding = check_group(group, river, steps, @timing, flow_tolerance)
+  finding = Evidence(river, steps, @timing, flow_tolerance).check_group(group)
   neighbors = @neighbors(finding, river)
   if finding.verdict is :uncheckable(_)
       or finding.steps != mistake.steps

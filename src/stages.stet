@@ -8,31 +8,33 @@ fn add_up_to(steps: [Step], change: Int) -> Bool {
 }
 
 // Whether half of the steps' change passed too early or too late to be the group's, as it's logged.
-fn are_off_time(shown: [Step], group: Group, river: River, timing: Timing) -> Bool {
+fn Evidence.are_off_time(self, shown: [Step], group: Group) -> Bool {
   middle = group.middle_third() else return false
-  half = half_passed(river, shown) else return false
-  margin = timing.time_tolerance + river.wait_allowed_at(half) / 2
-  not (middle.start - margin <= half - timing.travel <= middle.end + margin)
+  half = half_passed(@river, shown) else return false
+  margin = @timing.time_tolerance + @river.wait_allowed_at(half) / 2
+  not (middle.start - margin <= half - @timing.travel <= middle.end + margin)
 }
 
 // Whether the group's change shows as steps at another time. `own` has those that it was paired
 // with.
-fn Finding.is_mistimed(self, own: Span, steps: [Step], river: River, timing: Timing) -> Bool {
-  (some(forecast), some(measured)) = (@group.forecast(), @measured) else return false
-  if @steps.is_empty() { return false }
-  if @verdict is :confirmed {
-    return add_up_to(@steps, measured) and are_off_time(@steps, @group, river, timing)
+fn Evidence.is_mistimed(self, finding: Finding, own: Span) -> Bool {
+  group = finding.group
+  paired = finding.steps
+  (some(forecast), some(measured)) = (group.forecast(), finding.measured) else return false
+  if paired.is_empty() { return false }
+  if finding.verdict is :confirmed {
+    return add_up_to(paired, measured) and @are_off_time(paired, group)
   }
 
   // Its first stages or its last ones may have been too far out to be paired with it.
-  length = @group.length() + spacing(river, timing) / 2
-  first = steps.partition_point(step => step.time < steps[own.end - 1].time - length)
-  end = steps.partition_point(step => step.time <= steps[own.first].time + length)
-  [steps[first..own.end], steps[own.first..end]].any(run => {
-    run.size > @steps.size
+  length = group.length() + @spacing / 2
+  first = @steps.partition_point(step => step.time < @steps[own.end - 1].time - length)
+  end = @steps.partition_point(step => step.time <= @steps[own.first].time + length)
+  [@steps[first..own.end], @steps[own.first..end]].any(run => {
+    run.size > paired.size
       and not run.any(step => step.spans_outage())
       and add_up_to(run, forecast.change)
-      and are_off_time(run, @group, river, timing)
+      and @are_off_time(run, group)
   })
 }
 
