@@ -36,14 +36,15 @@ pub data Audit {
   found: List<Step>,  // Every step in the river, once those that ran together are cut apart.
   findings: List<Finding>,
   repeats: List<Entry>,
-  in_outages: List<Step>,  // These belong to movements that were due in an outage.
-  in_blends: List<Step>,   // These belong to movements that the river ran together.
-  mistakes: List<Mistake>,
-  retimings: List<Retiming>,  // There's one for each mistake.
+  in_outages: List<Step>,     // These belong to movements that were due in an outage.
+  in_blends: List<Step>,      // These belong to movements that the river ran together.
+  retimings: List<Retiming>,  // Each clock mistake, with what was measured at the river's time.
   unmatched: List<Step>,
   gates: List<GateRecord>,
   follows_rows: Bool = false,  // Whether the order of the rows was believed over their times.
 }
+
+pub fn Audit.mistakes(self) -> List<Mistake> { @retimings.map(it => it.mistake) }
 
 // This goes by the pieces that the gauge saw, since a step across an outage has only a guessed
 // time.
@@ -149,7 +150,7 @@ spec fn Audit.steps(self) -> [Step] {
   @findings.flat_map(finding => finding.steps)
     + @in_outages
     + @in_blends
-    + @mistakes.flat_map(mistake => mistake.steps)
+    + @retimings.flat_map(it => it.mistake.steps)
     + @unmatched
 }
 
@@ -207,18 +208,16 @@ spec fn are_punctual(findings: [Finding], river: River, travel: Travel) -> Bool 
 
 // Whether a gate is blamed only for three or more changes, with no group counted twice.
 spec fn Audit.blames_fairly(self, river: River, gate_tolerance: Percent) -> Bool {
-  :known(timing) = @travel else return @gates.size == 0 and @mistakes.size == 0
-  explain_once(@mistakes, @findings)
-    and @retimings.map(it => it.mistake) == @mistakes
-    and every record in @gates {
-      record.has_grounds(@findings, @retimings, river, timing.travel, gate_tolerance)
-    }
+  :known(timing) = @travel else return @gates.size == 0 and @retimings.size == 0
+  explain_once(@retimings.map(it => it.mistake), @findings) and every record in @gates {
+    record.has_grounds(@findings, @retimings, river, timing.travel, gate_tolerance)
+  }
 }
 
 // Whether the mistakes that are no grounds for blame are just those whose steps may be an outlet's.
 spec fn Audit.marks_mistakes(self, releases: Releases?) -> Bool {
-  every mistake in @mistakes {
-    @travel is :known(timing) and mistake.is_truly_marked(releases, timing)
+  every retiming in @retimings {
+    @travel is :known(timing) and retiming.mistake.is_truly_marked(releases, timing)
   }
 }
 
@@ -393,7 +392,6 @@ fn audit_logbook(
     repeats: logbook.repeats,
     in_outages,
     in_blends,
-    mistakes,
     retimings,
     unmatched,
     gates,
@@ -401,11 +399,13 @@ fn audit_logbook(
 }
 
 fn Audit.explained(self) -> Int {
-  @findings.count(finding => finding.verdict is :confirmed) + @mistakes.size
+  @findings.count(finding => finding.verdict is :confirmed) + @retimings.size
 }
 
 fn Audit.unexplained(self) -> Int {
-  @findings.count(finding => finding.verdict is :contradicted(_)) - @mistakes.size + @unmatched.size
+  @findings.count(finding => finding.verdict is :contradicted(_))
+    - @retimings.size
+    + @unmatched.size
 }
 
 // Some logs have the newest row at the top.

@@ -75,8 +75,8 @@ test "entries made by a clock that was an hour fast are found, and don't skew th
   })
 
   result = valley.audit_log(log)
-  expect result.mistakes.map(mistake => mistake.group.movements[0].entry.line) == [10, 11, 12, 13]
-  expect result.mistakes.all(it => it.slip == :one_hour and (it.shift - hour).abs() < 5 * minute)
+  expect result.mistakes().map(mistake => mistake.group.movements[0].entry.line) == [10, 11, 12, 13]
+  expect result.mistakes().all(it => it.slip == :one_hour and (it.shift - hour).abs() < 5 * minute)
   expect result.contradicted().size == 4 and result.unmatched == []
 }
 
@@ -89,7 +89,7 @@ test "however wrong the log is, each entry and each step is accounted for once" 
   result = valley.audit_log(log, Criteria { hints: Hints { travel: valley.travel } })
   classed = result.findings.flat_map(finding => finding.group.movements.map(it => it.entry))
   expect (classed + result.repeats).sorted_by(entry => entry.line) == log
-  paired = result.findings.flat_map(it => it.steps) + result.mistakes.flat_map(it => it.steps)
+  paired = result.findings.flat_map(it => it.steps) + result.mistakes().flat_map(it => it.steps)
   expect (paired + result.in_blends + result.unmatched).sorted_by(step => step.time) == result.found
   expect result.found.sum(step => step.size) == find_steps(valley.river()).sum(step => step.size)
 }
@@ -112,7 +112,7 @@ test "an entry whose wrong time puts it ahead of the one before is still found" 
   log[10].time -= 12 * hour
   result = valley.audit_log(log)
   expect result.follows_rows and result.unmatched == [] and result.verdict_on(9) == :confirmed
-  expect result.mistakes.map(mistake => mistake.slip) == [some(:half_day)]
+  expect result.mistakes().map(mistake => mistake.slip) == [some(:half_day)]
 }
 
 test "a log whose rows are just shuffled is read by its times" (seed: u64) {
@@ -377,7 +377,7 @@ test "stages are confirmed if half of their change is on time, and else put down
     expect result.verdict_on(3) == :confirmed and not result.has_discrepancies()
   } else if late.abs() - leeway > 30 {
     expect result.verdict_on(3) == :contradicted(:no_change) and result.unmatched == []
-    [mistake] = result.mistakes else panic("expected one mistake")
+    [mistake] = result.mistakes() else panic("expected one mistake")
     expect mistake.group.movements.size == stages.openings().size
     expect (mistake.shift - late * minute).abs() <= 20 * minute
   }
@@ -614,7 +614,7 @@ test "no clock mistake moves an entry from a step that was on time, and leaves t
 
   result = valley.audit_log(log, an_hour_away)
   shifted = result.findings.flat_map(it => it.group.movements).map(movement => {
-    (movement, result.mistakes.first_where(it => it.group.movements.has(movement))?.shift else 0)
+    (movement, result.mistakes().first_where(it => it.group.movements.has(movement))?.shift else 0)
   })
 
   for step in result.found {

@@ -1,7 +1,7 @@
 // Looks for the contradicted movements among the steps that nothing was paired with.
 part stranding
 
-import ./groups { Forecast, Group }
+import ./groups { Forecast, Group, are_by_time }
 import ./inputs { Entry }
 import ./movements { Movement }
 import ./pairing { Finding, spacing }
@@ -39,6 +39,20 @@ pub fn mistaken_entries(mistakes: [Mistake]) -> Map<Entry, Int> {
   }
 
   positions
+}
+
+// The movements in order of time, once each mistimed one is put at the time that the river says.
+pub fn corrected(take movements: List<Movement>, mistakes: [Mistake]) -> List<Movement> {
+  claim are_by_time(result)
+
+  mistaken = mistaken_entries(mistakes)
+  for edit movement in movements {
+    at = mistaken.get(movement.entry) else continue
+    movement = movement.made_earlier(mistakes[at].shift)
+  }
+
+  movements.sort_by(movement => movement.entry.time)
+  movements
 }
 
 // Whether it's about some or all of the gate entries of this finding, which were contradicted.

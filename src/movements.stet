@@ -48,9 +48,14 @@ fn Dam.movement(self, entry: Entry, previous: Amount?) -> Movement {
   Movement { entry, previous, expected: @expected(entry, previous) }
 }
 
-// The movement as it would be if it were logged so much earlier.
-pub fn Dam.made_earlier(self, movement: Movement, shift: Seconds) -> Movement {
-  @movement(Entry { ..movement.entry, time: movement.entry.time - shift }, movement.previous)
+// This leaves its expected change as it was.
+pub fn Movement.made_earlier(self, shift: Seconds) -> Movement {
+  Movement { ..self, entry: Entry { ..@entry, time: @entry.time - shift } }
+}
+
+// The movement, with the change that's expected at the reservoir's level of its own time.
+pub fn Dam.rated_again(self, movement: Movement) -> Movement {
+  if movement.is_release { movement } else { @movement(movement.entry, movement.previous) }
 }
 
 // The opening in the gate's last entry, if it has one.

@@ -28,7 +28,7 @@ pub type Pardons = Map<Int, Pardon>
 spec fn Pardon.is_allowed(self, position: Int, audit: Audit, limit: Int?) -> Bool {
   (some(longest), :known(timing)) = (limit, audit.travel) else return false
   finding = audit.findings.get(position) else return false
-  audit.mistakes.has(@mistake)
+  audit.retimings.any(it => it.mistake == @mistake)
     and @mistake.shift.abs() <= longest + timing.time_tolerance
     and @mistake.group.movements == finding.group.movements.filter(it => not it.is_release)
 }
@@ -148,15 +148,13 @@ pub fn forgive(
   flow_tolerance: Percent,
   limit: Seconds?,
 ) -> Pardons {
-  require audit.retimings.size == audit.mistakes.size
-  require every at, retiming in audit.retimings { retiming.mistake == audit.mistakes[at] }
   claim are_deserved(result, audit, dam.releases, river, limit)
   claim if limit is none { result.size == 0 }
 
   var pardons = Map<Int, Pardon>()
   (some(longest), :known(timing)) = (limit, audit.travel) else return pardons
   terms = Terms { limit: longest, dam, river, timing, flow_tolerance }
-  mistaken = mistaken_entries(audit.mistakes)
+  mistaken = mistaken_entries(audit.mistakes())
   for position, finding in audit.findings {
     first = finding.group.movements.first_where(it => not it.is_release) else continue
     at = mistaken.get(first.entry) else continue

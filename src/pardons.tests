@@ -115,13 +115,13 @@ test "a clock mistake is measured just as if it were logged at the time that the
   var log = valley.true_log()
   for line in mistiming.first..log.size { log[line].time += shift }
   (audit, pardons) = forgiving(valley, log, 3 * hour)
-  corrected = audit_corrected(valley, log, audit.mistakes)
+  corrected = audit_corrected(valley, log, audit.mistakes())
   for position, pardon in pardons {
     expect pardon.measured == corrected.findings[position].measured
   }
 
   if share_of_b == 1.0 {
-    expect pardons.size == audit.mistakes.size and audit.gates.all(it => it.discrepancy is none)
+    expect pardons.size == audit.mistakes().size and audit.gates.all(it => it.discrepancy is none)
   }
 }
 
@@ -164,8 +164,8 @@ test "a listed mistake counts against no sound gate, whatever cuts its change sh
 
   // An entry whose mistake isn't found looks like a gate that didn't move. And on a river that's
   // nearly slow, the right times can get a gate blamed too.
-  if audit.mistakes.size == 8 and blames(audit) {
-    expect blames(audit_corrected(valley, log, audit.mistakes))
+  if audit.mistakes().size == 8 and blames(audit) {
+    expect blames(audit_corrected(valley, log, audit.mistakes()))
   }
 }
 
@@ -180,6 +180,6 @@ test "a weak gate is found though every one of its entries is late" {
 
   log = valley.true_log().map(it => Entry { ..it, time: it.time + 2 * hour * Int(it.line >= 2) })
   audit = valley.audit_log(log, an_hour_away)
-  expect audit.mistakes.size == 20
+  expect audit.mistakes().size == 20
   expect audit.gates.map(it => it.discrepancy?.way) == [none, some(:less)]
 }

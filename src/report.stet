@@ -33,7 +33,7 @@ pub fn report(
 
   // With no travel time nobody looked for these, so it would be wrong to say that there are none.
   if audit.travel is :known(_) {
-    parts.push(section("Likely clock mistakes", clock_mistakes(audit.mistakes, local)))
+    parts.push(section("Likely clock mistakes", clock_mistakes(audit.mistakes(), local)))
     parts.push(section("Gates against their tables", gates(audit.gates, local)))
     if releases is not none {
       rows = mismatched_releases(audit.findings, local)

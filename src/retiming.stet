@@ -1,6 +1,6 @@
 // Measures each clock mistake as it would be if it were logged at the time that the river says. Its
 // steps alone leave out a slow tail, and would make a sound gate seem weak.
-import ./clocks { Mistake, mistaken_entries }
+import ./clocks { Mistake, corrected }
 import ./groups { Group, group_movements }
 import ./movements { Dam, Movement }
 import ./pairing { Evidence, Finding, rough_spacing, spacing, viewing_period }
@@ -34,13 +34,7 @@ pub fn History.new(
   pieces: [Step],
   hints: Hints,
 ) -> History {
-  mistaken = mistaken_entries(mistakes)
-  var movements = logged.map(movement => {
-    at = mistaken.get(movement.entry) else return movement
-    dam.made_earlier(movement, mistakes[at].shift)
-  })
-
-  movements.sort_by(movement => movement.entry.time)
+  movements = corrected(logged, mistakes).map(movement => dam.rated_again(movement))
   level_effects = dam.level_effects(movements)
   groups = group_movements(movements, level_effects, rough_spacing(river))
   timing = estimate_timing(groups, pieces, river, hints) catch _ { panic("a travel time is given") }
@@ -56,7 +50,7 @@ fn History.group_for(self, mistake: Mistake, dam: Dam) -> Group {
 
   moved = mistake.group.delayed(-mistake.shift)
   Group {
-    movements: mistake.group.movements.map(movement => dam.made_earlier(movement, mistake.shift)),
+    movements: mistake.group.movements.map(it => dam.rated_again(it.made_earlier(mistake.shift))),
     level_effect: @level_effects[@first_from(moved.start)..@first_from(moved.end)].sum(),
   }
 }

@@ -28,14 +28,11 @@ fn Search.stranding(self, mistakes: [Mistake], findings: [Finding], free: [Step]
   // No other group is near enough to be on time for the same step.
   touched = findings.filter(it => it.group.movements.any(movement => mistaken.has(movement.entry)))
   steps = (touched.flat_map(finding => finding.steps) + free).sorted_by(step => step.time)
-  var corrected = touched.flat_map(finding => finding.group.movements)
-  for edit movement in corrected {
-    if mistaken.get(movement.entry) is some(at) { movement.entry.time -= mistakes[at].shift }
-  }
 
-  corrected.sort_by(movement => movement.entry.time)
+  // The search for mistakes goes by the changes that were expected at the logged times.
+  movements = corrected(touched.flat_map(finding => finding.group.movements), mistakes)
   Set.of(mistakes.filter(mistake => {
     left = mistake.group.movements.flat_map(movement => @steps_for(movement, steps))
-    left.any(step => not @fits_any(step, corrected))
+    left.any(step => not @fits_any(step, movements))
   }))
 }
