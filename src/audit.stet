@@ -1,7 +1,7 @@
 // The whole comparison of a log with the river.
-import ./clocks { Mistake, Search, explain_once }
+import ./clocks { Mistake, Search, corrected, explain_once }
 import ./gates { GateRecord, assess_gates }
-import ./groups { Group, are_by_time, are_cut_at_pauses, group_movements }
+import ./groups { Group, Timeline, are_by_time, are_cut_at_pauses }
 import ./inputs { Entry }
 import ./movements { Dam, Logbook, Movement, repeats_in }
 import ./pairing {
@@ -320,13 +320,13 @@ fn audit_logbook(
   // The sort is stable, so a release change follows any gate entries of the same time.
   var movements = logbook.movements + dam.release_changes()
   movements.sort_by(movement => movement.entry.time)
-  level_effects = dam.level_effects(movements)
+  timeline = Timeline(movements, dam)
   rough = rough_spacing(river)
-  travel =
-    find_travel(group_movements(movements, level_effects, rough), pieces, river, criteria.hints)
+  travel = find_travel(timeline.groups(rough), pieces, river, criteria.hints)
   apart = if travel is :known(timing) { spacing(river, timing) } else { rough }
-  groups = group_movements(movements, level_effects, apart)
-  steps = told_apart(uncut, movements, groups, apart, river, travel, criteria.flow_tolerance)
+  groups = timeline.groups(apart)
+  steps =
+    told_apart(uncut, timeline.movements, groups, apart, river, travel, criteria.flow_tolerance)
   blends = if travel is :known(timing) {
     Evidence(river, steps, timing, criteria.flow_tolerance).find_blends(groups)
   } else {
@@ -350,7 +350,7 @@ fn audit_logbook(
   proof pairs_once(findings, steps, if travel is :known(timing) { timing.travel } else { 0 }, apart)
 
   unpaired = without(steps, findings.flat_map(finding => finding.steps))
-  in_outages = due_in_outages(unpaired, movements, travel)
+  in_outages = due_in_outages(unpaired, timeline.movements, travel)
   unexcused = without(unpaired, in_outages)
   var blended = blends.flat_map(blend => blend.steps)
   if travel is :known(timing) {
@@ -372,11 +372,10 @@ fn audit_logbook(
 
     mistakes = search.find_mistakes(findings, free)
     if not mistakes.is_empty() {
-      hints = Hints { ..criteria.hints, travel: timing.travel }
-      history = History(movements, mistakes, dam, river, pieces, hints)
-      retimings = mistakes.map(mistake => {
-        history.retime(mistake, dam, river, steps, criteria.flow_tolerance, timing.is_slow)
-      })
+      evidence = Evidence(river, steps, timing, criteria.flow_tolerance)
+      made = corrected(timeline.movements, mistakes)
+      history = History(made, dam, evidence, pieces, criteria.hints.time_tolerance)
+      retimings = mistakes.map(mistake => history.retime(mistake))
     }
 
     gates = assess_gates(findings, retimings, river, timing.travel, criteria.gate_tolerance)

@@ -1,5 +1,5 @@
 // Gathers the movements that the river would show as one change.
-import ./movements { Movement, Unknown }
+import ./movements { Dam, Movement, Unknown }
 import ./periods { Period }
 import ./statistics { mean_time }
 import ./units { Seconds }
@@ -59,11 +59,7 @@ pub spec fn are_by_time(movements: [Movement]) -> Bool {
 }
 
 // `level_effects` has one for each pause between movements.
-pub fn group_movements(
-  movements: [Movement],
-  level_effects: [Int],
-  spacing: Seconds,
-) -> List<Group> {
+fn group_movements(movements: [Movement], level_effects: [Int], spacing: Seconds) -> List<Group> {
   proved require are_by_time(movements)
   claim result.flat_map(group => group.movements) == movements
   claim are_cut_at_pauses(result, spacing)
@@ -89,6 +85,30 @@ pub fn group_movements(
   }
 
   groups
+}
+
+// Movements in order of time, with how much the reservoir changed the flow in each pause.
+pub type Timeline { pub readonly movements: List<Movement>, level_effects: List<Int> }
+  claim are_by_time(@movements)
+
+pub fn Timeline.new(take movements: List<Movement>, dam: Dam) -> Timeline {
+  proved require are_by_time(movements)
+
+  Timeline { level_effects: dam.level_effects(movements), movements }
+}
+
+pub fn Timeline.groups(self, spacing: Seconds) -> List<Group> {
+  group_movements(@movements, @level_effects, spacing)
+}
+
+// The position of the first movement at or after this time.
+pub fn Timeline.first_from(self, time: Seconds) -> Int {
+  @movements.partition_point(it => it.entry.time < time)
+}
+
+// The reservoir's part from a movement at the period's start to one at its end.
+pub fn Timeline.level_effect(self, period: Period) -> Int {
+  @level_effects[@first_from(period.start)..@first_from(period.end)].sum()
 }
 
 // What the tables say of a whole group.

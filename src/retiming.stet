@@ -1,9 +1,9 @@
 // Measures each clock mistake as it would be if it were logged at the time that the river says. Its
 // steps alone leave out a slow tail, and would make a sound gate seem weak.
-import ./clocks { Mistake, corrected }
-import ./groups { Group, group_movements }
+import ./clocks { Mistake }
+import ./groups { Group, Timeline, are_by_time }
 import ./movements { Dam, Movement }
-import ./pairing { Evidence, Finding, rough_spacing, spacing, viewing_period }
+import ./pairing { Evidence, Finding, rough_spacing, viewing_period }
 import ./river { River }
 import ./steps { Step, are_in_order }
 import ./travel { Hints, Timing, estimate_timing }
@@ -18,73 +18,73 @@ pub data Retiming {
   neighbors: List<Movement>,  // Any others that were passing the gauge along with them.
 }
 
-// The log and the releases, once the mistakes are corrected.
+// The log and the releases once the mistakes are corrected, and what they're then judged against.
 pub type History {
-  movements: List<Movement>,
-  level_effects: List<Int>,  // The reservoir's part in each pause.
-  timing: Timing,
+  timeline: Timeline,
+  dam: read Dam,
+  evidence: Evidence,
+  // Whether only the corrected log shows that the river is slow, so that the window wasn't widened.
+  is_window_too_narrow: Bool,
 }
 
 // The timing is estimated again, since only entries that are on time show how long a change takes.
+// `written` is the evidence for the log as it was written.
 pub fn History.new(
-  logged: [Movement],
-  mistakes: [Mistake],
+  movements: [Movement],
   dam: Dam,
-  river: River,
+  written: Evidence,
   pieces: [Step],
-  hints: Hints,
+  time_tolerance: Seconds?,
 ) -> History {
-  movements = corrected(logged, mistakes).map(movement => dam.rated_again(movement))
-  level_effects = dam.level_effects(movements)
-  groups = group_movements(movements, level_effects, rough_spacing(river))
-  timing = estimate_timing(groups, pieces, river, hints) catch _ { panic("a travel time is given") }
-  History { movements, level_effects, timing }
+  proved require are_by_time(movements)
+
+  river = written.river
+  timeline = Timeline(movements.map(movement => dam.rated_again(movement)), dam)
+  hints = Hints { travel: written.timing.travel, time_tolerance }
+  timing = estimate_timing(timeline.groups(rough_spacing(river)), pieces, river, hints) catch _ {
+    panic("a travel time is given")
+  }
+
+  History {
+    timeline,
+    dam,
+    evidence: Evidence(river, written.steps, timing, written.flow_tolerance),
+    is_window_too_narrow: timing.is_slow and not written.timing.is_slow,
+  }
 }
 
-fn History.first_from(self, time: Seconds) -> Int {
-  @movements.partition_point(it => it.entry.time < time)
-}
-
-fn History.group_for(self, mistake: Mistake, dam: Dam) -> Group {
+fn History.group_for(self, mistake: Mistake) -> Group {
   claim result.level_effect == result.reservoir_part()
 
-  moved = mistake.group.delayed(-mistake.shift)
   Group {
-    movements: mistake.group.movements.map(it => dam.rated_again(it.made_earlier(mistake.shift))),
-    level_effect: @level_effects[@first_from(moved.start)..@first_from(moved.end)].sum(),
+    movements: mistake.group.movements.map(it => @dam.rated_again(it.made_earlier(mistake.shift))),
+    level_effect: @timeline.level_effect(mistake.group.delayed(-mistake.shift)),
   }
 }
 
 // The others that would have been grouped with it, and could be passing while it's measured.
-fn History.neighbors(self, finding: Finding, river: River) -> List<Movement> {
-  (due, apart) = (finding.group.delayed(@timing.travel), spacing(river, @timing))
-  period = viewing_period(river, finding.steps, due, @timing)
+fn History.neighbors(self, finding: Finding) -> List<Movement> {
+  Evidence { river, timing, spacing, .. } = @evidence
+  due = @evidence.due(finding.group)
+  period = viewing_period(river, finding.steps, due, timing)
 
   // Smoothing can flatten up to a window of a slow change, if the next goes the other way.
-  margin = @timing.rise / 2 + (@timing.rise / 2).clamp(river.window() / 2, river.window())
-  start = max(due.start - apart, period.start - margin) - @timing.travel
-  end = min(due.end + apart, period.end + margin) - @timing.travel
+  margin = timing.rise / 2 + (timing.rise / 2).clamp(river.window() / 2, river.window())
+  start = max(due.start - spacing, period.start - margin) - timing.travel
+  end = min(due.end + spacing, period.end + margin) - timing.travel
   own = Set.of(finding.group.movements.map(movement => movement.entry))
-  @movements[@first_from(min(start + 1, end))..@first_from(end)].filter(it => not own.has(it.entry))
+  @timeline.movements[@timeline.first_from(min(start + 1, end))..@timeline.first_from(end)].filter(
+    it => not own.has(it.entry)
+  )
 }
 
-// `is_slow` says whether the log as it was written showed the river to be slow.
-pub fn History.retime(
-  self,
-  mistake: Mistake,
-  dam: Dam,
-  river: River,
-  steps: [Step],
-  flow_tolerance: Percent,
-  is_slow: Bool,
-) -> Retiming {
-  proved require are_in_order(steps)
+pub fn History.retime(self, mistake: Mistake) -> Retiming {
   claim result.mistake == mistake
 
-  group = @group_for(mistake, dam)
+  group = @group_for(mistake)
   if group.length() < 0 { panic("a group is in order of time") }
-  finding = Evidence(river, steps, @timing, flow_tolerance).check_group(group)
-  neighbors = @neighbors(finding, river)
+  finding = @evidence.check_group(group)
+  neighbors = @neighbors(finding)
   if finding.verdict is :uncheckable(_)
       or finding.steps != mistake.steps
       or not neighbors.is_empty() {
@@ -92,8 +92,6 @@ pub fn History.retime(
     return Retiming { mistake, group, measured, is_whole: false, neighbors }
   }
 
-  // If only the corrected log shows that the river is slow, the window is too narrow for it.
-  is_whole = is_slow or not @timing.is_slow
   measured = finding.measured else panic("what's checked was measured")
-  Retiming { mistake, group, measured, is_whole, neighbors }
+  Retiming { mistake, group, measured, is_whole: not @is_window_too_narrow, neighbors }
 }
