@@ -1,8 +1,11 @@
 // The whole comparison of a log with the river.
+part soundness
+
 import ./clocks { Mistake, Search, corrected, explain_once }
 import ./gates { GateRecord, assess_gates }
 import ./groups { Group, Timeline, are_by_time, are_cut_at_pauses }
 import ./inputs { Entry }
+import ./leftovers { Leftovers, is_excused, sort_leftovers, without }
 import ./movements { Dam, Logbook, Movement, repeats_in }
 import ./pairing {
   Blend, Evidence, Finding, is_in_blend, pairs_once, rough_spacing, spacing, unchecked, watched,
@@ -55,12 +58,6 @@ fn find_travel(groups: [Group], pieces: [Step], river: River, hints: Hints) -> T
   :known(timing)
 }
 
-spec fn beat_two_notches(steps: [Step], river: River) -> Bool {
-  every step in steps {
-    if river.notch(step.extent) returns notch { step.size.abs() > 2 * notch }
-  }
-}
-
 // The steps as they're paired, which takes the timing to work out.
 fn told_apart(
   steps: [Step],
@@ -82,143 +79,6 @@ fn told_apart(
   }
 
   place_steps(cut_at_lulls(river, steps, apart, borders), movements, river, timing, flow_tolerance)
-}
-
-fn those_among(steps: [Step], wanted: [Step]) -> List<Step> {
-  proved require are_in_order(steps)
-  claim are_picked_from(result, steps)
-
-  known = Set.of(wanted)
-  steps.filter(step => known.has(step))
-}
-
-fn without(steps: [Step], used: [Step]) -> List<Step> {
-  proved require are_in_order(steps), are_picked_from(used, steps)
-  claim is_permutation(used + result, steps)
-  claim are_in_order(result)
-  claim every step in result { steps.has(step) and not used.has(step) }
-
-  extents = Set.of(used.map(step => step.extent))
-  steps.filter(step => not extents.has(step.extent))
-}
-
-spec fn is_due_in(outage: Period, movement: Movement, timing: Timing) -> Bool {
-  due = movement.entry.time + timing.travel
-  outage.start - timing.time_tolerance <= due <= outage.end + timing.time_tolerance
-}
-
-// Whether a movement was due in an outage that the step crossed, or was under way at the edge of.
-spec fn is_excused(step: Step, movements: [Movement], travel: Travel) -> Bool {
-  :known(timing) = travel else return false
-  any outage in step.outages {
-    any movement in movements { is_due_in(outage, movement, timing) }
-  }
-}
-
-fn due_in_outages(steps: [Step], movements: [Movement], travel: Travel) -> List<Step> {
-  proved require are_in_order(steps), are_by_time(movements)
-  claim are_picked_from(result, steps)
-  claim every step in steps { result.has(step) == is_excused(step, movements, travel) }
-
-  :known(timing) = travel else return []
-
-  steps.filter(step => step.outages.any(outage => not timing.due_in(outage, movements).is_empty()))
-}
-
-// Every movement and release change, as many times as it's in a group.
-spec fn Audit.grouped(self) -> [Movement] { @findings.flat_map(finding => finding.group.movements) }
-
-// Every logged movement that has a verdict, as many times as it has one.
-spec fn Audit.classed(self) -> [Movement] { @grouped().filter(movement => not movement.is_release) }
-
-spec fn Audit.is_grouped(self) -> Bool {
-  are_cut_at_pauses(@findings.map(finding => finding.group), @spacing)
-    and every i in 1..@grouped().size { @grouped()[i - 1].entry.time <= @grouped()[i].entry.time }
-}
-
-// Whether the river was being measured whenever a confirmed or a contradicted group was due.
-pub spec fn Audit.respects_outages(self, river: River) -> Bool {
-  every finding in @findings {
-    finding.verdict is :uncheckable(_)
-      or (@travel is :known(timing)
-        and watched(river, finding.group.delayed(timing.travel), timing))
-  }
-}
-
-// Every step that's paired, set aside, put down to a wrong time or unmatched, as often as it is.
-spec fn Audit.steps(self) -> [Step] {
-  @findings.flat_map(finding => finding.steps)
-    + @in_outages
-    + @in_blends
-    + @retimings.flat_map(it => it.mistake.steps)
-    + @unmatched
-}
-
-// Whether an unpaired step is set aside just if a movement was due in its outage.
-spec fn Audit.excuses_fairly(self) -> Bool {
-  (every step in @in_outages { is_excused(step, @grouped(), @travel) })
-    and every step in @unmatched { not is_excused(step, @grouped(), @travel) }
-}
-
-// Whether the group is less than `apart` from a time when an outlet's flow was unknown. Times
-// are in whole seconds, so that's at most `apart - 1`.
-spec fn is_near_gap(group: Group, releases: Releases?, apart: Int) -> Bool {
-  has_any_gap(releases, group.start(), group.end(), apart - 1)
-}
-
-// Whether no such group is confirmed or contradicted, or even measured.
-pub spec fn Audit.respects_outlets(self, releases: Releases?) -> Bool {
-  every finding in @findings {
-    if is_near_gap(finding.group, releases, @spacing) { finding.is_withheld() }
-  }
-}
-
-// Whether each other verdict follows from what the river did. See fairness.stet.
-spec fn are_fair(
-  findings: [Finding],
-  releases: Releases?,
-  apart: Int,
-  river: River,
-  steps: [Step],
-  travel: Travel,
-  flow_tolerance: Percent,
-) -> Bool {
-  opaque
-
-  :known(timing) = travel else return findings.all(finding => finding.is_withheld())
-  every finding in findings {
-    is_near_gap(finding.group, releases, apart)
-      or finding.is_fair(river, steps, timing, flow_tolerance)
-  }
-}
-
-spec fn Audit.judges_fairly(
-  self,
-  releases: Releases?,
-  river: River,
-  flow_tolerance: Percent,
-) -> Bool {
-  are_fair(@findings, releases, @spacing, river, @found, @travel, flow_tolerance)
-}
-
-spec fn are_punctual(findings: [Finding], river: River, travel: Travel) -> Bool {
-  :known(timing) = travel else return true
-  every finding in findings { finding.is_punctual(river, timing) }
-}
-
-// Whether a gate is blamed only for three or more changes, with no group counted twice.
-spec fn Audit.blames_fairly(self, river: River, gate_tolerance: Percent) -> Bool {
-  :known(timing) = @travel else return @gates.size == 0 and @retimings.size == 0
-  explain_once(@retimings.map(it => it.mistake), @findings) and every record in @gates {
-    record.has_grounds(@findings, @retimings, river, timing.travel, gate_tolerance)
-  }
-}
-
-// Whether the mistakes that are no grounds for blame are just those whose steps may be an outlet's.
-spec fn Audit.marks_mistakes(self, releases: Releases?) -> Bool {
-  every retiming in @retimings {
-    @travel is :known(timing) and retiming.mistake.is_truly_marked(releases, timing)
-  }
 }
 
 fn check_groups(
@@ -349,17 +209,13 @@ fn audit_logbook(
   )
   proof pairs_once(findings, steps, if travel is :known(timing) { timing.travel } else { 0 }, apart)
 
-  unpaired = without(steps, findings.flat_map(finding => finding.steps))
-  in_outages = due_in_outages(unpaired, timeline.movements, travel)
-  unexcused = without(unpaired, in_outages)
-  var blended = blends.flat_map(blend => blend.steps)
-  if travel is :known(timing) {
+  Leftovers { in_outages, in_blends, free } = if travel is :known(timing) {
     evidence = Evidence(river, steps, timing, criteria.flow_tolerance)
-    blended.append(findings.flat_map(finding => evidence.remnants(finding)))
+    sort_leftovers(evidence, findings, blends, timeline.movements)
+  } else {
+    Leftovers { in_outages: [], in_blends: [], free: steps }
   }
 
-  in_blends = those_among(unexcused, blended)
-  free = without(unexcused, in_blends)
   var mistakes = List<Mistake>(), retimings = List<Retiming>(), gates = List<GateRecord>()
   if travel is :known(timing) {
     search = Search {
