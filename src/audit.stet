@@ -95,6 +95,7 @@ pub fn audit(entries: [Entry], dam: Dam, river: River, criteria: Criteria) -> Au
   claim result.excuses_fairly()
   claim result.judges_fairly(dam.releases, river, criteria.flow_tolerance)
   claim are_punctual(result.findings, river, result.travel)
+  claim result.measures_mistakes(dam, river)
   claim result.blames_fairly(river, criteria.gate_tolerance)
   claim result.marks_mistakes(dam.releases)
 

@@ -83,8 +83,8 @@ spec fn are_brisk(own: [Step], timing: Timing) -> Bool {
 }
 
 // These three are optional so that a proof needn't show again that they return.
-fn Finding.period(self, river: River, timing: Timing) -> Period? {
-  viewing_period(river, @steps, @group.delayed(timing.travel), timing)
+fn period_for(group: Group, own: [Step], river: River, timing: Timing) -> Period? {
+  viewing_period(river, own, group.delayed(timing.travel), timing)
 }
 
 fn threshold_in(river: River, period: Period) -> Int? { river.threshold(period) }
@@ -92,15 +92,24 @@ fn notch_in(river: River, period: Period) -> Size? { river.notch(period) }
 
 // Whether what was measured is what the river did when the group was due, other steps and the
 // reservoir's part aside.
-spec fn Finding.is_truly_measured(self, river: River, steps: [Step], timing: Timing) -> Bool {
-  period = @period(river, timing) else return false
-  (due, effect) = (@group.delayed(timing.travel), @group.reservoir_part())
-  (if @measured is some(size) {
-    is_own_change(size, river, period, @steps, steps, due, effect)
-  })
-    and if is_calm(river, period, @steps, steps) {
-      @measured is some(size) and size == change_by_gates(river, period, due, effect)
+pub spec fn is_true_change(
+  measured: Int?,
+  group: Group,
+  own: [Step],
+  river: River,
+  steps: [Step],
+  timing: Timing,
+) -> Bool {
+  period = period_for(group, own, river, timing) else return false
+  (due, effect) = (group.delayed(timing.travel), group.reservoir_part())
+  (if measured is some(size) { is_own_change(size, river, period, own, steps, due, effect) })
+    and if is_calm(river, period, own, steps) {
+      measured is some(size) and size == change_by_gates(river, period, due, effect)
     }
+}
+
+spec fn Finding.is_truly_measured(self, river: River, steps: [Step], timing: Timing) -> Bool {
+  is_true_change(@measured, @group, @steps, river, steps, timing)
 }
 
 // Whether it's confirmed just if the river visibly moved the expected way, by about that much.
@@ -112,7 +121,7 @@ spec fn Finding.confirms_fairly(
 ) -> Bool {
   (some(forecast), some(measured)) =
     (@group.forecast(), @measured) else return @verdict is not :confirmed
-  period = @period(river, timing) else return false
+  period = period_for(@group, @steps, river, timing) else return false
   noise = threshold_in(river, period) else return false
   (@verdict is :confirmed)
     == (measured.sign() == forecast.change.sign()
@@ -132,7 +141,7 @@ spec fn Finding.contradicts_fairly(
   is_contradicted = @verdict is :contradicted(_)
   if @is_blended { return not is_contradicted }
   (some(forecast), some(measured)) = (@group.forecast(), @measured) else return not is_contradicted
-  period = @period(river, timing) else return false
+  period = period_for(@group, @steps, river, timing) else return false
   noise = threshold_in(river, period) else return false
   notch = notch_in(river, period) else return false
   is_plain = is_calm(river, period, @steps, steps)
@@ -150,7 +159,7 @@ spec fn Finding.contradicts_fairly(
 spec fn Finding.ignores_two_notches(self, river: River, timing: Timing) -> Bool {
   (some(forecast), some(measured)) =
     (@group.forecast(), @measured) else return @verdict is :uncheckable(_)
-  period = @period(river, timing) else return false
+  period = period_for(@group, @steps, river, timing) else return false
   notch = notch_in(river, period) else return false
   two = 2 * notch
   if measured.abs() <= two and forecast.change.abs() <= two {
@@ -172,7 +181,7 @@ spec fn Finding.hides_fairly(self, river: River, timing: Timing, flow_tolerance:
   }
 
   (some(forecast), some(measured)) = (@group.forecast(), @measured) else return false
-  period = @period(river, timing) else return false
+  period = period_for(@group, @steps, river, timing) else return false
   noise = threshold_in(river, period) else return false
   released = @group.total_released()
   @is_hidden
@@ -190,7 +199,7 @@ spec fn Finding.rests_on_no_release(
 ) -> Bool {
   if @entry_verdict() is not :confirmed { return true }
   (some(forecast), some(measured)) = (@group.forecast(), @measured) else return false
-  period = @period(river, timing) else return false
+  period = period_for(@group, @steps, river, timing) else return false
   noise = threshold_in(river, period) else return false
   not @group.movements.any(it => it.is_release)
     or stands_out(measured - @group.total_released(), forecast, noise, flow_tolerance)

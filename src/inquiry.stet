@@ -23,6 +23,7 @@ spec fn Inquiry.is_answered_by(self, audit: Audit) -> Bool {
     and audit.excuses_fairly()
     and audit.judges_fairly(@dam.releases, @river, @criteria.flow_tolerance)
     and are_punctual(audit.findings, @river, audit.travel)
+    and audit.measures_mistakes(@dam, @river)
     and audit.blames_fairly(@river, @criteria.gate_tolerance)
     and audit.marks_mistakes(@dam.releases)
     and not audit.follows_rows
@@ -219,9 +220,17 @@ fn Inquiry.measure_mistakes(
   evidence: Evidence,
 ) -> List<Retiming> {
   claim result.map(it => it.mistake) == mistakes
+  claim every it in result {
+    it.rests_on_river(@dam, evidence.river, evidence.steps, evidence.timing.travel)
+  }
 
   if mistakes.is_empty() { return [] }
   movements = corrected(timeline.movements, mistakes)
   history = History(movements, @dam, evidence, @pieces, @criteria.hints.time_tolerance)
-  mistakes.map(mistake => history.retime(mistake))
+  retimings = mistakes.map(mistake => history.retime(mistake, @dam, evidence))
+  prove every at in 0..retimings.size {
+    retimings[at].rests_on_river(@dam, evidence.river, evidence.steps, history.timing.travel)
+  }
+
+  retimings
 }

@@ -89,6 +89,13 @@ spec fn are_punctual(findings: [Finding], river: River, travel: Travel) -> Bool 
   every finding in findings { finding.is_punctual(river, timing) }
 }
 
+// Whether each clock mistake's measured change, which forgiving and blame go by, is the river's.
+spec fn Audit.measures_mistakes(self, dam: Dam, river: River) -> Bool {
+  every retiming in @retimings {
+    @travel is :known(timing) and retiming.rests_on_river(dam, river, @found, timing.travel)
+  }
+}
+
 // Whether a gate is blamed only for three or more changes, with no group counted twice.
 spec fn Audit.blames_fairly(self, river: River, gate_tolerance: Percent) -> Bool {
   :known(timing) = @travel else return @gates.size == 0 and @retimings.size == 0
