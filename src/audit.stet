@@ -17,7 +17,7 @@ import ./releases { Releases, has_any_gap, is_any_unknown }
 import ./retiming { History, Retiming }
 import ./river { River }
 import ./steps {
-  Step, are_in_order, are_picked_from, bridge, cut_at_lulls, find_pieces, find_steps,
+  Step, are_cut_from, are_in_order, are_picked_from, bridge, cut_at_lulls, find_pieces, find_steps,
   slice_is_picked,
 }
 import ./travel { Hints, NoEstimate, Timing, estimate_timing }
@@ -104,8 +104,9 @@ pub fn audit(entries: [Entry], dam: Dam, river: River, criteria: Criteria) -> Au
     result.travel is :known(it) and it.travel == given
   }
 
-  // Each of the river's steps accounts for exactly one thing.
+  // Each of the river's steps accounts for exactly one thing, or else each of its parts does.
   claim is_permutation(result.steps(), result.found) and are_in_order(result.found)
+  claim are_cut_from(result.found, find_steps(river))
   claim result.found.sum(step => step.size) == find_steps(river).sum(step => step.size)
   claim every step in result.steps() { result.steps().count_of(step) == 1 }
 

@@ -15,6 +15,7 @@ type Inquiry {
 spec fn Inquiry.is_answered_by(self, audit: Audit) -> Bool {
   is_permutation(audit.steps(), audit.found)
     and are_in_order(audit.found)
+    and are_cut_from(audit.found, @steps)
     and audit.found.sum(step => step.size) == @steps.sum(step => step.size)
     and beat_two_notches(audit.found, @river)
     and audit.is_grouped()
@@ -147,6 +148,7 @@ fn Inquiry.audit_timed(self, timeline: Timeline, repeats: [Entry], timing: Timin
 // readings are far apart.
 fn Inquiry.told_apart(self, timeline: Timeline, groups: [Group], timing: Timing) -> List<Step> {
   claim are_in_order(result) and beat_two_notches(result, @river)
+  claim are_cut_from(result, @steps)
   claim result.sum(step => step.size) == @steps.sum(step => step.size)
 
   var borders = List<Seconds>()

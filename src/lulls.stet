@@ -2,6 +2,20 @@
 // apart again, where the river all but paused between them.
 part of steps
 
+spec fn Step.lies_in(self, extent: Period) -> Bool {
+  extent.start <= @extent.start and @extent.end <= extent.end
+}
+
+pub spec fn size_within(extent: Period, parts: [Step]) -> Int {
+  parts.sum(part => if part.lies_in(extent) { part.size } else { 0 })
+}
+
+// Whether each part lies in one of the steps, and each step is made up in full by those in it.
+pub spec fn are_cut_from(parts: [Step], steps: [Step]) -> Bool {
+  (every part in parts { steps.any(step => part.lies_in(step.extent)) })
+    and every step in steps { size_within(step.extent, parts) == step.size }
+}
+
 // Two surges are cut apart if they're `spacing` or more apart, or on either side of one of the
 // `borders`, which are times in order.
 pub fn cut_at_lulls(
@@ -11,7 +25,7 @@ pub fn cut_at_lulls(
   borders: [Seconds],
 ) -> List<Step> {
   proved require are_in_order(steps)
-  claim are_in_order(result)
+  claim are_in_order(result) and are_cut_from(result, steps)
   claim result.sum(step => step.size) == steps.sum(step => step.size)
   claim every step in result {
     steps.has(step) or step.size.abs() > 2 * river.notch(step.extent)
@@ -23,7 +37,14 @@ pub fn cut_at_lulls(
       every done in parts { done.extent.end <= steps[at].extent.start }
     }
 
-    parts.append(step.parts(river, spacing, borders))
+    invariant are_cut_from(parts, steps[..at])
+
+    cut = step.parts(river, spacing, borders)
+    prove size_within(step.extent, cut) == step.size
+    prove size_within(step.extent, parts) == 0
+    prove every earlier in 0..at { size_within(steps[earlier].extent, cut) == 0 }
+
+    parts.append(cut)
   }
 
   parts

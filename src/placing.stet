@@ -2,8 +2,9 @@
 // usual, that guess can be further out than the time tolerance allows for.
 import ./groups { are_by_time }
 import ./movements { Movement }
+import ./periods { Period }
 import ./river { River }
-import ./steps { Step, are_in_order }
+import ./steps { Step, are_in_order, size_within }
 import ./travel { Timing }
 import ./units { Seconds }
 import ./verdict { Percent }
@@ -51,6 +52,7 @@ pub fn place_steps(
   }
 
   claim result.sum(step => step.size) == steps.sum(step => step.size)
+  claim every extent: Period { size_within(extent, result) == size_within(extent, steps) }
 
   steps.map(step => {
     time = likely_time(step, movements, river, timing, flow_tolerance) else step.time
