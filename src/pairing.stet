@@ -3,7 +3,7 @@ part blends, fairness, stages
 
 import ./curve { between }
 import ./groups { Forecast, Group, are_apart }
-import ./periods { Period, Span }
+import ./periods { Period, Span, following, up_to }
 import ./river { River }
 import ./steps { Step, are_in_order, are_picked_from, half_passed, joins_picks, slice_is_picked }
 import ./travel { Timing, mean_passed }
@@ -128,8 +128,8 @@ const max_drift_windows = 48
 // Returns none if there's an outage in the period or on either side.
 fn drift_over(river: River, period: Period) -> Int? {
   if not river.flow.covers(period) { return none }
-  before = try river.change(Period { start: period.start - river.window(), end: period.start })
-  after = try river.change(Period { start: period.end, end: period.end + river.window() })
+  before = try river.change(up_to(period.start, river.window()))
+  after = try river.change(following(period.end, river.window()))
   if before.sign() * after.sign() <= 0 { return 0 }
 
   // Anything faster than half the noise is a step, and not a drift.
@@ -181,37 +181,41 @@ fn without_neighbors(whole: Period, steps: [Step], own: Span) -> Period {
 }
 
 // How much of the change over the period may be the end of the step before it, or the start of the
-// one after. A step's rise leaves out a tenth at each end, so the spacing doesn't allow for that,
-// and smoothing can hide a little more.
-fn spill_into(period: Period, river: River, steps: [Step], own: Span) -> Int {
-  spill(steps, own.first - 1, period, river, is_earlier: true)
-    + spill(steps, own.end, period, river, is_earlier: false)
+// one after.
+fn Evidence.spill_into(self, period: Period, own: Span) -> Int {
+  window = @river.window()
+  from_earlier = @steps.get(own.first - 1).map(step => {
+    @spill(step, period, edge: up_to(step.extent.end, window), beside: up_to(period.start, window))
+  })
+
+  from_later = @steps.get(own.end).map(step => {
+    edge = following(step.extent.start, window)
+    @spill(step, period, edge, beside: following(period.end, window))
+  })
+
+  (from_earlier else 0) + (from_later else 0)
 }
 
-// How far the step at this position would take the river in the period, at its pace just beside it.
-fn spill(steps: [Step], position: Int, period: Period, river: River, is_earlier: Bool) -> Int {
-  step = steps.get(position) else return 0
-  window = if is_earlier {
-    Period { start: period.start - river.window(), end: period.start }
-  } else {
-    Period { start: period.end, end: period.end + river.window() }
-  }
+// A step that makes over a fifth of its change in the window at its edge is abrupt there. It has no
+// tail beyond its own readings, so it mustn't excuse a fault nearby.
+const abrupt_share = 5
 
-  if step.extent.end <= window.start or step.extent.start >= window.end { return 0 }
+// A step's rise leaves out a tenth of it at each end, so the spacing doesn't allow for that much,
+// and smoothing can hide a little more. So at most an eighth of it spills.
+const largest_spill_share = 8
 
-  // A step that begins or ends abruptly has nothing beyond its own readings.
-  (start, end) = (step.extent.start, step.extent.end)
-  edge = if is_earlier {
-    Period { start: end - river.window(), end }
-  } else {
-    Period { start, end: start + river.window() }
-  }
+// How far a neighboring step would take the river in the period, if it kept the pace that it has in
+// the window just `beside` that. `edge` is the step's own window that's nearest to the period.
+fn Evidence.spill(self, step: Step, period: Period, edge: Period, beside: Period) -> Int {
+  if step.extent.end <= beside.start or step.extent.start >= beside.end { return 0 }
+  at_edge = @river.change(edge) else return 0
+  is_abrupt = step.rise <= @river.window() or abrupt_share * at_edge.abs() > step.size.abs()
+  if is_abrupt { return 0 }
 
-  at_edge = river.change(edge) else return 0
-  if step.rise <= river.window() or 5 * at_edge.abs() > step.size.abs() { return 0 }
-  pace = (river.change(window) else panic("the drift was measured there")) * step.size.sign()
-  windows = period.length().ceil_div(river.window())
-  Int((i128(pace) * windows).clamp(0, step.size.abs() / 8)) * step.size.sign()
+  way = step.size.sign()
+  pace = (@river.change(beside) else panic("the drift was measured there")) * way
+  windows = period.length().ceil_div(@river.window())
+  Int((i128(pace) * windows).clamp(0, step.size.abs() / largest_spill_share)) * way
 }
 
 fn Evidence.observe(self, own: Span, due: Period, expected: Int, level_effect: Int) -> Sighting? {
@@ -252,7 +256,7 @@ fn Evidence.observe(self, own: Span, due: Period, expected: Int, level_effect: I
     change: if part.start < part.end { (try @river.change(part)) - by_level } else { 0 },
     threshold: @river.threshold(whole),
     notch: @river.notch(whole),
-    background: drift + spill_into(whole, @river, @steps, own),
+    background: drift + @spill_into(whole, own),
     is_disturbed: @is_disturbed(own, due, expected),
   }
 }

@@ -17,6 +17,13 @@ pub fn Period.widened(self, margin: Seconds) -> Period {
   Period { start: @start - margin, end: @end + margin }
 }
 
+// The time of this length that leads up to `end`, or that follows `start`.
+pub fn up_to(end: Seconds, length: Seconds) -> Period { Period { start: end - length, end } }
+
+pub fn following(start: Seconds, length: Seconds) -> Period {
+  Period { start, end: start + length }
+}
+
 // The positions of a run of items.
 pub data Span { first: Int, end: Int }
 

@@ -7,7 +7,7 @@ import ./river { River }
 import ./series { Series }
 import ./statistics { median }
 import ./units { Seconds, hour }
-import ./windows { reaches_back }
+import ./windows { reaches_ahead, reaches_back }
 
 pub data Step {
   time: Seconds,  // When half of the change had passed the gauge.
@@ -118,23 +118,38 @@ fn to_step(river: River, points: [Point]) -> Step? {
   Step { ..step, outages: outages.filter(outage => step.was_under_way(outage, points, river)) }
 }
 
+// A change starts and ends slowly, so its edge is never taken as less than a sixth of its rise. A
+// large step would otherwise be judged by a reading or two, in which it has hardly moved.
+const edges_in_rise = 6
+
 // A step's readings take in up to a window of steady flow at each end, so they may touch an outage
-// that its change doesn't.
+// that its change doesn't. It was under way only if the river was still moving beside the outage.
 fn Step.was_under_way(self, outage: Period, points: [Point], river: River) -> Bool {
   if @extent.start <= outage.start and outage.end <= @extent.end { return true }
+  edge = @edge_beside(outage, points, river)
+  change = (edge[edge.size - 1].y - edge[0].y) * @size.sign()
 
-  // At the step's own pace, it takes this long to beat the noise. Its ends may be much slower.
+  // As in `moving_runs`, the river is moving if twice its change in a window beats the noise. Here
+  // both are scaled down to one interval, since the edge may be shorter than a window.
+  doubled_pace =
+    (2 * change).mul_div(river.interval, river.waits(edge).sum(), :down) else panic("a pace fits")
+  doubled_pace > river.noise(outage) / river.reach
+}
+
+// Those of the step's readings that are nearest to an outage just before it or just after it.
+fn Step.edge_beside(self, outage: Period, points: [Point], river: River) -> [Point] {
+  from points
+
+  // At the step's own pace, it takes this long to beat the noise.
   needed = @rise.mul_div(river.threshold(@extent), @size.abs(), :down) else panic("a share fits")
-  span = min(max(needed, @rise / 6) / river.interval + 1, river.reach) * river.interval
-
-  // The readings are put in order toward the outage.
-  is_after = outage.end == @extent.start
-  toward = if is_after { points.reversed() } else { copy points }
-  waits = if is_after { river.waits(points).reversed() } else { river.waits(points) }
-  first = waits.size - reaches_back(waits, min(span, waits.sum()))[waits.size]
-  change = (toward[waits.size].y - toward[first].y) * @size.sign() * (if is_after { -1 } else { 1 })
-  pace = (2 * change).mul_div(river.interval, waits[first..].sum(), :down) else panic("a pace fits")
-  pace > river.noise(outage) / river.reach
+  intervals = min(max(needed, @rise / edges_in_rise) / river.interval + 1, river.reach)
+  waits = river.waits(points)
+  length = min(intervals * river.interval, waits.sum())
+  if outage.end == @extent.start {
+    points.first_items(1 + reaches_ahead(waits, length)[0])
+  } else {
+    points.last_items(1 + reaches_back(waits, length)[points.size - 1])
+  }
 }
 
 // How long it took at least, since readings that are far apart stretch both of its ends.
