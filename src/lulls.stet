@@ -79,40 +79,65 @@ fn Step.parts(self, river: River, spacing: Seconds, borders: [Seconds]) -> List<
   if parts.sum(step => step.size) == @size { parts } else { [self] }
 }
 
-// The positions of the readings at which the river had all but paused between two surges. A pace is
-// the change in one window. Noise on an even rise mustn't pass for a lull, or two false entries
-// could each be confirmed by a part of it.
-fn Step.lulls(self, river: River, points: [Point]) -> List<Int> {
-  // Rounding can add a notch to one pace, and take one from another.
-  threshold = river.threshold(@extent) + 2 * river.notch(@extent)
-  usual = @size.abs().mul_div(river.window(), max(@rise, river.window()), :down)
+// A pace is how far the river went the step's way in one window. These two belong to a whole step.
+data Paces {
+  average: Int,
+  noise: Int,  // Two paces may differ by this much though the river is steady.
+}
+
+fn Step.paces(self, river: River) -> Paces {
+  average = @size.abs().mul_div(river.window(), max(@rise, river.window()), :down)
     else panic("a share fits")
+
+  // Rounding can add a notch to one pace, and take one from another.
+  Paces { average, noise: river.threshold(@extent) + 2 * river.notch(@extent) }
+}
+
+// Whether the river all but paused, between two surges of at least this pace. An even rise mustn't
+// seem to, or two false entries could each be confirmed by a part of it.
+fn Paces.is_lull(self, pace: Int, surge: Int) -> Bool {
+  is_half_of_surge = 2 * pace <= surge
+
+  // Two chance bursts in an even rise can double its pace, but what's between them is still near
+  // the average.
+  is_third_of_average = 3 * pace <= @average
+  is_half_of_surge and is_third_of_average and surge - pace > @noise
+}
+
+// The positions of the readings at which the river had all but paused between two surges. It keeps
+// the fastest pace since the last lull, and the slowest since that. The slowest was a lull once the
+// river speeds up enough again.
+fn Step.lulls(self, river: River, points: [Point]) -> List<Int> {
+  paces = @paces(river)
   var lulls = List<Int>(), fastest = 0, slowest = 0, slowest_at = 0
   for at, point in points {
-    since = lulls.last() else 0
-    start = max(point.x - river.window(), points[since].x)
+    // A window doesn't reach back past a lull, into the surge before it.
+    last_lull = lulls.last() else 0
+    start = max(point.x - river.window(), points[last_lull].x)
     pace = (point.y - flow_at(river, start)) * @size.sign()
-    surge = min(fastest, pace)
-    is_past_lull = 2 * slowest <= surge and 3 * slowest <= usual and surge - slowest > threshold
+    is_past_lull = paces.is_lull(slowest, surge: min(fastest, pace))
     if is_past_lull {
-      lulls.push(since + @stillest(points[since..slowest_at + 1], river.window()))
+      // A pace is that of the whole window up to its reading, so the lull is somewhere in that.
+      window_start = points[slowest_at].x - river.window()
+      first = max(points.partition_point(it => it.x <= window_start), last_lull + 1)
+      lulls.push(@stillest(points, first, slowest_at))
     }
 
-    if is_past_lull or pace > fastest { fastest = pace }
-    if pace == fastest or pace <= slowest { (slowest, slowest_at) = (pace, at) }
+    if is_past_lull or pace >= fastest {
+      (fastest, slowest, slowest_at) = (pace, pace, at)
+    } else if pace <= slowest {
+      (slowest, slowest_at) = (pace, at)
+    }
   }
 
   lulls
 }
 
-// Of the readings in the last window, the one that the river came to most slowly.
-fn Step.stillest(self, points: [Point], window: Seconds) -> Int {
-  start = points[points.size - 1].x - window
-  first = max(points.partition_point(point => point.x <= start), 1)
-  paces = List.filled_by(points.size - first, i => {
-    (from, to) = (points[first + i - 1], points[first + i])
+// Of the readings from position `first` to `last`, the one that the river came to most slowly.
+fn Step.stillest(self, points: [Point], first: Int, last: Int) -> Int {
+  positions = List.filled_by(last + 1 - first, i => first + i)
+  positions.min_by(at => {
+    (from, to) = (points[at - 1], points[at])
     F64((to.y - from.y) * @size.sign()) / F64(to.x - from.x)
-  })
-
-  first + (paces.find_min_by(pace => pace) else panic("a lull follows a surge"))
+  }) else panic("a lull follows a surge")
 }

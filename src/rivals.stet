@@ -59,21 +59,33 @@ fn Auction.winners(self, order: [Int]) -> Set<Int> {
   winners
 }
 
+// Bids that are next to each other in the log's order, and have to be decided together.
+data Contest { bids: List<Int>, last_finding: Int, last_step: Seconds }
+
+// Whether a bid that comes later in the log may want one of its findings or one of its steps.
+fn Contest.competes_with(self, later: Bid) -> Bool {
+  later.finding == @last_finding or later.steps[0] <= @last_step
+}
+
+fn Contest.followed_by(take self, take later: Contest) -> Contest {
+  last_step = max(@last_step, later.last_step)
+  Contest { bids: @bids + later.bids, last_finding: later.last_finding, last_step }
+}
+
 // Puts the bids in the log's order, and cuts them wherever those on the two sides can't compete.
-fn Auction.contests(self, chosen: Set<Int>) -> List<List<Int>> {
-  var contests = List<List<Int>>(), latest = List<Seconds>()
+fn Auction.contests(self, chosen: Set<Int>) -> List<Contest> {
+  var contests = List<Contest>()
   for at in chosen.keys().sorted_by(it => @bids[it].finding) {
     bid = @bids[at]
-    var contest: List<Int> = [at], end = bid.steps[bid.steps.size - 1]
-    while contests.last() is some(before)
-        and (latest[latest.size - 1] >= bid.steps[0]
-          or @bids[before[before.size - 1]].finding == bid.finding) {
-      contest = contests.remove(contests.size - 1) + contest
-      end = max(end, latest.remove(latest.size - 1))
+    last_step = bid.steps[bid.steps.size - 1]
+    var contest = Contest { bids: [at], last_finding: bid.finding, last_step }
+
+    // A bid with a large shift can reach back over several contests, and makes one of them all.
+    while contests.last() is some(earlier) and earlier.competes_with(bid) {
+      contest = contests.remove(contests.size - 1).followed_by(contest)
     }
 
     contests.push(contest)
-    latest.push(end)
   }
 
   contests
@@ -94,7 +106,8 @@ pub fn award(bids: [Bid], time_tolerance: Seconds) -> List<Int> {
   upcoming = all.filter(at => in_runs.has(at))
   var chosen = List<Int>(), passed = 0
   for contest in auction.contests(nearest.union(in_runs)) {
-    (near, in_run) = (contest.filter(at => nearest.has(at)), contest.filter(at => in_runs.has(at)))
+    near = contest.bids.filter(at => nearest.has(at))
+    in_run = contest.bids.filter(at => in_runs.has(at))
     passed += in_run.size
     (before, after) = (copy chosen.last_items(2), upcoming[passed..].first_items(2))
     is_better = auction.agreeing(before + in_run + after) > auction.agreeing(before + near + after)
