@@ -18,7 +18,7 @@ import ./retiming { History, Retiming }
 import ./river { River }
 import ./steps {
   Step, are_cut_from, are_in_order, are_picked_from, bridge, cut_at_lulls, find_pieces, find_steps,
-  slice_is_picked,
+  uses_each_once,
 }
 import ./travel { Hints, NoEstimate, Timing, estimate_timing }
 import ./units { Seconds, hour }
@@ -116,15 +116,16 @@ pub fn audit(entries: [Entry], dam: Dam, river: River, criteria: Criteria) -> Au
   pieces = find_pieces(river)
   steps = bridge(river, pieces)
   prove if find_steps(river) returns found { identical(found, steps) }
-  proof slice_is_picked(steps, 0, steps.size)
 
   rows = oldest_first(entries)
   in_order = in_order_of_time(rows)
   inquiry = Inquiry { dam, river, pieces, steps, criteria }
   by_time = inquiry.audit_logbook(dam.follow(in_order))
+  proof uses_each_once(by_time.steps(), by_time.found)
   if in_order == rows { return by_time }
 
   by_row = inquiry.audit_logbook(dam.follow(rows))
+  proof uses_each_once(by_row.steps(), by_row.found)
 
   // It isn't enough to have fewer faults, which an order can do by making entries uncheckable.
   if by_row.explained() > by_time.explained() and by_row.unexplained() < by_time.unexplained() {

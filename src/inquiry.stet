@@ -229,10 +229,5 @@ fn Inquiry.measure_mistakes(
   if mistakes.is_empty() { return [] }
   movements = corrected(timeline.movements, mistakes)
   history = History(movements, @dam, evidence, @pieces, @criteria.hints.time_tolerance)
-  retimings = mistakes.map(mistake => history.retime(mistake, @dam, evidence))
-  prove every at in 0..retimings.size {
-    retimings[at].rests_on_river(@dam, evidence.river, evidence.steps, history.timing.travel)
-  }
-
-  retimings
+  history.retime_all(mistakes, @dam, evidence)
 }

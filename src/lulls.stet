@@ -41,6 +41,7 @@ pub fn cut_at_lulls(
 
     cut = step.parts(river, spacing, borders)
     prove size_within(step.extent, cut) == step.size
+    prove every done in parts { not done.lies_in(step.extent) }
     prove size_within(step.extent, parts) == 0
     prove every earlier in 0..at { size_within(steps[earlier].extent, cut) == 0 }
 

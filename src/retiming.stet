@@ -101,7 +101,7 @@ fn History.neighbors(self, finding: Finding, evidence: Evidence) -> List<Movemen
   )
 }
 
-pub fn History.retime(self, mistake: Mistake, dam: Dam, written: Evidence) -> Retiming {
+fn History.retime(self, mistake: Mistake, dam: Dam, written: Evidence) -> Retiming {
   claim result.mistake == mistake
   claim result.rests_on_river(dam, written.river, written.steps, @timing.travel)
 
@@ -121,4 +121,27 @@ pub fn History.retime(self, mistake: Mistake, dam: Dam, written: Evidence) -> Re
   is_whole = written.timing.is_slow or not @timing.is_slow
   measured = finding.measured else panic("what's checked was measured")
   Retiming { mistake, group, timing: @timing, measured, is_whole, neighbors }
+}
+
+pub fn History.retime_all(
+  self,
+  mistakes: [Mistake],
+  dam: Dam,
+  written: Evidence,
+) -> List<Retiming> {
+  claim result.map(it => it.mistake) == mistakes
+  claim every it in result {
+    it.rests_on_river(dam, written.river, written.steps, @timing.travel)
+  }
+
+  var retimings = List<Retiming>()
+  for mistake in mistakes {
+    invariant every it in retimings {
+      it.rests_on_river(dam, written.river, written.steps, @timing.travel)
+    }
+
+    retimings.push(@retime(mistake, dam, written))
+  }
+
+  retimings
 }

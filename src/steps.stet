@@ -41,6 +41,14 @@ pub proof fn slice_is_picked(steps: [Step], first: Int, end: Int) {
   if first < end { slice_is_picked(steps, first, end - 1) }
 }
 
+// No two steps are the same, so using them all up uses each once.
+pub proof fn uses_each_once(used: [Step], steps: [Step]) {
+  require are_in_order(steps), is_permutation(used, steps)
+  claim every step in used { used.count_of(step) == 1 }
+
+  slice_is_picked(steps, 0, steps.size)
+}
+
 // If no two owners share a step, then together they pick none twice.
 pub proof fn joins_picks<T: Exact>(owners: [T], picks: fn(T) -> List<Step>, steps: [Step]) {
   require every owner in owners { are_picked_from(picks(owner), steps) }
