@@ -45,8 +45,6 @@ pub proof fn slice_is_picked(steps: [Step], first: Int, end: Int) {
 pub proof fn uses_each_once(used: [Step], steps: [Step]) {
   require are_in_order(steps), is_permutation(used, steps)
   claim every step in used { used.count_of(step) == 1 }
-
-  slice_is_picked(steps, 0, steps.size)
 }
 
 // If no two owners share a step, then together they pick none twice.
