@@ -42,13 +42,18 @@ pub fn mistaken_entries(mistakes: [Mistake]) -> Map<Entry, Int> {
 }
 
 // The movements in order of time, once each mistimed one is put at the time that the river says.
-pub fn corrected(take movements: List<Movement>, mistakes: [Mistake]) -> List<Movement> {
+// `made_earlier` moves one by its shift.
+pub fn corrected(
+  take movements: List<Movement>,
+  mistakes: [Mistake],
+  made_earlier: fn(Movement, Seconds) -> Movement,
+) -> List<Movement> {
   claim are_by_time(result)
 
   mistaken = mistaken_entries(mistakes)
   for edit movement in movements {
     at = mistaken.get(movement.entry) else continue
-    movement = movement.made_earlier(mistakes[at].shift)
+    movement = made_earlier(movement, mistakes[at].shift)
   }
 
   movements.sort_by(movement => movement.entry.time)

@@ -227,7 +227,7 @@ fn Inquiry.measure_mistakes(
   }
 
   if mistakes.is_empty() { return [] }
-  movements = corrected(timeline.movements, mistakes)
+  movements = corrected(timeline.movements, mistakes, (it, shift) => @dam.made_earlier(it, shift))
   history = History(movements, @dam, evidence, @pieces, @criteria.hints.time_tolerance)
   history.retime_all(mistakes, @dam, evidence)
 }

@@ -53,9 +53,9 @@ pub fn Movement.made_earlier(self, shift: Seconds) -> Movement {
   Movement { ..self, entry: Entry { ..@entry, time: @entry.time - shift } }
 }
 
-// The movement, with the change that's expected at the reservoir's level of its own time.
-pub fn Dam.rated_again(self, movement: Movement) -> Movement {
-  if movement.is_release { movement } else { @movement(movement.entry, movement.previous) }
+// The movement as it would be if it were logged so much earlier, at the reservoir's level then.
+pub fn Dam.made_earlier(self, movement: Movement, shift: Seconds) -> Movement {
+  @movement(movement.made_earlier(shift).entry, movement.previous)
 }
 
 // The opening in the gate's last entry, if it has one.

@@ -28,7 +28,7 @@ spec fn Retiming.is_truly_moved(self, dam: Dam) -> Bool {
       and moved.entry.gate == logged.entry.gate
       and moved.entry.opening == logged.entry.opening
       and moved.previous == logged.previous
-      and if not moved.is_release and moved.expected is :change(_) { dam.rates(moved) }
+      and if moved.expected is :change(_) { dam.rates(moved) }
   }
 }
 
@@ -57,7 +57,7 @@ pub type History { timeline: Timeline, pub readonly timing: Timing }
 // The timing is estimated again, since only entries that are on time show how long a change takes.
 // `movements` are corrected, and `written` is the evidence for the log as it was written.
 pub fn History.new(
-  movements: [Movement],
+  take movements: List<Movement>,
   dam: Dam,
   written: Evidence,
   pieces: [Step],
@@ -67,7 +67,7 @@ pub fn History.new(
   claim result.timing.travel == written.timing.travel
 
   river = written.river
-  timeline = Timeline(movements.map(movement => dam.rated_again(movement)), dam)
+  timeline = Timeline(movements, dam)
   hints = Hints { travel: written.timing.travel, time_tolerance }
   timing = estimate_timing(timeline.groups(rough_spacing(river)), pieces, river, hints) catch _ {
     panic("a travel time is given")
@@ -80,7 +80,7 @@ fn History.group_for(self, mistake: Mistake, dam: Dam) -> Group {
   claim result.level_effect == result.reservoir_part()
 
   Group {
-    movements: mistake.group.movements.map(it => dam.rated_again(it.made_earlier(mistake.shift))),
+    movements: mistake.group.movements.map(it => dam.made_earlier(it, mistake.shift)),
     level_effect: @timeline.level_effect(mistake.group.delayed(-mistake.shift)),
   }
 }

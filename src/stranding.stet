@@ -30,7 +30,8 @@ fn Search.stranding(self, mistakes: [Mistake], findings: [Finding], free: [Step]
   steps = (touched.flat_map(finding => finding.steps) + free).sorted_by(step => step.time)
 
   // The search for mistakes goes by the changes that were expected at the logged times.
-  movements = corrected(touched.flat_map(finding => finding.group.movements), mistakes)
+  logged = touched.flat_map(finding => finding.group.movements)
+  movements = corrected(logged, mistakes, (it, shift) => it.made_earlier(shift))
   Set.of(mistakes.filter(mistake => {
     left = mistake.group.movements.flat_map(movement => @steps_for(movement, steps))
     left.any(step => not @fits_any(step, movements))
