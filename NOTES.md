@@ -26,25 +26,15 @@
 - If an outlet has both a number and a blank, a negative or a word at one time, the number stands. A mistyped number such as `1o.5` is refused, as in a gauge's file.
 - An outlet may share its name with a gate that's in the tables but not in the log. That table isn't used for it.
 
-**Movements**
-- A row that repeats a gate's opening is counted but not classed, so that routine rounds don't chain real movements into one group. A gate's first row is classed, as impossible to check.
-- A movement starts from the gate's last logged opening, so after a missing or false entry the next one may be contradicted too.
-- A gate with no table isn't an error. Its movements are impossible to check, as is any group with a movement that has no estimate.
-- A movement that the river shows at the wrong time, or at the wrong size, is contradicted, unless its time is forgiven. The report gives the likely clock mistake or the weak gate beside that.
-- A movement is also impossible to check if its net change is too small to see, or the river was changing anyway in a way that could explain the difference.
-- The reservoir's part in a group's change leaves out any other gate whose flow isn't known.
-
-**Outages and steps**
+**Outages, steps and groups**
 - A gap of more than one and a half times a file's usual interval is an outage, unless `--allow-gap` covers it. That's the interval between its readings, leaving out blank and stuck ones. But it's at most an hour, unless the file's rows are usually as far apart. Levels may always be 48 hours apart. An outage of the side stream's gauge counts as the river's: the river's readings in it are taken as blank.
 - The time before the first reading, or after the last, is no outage. So the tail of a logged movement that was due just before the record begins is listed as uncertain.
 - Steps that arrive when a group is due belong to it, even if it can't be checked, and aren't listed as unmatched. A group that's spread over time takes those within half the spacing of it. A change in an outage belongs to a movement that was due in it whatever its size or direction, and even if that's a gate's first row. But rule 9 comes first: if nothing was due in an outage, a step across it is listed if it goes the wrong way for the group, or is plainly more than the group accounts for.
 - A group that isn't on time by the rule for stages in README.md gives up its steps. Unless it blends or they explain a clock mistake, they're listed as unmatched.
+- The reservoir's part in a group's change leaves out any other gate whose flow isn't known.
 
 **Gates and clock mistakes**
-- A gate that's always out by a notch or two isn't suspect, since rounding can err the same way every time. So on a coarse gauge, a gate that passes 15% too little is found only by movements of more than 16 notches.
 - Gates that are moved together are assessed together, and listed as a set only if the set is suspect.
-- A clock mistake is looked for by its steps alone. So it isn't found if a slow tail leaves them short by more than the tolerance, and its entries then count against their gate as logged.
-- A forgiven entry's Expected goes by the level at its logged time.
 - The limit for forgiving goes by seconds, though the report rounds to minutes. So a mistake that's listed at just the limit may be a few seconds over it.
 
 **Releases**
