@@ -3,7 +3,7 @@ part inquiry, soundness
 
 import ./clocks { Mistake, Search, corrected, explain_once }
 import ./gates { GateRecord, assess_gates }
-import ./groups { Group, Timeline, are_by_time, are_cut_at_pauses }
+import ./groups { Group, Timeline, are_cut_at_pauses }
 import ./inputs { Entry }
 import ./leftovers { is_excused, sort_leftovers, without }
 import ./movements { Dam, Logbook, Movement, repeats_in }

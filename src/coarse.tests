@@ -8,7 +8,7 @@ import ./river { River, Sensitivity, SideStream }
 import ./samples { recorded, series_from }
 import ./series { Series }
 import ./travel { Hints }
-import ./units { Seconds, hour, minute, unit }
+import ./units { hour, minute, unit }
 
 pub type Scale = whole_units | halves | centimeters
 

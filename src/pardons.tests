@@ -1,5 +1,4 @@
 import tzdata
-import ./audit { Criteria }
 import ./report { report }
 import ./units { hour, minute }
 import ./valley { Move, Valley, an_hour_away, random_moves, random_turbine }

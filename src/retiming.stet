@@ -5,10 +5,9 @@ import ./groups { Group, Timeline, are_by_time }
 import ./movements { Dam, Movement }
 import ./pairing { Evidence, Finding, is_true_change, rough_spacing, viewing_period }
 import ./river { River }
-import ./steps { Step, are_in_order }
+import ./steps { Step }
 import ./travel { Hints, Timing, estimate_timing }
 import ./units { Seconds }
-import ./verdict { Percent }
 
 pub data Retiming {
   mistake: Mistake,
